@@ -1,0 +1,20 @@
+// Dates, times and amounts, as the screens write them.
+import locale
+import ../../share/opening { Opening }
+
+// The time on the bakery's clock, this many minutes after the oven opens.
+pub fn clock(opening: Opening, minute: Int) -> Text {
+  locale.moment_time(opening.plus(minute), zone: opening.zone)
+}
+
+pub fn span(opening: Opening, from: Int, to: Int) -> Text {
+  "{clock(opening, from)} to {clock(opening, to)}"
+}
+
+pub fn weekday(opening: Opening, minute: Int = 0) -> Text {
+  locale.moment_date(opening.plus(minute), :weekday, zone: opening.zone)
+}
+
+pub fn date(opening: Opening) -> Text {
+  "{weekday(opening)}, {locale.moment_date(opening.at, :month_and_day, zone: opening.zone)}"
+}

@@ -1,0 +1,70 @@
+// Oven days: the afternoons on which the baker lends her oven.
+import calls
+import time
+import tzdata
+import zone { LocalTime }
+import server/backend { Now, Staff, Tx }
+import ../share/opening { Opening }
+import ../share/oven { Oven }
+import ./state { OvenDay, State }
+
+pub type Note = state.Note
+
+// An oven day as the page gets it.
+pub data Day { key id: Text, opening: Opening, oven: Oven, note: Text, is_called_off: Bool }
+
+// What the baker says about a day, apart from its date.
+pub data Setup { opens: time.TimeOfDay, oven: Oven, note: Note }
+
+pub fn shown(id: Str, day: OvenDay) -> Day {
+  Day { id, opening: day.opening, oven: day.oven, note: day.note, is_called_off: day.is_called_off }
+}
+
+// The days that a neighbor can still ask for, soonest first.
+export query upcoming(db: State, now: Now) -> List<Day> by anyone {
+  not_over = db.days.all_by(it => it.closes_at).after(now).map(row => shown(row.key(), row.value()))
+  not_over.filter(day => not day.is_called_off)
+}
+
+// `zone_name` is the time zone of the baker's device. Returns the new day's id.
+export mutation add(
+  _: Staff,
+  edit db: State,
+  edit tx: Tx,
+  zone_name: Text,
+  date: time.Date,
+  setup: Setup,
+) -> Text {
+  id = tx.new_id()
+  day = OvenDay {
+    opening: opening_on(date, setup.opens, zone_name),
+    oven: setup.oven,
+    note: setup.note,
+  }
+
+  if day.opening.at > tx.now + 24h * 366 {
+    fail calls.invalid("Choose a date within the next year.", field: "date")
+  }
+
+  check_timing(db, id, day, tx.now)
+  db.days.insert(id, day)
+  id
+}
+
+fn check_timing(db: State, id: Str, day: OvenDay, now: Moment) {
+  if day.closes_at() <= now { fail calls.invalid("The oven would have closed already.") }
+  if db.has_clash(id, day) {
+    fail calls.invalid("You're already lending the oven at that time.")
+  }
+}
+
+fn opening_on(date: time.Date, opens: time.TimeOfDay, zone_name: Str) -> Opening {
+  bakery =
+    tzdata.load(zone_name) else fail calls.invalid("Your device's time zone isn't known here.")
+  match bakery.to_moment(LocalTime { date, time: opens }) {
+    :unique(at) | :ambiguous(at, _) | :skipped(_, at) => Opening {
+      at: at.round_down(1m),
+      zone: zone_name,
+    }
+  }
+}
