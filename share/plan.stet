@@ -26,6 +26,8 @@ pub fn Plan.tins_at(self, minute: Int) -> Int {
   @stays.sum(stay => if stay.start <= minute < stay.end() { Int(stay.needs.tins) } else { 0 })
 }
 
+pub fn Plan.start_of(self, id: Str) -> Start? { @stays.first_where(stay => stay.id == id)?.start }
+
 // A bake that's being moved doesn't compete with its own old slot.
 pub fn Plan.without(self, id: Str) -> Plan {
   Plan { oven: @oven, stays: @stays.filter(stay => stay.id != id) }
