@@ -5,6 +5,7 @@ import ./account { joined, signed_in }
 import ./days { add_day }
 import ./main { play }
 import ./people { invited }
+import ./requests { ask_for, bread }
 
 // This fails if a user can see or change what's another's, or use what's only for the baker. It
 // finds each export by itself, and those that are meant for everyone are listed here.
@@ -14,6 +15,7 @@ test "each route keeps users apart" with scenarios {
     :shared("/_calls/account/join"),
     :shared("/_calls/reset/*"),
     :shared("/_calls/days/upcoming"),
+    :shared_input("/_calls/requests/ask", "day_id"),
   ])
 }
 
@@ -38,7 +40,8 @@ fn set_up_users(name: Str) -> Customer {
   (user, signed_out, baker) = (joined(name), joined("old-{name}"), signed_in("baker"))
   expect signed_out.post("/_calls/sign_out", "").status() == 204
   (leaver, leaver_id) = invited("left-{name}", :baker)
-  _ = add_day(baker, if name == access_test.names[0] { 2 } else { 3 })
+  day_id = add_day(baker, if name == access_test.names[0] { 2 } else { 3 })
+  _ = ask_for(user, day_id, bread("{name}'s bread"))
   Customer {
     people: [user],
     staff: [copy baker],  // She may see every neighbor's data.

@@ -4,11 +4,10 @@ import time
 import tzdata
 import zone { LocalTime }
 import server/backend { Now, Staff, Tx }
+import ../share/bake { Note }
 import ../share/opening { Opening }
 import ../share/oven { Oven }
 import ./state { OvenDay, State }
-
-pub type Note = state.Note
 
 // An oven day as the page gets it.
 pub data Day { key id: Text, opening: Opening, oven: Oven, note: Text, is_called_off: Bool }
@@ -18,6 +17,18 @@ pub data Setup { opens: time.TimeOfDay, oven: Oven, note: Note }
 
 pub fn shown(id: Str, day: OvenDay) -> Day {
   Day { id, opening: day.opening, oven: day.oven, note: day.note, is_called_off: day.is_called_off }
+}
+
+pub fn find(db: State, id: Str) -> OvenDay {
+  db.days.get(id) else fail calls.not_found("There's no such oven day.")
+}
+
+// Finds a day that can still be asked for and planned.
+pub fn still_open(db: State, id: Str, now: Moment) -> OvenDay {
+  day = find(db, id)
+  if day.is_called_off { fail calls.invalid("That oven day has been called off.") }
+  if day.closes_at() <= now { fail calls.invalid("That oven day is over.") }
+  day
 }
 
 // The days that a neighbor can still ask for, soonest first.

@@ -1,8 +1,10 @@
 // What the server saves. Rows are held in memory, and each change is synced to a log on disk before
 // the reply is sent.
 import server/members
+import server/private_rows { Private }
 import server/saved_state
 import server/store
+import ../share/bake { Bake, Note, Status }
 import ../share/opening { Opening }
 import ../share/oven { Oven }
 import ./roles { Role }
@@ -10,8 +12,6 @@ import ./roles { Role }
 // A form shows the message that follows each `where`.
 pub type UserName = Text
   where not it.is_blank() and it.char_count() <= 100, "Enter a name of up to 100 characters."
-
-pub type Note = Text where it.char_count() <= 300, "Keep the note to 300 characters."
 
 // An afternoon on which the baker lends her oven. Anyone may see all of this.
 pub data OvenDay { opening: Opening, oven: Oven, note: Note, is_called_off: Bool = false }
@@ -31,12 +31,49 @@ pub DayIndexes is store.Indexes<Text, OvenDay> {
   fn add_keys(edit self, _id: Text, day: OvenDay) { @closes_at.add(day.closes_at()) }
 }
 
+// `revision` goes up with each change, so that a screen that's behind can't decide anything.
+pub data Request {
+  day_id: Text,
+  bake: Bake,
+  asked_at: Moment,
+  status: Status = :waiting,
+  revision: Int = 1,
+}
+
+pub fn Request.with_status(self, status: Status) -> Request {
+  Request { ..self, status, revision: @revision + 1 }
+}
+
+// This counts the ones that were withdrawn or declined, so that nobody can flood the baker's
+// screen.
+pub const most_requests_a_day = 10
+
+pub data RequestIndexes {
+  owner: store.Index<Text>,
+  day: store.Index<Text>,
+  owner_and_day: store.Index<(Text, Text)>,
+}
+
+pub RequestIndexes is store.Indexes<Text, Private<Request>> {
+  fn add_keys(edit self, _id: Text, stored: Private<Request>) {
+    day_id = copy stored.read_for_index(@day).day_id
+    @owner.add(stored.owner)
+    @day.add(day_id)
+    @owner_and_day.add((stored.owner, day_id))
+  }
+}
+
 pub type State {
   pub names: store.Table<Text, UserName> = store.Table(),  // by user id
   pub days: store.Table<Text, OvenDay, store.InMemory, DayIndexes> = store.Table(),
+  pub requests: store.Table<Text, Private<Request>, store.InMemory, RequestIndexes> = store.Table(),
 }
 
 pub State is store.Tables
+
+pub fn State.day_of(self, request: Request) -> OvenDay {
+  @days.get(request.day_id) else panic("a request's day exists")
+}
 
 // Whether some other oven day needs the oven at the same time.
 pub fn State.has_clash(self, id: Str, day: OvenDay) -> Bool {
@@ -62,7 +99,7 @@ pub State is saved_state.Stored {
 
   // This runs after every change. If a rule is broken, nothing is saved.
   fn rules(before: State, after: State, edit tx: saved_state.Tx) {
-    State { names, days } = after
+    State { names, days, requests } = after
     is_baker = tx.role >= Role.baker.rank()
 
     only_own_name = names.all_changes(before.names, (member_id, _, _) => member_id == tx.user_id)
@@ -71,6 +108,31 @@ pub State is saved_state.Stored {
     days_are_hers = days.all_changes(before.days, (_, _, day) => is_baker and day is not none)
     kept_days = tx.keeps_rule("only the baker sets an oven day, and none is erased", days_are_hers)
     proved require kept_days
+
+    asks_are_own = requests.all_changes(before.requests, (_, old_row, new_row) => {
+      row = new_row else return false
+      request = row.read(private_rows.read_as(row.owner)) else return false
+      earlier_row = old_row else return row.owner == tx.user_id and request.status is :waiting
+      earlier = earlier_row.read(private_rows.read_as(row.owner)) else return false
+      earlier.day_id == request.day_id
+        and (earlier.bake == request.bake
+          or (row.owner == tx.user_id and request.status is :waiting))
+    })
+
+    kept_asks = tx.keeps_rule("only its neighbor says what a request asks for", asks_are_own)
+    proved require kept_asks
+
+    decisions_are_hers = requests.all_changes(before.requests, (_, old_row, new_row) => {
+      (some(earlier_row), some(row)) = (old_row, new_row) else return true
+      reader = private_rows.read_as(row.owner)
+      (was, status) = (earlier_row.read(reader)?.status, row.read(reader)?.status)
+      if status == :withdrawn { return row.owner == tx.user_id }
+      was != :withdrawn and (is_baker or (row.owner == tx.user_id and status == was))
+    })
+
+    kept_decisions =
+      tx.keeps_rule("only the baker decides, and only its neighbor withdraws", decisions_are_hers)
+    proved require kept_decisions
   }
 
   // These hold of all the rows, and a new release tests them on the rows that it starts with.

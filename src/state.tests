@@ -1,5 +1,6 @@
 // These tests break each rule on purpose. The mutations never do, so nothing else would notice if a
 // rule were weakened or removed.
+import ../share/plan { needs }
 
 fn day_at(hour: Int) -> OvenDay {
   opening = Opening { at: Moment.epoch() + 1h * hour, zone: "UTC" }
@@ -10,7 +11,25 @@ fn day_at(hour: Int) -> OvenDay {
 fn sample_state() -> State {
   var sample = State {}
   sample.days.insert("monday", day_at(13))
+  sample.requests.insert("rye", request_by("ann"))
+  sample.requests.insert("buns", request_by("bo", :placed(60)))
+  sample.requests.insert("pie", request_by("bo", :withdrawn))
   sample
+}
+
+// An hour's bake, which the heat suits from 14:00 to 17:00.
+fn request_by(
+  owner: Str,
+  status: Status = :waiting,
+  tins: Int = 7,
+  day_id: Str = "monday",
+) -> Private<Request> {
+  bake = Bake { dish: "Bread", needs: needs(tins, 149, 225, 60, rise: 120), note: "" }
+  Private(owner, Request { day_id, bake, asked_at: Moment.epoch(), status })
+}
+
+fn may_put(user_id: Str, id: Str, row: Private<Request>) -> Bool {
+  is_allowed(user_id, current => current.requests.put(id, row))
 }
 
 fn is_allowed(user_id: Str, make_edit: fn(edit State)) -> Bool {
@@ -36,4 +55,24 @@ test "only the baker sets an oven day, and none is erased" {
 test "two oven days never overlap" {
   expect is_allowed("baker", current => current.days.put("more", day_at(each(5, 21))))
   expect not is_allowed("baker", current => current.days.put("more", day_at(each(6, 13, 20))))
+}
+
+test "only its neighbor says what a request asks for" {
+  expect may_put("ann", each("new", "rye"), request_by("ann", tins: 2))
+  expect not may_put(each("bo", "baker"), each("new", "rye"), request_by("ann", tins: 2))
+  expect not may_put("bo", "rye", request_by("bo"))
+  expect not may_put("bo", "buns", request_by("bo", :placed(60), tins: 8))
+  expect not may_put("ann", "rye", request_by("ann", day_id: "tuesday"))
+  expect not is_allowed(each("ann", "baker"), current => current.requests.remove("rye"))
+}
+
+test "only the baker decides, and only its neighbor withdraws" {
+  decision = each(Status.placed(120), Status.declined("Sorry"))
+  expect may_put("baker", "rye", request_by("ann", decision))
+  expect not may_put(each("ann", "bo"), each("new", "rye"), request_by("ann", decision))
+  expect not may_put("bo", "buns", request_by("bo", decision))
+  expect not may_put("baker", "pie", request_by("bo", decision))
+
+  expect may_put("ann", "rye", request_by("ann", :withdrawn))
+  expect not may_put(each("bo", "baker"), "rye", request_by("ann", :withdrawn))
 }

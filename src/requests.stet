@@ -1,0 +1,116 @@
+// A neighbor's own requests. No answer or refusal here depends on what anyone else has asked for.
+import calls { Edit, Seen }
+import server/backend { Now, User }
+import server/private_rows { Private }
+import ../share/bake { Bake, Status }
+import ../share/plan { Needs }
+import ../share/slots
+import ./access
+import ./days { Day }
+import ./state { OvenDay, Request, State, most_requests_a_day }
+
+// What a decision was made about. A slot counts from the oven's opening, so that's part of it.
+pub data Version { id: Text, revision: Int, opens_at: Moment }
+
+pub fn version_of(id: Str, request: Request, day: OvenDay) -> Version {
+  Version { id, revision: request.revision, opens_at: day.opening.at }
+}
+
+// `now` is in the oven's minutes.
+pub data MyRequest {
+  key id: Text,
+  version: Version,
+  day: Day,
+  bake: Bake,
+  status: Status,
+  now: Int,
+  may_withdraw: Bool,
+}
+
+fn shown(db: State, id: Str, request: Request, now: Moment) -> MyRequest {
+  day = db.day_of(request)
+  MyRequest {
+    id,
+    version: version_of(id, request, day),
+    day: days.shown(request.day_id, day),
+    bake: request.bake,
+    status: request.status,
+    now: day.opening.minute_of(now),
+    may_withdraw: withdrawal_refusal(request, day, now) is none,
+  }
+}
+
+// These are in the order of their days, and then of asking.
+export query mine(user: User, db: State, now: Now) -> List<MyRequest> {
+  own = access.own_requests(db, user).sorted_by(((_, request)) => request.asked_at)
+  own.map(((id, request)) => shown(db, id, request, now)).sorted_by(it => it.day.opening.at)
+}
+
+export query one(user: User, db: State, now: Now, id: Text) -> MyRequest {
+  shown(db, id, access.own_request(db, user, id), now)
+}
+
+// Returns the new request's id.
+export mutation ask(user: User, edit db: State, now: Now, day_id: Text, bake: Bake) -> Text {
+  check_could_fit(days.still_open(db, day_id, now), bake.needs, now)
+  if db.requests.count_by(it => it.owner_and_day, (user.id, day_id)) >= most_requests_a_day {
+    fail calls.invalid("You've asked {most_requests_a_day} times for that day, which is the limit.")
+  }
+
+  // Each neighbor's are numbered apart, since gaps in a shared count would show others' requests.
+  id: Text = "{user.id}-{db.requests.count_by(it => it.owner, user.id) + 1}"
+  db.requests.insert(id, Private(user.id, Request { day_id, bake, asked_at: now }))
+  id
+}
+
+export mutation change(user: User, edit db: State, now: Now, id: Text, change: Edit<Bake>) -> Bake {
+  request = access.own_request(db, user, id)
+  if request.status is not :waiting {
+    fail calls.invalid("That request is no longer waiting, so it can't be changed.")
+  }
+
+  bake = change.over(request.bake)
+  check_could_fit(days.still_open(db, request.day_id, now), bake.needs, now)
+  if bake != request.bake {
+    db.requests.put(id, Private(user.id, Request {
+      ..request,
+      bake,
+      revision: request.revision + 1,
+    }))
+  }
+
+  bake
+}
+
+export mutation withdraw(user: User, edit db: State, now: Now, seen: Seen<Version>) {
+  id = seen.value.id
+  request = access.own_request(db, user, id)
+  day = db.day_of(request)
+  if withdrawal_refusal(request, day, now) is some(reason) { fail calls.invalid(reason) }
+  seen.check_unchanged(version_of(id, request, day))
+  db.requests.put(id, Private(user.id, request.with_status(:withdrawn)))
+}
+
+fn withdrawal_refusal(request: Request, day: OvenDay, now: Moment) -> Str? {
+  match request.status {
+    :withdrawn => "You've already withdrawn that request."
+    :declined(_) => "The baker has already declined that request."
+    :placed(start) if day.opening.plus(start) <= now =>
+      "Its time in the oven has come. Speak to the baker."
+    :waiting if day.closes_at() <= now => "That oven day is over."
+    else => none
+  }
+}
+
+// Nobody should wait for an answer that could only be no.
+fn check_could_fit(day: OvenDay, needs: Needs, now: Moment) {
+  if slots.starts_when_empty(day.oven, needs, slots.well_ahead).is_empty() {
+    fail calls.invalid(
+      "The oven won't stay in that heat for so long. Try a wider range or a shorter bake."
+    )
+  }
+
+  if slots.starts_when_empty(day.oven, needs, day.opening.minute_of(now)).is_empty() {
+    fail calls.invalid("That day's heat will be gone before this could be ready. Try another day.")
+  }
+}
