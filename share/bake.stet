@@ -1,5 +1,5 @@
 // What a neighbor is bringing, and what has become of their request.
-import ./plan { Needs, Start }
+import ./plan { Needs, Start, Stay }
 
 pub type Dish = Text
   where not it.is_blank() and it.char_count() <= 60,
@@ -16,3 +16,7 @@ pub type Status = waiting | placed(Start) | declined(Reason) | withdrawn
 
 // Whether the request has a place in the oven, or may yet get one.
 pub fn Status.is_open(self) -> Bool { self is :waiting | :placed(_) }
+
+pub fn stay_of(id: Str, bake: Bake, status: Status) -> Stay? {
+  if status is :placed(start) { Stay { id, needs: bake.needs, start } } else { none }
+}

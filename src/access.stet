@@ -1,8 +1,10 @@
 // Who may see a request. The rows are private, so queries and mutations get them from here.
 import calls
-import server/backend { User }
+import server/backend { Staff, User }
 import server/private_rows { Private }
-import ./state { Request, State }
+import ../share/plan { Plan }
+import ./rules
+import ./state { OvenDay, Request, State }
 
 // Returns none if the request is someone else's.
 pub fn read_own(user: User, stored: Private<Request>) -> read Request? {
@@ -22,6 +24,29 @@ pub fn own_request(db: State, user: User, id: Str) -> Request {
 pub fn own_requests(db: State, user: User) -> List<(Text, Request)> {
   ids = db.requests.all_with_key(it => it.owner, user.id).keys()
   ids.map(id => (copy id, own_request(db, user, id)))
+}
+
+// Only a baker's call can supply a `Staff`.
+pub fn read_as_baker(_baker: Staff, stored: Private<Request>) -> read Request {
+  from stored
+
+  stored.read(private_rows.read_as(stored.owner)) else panic("it's read as its owner")
+}
+
+pub fn any_request(db: State, baker: Staff, id: Str) -> Request {
+  read_as_baker(baker, db.requests.get(id) else fail calls.not_found(no_such_request))
+}
+
+pub fn owner_of(db: State, _baker: Staff, id: Str) -> Text {
+  db.requests.get(id)?.owner else panic("the request has been found already")
+}
+
+pub fn requests_on(db: State, baker: Staff, day_id: Str) -> List<(Text, Request)> {
+  db.rows_on(day_id).map(((id, stored)) => (copy id, copy read_as_baker(baker, stored)))
+}
+
+pub fn plan_on(db: State, _baker: Staff, day_id: Str, day: OvenDay) -> Plan {
+  rules.plan_on(db, day_id, day)
 }
 
 const no_such_request = "There's no such request."

@@ -1,3 +1,4 @@
+import calls { Edit }
 import server/access_test { Customer }
 import server/scenarios { anonymous }
 import server/two_worlds
@@ -5,7 +6,8 @@ import ./account { joined, signed_in }
 import ./days { add_day }
 import ./main { play }
 import ./people { invited }
-import ./requests { ask_for, bread }
+import ./requests { ask_for, bread, withdraw_now }
+import ./yard { placing }
 
 // This fails if a user can see or change what's another's, or use what's only for the baker. It
 // finds each export by itself, and those that are meant for everyone are listed here.
@@ -34,6 +36,21 @@ test "only the baker can tell what a neighbor's email address is" with scenarios
   })
 }
 
+test "a neighbor can't tell that someone else has asked, or has filled the hearth" with scenarios {
+  set_time_limit(5m)
+  two_worlds.run(play, worlds => {
+    (ann, bo, baker) = (joined("ann"), joined("bo"), signed_in("baker"))
+    monday = add_day(baker)
+    _ = worlds.secretly(owner: baker, outsiders: [bo, anonymous()], () => {
+      baker.post_call(placing(baker, monday, ask_for(ann, monday, bread(tins: 12)), 45))
+    })
+
+    spelt = ask_for(bo, monday, bread("Spelt"))
+    _ = bo.send(Server.requests.change(spelt, Edit.of(bread("Spelt"), bread("Spelt", tins: 5))))
+    withdraw_now(bo, spelt)
+  })
+}
+
 // This is called for each of two users, on one server. If the test can't make an export work, it
 // prints a line to add here, and a release waits for that.
 fn set_up_users(name: Str) -> Customer {
@@ -45,7 +62,7 @@ fn set_up_users(name: Str) -> Customer {
   Customer {
     people: [user],
     staff: [copy baker],  // She may see every neighbor's data.
-    staff_only: ["/_calls/people/*", "/_calls/days/add"],
+    staff_only: ["/_calls/people/*", "/_calls/days/add", "/_calls/yard/*"],
     refused: [(signed_out, "/_calls/account/my_name")],
     leavers: [(leaver, baker.new_call(Server.people.set_disabled(leaver_id, true)))],
   }

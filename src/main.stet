@@ -18,7 +18,13 @@ import ./routes
 import ./state { database }
 
 // Only these can look inside a saved request. This doesn't cover a copy that one of them returns.
-claim never uses private_rows.read_as except [access.read_own, state.State.rules]
+claim never uses private_rows.read_as except [
+  access.read_own,
+  access.read_as_baker,
+  access.plan_on,
+  state.State.rules,
+  state.State.invariants,
+]
 
 fn main() {
   system.private_file_modes()  // so that this machine's other users can't read what it saves

@@ -8,6 +8,7 @@ import ../share/bake { Bake, Note, Status }
 import ../share/opening { Opening }
 import ../share/oven { Oven }
 import ./roles { Role }
+import ./rules
 
 // A form shows the message that follows each `where`.
 pub type UserName = Text
@@ -75,6 +76,10 @@ pub fn State.day_of(self, request: Request) -> OvenDay {
   @days.get(request.day_id) else panic("a request's day exists")
 }
 
+pub fn State.rows_on(self, day_id: Str) -> List<(Text, Private<Request>)> {
+  @requests.all_with_key(it => it.day, day_id).to_list()
+}
+
 // Whether some other oven day needs the oven at the same time.
 pub fn State.has_clash(self, id: Str, day: OvenDay) -> Bool {
   later = @days.all_by(it => it.closes_at).after(day.opening.at).to_list()
@@ -99,7 +104,7 @@ pub State is saved_state.Stored {
 
   // This runs after every change. If a rule is broken, nothing is saved.
   fn rules(before: State, after: State, edit tx: saved_state.Tx) {
-    State { names, days, requests } = after
+    State { names, days, requests: _ } = after
     is_baker = tx.role >= Role.baker.rank()
 
     only_own_name = names.all_changes(before.names, (member_id, _, _) => member_id == tx.user_id)
@@ -109,39 +114,23 @@ pub State is saved_state.Stored {
     kept_days = tx.keeps_rule("only the baker sets an oven day, and none is erased", days_are_hers)
     proved require kept_days
 
-    asks_are_own = requests.all_changes(before.requests, (_, old_row, new_row) => {
-      row = new_row else return false
-      request = row.read(private_rows.read_as(row.owner)) else return false
-      earlier_row = old_row else return row.owner == tx.user_id and request.status is :waiting
-      earlier = earlier_row.read(private_rows.read_as(row.owner)) else return false
-      earlier.day_id == request.day_id
-        and (earlier.bake == request.bake
-          or (row.owner == tx.user_id and request.status is :waiting))
-    })
-
+    asks_are_own = rules.asks_are_own(before, after, tx.user_id)
     kept_asks = tx.keeps_rule("only its neighbor says what a request asks for", asks_are_own)
     proved require kept_asks
 
-    decisions_are_hers = requests.all_changes(before.requests, (_, old_row, new_row) => {
-      (some(earlier_row), some(row)) = (old_row, new_row) else return true
-      reader = private_rows.read_as(row.owner)
-      (was, status) = (earlier_row.read(reader)?.status, row.read(reader)?.status)
-      if status == :withdrawn { return row.owner == tx.user_id }
-      was != :withdrawn and (is_baker or (row.owner == tx.user_id and status == was))
-    })
-
+    decisions_are_hers = rules.decisions_are_hers(before, after, tx.user_id, is_baker)
     kept_decisions =
       tx.keeps_rule("only the baker decides, and only its neighbor withdraws", decisions_are_hers)
     proved require kept_decisions
+
+    slots_were_open = rules.slots_were_open(before, after, tx.now)
+    kept_slots = tx.keeps_rule("a slot that's given has heat, space and time", slots_were_open)
+    proved require kept_slots
   }
 
   // These hold of all the rows, and a new release tests them on the rows that it starts with.
   fn invariants(before: State, after: State, edit checks: saved_state.Checks) {
-    are_apart = after.days.all_changes(before.days, (id, _, new_day) => {
-      day = new_day else return true
-      not after.has_clash(id, day)
-    })
-
-    checks.guard_rule("two oven days never overlap", are_apart)
+    checks.guard_rule("every placed bake has heat and space", rules.plans_are_sound(before, after))
+    checks.guard_rule("two oven days never overlap", rules.days_are_apart(before, after))
   }
 }

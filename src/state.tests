@@ -7,7 +7,7 @@ fn day_at(hour: Int) -> OvenDay {
   OvenDay { opening, oven: Oven { start_heat: 260, hours: 8 }, note: "" }
 }
 
-// It's midnight, and the oven opens at 13:00.
+// The oven opens at 13:00, and Bo has seven tins in from 14:00 to 15:00.
 fn sample_state() -> State {
   var sample = State {}
   sample.days.insert("monday", day_at(13))
@@ -32,9 +32,10 @@ fn may_put(user_id: Str, id: Str, row: Private<Request>) -> Bool {
   is_allowed(user_id, current => current.requests.put(id, row))
 }
 
-fn is_allowed(user_id: Str, make_edit: fn(edit State)) -> Bool {
+fn is_allowed(user_id: Str, hour: Int = 0, make_edit: fn(edit State)) -> Bool {
   (before, role) = (sample_state(), if user_id == "baker" { Role.baker } else { Role.neighbor })
-  var after = copy before, tx = saved_state.fake_tx(user_id, Moment.epoch(), role.rank())
+  var after = copy before
+  var tx = saved_state.fake_tx(user_id, Moment.epoch() + 1h * hour, role.rank())
   make_edit(edit after)
   saved_state.run_rules(before, after, edit tx)
   tx.broken_rule is none
@@ -75,4 +76,30 @@ test "only the baker decides, and only its neighbor withdraws" {
 
   expect may_put("ann", "rye", request_by("ann", :withdrawn))
   expect not may_put(each("bo", "baker"), "rye", request_by("ann", :withdrawn))
+}
+
+test "a slot that's given has heat, space and time" {
+  expect may_put("baker", "rye", request_by("ann", :placed(each(120, 180))))
+  expect not may_put("baker", "rye", request_by("ann", :placed(each(0, 105, 125, 195))))
+
+  at_three = request_by("ann", :placed(120))
+  expect is_allowed("baker", hour: 13, current => current.requests.put("rye", at_three))
+  expect not is_allowed("baker", hour: 14, current => current.requests.put("rye", at_three))
+}
+
+test "every placed bake has heat and space" {
+  // Either of these would fit by itself.
+  expect not is_allowed("baker", current => {
+    current.requests.put("rye", request_by("ann", :placed(180)))
+    current.requests.put("buns", request_by("bo", :placed(180)))
+  })
+
+  changed = each(
+    OvenDay { ..day_at(13), oven: Oven { start_heat: 270, hours: 8 } },
+    OvenDay { ..day_at(13), oven: Oven { start_heat: 190, hours: 8 } },
+    OvenDay { ..day_at(13), is_called_off: true },
+  )
+
+  expect not is_allowed("baker", current => current.days.put("monday", changed))
+  expect not may_put("ann", "new", request_by("ann", day_id: "tuesday"))
 }

@@ -1,0 +1,81 @@
+// The rules that every change has to follow, whichever mutation makes it. `State.rules` and
+// `State.invariants` run these, and state.tests breaks each on purpose.
+import server/private_rows { Private }
+import ../share/bake { stay_of }
+import ../share/plan { Plan }
+import ../share/slots
+import ./state { OvenDay, Request, State }
+
+// This and `plan_on` read everyone's requests, so the claim in main.stet stops a query from calling
+// them, except through access.stet.
+fn opened(stored: Private<Request>) -> Request {
+  stored.read(private_rows.read_as(stored.owner)) else panic("it's read as its owner")
+}
+
+// A slot is saved only in its request, so a day's plan is always worked out from those.
+pub fn plan_on(db: State, day_id: Str, day: OvenDay) -> Plan {
+  stays = db.rows_on(day_id).filter_map(((id, stored)) => {
+    request = opened(stored)
+    stay_of(id, request.bake, request.status)
+  })
+
+  Plan { oven: day.oven, stays }
+}
+
+// A request begins as waiting, in its neighbor's name, and is never erased. What it asks for
+// changes only at their word, while it's waiting.
+pub fn asks_are_own(before: State, after: State, user_id: Str) -> Bool {
+  after.requests.all_changes(before.requests, (_, old_row, new_row) => {
+    row = new_row else return false
+    request = opened(row)
+    may_ask = row.owner == user_id and request.status is :waiting
+    earlier_row = old_row else return may_ask
+    earlier = opened(earlier_row)
+    earlier_row.owner == row.owner
+      and earlier.day_id == request.day_id
+      and (earlier.bake == request.bake or may_ask)
+  })
+}
+
+// A withdrawal is final.
+pub fn decisions_are_hers(before: State, after: State, user_id: Str, is_baker: Bool) -> Bool {
+  after.requests.all_changes(before.requests, (_, old_row, new_row) => {
+    (some(earlier_row), some(row)) = (old_row, new_row) else return true
+    (was, status) = (opened(earlier_row).status, opened(row).status)
+    if status is :withdrawn { return row.owner == user_id }
+    was is not :withdrawn and (is_baker or (row.owner == user_id and status == was))
+  })
+}
+
+// Each slot that's given was open in the plan as it stood.
+pub fn slots_were_open(before: State, after: State, now: Moment) -> Bool {
+  after.requests.all_changes(before.requests, (id, _, new_row) => {
+    request = opened(new_row else return true)
+    stay = stay_of(id, request.bake, request.status) else return true
+    day = before.days.get(request.day_id) else return false
+    plan = plan_on(before, request.day_id, day)
+    slots.obstacle(plan, stay, day.opening.minute_of(now)) is none
+  })
+}
+
+// This looks at the whole of each plan that has changed. So it also covers a change to the oven,
+// and two slots that are given at once.
+pub fn plans_are_sound(before: State, after: State) -> Bool {
+  after.days.all_changes(before.days, (id, _, _) => has_sound_plan(after, id))
+    and after.requests.all_changes(before.requests, (_, _, new_row) => {
+      has_sound_plan(after, opened(new_row else return true).day_id)
+    })
+}
+
+fn has_sound_plan(db: State, day_id: Str) -> Bool {
+  day = db.days.get(day_id) else return false
+  plan = plan_on(db, day_id, day)
+  if day.is_called_off { plan.stays.is_empty() } else { plan.is_sound() }
+}
+
+pub fn days_are_apart(before: State, after: State) -> Bool {
+  after.days.all_changes(before.days, (id, _, new_day) => {
+    day = new_day else return true
+    not after.has_clash(id, day)
+  })
+}

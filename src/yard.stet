@@ -1,0 +1,95 @@
+// What the baker sees and decides, out in the yard.
+import calls { Seen }
+import server/backend { Now, Staff }
+import server/private_rows { Private }
+import ../share/bake { Bake, Reason, Status }
+import ../share/plan { Start, Stay }
+import ../share/slots { Obstacle }
+import ./access
+import ./account
+import ./days { Day }
+import ./requests { Version }
+import ./state { OvenDay, Request, State }
+
+pub data Entry { key id: Text, version: Version, neighbor: Text, bake: Bake, status: Status }
+
+// `now` is in the oven's minutes. Those who asked first come first.
+pub data Board { day: Day, now: Int, entries: List<Entry> }
+
+export query board(baker: Staff, db: State, now: Now, day_id: Text) -> Board {
+  day = days.find(db, day_id)
+  asked = access.requests_on(db, baker, day_id).sorted_by(((_, request)) => request.asked_at)
+  entries = asked.map(((id, request)) => Entry {
+    id,
+    version: requests.version_of(id, request, day),
+    neighbor: account.name_of(db, access.owner_of(db, baker, id)),
+    bake: request.bake,
+    status: request.status,
+  })
+
+  Board { day: days.shown(day_id, day), now: day.opening.minute_of(now), entries }
+}
+
+// Gives a request its slot, or moves it to another.
+export mutation place(baker: Staff, edit db: State, now: Now, seen: Seen<Version>, start: Start) {
+  // A refused move leaves the old slot standing.
+  claim if fails { identical(db, old db) }
+
+  id = seen.value.id
+  (request, day) = to_decide(db, baker, now, seen)
+  if not request.status.is_open() {
+    fail calls.invalid("You've declined that request. Reopen it first.")
+  }
+
+  plan = access.plan_on(db, baker, request.day_id, day)
+  stay = Stay { id, needs: request.bake.needs, start }
+  if slots.obstacle(plan, stay, day.opening.minute_of(now)) is some(obstacle) {
+    outcome = if request.status is :placed(_) { "keeps its old slot" } else { "is still waiting" }
+    fail calls.invalid("{explain(obstacle)} {request.bake.dish} {outcome}.")
+  }
+
+  decide(edit db, baker, id, request, :placed(start))
+}
+
+export mutation decline(
+  baker: Staff,
+  edit db: State,
+  now: Now,
+  seen: Seen<Version>,
+  reason: Reason,
+) {
+  (request, _) = to_decide(db, baker, now, seen)
+  decide(edit db, baker, seen.value.id, request, :declined(reason))
+}
+
+// Takes back a slot or a refusal, so that the request is waiting again.
+export mutation reopen(baker: Staff, edit db: State, now: Now, seen: Seen<Version>) {
+  (request, _) = to_decide(db, baker, now, seen)
+  decide(edit db, baker, seen.value.id, request, :waiting)
+}
+
+// Returns the request and its day, if they're still as the baker saw them.
+fn to_decide(db: State, baker: Staff, now: Moment, seen: Seen<Version>) -> (Request, OvenDay) {
+  request = access.any_request(db, baker, seen.value.id)
+  day = days.still_open(db, request.day_id, now)
+  if request.status is :withdrawn { fail calls.invalid("They've withdrawn that request.") }
+  seen.check_unchanged(requests.version_of(seen.value.id, request, day))
+  (request, day)
+}
+
+fn decide(edit db: State, baker: Staff, id: Str, request: Request, status: Status) {
+  if status == request.status { return }
+  db.requests.put(id, Private(access.owner_of(db, baker, id), request.with_status(status)))
+}
+
+fn explain(obstacle: Obstacle) -> Text {
+  match obstacle {
+    :between_slots => "Bakes go in every quarter of an hour."
+    :passed => "That time has passed."
+    :too_soon => "That's too soon for them to have it ready."
+    :misfit(:past_closing) => "It wouldn't be out by closing."
+    :misfit(:too_hot(heat)) => "The oven would still be at {heat} °C, which is too hot."
+    :misfit(:too_cool(heat)) => "The oven would fall to {heat} °C, which is too cool."
+    :misfit(:crowded(_)) => "The hearth is too full for part of that time."
+  }
+}
