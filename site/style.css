@@ -8,6 +8,8 @@
   --font-size: 16px;
   --radius: 0.75rem;
   --background: light-dark(#fbf7f0, #191512);
+  --glow: light-dark(#f9b233, #d98a1a);
+  --glow-wash: light-dark(#f9b23333, #f9b2331f);
 }
 
 h1 { font-size: clamp(1.9rem, 5vw, 2.6rem); letter-spacing: -0.01em }
@@ -17,6 +19,20 @@ h2 { font-size: 1.45rem }
 .brand svg { color: var(--primary-text) }
 .account-link { display: flex; align-items: center; gap: 0.5rem; color: inherit; text-decoration: none }
 
+
+.hero { display: flex; align-items: center; justify-content: space-between; gap: 1.5rem }
+.hero p { max-width: 38rem; margin-top: 0.5rem; font-size: 1.1rem }
+.oven-drawing { flex: none; width: clamp(5.5rem, 20vw, 13rem) }
+@media (max-width: 40rem) { .hero { flex-direction: column-reverse; align-items: start; gap: 0.5rem } }
+
+/* One of several choices, large enough for a thumb. */
+.tile { display: grid; gap: 0.15rem; height: auto; padding: 0.7rem 1rem; border: 2px solid var(--border); background: var(--card); box-shadow: none; color: inherit }
+.tile[aria-pressed=true] { border-color: var(--primary-text); background: color-mix(in srgb, var(--glow) 18%, var(--card)) }
+.tile small { color: var(--muted-foreground); font-weight: 400 }
+
+.days { display: flex; gap: 0.6rem; overflow-x: auto; padding: 3px; margin: -3px }
+.days .tile { flex: none; justify-items: start; justify-content: start }
+.baker-note { font: italic 1.1em var(--font-heading); color: var(--muted-foreground); overflow-wrap: anywhere }
 
 .sign-in { width: 100%; max-width: 24rem; margin-inline: auto }
 .signed-out { visibility: hidden }

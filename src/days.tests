@@ -1,5 +1,5 @@
 import calls { ExportCall }
-import test_tabs { css, open_tab }
+import test_tabs { css, open_blank_tab, open_tab }
 import server/scenarios { TestClient, anonymous, wait }
 import ./account { joined, signed_in }
 import ./main { play }
@@ -34,13 +34,32 @@ test "a visitor sees the coming days, soonest first, until each has closed" with
     expect tab.has_text(css("main"), "hasn't set her next oven day")
     _ = (add_day(baker, 6), add_day(baker, 1))
     tab.reload()
-    expect tab.texts(css("main li"))
-      == ["Monday, Mar 1, 1:00 PM to 9:00 PM", "Saturday, Mar 6, 1:00 PM to 9:00 PM"]
+    expect tab.texts(css(".days strong")) == ["Monday, Mar 1", "Saturday, Mar 6"]
+    expect tab.texts(css(".days small")) == ["1:00 PM to 9:00 PM", "1:00 PM to 9:00 PM"]
     tab.close()
     wait(11h + 58m)
     expect anonymous().send(Server.days.upcoming()).size == 2
     wait(2m)
     expect anonymous().send(Server.days.upcoming()).size == 1
+  })
+}
+
+test "the curve shows the chosen day's heat by the bakery's clock, wherever the visitor is"
+    with test_tabs {
+  play(() => {
+    (baker, tab) = (signed_in("baker"), open_blank_tab())
+    _ = (
+      add_day(baker),
+      baker.send(Server.days.add("Europe/Paris", march(2), setup("15:30", 220, 2))),
+    )
+    tab.set_time_zone("Asia/Tokyo")
+    tab.visit("/")
+    tab.click(css(".days strong", text: "Tuesday, Mar 2"))
+    expect tab.texts(css(".degrees")) == ["220°", "191°", "167°"]
+    expect tab.texts(css(".hours span")) == ["3:30 PM", "4:30 PM", "5:30 PM"]
+
+    // The plot runs from 270 °C down to 30.
+    expect tab.attribute(css(".plot polyline"), "points") == "0.00,20.83 50.00,32.92 100.00,42.92"
   })
 }
 

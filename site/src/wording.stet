@@ -1,6 +1,7 @@
 // Dates, times and amounts, as the screens write them.
 import locale
 import ../../share/opening { Opening }
+import ../../src/days { Day }
 
 // The time on the bakery's clock, this many minutes after the oven opens.
 pub fn clock(opening: Opening, minute: Int) -> Text {
@@ -17,4 +18,10 @@ pub fn weekday(opening: Opening, minute: Int = 0) -> Text {
 
 pub fn date(opening: Opening) -> Text {
   "{weekday(opening)}, {locale.moment_date(opening.at, :month_and_day, zone: opening.zone)}"
+}
+
+pub fn cooling(day: Day) -> Text {
+  (opening, oven) = (day.opening, day.oven)
+  first: Text = "{oven.start_heat} °C at {clock(opening, 0)}"
+  "The oven cools from {first} to {oven.heat_at(oven.closing())} °C at {clock(opening, oven.closing())}."
 }

@@ -1,0 +1,88 @@
+// Draws the oven's expected cooling, and lights up the stretches that suit a bake.
+import ../../share/oven { Oven }
+import ../../share/plan { Heat }
+import ../../share/slots { Stretch }
+import ../../src/days { Day }
+import ./wording
+
+// How far along the afternoon a minute is, as a percentage.
+pub fn across(oven: Oven, minute: Int) -> F64 { 100.0 * F64(minute) / F64(oven.closing()) }
+
+// How far down the plot a heat is, as a percentage. The top leaves room for the first label.
+fn down(oven: Oven, heat: Int) -> F64 {
+  (top, bottom) = (oven.start_heat + 50, 30)
+  (100.0 * F64(top - heat) / F64(top - bottom)).clamp(0.0, 100.0)
+}
+
+fn curve(oven: Oven, from: Int, to: Int) -> Text {
+  var minutes: List<Int> = [from]
+  for hour in from / 60 + 1..to.ceil_div(60) { minutes.push(hour * 60) }
+  minutes.push(to)
+  minutes
+    .map(it => "{across(oven, it).to_fixed(2)},{down(oven, oven.heat_at(it)).to_fixed(2)}")
+    .join(" ")
+}
+
+fn area(oven: Oven, from: Int, to: Int) -> Text {
+  "{across(oven, from).to_fixed(2)},100 {curve(oven, from, to)} {across(oven, to).to_fixed(2)},100"
+}
+
+// `heat` is what the bake tolerates, if one is picked. The children go under the curve, on the same
+// scale of time.
+pub view HeatChart(day: Day, heat: Heat?, lit: List<Stretch>, children: view()) {
+  live oven = day.oven
+
+  <figure class="chart" class.picked={heat is not none}>
+    <div class="plot" role="img" aria-label={wording.cooling(day)}>
+      if heat is some(range) { <HeatBand oven={@oven} heat={range}/> }
+      <svg viewBox="0 0 100 100" preserveAspectRatio="none" aria-hidden="true">
+        <defs>
+          <linearGradient id="embers">
+            <stop offset="0" stop-color="#e8590c"/>
+            <stop offset="0.45" stop-color="#f3a73b"/>
+            <stop offset="1" stop-color="#c9b9a3"/>
+          </linearGradient>
+        </defs>
+        <polygon class="embers" points={area(@oven, 0, @oven.closing())}/>
+        for stretch in lit {
+          <polygon class="glow" points={area(@oven, stretch.from, stretch.to)}/>
+        }
+        <polyline points={curve(@oven, 0, @oven.closing())}/>
+      </svg>
+      for hour in 0..=@oven.hours {
+        degrees = @oven.heat_at(hour * 60)
+        <span
+          class="degrees"
+          class.odd={hour % 2 == 1}
+          style.left="{across(@oven, hour * 60)}%"
+          style.top="{down(@oven, degrees)}%"
+        >
+          "{degrees}°"
+        </span>
+      }
+    </div>
+    for stretch in lit {
+      <div
+        class="lit"
+        style.left="{across(@oven, stretch.from)}%"
+        style.width="{across(@oven, stretch.to - stretch.from)}%"
+      ></div>
+    }
+    children()
+    <div class="hours" aria-hidden="true">
+      for hour in 0..=@oven.hours {
+        <span class.odd={hour % 2 == 1} style.left="{across(@oven, hour * 60)}%">
+          {wording.clock(day.opening, hour * 60)}
+        </span>
+      }
+    </div>
+  </figure>
+}
+
+view HeatBand(oven: Oven, heat: Heat) {
+  <div
+    class="band"
+    style.top="{down(oven, heat.hottest)}%"
+    style.bottom="{100.0 - down(oven, heat.coolest)}%"
+  ></div>
+}
