@@ -1,4 +1,5 @@
 // What a neighbor is bringing, and what has become of their request.
+import json { Json }
 import ./plan { Needs, Start, Stay }
 
 pub type Dish = Text
@@ -11,6 +12,8 @@ pub type Reason = Text
   where not it.is_blank() and it.char_count() <= 300, "Write them a note of up to 300 characters."
 
 pub data Bake { dish: Dish, needs: Needs, note: Note }
+
+pub Bake is Json
 
 pub type Status = waiting | placed(Start) | declined(Reason) | withdrawn
 

@@ -1,5 +1,6 @@
 // Which bakes are in the oven when, and whether another fits. The server decides with these
 // functions, and the baker's screen lights up its stretches with the same ones.
+import json { Json }
 import ./oven { Oven, hearth_tins, only_cools }
 
 pub type Tins = Int where 1 <= it <= hearth_tins, "The hearth takes 1 to 12 tins."
@@ -12,6 +13,9 @@ pub data Heat { coolest: Degrees, hottest: Degrees }
   where coolest <= hottest, "The coolest heat can't be above the hottest."
 
 pub data Needs { tins: Tins, heat: Heat, bake_minutes: BakeMinutes, rise_minutes: RiseMinutes }
+
+pub Heat is Json
+pub Needs is Json
 
 pub type Start = Int where 0 <= it <= 600, "That isn't during the oven day."
 

@@ -13,10 +13,9 @@
 }
 
 h1 { font-size: clamp(1.9rem, 5vw, 2.6rem); letter-spacing: -0.01em }
-h2 { font-size: 1.45rem }
+h2 { font-family: var(--font-heading); font-size: 1.55rem }
 
 .brand { display: flex; align-items: center; gap: 0.4rem; font: 700 1.2rem var(--font-heading); color: var(--foreground); text-decoration: none }
-.brand svg { color: var(--primary-text) }
 .account-link { display: flex; align-items: center; gap: 0.5rem; color: inherit; text-decoration: none }
 
 
@@ -30,10 +29,25 @@ h2 { font-size: 1.45rem }
 .tile[aria-pressed=true] { border-color: var(--primary-text); background: color-mix(in srgb, var(--glow) 18%, var(--card)) }
 .tile small { color: var(--muted-foreground); font-weight: 400 }
 
-.days { display: flex; gap: 0.6rem; overflow-x: auto; padding: 3px; margin: -3px }
+.days { display: flex; gap: 0.6rem; overflow-x: auto; padding: 3px; margin-inline: -3px }
 .days .tile { flex: none; justify-items: start; justify-content: start }
 .baker-note { font: italic 1.1em var(--font-heading); color: var(--muted-foreground); overflow-wrap: anywhere }
 
+button.large { width: 100%; min-height: 3.25rem; font-size: 1.1rem; white-space: normal }
+
+.bake-form { display: grid; gap: 1.25rem; max-width: none; align-items: start }
+.bake-form > * { min-width: 0 }
+.verdict { font: 600 1.2rem var(--font-heading); margin-bottom: 0.3rem }
+@media (min-width: 60rem) {
+  .bake-form { grid-template: auto auto 1fr / 6fr 5fr; row-gap: 1rem; --plot-height: 12.5rem }
+  .bake-form > * { grid-column: 2 }
+  .bake-form > :first-child { grid-area: 1 / 1 / 4 }
+}
+
+.sign-in-dialog { width: 26rem }
+.sign-in-dialog .card { padding: 0; border: 0; box-shadow: none; background: none }
+.sign-in-dialog > button { width: 100%; margin-top: 0.5rem }
+.sign-in button { width: 100%; min-height: 2.75rem }
 .sign-in { width: 100%; max-width: 24rem; margin-inline: auto }
 .signed-out { visibility: hidden }
 .sign-in-again { width: 26rem; border: 0; background: none; box-shadow: none }

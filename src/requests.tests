@@ -1,6 +1,7 @@
+import test_tabs { css, open_tab }
 import server/scenarios { TestClient, anonymous, wait }
 import ../share/plan { needs }
-import ./account { joined, signed_in }
+import ./account { join_by_form, joined, signed_in }
 import ./days { add_day, refusal }
 import ./main { play }
 
@@ -92,5 +93,67 @@ test "nobody else reads, changes or withdraws a request as their own" {
     }
 
     expect anonymous().send(Server.requests.ask(monday, bread())) fails e and e.kind is :signed_out
+  })
+}
+
+// ## Through the page
+
+test "a visitor fills in the form, joins, and finds it as they left it" with test_tabs {
+  play(() => {
+    baker = signed_in("baker")
+    (_, saturday, tab) = (add_day(baker), add_day(baker, 6), open_tab("/"))
+    tab.click(css(".days strong", text: "Saturday, Mar 6"))
+    tab.type("What are you bringing?", "Gran's plum pie")
+    tab.click("Pie")
+    tab.click("One tin more")
+    tab.type("Hottest", "210")
+    tab.type("Anything the baker should know?", "It drips.")
+    tab.click("Sign in to ask")
+    join_by_form(tab, "ann")
+    expect tab.has_text(css(".alert"), "Gran's plum pie is filled in below, but isn't sent yet.")
+    tab.click("Ask for room on Saturday, Mar 6")
+
+    [asked] = signed_in("ann").send(Server.requests.mine()) else panic("there's one request")
+    expect asked.day.id == saturday
+    expect asked.bake
+      == Bake { dish: "Gran's plum pie", needs: needs(3, 165, 210, 50), note: "It drips." }
+  })
+}
+
+test "the form shows where the heat suits a bake" with test_tabs {
+  play(() => {
+    (_, tab) = (add_day(signed_in("baker")), open_tab("/"))
+    expect tab.texts(css(".verdict")) == ["The heat suits it from 1:30 PM to 2:45 PM."]
+    tab.click("Meringues")
+    expect tab.texts(css(".verdict")) == ["The heat suits it from 6:45 PM to 8:45 PM."]
+    expect tab.value("Coolest") == "90" and tab.value("What are you bringing?") == "Meringues"
+    tab.type("Minutes to bake", "200")
+    expect tab.texts(css(".verdict")) == ["The oven won't stay in that heat for so long."]
+    expect tab.count(css(".lit")) == 0
+  })
+}
+
+test "a mistake in the form is explained, and what was typed stays" with test_tabs {
+  play(() => {
+    (_, tab) = (add_day(signed_in("baker")), joined("ann").open_tab("/"))
+    tab.type("How many tins?", "13")
+    tab.click("Ask for room on Monday, Mar 1")
+    expect tab.is_visible("The hearth takes 1 to 12 tins.")
+    tab.type("How many tins?", "12")
+    tab.type("Minutes to rise", "600")
+    tab.click("Ask for room on Monday, Mar 1")
+    expect tab.has_text(css("form"), "That day's heat will be gone before this could be ready.")
+    expect tab.value("Minutes to rise") == "600"
+  })
+}
+
+test "a request is made once, whatever the network does" with test_tabs {
+  play(() => {
+    (_, ann) = (add_day(signed_in("baker")), joined("ann"))
+    tab = ann.open_tab("/")
+    tab.set_network(each(:lost_request(1), :lost_reply(1), :repeat(5s)))
+    tab.click("Ask for room on Monday, Mar 1")
+    wait(45s)
+    expect ann.send(Server.requests.mine()).size == 1 and tab.address() == "/bakes"
   })
 }

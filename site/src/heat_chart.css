@@ -1,5 +1,5 @@
 /* Time always runs from left to right. Labels are HTML, so that they keep their size on a phone. */
-.chart { position: relative; margin: 0 1.6em 1.9em; direction: ltr; container-type: inline-size }
+.chart { position: relative; margin: 0 1.6em 1.9em; direction: ltr }
 .plot { position: relative; height: var(--plot-height, 11rem); border-bottom: 1px solid var(--border) }
 svg { position: absolute; inset: 0; width: 100%; height: 100%; overflow: visible }
 polyline { fill: none; stroke: var(--primary-text); stroke-width: 3; stroke-linecap: round; vector-effect: non-scaling-stroke }
@@ -18,5 +18,6 @@ polyline { fill: none; stroke: var(--primary-text); stroke-width: 3; stroke-line
 
 .hours span { position: absolute; top: 100%; translate: -50% 0.45em; white-space: nowrap; font-size: 0.82em; color: var(--muted-foreground) }
 
-@container (max-width: 40em) { .odd { display: none } }
-@container (max-width: 20em) { .hours span { font-size: 0.66em } }
+.compact .odd { display: none }
+@media (max-width: 60rem) { .odd { display: none } }
+@media (max-width: 34rem) { .hours span { font-size: 0.7rem } }

@@ -29,10 +29,16 @@ fn area(oven: Oven, from: Int, to: Int) -> Text {
 
 // `heat` is what the bake tolerates, if one is picked. The children go under the curve, on the same
 // scale of time.
-pub view HeatChart(day: Day, heat: Heat?, lit: List<Stretch>, children: view()) {
+pub view HeatChart(
+  day: Day,
+  heat: Heat?,
+  lit: List<Stretch>,
+  children: view(),
+  is_compact: Bool = false,
+) {
   live oven = day.oven
 
-  <figure class="chart" class.picked={heat is not none}>
+  <figure class="chart" class.compact={is_compact} class.picked={heat is not none}>
     <div class="plot" role="img" aria-label={wording.cooling(day)}>
       if heat is some(range) { <HeatBand oven={@oven} heat={range}/> }
       <svg viewBox="0 0 100 100" preserveAspectRatio="none" aria-hidden="true">
