@@ -44,6 +44,10 @@ button.large { width: 100%; min-height: 3.25rem; font-size: 1.1rem; white-space:
   .bake-form > :first-child { grid-area: 1 / 1 / 4 }
 }
 
+.request h2, .earlier li { overflow-wrap: anywhere }
+.request .badge { font-size: 0.9rem; padding: 0.3rem 0.8rem }
+.request-foot { padding-top: 0.9rem; border-top: 1px solid var(--border) }
+
 .sign-in-dialog { width: 26rem }
 .sign-in-dialog .card { padding: 0; border: 0; box-shadow: none; background: none }
 .sign-in-dialog > button { width: 100%; margin-top: 0.5rem }

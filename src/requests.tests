@@ -1,9 +1,10 @@
 import test_tabs { css, open_tab }
-import server/scenarios { TestClient, anonymous, wait }
+import server/scenarios { TestClient, anonymous, becomes_true, wait }
 import ../share/plan { needs }
 import ./account { join_by_form, joined, signed_in }
-import ./days { add_day, refusal }
+import ./days { add_day, march, refusal, setup }
 import ./main { play }
+import ./yard { placing, seen }
 
 with scenarios
 
@@ -155,5 +156,98 @@ test "a request is made once, whatever the network does" with test_tabs {
     tab.click("Ask for room on Monday, Mar 1")
     wait(45s)
     expect ann.send(Server.requests.mine()).size == 1 and tab.address() == "/bakes"
+  })
+}
+
+test "a neighbor sees when to shape and when to arrive, as soon as the baker places or moves it"
+    with test_tabs {
+  play(() => {
+    (ann, baker) = (joined("ann"), signed_in("baker"))
+    (monday, tab) = (add_day(baker), ann.open_tab("/bakes"))
+    expect tab.has_text(css("main"), "You have nothing coming up.")
+    (rye, _) = (ask_for(ann, monday, bread()), ask_for(joined("bo"), monday, bread("Spelt")))
+    expect becomes_true(5s, () => tab.texts(css(".request .badge")) == ["Waiting for the baker"])
+    expect tab.texts(css(".needs")) == ["4 tins · 200–250 °C · bakes 45 min · rises 2 h"]
+
+    baker.send(placing(baker, monday, rye, 30))
+    expect becomes_true(5s, () => tab.is_visible("Has a place"))
+    expect tab.texts(css(".steps strong")) == ["11:30 AM", "1:20 PM", "1:30 PM", "2:15 PM"]
+    expect tab.texts(css(".steps .task")) == [
+      "Shape the dough",
+      "Arrive at the yard",
+      "Into the oven, at 242 °C",
+      "Out of the oven, at 218 °C",
+    ]
+    expect tab.texts(css(".countdown")) == ["Shape the dough in 2 h 30 min."]
+
+    baker.send(placing(baker, monday, rye, 60))
+    expect becomes_true(5s, () => tab.is_visible("12:00 PM"))
+    tab.hide()
+    wait(5h + 5m)
+    tab.show()
+    expect becomes_true(5s, () => tab.is_visible("It comes out in 40 min."))
+    expect not tab.is_visible("Withdraw Rye")
+  })
+}
+
+test "an overnight rise names its day, even as the clocks change, and a pie has no shaping"
+    with test_tabs {
+  play(() => {
+    (ann, baker) = (joined("ann"), signed_in("baker"))
+    sunday = baker.send(Server.days.add("Europe/Paris", march(28), setup()))
+    for rise in [16 * 60, 0] {
+      id = ask_for(ann, sunday, Bake {
+        dish: "Loaf",
+        needs: needs(1, 200, 250, 45, rise: rise),
+        note: "",
+      })
+
+      baker.send(placing(baker, sunday, id, 30))
+    }
+
+    expect ann.open_tab("/bakes").texts(css(".steps strong"))
+      == ["Saturday 8:30 PM", "1:20 PM", "1:30 PM", "2:15 PM", "1:20 PM", "1:30 PM", "2:15 PM"]
+  })
+}
+
+test "a neighbor changes a request, reads why it's declined, asks again and withdraws"
+    with test_tabs {
+  play(() => {
+    (ann, baker) = (joined("ann"), signed_in("baker"))
+    monday = add_day(baker)
+    (rye, tab) = (ask_for(ann, monday, bread()), ann.open_tab("/bakes"))
+    tab.click("Change Rye")
+    tab.click("One tin fewer")
+    tab.click("Save changes")
+    expect tab.address() == "/bakes" and my(ann, rye).bake == bread(tins: 3)
+
+    baker.send(Server.yard.decline(seen(baker, monday, rye), "Try two tins."))
+    expect becomes_true(5s, () => tab.is_visible("The baker says: “Try two tins.”"))
+    wait(1s)
+    tab.click("Ask again for Rye")
+    tab.click("One tin fewer")
+    tab.click("Ask for room on Monday, Mar 1")
+    expect tab.texts(css(".request .badge")) == ["Declined", "Waiting for the baker"]
+    expect ann.send(Server.requests.mine())[1].bake == bread(tins: 2)
+
+    tab.click("Withdraw Rye")
+    tab.click(css("dialog button", text: "Withdraw"))
+    expect tab.texts(css(".earlier small")) == ["Monday, Mar 1 · You withdrew it"]
+  })
+}
+
+test "once a day is over, its requests are listed as earlier ones" with test_tabs {
+  play(() => {
+    (ann, baker) = (joined("ann"), signed_in("baker"))
+    monday = add_day(baker)
+    baker.send(placing(baker, monday, ask_for(ann, monday, bread()), 45))
+    _ = ask_for(ann, monday, bread("Spelt"))
+    wait(12h)
+    tab = ann.open_tab("/bakes")
+    expect tab.count(css(".request")) == 0
+    expect tab.texts(css(".earlier small")) == [
+      "Monday, Mar 1 · The day passed without an answer",
+      "Monday, Mar 1 · Its slot was 1:45 PM",
+    ]
   })
 }

@@ -5,6 +5,8 @@ import site
 import ./layout { Shell }
 import ./account_screen
 import ./ask_screen
+import ./bakes_screen
+import ./change_screen
 import ./people_screen
 import ./reset_screens
 import ./sign_in { SignInForm }

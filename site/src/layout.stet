@@ -34,6 +34,9 @@ pub view Shell(children: view()) in Layout {
       <a class="brand" href="/"><Icon name={icons.flame}/>"Room in the Oven"</a>
       <nav>
         <a href="/" aria-current={current("")}><Icon name={icons.hand}/>"Ask for room"</a>
+        <a href="/bakes" aria-current={current("bakes")}>
+          <Icon name={icons.croissant}/>"My bakes"
+        </a>
         if @me?.is_baker == true {
           <a href="/people" aria-current={current("people")}><Icon name={icons.users}/>"People"</a>
         }

@@ -1,6 +1,7 @@
 // Dates, times and amounts, as the screens write them.
 import locale
 import ../../share/opening { Opening }
+import ../../share/plan { Needs }
 import ../../src/days { Day }
 
 // The time on the bakery's clock, this many minutes after the oven opens.
@@ -24,4 +25,20 @@ pub fn cooling(day: Day) -> Text {
   (opening, oven) = (day.opening, day.oven)
   first: Text = "{oven.start_heat} °C at {clock(opening, 0)}"
   "The oven cools from {first} to {oven.heat_at(oven.closing())} °C at {clock(opening, oven.closing())}."
+}
+
+pub fn length(minutes: Int) -> Text {
+  match (minutes / 60, minutes % 60) {
+    (0, rest) => "{rest} min"
+    (hours, 0) => "{hours} h"
+    (hours, rest) => "{hours} h {rest} min"
+  }
+}
+
+pub fn tins(count: Int) -> Text { count.with_noun("tin", "tins") }
+
+pub fn needs(wanted: Needs) -> Text {
+  heat: Text = "{wanted.heat.coolest}–{wanted.heat.hottest} °C"
+  rise: Text = if wanted.rise_minutes == 0 { "" } else { " · rises {length(wanted.rise_minutes)}" }
+  "{tins(wanted.tins)} · {heat} · bakes {length(wanted.bake_minutes)}{rise}"
 }

@@ -1,0 +1,134 @@
+// A neighbor's own requests, with the baker's answers.
+import calls
+import router
+import widgets/dialog
+import ../../share/bake { stay_of }
+import ../../src/requests { MyRequest }
+import ./carried_bake
+import ./itinerary { Itinerary }
+import ./layout { Shell }
+import ./wording
+
+fn is_over(request: MyRequest) -> Bool { request.now >= request.day.oven.closing() }
+
+fn is_current(request: MyRequest) -> Bool {
+  not is_over(request) and request.status is not :withdrawn
+}
+
+view BakesScreen() at "/bakes" in Shell {
+  live mine = await Server.requests.mine()
+  live current = @mine.filter(is_current)
+  live earlier = @mine.filter(request => not is_current(request)).reversed()
+
+  <title>"My bakes"</title>
+  <header>
+    <h1>"My bakes"</h1>
+    <a class="button" href="/">"Ask for more room"</a>
+  </header>
+  if @current.is_empty() {
+    <p class="empty">
+      "You have nothing coming up. When you ask for room, the baker's answer will be here."
+    </p>
+  }
+  for request in @current { <RequestCard request={request}/> }
+  if not @earlier.is_empty() {
+    <section>
+      <h2>"Earlier"</h2>
+      <ul class="list earlier">
+        for request in @earlier {
+          <li>
+            <div>
+              {request.bake.dish}
+              <small>"{wording.date(request.day.opening)} · {outcome(request)}"</small>
+            </div>
+            <AskAgain request={request}/>
+          </li>
+        }
+      </ul>
+    </section>
+  }
+}
+
+fn outcome(request: MyRequest) -> Text {
+  match request.status {
+    :waiting => "The day passed without an answer"
+    :placed(start) => "Its slot was {wording.clock(request.day.opening, start)}"
+    :declined(reason) => "Declined: “{reason}”"
+    :withdrawn => "You withdrew it"
+  }
+}
+
+view RequestCard(request: MyRequest) {
+  live bake = request.bake
+
+  <article class="card stack request" aria-label={@bake.dish}>
+    <div class="row">
+      <hgroup>
+        <h2>{@bake.dish}</h2>
+        <p>{wording.date(request.day.opening)}</p>
+      </hgroup>
+      match request.status {
+        :placed(_) => <span class="badge success end">"Has a place"</span>
+        :declined(_) => <span class="badge end">"Declined"</span>
+        else => <span class="badge warning end">"Waiting for the baker"</span>
+      }
+    </div>
+    if stay_of(request.id, @bake, request.status) is some(stay) {
+      <Itinerary day={request.day} stay={stay} now={request.now}/>
+    } else if request.status is :declined(reason) {
+      <p class="baker-note">"The baker says: “{reason}”"</p>
+    } else {
+      <p>"Wait for her answer before you start. Your times will show here."</p>
+    }
+    if request.status.is_open() and not request.day.note.is_blank() {
+      <p class="baker-note">"The baker says: “{request.day.note}”"</p>
+    }
+    <div class="row request-foot">
+      <p class="muted needs">{wording.needs(@bake.needs)}</p>
+      <RequestButtons request={request}/>
+    </div>
+  </article>
+}
+
+view RequestButtons(request: MyRequest) {
+  live dish = request.bake.dish
+  live decision = calls.deciding_on(request.version)
+
+  fn withdraw() {
+    detail = "Any place that it has in the oven will be free for someone else."
+    if await dialog.confirm(
+      "Withdraw {@dish}?",
+      detail: detail,
+      accept: "Withdraw",
+      decline: "Keep it",
+      is_destructive: true,
+    ) {
+      await Server.requests.withdraw(@decision.seen)
+    }
+  }
+
+  <div class="row end">
+    match request.status {
+      :waiting => <a class="button" href="/bakes/{request.id}" aria-label="Change {@dish}">
+        "Change"
+      </a>
+      :declined(_) => <AskAgain request={request}/>
+      else => {}
+    }
+    if request.may_withdraw {
+      <button aria-label="Withdraw {@dish}" on.click={await withdraw()}>"Withdraw"</button>
+    }
+  </div>
+}
+
+view AskAgain(request: MyRequest) {
+  <button
+    aria-label="Ask again for {request.bake.dish}"
+    on.click={
+      carried_bake.carry(request.bake)
+      router.push("/")
+    }
+  >
+    "Ask again"
+  </button>
+}
