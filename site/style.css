@@ -48,6 +48,16 @@ button.large { width: 100%; min-height: 3.25rem; font-size: 1.1rem; white-space:
 .request .badge { font-size: 0.9rem; padding: 0.3rem 0.8rem }
 .request-foot { padding-top: 0.9rem; border-top: 1px solid var(--border) }
 
+/* The baker reads these screens at arm's length, and presses them with floury thumbs. */
+.yard { font-size: 1.25rem }
+.yard :is(button, .button, input, textarea) { min-height: 3.75rem; font-size: 1em }
+.yard :is(button, .button):not(.tile) { padding-inline: 1.2em; white-space: normal }
+.yard :is(label, p, .field-error, .form-error) { font-size: 1em }
+.yard dialog { width: 44rem; font-size: 1em }
+.yard dialog form { max-width: none }
+.yard dialog footer > * { flex: 1 1 auto }
+.day-fields { display: grid; grid-template-columns: repeat(auto-fit, minmax(12.5rem, 1fr)); gap: 1rem; align-items: start }
+
 .sign-in-dialog { width: 26rem }
 .sign-in-dialog .card { padding: 0; border: 0; box-shadow: none; background: none }
 .sign-in-dialog > button { width: 100%; margin-top: 0.5rem }

@@ -11,6 +11,29 @@ import ./days { Day }
 import ./requests { Version }
 import ./state { OvenDay, Request, State }
 
+pub data DaySummary { day: Day, waiting: Int, placed: Int }
+
+// Each list begins with the day that's nearest to now.
+pub data Calendar { coming: List<DaySummary>, recent: List<DaySummary> }
+
+export query calendar(baker: Staff, db: State, now: Now) -> Calendar {
+  coming = db.days.all_by(it => it.closes_at).after(now).keys()
+  recent = db.days.all_by(it => it.closes_at).through(now).reversed().limit(8).keys()
+  Calendar {
+    coming: coming.map(id => summary(db, baker, id)),
+    recent: recent.map(id => summary(db, baker, id)),
+  }
+}
+
+fn summary(db: State, baker: Staff, day_id: Str) -> DaySummary {
+  asked = access.requests_on(db, baker, day_id)
+  DaySummary {
+    day: days.shown(day_id, days.find(db, day_id)),
+    waiting: asked.count(((_, request)) => request.status is :waiting),
+    placed: asked.count(((_, request)) => request.status is :placed(_)),
+  }
+}
+
 pub data Entry { key id: Text, version: Version, neighbor: Text, bake: Bake, status: Status }
 
 // `now` is in the oven's minutes. Those who asked first come first.

@@ -1,5 +1,6 @@
 import calls { Edit, ExportCall }
 import tasks
+import test_tabs { css }
 import server/scenarios { TestClient, anonymous, kill, start, wait }
 import ./account { joined, signed_in }
 import ./days { add_day, refusal }
@@ -117,6 +118,7 @@ test "a neighbor can't see the board, or decide even their own request" {
   play(() => {
     (ann, monday) = (joined("ann"), add_day(signed_in("baker")))
     own = Seen.of(my(ann, ask_for(ann, monday, bread())).version)
+    expect ann.send(Server.yard.calendar()) fails e and e.kind is :forbidden
     expect ann.send(Server.yard.board(monday)) fails e and e.kind is :forbidden
     for call in [
       Server.yard.place(own, 30),
@@ -174,5 +176,46 @@ test "a move is all or nothing if the server crashes or its disk fails, and it o
     kill()
     start([])
     expect my(ann, rye).status == :placed(60)
+  })
+}
+
+// ## Through the page
+
+test "the baker adds a day, after a mistake" with test_tabs {
+  play(() => {
+    tab = signed_in("baker").open_tab("/oven")
+    expect tab.has_text(css("main"), "No day is set.")
+    tab.click("Add a day")
+    tab.type("Date", "2027-02-27")
+    tab.type("Your loaves are out at", "14:30")
+    tab.type("Heat then, in °C", "220")
+    tab.type("Hours to lend it", "2")
+    expect tab.is_visible("By closing it should be down to 167 °C.")
+    tab.click("Open it to the neighbors")
+    expect tab.is_visible("The oven would have closed already.")
+    tab.type("Date", "2027-03-06")
+    tab.click("Open it to the neighbors")
+    tab.visit("/oven")
+    expect tab.texts(css(".day-link strong")) == ["Saturday, Mar 6"]
+    expect tab.texts(css(".day-link .muted")) == ["2:30 PM to 4:30 PM, from 220 °C"]
+  })
+}
+
+test "each day counts its own waiting and placed requests" with test_tabs {
+  play(() => {
+    (ann, baker) = (joined("ann"), signed_in("baker"))
+    (tuesday, monday) = (add_day(baker, 2), add_day(baker))
+    ids = List.filled_by(5, _ => ask_for(ann, monday, bread()))
+    baker.send(placing(baker, monday, ids[0], 30))
+    baker.send(Server.yard.decline(seen(baker, monday, ids[1]), "Sorry"))
+    withdraw_now(ann, ids[2])
+    _ = ask_for(ann, tuesday, bread())
+    tab = baker.open_tab("/oven")
+    expect tab.texts(css(".counts span")) == ["2 waiting", "1 placed", "1 waiting", "0 placed"]
+    tab.close()
+
+    wait(12h)
+    expect baker.open_tab("/oven").texts(css(".counts span"))
+      == ["1 waiting", "0 placed", "1 placed"]
   })
 }

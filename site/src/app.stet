@@ -7,6 +7,7 @@ import ./account_screen
 import ./ask_screen
 import ./bakes_screen
 import ./change_screen
+import ./days_screen
 import ./people_screen
 import ./reset_screens
 import ./sign_in { SignInForm }

@@ -33,6 +33,9 @@ pub view Shell(children: view()) in Layout {
     <header>
       <a class="brand" href="/"><Icon name={icons.flame}/>"Room in the Oven"</a>
       <nav>
+        if @me?.is_baker == true {
+          <a href="/oven" aria-current={current("oven")}><Icon name={icons.flame}/>"Oven days"</a>
+        }
         <a href="/" aria-current={current("")}><Icon name={icons.hand}/>"Ask for room"</a>
         <a href="/bakes" aria-current={current("bakes")}>
           <Icon name={icons.croissant}/>"My bakes"
