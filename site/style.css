@@ -56,6 +56,15 @@ button.large { width: 100%; min-height: 3.25rem; font-size: 1.1rem; white-space:
 .yard dialog { width: 44rem; font-size: 1em }
 .yard dialog form { max-width: none }
 .yard dialog footer > * { flex: 1 1 auto }
+.board { display: grid; grid-template-columns: minmax(0, 1fr); gap: 1.25rem; align-items: start; --plot-height: 8.5rem }
+.board .heading { grid-column: 1 / -1 }
+.board .chart { font-size: 1.05rem }
+.planner { display: grid; grid-template-columns: minmax(0, 1fr); gap: 1rem; overflow-wrap: anywhere }
+@media (min-width: 62rem) {
+  .board { grid-template-columns: 19rem minmax(0, 1fr) }
+  .planner { grid-area: 2 / 2; position: sticky; top: 4rem }
+}
+
 .day-fields { display: grid; grid-template-columns: repeat(auto-fit, minmax(12.5rem, 1fr)); gap: 1rem; align-items: start }
 
 .sign-in-dialog { width: 26rem }

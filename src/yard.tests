@@ -1,7 +1,8 @@
 import calls { Edit, ExportCall }
 import tasks
-import test_tabs { css }
-import server/scenarios { TestClient, anonymous, kill, start, wait }
+import test_tabs { BrowserTab, css }
+import server/scenarios { TestClient, anonymous, becomes_true, kill, start, wait }
+import ../share/plan { Needs, needs }
 import ./account { joined, signed_in }
 import ./days { add_day, refusal }
 import ./main { play }
@@ -217,5 +218,69 @@ test "each day counts its own waiting and placed requests" with test_tabs {
     wait(12h)
     expect baker.open_tab("/oven").texts(css(".counts span"))
       == ["1 waiting", "0 placed", "1 placed"]
+  })
+}
+
+fn bake(dish: Str, wanted: Needs) -> Bake { Bake { dish, needs: wanted, note: "" } }
+
+// Monday's hearth has Rye from 13:30 to 14:15, Buns from 14:15 to 14:35, and Stew from 17:00 to
+// 19:30. Spelt, Pie and Meringues are waiting, and a cake has been withdrawn.
+pub fn busy_monday(baker: TestClient) -> Text {
+  (monday, ann, bo) = (add_day(baker), joined("Ann"), joined("Bo"))
+  stew = ask_for(ann, monday, bake("Stew", needs(2, 100, 165, 150)))
+  _ = ask_for(bo, monday, bread("Spelt", tins: 5))
+  rye = ask_for(ann, monday, bread("Rye", tins: 8))
+  buns = ask_for(bo, monday, bake("Buns", needs(3, 180, 220, 20, rise: 60)))
+  _ = ask_for(ann, monday, bake("Pie", needs(11, 165, 260, 25)))
+  _ = ask_for(bo, monday, bake("Meringues", needs(4, 90, 120, 90)))
+  for (id, minute) in [(stew, 240), (rye, 30), (buns, 75)] {
+    baker.send(placing(baker, monday, id, minute))
+  }
+
+  withdraw_now(bo, ask_for(bo, monday, bread("Cake")))
+  monday
+}
+
+fn open_busy_monday() -> BrowserTab {
+  baker = signed_in("baker")
+  baker.open_tab("/oven/{busy_monday(baker)}")
+}
+
+fn style_of(tab: BrowserTab, dish: Str) -> Text {
+  tab.attribute(css(".block", text: dish), "style") else ""
+}
+
+test "the board lists who is waiting in the order they asked, and draws what's placed"
+    with test_tabs {
+  play(() => {
+    tab = open_busy_monday()
+    expect tab.texts(css(".lists h2")) == ["Waiting 3", "Placed 3", "Declined or withdrawn 1"]
+    expect tab.texts(css(".waiting strong")) == ["Spelt", "Pie", "Meringues"]
+    expect tab.texts(css(".waiting .who")) == ["Bo · 5 tins", "Ann · 11 tins", "Bo · 4 tins"]
+    expect tab.texts(css(".placed strong")) == ["Rye", "Buns", "Stew"]
+    expect tab.texts(css(".placed .when"))
+      == ["1:30 PM to 2:15 PM", "2:15 PM to 2:35 PM", "5:00 PM to 7:30 PM"]
+    expect tab.count(css(".block")) == 3
+    expect style_of(tab, "Rye") == "left: 6.25%; width: 9.375%; top: 0lh; height: 8lh;"
+    expect style_of(tab, "Stew") == "left: 50%; width: 31.25%; top: 0lh; height: 2lh;"
+  })
+}
+
+test "the board follows the afternoon, and says what comes out and goes in next" with test_tabs {
+  play(() => {
+    tab = open_busy_monday()
+    expect tab.texts(css(".next-up h2")) == ["Next, at 1:30 PM, in 4 h 30 min"]
+    tab.hide()
+    wait(5h)
+    tab.show()
+    expect becomes_true(5s, () => tab.is_visible("Next, at 2:15 PM, in 15 min"))
+    expect tab.texts(css(".chore"))
+      == ["Take out Rye for Ann, 8 tins", "Put in Buns for Bo, 3 tins"]
+    expect tab.texts(css(".heading p")) == ["1:00 PM to 9:00 PM · now about 225 °C, with 8 tins in"]
+    expect tab.attribute(css(".past"), "style") == "width: 12.5%;"
+    tab.hide()
+    wait(7h)
+    tab.show()
+    expect becomes_true(5s, () => tab.is_visible("This day is over."))
   })
 }

@@ -6,6 +6,7 @@ import ./layout { Shell }
 import ./account_screen
 import ./ask_screen
 import ./bakes_screen
+import ./board_screen
 import ./change_screen
 import ./days_screen
 import ./people_screen

@@ -1,7 +1,7 @@
 // Dates, times and amounts, as the screens write them.
 import locale
 import ../../share/opening { Opening }
-import ../../share/plan { Needs }
+import ../../share/plan { Heat, Needs }
 import ../../src/days { Day }
 
 // The time on the bakery's clock, this many minutes after the oven opens.
@@ -37,8 +37,9 @@ pub fn length(minutes: Int) -> Text {
 
 pub fn tins(count: Int) -> Text { count.with_noun("tin", "tins") }
 
+pub fn heat(range: Heat) -> Text { "{range.coolest}–{range.hottest} °C" }
+
 pub fn needs(wanted: Needs) -> Text {
-  heat: Text = "{wanted.heat.coolest}–{wanted.heat.hottest} °C"
   rise: Text = if wanted.rise_minutes == 0 { "" } else { " · rises {length(wanted.rise_minutes)}" }
-  "{tins(wanted.tins)} · {heat} · bakes {length(wanted.bake_minutes)}{rise}"
+  "{tins(wanted.tins)} · {heat(wanted.heat)} · bakes {length(wanted.bake_minutes)}{rise}"
 }

@@ -1,0 +1,18 @@
+/* A line of text is as tall as one tin's row. */
+.hearth {
+  position: relative; height: 12lh; font-size: 0.8rem; line-height: 0.95rem;
+  background: repeating-linear-gradient(transparent 0 calc(1lh - 1px), var(--border) 0 1lh);
+}
+
+.hearth .block.plain {
+  position: absolute; display: block; min-width: 0; min-height: 0; padding: 0; overflow: hidden;
+  border: 0; border-radius: 0.3rem; outline: 1px solid var(--card); outline-offset: -1px;
+  background: light-dark(#7a5238, #c99f78); color: light-dark(#fff, #21160d); font: inherit; font-weight: 600;
+}
+
+.block span { display: block; padding-inline: 0.2rem; overflow: hidden; text-overflow: ellipsis; white-space: nowrap; text-align: center }
+.hearth .block.faded { background: light-dark(#d9cbbb, #54473b); color: var(--foreground); pointer-events: none }
+.hearth .block.chosen { background: var(--primary); color: var(--primary-foreground); pointer-events: none }
+
+.past { position: absolute; inset: 0 auto 0 0; border-right: 2px solid var(--foreground); background: color-mix(in srgb, var(--card) 45%, transparent); pointer-events: none }
+.past span { position: absolute; bottom: 100%; left: 100%; translate: -50% 0; font-size: 0.9rem; font-weight: 700 }

@@ -1,0 +1,50 @@
+// The hearth through the afternoon, which is drawn under the cooling curve.
+import ../../share/oven { hearth_tins }
+import ../../share/plan { Plan }
+import ../../src/yard { Board }
+import ./heat_chart { across }
+import ./hearth_layout { Block }
+import ./wording
+
+pub view Hearth(board: Board, plan: Plan, picked: Str, on.pick: Text) {
+  live oven = board.day.oven
+
+  <div class="hearth" role="group" aria-label="The hearth, with room for {hearth_tins} tins">
+    for block in hearth_layout.blocks(plan.stays) key (block.stay.id, block.row) {
+      entry = board.entries.first_where(it => it.id == block.stay.id) else continue
+      <BakeBlock
+        board={board}
+        block={block}
+        dish={entry.bake.dish}
+        class.chosen={entry.id == picked}
+        class.faded={picked != "" and entry.id != picked}
+        on.click={
+          event.stop_propagation()
+          on.pick(entry.id)
+        }
+      />
+    }
+  </div>
+  if 0 <= board.now < @oven.closing() {
+    <div class="past" style.width="{across(@oven, board.now)}%"><span>"Now"</span></div>
+  }
+}
+
+// The lists have a larger button for each bake, so the keyboard skips these.
+view BakeBlock(board: Board, block: Block, dish: Str, ...button) {
+  live oven = board.day.oven
+  live stay = block.stay
+
+  <button
+    class="plain block"
+    tabindex="-1"
+    title="{dish}, {wording.span(board.day.opening, @stay.start, @stay.end())}"
+    style.left="{across(@oven, @stay.start)}%"
+    style.width="{across(@oven, @stay.needs.bake_minutes)}%"
+    style.top="{block.row}lh"
+    style.height="{block.rows}lh"
+    ...
+  >
+    <span>{dish}</span>
+  </button>
+}

@@ -1,0 +1,62 @@
+// A day's requests, each as a large button that picks it.
+import ../../src/yard { Board, Entry }
+import ./board_rules { stay_for }
+import ./wording
+
+pub view RequestLists(board: Board, picked: Str, on.pick: Text) {
+  live waiting = board.entries.filter(entry => entry.status is :waiting)
+  live placed = board.entries
+    .filter(entry => entry.status is :placed(_))
+    .sorted_by(entry => stay_for(entry)?.start else 0)
+  live closed = board.entries.filter(entry => not entry.status.is_open())
+
+  <div class="lists" tabindex="-1">
+    <section class="waiting">
+      <h2>"Waiting " <small>"{@waiting.size}"</small></h2>
+      if @waiting.is_empty() { <p class="muted">"Nobody is waiting."</p> }
+      <Buttons board={board} entries={@waiting} picked={picked} on.pick={on.pick(value)}/>
+    </section>
+    <section class="placed">
+      <h2>"Placed " <small>"{@placed.size}"</small></h2>
+      if @placed.is_empty() { <p class="muted">"The hearth is empty."</p> }
+      <Buttons board={board} entries={@placed} picked={picked} on.pick={on.pick(value)}/>
+    </section>
+    if not @closed.is_empty() {
+      <section class="closed">
+        <h2>"Declined or withdrawn " <small>"{@closed.size}"</small></h2>
+        <Buttons board={board} entries={@closed} picked={picked} on.pick={on.pick(value)}/>
+      </section>
+    }
+  </div>
+}
+
+view Buttons(board: Board, entries: List<Entry>, picked: Str, on.pick: Text) {
+  for entry in entries {
+    <RequestButton
+      board={board}
+      entry={entry}
+      aria-pressed={entry.id == picked}
+      on.click={on.pick(entry.id)}
+    />
+  }
+}
+
+view RequestButton(board: Board, entry: Entry, ...button) {
+  live needs = entry.bake.needs
+
+  <button class="tile" ...>
+    if stay_for(entry) is some(stay) {
+      <span class="when">{wording.span(board.day.opening, stay.start, stay.end())}</span>
+    }
+    <strong>{entry.bake.dish}</strong>
+    <span class="who">"{entry.neighbor} · {wording.tins(@needs.tins)}"</span>
+    match entry.status {
+      :waiting => <small>
+        "{wording.heat(@needs.heat)} for {wording.length(@needs.bake_minutes)}"
+      </small>
+      :declined(_) => <small>"Declined"</small>
+      :withdrawn => <small>"Withdrawn"</small>
+      :placed(_) => {}
+    }
+  </button>
+}
