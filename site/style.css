@@ -15,6 +15,9 @@
 h1 { font-size: clamp(1.9rem, 5vw, 2.6rem); letter-spacing: -0.01em }
 h2 { font-family: var(--font-heading); font-size: 1.55rem }
 
+/* Cards and forms space their parts with gaps. */
+:is(.card, .yard) :is(h2, p), .yard section > *, form > p { margin-block: 0 }
+
 .brand { display: flex; align-items: center; gap: 0.4rem; font: 700 1.2rem var(--font-heading); color: var(--foreground); text-decoration: none }
 .account-link { display: flex; align-items: center; gap: 0.5rem; color: inherit; text-decoration: none }
 
@@ -37,7 +40,7 @@ button.large { width: 100%; min-height: 3.25rem; font-size: 1.1rem; white-space:
 
 .bake-form { display: grid; gap: 1.25rem; max-width: none; align-items: start }
 .bake-form > * { min-width: 0 }
-.verdict { font: 600 1.2rem var(--font-heading); margin-bottom: 0.3rem }
+.verdict { font: 600 1.2rem / 1.5 var(--font-heading) }
 @media (min-width: 60rem) {
   .bake-form { grid-template: auto auto 1fr / 6fr 5fr; row-gap: 1rem; --plot-height: 12.5rem }
   .bake-form > * { grid-column: 2 }
@@ -56,15 +59,20 @@ button.large { width: 100%; min-height: 3.25rem; font-size: 1.1rem; white-space:
 .yard dialog { width: 44rem; font-size: 1em }
 .yard dialog form { max-width: none }
 .yard dialog footer > * { flex: 1 1 auto }
+body:has(.yard) dialog.confirm :is(p, button) { font-size: 1.25rem }
+body:has(.yard) dialog.confirm button { flex: 1 1 auto; min-height: 3.75rem }
 .board { display: grid; grid-template-columns: minmax(0, 1fr); gap: 1.25rem; align-items: start; --plot-height: 8.5rem }
 .board .heading { grid-column: 1 / -1 }
 .board .chart { font-size: 1.05rem }
-.planner { display: grid; grid-template-columns: minmax(0, 1fr); gap: 1rem; overflow-wrap: anywhere }
+.planner { display: grid; grid-template-columns: minmax(0, 1fr); gap: 1rem; overflow-wrap: anywhere; outline: none; scroll-margin-top: 4rem }
+@media (max-width: 40rem) { .board { --plot-height: 6.5rem } }
 @media (min-width: 62rem) {
   .board { grid-template-columns: 19rem minmax(0, 1fr) }
   .planner { grid-area: 2 / 2; position: sticky; top: 4rem }
 }
 
+.usual-note { justify-content: start; align-content: center; text-align: start; white-space: normal; font-weight: 400 }
+.yard .card { --gap: 0.7rem }
 .day-fields { display: grid; grid-template-columns: repeat(auto-fit, minmax(12.5rem, 1fr)); gap: 1rem; align-items: start }
 
 .sign-in-dialog { width: 26rem }

@@ -284,3 +284,134 @@ test "the board follows the afternoon, and says what comes out and goes in next"
     expect becomes_true(5s, () => tab.is_visible("This day is over."))
   })
 }
+
+fn pick(tab: BrowserTab, dish: Str) { tab.click(css(".lists strong", text: dish)) }
+
+test "picking a request lights up where both heat and space suit it, and she places it there"
+    with test_tabs {
+  play(() => {
+    tab = open_busy_monday()
+    expect tab.count(css(".lit")) == 0
+    pick(tab, "Pie")
+    expect tab.texts(css(".fits"))
+      == ["It fits from 1:00 PM to 1:25 PM and from 2:45 PM to 4:10 PM."]
+    expect tab.texts(css(".times strong"))
+      == ["1:00 PM", "2:45 PM", "3:00 PM", "3:15 PM", "3:30 PM", "3:45 PM"]
+    expect tab.texts(css(".times small"))[0] == "260° → 245°"
+    expect tab.count(css(".lit")) == 2 and tab.is_disabled("Tap a time")
+
+    tab.click("3:00 PM")
+    expect style_of(tab, "Pie").starts_with("left: 25%;")
+    tab.click("Place at 3:00 PM")
+    expect tab.texts(css(".placed strong")) == ["Rye", "Buns", "Pie", "Stew"]
+    expect tab.is_visible("Pie goes in at 3:00 PM.") and tab.count(css(".lit")) == 0
+  })
+}
+
+test "the lit stretch is drawn where the meringues fit, and tapping it chooses a time"
+    with test_tabs {
+  play(() => {
+    tab = open_busy_monday()
+    pick(tab, "Meringues")
+
+    // That's from 18:45 to 20:45, of the eight hours from 13:00.
+    expect tab.attribute(css(".lit"), "style") == "left: 71.875%; width: 25%;"
+    width = tab.bounding_box(css(".chart")).width
+    for (share, button) in [
+      (0.5, "Tap a time"), (0.73, "Place at 6:45 PM"), (0.95, "Place at 7:15 PM"),
+    ] {
+      tab.point_at(css(".chart"), width * share, 100.0)
+      tab.pointer_down()
+      tab.pointer_up()
+      expect tab.texts(css(".actions .primary")) == [button]
+    }
+  })
+}
+
+test "a request that doesn't fit says why, until she makes room" with test_tabs {
+  play(() => {
+    tab = open_busy_monday()
+    expect tab.count(css(".waiting .badge")) == 1
+    pick(tab, "Spelt")
+    expect tab.texts(css(".decision .alert"))
+      == ["There's only room for 4 tins while the heat suits it."]
+
+    pick(tab, "Rye")
+    tab.click("Back to waiting")
+    tab.click("Put it back")
+    pick(tab, "Spelt")
+    expect tab.texts(css(".times strong")) == ["1:30 PM", "1:45 PM", "2:00 PM"]
+    tab.hide()
+    wait(3h + 1m)
+    tab.show()
+    expect becomes_true(
+      5s,
+      () => tab.is_visible("It's too late for this to be ready while the heat suits it."),
+    )
+  })
+}
+
+test "the baker declines only with a note, which she can tap, and can think again" with test_tabs {
+  play(() => {
+    tab = open_busy_monday()
+    pick(tab, "Spelt")
+    tab.click("Decline…")
+    tab.click("Decline it")
+    expect tab.is_visible("Write them a note of up to 300 characters.")
+    tab.click("I could fit fewer tins. Please ask again.")
+    tab.click("Decline it")
+    expect signed_in("Bo")
+      .open_tab("/bakes")
+      .has_text(css("main"), "“I could fit fewer tins. Please ask again.”")
+
+    expect signed_in("Ann").open_tab("/bakes").texts(css(".request h2")) == ["Rye", "Stew", "Pie"]
+
+    pick(tab, "Spelt")
+    tab.click("Reopen it")
+    expect tab.texts(css(".waiting strong")) == ["Spelt", "Pie", "Meringues"]
+    pick(tab, "Cake")
+    expect tab.is_visible("Bo has withdrawn it.") and tab.count(css(".actions")) == 0
+  })
+}
+
+test "a move that's overtaken on a slow connection is refused, and the old slot stands"
+    with test_tabs {
+  play(() => {
+    (ann, baker) = (joined("ann"), signed_in("baker"))
+    monday = add_day(baker)
+    (pie, tart) = (needs(12, 150, 260, 30), needs(1, 150, 260, 30))
+    (pie_id, tart_id) =
+      (ask_for(ann, monday, bake("Pie", pie)), ask_for(ann, monday, bake("Tart", tart)))
+    baker.send(placing(baker, monday, pie_id, 0))
+    tab = baker.open_tab("/oven/{monday}")
+    pick(tab, "Pie")
+    tab.click("3:00 PM")
+    tab.set_network(:late_request(2s))
+    tab.click("Move to 3:00 PM")
+    baker.send(placing(baker, monday, tart_id, 135))
+
+    why = "The hearth is too full for part of that time. Pie keeps its old slot."
+    expect becomes_true(10s, () => tab.has_text(css("body"), why))
+    expect tab.texts(css(".placed .when")) == ["1:00 PM to 1:30 PM", "3:15 PM to 3:45 PM"]
+    expect tab.is_disabled("Tap a time") and my(ann, pie_id).status == :placed(0)
+  })
+}
+
+test "the baker is stopped once if a request changes while she's looking at it" with test_tabs {
+  play(() => {
+    (ann, baker) = (joined("ann"), signed_in("baker"))
+    monday = add_day(baker)
+    (rye, tab) = (ask_for(ann, monday, bread()), baker.open_tab("/oven/{monday}"))
+    pick(tab, "Rye")
+    tab.click("1:45 PM")
+    _ = ann.send(Server.requests.change(rye, Edit.of(bread(), bread(tins: 12))))
+    wait(5s)
+    tab.click("Place at 1:45 PM")
+    expect tab.has_text(css("body"), "has changed since") and my(ann, rye).status is :waiting
+
+    tab.set_network(:lost_reply(1))
+    tab.click("Place at 1:45 PM")
+    expect becomes_true(45s, () => tab.is_visible("Rye goes in at 1:45 PM."))
+    expect my(ann, rye).status == :placed(45)
+  })
+}

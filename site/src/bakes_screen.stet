@@ -15,9 +15,14 @@ fn is_current(request: MyRequest) -> Bool {
   not is_over(request) and request.status is not :withdrawn
 }
 
+// On each day, the bakes that have a slot come first, in the order that they go in.
+fn place_in_line(request: MyRequest) -> (Moment, Int) {
+  (request.day.opening.at, if request.status is :placed(start) { start } else { Int.max_value() })
+}
+
 view BakesScreen() at "/bakes" in Shell {
   live mine = await Server.requests.mine()
-  live current = @mine.filter(is_current)
+  live current = @mine.filter(is_current).sorted_by(place_in_line)
   live earlier = @mine.filter(request => not is_current(request)).reversed()
 
   <title>"My bakes"</title>

@@ -1,7 +1,9 @@
 // What the baker's screen works out from a day's requests.
 import ../../share/bake { stay_of }
-import ../../share/plan { Plan, Stay }
+import ../../share/plan { Needs, Plan, Start, Stay }
+import ../../share/slots
 import ../../src/yard { Board, Entry }
+import ./wording
 
 pub fn stay_for(entry: Entry) -> Stay? { stay_of(entry.id, entry.bake, entry.status) }
 
@@ -11,6 +13,39 @@ pub fn plan_of(board: Board) -> Plan {
 
 pub fn is_open(board: Board) -> Bool {
   not board.day.is_called_off and board.now < board.day.oven.closing()
+}
+
+pub fn may_place(board: Board, entry: Entry) -> Bool { is_open(board) and entry.status.is_open() }
+
+pub fn starts_for(board: Board, entry: Entry) -> List<Start> {
+  if not may_place(board, entry) { return [] }
+  slots.open_starts(plan_of(board), entry.id, entry.bake.needs, board.now)
+}
+
+// The start whose stay has this minute nearest to its middle, if any stay has it.
+pub fn start_around(minute: Int, starts: [Start], bake_minutes: Int) -> Start? {
+  covering = starts.filter(start => start <= minute <= start + bake_minutes)
+  covering.min_by(start => (start + bake_minutes / 2 - minute).abs())
+}
+
+// For a request that has no open start.
+pub fn why_no_slot(board: Board, entry: Entry) -> Text {
+  (plan, needs) = (plan_of(board), entry.bake.needs)
+  if slots.starts_when_empty(plan.oven, needs, slots.well_ahead).is_empty() {
+    return "The oven won't stay in its heat for long enough."
+  }
+
+  for tins in reverse 1..needs.tins {
+    if not slots.open_starts(plan, entry.id, Needs { ..needs, tins }, board.now).is_empty() {
+      return "There's only room for {wording.tins(tins)} while the heat suits it."
+    }
+  }
+
+  if slots.starts_when_empty(plan.oven, needs, board.now).is_empty() {
+    "It's too late for this to be ready while the heat suits it."
+  } else {
+    "The hearth is full while the heat suits it."
+  }
 }
 
 // Something to take out or put in.

@@ -1,10 +1,8 @@
 // The baker's screen for one oven day.
 import ../../src/yard { Board }
 import ./board_rules
-import ./hearth { Hearth }
-import ./heat_chart { HeatChart }
 import ./layout { Shell }
-import ./next_up { NextUp }
+import ./planner { Planner }
 import ./request_lists { RequestLists }
 import ./wording
 
@@ -12,6 +10,12 @@ view BoardScreen(id: Text) at "/oven/{id}" in Shell {
   live board = await Server.yard.board(id)
   live day = @board.day
   var picked = ""
+
+  fn pick(request_id: Str) {
+    @picked = request_id
+    Window.focus("planner")
+    Window.scroll_to("planner")
+  }
 
   <title>{wording.date(@day.opening)}</title>
   <div class="yard board">
@@ -21,20 +25,17 @@ view BoardScreen(id: Text) at "/oven/{id}" in Shell {
         <p>"{wording.span(@day.opening, 0, @day.oven.closing())}{state_of_oven(@board)}"</p>
       </hgroup>
     </div>
-    <div class="planner">
-      <div class="card">
-        <HeatChart day={@day} heat={none} lit={[]}>
-          <Hearth
-            board={@board}
-            plan={board_rules.plan_of(@board)}
-            picked={@picked}
-            on.pick={@picked = value}
-          />
-        </HeatChart>
-      </div>
-      <NextUp board={@board}/>
+    // The key starts the planner afresh for each request.
+    <div class="planner" id="planner" tabindex="-1" on.keydown.escape={@picked = ""}>
+      <Planner
+        key={@picked}
+        board={@board}
+        picked={@board.entries.first_where(entry => entry.id == @picked)}
+        on.pick={pick(value)}
+        on.close={@picked = ""}
+      />
     </div>
-    <RequestLists board={@board} picked={@picked} on.pick={@picked = value}/>
+    <RequestLists board={@board} picked={@picked} on.pick={pick(value)}/>
   </div>
 }
 

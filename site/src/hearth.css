@@ -11,8 +11,12 @@
 }
 
 .block span { display: block; padding-inline: 0.2rem; overflow: hidden; text-overflow: ellipsis; white-space: nowrap; text-align: center }
+.upright span { writing-mode: vertical-rl; max-height: 100%; margin: auto }
+.caption { position: absolute; right: 0; bottom: 1px; padding-left: 0.4em; color: var(--muted-foreground) }
 .hearth .block.faded { background: light-dark(#d9cbbb, #54473b); color: var(--foreground); pointer-events: none }
 .hearth .block.chosen { background: var(--primary); color: var(--primary-foreground); pointer-events: none }
 
 .past { position: absolute; inset: 0 auto 0 0; border-right: 2px solid var(--foreground); background: color-mix(in srgb, var(--card) 45%, transparent); pointer-events: none }
 .past span { position: absolute; bottom: 100%; left: 100%; translate: -50% 0; font-size: 0.9rem; font-weight: 700 }
+
+@media (max-width: 40rem) { .hearth { font-size: 0.65rem; line-height: 0.7rem } }

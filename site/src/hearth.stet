@@ -10,6 +10,7 @@ pub view Hearth(board: Board, plan: Plan, picked: Str, on.pick: Text) {
   live oven = board.day.oven
 
   <div class="hearth" role="group" aria-label="The hearth, with room for {hearth_tins} tins">
+    <span class="caption">"The hearth, {hearth_tins} tins"</span>
     for block in hearth_layout.blocks(plan.stays) key (block.stay.id, block.row) {
       entry = board.entries.first_where(it => it.id == block.stay.id) else continue
       <BakeBlock
@@ -37,6 +38,9 @@ view BakeBlock(board: Board, block: Block, dish: Str, ...button) {
 
   <button
     class="plain block"
+    class.upright={
+      block.rows >= 3 and across(@oven, @stay.needs.bake_minutes) < 2.0 * F64(block.rows)
+    }
     tabindex="-1"
     title="{dish}, {wording.span(board.day.opening, @stay.start, @stay.end())}"
     style.left="{across(@oven, @stay.start)}%"

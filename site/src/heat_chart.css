@@ -1,5 +1,5 @@
 /* Time always runs from left to right. Labels are HTML, so that they keep their size on a phone. */
-.chart { position: relative; margin: 0 1.6em 1.9em; direction: ltr }
+.chart { position: relative; margin: 0 1.3em 1.4em; direction: ltr }
 .plot { position: relative; height: var(--plot-height, 11rem); border-bottom: 1px solid var(--border) }
 svg { position: absolute; inset: 0; width: 100%; height: 100%; overflow: visible }
 polyline { fill: none; stroke: var(--primary-text); stroke-width: 3; stroke-linecap: round; vector-effect: non-scaling-stroke }
@@ -10,7 +10,7 @@ polyline { fill: none; stroke: var(--primary-text); stroke-width: 3; stroke-line
 .lit { position: absolute; inset-block: 0; background: var(--glow-wash); border-radius: 0.4rem 0.4rem 0 0; pointer-events: none }
 .band { position: absolute; inset-inline: 0; border-block: 1px dashed var(--muted-foreground); opacity: 0.55 }
 
-.degrees { position: absolute; z-index: 1; translate: -50% -100%; padding: 0 0 0.45em 0.7em; font-weight: 600 }
+.degrees { position: absolute; z-index: 1; translate: -50% -100%; padding: 0 0 0.45em 0.7em; font-weight: 600; white-space: nowrap }
 .degrees::after {
   content: ""; position: absolute; left: 50%; top: 100%; translate: -50% -50%;
   width: 9px; height: 9px; border-radius: 50%; background: var(--primary-text);

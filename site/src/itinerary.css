@@ -9,7 +9,7 @@ li:not(:last-child)::before { content: ""; position: absolute; inset: 2.5rem aut
 .done, .done .dot, .task { color: var(--muted-foreground) }
 strong { display: block; font: 600 1.7rem / 1.2 var(--font-heading) }
 
-.countdown { padding: 0.6rem 0.9rem; border-radius: var(--radius); background: var(--glow-wash); font-weight: 600 }
+.countdown { align-self: start; justify-self: start; padding: 0.6rem 0.9rem; border-radius: var(--radius); background: var(--glow-wash); font-weight: 600 }
 
 @media (min-width: 48rem) {
   .steps { grid-auto-flow: column; grid-auto-columns: 1fr }

@@ -31,6 +31,9 @@ pub view NextUp(board: Board) {
     } else {
       <h2>"Nothing to put in or take out"</h2>
     }
+    if board_rules.is_open(board) and board.entries.any(entry => entry.status is :waiting) {
+      <p class="muted">"Pick a waiting request to light up where it fits."</p>
+    }
   </div>
 }
 

@@ -6,5 +6,6 @@ h2 small { margin-inline-start: 0.3rem; font-size: 1em; font-weight: 400; color:
 .tile { justify-content: stretch; justify-items: start; align-content: start; padding: 0.85rem 1.1rem; text-align: start; font-weight: 400; white-space: normal; overflow-wrap: anywhere }
 .tile strong { font: 600 1.55rem / 1.2 var(--font-heading) }
 .tile small { font-size: 0.9em }
+.badge { order: 1; font-size: 0.85em }
 .when { color: var(--primary-text); font-weight: 600 }
 .closed .tile { background: none; color: var(--muted-foreground) }

@@ -50,6 +50,11 @@ view RequestButton(board: Board, entry: Entry, ...button) {
     }
     <strong>{entry.bake.dish}</strong>
     <span class="who">"{entry.neighbor} · {wording.tins(@needs.tins)}"</span>
+    if entry.status is :waiting
+        and board_rules.is_open(board)
+        and board_rules.starts_for(board, entry).is_empty() {
+      <span class="badge warning">"Doesn't fit"</span>
+    }
     match entry.status {
       :waiting => <small>
         "{wording.heat(@needs.heat)} for {wording.length(@needs.bake_minutes)}"

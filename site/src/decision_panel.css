@@ -1,0 +1,21 @@
+.top { display: grid; grid-template-columns: 1fr auto; gap: 1rem; align-items: start }
+.summary { display: grid; gap: 0.2rem }
+h2 { font-size: 1.9rem }
+h2 small { font-size: 0.8em; font-weight: 400; color: var(--muted-foreground) }
+
+.times { display: grid; grid-template-columns: repeat(auto-fill, minmax(6.4rem, 1fr)); gap: 0.5rem }
+.tile { justify-items: center; gap: 0; padding: 0.5rem 0; border-color: var(--glow); background: var(--glow-wash) }
+.tile[aria-pressed=true] { border-color: var(--primary); background: var(--primary); color: var(--primary-foreground) }
+.tile small { color: inherit; font-size: 0.75em }
+
+/* However many times there are to choose from, the button that confirms one stays in reach. */
+.actions { position: sticky; bottom: 0; display: flex; flex-wrap: wrap; gap: 0.6rem; padding-block: 0.5rem; background: var(--card) }
+.actions button { flex: 1 1 auto }
+.actions .primary { flex-grow: 4; font-weight: 600 }
+
+@media (max-width: 40rem) {
+  h2 { font-size: 1.6rem }
+  .summary p, p.fits { font-size: 1.05rem }
+  .times { grid-template-columns: repeat(3, 1fr) }
+  .actions { bottom: 3.5rem }
+}

@@ -1,0 +1,140 @@
+// The request that the baker has picked, with the times that it could have.
+import calls { Seen }
+import icons { Icon }
+import locale
+import widgets/dialog
+import widgets/toasts
+import ../../share/bake { Reason }
+import ../../share/plan { Start }
+import ../../share/slots { Stretch }
+import ../../src/yard { Board, Entry }
+import ./board_rules
+import ./note_dialog { NoteDialog }
+import ./wording
+
+// `chosen` is the time that she has tapped. Nothing is saved until she confirms it.
+pub view DecisionPanel(
+  board: Board,
+  entry: Entry,
+  lit: List<Stretch>,
+  chosen: Start?,
+  on.choose: Start,
+  on.close,
+) {
+  live dish = entry.bake.dish
+  live decision = calls.deciding_on(entry.version)
+  live verb = if entry.status is :placed(_) { "Move to" } else { "Place at" }
+  var is_declining = false
+
+  fn place(start: Start) {
+    at = wording.clock(board.day.opening, start)
+    await Server.yard.place(@decision.seen, start)
+    toasts.show("{@dish} goes in at {at}.", kind: :success)
+    await on.close()
+  }
+
+  fn decline(reason: Reason) {
+    await Server.yard.decline(@decision.seen, reason)
+    toasts.show("{@dish} is declined.")
+    await on.close()
+  }
+
+  fn take_back_slot() {
+    detail: Text = "{entry.neighbor} will lose the slot, and may have started already."
+    if await dialog.confirm("Put {@dish} back to waiting?", detail: detail, accept: "Put it back") {
+      await Server.yard.reopen(@decision.seen)
+    }
+  }
+
+  <div class="card stack decision">
+    <div class="top">
+      <Summary board={board} entry={entry}/>
+      <button aria-label="Close" on.click={on.close()}><Icon name={icons.x}/></button>
+    </div>
+    if board_rules.may_place(board, entry) {
+      if lit.is_empty() {
+        <p class="alert warning">{board_rules.why_no_slot(board, entry)}</p>
+      } else {
+        <Times board={board} entry={entry} lit={lit} chosen={chosen} on.choose={on.choose(value)}/>
+      }
+      <div class="actions">
+        if not lit.is_empty() {
+          <button
+            class="primary"
+            disabled={chosen is none}
+            on.click={if chosen is some(start) { await place(start) }}
+          >
+            if chosen is some(start) {
+              "{@verb} {wording.clock(board.day.opening, start)}"
+            } else {
+              "Tap a time"
+            }
+          </button>
+        }
+        if entry.status is :placed(_) {
+          <button on.click={await take_back_slot()}>"Back to waiting"</button>
+        }
+        <button on.click={@is_declining = true}>"Decline…"</button>
+      </div>
+    } else if entry.status is :declined(_) and board_rules.is_open(board) {
+      <div class="actions">
+        <button on.click={await Server.yard.reopen(@decision.seen)}>"Reopen it"</button>
+      </div>
+    }
+    if @is_declining {
+      <NoteDialog
+        title="Decline {@dish}"
+        label="Your note to {entry.neighbor}"
+        accept="Decline it"
+        usual={usual_refusals}
+        on.send={await decline(value)}
+        on.close={@is_declining = false}
+      />
+    }
+  </div>
+}
+
+const usual_refusals: List<Text> = [
+  "The hearth is full while the heat suits it.",
+  "I could fit fewer tins. Please ask again.",
+  "There isn't time today. Try my next oven day.",
+]
+
+view Summary(board: Board, entry: Entry) {
+  <div class="summary">
+    <h2>{entry.bake.dish} <small>" for {entry.neighbor}"</small></h2>
+    <p class="needs">{wording.needs(entry.bake.needs)}</p>
+    if not entry.bake.note.is_blank() { <p class="baker-note">"“{entry.bake.note}”"</p> }
+    match entry.status {
+      :placed(start) => <p class="muted">
+        "It's placed at {wording.clock(board.day.opening, start)}."
+      </p>
+      :declined(reason) => <p class="muted">"You declined it: “{reason}”"</p>
+      :withdrawn => <p class="muted">"{entry.neighbor} has withdrawn it."</p>
+      :waiting => {}
+    }
+  </div>
+}
+
+view Times(board: Board, entry: Entry, lit: List<Stretch>, chosen: Start?, on.choose: Start) {
+  live day = board.day
+  live spans = lit.map(stretch => "from {wording.span(@day.opening, stretch.from, stretch.to)}")
+
+  <p class="muted fits">"It fits {locale.list(@spans)}."</p>
+  <div class="times" role="group" aria-label="Times to go in">
+    for start in lit.flat_map(stretch => stretch.starts) {
+      at = wording.clock(@day.opening, start)
+      end = start + entry.bake.needs.bake_minutes
+      <button
+        class="tile"
+        aria-label={at}
+        aria-pressed={chosen == start}
+        disabled={entry.status == :placed(start)}
+        on.click={on.choose(start)}
+      >
+        <strong>{at}</strong>
+        <small>"{@day.oven.heat_at(start)}° → {@day.oven.heat_at(end)}°"</small>
+      </button>
+    }
+  </div>
+}
