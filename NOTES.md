@@ -31,3 +31,5 @@ The oven:
 - A neighbor shapes the dough one rising time before it goes in, and arrives 10 minutes before. A new slot has to leave time for both.
 - A bake that has a slot can always move later, if that fits and hasn't passed, since its dough may be rising already. One that's put back to waiting needs its whole rising time again.
 - Declining takes a note. The baker can move, decline or reopen a request until the day closes.
+- A day can be added up to a year ahead. Its date can't change, but its time, heat, hours and note can. A new time moves every placed bake by as much. A change is refused if a placed bake, even one that's done, would lose its heat or couldn't make its new time.
+- Calling a day off is final. It declines every open request with the baker's note, apart from the bakes that have come out.

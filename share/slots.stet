@@ -1,5 +1,6 @@
 // The slots that the baker can give: those that fit the plan, and that the neighbor can still make.
 // `now` is in the oven's minutes, so it's negative before the oven opens.
+import ./opening { Opening }
 import ./oven { Oven }
 import ./plan { Misfit, Needs, Plan, Start, Stay }
 
@@ -11,9 +12,14 @@ pub fn arrive_at(stay: Stay) -> Int { stay.start - minutes_to_unpack }
 
 // Whether the neighbor can be ready for this stay. One who has a slot is already getting ready for
 // that, so any later one will do.
-pub fn is_in_time(stay: Stay, old_start: Start?, now: Int) -> Bool {
+fn is_in_time(stay: Stay, old_start: Int?, now: Int) -> Bool {
   ready_for_old = old_start is some(start) and start <= stay.start
   now <= stay.start and (ready_for_old or (now <= shape_at(stay) and now <= arrive_at(stay)))
+}
+
+// Whether the neighbor can still make their slot if the whole day is moved to a new opening time.
+pub fn can_follow(stay: Stay, from: Opening, to: Opening, now: Moment) -> Bool {
+  from.at == to.at or is_in_time(stay, to.minute_of(from.plus(stay.start)), to.minute_of(now))
 }
 
 pub type Obstacle = between_slots | passed | too_soon | misfit(Misfit)

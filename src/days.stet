@@ -62,11 +62,25 @@ export mutation add(
   id
 }
 
-fn check_timing(db: State, id: Str, day: OvenDay, now: Moment) {
+pub fn check_timing(db: State, id: Str, day: OvenDay, now: Moment) {
   if day.closes_at() <= now { fail calls.invalid("The oven would have closed already.") }
   if db.has_clash(id, day) {
     fail calls.invalid("You're already lending the oven at that time.")
   }
+}
+
+pub fn setup_of(day: OvenDay) -> Setup {
+  Setup { opens: local_opening(day).time, oven: day.oven, note: day.note }
+}
+
+// The date stays, since that's what the neighbors asked for.
+pub fn with_setup(day: OvenDay, setup: Setup) -> OvenDay {
+  opening = opening_on(local_opening(day).date, setup.opens, day.opening.zone)
+  OvenDay { ..day, opening, oven: setup.oven, note: setup.note }
+}
+
+fn local_opening(day: OvenDay) -> LocalTime {
+  (tzdata.load(day.opening.zone) else panic("a saved zone is known")).to_local(day.opening.at)
 }
 
 fn opening_on(date: time.Date, opens: time.TimeOfDay, zone_name: Str) -> Opening {

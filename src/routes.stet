@@ -5,6 +5,7 @@ import ./account
 import ./account_mail
 import ./days
 import ./people
+import ./replanning
 import ./requests
 import ./reset
 import ./state { database }
@@ -22,6 +23,7 @@ pub fn add(edit router: backend.Router) {
   account.add_routes(edit router)
   days.add_routes(edit router)
   people.add_routes(edit router)
+  replanning.add_routes(edit router)
   requests.add_routes(edit router)
   reset.add_routes(edit router)
   yard.add_routes(edit router)

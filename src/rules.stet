@@ -54,7 +54,19 @@ pub fn slots_were_open(before: State, after: State, now: Moment) -> Bool {
     stay = stay_of(id, request.bake, request.status) else return true
     day = before.days.get(request.day_id) else return false
     plan = plan_on(before, request.day_id, day)
-    slots.obstacle(plan, stay, day.opening.minute_of(now)) is none
+    not day.is_called_off and slots.obstacle(plan, stay, day.opening.minute_of(now)) is none
+  })
+}
+
+// When a day is moved, everyone can still make their slot. When it's called off, nobody is left
+// holding one.
+pub fn day_changes_are_fair(before: State, after: State, now: Moment) -> Bool {
+  after.days.all_changes(before.days, (id, old_day, new_day) => {
+    (some(earlier), some(day)) = (old_day, new_day) else return true
+    plan_on(after, id, day).stays.all(stay => {
+      slots.can_follow(stay, earlier.opening, day.opening, now)
+        and (not day.is_called_off or day.opening.plus(stay.end()) <= now)
+    })
   })
 }
 
@@ -69,8 +81,7 @@ pub fn plans_are_sound(before: State, after: State) -> Bool {
 
 fn has_sound_plan(db: State, day_id: Str) -> Bool {
   day = db.days.get(day_id) else return false
-  plan = plan_on(db, day_id, day)
-  if day.is_called_off { plan.stays.is_empty() } else { plan.is_sound() }
+  plan_on(db, day_id, day).is_sound()
 }
 
 pub fn days_are_apart(before: State, after: State) -> Bool {

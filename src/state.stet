@@ -126,6 +126,9 @@ pub State is saved_state.Stored {
     slots_were_open = rules.slots_were_open(before, after, tx.now)
     kept_slots = tx.keeps_rule("a slot that's given has heat, space and time", slots_were_open)
     proved require kept_slots
+
+    are_fair = rules.day_changes_are_fair(before, after, tx.now)
+    tx.guard_rule("a changed day leaves nobody with a slot that they can't use", are_fair)
   }
 
   // These hold of all the rows, and a new release tests them on the rows that it starts with.

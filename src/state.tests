@@ -97,9 +97,17 @@ test "every placed bake has heat and space" {
   changed = each(
     OvenDay { ..day_at(13), oven: Oven { start_heat: 270, hours: 8 } },
     OvenDay { ..day_at(13), oven: Oven { start_heat: 190, hours: 8 } },
-    OvenDay { ..day_at(13), is_called_off: true },
   )
 
   expect not is_allowed("baker", current => current.days.put("monday", changed))
   expect not may_put("ann", "new", request_by("ann", day_id: "tuesday"))
+}
+
+test "a changed day leaves nobody with a slot that they can't use" {
+  expect is_allowed("baker", hour: 10, current => current.days.put("monday", day_at(each(11, 14))))
+  expect not is_allowed("baker", hour: 10, current => current.days.put("monday", day_at(10)))
+
+  called_off = OvenDay { ..day_at(13), is_called_off: true }
+  expect is_allowed("baker", hour: 15, current => current.days.put("monday", called_off))
+  expect not is_allowed("baker", hour: 14, current => current.days.put("monday", called_off))
 }

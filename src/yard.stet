@@ -7,7 +7,7 @@ import ../share/plan { Start, Stay }
 import ../share/slots { Obstacle }
 import ./access
 import ./account
-import ./days { Day }
+import ./days { Day, Setup }
 import ./requests { Version }
 import ./state { OvenDay, Request, State }
 
@@ -37,7 +37,7 @@ fn summary(db: State, baker: Staff, day_id: Str) -> DaySummary {
 pub data Entry { key id: Text, version: Version, neighbor: Text, bake: Bake, status: Status }
 
 // `now` is in the oven's minutes. Those who asked first come first.
-pub data Board { day: Day, now: Int, entries: List<Entry> }
+pub data Board { day: Day, setup: Setup, now: Int, entries: List<Entry> }
 
 export query board(baker: Staff, db: State, now: Now, day_id: Text) -> Board {
   day = days.find(db, day_id)
@@ -50,7 +50,12 @@ export query board(baker: Staff, db: State, now: Now, day_id: Text) -> Board {
     status: request.status,
   })
 
-  Board { day: days.shown(day_id, day), now: day.opening.minute_of(now), entries }
+  Board {
+    day: days.shown(day_id, day),
+    setup: days.setup_of(day),
+    now: day.opening.minute_of(now),
+    entries,
+  }
 }
 
 // Gives a request its slot, or moves it to another.
@@ -100,12 +105,12 @@ fn to_decide(db: State, baker: Staff, now: Moment, seen: Seen<Version>) -> (Requ
   (request, day)
 }
 
-fn decide(edit db: State, baker: Staff, id: Str, request: Request, status: Status) {
+pub fn decide(edit db: State, baker: Staff, id: Str, request: Request, status: Status) {
   if status == request.status { return }
   db.requests.put(id, Private(access.owner_of(db, baker, id), request.with_status(status)))
 }
 
-fn explain(obstacle: Obstacle) -> Text {
+pub fn explain(obstacle: Obstacle) -> Text {
   match obstacle {
     :between_slots => "Bakes go in every quarter of an hour."
     :passed => "That time has passed."

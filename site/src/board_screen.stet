@@ -1,6 +1,7 @@
 // The baker's screen for one oven day.
 import ../../src/yard { Board }
 import ./board_rules
+import ./day_buttons { DayButtons }
 import ./layout { Shell }
 import ./planner { Planner }
 import ./request_lists { RequestLists }
@@ -24,6 +25,7 @@ view BoardScreen(id: Text) at "/oven/{id}" in Shell {
         <h1>{wording.date(@day.opening)}</h1>
         <p>"{wording.span(@day.opening, 0, @day.oven.closing())}{state_of_oven(@board)}"</p>
       </hgroup>
+      if board_rules.is_open(@board) { <DayButtons board={@board}/> }
     </div>
     // The key starts the planner afresh for each request.
     <div class="planner" id="planner" tabindex="-1" on.keydown.escape={@picked = ""}>

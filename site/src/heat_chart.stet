@@ -39,7 +39,13 @@ pub view HeatChart(
 ) {
   live oven = day.oven
 
-  <figure class="chart" class.compact={is_compact} class.picked={heat is not none} ...>
+  <figure
+    role="presentation"
+    class="chart"
+    class.compact={is_compact}
+    class.picked={heat is not none}
+    ...
+  >
     <div class="plot" role="img" aria-label={wording.cooling(day)}>
       if heat is some(range) { <HeatBand oven={@oven} heat={range}/> }
       <svg viewBox="0 0 100 100" preserveAspectRatio="none" aria-hidden="true">

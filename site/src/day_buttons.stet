@@ -1,0 +1,55 @@
+// Changing an oven day, or calling it off.
+import calls
+import editing { Draft }
+import widgets/dialog
+import ../../src/replanning
+import ../../src/yard { Board }
+import ./day_fields { DayFields }
+import ./note_dialog { NoteDialog }
+
+pub view DayButtons(board: Board) {
+  live decision = calls.deciding_on(board.day)
+  var is_changing = false
+  var is_calling_off = false
+
+  <div class="row end">
+    <button on.click={@is_changing = true}>"Change the day"</button>
+    <button class="ghost" on.click={@is_calling_off = true}>"Call off…"</button>
+  </div>
+  if @is_changing {
+    <DayEditor board={board} on.close={@is_changing = false}/>
+  }
+  if @is_calling_off {
+    <NoteDialog
+      title="Call off this day"
+      label="Your note to everyone whose bake isn't done"
+      accept="Call it off"
+      usual={["I'm not firing the oven after all. Sorry!", "The oven needs mending. Sorry!"]}
+      on.send={await Server.replanning.call_off(@decision.seen, value)}
+      on.close={@is_calling_off = false}
+    />
+  }
+}
+
+view DayEditor(board: Board, on.close) {
+  var draft = Draft.of(board.setup)
+
+  <dialog.Dialog aria-label="Change the day" on.close={on.close()}>
+    <form
+      edits={edit @draft}
+      key={board.day.id}
+      on.submit={
+        await Server.replanning.change_day(board.day.id, form)
+        await on.close()
+      }
+    >
+      <h2>"Change the day"</h2>
+      <p>"Running late? Change the time, and every placed bake moves with it."</p>
+      <DayFields setup={edit @draft}/>
+      <footer>
+        <button type="button" on.click={on.close()}>"Cancel"</button>
+        <button class="primary">"Save"</button>
+      </footer>
+    </form>
+  </dialog.Dialog>
+}

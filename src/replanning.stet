@@ -1,0 +1,78 @@
+// Changing an oven day or calling it off, after neighbors may have come to rely on it.
+import calls { Edit, Seen }
+import server/backend { Now, Staff }
+import server/private_rows { Private }
+import ../share/bake { Reason, stay_of }
+import ../share/slots
+import ./access
+import ./days { Day, Setup }
+import ./state { OvenDay, Request, State }
+import ./yard
+
+// Slots count from the opening, so a new opening time takes every bake along with its heat.
+export mutation change_day(
+  baker: Staff,
+  edit db: State,
+  now: Now,
+  day_id: Text,
+  change: Edit<Setup>,
+) -> Setup {
+  day = days.still_open(db, day_id, now)
+  changed = days.with_setup(day, change.over(days.setup_of(day)))
+  days.check_timing(db, day_id, changed, now)
+
+  plan = access.plan_on(db, baker, day_id, changed)
+  for stay in plan.stays.sorted_by(it => it.start) {
+    dish = access.any_request(db, baker, stay.id).bake.dish
+    if plan.without(stay.id).misfit(stay.needs, stay.start) is some(misfit) {
+      fail calls.invalid(
+        "{dish} would no longer fit. {yard.explain(:misfit(misfit))} Move it or put it back to waiting first."
+      )
+    }
+
+    if not slots.can_follow(stay, day.opening, changed.opening, now) {
+      fail calls.invalid(
+        "It's too late to shift {dish} to that time. Put it back to waiting first."
+      )
+    }
+  }
+
+  db.days.put(day_id, changed)
+  days.setup_of(changed)
+}
+
+// Declines every request that's still open, apart from the bakes that have come out.
+export mutation call_off(baker: Staff, edit db: State, now: Now, seen: Seen<Day>, reason: Reason) {
+  day_id = seen.value.id
+  day = days.still_open(db, day_id, now)
+  seen.check_unchanged(days.shown(day_id, day))
+  for id in db.requests.all_with_key(it => it.day, day_id).keys() {
+    invariant every key: Text {
+      is_same_or_declined(baker, (old db).requests.row(key), db.requests.row(key))
+    }
+
+    request = access.any_request(db, baker, id)
+    is_out = stay_of(id, request.bake, request.status) is some(stay)
+      and day.opening.plus(stay.end()) <= now
+    if request.status.is_open() and not is_out {
+      yard.decide(edit db, baker, id, request, :declined(reason))
+    }
+  }
+
+  db.days.put(day_id, OvenDay { ..day, is_called_off: true })
+}
+
+spec fn is_same_or_declined(
+  baker: Staff,
+  was: Private<Request>?,
+  is_now: Private<Request>?,
+) -> Bool {
+  (some(old_row), some(new_row)) = (was, is_now) else return identical(was, is_now)
+  (earlier, request) = (access.read_as_baker(baker, old_row), access.read_as_baker(baker, new_row))
+  identical(old_row, new_row)
+    or (old_row.owner == new_row.owner
+      and earlier.day_id == request.day_id
+      and earlier.bake == request.bake
+      and earlier.status.is_open()
+      and request.status is :declined(_))
+}

@@ -1,0 +1,104 @@
+import calls { ExportCall }
+import test_tabs { css }
+import time
+import server/scenarios { TestClient, anonymous, wait }
+import ./account { joined, signed_in }
+import ./days { add_day, march, refusal, setup }
+import ./main { play }
+import ./requests { ask_for, bread }
+import ./yard { busy_monday, placing }
+
+with scenarios
+
+pub fn changing(baker: TestClient, day_id: Str, to: Setup) -> ExportCall<Setup> {
+  Server.replanning.change_day(day_id, Edit.of(baker.send(Server.yard.board(day_id)).setup, to))
+}
+
+pub fn calling_off(baker: TestClient, day_id: Str) -> ExportCall<()> {
+  Server.replanning.call_off(Seen.of(baker.send(Server.yard.board(day_id)).day), "No wood.")
+}
+
+test "when the baker runs late, every bake moves with the heat" with test_tabs {
+  play(() => {
+    baker = signed_in("baker")
+    tab = baker.open_tab("/oven/{busy_monday(baker)}")
+    tab.click("Change the day")
+    tab.type("Your loaves are out at", "13:20")
+    tab.type("A note for everyone", "The fire was slow.")
+    tab.click("Save")
+    expect tab.texts(css(".placed .when"))
+      == ["1:50 PM to 2:35 PM", "2:35 PM to 2:55 PM", "5:20 PM to 7:50 PM"]
+
+    bo = signed_in("Bo").open_tab("/bakes")
+    expect bo.texts(css(".steps strong")) == ["1:35 PM", "2:25 PM", "2:35 PM", "2:55 PM"]
+    expect bo.has_text(css("main"), "The fire was slow.")
+  })
+}
+
+test "a change that would spoil a placed bake is refused, and names it" {
+  play(() => {
+    baker = signed_in("baker")
+    monday = busy_monday(baker)
+    _ = baker.send(Server.days.add("UTC", march(1), setup("21:30", hours: 2)))
+    for (change, why) in [
+      (setup(start_heat: 230), "Rye would no longer fit. The oven would fall to 193 °C"),
+      (setup(hours: 6), "Stew would no longer fit. It wouldn't be out by closing."),
+      (setup("10:29"), "It's too late to shift Rye to that time."),
+      (setup("13:31"), "You're already lending the oven at that time."),
+    ] {
+      expect refusal(baker, changing(baker, monday, change)).starts_with(why)
+    }
+
+    expect baker.send(Server.yard.board(monday)).setup == setup()
+    expect refusal(baker, changing(baker, monday, setup("10:30", start_heat: 250, hours: 7))) == ""
+  })
+}
+
+test "a change keeps the bakery's date and clock, and stops a placing from before it" {
+  play(() => {
+    baker = signed_in("baker")
+    tuesday = baker.send(Server.days.add("America/Los_Angeles", march(2), setup("17:00")))
+    early = placing(baker, tuesday, ask_for(joined("ann"), tuesday, bread()), 30)
+    _ = baker.send(changing(baker, tuesday, setup("15:00")))
+    expect baker.send(Server.yard.board(tuesday)).day.opening.at
+      == time.parse("2027-03-02T23:00:00Z")
+    expect baker.send(early) fails e and e.code == "changed_elsewhere"
+  })
+}
+
+test "calling a day off declines all but the bakes that are out, and closes it" with test_tabs {
+  play(() => {
+    baker = signed_in("baker")
+    monday = busy_monday(baker)
+    wait(5h + 20m)
+    tab = baker.open_tab("/oven/{monday}")
+    tab.click("Call off…")
+    tab.click("The oven needs mending. Sorry!")
+    tab.click("Call it off")
+    expect tab.is_visible("This day is called off.") and not tab.is_visible("Change the day")
+    expect tab.texts(css(".placed strong")) == ["Rye"]
+    expect tab.texts(css(".closed small"))
+      == ["6", "Declined", "Declined", "Declined", "Declined", "Declined", "Withdrawn"]
+
+    ann = signed_in("Ann")
+    expect anonymous().send(Server.days.upcoming()).is_empty()
+    expect refusal(ann, Server.requests.ask(monday, bread()))
+      == "That oven day has been called off."
+    stew = ann.send(Server.requests.mine())[0]
+    expect stew.status == :declined("The oven needs mending. Sorry!")
+    expect refusal(baker, Server.yard.reopen(Seen.of(stew.version)))
+      == "That oven day has been called off."
+
+    // Its hours are free for another.
+    _ = add_day(baker)
+  })
+}
+
+test "a neighbor can't change a day or call it off" {
+  play(() => {
+    (ann, baker) = (joined("ann"), signed_in("baker"))
+    monday = add_day(baker)
+    expect ann.send(changing(baker, monday, setup("14:00"))) fails e and e.kind is :forbidden
+    expect ann.send(calling_off(baker, monday)) fails e and e.kind is :forbidden
+  })
+}
