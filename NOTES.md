@@ -33,3 +33,4 @@ The oven:
 - Declining takes a note. The baker can move, decline or reopen a request until the day closes.
 - A day can be added up to a year ahead. Its date can't change, but its time, heat, hours and note can. A new time moves every placed bake by as much. A change is refused if a placed bake, even one that's done, would lose its heat or couldn't make its new time.
 - Calling a day off is final. It declines every open request with the baker's note, apart from the bakes that have come out.
+- A neighbor is emailed when their bake is placed, moved, declined or put back to waiting, unless the day is over by then. The baker gets no mail, and sees requests arrive on her screen.

@@ -49,4 +49,10 @@ pub fn plan_on(db: State, _baker: Staff, day_id: Str, day: OvenDay) -> Plan {
   rules.plan_on(db, day_id, day)
 }
 
+// For mail to a request's own neighbor, whose id comes with it. Only the mail job may call this.
+pub fn addressed_request(db: State, id: Str) -> (Text, Request)? {
+  stored = try db.requests.get(id)
+  (copy stored.owner, copy try stored.read(private_rows.read_as(stored.owner)))
+}
+
 const no_such_request = "There's no such request."

@@ -2,7 +2,7 @@
 import calls
 import time
 import tzdata
-import zone { LocalTime }
+import zone { LocalTime, Zone }
 import server/backend { Now, Staff, Tx }
 import ../share/bake { Note }
 import ../share/opening { Opening }
@@ -79,9 +79,11 @@ pub fn with_setup(day: OvenDay, setup: Setup) -> OvenDay {
   OvenDay { ..day, opening, oven: setup.oven, note: setup.note }
 }
 
-fn local_opening(day: OvenDay) -> LocalTime {
-  (tzdata.load(day.opening.zone) else panic("a saved zone is known")).to_local(day.opening.at)
+pub fn zone_of(day: OvenDay) -> Zone {
+  tzdata.load(day.opening.zone) else panic("a saved zone is known")
 }
+
+fn local_opening(day: OvenDay) -> LocalTime { zone_of(day).to_local(day.opening.at) }
 
 fn opening_on(date: time.Date, opens: time.TimeOfDay, zone_name: Str) -> Opening {
   bakery =

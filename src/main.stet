@@ -13,6 +13,7 @@ import server/http
 import server/private_rows
 import server/saved_state
 import ./access
+import ./answers
 import ./people
 import ./routes
 import ./state { database }
@@ -22,6 +23,7 @@ claim never uses private_rows.read_as except [
   access.read_own,
   access.read_as_baker,
   access.plan_on,
+  answers.send_all,
   state.State.rules,
   state.State.invariants,
 ]

@@ -1,10 +1,11 @@
 // Changing an oven day or calling it off, after neighbors may have come to rely on it.
 import calls { Edit, Seen }
-import server/backend { Now, Staff }
+import server/backend { Staff, Tx }
 import server/private_rows { Private }
 import ../share/bake { Reason, stay_of }
 import ../share/slots
 import ./access
+import ./answers
 import ./days { Day, Setup }
 import ./state { OvenDay, Request, State }
 import ./yard
@@ -13,13 +14,13 @@ import ./yard
 export mutation change_day(
   baker: Staff,
   edit db: State,
-  now: Now,
+  edit tx: Tx,
   day_id: Text,
   change: Edit<Setup>,
 ) -> Setup {
-  day = days.still_open(db, day_id, now)
+  day = days.still_open(db, day_id, tx.now)
   changed = days.with_setup(day, change.over(days.setup_of(day)))
-  days.check_timing(db, day_id, changed, now)
+  days.check_timing(db, day_id, changed, tx.now)
 
   plan = access.plan_on(db, baker, day_id, changed)
   for stay in plan.stays.sorted_by(it => it.start) {
@@ -30,7 +31,7 @@ export mutation change_day(
       )
     }
 
-    if not slots.can_follow(stay, day.opening, changed.opening, now) {
+    if not slots.can_follow(stay, day.opening, changed.opening, tx.now) {
       fail calls.invalid(
         "It's too late to shift {dish} to that time. Put it back to waiting first."
       )
@@ -38,13 +39,25 @@ export mutation change_day(
   }
 
   db.days.put(day_id, changed)
+  if changed.opening != day.opening {
+    for stay in plan.stays {
+      answers.tell(edit tx, access.owner_of(db, baker, stay.id), stay.id)
+    }
+  }
+
   days.setup_of(changed)
 }
 
 // Declines every request that's still open, apart from the bakes that have come out.
-export mutation call_off(baker: Staff, edit db: State, now: Now, seen: Seen<Day>, reason: Reason) {
+export mutation call_off(
+  baker: Staff,
+  edit db: State,
+  edit tx: Tx,
+  seen: Seen<Day>,
+  reason: Reason,
+) {
   day_id = seen.value.id
-  day = days.still_open(db, day_id, now)
+  day = days.still_open(db, day_id, tx.now)
   seen.check_unchanged(days.shown(day_id, day))
   for id in db.requests.all_with_key(it => it.day, day_id).keys() {
     invariant every key: Text {
@@ -53,9 +66,9 @@ export mutation call_off(baker: Staff, edit db: State, now: Now, seen: Seen<Day>
 
     request = access.any_request(db, baker, id)
     is_out = stay_of(id, request.bake, request.status) is some(stay)
-      and day.opening.plus(stay.end()) <= now
+      and day.opening.plus(stay.end()) <= tx.now
     if request.status.is_open() and not is_out {
-      yard.decide(edit db, baker, id, request, :declined(reason))
+      yard.decide(edit db, edit tx, baker, id, request, :declined(reason))
     }
   }
 

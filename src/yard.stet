@@ -1,12 +1,13 @@
 // What the baker sees and decides, out in the yard.
 import calls { Seen }
-import server/backend { Now, Staff }
+import server/backend { Now, Staff, Tx }
 import server/private_rows { Private }
 import ../share/bake { Bake, Reason, Status }
 import ../share/plan { Start, Stay }
 import ../share/slots { Obstacle }
 import ./access
 import ./account
+import ./answers
 import ./days { Day, Setup }
 import ./requests { Version }
 import ./state { OvenDay, Request, State }
@@ -59,41 +60,47 @@ export query board(baker: Staff, db: State, now: Now, day_id: Text) -> Board {
 }
 
 // Gives a request its slot, or moves it to another.
-export mutation place(baker: Staff, edit db: State, now: Now, seen: Seen<Version>, start: Start) {
+export mutation place(
+  baker: Staff,
+  edit db: State,
+  edit tx: Tx,
+  seen: Seen<Version>,
+  start: Start,
+) {
   // A refused move leaves the old slot standing.
   claim if fails { identical(db, old db) }
 
   id = seen.value.id
-  (request, day) = to_decide(db, baker, now, seen)
+  (request, day) = to_decide(db, baker, tx.now, seen)
   if not request.status.is_open() {
     fail calls.invalid("You've declined that request. Reopen it first.")
   }
 
   plan = access.plan_on(db, baker, request.day_id, day)
   stay = Stay { id, needs: request.bake.needs, start }
-  if slots.obstacle(plan, stay, day.opening.minute_of(now)) is some(obstacle) {
+  if slots.obstacle(plan, stay, day.opening.minute_of(tx.now)) is some(obstacle) {
     outcome = if request.status is :placed(_) { "keeps its old slot" } else { "is still waiting" }
     fail calls.invalid("{explain(obstacle)} {request.bake.dish} {outcome}.")
   }
 
-  decide(edit db, baker, id, request, :placed(start))
+  decide(edit db, edit tx, baker, id, request, :placed(start))
 }
 
 export mutation decline(
   baker: Staff,
   edit db: State,
-  now: Now,
+  edit tx: Tx,
   seen: Seen<Version>,
   reason: Reason,
 ) {
-  (request, _) = to_decide(db, baker, now, seen)
-  decide(edit db, baker, seen.value.id, request, :declined(reason))
+  (request, _) = to_decide(db, baker, tx.now, seen)
+  decide(edit db, edit tx, baker, seen.value.id, request, :declined(reason))
 }
 
 // Takes back a slot or a refusal, so that the request is waiting again.
-export mutation reopen(baker: Staff, edit db: State, now: Now, seen: Seen<Version>) {
-  (request, _) = to_decide(db, baker, now, seen)
-  decide(edit db, baker, seen.value.id, request, :waiting)
+export mutation reopen(baker: Staff, edit db: State, edit tx: Tx, seen: Seen<Version>) {
+  (request, _) = to_decide(db, baker, tx.now, seen)
+  decide(edit db, edit tx, baker, seen.value.id, request, :waiting)
 }
 
 // Returns the request and its day, if they're still as the baker saw them.
@@ -105,9 +112,18 @@ fn to_decide(db: State, baker: Staff, now: Moment, seen: Seen<Version>) -> (Requ
   (request, day)
 }
 
-pub fn decide(edit db: State, baker: Staff, id: Str, request: Request, status: Status) {
+pub fn decide(
+  edit db: State,
+  edit tx: Tx,
+  baker: Staff,
+  id: Str,
+  request: Request,
+  status: Status,
+) {
   if status == request.status { return }
-  db.requests.put(id, Private(access.owner_of(db, baker, id), request.with_status(status)))
+  neighbor_id = access.owner_of(db, baker, id)
+  db.requests.put(id, Private(neighbor_id, request.with_status(status)))
+  answers.tell(edit tx, neighbor_id, id)
 }
 
 pub fn explain(obstacle: Obstacle) -> Text {

@@ -83,7 +83,9 @@ view RequestCard(request: MyRequest) {
     } else if request.status is :declined(reason) {
       <p class="baker-note">"The baker says: “{reason}”"</p>
     } else {
-      <p>"Wait for her answer before you start. Your times will show here."</p>
+      <p>
+        "Wait for her answer before you start. You'll get an email, and your times will show here."
+      </p>
     }
     if request.status.is_open() and not request.day.note.is_blank() {
       <p class="baker-note">"The baker says: “{request.day.note}”"</p>

@@ -44,7 +44,9 @@ view DayEditor(board: Board, on.close) {
       }
     >
       <h2>"Change the day"</h2>
-      <p>"Running late? Change the time, and every placed bake moves with it."</p>
+      <p>
+        "Running late? Change the time, and every placed bake moves with it. Their neighbors get an email."
+      </p>
       <DayFields setup={edit @draft}/>
       <footer>
         <button type="button" on.click={on.close()}>"Cancel"</button>

@@ -1,0 +1,90 @@
+// Mails the baker's answer to a neighbor, who may be in the kitchen and not looking at the page.
+import error
+import smtp
+import zone { Zone }
+import server/backend { Tx }
+import server/jobs
+import server/mail
+import ../share/bake { stay_of }
+import ../share/plan { Stay }
+import ../share/slots
+import ./access
+import ./days
+import ./mail_settings { Mailer }
+import ./state { OvenDay, Request, database }
+
+// A job holds a request's id, and each try says how that request stands then.
+data Answers {}
+Answers is jobs.Queue { name = "answers" }
+
+pub fn tell(edit tx: Tx, neighbor_id: Str, request_id: Str) {
+  Answers {}.add(edit tx, neighbor_id, request_id)
+}
+
+// Runs until the server stops. account_mail logs what's wrong with the settings.
+pub fn send_all() {
+  (mailer, site_url) = (mail_settings.mailer(), mail_settings.site_url()) catch _ { return }
+
+  // One at a time for each neighbor, so that an old slot can't arrive after a newer one.
+  options = jobs.Options { max_concurrent_per_owner: 1 }
+  Answers {}.run_calls(
+    database,
+    :one_peer,
+    job => send(mailer, site_url, job.value),
+    options: options,
+  )
+}
+
+fn send(mailer: Mailer, site_url: Href, request_id: Str) {
+  db = database.state()
+  (neighbor_id, request) = access.addressed_request(db, request_id) else return
+  day = db.day_of(request)
+  neighbor = database.members().get(neighbor_id) else return
+  if neighbor.disabled or day.closes_at() <= Clock.now() { return }
+  (subject, text) = letter(request_id, request, day) else return
+  address = smtp.Address.parse_international(neighbor.name)
+    else fail jobs.give_up(error.other("bad address"))
+
+  link: Href = "{site_url}/bakes"
+  message = smtp.Mail {
+    sender: smtp.Mailbox { name: "Room in the Oven", address: mailer.sender },
+    to: [smtp.Mailbox { name: "", address }],
+    subject,
+    text: "{text}\n\nYour bakes are always up to date at {link}\n",
+  }
+
+  jobs.require_sent(mail.try_send_smtp(mailer.relay, "", message))
+}
+
+// Returns the subject and the text, or none if there's nothing to say.
+fn letter(id: Str, request: Request, day: OvenDay) -> (Text, Text)? {
+  bakery = days.zone_of(day)
+  (dish, date) = (request.bake.dish, bakery.format("%A, %b %-d", day.opening.at))
+  if stay_of(id, request.bake, request.status) is some(stay) {
+    return (
+      "Your oven time on {date}",
+      "{dish} has a place. These times replace any earlier ones.\n\n{times(stay, day, bakery)}",
+    )
+  }
+
+  match request.status {
+    :declined(reason) =>
+      ("No room in the oven on {date}", "The baker can't take {dish}. She says:\n\n{reason}")
+    :waiting =>
+      ("You're waiting for room on {date}", "{dish} is waiting again, and has no slot for now.")
+    else => none
+  }
+}
+
+fn times(stay: Stay, day: OvenDay, bakery: Zone) -> Text {
+  var steps: List<(Str, Int)> = [
+    ("Arrive at the yard", slots.arrive_at(stay)),
+    ("Into the oven", stay.start),
+    ("Out of the oven", stay.end()),
+  ]
+
+  if stay.needs.rise_minutes > 0 { steps.insert(0, ("Shape the dough", slots.shape_at(stay))) }
+  steps
+    .map(((task, minute)) => "{task}: {bakery.format("%A %-I:%M %p", day.opening.plus(minute))}")
+    .join("\n")
+}

@@ -1,0 +1,71 @@
+import server/scenarios { Checkpoint, checkpoint, kill, last_as_reply, set_peer, start, wait }
+import ./account { joined, signed_in }
+import ./days { add_day, march, setup }
+import ./main { play }
+import ./replanning { calling_off, changing }
+import ./requests { ask_for, bread }
+import ./yard { placing, seen }
+
+with scenarios
+
+// The text of the newest mail to them, or "" if there has been none.
+fn newest_mail(name: Str, since: Checkpoint) -> Text {
+  wait(20s)
+  sent = since.outgoing_calls("MAIL {name}@example.com")
+  if sent.is_empty() { "" } else { copy last_as_reply(sent).body }
+}
+
+test "a neighbor is mailed each answer by the bakery's clock, and nobody else is" {
+  play(() => {
+    (ann, bo, baker) = (joined("ann"), joined("bo"), signed_in("baker"))
+    tuesday = baker.send(Server.days.add("Europe/Paris", march(2), setup()))
+    (rye, _, since) =
+      (ask_for(ann, tuesday, bread()), ask_for(bo, tuesday, bread("Spelt")), checkpoint())
+    baker.send(placing(baker, tuesday, rye, 30))
+    expect newest_mail("ann", since).lines()[2..6] == [
+      "Shape the dough: Tuesday 11:30 AM",
+      "Arrive at the yard: Tuesday 1:20 PM",
+      "Into the oven: Tuesday 1:30 PM",
+      "Out of the oven: Tuesday 2:15 PM",
+    ]
+
+    _ = baker.send(changing(baker, tuesday, setup("13:20")))
+    expect newest_mail("ann", since).contains("Into the oven: Tuesday 1:50 PM")
+    baker.send(Server.yard.reopen(seen(baker, tuesday, rye)))
+    expect newest_mail("ann", since).starts_with("Rye is waiting again")
+    expect newest_mail("bo", since) == ""
+
+    baker.send(calling_off(baker, tuesday))
+    expect newest_mail("bo", since).starts_with("The baker can't take Spelt. She says:\n\nNo wood.")
+  })
+}
+
+test "a refused move, or a change that leaves the times alone, sends no mail" {
+  play(() => {
+    (ann, baker) = (joined("ann"), signed_in("baker"))
+    monday = add_day(baker)
+    rye = ask_for(ann, monday, bread())
+    baker.send(placing(baker, monday, rye, 30))
+    wait(20s)
+    since = checkpoint()
+    expect baker.send(placing(baker, monday, rye, 0)) fails e and e.kind is :invalid
+    _ = baker.send(changing(baker, monday, setup(hours: 6)))
+    expect newest_mail("ann", since) == ""
+  })
+}
+
+test "mail that's held up through a restart gives the latest slot" {
+  play(() => {
+    (ann, baker) = (joined("ann"), signed_in("baker"))
+    monday = add_day(baker)
+    (rye, since) = (ask_for(ann, monday, bread()), checkpoint())
+    set_peer("smtp", :down)
+    for minute in [30, 60] { baker.send(placing(baker, monday, rye, minute)) }
+    wait(5s)
+    kill()
+    start([])
+    set_peer("smtp", :ok)
+    wait(10m)
+    expect newest_mail("ann", since).contains("Into the oven: Monday 2:00 PM")
+  })
+}
