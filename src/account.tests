@@ -92,3 +92,12 @@ test "someone joins by the form, changes their name, and signs out of every tab"
     expect tab.is_visible("Sign in") and not tab.has_text(css("body"), "Ann Okafor")
   })
 }
+
+test "signing in takes the baker to her oven days" with scenarios, test_tabs {
+  play(() => {
+    tab = open_tab("/")
+    tab.click("Sign in or join")
+    sign_in_by_form(tab, "baker", "a-password")
+    expect tab.address() == "/oven"
+  })
+}

@@ -4,6 +4,7 @@ import ../share/plan { needs }
 import ./account { join_by_form, joined, signed_in }
 import ./days { add_day, march, refusal, setup }
 import ./main { play }
+import ./replanning { calling_off }
 import ./yard { placing, seen }
 
 with scenarios
@@ -131,6 +132,29 @@ test "the form shows where the heat suits a bake" with test_tabs {
     tab.type("Minutes to bake", "200")
     expect tab.texts(css(".verdict")) == ["The oven won't stay in that heat for so long."]
     expect tab.count(css(".lit")) == 0
+
+    // It's 09:00, and 14:00 is the last time that bread can go in.
+    tab.click("Bread")
+    tab.type("Minutes to rise", "300")
+    expect tab.texts(css(".verdict")) == ["The heat suits it from 2:00 PM to 2:45 PM."]
+    wait(2m)
+    expect tab.texts(css(".verdict")) == ["The heat will be gone before this is ready."]
+  })
+}
+
+test "the form keeps its day if another is added, and says so if its own is called off"
+    with test_tabs {
+  play(() => {
+    baker = signed_in("baker")
+    (saturday, tab) = (add_day(baker, 6), joined("ann").open_tab("/"))
+    _ = add_day(baker, 2)
+    expect becomes_true(5s, () => tab.count(css(".days .tile")) == 2)
+    expect tab.is_visible("Ask for room on Saturday, Mar 6")
+    baker.send(calling_off(baker, saturday))
+    expect becomes_true(
+      5s,
+      () => tab.has_text(css("main"), "The day that you chose is no longer open"),
+    )
   })
 }
 

@@ -277,11 +277,13 @@ test "the board follows the afternoon, and says what comes out and goes in next"
     expect tab.texts(css(".chore"))
       == ["Take out Rye for Ann, 8 tins", "Put in Buns for Bo, 3 tins"]
     expect tab.texts(css(".heading p")) == ["1:00 PM to 9:00 PM · now about 225 °C, with 8 tins in"]
+    expect tab.texts(css(".placed .badge")) == ["In the oven"]
     expect tab.attribute(css(".past"), "style") == "width: 12.5%;"
     tab.hide()
     wait(7h)
     tab.show()
     expect becomes_true(5s, () => tab.is_visible("This day is over."))
+    expect tab.texts(css(".placed .tile small")) == ["Done", "Done", "Done"]
   })
 }
 

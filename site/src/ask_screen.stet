@@ -21,7 +21,11 @@ import ./wording
 view AskScreen(edit day: Text = "") at "/" in Shell {
   live me = await Server.account.me()
   live open_days = await Server.days.upcoming()
-  live chosen = @open_days.first_where(it => it.id == @day) else @open_days.first()
+
+  // Another day that's added meanwhile mustn't take the place of the one that they're looking at.
+  var first_shown = @open_days.first()?.id else ""
+  live wanted = if @day == "" { @first_shown } else { @day }
+  live chosen = @open_days.first_where(it => it.id == @wanted) else @open_days.first()
 
   <div class="hero">
     <hgroup>
@@ -33,8 +37,15 @@ view AskScreen(edit day: Text = "") at "/" in Shell {
     <OvenDrawing/>
   </div>
   if @chosen is some(chosen) {
+    if @wanted != "" and chosen.id != @wanted {
+      <p class="alert warning">
+        "The day that you chose is no longer open, so this is for another."
+      </p>
+    }
     <DayPicker open_days={@open_days} chosen={chosen} on.pick={@day = value}/>
     <AskForm day={chosen} is_visitor={@me is none}/>
+  } else if @me?.is_baker == true {
+    <p class="empty"><a href="/oven">"Add an oven day, and your form will be here."</a></p>
   } else {
     <p class="empty">"The baker hasn't set her next oven day yet. Look in again soon."</p>
   }

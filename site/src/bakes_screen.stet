@@ -28,7 +28,7 @@ view BakesScreen() at "/bakes" in Shell {
   <title>"My bakes"</title>
   <header>
     <h1>"My bakes"</h1>
-    <a class="button" href="/">"Ask for more room"</a>
+    <a class="button" href="/">"New request"</a>
   </header>
   if @current.is_empty() {
     <p class="empty">

@@ -30,6 +30,7 @@ pub fn start_around(minute: Int, starts: [Start], bake_minutes: Int) -> Start? {
 
 // For a request that has no open start.
 pub fn why_no_slot(board: Board, entry: Entry) -> Text {
+  if entry.status is :placed(_) { return "There's no time left to move it to." }
   (plan, needs) = (plan_of(board), entry.bake.needs)
   if slots.starts_when_empty(plan.oven, needs, slots.well_ahead).is_empty() {
     return "The oven won't stay in its heat for long enough."

@@ -50,7 +50,7 @@ pub view Shell(children: view()) in Layout {
           <span class="name wide-only">{me.name}</span>
         </a>
       } else {
-        <a class="button" href="/account">"Sign in or join"</a>
+        <a class="button" href="/sign-in">"Sign in or join"</a>
       }
     </header>
     <main class="flow">children()</main>

@@ -61,6 +61,8 @@ view RequestButton(board: Board, entry: Entry, ...button) {
       </small>
       :declined(_) => <small>"Declined"</small>
       :withdrawn => <small>"Withdrawn"</small>
+      :placed(start) if start + @needs.bake_minutes <= board.now => <small>"Done"</small>
+      :placed(start) if start <= board.now => <span class="badge primary">"In the oven"</span>
       :placed(_) => {}
     }
   </button>
