@@ -16,9 +16,10 @@ h1 { font-size: clamp(1.9rem, 5vw, 2.6rem); letter-spacing: -0.01em }
 h2 { font-family: var(--font-heading); font-size: 1.55rem }
 
 /* Cards and forms space their parts with gaps. */
-:is(.card, .yard) :is(h2, p), .yard section > *, form > p { margin-block: 0 }
+:is(.card, .yard) :is(h2, p), form > p { margin-block: 0 }
 
 .brand { display: flex; align-items: center; gap: 0.4rem; font: 700 1.2rem var(--font-heading); color: var(--foreground); text-decoration: none }
+.columns > form { align-content: start }
 .account-link { display: flex; align-items: center; gap: 0.5rem; color: inherit; text-decoration: none }
 
 
@@ -68,10 +69,11 @@ body:has(.yard) dialog.confirm button { flex: 1 1 auto; min-height: 3.75rem }
 @media (max-width: 40rem) { .board { --plot-height: 6.5rem } }
 @media (min-width: 62rem) {
   .board { grid-template-columns: 19rem minmax(0, 1fr) }
-  .planner { grid-area: 2 / 2; position: sticky; top: 4rem }
+  .planner { grid-area: 2 / 2; position: sticky; top: 4rem; max-height: calc(100dvh - 4.5rem); overflow-y: auto }
 }
 
 .usual-note { justify-content: start; align-content: center; text-align: start; white-space: normal; font-weight: 400 }
+@media (max-width: 40rem) { .yard .end { margin: 0 } }
 .yard .card { --gap: 0.7rem }
 .day-fields { display: grid; grid-template-columns: repeat(auto-fit, minmax(12.5rem, 1fr)); gap: 1rem; align-items: start }
 

@@ -34,6 +34,10 @@ test "the baker invites someone as a baker, demotes them, and disables them"
     expect ann.send(Server.people.list()).size == 2
     office.click("Make ann@example.com neighbor")
     expect ann.send(Server.people.list()) fails e and e.kind is :forbidden
+    office.click("Make ann@example.com baker")
+    expect ann.send(Server.people.list()) fails e and e.kind is :forbidden
+    office.click("Make them a baker")
+    expect ann.send(Server.people.list()).size == 2
     office.click("Disable ann@example.com")
     expect ann.send(Server.people.list()) fails e and e.kind is :signed_out
   })

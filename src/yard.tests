@@ -256,7 +256,7 @@ test "the board lists who is waiting in the order they asked, and draws what's p
     tab = open_busy_monday()
     expect tab.texts(css(".lists h2")) == ["Waiting 3", "Placed 3", "Declined or withdrawn 1"]
     expect tab.texts(css(".waiting strong")) == ["Spelt", "Pie", "Meringues"]
-    expect tab.texts(css(".waiting .who")) == ["Bo · 5 tins", "Ann · 11 tins", "Bo · 4 tins"]
+    expect tab.texts(css(".waiting .who")) == ["5 tins for Bo", "11 tins for Ann", "4 tins for Bo"]
     expect tab.texts(css(".placed strong")) == ["Rye", "Buns", "Stew"]
     expect tab.texts(css(".placed .when"))
       == ["1:30 PM to 2:15 PM", "2:15 PM to 2:35 PM", "5:00 PM to 7:30 PM"]
@@ -279,6 +279,16 @@ test "the board follows the afternoon, and says what comes out and goes in next"
     expect tab.texts(css(".heading p")) == ["1:00 PM to 9:00 PM · now about 225 °C, with 8 tins in"]
     expect tab.texts(css(".placed .badge")) == ["In the oven"]
     expect tab.attribute(css(".past"), "style") == "width: 12.5%;"
+
+    // She may not look until a little after a bake is due out.
+    tab.hide()
+    wait(18m)
+    tab.show()
+    expect becomes_true(
+      5s,
+      () => tab.texts(css(".next-up h2")) == ["Due now", "Next, at 2:35 PM, in 17 min"],
+    )
+    expect tab.texts(css(".chore strong")) == ["Take out", "Put in", "Take out"]
     tab.hide()
     wait(7h)
     tab.show()

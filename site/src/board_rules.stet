@@ -52,8 +52,8 @@ pub fn why_no_slot(board: Board, entry: Entry) -> Text {
 // Something to take out or put in.
 pub data Chore { minute: Int, is_going_in: Bool, entry: Entry }
 
-// All that has to be done at the next minute that has anything. Tins come out before others go in.
-pub fn next_chores(board: Board) -> List<Chore> {
+// These are in order of time, and tins come out before others go in.
+fn all_chores(board: Board) -> List<Chore> {
   var chores = List<Chore>()
   for entry in board.entries {
     stay = stay_for(entry) else continue
@@ -61,7 +61,16 @@ pub fn next_chores(board: Board) -> List<Chore> {
     chores.push(Chore { minute: stay.end(), is_going_in: false, entry })
   }
 
-  chores.retain(chore => chore.minute >= board.now)
-  soonest = chores.map(chore => chore.minute).min()
-  chores.filter(chore => chore.minute == soonest).sorted_by(chore => chore.is_going_in)
+  chores.sorted_by(chore => (chore.minute, chore.is_going_in))
+}
+
+// A chore stays on the screen for five minutes, since the baker isn't always looking.
+pub fn due_chores(board: Board) -> List<Chore> {
+  all_chores(board).filter(chore => board.now - 5 < chore.minute <= board.now)
+}
+
+// All that has to be done at the next minute that has anything.
+pub fn next_chores(board: Board) -> List<Chore> {
+  ahead = all_chores(board).filter(chore => chore.minute > board.now)
+  ahead.filter(chore => chore.minute == ahead[0].minute)
 }

@@ -16,7 +16,10 @@
 .hearth .block.faded { background: light-dark(#d9cbbb, #54473b); color: var(--foreground); pointer-events: none }
 .hearth .block.chosen { background: var(--primary); color: var(--primary-foreground); pointer-events: none }
 
-.past { position: absolute; inset: 0 auto 0 0; border-right: 2px solid var(--foreground); background: color-mix(in srgb, var(--card) 45%, transparent); pointer-events: none }
-.past span { position: absolute; bottom: 100%; left: 100%; translate: -50% 0; font-size: 0.9rem; font-weight: 700 }
+.past { position: absolute; inset: 0 auto 0 0; border-right: 2px solid var(--foreground); background: light-dark(#ffffff4d, #0000004d); pointer-events: none }
+.past span {
+  position: absolute; bottom: 0; left: 100%; translate: -50% 0; padding: 0 0.5em; border-radius: 1em;
+  background: var(--foreground); color: var(--card); font-size: 0.8rem; font-weight: 700; white-space: nowrap;
+}
 
 @media (max-width: 40rem) { .hearth { font-size: 0.65rem; line-height: 0.7rem } }

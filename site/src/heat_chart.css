@@ -10,7 +10,7 @@ polyline { fill: none; stroke: var(--primary-text); stroke-width: 3; stroke-line
 .lit { position: absolute; inset-block: 0; background: var(--glow-wash); border-radius: 0.4rem 0.4rem 0 0; pointer-events: none }
 .band { position: absolute; inset-inline: 0; border-block: 1px dashed var(--muted-foreground); opacity: 0.55 }
 
-.degrees { position: absolute; z-index: 1; translate: -50% -100%; padding: 0 0 0.45em 0.7em; font-weight: 600; white-space: nowrap }
+.degrees { position: absolute; z-index: 1; translate: -50% -100%; padding: 0 0 0.45em 0.7em; font-weight: 600; white-space: nowrap; -webkit-text-stroke: 4px var(--card); paint-order: stroke }
 .degrees::after {
   content: ""; position: absolute; left: 50%; top: 100%; translate: -50% -50%;
   width: 9px; height: 9px; border-radius: 50%; background: var(--primary-text);

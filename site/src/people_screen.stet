@@ -1,7 +1,10 @@
 // The baker's list of accounts. For anyone else the query is refused, and they get the error page.
+import widgets/dialog
 import ../../src/people { Person }
 import ../../src/roles { Role }
 import ./layout { Field, Shell }
+
+const bakers_powers = "A baker sees and decides every request, and can demote or disable you."
 
 view PeopleScreen() at "/people" in Shell {
   live everyone = await Server.people.list()
@@ -29,12 +32,25 @@ view PeopleScreen() at "/people" in Shell {
         }
       </select>
     </label>
-    <p class="muted">"A baker sees and decides every request, and can demote or disable you."</p>
+    <p class="muted">{bakers_powers}</p>
     <button class="primary">"Invite"</button>
   </form>
 }
 
 view PersonRow(person: Person) {
+  fn give_role(role: Role) {
+    if role is :baker
+        and not await dialog.confirm(
+          "Make {person.name} a baker?",
+          detail: bakers_powers,
+          accept: "Make them a baker",
+        ) {
+      return
+    }
+
+    await Server.people.set_role(person.id, role)
+  }
+
   <li tabindex="-1">
     <div>
       "{person.name} ({person.email})"
@@ -45,10 +61,7 @@ view PersonRow(person: Person) {
     </div>
     if person.may_change {
       for role in Role.all.filter(it => it != person.role) key role {
-        <button
-          aria-label="Make {person.email} {role.name}"
-          on.click={await Server.people.set_role(person.id, role)}
-        >
+        <button aria-label="Make {person.email} {role.name}" on.click={await give_role(role)}>
           "Make {role.name}"
         </button>
       }

@@ -1,6 +1,6 @@
 .lists { display: grid; gap: 1.75rem; outline: none }
-section { display: grid; grid-template-columns: repeat(auto-fill, minmax(min(17rem, 100%), 1fr)); gap: 0.6rem }
-h2, section > p { grid-column: 1 / -1 }
+.group { display: grid; grid-template-columns: repeat(auto-fill, minmax(min(17rem, 100%), 1fr)); gap: 0.6rem }
+h2, .group > p { grid-column: 1 / -1 }
 h2 small { margin-inline-start: 0.3rem; font-size: 1em; font-weight: 400; color: var(--muted-foreground) }
 
 .tile { justify-content: stretch; justify-items: start; align-content: start; padding: 0.85rem 1.1rem; text-align: start; font-weight: 400; white-space: normal; overflow-wrap: anywhere }

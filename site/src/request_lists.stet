@@ -11,21 +11,21 @@ pub view RequestLists(board: Board, picked: Str, on.pick: Text) {
   live closed = board.entries.filter(entry => not entry.status.is_open())
 
   <div class="lists" tabindex="-1">
-    <section class="waiting">
+    <div class="group waiting">
       <h2>"Waiting " <small>"{@waiting.size}"</small></h2>
       if @waiting.is_empty() { <p class="muted">"Nobody is waiting."</p> }
       <Buttons board={board} entries={@waiting} picked={picked} on.pick={on.pick(value)}/>
-    </section>
-    <section class="placed">
+    </div>
+    <div class="group placed">
       <h2>"Placed " <small>"{@placed.size}"</small></h2>
       if @placed.is_empty() { <p class="muted">"The hearth is empty."</p> }
       <Buttons board={board} entries={@placed} picked={picked} on.pick={on.pick(value)}/>
-    </section>
+    </div>
     if not @closed.is_empty() {
-      <section class="closed">
+      <div class="group closed">
         <h2>"Declined or withdrawn " <small>"{@closed.size}"</small></h2>
         <Buttons board={board} entries={@closed} picked={picked} on.pick={on.pick(value)}/>
-      </section>
+      </div>
     }
   </div>
 }
@@ -49,7 +49,7 @@ view RequestButton(board: Board, entry: Entry, ...button) {
       <span class="when">{wording.span(board.day.opening, stay.start, stay.end())}</span>
     }
     <strong>{entry.bake.dish}</strong>
-    <span class="who">"{entry.neighbor} · {wording.tins(@needs.tins)}"</span>
+    <span class="who">"{wording.tins(@needs.tins)} for {entry.neighbor}"</span>
     if entry.status is :waiting
         and board_rules.is_open(board)
         and board_rules.starts_for(board, entry).is_empty() {
