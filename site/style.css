@@ -10,6 +10,9 @@
   --background: light-dark(#fbf7f0, #191512);
   --glow: light-dark(#f9b233, #d98a1a);
   --glow-wash: light-dark(#f9b23333, #f9b2331f);
+  --crust: light-dark(#7a5238, #c99f78);
+  --crumb: light-dark(#d9cbbb, #54473b);
+  --veil: light-dark(#ffffff4d, #1915124d);
 }
 
 h1 { font-size: clamp(1.9rem, 5vw, 2.6rem); letter-spacing: -0.01em }

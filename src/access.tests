@@ -58,7 +58,8 @@ fn set_up_users(name: Str) -> Customer {
   expect signed_out.post("/_calls/sign_out", "").status() == 204
   (leaver, leaver_id) = invited("left-{name}", :baker)
   day_id = add_day(baker, if name == access_test.names[0] { 2 } else { 3 })
-  _ = ask_for(user, day_id, bread("{name}'s bread"))
+  _ = ask_for(user, day_id, bread("{name}'s bread", tins: 7))
+  baker.send(placing(baker, day_id, ask_for(user, day_id, bread("{name}'s buns", tins: 7)), 45))
   Customer {
     people: [user],
     staff: [copy baker],  // She may see every neighbor's data.

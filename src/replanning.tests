@@ -3,10 +3,11 @@ import test_tabs { css }
 import time
 import server/scenarios { TestClient, anonymous, wait }
 import ./account { joined, signed_in }
+import ./baker_screens { busy_monday }
 import ./days { add_day, march, refusal, setup }
 import ./main { play }
 import ./requests { ask_for, bread }
-import ./yard { busy_monday, placing }
+import ./yard { placing }
 
 with scenarios
 

@@ -1,11 +1,8 @@
-import test_tabs { css, open_tab }
-import server/scenarios { TestClient, anonymous, becomes_true, wait }
+import server/scenarios { TestClient, anonymous, wait }
 import ../share/plan { needs }
-import ./account { join_by_form, joined, signed_in }
-import ./days { add_day, march, refusal, setup }
+import ./account { joined, signed_in }
+import ./days { add_day, refusal }
 import ./main { play }
-import ./replanning { calling_off }
-import ./yard { placing, seen }
 
 with scenarios
 
@@ -95,183 +92,5 @@ test "nobody else reads, changes or withdraws a request as their own" {
     }
 
     expect anonymous().send(Server.requests.ask(monday, bread())) fails e and e.kind is :signed_out
-  })
-}
-
-// ## Through the page
-
-test "a visitor fills in the form, joins, and finds it as they left it" with test_tabs {
-  play(() => {
-    baker = signed_in("baker")
-    (_, saturday, tab) = (add_day(baker), add_day(baker, 6), open_tab("/"))
-    tab.click(css(".days strong", text: "Saturday, Mar 6"))
-    tab.type("What are you bringing?", "Gran's plum pie")
-    tab.click("Pie")
-    tab.click("One tin more")
-    tab.type("Hottest", "210")
-    tab.type("Anything the baker should know?", "It drips.")
-    tab.click("Sign in to ask")
-    join_by_form(tab, "ann")
-    expect tab.has_text(css(".alert"), "Gran's plum pie is filled in below, but isn't sent yet.")
-    tab.click("Ask for room on Saturday, Mar 6")
-
-    [asked] = signed_in("ann").send(Server.requests.mine()) else panic("there's one request")
-    expect asked.day.id == saturday
-    expect asked.bake
-      == Bake { dish: "Gran's plum pie", needs: needs(3, 165, 210, 50), note: "It drips." }
-  })
-}
-
-test "the form shows where the heat suits a bake" with test_tabs {
-  play(() => {
-    (_, tab) = (add_day(signed_in("baker")), open_tab("/"))
-    expect tab.texts(css(".verdict")) == ["The heat suits it from 1:30 PM to 2:45 PM."]
-    tab.click("Meringues")
-    expect tab.texts(css(".verdict")) == ["The heat suits it from 6:45 PM to 8:45 PM."]
-    expect tab.value("Coolest") == "90" and tab.value("What are you bringing?") == "Meringues"
-    tab.type("Minutes to bake", "200")
-    expect tab.texts(css(".verdict")) == ["The oven won't stay in that heat for so long."]
-    expect tab.count(css(".lit")) == 0
-
-    // It's 09:00, and 14:00 is the last time that bread can go in.
-    tab.click("Bread")
-    tab.type("Minutes to rise", "300")
-    expect tab.texts(css(".verdict")) == ["The heat suits it from 2:00 PM to 2:45 PM."]
-    wait(2m)
-    expect tab.texts(css(".verdict")) == ["The heat will be gone before this is ready."]
-  })
-}
-
-test "the form keeps its day if another is added, and says so if its own is called off"
-    with test_tabs {
-  play(() => {
-    baker = signed_in("baker")
-    (saturday, tab) = (add_day(baker, 6), joined("ann").open_tab("/"))
-    _ = add_day(baker, 2)
-    expect becomes_true(5s, () => tab.count(css(".days .tile")) == 2)
-    expect tab.is_visible("Ask for room on Saturday, Mar 6")
-    baker.send(calling_off(baker, saturday))
-    expect becomes_true(
-      5s,
-      () => tab.has_text(css("main"), "The day that you chose is no longer open"),
-    )
-  })
-}
-
-test "a mistake in the form is explained, and what was typed stays" with test_tabs {
-  play(() => {
-    (_, tab) = (add_day(signed_in("baker")), joined("ann").open_tab("/"))
-    tab.type("How many tins?", "13")
-    tab.click("Ask for room on Monday, Mar 1")
-    expect tab.is_visible("The hearth takes 1 to 12 tins.")
-    tab.type("How many tins?", "12")
-    tab.type("Minutes to rise", "600")
-    tab.click("Ask for room on Monday, Mar 1")
-    expect tab.has_text(css("form"), "That day's heat will be gone before this could be ready.")
-    expect tab.value("Minutes to rise") == "600"
-  })
-}
-
-test "a request is made once, whatever the network does" with test_tabs {
-  play(() => {
-    (_, ann) = (add_day(signed_in("baker")), joined("ann"))
-    tab = ann.open_tab("/")
-    tab.set_network(each(:lost_request(1), :lost_reply(1), :repeat(5s)))
-    tab.click("Ask for room on Monday, Mar 1")
-    wait(45s)
-    expect ann.send(Server.requests.mine()).size == 1 and tab.address() == "/bakes"
-  })
-}
-
-test "a neighbor sees when to shape and when to arrive, as soon as the baker places or moves it"
-    with test_tabs {
-  play(() => {
-    (ann, baker) = (joined("ann"), signed_in("baker"))
-    (monday, tab) = (add_day(baker), ann.open_tab("/bakes"))
-    expect tab.has_text(css("main"), "You have nothing coming up.")
-    (rye, _) = (ask_for(ann, monday, bread()), ask_for(joined("bo"), monday, bread("Spelt")))
-    expect becomes_true(5s, () => tab.texts(css(".request .badge")) == ["Waiting for the baker"])
-    expect tab.texts(css(".needs")) == ["4 tins · 200–250 °C · bakes 45 min · rises 2 h"]
-
-    baker.send(placing(baker, monday, rye, 30))
-    expect becomes_true(5s, () => tab.is_visible("Has a place"))
-    expect tab.texts(css(".steps strong")) == ["11:30 AM", "1:20 PM", "1:30 PM", "2:15 PM"]
-    expect tab.texts(css(".steps .task")) == [
-      "Shape the dough",
-      "Arrive at the yard",
-      "Into the oven, at 242 °C",
-      "Out of the oven, at 218 °C",
-    ]
-    expect tab.texts(css(".countdown")) == ["Shape the dough in 2 h 30 min."]
-
-    baker.send(placing(baker, monday, rye, 60))
-    expect becomes_true(5s, () => tab.is_visible("12:00 PM"))
-    tab.hide()
-    wait(5h + 5m)
-    tab.show()
-    expect becomes_true(5s, () => tab.is_visible("It comes out in 40 min."))
-    expect not tab.is_visible("Withdraw Rye")
-  })
-}
-
-test "an overnight rise names its day, even as the clocks change, and a pie has no shaping"
-    with test_tabs {
-  play(() => {
-    (ann, baker) = (joined("ann"), signed_in("baker"))
-    sunday = baker.send(Server.days.add("Europe/Paris", march(28), setup()))
-    for rise in [16 * 60, 0] {
-      id = ask_for(ann, sunday, Bake {
-        dish: "Loaf",
-        needs: needs(1, 200, 250, 45, rise: rise),
-        note: "",
-      })
-
-      baker.send(placing(baker, sunday, id, 30))
-    }
-
-    expect ann.open_tab("/bakes").texts(css(".steps strong"))
-      == ["Saturday 8:30 PM", "1:20 PM", "1:30 PM", "2:15 PM", "1:20 PM", "1:30 PM", "2:15 PM"]
-  })
-}
-
-test "a neighbor changes a request, reads why it's declined, asks again and withdraws"
-    with test_tabs {
-  play(() => {
-    (ann, baker) = (joined("ann"), signed_in("baker"))
-    monday = add_day(baker)
-    (rye, tab) = (ask_for(ann, monday, bread()), ann.open_tab("/bakes"))
-    tab.click("Change Rye")
-    tab.click("One tin fewer")
-    tab.click("Save changes")
-    expect tab.address() == "/bakes" and my(ann, rye).bake == bread(tins: 3)
-
-    baker.send(Server.yard.decline(seen(baker, monday, rye), "Try two tins."))
-    expect becomes_true(5s, () => tab.is_visible("The baker says: “Try two tins.”"))
-    wait(1s)
-    tab.click("Ask again for Rye")
-    tab.click("One tin fewer")
-    tab.click("Ask for room on Monday, Mar 1")
-    expect tab.texts(css(".request .badge")) == ["Declined", "Waiting for the baker"]
-    expect ann.send(Server.requests.mine())[1].bake == bread(tins: 2)
-
-    tab.click("Withdraw Rye")
-    tab.click(css("dialog button", text: "Withdraw"))
-    expect tab.texts(css(".earlier small")) == ["Monday, Mar 1 · You withdrew it"]
-  })
-}
-
-test "once a day is over, its requests are listed as earlier ones" with test_tabs {
-  play(() => {
-    (ann, baker) = (joined("ann"), signed_in("baker"))
-    monday = add_day(baker)
-    baker.send(placing(baker, monday, ask_for(ann, monday, bread()), 45))
-    _ = ask_for(ann, monday, bread("Spelt"))
-    wait(12h)
-    tab = ann.open_tab("/bakes")
-    expect tab.count(css(".request")) == 0
-    expect tab.texts(css(".earlier small")) == [
-      "Monday, Mar 1 · The day passed without an answer",
-      "Monday, Mar 1 · Its slot was 1:45 PM",
-    ]
   })
 }

@@ -34,7 +34,7 @@ view BoardScreen(id: Text) at "/oven/{id}" in Shell {
         board={@board}
         picked={@board.entries.first_where(entry => entry.id == @picked)}
         on.pick={pick(value)}
-        on.close={@picked = ""}
+        on.close={if value == @picked { @picked = "" }}
       />
     </div>
     <RequestLists board={@board} picked={@picked} on.pick={pick(value)}/>

@@ -8,14 +8,12 @@ h2 small { font-size: 0.8em; font-weight: 400; color: var(--muted-foreground) }
 .tile[aria-pressed=true] { border-color: var(--primary); background: var(--primary); color: var(--primary-foreground) }
 .tile small { color: inherit; font-size: 0.75em }
 
-/* However many times there are to choose from, the button that confirms one stays in reach. */
-.actions { position: sticky; bottom: 0; display: flex; flex-wrap: wrap; gap: 0.6rem; padding-block: 0.5rem; background: var(--card) }
+.actions { display: flex; flex-wrap: wrap; gap: 0.6rem; margin-top: 0.4rem; scroll-margin-bottom: 1rem }
 .actions button { flex: 1 1 auto }
 .actions .primary { flex-grow: 4; font-weight: 600 }
 
 @media (max-width: 40rem) {
   h2 { font-size: 1.6rem }
-  .summary p, p.fits { font-size: 1.05rem }
   .times { grid-template-columns: repeat(3, 1fr) }
-  .actions { bottom: 3.5rem }
+  .actions { scroll-margin-bottom: 4.5rem }
 }

@@ -57,7 +57,7 @@ pub view DecisionPanel(
       } else {
         <Times board={board} entry={entry} lit={lit} chosen={chosen} on.choose={on.choose(value)}/>
       }
-      <div class="actions">
+      <div class="actions" id="confirm-time">
         if not lit.is_empty() {
           <button
             class="primary"

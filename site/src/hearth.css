@@ -7,16 +7,16 @@
 .hearth .block.plain {
   position: absolute; display: block; min-width: 0; min-height: 0; padding: 0; overflow: hidden;
   border: 0; border-radius: 0.3rem; outline: 1px solid var(--card); outline-offset: -1px;
-  background: light-dark(#7a5238, #c99f78); color: light-dark(#fff, #21160d); font: inherit; font-weight: 600;
+  background: var(--crust); color: var(--card); font: inherit; font-weight: 600;
 }
 
 .block span { display: block; padding-inline: 0.2rem; overflow: hidden; text-overflow: ellipsis; white-space: nowrap; text-align: center }
 .upright span { writing-mode: vertical-rl; max-height: 100%; margin: auto }
 .caption { position: absolute; right: 0; bottom: 1px; padding-left: 0.4em; color: var(--muted-foreground) }
-.hearth .block.faded { background: light-dark(#d9cbbb, #54473b); color: var(--foreground); pointer-events: none }
+.hearth .block.faded { background: var(--crumb); color: var(--foreground); pointer-events: none }
 .hearth .block.chosen { background: var(--primary); color: var(--primary-foreground); pointer-events: none }
 
-.past { position: absolute; inset: 0 auto 0 0; border-right: 2px solid var(--foreground); background: light-dark(#ffffff4d, #0000004d); pointer-events: none }
+.past { position: absolute; inset: 0 auto 0 0; border-right: 2px solid var(--foreground); background: var(--veil); pointer-events: none }
 .past span {
   position: absolute; bottom: 0; left: 100%; translate: -50% 0; padding: 0 0.5em; border-radius: 1em;
   background: var(--foreground); color: var(--card); font-size: 0.8rem; font-weight: 700; white-space: nowrap;

@@ -8,7 +8,9 @@ import ./hearth { Hearth }
 import ./heat_chart { HeatChart }
 import ./next_up { NextUp }
 
-pub view Planner(board: Board, picked: Entry?, on.pick: Text, on.close) {
+// `on.close` says which request is done with, since a slow save may end after she has picked
+// another.
+pub view Planner(board: Board, picked: Entry?, on.pick: Text, on.close: Text) {
   var tapped: Start? = none
   live starts = if picked is some(entry) { board_rules.starts_for(board, entry) } else { [] }
   live minutes = picked?.bake.needs.bake_minutes else 0
@@ -23,9 +25,14 @@ pub view Planner(board: Board, picked: Entry?, on.pick: Text, on.close) {
     else => board_rules.plan_of(board)
   }
 
+  fn choose(start: Start) {
+    @tapped = start
+    Window.scroll_into_view("confirm-time")
+  }
+
   fn tap_at(share_of_day: F64) {
     minute = (share_of_day * F64(board.day.oven.closing())).to_int_clamped(0, 600)
-    if board_rules.start_around(minute, @starts, @minutes) is some(start) { @tapped = start }
+    if board_rules.start_around(minute, @starts, @minutes) is some(start) { choose(start) }
   }
 
   <div class="card">
@@ -44,8 +51,8 @@ pub view Planner(board: Board, picked: Entry?, on.pick: Text, on.close) {
       entry={entry}
       lit={@lit}
       chosen={@chosen}
-      on.choose={@tapped = value}
-      on.close={on.close()}
+      on.choose={choose(value)}
+      on.close={on.close(entry.id)}
     />
   } else {
     <NextUp board={board}/>

@@ -1,0 +1,299 @@
+// The baker's screens, with the real server behind them.
+import calls { Edit }
+import test_tabs { BrowserTab, css }
+import server/scenarios { TestClient, becomes_true, wait }
+import ../share/bake { Bake }
+import ../share/plan { Needs, needs }
+import ./account { joined, signed_in }
+import ./days { add_day }
+import ./main { play }
+import ./requests { ask_for, bread, my, withdraw_now }
+import ./yard { placing, seen }
+
+with scenarios, test_tabs
+
+test "the baker adds a day, after a mistake" {
+  play(() => {
+    tab = signed_in("baker").open_tab("/oven")
+    expect tab.has_text(css("main"), "No day is set.")
+    tab.click("Add a day")
+    tab.type("Date", "2027-02-27")
+    tab.type("Your loaves are out at", "14:30")
+    tab.type("Heat then, in °C", "220")
+    tab.type("Hours to lend it", "2")
+    expect tab.is_visible("By closing it should be down to 167 °C.")
+    tab.click("Open it to the neighbors")
+    expect tab.is_visible("The oven would have closed already.")
+    tab.type("Date", "2027-03-06")
+    tab.click("Open it to the neighbors")
+    tab.visit("/oven")
+    expect tab.texts(css(".day-link strong")) == ["Saturday, Mar 6"]
+    expect tab.texts(css(".day-link .muted")) == ["2:30 PM to 4:30 PM, from 220 °C"]
+  })
+}
+
+test "each day counts its own waiting and placed requests" {
+  play(() => {
+    (ann, baker) = (joined("ann"), signed_in("baker"))
+    (tuesday, monday) = (add_day(baker, 2), add_day(baker))
+    ids = List.filled_by(5, _ => ask_for(ann, monday, bread()))
+    baker.send(placing(baker, monday, ids[0], 30))
+    baker.send(Server.yard.decline(seen(baker, monday, ids[1]), "Sorry"))
+    withdraw_now(ann, ids[2])
+    _ = ask_for(ann, tuesday, bread())
+    tab = baker.open_tab("/oven")
+    expect tab.texts(css(".counts span")) == ["2 waiting", "1 placed", "1 waiting", "0 placed"]
+    tab.close()
+
+    wait(12h)
+    expect baker.open_tab("/oven").texts(css(".counts span"))
+      == ["1 waiting", "0 placed", "1 placed"]
+  })
+}
+
+fn bake(dish: Str, wanted: Needs) -> Bake { Bake { dish, needs: wanted, note: "" } }
+
+// Monday's hearth has Rye from 13:30 to 14:15, Buns from 14:15 to 14:35, and Stew from 17:00 to
+// 19:30. Spelt, Pie and Meringues are waiting, and a cake has been withdrawn.
+pub fn busy_monday(baker: TestClient) -> Text {
+  (monday, ann, bo) = (add_day(baker), joined("Ann"), joined("Bo"))
+  stew = ask_for(ann, monday, bake("Stew", needs(2, 100, 165, 150)))
+  _ = ask_for(bo, monday, bread("Spelt", tins: 5))
+  rye = ask_for(ann, monday, bread("Rye", tins: 8))
+  buns = ask_for(bo, monday, bake("Buns", needs(3, 180, 220, 20, rise: 60)))
+  _ = ask_for(ann, monday, bake("Pie", needs(11, 165, 260, 25)))
+  _ = ask_for(bo, monday, bake("Meringues", needs(4, 90, 120, 90)))
+  for (id, minute) in [(stew, 240), (rye, 30), (buns, 75)] {
+    baker.send(placing(baker, monday, id, minute))
+  }
+
+  withdraw_now(bo, ask_for(bo, monday, bread("Cake")))
+  monday
+}
+
+fn open_busy_monday() -> BrowserTab {
+  baker = signed_in("baker")
+  baker.open_tab("/oven/{busy_monday(baker)}")
+}
+
+fn style_of(tab: BrowserTab, dish: Str) -> Text {
+  tab.attribute(css(".block", text: dish), "style") else ""
+}
+
+test "the board lists who is waiting in the order they asked, and draws what's placed" {
+  play(() => {
+    tab = open_busy_monday()
+    expect tab.texts(css(".lists h2")) == ["Waiting 3", "Placed 3", "Declined or withdrawn 1"]
+    expect tab.texts(css(".waiting strong")) == ["Spelt", "Pie", "Meringues"]
+    expect tab.texts(css(".waiting .who")) == ["5 tins for Bo", "11 tins for Ann", "4 tins for Bo"]
+    expect tab.texts(css(".placed strong")) == ["Rye", "Buns", "Stew"]
+    expect tab.texts(css(".placed .when"))
+      == ["1:30 PM to 2:15 PM", "2:15 PM to 2:35 PM", "5:00 PM to 7:30 PM"]
+    expect tab.count(css(".block")) == 3
+    expect style_of(tab, "Rye") == "left: 6.25%; width: 9.375%; top: 0lh; height: 8lh;"
+    expect style_of(tab, "Stew") == "left: 50%; width: 31.25%; top: 0lh; height: 2lh;"
+  })
+}
+
+test "the board follows the afternoon, and says what comes out and goes in next" {
+  play(() => {
+    tab = open_busy_monday()
+    expect tab.texts(css(".next-up h2")) == ["Next, at 1:30 PM, in 4 h 30 min"]
+    tab.hide()
+    wait(5h)
+    tab.show()
+    expect becomes_true(5s, () => tab.is_visible("Next, at 2:15 PM, in 15 min"))
+    expect tab.texts(css(".chore"))
+      == ["Take out Rye for Ann, 8 tins", "Put in Buns for Bo, 3 tins"]
+    expect tab.texts(css(".heading p")) == ["1:00 PM to 9:00 PM · now about 225 °C, with 8 tins in"]
+    expect tab.texts(css(".placed .badge")) == ["In the oven"]
+    expect tab.attribute(css(".past"), "style") == "width: 12.5%;"
+
+    // She may not look until a little after a bake is due out.
+    tab.hide()
+    wait(18m)
+    tab.show()
+    expect becomes_true(
+      5s,
+      () => tab.texts(css(".next-up h2")) == ["Due now", "Next, at 2:35 PM, in 17 min"],
+    )
+    expect tab.texts(css(".chore strong")) == ["Take out", "Put in", "Take out"]
+    tab.hide()
+    wait(7h)
+    tab.show()
+    expect becomes_true(5s, () => tab.is_visible("This day is over."))
+    expect tab.texts(css(".placed .tile small")) == ["Done", "Done", "Done"]
+  })
+}
+
+fn pick(tab: BrowserTab, dish: Str) { tab.click(css(".lists strong", text: dish)) }
+
+test "picking a request lights up where both heat and space suit it, and she places it there" {
+  play(() => {
+    tab = open_busy_monday()
+    expect tab.count(css(".lit")) == 0
+    pick(tab, "Pie")
+    expect tab.texts(css(".fits"))
+      == ["It fits from 1:00 PM to 1:25 PM and from 2:45 PM to 4:10 PM."]
+    expect tab.texts(css(".times strong"))
+      == ["1:00 PM", "2:45 PM", "3:00 PM", "3:15 PM", "3:30 PM", "3:45 PM"]
+    expect tab.texts(css(".times small"))[0] == "260° → 245°"
+    expect tab.count(css(".lit")) == 2 and tab.is_disabled("Tap a time")
+
+    tab.click("3:00 PM")
+    expect style_of(tab, "Pie").starts_with("left: 25%;")
+    tab.click("Place at 3:00 PM")
+    expect tab.texts(css(".placed strong")) == ["Rye", "Buns", "Pie", "Stew"]
+    expect tab.is_visible("Pie goes in at 3:00 PM.") and tab.count(css(".lit")) == 0
+  })
+}
+
+test "the lit stretch is drawn where the meringues fit, and tapping it chooses a time" {
+  set_time_limit(2m)
+  play(() => {
+    tab = open_busy_monday()
+    pick(tab, "Meringues")
+
+    // That's from 18:45 to 20:45, of the eight hours from 13:00.
+    expect tab.attribute(css(".lit"), "style") == "left: 71.875%; width: 25%;"
+    width = tab.bounding_box(css(".chart")).width
+    for (share, button) in [
+      (0.5, "Tap a time"), (0.73, "Place at 6:45 PM"), (0.95, "Place at 7:15 PM"),
+    ] {
+      tab.point_at(css(".chart"), width * share, 100.0)
+      tab.pointer_down()
+      tab.pointer_up()
+      expect tab.texts(css(".actions .primary")) == [button]
+    }
+  })
+}
+
+test "a request that doesn't fit says why, until she makes room" {
+  play(() => {
+    tab = open_busy_monday()
+    expect tab.count(css(".waiting .badge")) == 1
+    pick(tab, "Spelt")
+    expect tab.texts(css(".decision .alert"))
+      == ["There's only room for 4 tins while the heat suits it."]
+
+    pick(tab, "Rye")
+    tab.click("Back to waiting")
+    tab.click("Put it back")
+    pick(tab, "Spelt")
+    expect tab.texts(css(".times strong")) == ["1:30 PM", "1:45 PM", "2:00 PM"]
+    tab.hide()
+    wait(3h + 1m)
+    tab.show()
+    expect becomes_true(
+      5s,
+      () => tab.is_visible("It's too late for this to be ready while the heat suits it."),
+    )
+  })
+}
+
+test "the baker declines only with a note, which she can tap, and can think again" {
+  play(() => {
+    tab = open_busy_monday()
+    pick(tab, "Spelt")
+    tab.click("Decline…")
+    tab.click("Decline it")
+    expect tab.is_visible("Write them a note of up to 300 characters.")
+    tab.click("I could fit fewer tins. Please ask again.")
+    tab.click("Decline it")
+    expect signed_in("Bo")
+      .open_tab("/bakes")
+      .has_text(css("main"), "“I could fit fewer tins. Please ask again.”")
+
+    expect signed_in("Ann").open_tab("/bakes").texts(css(".request h2")) == ["Rye", "Stew", "Pie"]
+
+    pick(tab, "Spelt")
+    tab.click("Reopen it")
+    expect tab.texts(css(".waiting strong")) == ["Spelt", "Pie", "Meringues"]
+    pick(tab, "Cake")
+    expect tab.is_visible("Bo has withdrawn it.") and tab.count(css(".actions")) == 0
+  })
+}
+
+test "a move that's overtaken on a slow connection is refused, and the old slot stands" {
+  play(() => {
+    (ann, baker) = (joined("ann"), signed_in("baker"))
+    monday = add_day(baker)
+    (pie, tart) = (needs(12, 150, 260, 30), needs(1, 150, 260, 30))
+    (pie_id, tart_id) =
+      (ask_for(ann, monday, bake("Pie", pie)), ask_for(ann, monday, bake("Tart", tart)))
+    baker.send(placing(baker, monday, pie_id, 0))
+    tab = baker.open_tab("/oven/{monday}")
+    pick(tab, "Pie")
+    tab.click("3:00 PM")
+    tab.set_network(:late_request(2s))
+    tab.click("Move to 3:00 PM")
+    baker.send(placing(baker, monday, tart_id, 135))
+
+    why = "The hearth is too full for part of that time. Pie keeps its old slot."
+    expect becomes_true(10s, () => tab.has_text(css("body"), why))
+    expect tab.texts(css(".placed .when")) == ["1:00 PM to 1:30 PM", "3:15 PM to 3:45 PM"]
+    expect tab.is_disabled("Tap a time") and my(ann, pie_id).status == :placed(0)
+  })
+}
+
+test "the baker is stopped once if a request changes while she's looking at it" {
+  play(() => {
+    (ann, baker) = (joined("ann"), signed_in("baker"))
+    monday = add_day(baker)
+    (rye, tab) = (ask_for(ann, monday, bread()), baker.open_tab("/oven/{monday}"))
+    pick(tab, "Rye")
+    tab.click("1:45 PM")
+    _ = ann.send(Server.requests.change(rye, Edit.of(bread(), bread(tins: 12))))
+    wait(5s)
+    tab.click("Place at 1:45 PM")
+    expect tab.has_text(css("body"), "has changed since") and my(ann, rye).status is :waiting
+
+    tab.set_network(:lost_reply(1))
+    tab.click("Place at 1:45 PM")
+    expect becomes_true(45s, () => tab.is_visible("Rye goes in at 1:45 PM."))
+    expect my(ann, rye).status == :placed(45)
+  })
+}
+
+test "a slow save doesn't close the next request that she has picked" {
+  play(() => {
+    tab = open_busy_monday()
+    pick(tab, "Pie")
+    tab.click("3:00 PM")
+    tab.set_network(:late_request(3s))
+    tab.click("Place at 3:00 PM")
+    pick(tab, "Meringues")
+    wait(10s)
+    expect tab.texts(css(".placed strong")).has("Pie")
+    expect tab.texts(css(".decision h2")) == ["Meringues for Bo"]
+  })
+}
+
+test "on a phone nothing runs off the side, and the buttons suit a thumb" {
+  set_time_limit(2m)
+  play(() => {
+    tab = open_busy_monday()
+    tab.resize(360, 740)
+    pick(tab, "Pie")
+    tab.click("3:45 PM")
+    expect not tab.overflows_horizontally(css("html"))
+    for button in ["1:00 PM", "Place at 3:45 PM", "Decline…", "Close"] {
+      box = tab.bounding_box(button)
+      expect box.width >= 56.0 and box.height >= 56.0
+    }
+
+    for address in ["/", "/oven", "/bakes"] {
+      tab.visit(address)
+      expect not tab.overflows_horizontally(css("html"))
+    }
+  })
+}
+
+test "a neighbor who opens the board's address is shown nothing of it" {
+  play(() => {
+    monday = busy_monday(signed_in("baker"))
+    tab = signed_in("Bo").open_tab("/oven/{monday}")
+    expect tab.texts(css("main h1")) == ["You don't have permission to do that."]
+    expect not tab.has_text(css("body"), "Rye") and not tab.is_visible("Oven days")
+  })
+}
