@@ -5,8 +5,9 @@ import server/scenarios { TestClient, becomes_true, wait }
 import ../share/bake { Bake }
 import ../share/plan { Needs, needs }
 import ./account { joined, signed_in }
-import ./days { add_day }
+import ./days { add_day, setup }
 import ./main { play }
+import ./replanning { changing }
 import ./requests { ask_for, bread, my, withdraw_now }
 import ./yard { placing, seen }
 
@@ -81,6 +82,7 @@ fn style_of(tab: BrowserTab, dish: Str) -> Text {
 }
 
 test "the board lists who is waiting in the order they asked, and draws what's placed" {
+  set_time_limit(2m)
   play(() => {
     tab = open_busy_monday()
     expect tab.texts(css(".lists h2")) == ["Waiting 3", "Placed 3", "Declined or withdrawn 1"]
@@ -156,6 +158,13 @@ test "the lit stretch is drawn where the meringues fit, and tapping it chooses a
 
     // That's from 18:45 to 20:45, of the eight hours from 13:00.
     expect tab.attribute(css(".lit"), "style") == "left: 71.875%; width: 25%;"
+    expect tab.attribute(css(".glow"), "points")
+      == "71.88,100 71.88,68.21 75.00,69.64 87.50,74.64 96.88,77.86 96.88,100"
+
+    // The dashed lines are at 120 and 90 °C, on a plot that runs from 310 down to 30.
+    band = tab.attribute(css(".band"), "style") else ""
+    expect band.contains("top: 67.85") and band.contains("bottom: 21.42")
+
     width = tab.bounding_box(css(".chart")).width
     for (share, button) in [
       (0.5, "Tap a time"), (0.73, "Place at 6:45 PM"), (0.95, "Place at 7:15 PM"),
@@ -187,6 +196,25 @@ test "a request that doesn't fit says why, until she makes room" {
     expect becomes_true(
       5s,
       () => tab.is_visible("It's too late for this to be ready while the heat suits it."),
+    )
+  })
+}
+
+test "a full hearth and a cooler oven are each given as the reason that nothing lights up" {
+  play(() => {
+    (ann, baker) = (joined("ann"), signed_in("baker"))
+    monday = add_day(baker)
+    baker.send(
+      placing(baker, monday, ask_for(ann, monday, bake("Hams", needs(12, 50, 350, 180))), 0)
+    )
+    _ = ask_for(ann, monday, bread())
+    tab = baker.open_tab("/oven/{monday}")
+    pick(tab, "Rye")
+    expect tab.is_visible("The hearth is full while the heat suits it.")
+    _ = baker.send(changing(baker, monday, setup(start_heat: 210)))
+    expect becomes_true(
+      5s,
+      () => tab.is_visible("The oven won't stay in its heat for long enough."),
     )
   })
 }
