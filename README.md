@@ -9,7 +9,7 @@ Open http://127.0.0.1:8081, sign in with those as the baker, and add an oven day
 ## What's proved, and what's tested
 Proved, by `stet prove`:
 - The check of a slot accepts it exactly when the expected heat suits the bake at every minute of its stay, and the hearth stays within 12 tins. Placing or moving a bake in such a slot spoils no other in that plan.
-- Every slot that any mutation gives has passed that check, and hasn't gone by. A first slot also leaves time to rise and to arrive. Gathering a day's other bakes for the check, and turning the clock's time into the oven's minutes, are only tested.
+- Whichever mutation places or moves a request, its slot has passed that check, and hasn't gone by. A first slot also leaves time to rise and to arrive. Gathering a day's other bakes for the check, and turning the clock's time into the oven's minutes, are only tested.
 - A refused move changes nothing.
 - Only a baker adds or changes an oven day, or decides a request. Only its neighbor makes, changes or withdraws one.
 

@@ -69,12 +69,14 @@ export mutation call_off(
       and day.opening.plus(stay.end()) <= tx.now
     if request.status.is_open() and not is_out {
       yard.decide(edit db, edit tx, baker, id, request, :declined(reason))
+      prove is_same_or_declined(baker, (old db).requests.row(id), db.requests.row(id))
     }
   }
 
   db.days.put(day_id, OvenDay { ..day, is_called_off: true })
 }
 
+// All that calling off does to a request. The proofs of `State.rules` need this about its loop.
 spec fn is_same_or_declined(
   baker: Staff,
   was: Private<Request>?,

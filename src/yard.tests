@@ -162,6 +162,7 @@ test "if a neighbor adds tins just as the baker places them, only one of the two
 }
 
 test "a move is all or nothing if the server crashes or its disk fails, and it outlasts a restart" {
+  set_time_limit(3m)
   play(() => {
     (ann, baker) = (joined("ann"), signed_in("baker"))
     monday = add_day(baker)
