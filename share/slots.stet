@@ -7,8 +7,17 @@ import ./plan { Misfit, Needs, Plan, Start, Stay }
 pub const slot_minutes = 15
 pub const minutes_to_unpack = 10
 
-pub fn shape_at(stay: Stay) -> Int { stay.start - stay.needs.rise_minutes }
-pub fn arrive_at(stay: Stay) -> Int { stay.start - minutes_to_unpack }
+pub fn shape_at(stay: Stay) -> Int {
+  claim result + stay.needs.rise_minutes == stay.start
+
+  stay.start - stay.needs.rise_minutes
+}
+
+pub fn arrive_at(stay: Stay) -> Int {
+  claim result + 10 == stay.start
+
+  stay.start - minutes_to_unpack
+}
 
 // Whether the neighbor can be ready for this stay. One who has a slot is already getting ready for
 // that, so any later one will do.

@@ -7,7 +7,7 @@ import server/jobs
 import server/mail
 import ../share/bake { stay_of }
 import ../share/plan { Stay }
-import ../share/slots
+import ../share/steps { steps_for }
 import ./access
 import ./days
 import ./mail_settings { Mailer }
@@ -77,14 +77,9 @@ fn letter(id: Str, request: Request, day: OvenDay) -> (Text, Text)? {
 }
 
 fn times(stay: Stay, day: OvenDay, bakery: Zone) -> Text {
-  var steps: List<(Str, Int)> = [
-    ("Arrive at the yard", slots.arrive_at(stay)),
-    ("Into the oven", stay.start),
-    ("Out of the oven", stay.end()),
-  ]
-
-  if stay.needs.rise_minutes > 0 { steps.insert(0, ("Shape the dough", slots.shape_at(stay))) }
-  steps
-    .map(((task, minute)) => "{task}: {bakery.format("%A %-I:%M %p", day.opening.plus(minute))}")
+  steps_for(stay)
+    .map(
+      step => "{step.task.label}: {bakery.format("%A %-I:%M %p", day.opening.plus(step.minute))}"
+    )
     .join("\n")
 }

@@ -1,4 +1,6 @@
 import server/scenarios { Checkpoint, checkpoint, kill, last_as_reply, set_peer, start, wait }
+import ../share/bake { Bake }
+import ../share/plan { needs }
 import ./account { joined, signed_in }
 import ./days { add_day, march, setup }
 import ./main { play }
@@ -37,6 +39,22 @@ test "a neighbor is mailed each answer by the bakery's clock, and nobody else is
 
     baker.send(calling_off(baker, tuesday))
     expect newest_mail("bo", since).starts_with("The baker can't take Spelt. She says:\n\nNo wood.")
+  })
+}
+
+test "the mail lists its steps in order of time, and has no shaping for what doesn't rise" {
+  play(() => {
+    (ann, baker) = (joined("ann"), signed_in("baker"))
+    monday = add_day(baker)
+    for (rise, first_steps) in [
+      (5, ["Arrive at the yard: Monday 1:20 PM", "Shape the dough: Monday 1:25 PM"]),
+      (0, ["Arrive at the yard: Monday 1:20 PM", "Into the oven: Monday 1:30 PM"]),
+    ] {
+      scones = Bake { dish: "Scones", needs: needs(1, 200, 250, 15, rise: rise), note: "" }
+      since = checkpoint()
+      baker.send(placing(baker, monday, ask_for(ann, monday, scones), 30))
+      expect newest_mail("ann", since).lines()[2..4] == first_steps
+    }
   })
 }
 

@@ -1,31 +1,9 @@
 // What a neighbor has to do for a bake that's been placed, and when.
 import icons { Icon }
 import ../../share/plan { Stay }
-import ../../share/slots
+import ../../share/steps { Task, steps_for }
 import ../../src/days { Day }
 import ./wording
-
-table Task | label: Str           | soon: Str {
-  shape    | "Shape the dough"    | "Shape the dough in"
-  arrive   | "Arrive at the yard" | "Be at the yard in"
-  go_in    | "Into the oven"      | "It goes in the oven in"
-  come_out | "Out of the oven"    | "It comes out in"
-}
-
-data Step { key task: Task, minute: Int }
-
-// A bake that doesn't rise has nothing to shape.
-fn steps_for(stay: Stay) -> List<Step> {
-  var steps: List<Step> = [
-    Step { task: :shape, minute: slots.shape_at(stay) },
-    Step { task: :arrive, minute: slots.arrive_at(stay) },
-    Step { task: :go_in, minute: stay.start },
-    Step { task: :come_out, minute: stay.end() },
-  ]
-
-  steps.retain(step => step.task is not :shape or stay.needs.rise_minutes > 0)
-  steps.sorted_by(step => step.minute)
-}
 
 // `now` is in the oven's minutes.
 pub view Itinerary(day: Day, stay: Stay, now: Int) {
