@@ -20,39 +20,41 @@ pub fn arrive_at(stay: Stay) -> Int {
 }
 
 // Whether the neighbor can be ready for this stay. One who has a slot is already getting ready for
-// that, so any later one will do.
-fn is_in_time(stay: Stay, old_start: Int?, now: Int) -> Bool {
-  ready_for_old = old_start is some(start) and start <= stay.start
-  now <= stay.start and (ready_for_old or (now <= shape_at(stay) and now <= arrive_at(stay)))
+// that, so one that's no sooner will do.
+fn is_in_time(stay: Stay, is_no_sooner: Bool, now: Int) -> Bool {
+  now <= stay.start and (is_no_sooner or (now <= shape_at(stay) and now <= arrive_at(stay)))
 }
 
 // Whether the neighbor can still make their slot if the whole day is moved to a new opening time.
 pub fn can_follow(stay: Stay, from: Opening, to: Opening, now: Moment) -> Bool {
-  from.at == to.at or is_in_time(stay, to.minute_of(from.plus(stay.start)), to.minute_of(now))
+  // A slot that's moved either way mustn't have passed, and an earlier one takes the whole notice.
+  spec minutes_left = stay.start - to.minute_of(now)
+  claim if to.at == from.at { result }
+  claim if to.at > from.at { result == (minutes_left >= 0) }
+  claim if to.at < from.at { result == (minutes_left >= notice(stay.needs)) }
+
+  from.at == to.at or is_in_time(stay, from.at < to.at, to.minute_of(now))
 }
+
+// The minutes that a neighbor needs for the dough to rise, and to be at the yard.
+spec fn notice(needs: Needs) -> Int { max(needs.rise_minutes, 10) }
 
 pub type Obstacle = between_slots | passed | too_soon | misfit(Misfit)
 
 // Says why a request can't be given this stay, or gives none if it can.
 pub fn obstacle(plan: Plan, stay: Stay, now: Int) -> Obstacle? {
-  claim if result is none { plan.without(stay.id).misfit(stay.needs, stay.start) is none }
+  // A first slot takes the whole notice, and so does a move to an earlier one.
+  spec is_new_or_earlier = not (plan.start_of(stay.id) is some(was) and was <= stay.start)
+  spec leaves_time = stay.start - now >= if is_new_or_earlier { notice(stay.needs) } else { 0 }
+  spec fits = plan.without(stay.id).misfit(stay.needs, stay.start) is none
 
-  // Nobody is given a time that has passed, or a first slot that they had to shape for already.
-  claim if result is none { now <= stay.start }
-  claim if result is none and plan.start_of(stay.id) is none {
-    now + stay.needs.rise_minutes <= stay.start and now + 10 <= stay.start
-  }
-
-  // A quarter hour that fits, and that leaves the neighbor time, is never refused.
-  claim if stay.start % 15 == 0
-      and now + max(stay.needs.rise_minutes, 10) <= stay.start
-      and plan.without(stay.id).misfit(stay.needs, stay.start) is none {
-    result is none
-  }
+  // Every quarter hour that fits and leaves time is open, and nothing else is.
+  claim (result is none) == (stay.start % 15 == 0 and fits and leaves_time)
 
   if stay.start % slot_minutes != 0 { return :between_slots }
   if stay.start < now { return :passed }
-  if not is_in_time(stay, plan.start_of(stay.id), now) { return :too_soon }
+  is_no_sooner = plan.start_of(stay.id) is some(start) and start <= stay.start
+  if not is_in_time(stay, is_no_sooner, now) { return :too_soon }
   :misfit(try plan.without(stay.id).misfit(stay.needs, stay.start))
 }
 

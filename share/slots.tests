@@ -22,6 +22,23 @@ test "dough that's already rising can go in later, but no sooner" {
   expect obstacle(plan, Stay { ..loaf, start: 80 }, 0) == :between_slots
 }
 
+test "a slot follows its day to an earlier time only if the dough can still rise" {
+  loaf = Stay { id: "loaf", needs: needs(2, 150, 250, 45, rise: 120), start: 60 }
+  (noon, one, two) = (opening_at(12h), opening_at(13h), opening_at(14h))
+  expect can_follow(loaf, one, noon, noon.at - 1h)
+  expect not can_follow(loaf, one, noon, noon.at - 59m)
+  expect not can_follow(loaf, one, opening_at(13h - 1s), one.at)
+
+  // It can follow to any later time that hasn't passed, and it can always stay.
+  expect can_follow(loaf, one, two, two.at + 60m)
+  expect not can_follow(loaf, one, two, two.at + 61m)
+  expect can_follow(loaf, one, one, one.at + 5h)
+}
+
+fn opening_at(time_of_day: Duration) -> Opening {
+  Opening { at: Moment.epoch() + time_of_day, zone: "UTC" }
+}
+
 test "a full hearth breaks the afternoon into stretches" {
   plan = Plan { oven: usual_oven, stays: [stay("a", 10, 90)] }
   starts = open_starts(plan, "pie", needs(3, 160, 230, 30), well_ahead)
