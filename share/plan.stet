@@ -94,14 +94,14 @@ pub fn Plan.is_sound(self) -> Bool {
 
 // ## What's promised, minute by minute
 
-spec fn has_heat(oven: Oven, needs: Needs, start: Start) -> Bool {
+pub spec fn has_heat(oven: Oven, needs: Needs, start: Start) -> Bool {
   start + needs.bake_minutes <= oven.hours * 60
     and every minute in start..=start + needs.bake_minutes {
       needs.heat.coolest <= oven.heat_at(minute) <= needs.heat.hottest
     }
 }
 
-spec fn tins_on_hearth(stays: [Stay], minute: Int) -> Int {
+pub spec fn tins_on_hearth(stays: [Stay], minute: Int) -> Int {
   stays.sum(it => if it.start <= minute < it.start + it.needs.bake_minutes {
     Int(it.needs.tins)
   } else {

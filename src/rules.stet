@@ -2,22 +2,47 @@
 // `State.invariants` run these, and state.tests breaks each on purpose.
 import server/private_rows { Private }
 import ../share/bake { stay_of }
-import ../share/plan { Plan }
+import ../share/plan { Plan, tins_on_hearth }
 import ../share/slots
+import ./promises { saved_stay, tins_from, tins_in }
 import ./state { OvenDay, Request, State }
 
 // This and `plan_on` read everyone's requests, so the claim in main.stet stops a query from calling
 // them, except through access.stet.
-fn opened(stored: Private<Request>) -> Request {
+pub fn opened(stored: Private<Request>) -> Request {
+  claim never panics
+
   stored.read(private_rows.read_as(stored.owner)) else panic("it's read as its owner")
 }
 
 // A slot is saved only in its request, so a day's plan is always worked out from those.
 pub fn plan_on(db: State, day_id: Str, day: OvenDay) -> Plan {
-  stays = db.rows_on(day_id).filter_map(((id, stored)) => {
+  claim result.oven == day.oven
+
+  // The plan has each bake that's placed on the day, once, and no other.
+  claim every stay in result.stays { saved_stay(db, day_id, stay.id) == stay }
+  claim every id: Text {
+    if saved_stay(db, day_id, id) is some(stay) { result.stays.has(stay) }
+  }
+
+  claim every i in 0..result.stays.size {
+    every j in 0..i { result.stays[i].id != result.stays[j].id }
+  }
+
+  claim every minute: Int {
+    tins_on_hearth(result.stays, minute) == tins_in(db, day_id, minute)
+  }
+
+  rows = db.rows_on(day_id)
+  stays = rows.filter_map(((id, stored)) => {
     request = opened(stored)
     stay_of(id, request.bake, request.status)
   })
+
+  prove every minute: Int { tins_on_hearth(stays, minute) == tins_in(db, day_id, minute) } by {
+    promises.rows_add_up(db.requests.contents(), rows, day_id, minute)
+    prove tins_on_hearth(stays, minute) == rows.sum(row => tins_from(row.1, day_id, minute))
+  }
 
   Plan { oven: day.oven, stays }
 }

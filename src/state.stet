@@ -7,6 +7,7 @@ import server/store
 import ../share/bake { Bake, Note, Status }
 import ../share/opening { Opening }
 import ../share/oven { Oven }
+import ./promises
 import ./roles { Role }
 import ./rules
 
@@ -77,6 +78,21 @@ pub fn State.day_of(self, request: Request) -> OvenDay {
 }
 
 pub fn State.rows_on(self, day_id: Str) -> List<(Text, Private<Request>)> {
+  // The index gives each of the day's rows once, and no other.
+  claim every (id, stored) in result {
+    identical(@requests.row(id), some(stored)) and rules.opened(stored).day_id == day_id
+  }
+
+  claim every id: Text {
+    if @requests.row(id) is some(stored) and rules.opened(stored).day_id == day_id {
+      result.any(row => row.0 == id)
+    }
+  }
+
+  claim every i in 0..result.size {
+    every j in 0..i { result[i].0 != result[j].0 }
+  }
+
   @requests.all_with_key(it => it.day, day_id).to_list()
 }
 
