@@ -4,6 +4,7 @@ import server/private_rows { Private }
 import ../share/bake { stay_of }
 import ../share/plan { Plan, tins_on_hearth }
 import ../share/slots
+import ./counting
 import ./promises { saved_stay, tins_from, tins_in }
 import ./state { OvenDay, Request, State }
 
@@ -40,7 +41,7 @@ pub fn plan_on(db: State, day_id: Str, day: OvenDay) -> Plan {
   })
 
   prove every minute: Int { tins_on_hearth(stays, minute) == tins_in(db, day_id, minute) } by {
-    promises.rows_add_up(db.requests.contents(), rows, day_id, minute)
+    counting.rows_add_up(db.requests.contents(), rows, day_id, minute)
     prove tins_on_hearth(stays, minute) == rows.sum(row => tins_from(row.1, day_id, minute))
   }
 
@@ -98,13 +99,32 @@ pub fn day_changes_are_fair(before: State, after: State, now: Moment) -> Bool {
 // This looks at the whole of each plan that has changed. So it also covers a change to the oven,
 // and two slots that are given at once.
 pub fn plans_are_sound(before: State, after: State) -> Bool {
+  if before.days.size() == 0 { return all_plans_are_sound(after) }
   after.days.all_changes(before.days, (id, _, _) => has_sound_plan(after, id))
     and after.requests.all_changes(before.requests, (_, _, new_row) => {
       has_sound_plan(after, opened(new_row else return true).day_id)
     })
 }
 
+// For the rows that a server starts on.
+fn all_plans_are_sound(db: State) -> Bool {
+  claim if result { promises.all_bakes_fit(db) }
+
+  for day_id in db.days.all().keys() {
+    if not has_sound_plan(db, day_id) { return false }
+  }
+
+  for stored in db.requests.all().values() {
+    if not db.days.has(opened(stored).day_id) { return false }
+  }
+
+  proof counting.fits_day_by_day(db)
+  true
+}
+
 fn has_sound_plan(db: State, day_id: Str) -> Bool {
+  claim if result { counting.day_fits(db, day_id) }
+
   day = db.days.get(day_id) else return false
   plan_on(db, day_id, day).is_sound()
 }

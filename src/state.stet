@@ -145,11 +145,21 @@ pub State is saved_state.Stored {
 
     are_fair = rules.day_changes_are_fair(before, after, tx.now)
     tx.guard_rule("a changed day leaves nobody with a slot that they can't use", are_fair)
+
+    // These never run. Each is proved of every change, with no help from the checks on saving.
+    if not tx.skips_proof {
+      proved require if promises.all_bakes_fit(before) { promises.all_bakes_fit(after) }
+    }
   }
 
   // These hold of all the rows, and a new release tests them on the rows that it starts with.
   fn invariants(before: State, after: State, edit checks: saved_state.Checks) {
     checks.guard_rule("every placed bake has heat and space", rules.plans_are_sound(before, after))
     checks.guard_rule("two oven days never overlap", rules.days_are_apart(before, after))
+
+    // A server only starts on rows that keep the promises, which `rules` then carries forward.
+    proved require if promises.all_bakes_fit(before) and checks.have_passed() {
+      promises.all_bakes_fit(after)
+    }
   }
 }

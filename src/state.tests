@@ -103,6 +103,20 @@ test "every placed bake has heat and space" {
   expect not may_put("ann", "new", request_by("ann", day_id: "tuesday"))
 }
 
+test "a server doesn't start on rows in which a bake lacks heat, space or a day" {
+  var rows = sample_state()
+  expect rules.plans_are_sound(State {}, rows)
+  rows.requests.put(
+    "rye",
+    each(
+      request_by("ann", :placed(0)),
+      request_by("ann", :placed(105)),
+      request_by("ann", day_id: "tuesday"),
+    ),
+  )
+  expect not rules.plans_are_sound(State {}, rows)
+}
+
 test "a changed day leaves nobody with a slot that they can't use" {
   expect is_allowed("baker", hour: 10, current => current.days.put("monday", day_at(each(11, 14))))
   expect not is_allowed("baker", hour: 10, current => current.days.put("monday", day_at(10)))

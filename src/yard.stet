@@ -8,7 +8,9 @@ import ../share/slots { Obstacle }
 import ./access
 import ./account
 import ./answers
+import ./counting
 import ./days { Day, Setup }
+import ./promises
 import ./requests { Version }
 import ./state { OvenDay, Request, State }
 
@@ -69,6 +71,7 @@ export mutation place(
 ) {
   // A refused move leaves the old slot standing.
   claim if fails { identical(db, old db) }
+  claim if promises.all_bakes_fit(old db) { promises.all_bakes_fit(db) }
 
   id = seen.value.id
   (request, day) = to_decide(db, baker, tx.now, seen)
@@ -83,7 +86,15 @@ export mutation place(
     fail calls.invalid("{explain(obstacle)} {request.bake.dish} {outcome}.")
   }
 
+  // The others leave room for it, so the whole hearth is within its limit once it's saved.
+  prove every minute in start..stay.end() {
+    counting.tins_of_others(db, request.day_id, id, minute) + stay.needs.tins <= 12
+  } by {
+    counting.others_add_up(db, request.day_id, day, id, minute)
+  }
+
   decide(edit db, edit tx, baker, id, request, :placed(start))
+  proof counting.replacing_leaves_room(old db, db, id)
 }
 
 export mutation decline(
