@@ -1,6 +1,7 @@
 // What's promised about the saved rows, for the proofs. These read the rows themselves, and call
 // nothing that a mutation decides with, so that one slip can't change both a check and its promise.
 import server/private_rows { Private }
+import ../share/opening { micros_a_minute }
 import ../share/plan { Stay, has_heat }
 import ./rules { opened }
 import ./state { Request, State }
@@ -48,3 +49,33 @@ pub spec fn tins_from(stored: Private<Request>, day_id: Str, minute: Int) -> Int
   is_in = request.day_id == day_id and start <= minute < start + request.bake.needs.bake_minutes
   if is_in { Int(request.bake.needs.tins) } else { 0 }
 }
+
+// ## Time to rise
+
+// Whenever a bake's time on the clock is set or changed, its neighbor can still make it. That's so
+// whether the bake was placed or moved, or its whole day was.
+pub spec fn nobody_is_rushed(before: State, after: State, now: Moment) -> Bool {
+  every id: Text { can_be_ready(before, after, id, now) }
+}
+
+pub spec fn can_be_ready(before: State, after: State, id: Str, now: Moment) -> Bool {
+  time = goes_in_at(after, id) else return true
+  stored = after.requests.row(id) else return true
+  rise_minutes = opened(stored).bake.needs.rise_minutes
+  could_start_now = is_ahead(time - rise_minutes * micros_a_minute, now)
+    and is_ahead(time - 10 * micros_a_minute, now)
+  old_time = goes_in_at(before, id) else return could_start_now
+
+  // Their dough may be rising for the old time already.
+  could_start_now or time == old_time or (time > old_time and is_ahead(time, now))
+}
+
+// This is in microseconds, as `Moment.micros` is.
+spec fn goes_in_at(db: State, id: Str) -> Int? {
+  request = opened(try db.requests.row(id))
+  :placed(start) = request.status else return none
+  (try db.days.row(request.day_id)).opening.at.micros() + start * micros_a_minute
+}
+
+// A time hasn't passed until its minute is over.
+spec fn is_ahead(time: Int, now: Moment) -> Bool { now.micros() < time + micros_a_minute }

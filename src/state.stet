@@ -149,6 +149,9 @@ pub State is saved_state.Stored {
     // These never run. Each is proved of every change, with no help from the checks on saving.
     if not tx.skips_proof {
       proved require if promises.all_bakes_fit(before) { promises.all_bakes_fit(after) }
+      proved require if promises.all_bakes_fit(before) {
+        promises.nobody_is_rushed(before, after, tx.now)
+      }
     }
   }
 
