@@ -4,7 +4,7 @@ import server/private_rows { Private }
 import ../share/opening { micros_a_minute }
 import ../share/plan { Stay, has_heat }
 import ./rules { opened }
-import ./state { Request, State }
+import ./state { OvenDay, Request, State }
 
 // ## Heat and space
 
@@ -79,3 +79,24 @@ spec fn goes_in_at(db: State, id: Str) -> Int? {
 
 // A time hasn't passed until its minute is over.
 spec fn is_ahead(time: Int, now: Moment) -> Bool { now.micros() < time + micros_a_minute }
+
+// ## One oven
+
+// There's no moment at which the oven is lent for two days.
+pub spec fn days_take_turns(db: State) -> Bool {
+  every id: Text { has_oven_to_itself(db, id) }
+}
+
+pub spec fn has_oven_to_itself(db: State, id: Str) -> Bool {
+  every other_id: Text {
+    every moment: Moment {
+      other_id == id
+        or not (is_lent(db.days.row(id), moment) and is_lent(db.days.row(other_id), moment))
+    }
+  }
+}
+
+pub spec fn is_lent(row: OvenDay?, moment: Moment) -> Bool {
+  day = row else return false
+  not day.is_called_off and day.opening.at <= moment < day.opening.at + 1h * day.oven.hours
+}

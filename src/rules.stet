@@ -130,8 +130,20 @@ fn has_sound_plan(db: State, day_id: Str) -> Bool {
 }
 
 pub fn days_are_apart(before: State, after: State) -> Bool {
+  if before.days.size() == 0 { return all_days_are_apart(after) }
   after.days.all_changes(before.days, (id, _, new_day) => {
     day = new_day else return true
     not after.has_clash(id, day)
   })
+}
+
+// For the rows that a server starts on.
+fn all_days_are_apart(db: State) -> Bool {
+  claim if result { promises.days_take_turns(db) }
+
+  for (id, day) in db.days.all().to_list() {
+    if db.has_clash(id, day) { return false }
+  }
+
+  true
 }

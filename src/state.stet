@@ -98,6 +98,15 @@ pub fn State.rows_on(self, day_id: Str) -> List<(Text, Private<Request>)> {
 
 // Whether some other oven day needs the oven at the same time.
 pub fn State.has_clash(self, id: Str, day: OvenDay) -> Bool {
+  claim if not result {
+    every other_id: Text {
+      every moment: Moment {
+        other_id == id
+          or not (promises.is_lent(day, moment) and promises.is_lent(@days.row(other_id), moment))
+      }
+    }
+  }
+
   later = @days.all_by(it => it.closes_at).after(day.opening.at).to_list()
   later.any(((other_id, other)) => other_id != id and day.overlaps(other))
 }
@@ -152,6 +161,8 @@ pub State is saved_state.Stored {
       proved require if promises.all_bakes_fit(before) {
         promises.nobody_is_rushed(before, after, tx.now)
       }
+
+      proved require if promises.days_take_turns(before) { promises.days_take_turns(after) }
     }
   }
 
@@ -163,6 +174,10 @@ pub State is saved_state.Stored {
     // A server only starts on rows that keep the promises, which `rules` then carries forward.
     proved require if promises.all_bakes_fit(before) and checks.have_passed() {
       promises.all_bakes_fit(after)
+    }
+
+    proved require if promises.days_take_turns(before) and checks.have_passed() {
+      promises.days_take_turns(after)
     }
   }
 }

@@ -117,6 +117,14 @@ test "a server doesn't start on rows in which a bake lacks heat, space or a day"
   expect not rules.plans_are_sound(State {}, rows)
 }
 
+test "a server doesn't start on days that overlap" {
+  var rows = sample_state()
+  rows.days.put("evening", day_at(21))
+  expect rules.days_are_apart(State {}, rows)
+  rows.days.put("evening", day_at(20))
+  expect not rules.days_are_apart(State {}, rows)
+}
+
 test "a changed day leaves nobody with a slot that they can't use" {
   expect is_allowed("baker", hour: 10, current => current.days.put("monday", day_at(each(11, 14))))
   expect not is_allowed("baker", hour: 10, current => current.days.put("monday", day_at(10)))
