@@ -100,3 +100,26 @@ pub spec fn is_lent(row: OvenDay?, moment: Moment) -> Bool {
   day = row else return false
   not day.is_called_off and day.opening.at <= moment < day.opening.at + 1h * day.oven.hours
 }
+
+// ## Calling off
+
+// On a day that's called off, nobody is left waiting, or holding a slot that's still to come.
+pub spec fn nobody_is_stranded(before: State, after: State, now: Moment) -> Bool {
+  every id: Text {
+    is_settled_if_off(after, id, now) or not is_settled_if_off(before, id, now)
+  }
+}
+
+spec fn is_settled_if_off(db: State, id: Str, now: Moment) -> Bool {
+  stored = db.requests.row(id) else return true
+  day = db.days.row(opened(stored).day_id) else return true
+  not day.is_called_off or is_settled(opened(stored), day, now)
+}
+
+pub spec fn is_settled(request: Request, day: OvenDay, now: Moment) -> Bool {
+  match request.status {
+    :waiting => false
+    :placed(start) => day.opening.at + 1m * (start + request.bake.needs.bake_minutes) <= now
+    :declined(_) | :withdrawn => true
+  }
+}

@@ -7,6 +7,8 @@ import ../share/slots
 import ./access
 import ./answers
 import ./days { Day, Setup }
+import ./promises
+import ./rules { opened }
 import ./state { OvenDay, Request, State }
 import ./yard
 
@@ -59,9 +61,40 @@ export mutation call_off(
   day_id = seen.value.id
   day = days.still_open(db, day_id, tx.now)
   seen.check_unchanged(days.shown(day_id, day))
-  for id in db.requests.all_with_key(it => it.day, day_id).keys() {
+  decline_the_rest(edit db, edit tx, baker, day_id, day, reason)
+  db.days.put(day_id, OvenDay { ..day, is_called_off: true })
+}
+
+fn decline_the_rest(
+  edit db: State,
+  edit tx: Tx,
+  baker: Staff,
+  day_id: Str,
+  day: OvenDay,
+  reason: Reason,
+) {
+  claim every key: Text {
+    is_same_or_declined((old db).requests.row(key), db.requests.row(key))
+  }
+
+  claim if promises.hearth_has_room(old db) { promises.hearth_has_room(db) }
+  claim if succeeds {
+    every key: Text {
+      if db.requests.row(key) is some(stored) and opened(stored).day_id == day_id {
+        promises.is_settled(opened(stored), day, tx.now)
+      }
+    }
+  }
+
+  ids = db.requests.all_with_key(it => it.day, day_id).keys()
+  for done, id in ids {
     invariant every key: Text {
-      is_same_or_declined(baker, (old db).requests.row(key), db.requests.row(key))
+      is_same_or_declined((old db).requests.row(key), db.requests.row(key))
+    }
+
+    invariant if promises.hearth_has_room(old db) { promises.hearth_has_room(db) }
+    invariant every i in 0..done {
+      db.requests.row(ids[i]) is some(stored) and promises.is_settled(opened(stored), day, tx.now)
     }
 
     request = access.any_request(db, baker, id)
@@ -69,21 +102,15 @@ export mutation call_off(
       and day.opening.plus(stay.end()) <= tx.now
     if request.status.is_open() and not is_out {
       yard.decide(edit db, edit tx, baker, id, request, :declined(reason))
-      prove is_same_or_declined(baker, (old db).requests.row(id), db.requests.row(id))
+      prove is_same_or_declined((old db).requests.row(id), db.requests.row(id))
     }
   }
-
-  db.days.put(day_id, OvenDay { ..day, is_called_off: true })
 }
 
-// All that calling off does to a request. The proofs of `State.rules` need this about its loop.
-spec fn is_same_or_declined(
-  baker: Staff,
-  was: Private<Request>?,
-  is_now: Private<Request>?,
-) -> Bool {
+// All that calling off does to a request.
+spec fn is_same_or_declined(was: Private<Request>?, is_now: Private<Request>?) -> Bool {
   (some(old_row), some(new_row)) = (was, is_now) else return identical(was, is_now)
-  (earlier, request) = (access.read_as_baker(baker, old_row), access.read_as_baker(baker, new_row))
+  (earlier, request) = (opened(old_row), opened(new_row))
   identical(old_row, new_row)
     or (old_row.owner == new_row.owner
       and earlier.day_id == request.day_id

@@ -139,6 +139,10 @@ pub State is saved_state.Stored {
     kept_days = tx.keeps_rule("only the baker sets an oven day, and none is erased", days_are_hers)
     proved require kept_days
 
+    stays_off = days.all_old_rows(before.days, day => not day.is_called_off)
+    kept_off = tx.keeps_rule("a day that's called off never changes again", stays_off)
+    proved require kept_off
+
     asks_are_own = rules.asks_are_own(before, after, tx.user_id)
     kept_asks = tx.keeps_rule("only its neighbor says what a request asks for", asks_are_own)
     proved require kept_asks
@@ -163,6 +167,7 @@ pub State is saved_state.Stored {
       }
 
       proved require if promises.days_take_turns(before) { promises.days_take_turns(after) }
+      proved require promises.nobody_is_stranded(before, after, tx.now)
     }
   }
 

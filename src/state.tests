@@ -11,6 +11,7 @@ fn day_at(hour: Int) -> OvenDay {
 fn sample_state() -> State {
   var sample = State {}
   sample.days.insert("monday", day_at(13))
+  sample.days.insert("friday", OvenDay { ..day_at(109), is_called_off: true })
   sample.requests.insert("rye", request_by("ann"))
   sample.requests.insert("buns", request_by("bo", :placed(60)))
   sample.requests.insert("pie", request_by("bo", :withdrawn))
@@ -51,6 +52,11 @@ test "only the baker sets an oven day, and none is erased" {
   expect is_allowed("baker", current => current.days.put(id, day_at(37)))
   expect not is_allowed("ann", current => current.days.put(id, day_at(37)))
   expect not is_allowed("baker", current => current.days.remove("monday"))
+}
+
+test "a day that's called off never changes again" {
+  changed = each(day_at(109), OvenDay { ..day_at(110), is_called_off: true })
+  expect not is_allowed("baker", current => current.days.put("friday", changed))
 }
 
 test "two oven days never overlap" {
