@@ -3,7 +3,8 @@ import calls { Seen }
 import server/backend { Now, Staff, Tx }
 import server/private_rows { Private }
 import ../share/bake { Bake, Reason, Status }
-import ../share/plan { Start, Stay }
+import ../share/opening { micros_a_minute }
+import ../share/plan { Start, Stay, has_heat, tins_on_hearth }
 import ../share/slots { Obstacle }
 import ./access
 import ./account
@@ -12,6 +13,7 @@ import ./counting
 import ./days { Day, Setup }
 import ./promises
 import ./requests { Version }
+import ./rules { opened }
 import ./state { OvenDay, Request, State }
 
 pub data DaySummary { day: Day, waiting: Int, placed: Int }
@@ -73,6 +75,18 @@ export mutation place(
   claim if fails { identical(db, old db) }
   claim if promises.all_bakes_fit(old db) { promises.all_bakes_fit(db) }
 
+  // The bake gets the very slot that she chose, and nobody else's request changes.
+  claim if succeeds {
+    db.requests.row(seen.value.id) is some(stored) and opened(stored).status == :placed(start)
+  }
+
+  claim every id: Text {
+    id == seen.value.id or identical(db.requests.row(id), (old db).requests.row(id))
+  }
+
+  // Refusing everything would keep all the other promises.
+  claim if deserves_slot(old db, seen.value, start, tx.now) { succeeds }
+
   id = seen.value.id
   (request, day) = to_decide(db, baker, tx.now, seen)
   if not request.status.is_open() {
@@ -81,20 +95,37 @@ export mutation place(
 
   plan = access.plan_on(db, baker, request.day_id, day)
   stay = Stay { id, needs: request.bake.needs, start }
+  prove every minute: Int {
+    tins_on_hearth(plan.without(id).stays, minute)
+      == counting.tins_of_others(db, request.day_id, id, minute)
+  } by {
+    counting.others_add_up(db, request.day_id, day, id, minute)
+  }
+
   if slots.obstacle(plan, stay, day.opening.minute_of(tx.now)) is some(obstacle) {
     outcome = if request.status is :placed(_) { "keeps its old slot" } else { "is still waiting" }
     fail calls.invalid("{explain(obstacle)} {request.bake.dish} {outcome}.")
   }
 
-  // The others leave room for it, so the whole hearth is within its limit once it's saved.
-  prove every minute in start..stay.end() {
-    counting.tins_of_others(db, request.day_id, id, minute) + stay.needs.tins <= 12
-  } by {
-    counting.others_add_up(db, request.day_id, day, id, minute)
-  }
-
   decide(edit db, edit tx, baker, id, request, :placed(start))
   proof counting.replacing_leaves_room(old db, db, id)
+}
+
+// The request is open and as the baker saw it, and the quarter hour has heat, space and time.
+spec fn deserves_slot(db: State, seen: Version, start: Start, now: Moment) -> Bool {
+  stored = db.requests.row(seen.id) else return false
+  (request, needs) = (opened(stored), opened(stored).bake.needs)
+  day = db.days.row(request.day_id) else return false
+  seen == requests.version_of(seen.id, request, day)
+    and request.status is :waiting | :placed(_)
+    and not day.is_called_off
+    and start % 15 == 0
+    and now.micros()
+      <= day.opening.at.micros() + (start - max(needs.rise_minutes, 10)) * micros_a_minute
+    and has_heat(day.oven, needs, start)
+    and every minute in start..start + needs.bake_minutes {
+      counting.tins_of_others(db, request.day_id, seen.id, minute) + needs.tins <= 12
+    }
 }
 
 export mutation decline(
