@@ -22,6 +22,16 @@ pub fn own_request(db: State, user: User, id: Str) -> Request {
 }
 
 pub fn own_requests(db: State, user: User) -> List<(Text, Request)> {
+  claim succeeds and every (id, request) in result {
+    db.requests.row(id) is some(stored)
+      and stored.owner == user.id
+      and identical(rules.opened(stored), request)
+  }
+
+  claim succeeds and every id: Text {
+    if db.requests.row(id)?.owner == user.id { result.any(row => row.0 == id) }
+  }
+
   ids = db.requests.all_with_key(it => it.owner, user.id).keys()
   ids.map(id => (copy id, own_request(db, user, id)))
 }

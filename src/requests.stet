@@ -42,6 +42,12 @@ fn shown(db: State, id: Str, request: Request, now: Moment) -> MyRequest {
 
 // These are in the order of their days, and then of asking.
 export query mine(user: User, db: State, now: Now) -> List<MyRequest> {
+  // It has all of the user's requests, just as `one` shows them, and nothing else.
+  claim succeeds and every item in result { one(user, db, now, item.id) == item }
+  claim succeeds and every id: Text {
+    result.any(item => item.id == id) == (db.requests.row(id)?.owner == user.id)
+  }
+
   own = access.own_requests(db, user).sorted_by(((_, request)) => request.asked_at)
   own.map(((id, request)) => shown(db, id, request, now)).sorted_by(it => it.day.opening.at)
 }
