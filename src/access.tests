@@ -1,13 +1,17 @@
-import calls { Edit }
+import calls { Edit, Seen }
 import server/access_test { Customer }
-import server/scenarios { anonymous }
+import server/scenarios { TestClient, anonymous, checkpoint, wait }
 import server/two_worlds
+import ../share/bake { Bake }
+import ../share/plan { needs }
 import ./account { joined, signed_in }
-import ./days { add_day }
+import ./answers { newest_mail }
+import ./days { add_day, march, refusal, setup }
 import ./main { play }
 import ./people { invited }
-import ./requests { ask_for, bread, withdraw_now }
-import ./yard { placing }
+import ./replanning { calling_off, changing }
+import ./requests { Version, ask_for, bread, my, withdraw_now }
+import ./yard { placing, seen }
 
 // This fails if a user can see or change what's another's, or use what's only for the baker. It
 // finds each export by itself, and those that are meant for everyone are listed here.
@@ -33,13 +37,24 @@ test "only the baker can tell what a neighbor's email address is" with scenarios
       () => baker.post_call(Server.people.invite("Ann", "ann@example.com", :neighbor)),
       () => baker.post_call(Server.people.invite("Ann", "amy@example.com", :neighbor)),
     )
+
+    // two_worlds can't make up these calls by itself.
+    monday = add_day(baker)
+    rye = ask_for(bo, monday, bread())
+    for outsider in [bo, anonymous()] {
+      _ = outsider.post_call(Server.days.add("UTC", march(2), setup()))
+      _ = outsider.post_call(changing(baker, monday, setup("14:00")))
+      _ = outsider.post_call(placing(baker, monday, rye, 30))
+      _ = outsider.post_call(calling_off(baker, monday))
+      _ = outsider.post_call(Server.requests.change(rye, Edit.of(bread(), bread(tins: 5))))
+    }
   })
 }
 
 test "a neighbor can't tell that someone else has asked, or has filled the hearth" with scenarios {
   set_time_limit(5m)
   two_worlds.run(play, worlds => {
-    (ann, bo, baker) = (joined("ann"), joined("bo"), signed_in("baker"))
+    (ann, bo, baker) = (joined("ann"), invited("bo").0, signed_in("baker"))
     monday = add_day(baker)
     _ = worlds.secretly(owner: baker, outsiders: [bo, anonymous()], () => {
       baker.post_call(placing(baker, monday, ask_for(ann, monday, bread(tins: 12)), 45))
@@ -48,6 +63,73 @@ test "a neighbor can't tell that someone else has asked, or has filled the heart
     spelt = ask_for(bo, monday, bread("Spelt"))
     _ = bo.send(Server.requests.change(spelt, Edit.of(bread("Spelt"), bread("Spelt", tins: 5))))
     withdraw_now(bo, spelt)
+  })
+}
+
+test "a neighbor can't tell that someone else was declined, or read the note" with scenarios {
+  set_time_limit(5m)
+  hide_from_bo((ann, baker, monday, rye) => {
+    baker.send(Server.yard.decline(seen(baker, monday, rye), "Your tins leak."))
+    expect my(ann, rye).status == :declined("Your tins leak.")
+  })
+}
+
+test "a neighbor can't tell that someone else had a slot, and withdrew" with scenarios {
+  set_time_limit(5m)
+  hide_from_bo((ann, baker, monday, rye) => {
+    baker.send(placing(baker, monday, rye, 30))
+    withdraw_now(ann, rye)
+  })
+}
+
+test "a neighbor can't tell that someone else's bake stopped a change of the day, or a move"
+    with scenarios {
+  set_time_limit(5m)
+  hide_from_bo((_, baker, monday, rye) => {
+    baker.send(placing(baker, monday, rye, 30))
+    expect refusal(baker, changing(baker, monday, setup(start_heat: 230)))
+      .starts_with("Rye would no longer fit.")
+    expect refusal(baker, changing(baker, monday, setup("10:00")))
+      .starts_with("It's too late to shift Rye")
+
+    stew = baker.send(Server.yard.board(monday)).entries[0].id
+    expect refusal(baker, placing(baker, monday, stew, 30)).starts_with("The hearth is too full")
+  })
+}
+
+// Bo has a stew placed. In one world, Ann then asks for the whole hearth, and `make_secret` is
+// given her, the baker, the day and her request.
+fn hide_from_bo(make_secret: concurrent fn(TestClient, TestClient, Str, Str)) {
+  two_worlds.run(play, worlds => {
+    (ann, bo, baker) = (joined("ann"), invited("bo").0, signed_in("baker"))
+    monday = add_day(baker)
+    stew = ask_for(bo, monday, Bake { dish: "Stew", needs: needs(2, 100, 250, 60), note: "" })
+    baker.send(placing(baker, monday, stew, 180))
+    wait(20s)
+
+    since = checkpoint()
+    asked = worlds.secretly(owner: ann, outsiders: [bo, anonymous()], () => {
+      reply = ann.post_call(Server.requests.ask(monday, bread(tins: 12)))
+      make_secret(ann, baker, monday, reply.text_at(""))
+      reply
+    })
+
+    // The two worlds' mail isn't compared for us.
+    wait(20s)
+    expect since.outgoing_calls("MAIL bo@example.com").is_empty()
+
+    // Bo guesses all that Ann asked for, and each revision that her request has had.
+    (rye, opens_at) = (asked.text_at(""), my(bo, stew).version.opens_at)
+    _ = bo.post_call(Server.requests.change(rye, Edit.of(bread(tins: 12), bread())))
+    for revision in 1..=3 {
+      _ = bo.post_call(Server.requests.withdraw(Seen.of(Version { id: rye, revision, opens_at })))
+    }
+
+    _ = ask_for(bo, monday, bread("Spelt", tins: 12))
+    _ = baker.send(changing(baker, monday, setup("13:20")))
+    expect newest_mail("bo", since).starts_with("Stew has a place.")
+    expect since.outgoing_calls("MAIL bo@example.com").size == 1
+    expect not newest_mail("bo", since).contains("Rye")
   })
 }
 

@@ -11,7 +11,7 @@ import ./yard { placing, seen }
 with scenarios
 
 // The text of the newest mail to them, or "" if there has been none.
-fn newest_mail(name: Str, since: Checkpoint) -> Text {
+pub fn newest_mail(name: Str, since: Checkpoint) -> Text {
   wait(20s)
   sent = since.outgoing_calls("MAIL {name}@example.com")
   if sent.is_empty() { "" } else { copy last_as_reply(sent).body }
