@@ -1,87 +1,246 @@
-// Plays generated afternoons against the real server, and checks the board after every step.
-import calls { ExportCall }
-import server/scenarios { TestClient, wait }
-import ../share/bake { Bake }
-import ../share/plan { Tins, needs }
+// Plays generated afternoons against the real server and a plain model. The two have to accept and
+// refuse just the same calls, and after each one, everybody's screen and mail have to agree with
+// it.
+import calls { Edit, ExportCall }
+import server/scenarios { Checkpoint, TestClient, checkpoint, kill, last_as_reply, start, wait }
+import ../share/bake { Bake, Status }
+import ../share/oven { Oven }
+import ../share/plan { Needs, Tins, needs }
 import ./account { joined, signed_in }
+import ./afternoon_model { Afternoon, Ask }
 import ./days { add_day, setup }
 import ./main { play }
 import ./replanning { calling_off, changing }
 import ./requests { ask_for }
-import ./yard { Board, placing, seen }
+import ./yard { placing, seen }
 
 type Which = Int where 0 <= it <= 5
 type Quarter = Int where 0 <= it <= 12
 
+// Blind choices are mostly refused by a wide margin, so several steps aim at an edge.
 type Step =
   | place(Which, Quarter)
   | place_two(Which, Quarter)
+  | place_where_open(Which, Quarter)
+  | place_just_too_early(Which)
   | decline(Which)
   | reopen(Which)
   | withdraw(Which)
+  | rewrite(Which, Tins, Quarter)
   | shift(Quarter)
+  | shift_a_minute(is_earlier: Bool)
   | reheat(Quarter)
+  | shorten(Quarter)
   | pass_time(Quarter)
+  | wait_until(Which, Deadline, is_a_minute_late: Bool)
+  | restart
 
-test "whatever happens, the plan stays sound, and a refusal changes nothing" (
+type Deadline = shaping | arriving | going_in | coming_out
+
+const names: List<Text> = ["ann", "bo", "cy"]
+
+// `shaped_at` has when each dough was shaped, by a neighbor who does just as they're told.
+type Scene {
+  baker: TestClient,
+  neighbors: List<TestClient>,
+  day: Text,
+  model: Afternoon,
+  shaped_at: List<Int?>,
+}
+
+test "whatever happens, the server does just what a plain model does" (
   tins: [Tins; 6],
   steps: [Step; 24],
 ) with scenarios {
   set_time_limit(5m)
   play(() => {
-    (ann, baker) = (joined("ann"), signed_in("baker"))
-    monday = add_day(baker)
-    ids = List.filled_by(6, i => {
-      wanted = needs(tins[i], 140 + 5 * i, 260 - 5 * i, 25 + 13 * i, rise: 30 * i)
-      ask_for(ann, monday, Bake { dish: "Bake {i}", needs: wanted, note: "" })
-    })
-
-    for step in steps { take_step(ann, baker, monday, ids, step) }
-
-    baker.send(calling_off(baker, monday)) catch e { expect e.message == "That oven day is over." }
-    check_plan(baker.send(Server.yard.board(monday)))
+    var scene = Scene(tins)
+    for i in 0..3 { scene.take_step(:place_where_open(2 * i, i)) }
+    for step in steps { scene.take_step(step) }
+    scene.call_off()
+    for step in steps[..3] { scene.take_step(step) }
   })
 }
 
-fn take_step(ann: TestClient, baker: TestClient, day: Str, ids: [Text], step: Step) {
+fn Scene.new(tins: [Tins]) -> Scene {
+  (baker, neighbors) = (signed_in("baker"), names.map(name => joined(name)))
+  day = add_day(baker)
+  asks = List.filled_by(6, i => {
+    wanted = needs(tins[i], 140 + 5 * i, 260 - 5 * i, 25 + 13 * i, rise: 30 * i)
+    bake = Bake { dish: "Bake {i}", needs: wanted, note: "" }
+    Ask { id: ask_for(neighbors[i % 3], day, bake), neighbor: i % 3, bake }
+  })
+
+  model = Afternoon { now: 9 * 60, opens: 13 * 60, oven: setup().oven, asks }
+  Scene { baker, neighbors, day, model, shaped_at: List.filled_by(6, _ => none) }
+}
+
+fn Scene.take_step(edit self, step: Step) {
+  oven = copy @model.oven
   match step {
-    :place(i, quarter) => attempt(baker, baker, day, placing(baker, day, ids[i], quarter * 15))
-    :place_two(i, quarter) => for id in [ids[i], ids[(i + 1) % 6]] {
-      attempt(baker, baker, day, placing(baker, day, id, quarter * 15))
+    :place(i, quarter) => @place(i, quarter * 15)
+    :place_two(i, quarter) => for which in [i, (i + 1) % 6] { @place(which, quarter * 15) }
+    :place_where_open(i, choice) => {
+      open = @open_starts(i)
+      @place(i, if open.is_empty() { choice } else { open[choice % open.size] })
     }
-    :decline(i) => attempt(baker, baker, day, Server.yard.decline(seen(baker, day, ids[i]), "No"))
-    :reopen(i) => attempt(baker, baker, day, Server.yard.reopen(seen(baker, day, ids[i])))
-    :withdraw(i) => attempt(ann, baker, day, Server.requests.withdraw(seen(baker, day, ids[i])))
-    :shift(n) =>
-      attempt(baker, baker, day, changing(baker, day, setup("{10 + n / 2}:{n % 2 * 3}0")))
-    :reheat(n) => attempt(baker, baker, day, changing(baker, day, setup(start_heat: 200 + 10 * n)))
-    :pass_time(n) => wait(10m * n)
+    :place_just_too_early(i) => @place(i, max((@open_starts(i).first() else 0) - 15, 0))
+    :decline(i) => @attempt(
+      Server.yard.decline(seen(@baker, @day, @model.asks[i].id), "No"),
+      @model.after_deciding(i, :declined("No")),
+    )
+    :reopen(i) => @attempt(
+      Server.yard.reopen(seen(@baker, @day, @model.asks[i].id)),
+      @model.after_deciding(i, :waiting),
+    )
+    :withdraw(i) => @attempt(
+      Server.requests.withdraw(seen(@baker, @day, @model.asks[i].id)),
+      @model.after_withdrawing(i),
+      neighbor: @model.asks[i].neighbor,
+    )
+    :rewrite(i, tins, quarters) => {
+      Ask { id, neighbor, bake, .. } = copy @model.asks[i]
+      wanted = Bake { ..bake, needs: Needs { ..bake.needs, tins, rise_minutes: 5 + 30 * quarters } }
+      call = Server.requests.change(id, Edit.of(bake, wanted))
+      @attempt(call, @model.after_rewriting(i, wanted), neighbor: neighbor)
+    }
+    :shift(n) => @change_day(10 * 60 + 30 * n, oven)
+    :shift_a_minute(is_earlier) => @change_day(@model.opens + if is_earlier { -1 } else { 1 }, oven)
+    :reheat(n) => @change_day(@model.opens, Oven { ..oven, start_heat: 200 + 10 * n })
+    :shorten(n) => @change_day(@model.opens, Oven { ..oven, hours: 8 - n / 2 })
+    :pass_time(n) => @wait_until(@model.now + 10 * n)
+    :wait_until(i, deadline, is_a_minute_late) => {
+      wanted = copy @model.asks[i].bake.needs
+      time = @model.goes_in(i) else (@model.opens + (@open_starts(i).first() else return))
+      offset = match deadline {
+        :shaping => -wanted.rise_minutes
+        :arriving => -10
+        :going_in => 0
+        :coming_out => wanted.bake_minutes - 1
+      }
+
+      @wait_until(time + offset + if is_a_minute_late { 1 } else { 0 })
+    }
+    :restart => {
+      kill()
+      start([])
+    }
+  }
+
+  // No call may straddle two minutes.
+  if Clock.now().seconds() % 60 > 45 { @wait_until(@model.now + 1) }
+}
+
+fn Scene.open_starts(self, i: Int) -> List<Int> {
+  List.filled_by(20, quarter => quarter * 15).filter(at => @model.after_placing(i, at) is not none)
+}
+
+fn Scene.wait_until(edit self, time: Int) {
+  if time <= @model.now { return }
+  wait(Clock.now().round_down(1m) + 1m * (time - @model.now) - Clock.now())
+  @model.now = time
+  for i, ask in @model.asks {
+    shape_at = (@model.goes_in(i) else continue) - ask.bake.needs.rise_minutes
+    if @shaped_at[i] is none and shape_at <= time { @shaped_at[i] = shape_at }
   }
 }
 
-// A mutation that left it to `State.rules` to stop it would fail in another way than :invalid.
-fn attempt<T: Owned>(caller: TestClient, baker: TestClient, day: Str, call: ExportCall<T>) {
-  before = baker.send(Server.yard.board(day))
-  _ = caller.send(call) catch refusal {
-    after = baker.send(Server.yard.board(day))
-    expect refusal.kind is :invalid
-    expect after.entries == before.entries and after.day == before.day
-    return
-  }
-
-  check_plan(baker.send(Server.yard.board(day)))
+fn Scene.place(edit self, i: Int, minute: Int) {
+  @attempt(placing(@baker, @day, @model.asks[i].id, minute), @model.after_placing(i, minute))
 }
 
-// This goes minute by minute, and uses none of the code in plan.stet.
-fn check_plan(board: Board) {
-  var tins_in = List.filled(board.day.oven.hours * 60, 0)
-  for entry in board.entries {
-    :placed(start) = entry.status else continue
-    wanted = entry.bake.needs
-    for minute in start..start + wanted.bake_minutes {
-      tins_in[minute] += wanted.tins
-      expect tins_in[minute] <= 12
-      expect wanted.heat.coolest <= board.day.oven.heat_at(minute) <= wanted.heat.hottest
+fn Scene.change_day(edit self, opens: Int, take oven: Oven) {
+  wanted =
+    setup("{(opens / 60).zero_pad(2)}:{(opens % 60).zero_pad(2)}", oven.start_heat, oven.hours)
+  @attempt(changing(@baker, @day, wanted), @model.after_changing(opens, oven))
+}
+
+fn Scene.call_off(edit self) {
+  @attempt(calling_off(@baker, @day), @model.after_calling_off(:declined("No wood.")))
+}
+
+// The baker makes the call, unless a neighbor is given. `expected` is none if it has to be refused.
+fn Scene.attempt<T: Owned>(
+  edit self,
+  take call: ExportCall<T>,
+  take expected: Afternoon?,
+  neighbor: Int? = none,
+) {
+  (before, since) = (copy @model, checkpoint())
+  board_before = @baker.send(Server.yard.board(@day))
+  caller = if neighbor is some(n) { copy @neighbors[n] } else { copy @baker }
+  if expected is some(after) {
+    _ = caller.send(call)
+    @model = after
+  } else {
+    // A mutation that left it to `State.rules` to stop it would fail in another way than :invalid.
+    expect caller.send(call) fails e and e.kind is :invalid
+    expect @baker.send(Server.yard.board(@day)) == board_before
+  }
+
+  @check_screens()
+  @check_dough(before)
+  @check_mail(before, since)
+}
+
+fn Scene.check_screens(self) {
+  board = @baker.send(Server.yard.board(@day))
+  expect board.entries.map(it => (it.id, it.neighbor, it.bake, it.status))
+    == @model.asks.map(it => (it.id, names[it.neighbor], it.bake, it.status))
+  expect board.day.opening.at.seconds() % 86_400 == @model.opens * 60
+  expect board.day.oven == @model.oven and board.day.is_called_off == @model.is_called_off
+  expect board.now == @model.now - @model.opens
+  expect @model.all_fit()
+
+  for n, neighbor in @neighbors {
+    own = @model.asks.filter(it => it.neighbor == n)
+    expect neighbor.send(Server.requests.mine()).map(it => (it.id, it.bake, it.status, it.day))
+      == own.map(it => (it.id, it.bake, it.status, board.day))
+  }
+}
+
+// This doesn't look at the rule on time, but at whether the dough would really have risen.
+fn Scene.check_dough(edit self, before: Afternoon) {
+  for i, ask in @model.asks {
+    time = @model.goes_in(i) else {
+      @shaped_at[i] = none
+      continue
+    }
+
+    if time != before.goes_in(i) {
+      expect @model.now <= time
+      expect (@shaped_at[i] else @model.now) + ask.bake.needs.rise_minutes <= time
     }
   }
+}
+
+// A neighbor gets one mail for each answer that has changed, and no other.
+fn Scene.check_mail(self, before: Afternoon, since: Checkpoint) {
+  wait(1s)
+  for n, name in names {
+    mails = since.outgoing_calls("MAIL {name}@example.com").map(it => copy last_as_reply([it]).body)
+    var answers = 0
+    for i, ask in @model.asks {
+      is_same = ask.status == before.asks[i].status and @model.goes_in(i) == before.goes_in(i)
+      if ask.neighbor != n or is_same or ask.status is :withdrawn { continue }
+      answers += 1
+      mail = mails.first_where(it => it.contains(ask.bake.dish)) else ""
+      expect expected_lines(ask, @model.goes_in(i)).all(line => mail.contains(line))
+    }
+
+    expect mails.size == answers
+  }
+}
+
+fn expected_lines(ask: Ask, goes_in: Int?) -> List<Text> {
+  if ask.status is :declined(reason) { return ["She says:\n\n{reason}"] }
+  time = goes_in else return ["is waiting again"]
+  rise = ask.bake.needs.rise_minutes
+  var lines: List<Text> = ["Arrive at the yard: {clock(time - 10)}", "Into the oven: {clock(time)}"]
+  if rise > 0 { lines.push("Shape the dough: {clock(time - rise)}") }
+  lines
+}
+
+fn clock(time: Int) -> Text {
+  "Monday {(time / 60 + 11) % 12 + 1}:{(time % 60).zero_pad(2)} {if time < 720 { "AM" } else { "PM" }}"
 }

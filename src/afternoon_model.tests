@@ -1,0 +1,110 @@
+// A plain model of one oven day, written from NOTES.md. It uses none of the server's checks, but
+// takes the cooling curve as given. Its times are minutes after midnight, and slots count from
+// `opens`.
+import ../share/bake { Bake, Status }
+import ../share/oven { Oven }
+import ../share/plan { Needs }
+
+pub data Ask { id: Text, neighbor: Int, bake: Bake, status: Status = :waiting }
+
+pub data Afternoon {
+  now: Int,
+  opens: Int,
+  oven: Oven,
+  asks: List<Ask>,
+  is_called_off: Bool = false,
+}
+
+pub fn Afternoon.is_open(self) -> Bool { not @is_called_off and @now < @opens + @oven.hours * 60 }
+
+pub fn Afternoon.goes_in(self, i: Int) -> Int? {
+  if @asks[i].status is :placed(start) { @opens + start } else { none }
+}
+
+fn Afternoon.heat_suits(self, needs: Needs, start: Int) -> Bool {
+  if start + needs.bake_minutes > @oven.hours * 60 { return false }
+  heats = List.filled_by(needs.bake_minutes + 1, minute => @oven.heat_at(start + minute))
+  heats.all(heat => needs.heat.coolest <= heat <= needs.heat.hottest)
+}
+
+// Goes through the whole day, minute by minute.
+pub fn Afternoon.all_fit(self) -> Bool {
+  var tins_in = List.filled(@oven.hours * 60, 0)
+  for ask in @asks {
+    :placed(start) = ask.status else continue
+    if not @heat_suits(ask.bake.needs, start) { return false }
+    for minute in start..start + ask.bake.needs.bake_minutes {
+      tins_in[minute] += ask.bake.needs.tins
+    }
+  }
+
+  tins_in.all(tins => tins <= 12)
+}
+
+fn Afternoon.can_make(self, needs: Needs, time: Int, old_time: Int?) -> Bool {
+  if old_time is some(was) and time >= was { return time >= @now }
+  time - needs.rise_minutes >= @now and time - 10 >= @now
+}
+
+// Each of the rest returns the afternoon after one call, or none if that has to be refused.
+
+pub fn Afternoon.after_placing(self, i: Int, start: Int) -> Afternoon? {
+  if @asks[i].status is :declined(_) or start % 15 != 0 { return none }
+  if not @can_make(@asks[i].bake.needs, @opens + start, @goes_in(i)) { return none }
+  after = try @after_deciding(i, :placed(start))
+  if after.all_fit() { after } else { none }
+}
+
+pub fn Afternoon.after_deciding(self, i: Int, status: Status) -> Afternoon? {
+  if not @is_open() or @asks[i].status is :withdrawn { return none }
+  @with_status(i, status)
+}
+
+pub fn Afternoon.after_withdrawing(self, i: Int) -> Afternoon? {
+  is_in_time = if @goes_in(i) is some(time) {
+    @now < time
+  } else {
+    @asks[i].status is :waiting and @is_open()
+  }
+
+  if is_in_time { @with_status(i, :withdrawn) } else { none }
+}
+
+pub fn Afternoon.after_rewriting(self, i: Int, bake: Bake) -> Afternoon? {
+  could_fit = List.filled_by(40, quarter => quarter * 15).any(start => {
+    @heat_suits(bake.needs, start) and @can_make(bake.needs, @opens + start, none)
+  })
+
+  if not (@is_open() and @asks[i].status is :waiting and could_fit) { return none }
+  var after = copy self
+  after.asks[i].bake = bake
+  after
+}
+
+pub fn Afternoon.after_changing(self, opens: Int, oven: Oven) -> Afternoon? {
+  after = Afternoon { ..self, opens, oven }
+  if not (@is_open() and after.is_open() and after.all_fit()) { return none }
+  for i, ask in @asks {
+    time = after.goes_in(i) else continue
+    if opens != @opens and not @can_make(ask.bake.needs, time, @goes_in(i)) { return none }
+  }
+
+  after
+}
+
+pub fn Afternoon.after_calling_off(self, declined: Status) -> Afternoon? {
+  if not @is_open() { return none }
+  var after = Afternoon { ..self, is_called_off: true }
+  for i, ask in @asks {
+    is_unbaked = @goes_in(i) is some(time) and @now < time + ask.bake.needs.bake_minutes
+    if is_unbaked or ask.status is :waiting { after.asks[i].status = declined }
+  }
+
+  after
+}
+
+fn Afternoon.with_status(self, i: Int, status: Status) -> Afternoon {
+  var after = copy self
+  after.asks[i].status = status
+  after
+}
