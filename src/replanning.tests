@@ -1,12 +1,15 @@
 import calls { ExportCall }
+import tasks
 import test_tabs { css }
 import time
 import server/scenarios { TestClient, anonymous, wait }
+import ../share/bake { Status }
 import ./account { joined, signed_in }
 import ./baker_screens { busy_monday }
 import ./days { add_day, march, refusal, setup }
 import ./main { play }
-import ./requests { ask_for, bread }
+import ./people { invited }
+import ./requests { ask_for, bread, my }
 import ./yard { placing }
 
 with scenarios
@@ -92,6 +95,44 @@ test "calling a day off declines all but the bakes that are out, and closes it" 
 
     // Its hours are free for another.
     _ = add_day(baker)
+  })
+}
+
+test "if one baker cools the day just as another places a bake, only one of the two happens" {
+  play(() => {
+    (ann, baker, partner) = (joined("ann"), signed_in("baker"), invited("partner", :baker).0)
+    monday = add_day(baker)
+    rye = ask_for(ann, monday, bread())
+    (place, cool) =
+      (placing(baker, monday, rye, 30), changing(baker, monday, setup(start_heat: 230)))
+    simulate(only: [], () => {
+      statuses = tasks.map_index(2, i => {
+        if i == 0 { baker.post_call(place).status() } else { partner.post_call(cool).status() }
+      })
+
+      after = my(ann, rye)
+      expect statuses.all(status => status < 500)
+      expect (statuses[0] < 300) == (after.status == :placed(30))
+      expect (statuses[1] < 300) == (after.day.oven.start_heat == 230)
+      expect (statuses[0] < 300) != (statuses[1] < 300)
+    })
+  })
+}
+
+test "a request that's sent just as its day is called off is refused or declined" {
+  play(() => {
+    (ann, baker) = (joined("ann"), signed_in("baker"))
+    monday = add_day(baker)
+    (ask, call_off) = (Server.requests.ask(monday, bread()), calling_off(baker, monday))
+    simulate(only: [], () => {
+      statuses = tasks.map_index(2, i => {
+        if i == 0 { ann.post_call(ask).status() } else { baker.post_call(call_off).status() }
+      })
+
+      answers = ann.send(Server.requests.mine()).map(it => it.status)
+      expect statuses[0] < 500 and statuses[1] < 300
+      expect answers == if statuses[0] < 300 { [Status.declined("No wood.")] } else { [] }
+    })
   })
 }
 
