@@ -85,8 +85,13 @@ pub const well_ahead = -10_000
 pub data Stretch { key from: Int, to: Int, starts: List<Start> }
 
 pub fn stretches(starts: [Start], bake_minutes: Int) -> List<Stretch> {
+  // The baker picks from these, so they lose no start and add none.
+  claim result.flat_map(stretch => stretch.starts) == starts
+
   var found = List<Stretch>()
   for i, start in starts {
+    invariant found.flat_map(stretch => stretch.starts) == starts[..i]
+
     if i == 0 or start > starts[i - 1] + slot_minutes {
       found.push(Stretch { from: start, to: start, starts: [] })
     }

@@ -8,7 +8,19 @@ import ./wording
 pub fn stay_for(entry: Entry) -> Stay? { stay_of(entry.id, entry.bake, entry.status) }
 
 pub fn plan_of(board: Board) -> Plan {
+  // What lights up is worked out from every placed bake on the board.
+  claim result.oven == board.day.oven
+  claim every minute: Int {
+    result.tins_at(minute) == board.entries.sum(entry => tins_from(entry, minute))
+  }
+
   Plan { oven: board.day.oven, stays: board.entries.filter_map(stay_for) }
+}
+
+spec fn tins_from(entry: Entry, minute: Int) -> Int {
+  :placed(start) = entry.status else return 0
+  needs = entry.bake.needs
+  if start <= minute < start + needs.bake_minutes { Int(needs.tins) } else { 0 }
 }
 
 pub fn is_open(board: Board) -> Bool {
