@@ -54,9 +54,9 @@ pub fn asking_tells_nothing(
   var other_world = with_secret(db, user, secret) else return proof_only(true)
   here = outcome(() => requests.ask(user, edit db, now, day_id, bake))
 
-  // allow(lost-edit): only the reply matters.
+  // allow(lost-edit): the other world is only for comparing.
   there = outcome(() => requests.ask(user, edit other_world, now, day_id, bake))
-  proof_only(identical(here, there))
+  proof_only(identical(here, there) and have_same_own(db, other_world, user))
 }
 
 pub fn changing_tells_nothing(
@@ -72,9 +72,9 @@ pub fn changing_tells_nothing(
   var other_world = with_secret(db, user, secret) else return proof_only(true)
   here = outcome(() => requests.change(user, edit db, now, id, change))
 
-  // allow(lost-edit): only the reply matters.
+  // allow(lost-edit): the other world is only for comparing.
   there = outcome(() => requests.change(user, edit other_world, now, id, change))
-  proof_only(identical(here, there))
+  proof_only(identical(here, there) and have_same_own(db, other_world, user))
 }
 
 pub fn withdrawing_tells_nothing(
@@ -89,7 +89,16 @@ pub fn withdrawing_tells_nothing(
   var other_world = with_secret(db, user, secret) else return proof_only(true)
   here = outcome(() => requests.withdraw(user, edit db, now, seen))
 
-  // allow(lost-edit): only the reply matters.
+  // allow(lost-edit): the other world is only for comparing.
   there = outcome(() => requests.withdraw(user, edit other_world, now, seen))
-  proof_only(identical(here, there))
+  proof_only(identical(here, there) and have_same_own(db, other_world, user))
+}
+
+// A write mustn't copy a secret into one of the user's own requests, for them to read later.
+spec fn have_same_own(here: State, there: State, user: User) -> Bool {
+  every id: Text {
+    if here.requests.row(id)?.owner == user.id or there.requests.row(id)?.owner == user.id {
+      identical(here.requests.row(id), there.requests.row(id))
+    }
+  }
 }
