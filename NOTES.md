@@ -25,10 +25,11 @@ The oven:
 - The oven loses a seventh of its heat above 20 °C each hour. The baker says how hot it is when her loaves come out, and for how many hours she lends it.
 - Bakes go in when the oven opens, or a whole number of quarter hours later, and are out by closing.
 - Times are shown by the bakery's clock, which is that of the device that added the oven day.
+- Time counts in whole minutes, so a slot at 1:30 can be given, and a dough can be shaped for 11:30, until that minute is over.
 - A request is refused at once if it couldn't be baked even on an empty hearth, or couldn't be ready before the heat is gone.
 - A neighbor can ask 10 times for each oven day, counting requests that were withdrawn or declined.
 - A neighbor can change a request while it's waiting, and withdraw it until its time to go in. A withdrawal is final.
-- A neighbor shapes the dough one rising time before it goes in, and arrives 10 minutes before. A new slot has to leave time for both.
+- A neighbor shapes the dough one rising time before it goes in, and arrives 10 minutes before. A new slot has to leave time for both, and so does a move to an earlier one. Their page and mail list the steps in order of time, so a rise of under 10 minutes is shaped after arriving.
 - A bake that has a slot can always move later, if that fits and hasn't passed, since its dough may be rising already. One that's put back to waiting needs its whole rising time again.
 - Declining takes a note. The baker can move, decline or reopen a request until the day closes.
 - A day can be added up to a year ahead. Its date can't change, but its time, heat, hours and note can. A new time moves every placed bake by as much. A change is refused if a placed bake, even one that's done, would lose its heat or couldn't make its new time.

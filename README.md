@@ -7,22 +7,35 @@ A village baker lends her wood oven's falling heat to her neighbors. Anyone can 
 Open http://127.0.0.1:8081, sign in with those as the baker, and add an oven day. Neighbors join by themselves, with a code that's mailed to them, and `stet run` prints the mail. It needs Node 22.15 or later. At People, the baker can invite or disable someone, or make them a baker too. Any baker can demote or disable the others.
 
 ## What's proved, and what's tested
-Proved, by `stet prove`:
-- The check of a slot accepts it exactly when the expected heat suits the bake at every minute of its stay, and the hearth stays within 12 tins. Placing or moving a bake in such a slot spoils no other in that plan.
-- Whichever mutation places or moves a request, its slot has passed that check, and hasn't gone by. A first slot also leaves time to rise and to arrive. Gathering a day's other bakes for the check, and turning the clock's time into the oven's minutes, are only tested.
-- A refused move changes nothing.
-- Only a baker adds or changes an oven day, or decides a request. Only its neighbor makes, changes or withdraws one.
+### Proved of every change that the server can save
+These cover a mutation that's added later too. None of them counts on a check at saving to stop a mistake.
+- **Heat and space.** Every placed bake has heat that suits it at each minute of its stay, and is out by closing. The hearth never holds over 12 tins. That's so of all the saved requests, even after a day is changed. The heat is the curve's, which is proved only to fall from its starting heat. Its numbers are tested, and nothing measures the real oven.
+- **Time to rise.** When a bake is placed, moved earlier or shifted earlier with its day, there's still time for its whole rise, and 10 minutes to arrive. When it's moved or shifted later, its new time hasn't passed. That's to the minute, by the server's clock.
+- **One oven.** No two days overlap, apart from those that are called off. Turning the baker's date and time into a moment is only tested.
+- **Calling off** is final, and leaves nobody waiting or holding a slot for a bake that hasn't come out.
+- **Who does what.** Only a baker adds or changes an oven day, or decides a request. Only its neighbor makes, changes or withdraws one. Signing in, and who gets to be a baker, are only tested.
 
-Checked on every save, and tested: each day's whole plan still has heat and space, even after the day is changed; moving or calling off a day leaves nobody with a slot that they can't use; and no two days overlap.
+### Proved of particular calls
+- **Placing.** A waiting or placed request is given any quarter hour that has heat, space and time for its whole rise and the walk over, unless the day is called off or the baker's screen is behind. It gets just that slot, and no other request changes. A refused move changes nothing. That other fair calls are accepted is only tested.
+- **When to shape and arrive.** The list of steps behind a neighbor's page and mail has them shape one rising time before the bake goes in, and arrive 10 minutes before, and is in order of time. Writing those on the bakery's clock, and sending the mail, are only tested.
+- **What lights up.** The baker's screen counts every placed tin on its board. Its search finds just the starts that pass the server's check of a slot, and grouping them into stretches loses none. Filling the board, joining those parts up and drawing them are only tested.
+- **Privacy.** What a neighbor is told when they read, make, change or withdraw a request doesn't depend on anyone else's requests, even if it's a refusal, and nor does what those calls save in their own. Their list has all of their own and no others. The compiler also checks that a request is opened only for its own neighbor, for a baker, by the rules and by the mail job. These don't cover the list's order or a repeat in it, other routes, mail, how long a reply takes, or what the baker's calls copy into a public day.
 
-Requests are private rows. The compiler checks that they're opened only for their own neighbor, for a baker, by the rules and by the mail job. That no reply or mail gives one away to someone else is tested, partly by playing a scene with and without another's request and comparing all that a neighbor is sent.
+The proofs take Stet's word for its store, and say nothing of a call that panics.
 
-Only tested: the cooling table, everything that the screens draw, the times that a neighbor is shown and mailed, and accounts. The scenes include stale screens, two people at once, lost replies, crashes and generated afternoons. The curve is an expectation, and nothing measures the real oven.
+### Checked as it runs
+Every save is also checked for heat, space, time, overlapping days, who made it, and that a day that's called off stays so. A new release doesn't start on rows that lack heat or space or have overlapping days, and those checks are proved to be enough. That only the baker sets someone else's name is checked on every save, and not proved.
+
+### Only tested
+- **Whole afternoons.** Generated ones, with three neighbors, are played against a plain model. The server has to accept and refuse the same calls, each neighbor's list and mail have to match, and their dough has to have risen.
+- **The rest of privacy.** Scenes are played with and without another's request, and all the replies to a neighbor and a visitor are compared. They hide a placing, a decline and its note, a withdrawal, and a move and a change of the day that the hidden bake stops. The last three also check that the neighbor gets no mail of it. A neighbor can still guess at how busy the oven is from what the baker decides and writes.
+- **Everything else:** the screens, accounts, the limit of 10 requests, and the deadlines for changing or withdrawing one. The scenes include stale screens, two people at once, lost replies and crashes. Mail has only been sent to a simulated relay.
 
 ## Where things are
 - NOTES.md has the rules, in words.
-- share/ has what both sides use: the curve in oven.stet, whether a bake fits in plan.stet, and which slots are open in slots.stet.
+- share/ has what both sides use: the curve in oven.stet, whether a bake fits in plan.stet, which slots are open in slots.stet, and what a neighbor does when in steps.stet.
 - src/ is the server. state.stet and rules.stet have the data and its rules, access.stet says who sees a request, requests.stet is the neighbor's side, and yard.stet is the baker's.
+- src/promises.stet says what's proved of the saved rows, and src/privacy.stet has the proofs of privacy.
 - site/ is the page, which starts in site/src/app.stet.
 - `stet test` runs the .tests files. After changing a saved type, run `stet accept`.
 
