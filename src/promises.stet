@@ -9,7 +9,10 @@ import ./state { OvenDay, Request, State }
 // ## Heat and space
 
 // Every placed bake has suitable heat for its whole stay, and the hearth is never too full.
-pub spec fn all_bakes_fit(db: State) -> Bool { all_have_heat(db) and hearth_has_room(db) }
+pub spec fn all_bakes_fit(db: State) -> Bool {
+  opaque
+  all_have_heat(db) and hearth_has_room(db)
+}
 
 pub spec fn all_have_heat(db: State) -> Bool {
   every id: Text {
@@ -84,6 +87,7 @@ spec fn is_ahead(time: Int, now: Moment) -> Bool { now.micros() < time + micros_
 
 // There's no moment at which the oven is lent for two days.
 pub spec fn days_take_turns(db: State) -> Bool {
+  opaque
   every id: Text { has_oven_to_itself(db, id) }
 }
 

@@ -3,6 +3,7 @@ import calls { Edit, Seen }
 import server/backend { Staff, Tx }
 import server/private_rows { Private }
 import ../share/bake { Reason, stay_of }
+import ../share/plan { has_heat }
 import ../share/slots
 import ./access
 import ./answers
@@ -20,12 +21,21 @@ export mutation change_day(
   day_id: Text,
   change: Edit<Setup>,
 ) -> Setup {
+  claim if promises.all_bakes_fit(old db) { promises.all_bakes_fit(db) }
+  claim promises.nobody_is_rushed(old db, db, tx.now)
+
   day = days.still_open(db, day_id, tx.now)
   changed = days.with_setup(day, change.over(days.setup_of(day)))
   days.check_timing(db, day_id, changed, tx.now)
 
   plan = access.plan_on(db, baker, day_id, changed)
-  for stay in plan.stays.sorted_by(it => it.start) {
+  in_order = plan.stays.sorted_by(it => it.start)
+  for done, stay in in_order {
+    invariant every earlier in in_order[..done] {
+      has_heat(changed.oven, earlier.needs, earlier.start)
+        and slots.can_follow(earlier, day.opening, changed.opening, tx.now)
+    }
+
     dish = access.any_request(db, baker, stay.id).bake.dish
     if plan.without(stay.id).misfit(stay.needs, stay.start) is some(misfit) {
       fail calls.invalid(
@@ -37,6 +47,13 @@ export mutation change_day(
       fail calls.invalid(
         "It's too late to shift {dish} to that time. Put it back to waiting first."
       )
+    }
+  }
+
+  prove every id: Text {
+    if promises.saved_stay(db, day_id, id) is some(stay) {
+      has_heat(changed.oven, stay.needs, stay.start)
+        and slots.can_follow(stay, day.opening, changed.opening, tx.now)
     }
   }
 

@@ -76,12 +76,15 @@ pub fn decisions_are_hers(before: State, after: State, user_id: Str, is_baker: B
 // Each slot that's given was open in the plan as it stood.
 pub fn slots_were_open(before: State, after: State, now: Moment) -> Bool {
   after.requests.all_changes(before.requests, (id, _, new_row) => {
-    request = opened(new_row else return true)
-    stay = stay_of(id, request.bake, request.status) else return true
-    day = before.days.get(request.day_id) else return false
-    plan = plan_on(before, request.day_id, day)
-    not day.is_called_off and slots.obstacle(plan, stay, day.opening.minute_of(now)) is none
+    slot_was_open(before, id, opened(new_row else return true), now)
   })
+}
+
+pub fn slot_was_open(before: State, id: Str, request: Request, now: Moment) -> Bool {
+  stay = stay_of(id, request.bake, request.status) else return true
+  day = before.days.get(request.day_id) else return false
+  plan = plan_on(before, request.day_id, day)
+  not day.is_called_off and slots.obstacle(plan, stay, day.opening.minute_of(now)) is none
 }
 
 // When a day is moved, everyone can still make their slot. When it's called off, nobody is left
@@ -99,6 +102,9 @@ pub fn day_changes_are_fair(before: State, after: State, now: Moment) -> Bool {
 // This looks at the whole of each plan that has changed. So it also covers a change to the oven,
 // and two slots that are given at once.
 pub fn plans_are_sound(before: State, after: State) -> Bool {
+  // A start goes from no rows to the stored ones.
+  claim if result and before.days.contents().size() == 0 { promises.all_bakes_fit(after) }
+
   if before.days.size() == 0 { return all_plans_are_sound(after) }
   after.days.all_changes(before.days, (id, _, _) => has_sound_plan(after, id))
     and after.requests.all_changes(before.requests, (_, _, new_row) => {
@@ -130,6 +136,8 @@ fn has_sound_plan(db: State, day_id: Str) -> Bool {
 }
 
 pub fn days_are_apart(before: State, after: State) -> Bool {
+  claim if result and before.days.contents().size() == 0 { promises.days_take_turns(after) }
+
   if before.days.size() == 0 { return all_days_are_apart(after) }
   after.days.all_changes(before.days, (id, _, new_day) => {
     day = new_day else return true

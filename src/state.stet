@@ -171,18 +171,10 @@ pub State is saved_state.Stored {
     }
   }
 
-  // These hold of all the rows, and a new release tests them on the rows that it starts with.
+  // These hold of all the rows, and a new release tests them on the rows that it starts with. Their
+  // claims say that those rows then keep the promises, which `rules` carries forward.
   fn invariants(before: State, after: State, edit checks: saved_state.Checks) {
     checks.guard_rule("every placed bake has heat and space", rules.plans_are_sound(before, after))
     checks.guard_rule("two oven days never overlap", rules.days_are_apart(before, after))
-
-    // A server only starts on rows that keep the promises, which `rules` then carries forward.
-    proved require if promises.all_bakes_fit(before) and checks.have_passed() {
-      promises.all_bakes_fit(after)
-    }
-
-    proved require if promises.days_take_turns(before) and checks.have_passed() {
-      promises.days_take_turns(after)
-    }
   }
 }

@@ -73,19 +73,23 @@ export mutation place(
 ) {
   // A refused move leaves the old slot standing.
   claim if fails { identical(db, old db) }
-  claim if promises.all_bakes_fit(old db) { promises.all_bakes_fit(db) }
 
-  // The bake gets the very slot that she chose, and nobody else's request changes.
-  claim if succeeds {
-    db.requests.row(seen.value.id) is some(stored) and opened(stored).status == :placed(start)
-  }
-
+  // The same bake gets the very slot that she chose, and no other request or day changes.
+  claim if succeeds { is_same_but_placed(old db, db, seen.value.id, start) }
+  claim identical(db.days, (old db).days)
   claim every id: Text {
     id == seen.value.id or identical(db.requests.row(id), (old db).requests.row(id))
   }
 
   // Refusing everything would keep all the other promises.
   claim if deserves_slot(old db, seen.value, start, tx.now) { succeeds }
+
+  // The proofs of `State.rules` need these.
+  claim if promises.all_bakes_fit(old db) { promises.all_bakes_fit(db) }
+  claim promises.nobody_is_rushed(old db, db, tx.now)
+  claim if succeeds and db.requests.row(seen.value.id) is some(stored) {
+    rules.slot_was_open(old db, seen.value.id, opened(stored), tx.now)
+  }
 
   id = seen.value.id
   (request, day) = to_decide(db, baker, tx.now, seen)
@@ -107,8 +111,25 @@ export mutation place(
     fail calls.invalid("{explain(obstacle)} {request.bake.dish} {outcome}.")
   }
 
+  prove if plan.start_of(id) is some(was) { request.status == :placed(was) }
+  prove has_heat(day.oven, request.bake.needs, start)
   decide(edit db, edit tx, baker, id, request, :placed(start))
+  prove is_same_but_placed(old db, db, id, start)
+  prove if promises.all_have_heat(old db) { promises.all_have_heat(db) }
+  prove promises.can_be_ready(old db, db, id, tx.now)
   proof counting.replacing_leaves_room(old db, db, id)
+}
+
+// The request was open, on a day that's going ahead, and only its status has changed.
+spec fn is_same_but_placed(before: State, after: State, id: Str, start: Start) -> Bool {
+  (some(old_row), some(row)) = (before.requests.row(id), after.requests.row(id)) else return false
+  (earlier, request) = (opened(old_row), opened(row))
+  earlier.status.is_open()
+    and before.days.row(earlier.day_id)?.is_called_off == false
+    and row.owner == old_row.owner
+    and request.day_id == earlier.day_id
+    and request.bake == earlier.bake
+    and request.status == :placed(start)
 }
 
 // The request is open and as the baker saw it, and the quarter hour has heat, space and time.
@@ -147,6 +168,12 @@ export mutation reopen(baker: Staff, edit db: State, edit tx: Tx, seen: Seen<Ver
 
 // Returns the request and its day, if they're still as the baker saw them.
 fn to_decide(db: State, baker: Staff, now: Moment, seen: Seen<Version>) -> (Request, OvenDay) {
+  claim if succeeds {
+    db.requests.row(seen.value.id) is some(stored)
+      and identical(opened(stored), result.0)
+      and identical(db.days.row(result.0.day_id), some(result.1))
+  }
+
   request = access.any_request(db, baker, seen.value.id)
   day = days.still_open(db, request.day_id, now)
   if request.status is :withdrawn { fail calls.invalid("They've withdrawn that request.") }
