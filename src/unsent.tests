@@ -1,10 +1,12 @@
 // What a neighbor has put in the form, and hasn't sent yet, stays as they left it.
 import test_tabs { BrowserTab, css, open_tab }
-import server/scenarios { becomes_true }
+import server/scenarios { becomes_true, wait }
+import ../share/bake { Bake }
+import ../share/plan { needs }
 import ./account { joined, sign_in_by_form, signed_in }
 import ./days { add_day }
 import ./main { play }
-import ./requests { ask_for, bread }
+import ./requests { ask_for, bread, my }
 
 with scenarios, test_tabs
 
@@ -51,5 +53,146 @@ test "a form that was opened before there were any days keeps the first that it 
     _ = add_day(baker, 2)
     expect becomes_true(5s, () => tab.count(css(".days .tile")) == 2)
     expect tab.is_visible("Ask for room on Saturday, Mar 6")
+  })
+}
+
+// Each of these leaves a bake that the usual oven suits.
+type Entry = pie | stew | name | one_more_tin | cooler | shorter | note
+
+fn enter(tab: BrowserTab, edit wanted: Bake, entry: Entry) {
+  match entry {
+    :pie | :stew => {
+      (label, tins) = (if entry is :pie { "Pie" } else { "Stew" }, wanted.needs.tins)
+      tab.click(label)
+      if wanted.dish is "Bread" | "Pie" | "Stew" { wanted.dish = label }
+      wanted.needs = if entry is :pie {
+        needs(tins, 165, 200, 50)
+      } else {
+        needs(tins, 100, 165, 150)
+      }
+    }
+    :name => {
+      tab.type(dish, "Gran's own")
+      wanted.dish = "Gran's own"
+    }
+    :one_more_tin => {
+      tab.click("One tin more")
+      wanted.needs.tins += 1
+    }
+    :cooler => {
+      tab.type("Coolest", "95")
+      wanted.needs.heat.coolest = 95
+    }
+    :shorter => {
+      tab.type("Minutes to bake", "35")
+      wanted.needs.bake_minutes = 35
+    }
+    :note => {
+      tab.type("Anything the baker should know?", "It drips.")
+      wanted.note = "It drips."
+    }
+  }
+}
+
+type Detour = reload | link_and_back | link_and_link
+
+// `link` leads from "My bakes" to the form.
+fn take_detour(tab: BrowserTab, detour: Detour, link: Str) {
+  if detour is :reload { tab.reload() } else { tab.click("My bakes") }
+  if detour is :link_and_back { tab.back() }
+  if detour is :link_and_link { tab.click(link) }
+  go_on_with_draft(tab)
+}
+
+// A draft waits for this if the form would now begin differently, as with another first day.
+fn go_on_with_draft(tab: BrowserTab) {
+  if tab.is_visible("Continue here") { tab.click("Continue here") }
+}
+
+type Step =
+  | enter(Entry)
+  | detour(Detour)
+  | pick_sunday
+  | add_earlier_day
+  | look_at_sign_in
+  | sign_in_by_button
+  | sign_in_by_top_bar
+
+test "whatever interrupts a neighbor, the baker gets just what they entered" (
+  first: Entry,
+  steps: [Step; 7],
+) {
+  set_time_limit(3m)
+  play(() => {
+    (ann, baker) = (joined("ann"), signed_in("baker"))
+    (saturday, sunday, tab) = (add_day(baker, 6), add_day(baker, 7), open_tab("/"))
+    var wanted = bread("Bread", tins: 2), day_id = copy saturday
+    var is_visitor = true, has_earlier_day = false
+
+    enter(tab, edit wanted, first)
+    for step in steps.list() + [Step.sign_in_by_button] {
+      match step {
+        :enter(entry) => enter(tab, edit wanted, entry)
+        :detour(detour) => take_detour(tab, detour, "Ask for room")
+        :pick_sunday => {
+          tab.click(css(".days strong", text: "Sunday, Mar 7"))
+          day_id = sunday
+        }
+        :add_earlier_day if not has_earlier_day => {
+          _ = add_day(baker, 2)
+          has_earlier_day = true
+          expect becomes_true(5s, () => tab.count(css(".days .tile")) == 3)
+          wait(1s)
+        }
+        :look_at_sign_in if is_visitor => {
+          tab.click("Sign in to ask")
+          tab.click("Back to the form")
+        }
+        :sign_in_by_button if is_visitor => {
+          tab.click("Sign in to ask")
+          sign_in_by_form(tab, "ann", "a-password")
+          is_visitor = false
+        }
+        :sign_in_by_top_bar if is_visitor => {
+          sign_in_from_top_bar(tab)
+          is_visitor = false
+        }
+        else => {}
+      }
+    }
+
+    tab.click(css("button.large"))
+    expect ann.send(Server.requests.mine()).map(it => (it.day.id, it.bake)) == [(day_id, wanted)]
+
+    // Once it's sent, it isn't offered again.
+    tab.click("Ask for room")
+    expect tab.value("How many tins?") == "2" and tab.value(dish) == "Bread"
+    expect tab.count(css(".alert")) == 0 and not tab.is_visible("Discard")
+  })
+}
+
+test "whatever interrupts a change, it's saved just as it was entered, or dropped by Cancel" (
+  steps: [(Entry, Detour); 3],
+  is_canceled: Bool,
+) {
+  set_time_limit(3m)
+  play(() => {
+    ann = joined("ann")
+    rye = ask_for(ann, add_day(signed_in("baker")), bread())
+    tab = ann.open_tab("/bakes/{rye}")
+    var wanted = bread()
+    for (entry, detour) in steps {
+      enter(tab, edit wanted, entry)
+      take_detour(tab, detour, "Change Rye")
+    }
+
+    if is_canceled {
+      tab.click("Cancel")
+      tab.click("Change Rye")
+    }
+
+    tab.click("Save changes")
+    expect tab.address() == "/bakes"
+    expect my(ann, rye).bake == if is_canceled { bread() } else { wanted }
   })
 }
