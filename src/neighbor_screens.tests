@@ -64,7 +64,7 @@ test "the form keeps its day if another is added, and says so if its own is call
     baker.send(calling_off(baker, saturday))
     expect becomes_true(
       5s,
-      () => tab.has_text(css("main"), "The day that you chose is no longer open"),
+      () => tab.has_text(css("main"), "The day that this was for is no longer open"),
     )
   })
 }

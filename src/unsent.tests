@@ -6,7 +6,7 @@ import ../share/plan { needs }
 import ./account { joined, sign_in_by_form, signed_in }
 import ./days { add_day }
 import ./main { play }
-import ./requests { ask_for, bread, my }
+import ./requests { ask_for, bread, my, withdraw_now }
 
 with scenarios, test_tabs
 
@@ -53,6 +53,37 @@ test "a form that was opened before there were any days keeps the first that it 
     _ = add_day(baker, 2)
     expect becomes_true(5s, () => tab.count(css(".days .tile")) == 2)
     expect tab.is_visible("Ask for room on Saturday, Mar 6")
+  })
+}
+
+test "asking again is for the same day, replaces an unsent request, and outlasts a reload" {
+  play(() => {
+    (ann, baker) = (joined("ann"), signed_in("baker"))
+    (_, saturday) = (add_day(baker), add_day(baker, 6))
+    withdraw_now(ann, ask_for(ann, saturday, bread()))
+    tab = ann.open_tab("/")
+    tab.click("Stew")
+    tab.type("Anything the baker should know?", "It drips.")
+    if each(false, true) { tab.click("My bakes") } else { tab.visit("/bakes") }
+    tab.click("Ask again for Rye")
+    if each(false, true) { tab.reload() }
+    tab.click("Ask for room on Saturday, Mar 6")
+    expect ann.send(Server.requests.mine()).map(it => it.bake) == [bread(), bread()]
+  })
+}
+
+test "signing out leaves nothing of an unsent request for the next person" {
+  play(() => {
+    (_, _, tab) = (add_day(signed_in("baker")), joined("ann"), open_tab("/"))
+    tab.type(dish, "Plum pie")
+    tab.click("Sign in or join")
+    sign_in_by_form(tab, "ann", "a-password")
+    if each(false, true) { tab.click("Ask for room") }
+    tab.click("Your account")
+    tab.click("Sign out")
+    expect tab.value(dish) == "Bread" and not tab.screen().contains("Plum")
+    sign_in_from_top_bar(tab)
+    expect tab.value(dish) == "Bread" and not tab.screen().contains("Plum")
   })
 }
 

@@ -14,8 +14,8 @@ import ./reset_screens
 import ./sign_in { SignInForm }
 import ./sign_in_screen
 
-// The page's settings, which an ordinary app leaves as they are.
-const config = site.Config {}
+// Neighbors may share a device, so a request that wasn't sent goes when its neighbor signs out.
+const config = site.Config { erase_unsent_at_sign_out: true }
 
 // This takes a screen's place if there's no such address, or if a query that the screen awaits is
 // refused.

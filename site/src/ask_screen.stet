@@ -1,15 +1,15 @@
 // The baker's form, which anyone can open.
+import drafts
 import editing { Draft }
 import router
 import widgets/dialog
 import widgets/toasts
-import ../../share/bake { Bake }
 import ../../share/oven { hearth_tins }
 import ../../src/account
 import ../../src/days { Day }
 import ../../src/requests
 import ./bake_fields { BakeFields }
-import ./carried_bake
+import ./carried_request { NewRequest }
 import ./day_picker { DayPicker }
 import ./heat_preview { HeatPreview }
 import ./layout { Shell }
@@ -17,15 +17,9 @@ import ./oven_drawing { OvenDrawing }
 import ./sign_in { SignInForm }
 import ./wording
 
-// The day is kept in the address, so that it lasts through signing in.
-view AskScreen(edit day: Text = "") at "/" in Shell {
+view AskScreen() at "/" in Shell {
   live me = await Server.account.me()
   live open_days = await Server.days.upcoming()
-
-  // Another day that's added meanwhile mustn't take the place of the one that they're looking at.
-  var first_shown = @open_days.first()?.id else ""
-  live wanted = if @day == "" { @first_shown } else { @day }
-  live chosen = @open_days.first_where(it => it.id == @wanted) else @open_days.first()
 
   <div class="hero">
     <hgroup>
@@ -36,14 +30,8 @@ view AskScreen(edit day: Text = "") at "/" in Shell {
     </hgroup>
     <OvenDrawing/>
   </div>
-  if @chosen is some(chosen) {
-    if @wanted != "" and chosen.id != @wanted {
-      <p class="alert warning">
-        "The day that you chose is no longer open, so this is for another."
-      </p>
-    }
-    <DayPicker open_days={@open_days} chosen={chosen} on.pick={@day = value}/>
-    <AskForm day={chosen} is_visitor={@me is none}/>
+  if @open_days.first() is some(soonest) {
+    <AskForm key={1} open_days={@open_days} soonest={soonest} is_visitor={@me is none}/>
   } else if @me?.is_baker == true {
     <p class="empty"><a href="/oven">"Add an oven day, and your form will be here."</a></p>
   } else {
@@ -51,34 +39,70 @@ view AskScreen(edit day: Text = "") at "/" in Shell {
   }
 }
 
-view AskForm(day: Day, is_visitor: Bool) {
-  var carried = carried_bake.take_carried()
-  var draft = Draft<Bake>.blank().preset((edit bake) => fill_in(edit bake, @carried))
+view AskForm(open_days: List<Day>, soonest: Day, is_visitor: Bool) {
+  // Another day that's added meanwhile mustn't take the place of the one that they're looking at.
+  var suggested = NewRequest { day_id: soonest.id, bake: bake_fields.first_suggestion() }
+  var draft = Draft<NewRequest>.blank().preset((edit request) => request.set(@suggested))
+  var carried_dish: Text? = none
   var is_signing_in = false
 
-  fn send(bake: Bake) {
-    if is_visitor {
-      carried_bake.carry(bake)
-      @is_signing_in = true
-      return
+  live chosen = open_days.first_where(it => it.id == @draft.day_id.text())
+  live day = @chosen else soonest
+
+  // A visitor may sign in at any time, and not only by this form's button.
+  task keep_for_signing_in {
+    run while is_visitor
+    restart on @draft.value(), @is_signing_in
+
+    request = @draft.value() else return
+    if request != @suggested or @is_signing_in {
+      carried_request.carry(request)
+    } else {
+      carried_request.forget()
     }
-
-    _ = await Server.requests.ask(day.id, bake)
-    toasts.show("The baker has your request.", kind: :success)
-    router.push("/bakes")
   }
 
-  if @carried is some(bake) and not is_visitor {
-    <p class="alert">
-      "{bake.dish} is filled in below, but isn't sent yet. Check the day, and ask."
-    </p>
+  // This is an edit and not a preset, so that it's kept through a reload.
+  task fill_in_carried {
+    run while not is_visitor
+
+    await next_draw()  // The draft starts afresh as its form appears.
+    request = carried_request.take_carried() else return
+    @draft.set(request)
+    @carried_dish = request.bake.dish
   }
-  <form class="bake-form" edits={edit @draft} key={1} on.submit={await send(form)}>
-    <div class="card stack"><BakeFields bake={edit @draft}/></div>
-    <HeatPreview day={day} needs={@draft.needs.value()}/>
-    <button class="primary large">
-      if is_visitor { "Sign in to ask" } else { "Ask for room on {wording.date(day.opening)}" }
-    </button>
+
+  if @chosen is none {
+    <p class="alert warning">"The day that this was for is no longer open, so it's for another."</p>
+  }
+  <DayPicker open_days={open_days} chosen={@day} on.pick={@draft.day_id.set(value)}/>
+  if @carried_dish is some(dish) {
+    <p class="alert">"{dish} is filled in below, but isn't sent yet. Check the day, and ask."</p>
+  }
+  <form
+    class="bake-form"
+    edits={edit @draft}
+    key={1}
+    on.submit={
+      if is_visitor {
+        @is_signing_in = true
+        return
+      }
+
+      await ask(@day, form)
+      form.reset()
+      toasts.show("The baker has your request.", kind: :success)
+      router.push("/bakes")
+    }
+  >
+    <div class="card stack"><BakeFields bake={edit @draft.bake}/></div>
+    <HeatPreview day={@day} needs={@draft.bake.needs.value()}/>
+    <div class="stack">
+      <drafts.Autosave name="new request"/>
+      <button class="primary large">
+        if is_visitor { "Sign in to ask" } else { "Ask for room on {wording.date(@day.opening)}" }
+      </button>
+    </div>
   </form>
   if @is_signing_in {
     <dialog.Dialog
@@ -92,8 +116,5 @@ view AskForm(day: Day, is_visitor: Bool) {
   }
 }
 
-fn fill_in(edit draft: Draft<Bake>, carried: Bake?) {
-  if carried is some(bake) { return draft.set(bake) }
-  bake_fields.start_from(edit draft, :bread)
-  draft.needs.tins.set(2)
-}
+// `day` is the one that's shown, which isn't the request's if that has closed.
+fn ask(day: Day, request: NewRequest) { _ = await Server.requests.ask(day.id, request.bake) }

@@ -4,18 +4,18 @@ import icons { Icon }
 import widgets/range_slider { Range }
 import ../../share/bake { Bake }
 import ../../share/oven { hearth_tins }
-import ../../share/plan { Heat }
+import ../../share/plan { Heat, Needs }
 import ./layout { Field }
 
 // Starting points, from the hottest to the coolest.
-pub table Usual | label: Str  | coolest: Int | hottest: Int | minutes: Int | rise: Int {
-  pizza         | "Pizza"     | 230          | 300          | 10           | 60
-  bread         | "Bread"     | 200          | 250          | 45           | 120
-  buns          | "Buns"      | 180          | 220          | 20           | 60
-  pie           | "Pie"       | 165          | 200          | 50           | 0
-  cake          | "Cake"      | 150          | 180          | 45           | 0
-  stew          | "Stew"      | 100          | 165          | 150          | 0
-  meringues     | "Meringues" | 90           | 120          | 90           | 0
+table Usual | label: Str  | coolest: Int | hottest: Int | minutes: Int | rise: Int {
+  pizza     | "Pizza"     | 230          | 300          | 10           | 60
+  bread     | "Bread"     | 200          | 250          | 45           | 120
+  buns      | "Buns"      | 180          | 220          | 20           | 60
+  pie       | "Pie"       | 165          | 200          | 50           | 0
+  cake      | "Cake"      | 150          | 180          | 45           | 0
+  stew      | "Stew"      | 100          | 165          | 150          | 0
+  meringues | "Meringues" | 90           | 120          | 90           | 0
 }
 
 view UsualIcon(usual: Usual) {
@@ -30,8 +30,16 @@ view UsualIcon(usual: Usual) {
   }
 }
 
+// What a new request's form begins with.
+pub fn first_suggestion() -> Bake {
+  bread = Usual.bread
+  heat = Heat { coolest: bread.coolest, hottest: bread.hottest }
+  needs = Needs { tins: 2, heat, bake_minutes: bread.minutes, rise_minutes: bread.rise }
+  Bake { dish: bread.label, needs, note: "" }
+}
+
 // A name that the neighbor has typed is left alone.
-pub fn start_from(edit bake: Draft<Bake>, usual: Usual) {
+fn start_from(edit bake: Draft<Bake>, usual: Usual) {
   if bake.dish.text().is_blank() or Usual.all.any(it => it.label == bake.dish.text()) {
     bake.dish.set(usual.label)
   }

@@ -4,7 +4,7 @@ import router
 import widgets/dialog
 import ../../share/bake { stay_of }
 import ../../src/requests { MyRequest }
-import ./carried_bake
+import ./carried_request { NewRequest }
 import ./itinerary { Itinerary }
 import ./layout { Shell }
 import ./wording
@@ -132,7 +132,7 @@ view AskAgain(request: MyRequest) {
   <button
     aria-label="Ask again for {request.bake.dish}"
     on.click={
-      carried_bake.carry(request.bake)
+      carried_request.carry(NewRequest { day_id: request.day.id, bake: request.bake })
       router.push("/")
     }
   >

@@ -1,4 +1,5 @@
 // Where a neighbor changes a request that's still waiting.
+import drafts
 import editing { Draft }
 import router
 import ../../src/requests
@@ -17,7 +18,6 @@ view ChangeScreen(id: Text) at "/bakes/{id}" in Shell {
       <h1>"Change your request"</h1>
       <p>{wording.date(@request.day.opening)}</p>
     </hgroup>
-    <button on.click={router.push("/bakes")}>"Cancel"</button>
   </header>
   if @request.status is not :waiting {
     <p class="alert warning">"This request is no longer waiting, so it can't be changed."</p>
@@ -33,6 +33,20 @@ view ChangeScreen(id: Text) at "/bakes/{id}" in Shell {
   >
     <div class="card stack"><BakeFields bake={edit @draft}/></div>
     <HeatPreview day={@request.day} needs={@draft.needs.value()}/>
-    <button class="primary large" disabled={@request.status is not :waiting}>"Save changes"</button>
+    <div class="stack">
+      <drafts.Autosave name="change"/>
+      <button class="primary large" disabled={@request.status is not :waiting}>
+        "Save changes"
+      </button>
+      <button
+        type="button"
+        on.click={
+          form.reset()
+          router.push("/bakes")
+        }
+      >
+        "Cancel"
+      </button>
+    </div>
   </form>
 }
