@@ -42,6 +42,25 @@ test "a neighbor is mailed each answer by the bakery's clock, and nobody else is
   })
 }
 
+test "news of one bake doesn't hide the slot of another with the same name" {
+  play(() => {
+    (ann, baker) = (joined("ann"), signed_in("baker"))
+    monday = add_day(baker)
+    (first, second) = (ask_for(ann, monday, bread()), ask_for(ann, monday, bread()))
+    baker.send(placing(baker, monday, first, 30))
+    wait(20s)
+    since = checkpoint()
+    baker.send(
+      each(
+        placing(baker, monday, second, 60),
+        Server.yard.decline(seen(baker, monday, second), "Full."),
+      )
+    )
+
+    expect newest_mail("ann", since).contains("Into the oven: Monday 1:30 PM")
+  })
+}
+
 test "the mail lists its steps in order of time, and has no shaping for what doesn't rise" {
   play(() => {
     (ann, baker) = (joined("ann"), signed_in("baker"))
