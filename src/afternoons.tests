@@ -224,12 +224,29 @@ fn Scene.check_mail(self, before: Afternoon, since: Checkpoint) {
       is_same = ask.status == before.asks[i].status and @model.goes_in(i) == before.goes_in(i)
       if ask.neighbor != n or is_same or ask.status is :withdrawn { continue }
       answers += 1
-      mail = mails.first_where(it => it.contains(ask.bake.dish)) else ""
+      mail = mails.first_where(it => it.lines()[0].contains(ask.bake.dish)) else ""
       expect expected_lines(ask, @model.goes_in(i)).all(line => mail.contains(line))
     }
 
     expect mails.size == answers
+    for mail in mails { @check_slots_in(mail, n) }
   }
+}
+
+// Someone who goes by their newest mail alone brings each bake that has a slot, and no other.
+fn Scene.check_slots_in(self, mail: Str, neighbor: Int) {
+  var held = 0
+  for i, ask in @model.asks {
+    if ask.neighbor != neighbor {
+      expect not mail.contains(ask.bake.dish)
+    } else if @model.goes_in(i) is some(time) {
+      held += 1
+      expect mail.contains(ask.bake.dish)
+      expect expected_lines(ask, time).all(line => mail.contains(line))
+    }
+  }
+
+  expect mail.lines().count(line => line.starts_with("Into the oven: ")) == held
 }
 
 fn expected_lines(ask: Ask, goes_in: Int?) -> List<Text> {
