@@ -65,4 +65,12 @@ pub fn addressed_request(db: State, id: Str) -> (Text, Request)? {
   (copy stored.owner, copy try stored.read(private_rows.read_as(stored.owner)))
 }
 
+// What a mail to this neighbor may mention. Only the mail job may call this.
+pub fn addressed_on(db: State, neighbor_id: Str, day_id: Str) -> List<(Text, Request)> {
+  claim every (id, _) in result { db.requests.row(id)?.owner == neighbor_id }
+
+  rows = db.requests.all_with_key(it => it.owner_and_day, (neighbor_id, day_id)).to_list()
+  rows.map(((id, stored)) => (copy id, copy rules.opened(stored)))
+}
+
 const no_such_request = "There's no such request."

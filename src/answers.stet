@@ -41,7 +41,8 @@ fn send(mailer: Mailer, site_url: Href, request_id: Str) {
   day = db.day_of(request)
   neighbor = database.members().get(neighbor_id) else return
   if neighbor.disabled or day.closes_at() <= Clock.now() { return }
-  (subject, text) = letter(request_id, request, day) else return
+  (subject, news) = letter(request_id, request, day) else return
+  others = access.addressed_on(db, neighbor_id, request.day_id).filter(row => row.0 != request_id)
   address = smtp.Address.parse_international(neighbor.name)
     else fail jobs.give_up(error.other("bad address"))
 
@@ -50,7 +51,7 @@ fn send(mailer: Mailer, site_url: Href, request_id: Str) {
     sender: smtp.Mailbox { name: "Room in the Oven", address: mailer.sender },
     to: [smtp.Mailbox { name: "", address }],
     subject,
-    text: "{text}\n\nYour bakes are always up to date at {link}\n",
+    text: "{news}{other_slots(others, day)}\n\nYour bakes are always up to date at {link}\n",
   }
 
   jobs.require_sent(mail.try_send_smtp(mailer.relay, "", message))
@@ -74,6 +75,18 @@ fn letter(id: Str, request: Request, day: OvenDay) -> (Text, Text)? {
       ("You're waiting for room on {date}", "{dish} is waiting again, and has no slot for now.")
     else => none
   }
+}
+
+// Two bakes may have the same name, so news of one mustn't read as the end of another's slot.
+fn other_slots(others: [(Text, Request)], day: OvenDay) -> Text {
+  var text = ""
+  for (id, request) in others {
+    stay = stay_of(id, request.bake, request.status) else continue
+    text.add("\n\nAnother of your bakes that day, {request.bake.dish}, has these times:\n\n")
+    text.add(times(stay, day, days.zone_of(day)))
+  }
+
+  text
 }
 
 fn times(stay: Stay, day: OvenDay, bakery: Zone) -> Text {
