@@ -124,6 +124,19 @@ test "a neighbor sees when to shape and when to arrive, as soon as the baker pla
   })
 }
 
+test "a slot that's given in the last minute for shaping tells the neighbor to shape now" {
+  play(() => {
+    (ann, baker) = (joined("ann"), signed_in("baker"))
+    monday = add_day(baker)
+    rye = ask_for(ann, monday, bread())
+    wait(2h + 30m + 40s)
+    baker.send(placing(baker, monday, rye, 30))
+    tab = ann.open_tab("/bakes")
+    expect tab.texts(css(".countdown")) == ["Shape the dough now."]
+    expect tab.count(css(".steps .done")) == 0
+  })
+}
+
 test "an overnight rise names its day, even as the clocks change, and a pie has no shaping" {
   play(() => {
     (ann, baker) = (joined("ann"), signed_in("baker"))
