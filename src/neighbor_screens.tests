@@ -137,6 +137,39 @@ test "a slot that's given in the last minute for shaping tells the neighbor to s
   })
 }
 
+test "each step is counted down to, is due for its whole minute, and only then is done" {
+  set_time_limit(2m)
+  play(() => {
+    (ann, baker, began) = (joined("ann"), signed_in("baker"), Clock.now().round_down(1m))
+    (monday, rise) = (add_day(baker), each(0, 1, 9, 10, 11, 120))
+    loaf = Bake { dish: "Loaf", needs: needs(1, 200, 250, 45, rise: rise), note: "" }
+    baker.send(placing(baker, monday, ask_for(ann, monday, loaf), 30))
+
+    // These are minutes after 09:00, and it goes in at 13:30.
+    var steps: List<(Int, Text)> = [
+      (260, "Be at the yard"),
+      (270, "It goes in the oven"),
+      (315, "It comes out"),
+    ]
+    if rise > 0 { steps.push((270 - rise, "Shape the dough")) }
+    tab = ann.open_tab("/bakes")
+    for minute in Set.of(steps.flat_map(step => [step.0 - 1, step.0, step.0 + 1]).sorted()) {
+      tab.hide()
+      wait(began + 1m * minute + 50s - Clock.now())
+      tab.show()
+      wait(3s)
+      ahead = steps.filter(step => step.0 >= minute)
+      next = ahead.filter(step => ahead.all(other => step.0 <= other.0))
+      expect tab.count(css(".steps .done")) == steps.size - ahead.size
+      expect tab.count(css(".countdown")) == next.size
+      for (due, words) in next {
+        said: Text = if due == minute { "{words} now." } else { "{words} in " }
+        expect tab.texts(css(".countdown")).any(text => text.starts_with(said))
+      }
+    }
+  })
+}
+
 test "an overnight rise names its day, even as the clocks change, and a pie has no shaping" {
   play(() => {
     (ann, baker) = (joined("ann"), signed_in("baker"))
