@@ -4,11 +4,11 @@ import ./opening { Opening, is_in_history, micros_a_minute }
 import ./plan { Stay }
 import ./slots
 
-pub table Task | label: Str           | soon: Str {
-  shape        | "Shape the dough"    | "Shape the dough in"
-  arrive       | "Arrive at the yard" | "Be at the yard in"
-  go_in        | "Into the oven"      | "It goes in the oven in"
-  come_out     | "Out of the oven"    | "It comes out in"
+pub table Task | label: Str           | countdown: Str {
+  shape        | "Shape the dough"    | "Shape the dough"
+  arrive       | "Arrive at the yard" | "Be at the yard"
+  go_in        | "Into the oven"      | "It goes in the oven"
+  come_out     | "Out of the oven"    | "It comes out"
 }
 
 pub data Step { key task: Task, minute: Int }

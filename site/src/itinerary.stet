@@ -8,12 +8,14 @@ import ./wording
 // `now` is in the oven's minutes.
 pub view Itinerary(day: Day, stay: Stay, now: Int) {
   live steps = steps_for(stay)
-  live next = @steps.first_where(step => step.minute > now)
+
+  // A step is due until its minute is over, and two can share a minute.
+  live next_minute = @steps.first_where(step => step.minute >= now)?.minute
 
   <ol class="steps">
     for step in @steps {
       weekday = wording.weekday(day.opening, step.minute)
-      <li class.done={step.minute <= now} aria-current={if @next == step { "step" }}>
+      <li class.done={step.minute < now} aria-current={if @next_minute == step.minute { "step" }}>
         <span class="dot"><TaskIcon task={step.task}/></span>
         <div>
           <strong>
@@ -28,9 +30,13 @@ pub view Itinerary(day: Day, stay: Stay, now: Int) {
       </li>
     }
   </ol>
-  if @next is some(step) and step.minute - now <= 12 * 60 {
-    <p class="countdown">"{step.task.soon} {wording.length(step.minute - now)}."</p>
+  for step in @steps if @next_minute == step.minute and step.minute - now <= 12 * 60 {
+    <p class="countdown">"{step.task.countdown} {how_soon(step.minute - now)}."</p>
   }
+}
+
+fn how_soon(minutes: Int) -> Text {
+  if minutes == 0 { "now" } else { "in {wording.length(minutes)}" }
 }
 
 view TaskIcon(task: Task) {
