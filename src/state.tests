@@ -1,5 +1,6 @@
 // These tests break each rule on purpose. The mutations never do, so nothing else would notice if a
 // rule were weakened or removed.
+import tasks
 import ../share/plan { needs }
 
 fn day_at(hour: Int) -> OvenDay {
@@ -138,4 +139,28 @@ test "a changed day leaves nobody with a slot that they can't use" {
   called_off = OvenDay { ..day_at(13), is_called_off: true }
   expect is_allowed("baker", hour: 15, current => current.days.put("monday", called_off))
   expect not is_allowed("baker", hour: 14, current => current.days.put("monday", called_off))
+}
+
+// In a test, CPU time is counted in steps, so this doesn't depend on the machine.
+test "calling off a crowded day doesn't go through the whole day for each request" {
+  var before = State {}
+  before.days.insert("monday", day_at(13))
+  for i in 0..2000 {
+    before.requests.insert("{i}", request_by("neighbor {i / 10}"))
+  }
+
+  var after = copy before
+  for i in 0..2000 {
+    after.requests.put("{i}", request_by("neighbor {i / 10}", :declined("No wood.")))
+  }
+
+  after.days.put("monday", OvenDay { ..day_at(13), is_called_off: true })
+
+  is_kept = tasks.isolated(limits: tasks.Limits { cpu: :total(100ms) }, () => {
+    var tx = saved_state.fake_tx("baker", Moment.epoch(), Role.baker.rank())
+    saved_state.run_rules(before, after, edit tx)
+    tx.broken_rule is none
+  })
+
+  expect is_kept
 }
