@@ -106,10 +106,23 @@ pub fn plans_are_sound(before: State, after: State) -> Bool {
   claim if result and before.days.contents().size() == 0 { promises.all_bakes_fit(after) }
 
   if before.days.size() == 0 { return all_plans_are_sound(after) }
-  after.days.all_changes(before.days, (id, _, _) => has_sound_plan(after, id))
-    and after.requests.all_changes(before.requests, (_, _, new_row) => {
-      has_sound_plan(after, opened(new_row else return true).day_id)
-    })
+  changed_days(before, after).all(day_id => has_sound_plan(after, day_id))
+}
+
+// Each comes once, since calling a day off changes all of its requests together.
+fn changed_days(before: State, after: State) -> Set<Text> {
+  var day_ids = Set<Text>()
+  _ = after.days.all_changes(before.days, (id, _, _) => {
+    day_ids.add(id)
+    true
+  })
+
+  _ = after.requests.all_changes(before.requests, (_, _, new_row) => {
+    if new_row is some(row) { day_ids.add(opened(row).day_id) }
+    true
+  })
+
+  day_ids
 }
 
 // For the rows that a server starts on.
