@@ -93,6 +93,15 @@ test "someone joins by the form, changes their name, and signs out of every tab"
   })
 }
 
+test "a long name doesn't cover the link to someone's bakes" with scenarios, test_tabs {
+  play(() => {
+    tab = joined("ann").open_tab("/account")
+    tab.type("Your name", "W".repeat(100))
+    tab.click("Save name")
+    expect not tab.bounding_box(css(".account-link")).overlaps(tab.bounding_box("My bakes"))
+  })
+}
+
 test "signing in takes the baker to her oven days" with scenarios, test_tabs {
   play(() => {
     tab = open_tab("/")
