@@ -5,7 +5,7 @@ import server/scenarios { TestClient, becomes_true, wait }
 import ../share/bake { Bake }
 import ../share/plan { Needs, needs }
 import ./account { joined, signed_in }
-import ./days { add_day, setup }
+import ./days { Setup, add_day, march, setup }
 import ./main { play }
 import ./replanning { changing }
 import ./requests { ask_for, bread, my, withdraw_now }
@@ -314,6 +314,38 @@ test "on a phone nothing runs off the side, and the buttons suit a thumb" {
       tab.visit(address)
       expect not tab.overflows_horizontally(css("html"))
     }
+  })
+}
+
+test "with every text at its longest, no screen runs off the side at any width" {
+  set_time_limit(3m)
+  play(() => {
+    (baker, note) = (signed_in("baker"), "W".repeat(300))
+    _ = baker.send(Server.account.rename(Edit.of("The baker", "W".repeat(100))))
+    monday = baker.send(Server.days.add("UTC", march(1), Setup { ..setup(), note }))
+    ids = List.filled_by(4, _ => ask_for(baker, monday, Bake { ..bread("W".repeat(60)), note }))
+    baker.send(placing(baker, monday, ids[0], 30))
+    baker.send(Server.yard.decline(seen(baker, monday, ids[1]), note))
+    withdraw_now(baker, ids[2])
+    tab = baker.open_tab("/")
+    var too_wide = List<Text>()
+    for address in [
+      "/",
+      "/bakes",
+      "/bakes/{ids[3]}",
+      "/oven",
+      "/oven/{monday}",
+      "/people",
+      "/account",
+    ] {
+      tab.visit(address)
+      for width in [360, 800, 1280] {
+        tab.resize(width, 740)
+        if tab.overflows_horizontally(css("html")) { too_wide.push("{address} at {width}") }
+      }
+    }
+
+    expect too_wide == []
   })
 }
 
