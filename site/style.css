@@ -24,6 +24,7 @@ h2 { font-family: var(--font-heading); font-size: 1.55rem }
 .brand { display: flex; align-items: center; gap: 0.4rem; font: 700 1.2rem var(--font-heading); color: var(--foreground); text-decoration: none }
 .columns > form { align-content: start }
 .account-link { display: flex; align-items: center; gap: 0.5rem; color: inherit; text-decoration: none }
+.account-link .name { max-width: min(14rem, 12vw); overflow: hidden; text-overflow: ellipsis; white-space: nowrap }
 
 
 .hero { display: flex; align-items: center; justify-content: space-between; gap: 1.5rem }
