@@ -106,3 +106,18 @@ test "mail that's held up through a restart gives the latest slot" {
     expect newest_mail("ann", since).contains("Into the oven: Monday 2:00 PM")
   })
 }
+
+test "mail that's held up until its day is over isn't sent" {
+  play(() => {
+    (ann, baker) = (joined("ann"), signed_in("baker"))
+    monday = add_day(baker)
+    rye = ask_for(ann, monday, bread())
+    set_peer("smtp", :down)
+    baker.send(placing(baker, monday, rye, 30))
+    wait(12h)
+    since = checkpoint()
+    set_peer("smtp", :ok)
+    wait(30m)
+    expect newest_mail("ann", since) == ""
+  })
+}

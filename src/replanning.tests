@@ -98,6 +98,17 @@ test "calling a day off declines all but the bakes that are out, and closes it" 
   })
 }
 
+test "a day isn't called off from a screen that hasn't seen its new time" {
+  play(() => {
+    baker = signed_in("baker")
+    monday = add_day(baker)
+    behind = calling_off(baker, monday)
+    _ = baker.send(changing(baker, monday, setup("15:00")))
+    expect baker.send(behind) fails e and e.code == "changed_elsewhere"
+    expect anonymous().send(Server.days.upcoming()).size == 1
+  })
+}
+
 test "if one baker cools the day just as another places a bake, only one of the two happens" {
   play(() => {
     (ann, baker, partner) = (joined("ann"), signed_in("baker"), invited("partner", :baker).0)

@@ -113,6 +113,23 @@ test "nothing is decided from a screen that's behind" {
   })
 }
 
+test "a screen that's behind can't undo a newer decision, even one that has been undone since" {
+  play(() => {
+    (ann, baker) = (joined("ann"), signed_in("baker"))
+    monday = add_day(baker)
+    rye = ask_for(ann, monday, bread())
+    behind = seen(baker, monday, rye)
+    baker.send(each(placing(baker, monday, rye, 30), Server.yard.decline(behind, "No")))
+    if each(false, true) { baker.send(Server.yard.reopen(seen(baker, monday, rye))) }
+    status = my(ann, rye).status
+    for call in [Server.yard.decline(behind, "Full"), Server.yard.reopen(behind)] {
+      expect baker.send(call) fails e and e.code == "changed_elsewhere"
+    }
+
+    expect my(ann, rye).status == status
+  })
+}
+
 test "a neighbor can't see the board, or decide even their own request" {
   play(() => {
     (ann, monday) = (joined("ann"), add_day(signed_in("baker")))
