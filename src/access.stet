@@ -60,9 +60,9 @@ pub fn plan_on(db: State, _baker: Staff, day_id: Str, day: OvenDay) -> Plan {
 }
 
 // For mail to a request's own neighbor, whose id comes with it. Only the mail job may call this.
-pub fn addressed_request(db: State, id: Str) -> (Text, Request)? {
-  stored = try db.requests.get(id)
-  (copy stored.owner, copy try stored.read(private_rows.read_as(stored.owner)))
+pub fn addressed_request(db: State, id: Str) -> (Text, Request) {
+  stored = db.requests.get(id) else panic("a request is never erased")
+  (copy stored.owner, rules.opened(stored))
 }
 
 // What a mail to this neighbor may mention. Only the mail job may call this.

@@ -37,9 +37,9 @@ pub fn send_all() {
 
 fn send(mailer: Mailer, site_url: Href, request_id: Str) {
   db = database.state()
-  (neighbor_id, request) = access.addressed_request(db, request_id) else return
+  (neighbor_id, request) = access.addressed_request(db, request_id)
   day = db.day_of(request)
-  neighbor = database.members().get(neighbor_id) else return
+  neighbor = database.members().get(neighbor_id) else panic("whoever has asked keeps an account")
   if neighbor.disabled or day.closes_at() <= Clock.now() { return }
   (subject, news) = letter(request_id, request, day) else return
   others = access.addressed_on(db, neighbor_id, request.day_id).filter(row => row.0 != request_id)

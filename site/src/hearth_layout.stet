@@ -28,9 +28,9 @@ fn choose_rows(free_from: [Int], stay: Stay) -> List<Int> {
     if minute <= stay.start { free.push(row) }
   }
 
-  tins = min(stay.needs.tins, free.size)
+  tins = stay.needs.tins
   for i in 0..=free.size - tins {
-    if tins > 0 and free[i + tins - 1] - free[i] == tins - 1 { return free[i..i + tins] }
+    if free[i + tins - 1] - free[i] == tins - 1 { return free[i..i + tins] }
   }
 
   free[..tins]
