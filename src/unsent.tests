@@ -6,6 +6,7 @@ import ../share/plan { needs }
 import ./account { joined, sign_in_by_form, signed_in }
 import ./days { add_day }
 import ./main { play }
+import ./people { invited }
 import ./requests { ask_for, bread, my, withdraw_now }
 
 with scenarios, test_tabs
@@ -83,6 +84,20 @@ test "signing out leaves nothing of an unsent request for the next person" {
     tab.click("Sign out")
     expect tab.value(dish) == "Bread" and not tab.screen().contains("Plum")
     sign_in_from_top_bar(tab)
+    expect tab.value(dish) == "Bread" and not tab.screen().contains("Plum")
+  })
+}
+
+test "an unsent request isn't handed to whoever signs in after its neighbor's session ends" {
+  play(() => {
+    (baker, (ann, ann_id), _) = (signed_in("baker"), invited("ann"), joined("bo"))
+    _ = add_day(baker)
+    tab = ann.open_tab("/")
+    tab.type(dish, "Plum pie")
+    baker.send(Server.people.set_disabled(ann_id, true))
+    expect becomes_true(1m, () => tab.is_visible("Your session has ended."))
+    wait(5s)
+    sign_in_by_form(tab, "bo", "a-password")
     expect tab.value(dish) == "Bread" and not tab.screen().contains("Plum")
   })
 }
