@@ -1,6 +1,11 @@
 # Notes
 
 ## Open questions
+- **May a dough rise for longer than was asked?** We let it. Once a dough is shaped, the baker can move its bake hours later with no warning, and its neighbor is told to shape it again. We could warn her, or refuse a move that adds more than some minutes, unless it leaves time for a new dough.
+- **Should a bake that has gone in be fixed in place?** The app goes by the clock, and doesn't know what really went in, so that the baker can move a latecomer. So moving one that's in the oven frees its tins at once, and shifting the day far enough gives a finished bake new times and a mail. A finished bake also stops a smaller shift, or a correction of the heat, until she puts it back to waiting, which mails its neighbor too. She could tap each bake in and out instead.
+- **How much warning does a neighbor need?** None, for now. A slot can be given in the very minute that its dough has to be shaped, up to 59 seconds into it, and the 10 minutes for arriving count as rising time. We could add a margin for reading the mail.
+- **Should the baker's screen show who is behind a name?** It shows only the name that a neighbor chose. Anyone can join and call themselves Ann, and two Anns look alike. It could show their email address too.
+- **What should become of a disabled neighbor's requests?** They stay, and can keep or be given a slot, though that neighbor gets no mail and can't sign in, and the baker's screen doesn't say so. Disabling could decline them, which would also clear a stranger's flood. Today she declines each, or calls the day off.
 - **Does "her form, then sign in" let a visitor fill it in first?** We took it that way. A visitor sees the oven days and fills in the form, and signs in to send it.
 - **Is a bake that can't rise in time unsuitable?** The brief only names heat and space. We also refuse a slot if the neighbor would have had to shape the dough already.
 - **May there be more than one baker?** We let the baker give her role to someone else, such as a partner. Every baker sees and decides every request.
@@ -11,7 +16,7 @@ Who may see and do what:
 - A neighbor asks for room, and sees, changes and withdraws only their own requests. They can't find out what anyone else has asked for, or how full the oven is.
 - Only the baker sees everyone's requests, and only she places, moves or declines one.
 - Only the baker adds, changes or calls off an oven day.
-- Nobody asks in someone else's name, and the baker can't rewrite what a neighbor asked for.
+- Nobody asks from someone else's account, and the baker can't rewrite what a neighbor asked for.
 
 The oven:
 - A bake is accepted only if the heat suits it for its whole stay.
@@ -25,13 +30,15 @@ The oven:
 - The oven loses a seventh of its heat above 20 °C each hour. The baker says how hot it is when her loaves come out, and for how many hours she lends it.
 - Bakes go in when the oven opens, or a whole number of quarter hours later, and are out by closing.
 - Times are shown by the bakery's clock, which is that of the device that added the oven day.
-- Time counts in whole minutes, so a slot at 1:30 can be given, and a dough can be shaped for 11:30, until that minute is over.
+- Time counts in whole minutes, so a slot at 1:30 can be given, and a dough can be shaped for 11:30, until that minute is over. The neighbor's page says that a step is due now for all of its minute.
 - A request is refused at once if it couldn't be baked even on an empty hearth, or couldn't be ready before the heat is gone.
 - A neighbor can ask 10 times for each oven day, counting requests that were withdrawn or declined.
+- A request or a change that hasn't been sent is kept on the device, through a reload and through signing in, until it's sent or discarded or its neighbor signs out. A visitor's goes with their tab. "Ask again" replaces it, and is for the same day if that's still open.
 - A neighbor can change a request while it's waiting, and withdraw it until its time to go in. A withdrawal is final.
 - A neighbor shapes the dough one rising time before it goes in, and arrives 10 minutes before. A new slot has to leave time for both, and so does a move to an earlier one. Their page and mail list the steps in order of time, so a rise of under 10 minutes is shaped after arriving.
 - A bake that has a slot can always move later, if that fits and hasn't passed, since its dough may be rising already. One that's put back to waiting needs its whole rising time again.
 - Declining takes a note. The baker can move, decline or reopen a request until the day closes.
 - A day can be added up to a year ahead. Its date can't change, but its time, heat, hours and note can. A new time moves every placed bake by as much. A change is refused if a placed bake, even one that's done, would lose its heat or couldn't make its new time.
+- The baker's list has every coming day, and the last 8 that are over.
 - Calling a day off is final. It declines every open request with the baker's note, apart from the bakes that have come out.
-- A neighbor is emailed when their bake is placed, moved, declined or put back to waiting, unless the day is over by then. The baker gets no mail, and sees requests arrive on her screen.
+- A neighbor is emailed when their bake is placed, moved, declined or put back to waiting, unless the day is over by then. Each mail has all the slots that they hold on that day. The baker gets no mail, and sees requests arrive on her screen.
