@@ -3,12 +3,8 @@
 ## Open questions
 - **May a dough rise for longer than was asked?** We let it. Once a dough is shaped, the baker can move its bake hours later with no warning, and its neighbor is told to shape it again. We could warn her, or refuse a move that adds more than some minutes, unless it leaves time for a new dough.
 - **Should a bake that has gone in be fixed in place?** The app goes by the clock, and doesn't know what really went in, so that the baker can move a latecomer. So moving one that's in the oven frees its tins at once, and shifting the day far enough gives a finished bake new times and a mail. A finished bake also stops a smaller shift, or a correction of the heat, until she puts it back to waiting, which mails its neighbor too. She could tap each bake in and out instead.
-- **How much warning does a neighbor need?** None, for now. A slot can be given in the very minute that its dough has to be shaped, up to 59 seconds into it, and the 10 minutes for arriving count as rising time. We could add a margin for reading the mail.
 - **Should the baker's screen show who is behind a name?** It shows only the name that a neighbor chose. Anyone can join and call themselves Ann, and two Anns look alike. It could show their email address too.
 - **What should become of a disabled neighbor's requests?** They stay, and can keep or be given a slot, though that neighbor gets no mail and can't sign in, and the baker's screen doesn't say so. Disabling could decline them, which would also clear a stranger's flood. Today she declines each, or calls the day off.
-- **Does "her form, then sign in" let a visitor fill it in first?** We took it that way. A visitor sees the oven days and fills in the form, and signs in to send it.
-- **Is a bake that can't rise in time unsuitable?** The brief only names heat and space. We also refuse a slot if the neighbor would have had to shape the dough already.
-- **May there be more than one baker?** We let the baker give her role to someone else, such as a partner. Every baker sees and decides every request.
 
 ## Rules that always hold
 Who may see and do what:
@@ -30,7 +26,7 @@ The oven:
 - The oven loses a seventh of its heat above 20 °C each hour. The baker says how hot it is when her loaves come out, and for how many hours she lends it.
 - Bakes go in when the oven opens, or a whole number of quarter hours later, and are out by closing.
 - Times are shown by the bakery's clock, which is that of the device that added the oven day.
-- Time counts in whole minutes, so a slot at 1:30 can be given, and a dough can be shaped for 11:30, until that minute is over. The neighbor's page says that a step is due now for all of its minute.
+- Time counts in whole minutes, so a slot at 1:30 can be given, and a dough can be shaped for 11:30, until that minute is over. There's no margin for reading the mail. The neighbor's page says that a step is due now for all of its minute.
 - A request is refused at once if it couldn't be baked even on an empty hearth, or couldn't be ready before the heat is gone.
 - A neighbor can ask 10 times for each oven day, counting requests that were withdrawn or declined.
 - A request or a change that hasn't been sent is kept on the device, through a reload and through signing in, until it's sent or discarded or its neighbor signs out. A visitor's goes with their tab. "Ask again" replaces it, and is for the same day if that's still open.

@@ -6,6 +6,8 @@ A village baker lends her wood oven's falling heat to her neighbors. Anyone can 
 
 Open http://127.0.0.1:8081, sign in with those as the baker, and add an oven day. Neighbors join by themselves, with a code that's mailed to them, and `stet run` prints the mail. It needs Node 22.15 or later. At People, the baker can invite or disable someone, or make them a baker too. Any baker can demote or disable the others.
 
+The app goes by the clock. It can't see a kitchen or the oven, so it doesn't know what really was shaped or went in.
+
 ## What's proved, and what's tested
 ### Proved of every change that the server can save
 These cover a mutation that's added later too. None of them counts on a check at saving to stop a mistake.
