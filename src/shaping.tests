@@ -1,0 +1,157 @@
+// A dough that has been shaped, and is then moved.
+import test_tabs { css }
+import server/scenarios { Checkpoint, TestClient, checkpoint, kill, start, wait }
+import ../share/bake { Bake }
+import ../share/plan { needs }
+import ./account { joined, signed_in }
+import ./answers { newest_mail }
+import ./days { march, refusal, setup }
+import ./main { play }
+import ./replanning { changing }
+import ./requests { ask_for, my }
+import ./yard { placing, seen }
+
+with scenarios, test_tabs
+
+pub data Monday { baker: TestClient, ann: TestClient, day: Text, buns: Text }
+
+// The oven opens at 1 PM, and Ann's buns, with an hour's rise, are placed for then.
+pub fn buns_at_one() -> Monday {
+  (baker, ann) = (signed_in("baker"), joined("ann"))
+  day = baker.send(Server.days.add("UTC", march(1), setup(hours: 6)))
+  buns = ask_for(ann, day, Bake { dish: "Buns", needs: needs(3, 150, 260, 20, rise: 60), note: "" })
+  baker.send(placing(baker, day, buns, 0))
+  Monday { baker, ann, day, buns }
+}
+
+pub fn wait_until(time_of_day: Duration) {
+  wait(Clock.now().round_down(24h) + time_of_day - Clock.now())
+}
+
+fn Monday.move_to(self, time_of_day: Duration) -> Text {
+  opening = @baker.send(Server.yard.board(@day)).day.opening
+  minute = opening.minute_of(opening.at.round_down(24h) + time_of_day)
+  refusal(@baker, placing(@baker, @day, @buns, minute))
+}
+
+// The times on Ann's page, how many of them are done, and what it says about the rise.
+fn Monday.page(self) -> (List<Text>, Int, List<Text>) {
+  tab = @ann.open_tab("/bakes")
+  shown =
+    (tab.texts(css(".steps strong")), tab.count(css(".steps .done")), tab.texts(css(".longer")))
+  tab.close()
+  shown
+}
+
+fn mail_lines(since: Checkpoint) -> List<Text> {
+  newest_mail("ann", since).lines().filter(line => not line.is_blank()).map(line => Text(line))
+}
+
+const three_hours = "It will rise 3 hours longer than you asked, so keep it cool."
+
+test "a shaped dough that's moved later stays shaped, and its neighbor is told to keep it cool" {
+  play(() => {
+    monday = buns_at_one()
+    wait_until(12h + 30m)
+    since = checkpoint()
+    expect monday.move_to(16h) == ""
+    if each(false, true) {
+      kill()
+      start([])
+    }
+
+    expect monday.page() == (["12:00 PM", "3:50 PM", "4:00 PM", "4:20 PM"], 1, [three_hours])
+    expect mail_lines(since)[1..6] == [
+      "Dough shaped (done): Monday 12:00 PM",
+      "Arrive at the yard: Monday 3:50 PM",
+      "Into the oven: Monday 4:00 PM",
+      "Out of the oven: Monday 4:20 PM",
+      three_hours,
+    ]
+    expect not newest_mail("ann", since).contains("3:00 PM")
+  })
+}
+
+// Returns the first time that's lit for the buns on the baker's screen.
+fn Monday.first_lit(self) -> Text {
+  tab = @baker.open_tab("/oven/{@day}")
+  tab.click(css(".lists strong", text: "Buns"))
+  first = copy tab.texts(css(".times strong"))[0]
+  tab.close()
+  first
+}
+
+test "a shaped dough can move earlier again, while there are 10 minutes in which to arrive" {
+  play(() => {
+    monday = buns_at_one()
+    wait_until(12h + 30m)
+    expect monday.move_to(16h) == ""
+    wait_until(12h + 50m)
+    expect monday.first_lit() == "1:00 PM" and monday.move_to(13h) == ""
+    expect monday.page() == (["12:00 PM", "12:50 PM", "1:00 PM", "1:20 PM"], 1, [])
+  })
+}
+
+test "a minute later that slot is dark, and the next one leaves the dough rising for longer" {
+  play(() => {
+    monday = buns_at_one()
+    wait_until(12h + 30m)
+    expect monday.move_to(16h) == ""
+    wait_until(12h + 51m)
+    expect monday.first_lit() == "1:15 PM"
+    expect monday.move_to(13h)
+      == "That's too soon for them to have it ready. Buns keeps its old slot."
+    expect my(monday.ann, monday.buns).status == :placed(180)
+    expect monday.move_to(13h + 15m) == ""
+    expect monday.page().2 == ["It will rise 15 minutes longer than you asked, so keep it cool."]
+  })
+}
+
+test "a dough isn't shaped until its minute for that is over" {
+  play(() => {
+    monday = buns_at_one()
+    wait_until(12h + 30s)
+    since = checkpoint()
+    expect monday.move_to(16h) == ""
+    expect mail_lines(since)[1] == "Shape the dough: Monday 3:00 PM"
+    wait_until(12h + 30m)
+    expect monday.page() == (["3:00 PM", "3:50 PM", "4:00 PM", "4:20 PM"], 0, [])
+  })
+}
+
+test "a dough stays shaped through a shift of the day, and is forgotten with its slot" {
+  play(() => {
+    monday = buns_at_one()
+    Monday { baker, day, buns, .. } = monday
+    wait_until(12h + 30m)
+    _ = baker.send(changing(baker, day, setup("14:00", hours: 6)))
+    expect monday.page()
+      == (
+        ["12:00 PM", "1:50 PM", "2:00 PM", "2:20 PM"],
+        1,
+        ["It will rise an hour longer than you asked, so keep it cool."],
+      )
+
+    wait_until(12h + 40m)
+    if each(false, true) {
+      baker.send(Server.yard.decline(seen(baker, day, buns), "No"))
+    }
+
+    baker.send(Server.yard.reopen(seen(baker, day, buns)))
+    since = checkpoint()
+    expect monday.move_to(15h) == ""
+    expect mail_lines(since)[1] == "Shape the dough: Monday 2:00 PM"
+    expect monday.page() == (["2:00 PM", "2:50 PM", "3:00 PM", "3:20 PM"], 0, [])
+  })
+}
+
+test "the day can shift earlier again, but only if a shaped dough keeps its whole rise" {
+  play(() => {
+    Monday { baker, day, .. } = buns_at_one()
+    wait_until(12h + 30m)
+    expect refusal(baker, changing(baker, day, setup("14:00"))) == ""
+    expect refusal(baker, changing(baker, day, setup("12:59")))
+      .starts_with("It's too late to shift Buns")
+    expect refusal(baker, changing(baker, day, setup("13:00"))) == ""
+  })
+}
