@@ -5,7 +5,7 @@ import ../share/bake { Bake, Status }
 import ../share/oven { Oven }
 import ../share/plan { Needs }
 
-pub data Ask { id: Text, neighbor: Int, bake: Bake, status: Status = :waiting }
+pub data Ask { id: Text, neighbor: Int, bake: Bake, status: Status = :waiting, shaped_at: Int? = none }
 
 pub data Afternoon {
   now: Int,
@@ -19,6 +19,22 @@ pub fn Afternoon.is_open(self) -> Bool { not @is_called_off and @now < @opens + 
 
 pub fn Afternoon.goes_in(self, i: Int) -> Int? {
   if @asks[i].status is :placed(start) { @opens + start } else { none }
+}
+
+// A dough is shaped once its minute for that is over.
+pub fn Afternoon.pass_time(edit self, now: Int) {
+  @now = now
+  for i in 0..@asks.size {
+    rise = @asks[i].bake.needs.rise_minutes
+    shape_at = (@goes_in(i) else continue) - rise
+    if rise > 0 and @asks[i].shaped_at is none and shape_at < now { @asks[i].shaped_at = shape_at }
+  }
+}
+
+// By how many minutes a shaped dough's rise is longer than was asked.
+pub fn Afternoon.extra_rise(self, i: Int) -> Int {
+  (some(shaped_at), some(time)) = (@asks[i].shaped_at, @goes_in(i)) else return 0
+  time - shaped_at - @asks[i].bake.needs.rise_minutes
 }
 
 fn Afternoon.heat_suits(self, needs: Needs, start: Int) -> Bool {
@@ -41,16 +57,16 @@ pub fn Afternoon.all_fit(self) -> Bool {
   tins_in.all(tins => tins <= 12)
 }
 
-fn Afternoon.can_make(self, needs: Needs, time: Int, old_time: Int?) -> Bool {
+fn Afternoon.can_make(self, ask: Ask, time: Int, old_time: Int?) -> Bool {
   if old_time is some(was) and time >= was { return time >= @now }
-  time - needs.rise_minutes >= @now and time - 10 >= @now
+  time - ask.bake.needs.rise_minutes >= (ask.shaped_at else @now) and time - 10 >= @now
 }
 
 // Each of the rest returns the afternoon after one call, or none if that has to be refused.
 
 pub fn Afternoon.after_placing(self, i: Int, start: Int) -> Afternoon? {
   if @asks[i].status is :declined(_) or start % 15 != 0 { return none }
-  if not @can_make(@asks[i].bake.needs, @opens + start, @goes_in(i)) { return none }
+  if not @can_make(@asks[i], @opens + start, @goes_in(i)) { return none }
   after = try @after_deciding(i, :placed(start))
   if after.all_fit() { after } else { none }
 }
@@ -72,7 +88,7 @@ pub fn Afternoon.after_withdrawing(self, i: Int) -> Afternoon? {
 
 pub fn Afternoon.after_rewriting(self, i: Int, bake: Bake) -> Afternoon? {
   could_fit = List.filled_by(40, quarter => quarter * 15).any(start => {
-    @heat_suits(bake.needs, start) and @can_make(bake.needs, @opens + start, none)
+    @heat_suits(bake.needs, start) and @can_make(Ask { ..@asks[i], bake }, @opens + start, none)
   })
 
   if not (@is_open() and @asks[i].status is :waiting and could_fit) { return none }
@@ -86,7 +102,7 @@ pub fn Afternoon.after_changing(self, opens: Int, oven: Oven) -> Afternoon? {
   if not (@is_open() and after.is_open() and after.all_fit()) { return none }
   for i, ask in @asks {
     time = after.goes_in(i) else continue
-    if opens != @opens and not @can_make(ask.bake.needs, time, @goes_in(i)) { return none }
+    if opens != @opens and not @can_make(ask, time, @goes_in(i)) { return none }
   }
 
   after
@@ -97,7 +113,7 @@ pub fn Afternoon.after_calling_off(self, declined: Status) -> Afternoon? {
   var after = Afternoon { ..self, is_called_off: true }
   for i, ask in @asks {
     is_unbaked = @goes_in(i) is some(time) and @now < time + ask.bake.needs.bake_minutes
-    if is_unbaked or ask.status is :waiting { after.asks[i].status = declined }
+    if is_unbaked or ask.status is :waiting { after = after.with_status(i, declined) }
   }
 
   after
@@ -106,5 +122,6 @@ pub fn Afternoon.after_calling_off(self, declined: Status) -> Afternoon? {
 fn Afternoon.with_status(self, i: Int, status: Status) -> Afternoon {
   var after = copy self
   after.asks[i].status = status
+  if status is not :placed(_) { after.asks[i].shaped_at = none }
   after
 }

@@ -23,6 +23,7 @@ type Step =
   | place_two(Which, Quarter)
   | place_where_open(Which, Quarter)
   | place_just_too_early(Which)
+  | move_after_shaping(Which, Quarter)
   | decline(Which)
   | reopen(Which)
   | withdraw(Which)
@@ -85,6 +86,10 @@ fn Scene.take_step(edit self, step: Step) {
       @place(i, if open.is_empty() { choice } else { open[choice % open.size] })
     }
     :place_just_too_early(i) => @place(i, max((@open_starts(i).first() else 0) - 15, 0))
+    :move_after_shaping(i, choice) => {
+      @take_step(:wait_until(i, :shaping, is_a_minute_late: true))
+      for which in [choice, 0] { @take_step(:place_where_open(i, which)) }
+    }
     :decline(i) => @attempt(
       Server.yard.decline(seen(@baker, @day, @model.asks[i].id), "No"),
       @model.after_deciding(i, :declined("No")),
@@ -138,10 +143,10 @@ fn Scene.open_starts(self, i: Int) -> List<Int> {
 fn Scene.wait_until(edit self, time: Int) {
   if time <= @model.now { return }
   wait(Clock.now().round_down(1m) + 1m * (time - @model.now) - Clock.now())
-  @model.now = time
+  @model.pass_time(time)
   for i, ask in @model.asks {
     shape_at = (@model.goes_in(i) else continue) - ask.bake.needs.rise_minutes
-    if @shaped_at[i] is none and shape_at <= time { @shaped_at[i] = shape_at }
+    if @shaped_at[i] is none and shape_at < time { @shaped_at[i] = shape_at }
   }
 }
 
@@ -225,7 +230,7 @@ fn Scene.check_mail(self, before: Afternoon, since: Checkpoint) {
       if ask.neighbor != n or is_same or ask.status is :withdrawn { continue }
       answers += 1
       mail = mails.first_where(it => it.lines()[0].contains(ask.bake.dish)) else ""
-      expect expected_lines(ask, @model.goes_in(i)).all(line => mail.contains(line))
+      expect @expected_lines(i).all(line => mail.contains(line))
     }
 
     expect mails.size == answers
@@ -235,27 +240,55 @@ fn Scene.check_mail(self, before: Afternoon, since: Checkpoint) {
 
 // Someone who goes by their newest mail alone brings each bake that has a slot, and no other.
 fn Scene.check_slots_in(self, mail: Str, neighbor: Int) {
-  var held = 0
+  var held = 0, to_shape = 0, to_keep_cool = 0
   for i, ask in @model.asks {
     if ask.neighbor != neighbor {
       expect not mail.contains(ask.bake.dish)
-    } else if @model.goes_in(i) is some(time) {
+    } else if ask.status is :placed(_) {
       held += 1
+      if ask.bake.needs.rise_minutes > 0 and ask.shaped_at is none { to_shape += 1 }
+      if @is_rising_longer(i) { to_keep_cool += 1 }
       expect mail.contains(ask.bake.dish)
-      expect expected_lines(ask, time).all(line => mail.contains(line))
+      expect @expected_lines(i).all(line => mail.contains(line))
     }
   }
 
   expect mail.lines().count(line => line.starts_with("Into the oven: ")) == held
+  expect mail.lines().count(line => line.starts_with("Shape the dough: ")) == to_shape
+  expect mail.lines().count(line => line.ends_with("keep it cool.")) == to_keep_cool
 }
 
-fn expected_lines(ask: Ask, goes_in: Int?) -> List<Text> {
+fn Scene.is_rising_longer(self, i: Int) -> Bool {
+  @model.extra_rise(i) > 0 and @model.goes_in(i) is some(time) and @model.now <= time
+}
+
+fn Scene.expected_lines(self, i: Int) -> List<Text> {
+  ask = @model.asks[i]
   if ask.status is :declined(reason) { return ["She says:\n\n{reason}"] }
-  time = goes_in else return ["is waiting again"]
+  time = @model.goes_in(i) else return ["is waiting again"]
   rise = ask.bake.needs.rise_minutes
   var lines: List<Text> = ["Arrive at the yard: {clock(time - 10)}", "Into the oven: {clock(time)}"]
-  if rise > 0 { lines.push("Shape the dough: {clock(time - rise)}") }
+  if ask.shaped_at is some(shaped_at) {
+    lines.push("Dough shaped (done): {clock(shaped_at)}")
+  } else if rise > 0 {
+    lines.push("Shape the dough: {clock(time - rise)}")
+  }
+
+  if @is_rising_longer(i) {
+    lines.push("will rise {in_words(@model.extra_rise(i))} longer")
+  }
+
   lines
+}
+
+fn in_words(minutes: Int) -> Text {
+  var parts = List<Text>()
+  if minutes >= 60 {
+    parts.push(if minutes < 120 { "an hour" } else { "{minutes / 60} hours" })
+  }
+
+  if minutes % 60 > 0 { parts.push((minutes % 60).with_noun("minute", "minutes")) }
+  parts.join(" and ")
 }
 
 fn clock(time: Int) -> Text {

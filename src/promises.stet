@@ -73,6 +73,24 @@ pub spec fn can_be_ready(before: State, after: State, id: Str, now: Moment) -> B
   could_start_now or time == old_time or (time > old_time and is_ahead(time, now))
 }
 
+// Once a dough's minute for shaping is over, that time stands for as long as it keeps a slot.
+pub spec fn nobody_shapes_twice(before: State, after: State, now: Moment) -> Bool {
+  every id: Text { is_shaped_once(before, after, id, now) }
+}
+
+pub spec fn is_shaped_once(before: State, after: State, id: Str, now: Moment) -> Bool {
+  (some(old_time), some(time)) = (shaping_time(before, id), shaping_time(after, id))
+    else return true
+  is_ahead(old_time, now) or time == old_time
+}
+
+// The time that its neighbor is given for shaping, if it has a slot and a rise.
+spec fn shaping_time(db: State, id: Str) -> Int? {
+  rise_minutes = opened(try db.requests.row(id)).bake.needs.rise_minutes
+  if rise_minutes == 0 { return none }
+  (try goes_in_at(db, id)) - rise_minutes * micros_a_minute
+}
+
 // This is in microseconds, as `Moment.micros` is.
 spec fn goes_in_at(db: State, id: Str) -> Int? {
   request = opened(try db.requests.row(id))
