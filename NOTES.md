@@ -18,7 +18,8 @@ The oven:
 - A bake is accepted only if the heat suits it for its whole stay.
 - The hearth never holds more tins than it has room for, at any minute.
 - A refused move leaves the old slot standing.
-- Nobody is given a slot that has passed, or that leaves their dough too little time to rise.
+- Nobody is given a slot that has passed.
+- Every placed dough gets at least its whole rise, and nobody is told to shape one again while it keeps a slot.
 - Two oven days never overlap, since there's one oven.
 
 ## Other rules
@@ -31,8 +32,10 @@ The oven:
 - A neighbor can ask 10 times for each oven day, counting requests that were withdrawn or declined.
 - A request or a change that hasn't been sent is kept on the device, through a reload and through signing in, until it's sent or discarded or its neighbor signs out. A visitor's goes with their tab. "Ask again" replaces it, and is for the same day if that's still open.
 - A neighbor can change a request while it's waiting, and withdraw it until its time to go in. A withdrawal is final.
-- A neighbor shapes the dough one rising time before it goes in, and arrives 10 minutes before. A new slot has to leave time for both, and so does a move to an earlier one. Their page and mail list the steps in order of time, so a rise of under 10 minutes is shaped after arriving.
-- A bake that has a slot can always move later, if that fits and hasn't passed, since its dough may be rising already. One that's put back to waiting needs its whole rising time again.
+- A neighbor shapes the dough one rising time before it goes in, and arrives 10 minutes before. A new slot has to leave time for both, and so does a move or a shift to an earlier one. Their page and mail list the steps in order of time, so a rise of under 10 minutes is shaped after arriving.
+- A placed dough counts as shaped once its minute for shaping is over. That time then stays fixed, through every move and every shift of the day. Losing the slot forgets it, so the dough needs its whole rising time again. A bake with no rise is never shaped.
+- A bake that has a slot can always move later, if that fits and hasn't passed. A shaped dough can also move or shift earlier, if that gives it its whole rise since shaping, and 10 minutes to arrive.
+- The neighbor's page and mail show when a dough was shaped, as done. If it will rise for longer than was asked, they say by how much, and to keep it cool, until its minute for going in is over.
 - Declining takes a note. The baker can move, decline or reopen a request until the day closes.
 - A day can be added up to a year ahead. Its date can't change, but its time, heat, hours and note can. A new time moves every placed bake by as much. A change is refused if a placed bake, even one that's done, would lose its heat or couldn't make its new time.
 - The baker's list has every coming day, and the last 8 that are over.

@@ -19,6 +19,8 @@ pub fn Opening.minute_of(self, moment: Moment) -> Int {
   (moment - @at).micros().floor_div(60_000_000)
 }
 
+pub fn Opening.minute_if(self, moment: Moment?) -> Int? { @minute_of(try moment) }
+
 pub const micros_a_minute = 60 * 1000 * 1000
 
 // Within 10,000 years of 1970. Much further out, adding to a Moment stops at the end of its range.

@@ -1,5 +1,6 @@
 // The slots that the baker can give: those that fit the plan, and that the neighbor can still make.
-// `now` is in the oven's minutes, so it's negative before the oven opens.
+// `now` is in the oven's minutes, so it's negative before the oven opens. `shaped_at` is when the
+// dough was shaped, or none if it hasn't been.
 import ./opening { Opening }
 import ./oven { Oven }
 import ./plan { Misfit, Needs, Plan, Start, Stay }
@@ -19,33 +20,50 @@ pub fn arrive_at(stay: Stay) -> Int {
   stay.start - minutes_to_unpack
 }
 
+// For how many minutes longer than was asked the dough will have risen when it goes in.
+pub fn extra_rise(stay: Stay, shaped_at: Int?) -> Int {
+  claim if shaped_at is some(shaped) {
+    shaped + stay.needs.rise_minutes + result == stay.start
+  } else {
+    result == 0
+  }
+
+  shape_at(stay) - (shaped_at else return 0)
+}
+
 // Whether the neighbor can be ready for this stay. One who has a slot is already getting ready for
 // that, so one that's no sooner will do.
-fn is_in_time(stay: Stay, is_no_sooner: Bool, now: Int) -> Bool {
-  now <= stay.start and (is_no_sooner or (now <= shape_at(stay) and now <= arrive_at(stay)))
+fn is_in_time(stay: Stay, shaped_at: Int?, is_no_sooner: Bool, now: Int) -> Bool {
+  can_rise = (shaped_at else now) <= shape_at(stay)
+  now <= stay.start and (is_no_sooner or (can_rise and now <= arrive_at(stay)))
 }
 
 // Whether the neighbor can still make their slot if the whole day is moved to a new opening time.
-pub fn can_follow(stay: Stay, from: Opening, to: Opening, now: Moment) -> Bool {
-  // A slot that's moved either way mustn't have passed, and an earlier one takes the whole notice.
-  spec minutes_left = stay.start - to.minute_of(now)
+pub fn can_follow(stay: Stay, shaped_at: Moment?, from: Opening, to: Opening, now: Moment) -> Bool {
+  // A slot that's moved either way mustn't have passed, and an earlier one has to be ready in time.
+  spec minute = to.minute_of(now)
   claim if to.at == from.at { result }
-  claim if to.at > from.at { result == (minutes_left >= 0) }
-  claim if to.at < from.at { result == (minutes_left >= notice(stay.needs)) }
+  claim if to.at > from.at { result == (stay.start >= minute) }
+  claim if to.at < from.at {
+    result == (stay.start >= ready_at(stay.needs, to.minute_if(shaped_at), minute))
+  }
 
-  from.at == to.at or is_in_time(stay, from.at < to.at, to.minute_of(now))
+  from.at == to.at or is_in_time(stay, to.minute_if(shaped_at), from.at < to.at, to.minute_of(now))
 }
 
-// The minutes that a neighbor needs for the dough to rise, and to be at the yard.
-spec fn notice(needs: Needs) -> Int { max(needs.rise_minutes, 10) }
+// The soonest that the dough can have had its whole rise, and its neighbor can be at the yard.
+spec fn ready_at(needs: Needs, shaped_at: Int?, now: Int) -> Int {
+  max((shaped_at else now) + needs.rise_minutes, now + 10)
+}
 
 pub type Obstacle = between_slots | passed | too_soon | misfit(Misfit)
 
 // Says why a request can't be given this stay, or gives none if it can.
-pub fn obstacle(plan: Plan, stay: Stay, now: Int) -> Obstacle? {
-  // A first slot takes the whole notice, and so does a move to an earlier one.
+pub fn obstacle(plan: Plan, stay: Stay, shaped_at: Int?, now: Int) -> Obstacle? {
+  // A first slot has to be ready in time, and so does a move to an earlier one.
   spec is_new_or_earlier = not (plan.start_of(stay.id) is some(was) and was <= stay.start)
-  spec leaves_time = stay.start - now >= if is_new_or_earlier { notice(stay.needs) } else { 0 }
+  spec leaves_time = stay.start
+    >= if is_new_or_earlier { ready_at(stay.needs, shaped_at, now) } else { now }
   spec fits = plan.without(stay.id).misfit(stay.needs, stay.start) is none
 
   // Every quarter hour that fits and leaves time is open, and nothing else is.
@@ -54,19 +72,19 @@ pub fn obstacle(plan: Plan, stay: Stay, now: Int) -> Obstacle? {
   if stay.start % slot_minutes != 0 { return :between_slots }
   if stay.start < now { return :passed }
   is_no_sooner = plan.start_of(stay.id) is some(start) and start <= stay.start
-  if not is_in_time(stay, is_no_sooner, now) { return :too_soon }
+  if not is_in_time(stay, shaped_at, is_no_sooner, now) { return :too_soon }
   :misfit(try plan.without(stay.id).misfit(stay.needs, stay.start))
 }
 
 // Every start that the request could be given, in order.
-pub fn open_starts(plan: Plan, id: Str, needs: Needs, now: Int) -> List<Start> {
+pub fn open_starts(plan: Plan, id: Str, needs: Needs, shaped_at: Int?, now: Int) -> List<Start> {
   claim every start: Start {
-    result.has(start) == (obstacle(plan, Stay { id, needs, start }, now) is none)
+    result.has(start) == (obstacle(plan, Stay { id, needs, start }, shaped_at, now) is none)
   }
 
   var starts = List<Start>()
   for start in 0..=600 {
-    if obstacle(plan, Stay { id, needs, start }, now) is none { starts.push(start) }
+    if obstacle(plan, Stay { id, needs, start }, shaped_at, now) is none { starts.push(start) }
   }
 
   starts
@@ -75,7 +93,7 @@ pub fn open_starts(plan: Plan, id: Str, needs: Needs, now: Int) -> List<Start> {
 // The starts that a bake could have if it had the oven to itself. These give away nothing about
 // anyone's requests, so a neighbor may be told them.
 pub fn starts_when_empty(oven: Oven, needs: Needs, now: Int) -> List<Start> {
-  open_starts(Plan { oven }, "", needs, now)
+  open_starts(Plan { oven }, "", needs, none, now)
 }
 
 // A time that's long enough before any oven day for any dough to rise.

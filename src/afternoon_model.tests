@@ -5,7 +5,13 @@ import ../share/bake { Bake, Status }
 import ../share/oven { Oven }
 import ../share/plan { Needs }
 
-pub data Ask { id: Text, neighbor: Int, bake: Bake, status: Status = :waiting, shaped_at: Int? = none }
+pub data Ask {
+  id: Text,
+  neighbor: Int,
+  bake: Bake,
+  status: Status = :waiting,
+  shaped_at: Int? = none,
+}
 
 pub data Afternoon {
   now: Int,

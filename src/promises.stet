@@ -65,7 +65,8 @@ pub spec fn can_be_ready(before: State, after: State, id: Str, now: Moment) -> B
   time = goes_in_at(after, id) else return true
   stored = after.requests.row(id) else return true
   rise_minutes = opened(stored).bake.needs.rise_minutes
-  could_start_now = is_ahead(time - rise_minutes * micros_a_minute, now)
+  rises_from = shaped_by(before, id, now) else now.micros()
+  could_start_now = rises_from < time - rise_minutes * micros_a_minute + micros_a_minute
     and is_ahead(time - 10 * micros_a_minute, now)
   old_time = goes_in_at(before, id) else return could_start_now
 
@@ -73,19 +74,35 @@ pub spec fn can_be_ready(before: State, after: State, id: Str, now: Moment) -> B
   could_start_now or time == old_time or (time > old_time and is_ahead(time, now))
 }
 
-// Once a dough's minute for shaping is over, that time stands for as long as it keeps a slot.
+// Once a dough is shaped, that time stands for as long as it keeps a slot. Any other dough is to be
+// shaped just one rising time before it goes in.
 pub spec fn nobody_shapes_twice(before: State, after: State, now: Moment) -> Bool {
   every id: Text { is_shaped_once(before, after, id, now) }
 }
 
 pub spec fn is_shaped_once(before: State, after: State, id: Str, now: Moment) -> Bool {
-  (some(old_time), some(time)) = (shaping_time(before, id), shaping_time(after, id))
-    else return true
-  is_ahead(old_time, now) or time == old_time
+  time = shaping_time(after, id) else return true
+  if shaped_by(before, id, now) is some(was) {
+    time == was
+  } else {
+    time == one_rise_early(after, id)
+  }
+}
+
+// When the dough was shaped, if it has been by now.
+pub spec fn shaped_by(db: State, id: Str, now: Moment) -> Int? {
+  time = try shaping_time(db, id)
+  is_fixed = opened(try db.requests.row(id)).fixed_shaping is not none
+  if is_fixed or not is_ahead(time, now) { time } else { none }
 }
 
 // The time that its neighbor is given for shaping, if it has a slot and a rise.
 spec fn shaping_time(db: State, id: Str) -> Int? {
+  usual = try one_rise_early(db, id)
+  if opened(try db.requests.row(id)).fixed_shaping is some(time) { time.micros() } else { usual }
+}
+
+spec fn one_rise_early(db: State, id: Str) -> Int? {
   rise_minutes = opened(try db.requests.row(id)).bake.needs.rise_minutes
   if rise_minutes == 0 { return none }
   (try goes_in_at(db, id)) - rise_minutes * micros_a_minute

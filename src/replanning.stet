@@ -23,6 +23,7 @@ export mutation change_day(
 ) -> Setup {
   claim if promises.all_bakes_fit(old db) { promises.all_bakes_fit(db) }
   claim promises.nobody_is_rushed(old db, db, tx.now)
+  claim promises.nobody_shapes_twice(old db, db, tx.now)
 
   day = days.still_open(db, day_id, tx.now)
   changed = days.with_setup(day, change.over(days.setup_of(day)))
@@ -33,17 +34,30 @@ export mutation change_day(
   for done, stay in in_order {
     invariant every earlier in in_order[..done] {
       has_heat(changed.oven, earlier.needs, earlier.start)
-        and slots.can_follow(earlier, day.opening, changed.opening, tx.now)
+        and slots.can_follow(
+          earlier,
+          rules.shaped_at(db, earlier.id, day, tx.now),
+          day.opening,
+          changed.opening,
+          tx.now,
+        )
     }
 
-    dish = access.any_request(db, baker, stay.id).bake.dish
+    request = access.any_request(db, baker, stay.id)
+    dish = request.bake.dish
     if plan.without(stay.id).misfit(stay.needs, stay.start) is some(misfit) {
       fail calls.invalid(
         "{dish} would no longer fit. {yard.explain(:misfit(misfit))} Move it or put it back to waiting first."
       )
     }
 
-    if not slots.can_follow(stay, day.opening, changed.opening, tx.now) {
+    if not slots.can_follow(
+      stay,
+      request.shaped_at(day, tx.now),
+      day.opening,
+      changed.opening,
+      tx.now,
+    ) {
       fail calls.invalid(
         "It's too late to shift {dish} to that time. Put it back to waiting first."
       )
@@ -53,14 +67,23 @@ export mutation change_day(
   prove every id: Text {
     if promises.saved_stay(db, day_id, id) is some(stay) {
       has_heat(changed.oven, stay.needs, stay.start)
-        and slots.can_follow(stay, day.opening, changed.opening, tx.now)
+        and slots.can_follow(
+          stay,
+          rules.shaped_at(db, stay.id, day, tx.now),
+          day.opening,
+          changed.opening,
+          tx.now,
+        )
     }
   }
 
   db.days.put(day_id, changed)
   if changed.opening != day.opening {
     for stay in plan.stays {
-      answers.tell(edit tx, access.owner_of(db, baker, stay.id), stay.id)
+      (neighbor_id, request) =
+        (access.owner_of(db, baker, stay.id), access.any_request(db, baker, stay.id))
+      db.requests.put(stay.id, Private(neighbor_id, request.with_shaping_fixed(day, tx.now)))
+      answers.tell(edit tx, neighbor_id, stay.id)
     }
   }
 

@@ -16,13 +16,14 @@ pub fn version_of(id: Str, request: Request, day: OvenDay) -> Version {
   Version { id, revision: request.revision, opens_at: day.opening.at }
 }
 
-// `now` is in the oven's minutes.
+// `shaped_at` and `now` are in the oven's minutes.
 pub data MyRequest {
   key id: Text,
   version: Version,
   day: Day,
   bake: Bake,
   status: Status,
+  shaped_at: Int?,
   now: Int,
   may_withdraw: Bool,
 }
@@ -35,6 +36,7 @@ fn shown(db: State, id: Str, request: Request, now: Moment) -> MyRequest {
     day: days.shown(request.day_id, day),
     bake: request.bake,
     status: request.status,
+    shaped_at: request.shaped_minute(day, now),
     now: day.opening.minute_of(now),
     may_withdraw: withdrawal_refusal(request, day, now) is none,
   }

@@ -75,8 +75,10 @@ pub fn decisions_are_hers(before: State, after: State, user_id: Str, is_baker: B
 
 // Each slot that's given was open in the plan as it stood.
 pub fn slots_were_open(before: State, after: State, now: Moment) -> Bool {
-  after.requests.all_changes(before.requests, (id, _, new_row) => {
-    slot_was_open(before, id, opened(new_row else return true), now)
+  after.requests.all_changes(before.requests, (id, old_row, new_row) => {
+    request = opened(new_row else return true)
+    is_unmoved = old_row is some(row) and opened(row).status == request.status
+    is_unmoved or slot_was_open(before, id, request, now)
   })
 }
 
@@ -84,7 +86,12 @@ pub fn slot_was_open(before: State, id: Str, request: Request, now: Moment) -> B
   stay = stay_of(id, request.bake, request.status) else return true
   day = before.days.get(request.day_id) else return false
   plan = plan_on(before, request.day_id, day)
-  not day.is_called_off and slots.obstacle(plan, stay, day.opening.minute_of(now)) is none
+  shaped = day.opening.minute_if(shaped_at(before, id, day, now))
+  not day.is_called_off and slots.obstacle(plan, stay, shaped, day.opening.minute_of(now)) is none
+}
+
+pub fn shaped_at(db: State, id: Str, day: OvenDay, now: Moment) -> Moment? {
+  opened(try db.requests.get(id)).shaped_at(day, now)
 }
 
 // When a day is moved, everyone can still make their slot. When it's called off, nobody is left
@@ -93,8 +100,13 @@ pub fn day_changes_are_fair(before: State, after: State, now: Moment) -> Bool {
   after.days.all_changes(before.days, (id, old_day, new_day) => {
     (some(earlier), some(day)) = (old_day, new_day) else return true
     plan_on(after, id, day).stays.all(stay => {
-      slots.can_follow(stay, earlier.opening, day.opening, now)
-        and (not day.is_called_off or day.opening.plus(stay.end()) <= now)
+      slots.can_follow(
+        stay,
+        shaped_at(before, stay.id, earlier, now),
+        earlier.opening,
+        day.opening,
+        now,
+      ) and (not day.is_called_off or day.opening.plus(stay.end()) <= now)
     })
   })
 }

@@ -34,16 +34,40 @@ pub DayIndexes is store.Indexes<Text, OvenDay> {
 }
 
 // `revision` goes up with each change, so that a screen that's behind can't decide anything.
+// `fixed_shaping` is when its dough was shaped, if its slot has been moved or shifted since. To
+// find out whether it's shaped, call `shaped_at`.
 pub data Request {
   day_id: Text,
   bake: Bake,
   asked_at: Moment,
   status: Status = :waiting,
   revision: Int = 1,
+  fixed_shaping: Moment? = none,
 }
 
+// Losing a slot forgets that the dough was shaped.
 pub fn Request.with_status(self, status: Status) -> Request {
-  Request { ..self, status, revision: @revision + 1 }
+  fixed_shaping = if status is :placed(_) { @fixed_shaping } else { none }
+  Request { ..self, status, revision: @revision + 1, fixed_shaping }
+}
+
+// A placed dough counts as shaped once its minute for that is over. Until then this is none.
+pub fn Request.shaped_at(self, day: OvenDay, now: Moment) -> Moment? {
+  :placed(start) = @status else return none
+  if @bake.needs.rise_minutes == 0 { return none }
+  if @fixed_shaping is some(time) { return time }
+  minute = start - @bake.needs.rise_minutes
+  if minute < day.opening.minute_of(now) { day.opening.plus(minute) } else { none }
+}
+
+// The same, in the oven's minutes.
+pub fn Request.shaped_minute(self, day: OvenDay, now: Moment) -> Int? {
+  day.opening.minute_if(@shaped_at(day, now))
+}
+
+// Call this before its slot or its day's opening changes, or the time for shaping would move too.
+pub fn Request.with_shaping_fixed(self, day: OvenDay, now: Moment) -> Request {
+  Request { ..self, fixed_shaping: @shaped_at(day, now) }
 }
 
 // This counts the ones that were withdrawn or declined, so that nobody can flood the baker's

@@ -39,7 +39,15 @@ fn summary(db: State, baker: Staff, day_id: Str) -> DaySummary {
   }
 }
 
-pub data Entry { key id: Text, version: Version, neighbor: Text, bake: Bake, status: Status }
+// `shaped_at` is in the oven's minutes.
+pub data Entry {
+  key id: Text,
+  version: Version,
+  neighbor: Text,
+  bake: Bake,
+  status: Status,
+  shaped_at: Int?,
+}
 
 // `now` is in the oven's minutes. Those who asked first come first.
 pub data Board { day: Day, setup: Setup, now: Int, entries: List<Entry> }
@@ -53,6 +61,7 @@ export query board(baker: Staff, db: State, now: Now, day_id: Text) -> Board {
     neighbor: account.name_of(db, access.owner_of(db, baker, id)),
     bake: request.bake,
     status: request.status,
+    shaped_at: request.shaped_minute(day, now),
   })
 
   Board {
@@ -87,6 +96,7 @@ export mutation place(
   // The proofs of `State.rules` need these.
   claim if promises.all_bakes_fit(old db) { promises.all_bakes_fit(db) }
   claim promises.nobody_is_rushed(old db, db, tx.now)
+  claim promises.nobody_shapes_twice(old db, db, tx.now)
   claim if succeeds and db.requests.row(seen.value.id) is some(stored) {
     rules.slot_was_open(old db, seen.value.id, opened(stored), tx.now)
   }
@@ -106,14 +116,15 @@ export mutation place(
     counting.others_add_up(db, request.day_id, day, id, minute)
   }
 
-  if slots.obstacle(plan, stay, day.opening.minute_of(tx.now)) is some(obstacle) {
+  shaped_at = request.shaped_minute(day, tx.now)
+  if slots.obstacle(plan, stay, shaped_at, day.opening.minute_of(tx.now)) is some(obstacle) {
     outcome = if request.status is :placed(_) { "keeps its old slot" } else { "is still waiting" }
     fail calls.invalid("{explain(obstacle)} {request.bake.dish} {outcome}.")
   }
 
   prove if plan.start_of(id) is some(was) { request.status == :placed(was) }
   prove has_heat(day.oven, request.bake.needs, start)
-  decide(edit db, edit tx, baker, id, request, :placed(start))
+  decide(edit db, edit tx, baker, id, request.with_shaping_fixed(day, tx.now), :placed(start))
   prove is_same_but_placed(old db, db, id, start)
   prove if promises.all_have_heat(old db) { promises.all_have_heat(db) }
   prove promises.can_be_ready(old db, db, id, tx.now)
@@ -137,12 +148,14 @@ spec fn deserves_slot(db: State, seen: Version, start: Start, now: Moment) -> Bo
   stored = db.requests.row(seen.id) else return false
   (request, needs) = (opened(stored), opened(stored).bake.needs)
   day = db.days.row(request.day_id) else return false
+  goes_in = day.opening.at.micros() + start * micros_a_minute
+  rises_from = promises.shaped_by(db, seen.id, now) else now.micros()
   seen == requests.version_of(seen.id, request, day)
     and request.status is :waiting | :placed(_)
     and not day.is_called_off
     and start % 15 == 0
-    and now.micros()
-      <= day.opening.at.micros() + (start - max(needs.rise_minutes, 10)) * micros_a_minute
+    and now.micros() + 10 * micros_a_minute <= goes_in
+    and rises_from + needs.rise_minutes * micros_a_minute <= goes_in
     and has_heat(day.oven, needs, start)
     and every minute in start..start + needs.bake_minutes {
       counting.tins_of_others(db, request.day_id, seen.id, minute) + needs.tins <= 12

@@ -79,7 +79,7 @@ view RequestCard(request: MyRequest) {
       }
     </div>
     if stay_of(request.id, @bake, request.status) is some(stay) {
-      <Itinerary day={request.day} stay={stay} now={request.now}/>
+      <Itinerary day={request.day} stay={stay} shaped_at={request.shaped_at} now={request.now}/>
     } else if request.status is :declined(reason) {
       <p class="baker-note">"The baker says: “{reason}”"</p>
     } else {

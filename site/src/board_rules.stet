@@ -31,7 +31,7 @@ pub fn may_place(board: Board, entry: Entry) -> Bool { is_open(board) and entry.
 
 pub fn starts_for(board: Board, entry: Entry) -> List<Start> {
   if not may_place(board, entry) { return [] }
-  slots.open_starts(plan_of(board), entry.id, entry.bake.needs, board.now)
+  slots.open_starts(plan_of(board), entry.id, entry.bake.needs, entry.shaped_at, board.now)
 }
 
 // The start whose stay has this minute nearest to its middle, if any stay has it.
@@ -49,7 +49,7 @@ pub fn why_no_slot(board: Board, entry: Entry) -> Text {
   }
 
   for tins in reverse 1..needs.tins {
-    if not slots.open_starts(plan, entry.id, Needs { ..needs, tins }, board.now).is_empty() {
+    if not slots.open_starts(plan, entry.id, Needs { ..needs, tins }, none, board.now).is_empty() {
       return "There's only room for {wording.tins(tins)} while the heat suits it."
     }
   }

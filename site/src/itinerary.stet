@@ -1,21 +1,22 @@
 // What a neighbor has to do for a bake that's been placed, and when.
 import icons { Icon }
 import ../../share/plan { Stay }
-import ../../share/steps { Task, steps_for }
+import ../../share/steps { Task, advice, steps_for }
 import ../../src/days { Day }
 import ./wording
 
-// `now` is in the oven's minutes.
-pub view Itinerary(day: Day, stay: Stay, now: Int) {
-  live steps = steps_for(stay)
+// `shaped_at` and `now` are in the oven's minutes.
+pub view Itinerary(day: Day, stay: Stay, shaped_at: Int?, now: Int) {
+  live steps = steps_for(stay, shaped_at)
 
   // A step is due until its minute is over, and two can share a minute.
-  live next_minute = @steps.first_where(step => step.minute >= now)?.minute
+  live ahead = @steps.filter(step => step.task is not :shaped and step.minute >= now)
+  live next = @ahead.filter(step => step.minute == @ahead[0].minute)
 
   <ol class="steps">
     for step in @steps {
       weekday = wording.weekday(day.opening, step.minute)
-      <li class.done={step.minute < now} aria-current={if @next_minute == step.minute { "step" }}>
+      <li class.done={not @ahead.has(step)} aria-current={if @next.has(step) { "step" }}>
         <span class="dot"><TaskIcon task={step.task}/></span>
         <div>
           <strong>
@@ -30,7 +31,8 @@ pub view Itinerary(day: Day, stay: Stay, now: Int) {
       </li>
     }
   </ol>
-  for step in @steps if @next_minute == step.minute and step.minute - now <= 12 * 60 {
+  if advice(stay, shaped_at, now) is some(words) { <p class="alert warning longer">{words}</p> }
+  for step in @next if step.minute - now <= 12 * 60 {
     <p class="countdown">"{step.task.countdown} {how_soon(step.minute - now)}."</p>
   }
 }
@@ -41,7 +43,7 @@ fn how_soon(minutes: Int) -> Text {
 
 view TaskIcon(task: Task) {
   match task {
-    :shape => <Icon name={icons.hand}/>
+    :shape | :shaped => <Icon name={icons.hand}/>
     :arrive => <Icon name={icons.footprints}/>
     :go_in => <Icon name={icons.flame}/>
     :come_out => <Icon name={icons.check}/>
