@@ -2,6 +2,7 @@
 // takes the cooling curve as given. Its times are minutes after midnight, and slots count from
 // `opens`.
 import ../share/bake { Bake, Status }
+import ../share/cautions { Caution }
 import ../share/oven { Oven }
 import ../share/plan { Needs }
 
@@ -41,6 +42,18 @@ pub fn Afternoon.pass_time(edit self, now: Int) {
 pub fn Afternoon.extra_rise(self, i: Int) -> Int {
   (some(shaped_at), some(time)) = (@asks[i].shaped_at, @goes_in(i)) else return 0
   time - shaped_at - @asks[i].bake.needs.rise_minutes
+}
+
+// What the baker has to be told before any decision of hers that leads to `after`.
+pub fn Afternoon.cautions(self, after: Afternoon) -> List<Caution> {
+  var found = List<Caution>()
+  for i, ask in @asks {
+    if @goes_in(i) == after.goes_in(i) { continue }
+    extra = after.extra_rise(i)
+    if extra > 0 { found.push(Caution { id: ask.id, concern: :longer_rise(extra) }) }
+  }
+
+  found
 }
 
 fn Afternoon.heat_suits(self, needs: Needs, start: Int) -> Bool {

@@ -281,7 +281,7 @@ fn Scene.expected_lines(self, i: Int) -> List<Text> {
   lines
 }
 
-fn in_words(minutes: Int) -> Text {
+pub fn in_words(minutes: Int) -> Text {
   var parts = List<Text>()
   if minutes >= 60 {
     parts.push(if minutes < 120 { "an hour" } else { "{minutes / 60} hours" })
@@ -291,6 +291,8 @@ fn in_words(minutes: Int) -> Text {
   parts.join(" and ")
 }
 
-fn clock(time: Int) -> Text {
-  "Monday {(time / 60 + 11) % 12 + 1}:{(time % 60).zero_pad(2)} {if time < 720 { "AM" } else { "PM" }}"
+fn clock(time: Int) -> Text { "Monday {time_of_day(time)}" }
+
+pub fn time_of_day(time: Int) -> Text {
+  "{(time / 60 + 11) % 12 + 1}:{(time % 60).zero_pad(2)} {if time < 720 { "AM" } else { "PM" }}"
 }

@@ -1,9 +1,15 @@
 // What the baker's screen tells her before she confirms a decision.
 import test_tabs { BrowserTab, css }
-import server/scenarios { becomes_true, wait }
+import server/scenarios { wait }
+import ../share/bake { Bake }
+import ../share/plan { needs }
+import ./afternoon_model { Afternoon, Ask }
+import ./afternoons { in_words, time_of_day }
+import ./days { setup }
 import ./main { play }
-import ./requests { my }
+import ./requests { ask_for, my }
 import ./shaping { Monday, buns_at_one, wait_until }
+import ./yard { placing }
 
 with scenarios, test_tabs
 
@@ -73,4 +79,87 @@ test "a move that set out with no warning isn't saved if the dough is shaped bef
     tab.click("Move to 4:00 PM")
     expect my(monday.ann, monday.buns).status == :placed(180)
   })
+}
+
+type Which = Int where 0 <= it <= 1
+type Quarters = Int where 0 <= it <= 4
+type Decision = move(Which, Quarters) | shift(Quarters)
+
+// The buns' minutes for shaping, going in and coming out, and the minutes next to those.
+type Edge = Int where 0 <= it <= 5
+const edges = [-60, -59, -1, 0, 19, 20]
+
+test "whenever she decides, her screen first gives just the warnings that a plain model does" (
+  steps: [(Edge, Decision); 4],
+) {
+  set_time_limit(5m)
+  play(() => {
+    monday = buns_at_one()
+    pie = Bake { dish: "Pie", needs: needs(2, 100, 260, 30), note: "" }
+    asks: List<Ask> = [
+      Ask {
+        id: monday.buns,
+        neighbor: 0,
+        bake: my(monday.ann, monday.buns).bake,
+        status: :placed(0),
+      },
+      Ask { id: ask_for(monday.ann, monday.day, pie), neighbor: 0, bake: pie, status: :placed(15) },
+    ]
+
+    monday.baker.send(placing(monday.baker, monday.day, asks[1].id, 15))
+    var model = Afternoon { now: 9 * 60, opens: 13 * 60, oven: setup(hours: 6).oven, asks }
+    for (edge, decision) in steps {
+      model.pass_time(max(model.now + 1, (model.goes_in(0) else 0) + edges[edge]))
+      wait_until(1m * model.now)
+      if decide_on_screen(monday, model, decision) is some(after) { model = after }
+      expect monday.ann.send(Server.requests.mine()).map(it => (it.status, it.now))
+        == model.asks.map(it => (it.status, model.now - model.opens))
+    }
+  })
+}
+
+// Returns the afternoon afterwards, or does nothing if the decision would be refused.
+fn decide_on_screen(monday: Monday, model: Afternoon, decision: Decision) -> Afternoon? {
+  match decision {
+    :move(i, quarters) => {
+      starts = List
+        .filled_by(24, quarter => quarter * 15)
+        .filter(
+          at => model.asks[i].status != :placed(at) and model.after_placing(i, at) is not none
+        )
+      start = try starts.get(quarters)
+      (tab, at) = (picking(monday, model.asks[i].bake.dish), time_of_day(model.opens + start))
+      tab.click(at)
+      go_ahead(tab, on_panel(tab), "Move to {at}", model, try model.after_placing(i, start))
+    }
+    :shift(quarters) => {
+      opens = model.opens + 15 * (quarters - 1)
+      after = try model.after_changing(opens, model.oven)
+      tab = monday.baker.open_tab("/oven/{monday.day}")
+      tab.click("Change the day")
+      tab.type("Your loaves are out at", "{opens / 60}:{(opens % 60).zero_pad(2)}")
+      go_ahead(tab, in_dialog(tab), "Save", model, after)
+    }
+  }
+}
+
+fn go_ahead(
+  tab: BrowserTab,
+  shown: [Text],
+  button: Str,
+  model: Afternoon,
+  after: Afternoon,
+) -> Afternoon {
+  expected: List<Text> = model.cautions(after).map(caution => {
+    dish =
+      model.asks.first_where(ask => ask.id == caution.id)?.bake.dish else panic("it's asked for")
+    match caution.concern {
+      :longer_rise(minutes) => "{dish} would rise {in_words(minutes)} longer than was asked."
+    }
+  })
+
+  expect shown.sorted() == expected.sorted()
+  tab.click(button)
+  tab.close()
+  after
 }
