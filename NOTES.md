@@ -1,7 +1,6 @@
 # Notes
 
 ## Open questions
-- **May a dough rise for longer than was asked?** We let it. Once a dough is shaped, the baker can move its bake hours later with no warning, and its neighbor is told to shape it again. We could warn her, or refuse a move that adds more than some minutes, unless it leaves time for a new dough.
 - **Should a bake that has gone in be fixed in place?** The app goes by the clock, and doesn't know what really went in, so that the baker can move a latecomer. So moving one that's in the oven frees its tins at once, and shifting the day far enough gives a finished bake new times and a mail. A finished bake also stops a smaller shift, or a correction of the heat, until she puts it back to waiting, which mails its neighbor too. She could tap each bake in and out instead.
 - **Should the baker's screen show who is behind a name?** It shows only the name that a neighbor chose. Anyone can join and call themselves Ann, and two Anns look alike. It could show their email address too.
 - **What should become of a disabled neighbor's requests?** They stay, and can keep or be given a slot, though that neighbor gets no mail and can't sign in, and the baker's screen doesn't say so. Disabling could decline them, which would also clear a stranger's flood. Today she declines each, or calls the day off.
@@ -35,6 +34,8 @@ The oven:
 - A neighbor shapes the dough one rising time before it goes in, and arrives 10 minutes before. A new slot has to leave time for both, and so does a move or a shift to an earlier one. Their page and mail list the steps in order of time, so a rise of under 10 minutes is shaped after arriving.
 - A placed dough counts as shaped once its minute for shaping is over. That time then stays fixed, through every move and every shift of the day. Losing the slot forgets it, so the dough needs its whole rising time again. A bake with no rise is never shaped.
 - A bake that has a slot can always move later, if that fits and hasn't passed. A shaped dough can also move or shift earlier, if that gives it its whole rise since shaping, and 10 minutes to arrive.
+- Before the baker confirms a move or a shift that leaves a shaped dough rising for longer than was asked, her screen names it and says by how much. She may go ahead.
+- If a warning falls due while her decision is on its way, nothing is saved. Her screen then shows the warning, and she presses again.
 - The neighbor's page and mail show when a dough was shaped, as done. If it will rise for longer than was asked, they say by how much, and to keep it cool, until its minute for going in is over.
 - Declining takes a note. The baker can move, decline or reopen a request until the day closes.
 - A day can be added up to a year ahead. Its date can't change, but its time, heat, hours and note can. A new time moves every placed bake by as much. A change is refused if a placed bake, even one that's done, would lose its heat or couldn't make its new time.

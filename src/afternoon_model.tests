@@ -50,7 +50,9 @@ pub fn Afternoon.cautions(self, after: Afternoon) -> List<Caution> {
   for i, ask in @asks {
     if @goes_in(i) == after.goes_in(i) { continue }
     extra = after.extra_rise(i)
-    if extra > 0 { found.push(Caution { id: ask.id, concern: :longer_rise(extra) }) }
+    if extra > 0 {
+      found.push(Caution { id: ask.id, concern: :longer_rise(extra) })
+    }
   }
 
   found

@@ -4,15 +4,16 @@
 import calls { Edit, ExportCall }
 import server/scenarios { Checkpoint, TestClient, checkpoint, kill, last_as_reply, start, wait }
 import ../share/bake { Bake, Status }
+import ../share/cautions { Caution }
 import ../share/oven { Oven }
 import ../share/plan { Needs, Tins, needs }
 import ./account { joined, signed_in }
 import ./afternoon_model { Afternoon, Ask }
 import ./days { add_day, setup }
 import ./main { play }
-import ./replanning { calling_off, changing }
+import ./replanning { calling_off }
 import ./requests { ask_for }
-import ./yard { placing, seen }
+import ./yard { seen }
 
 type Which = Int where 0 <= it <= 5
 type Quarter = Int where 0 <= it <= 12
@@ -151,17 +152,36 @@ fn Scene.wait_until(edit self, time: Int) {
 }
 
 fn Scene.place(edit self, i: Int, minute: Int) {
-  @attempt(placing(@baker, @day, @model.asks[i].id, minute), @model.after_placing(i, minute))
+  shown = seen(@baker, @day, @model.asks[i].id)
+  @decide(
+    @model.after_placing(i, minute),
+    warned => Server.yard.place(shown, minute, warned: warned),
+  )
 }
 
 fn Scene.change_day(edit self, opens: Int, take oven: Oven) {
   wanted =
     setup("{(opens / 60).zero_pad(2)}:{(opens % 60).zero_pad(2)}", oven.start_heat, oven.hours)
-  @attempt(changing(@baker, @day, wanted), @model.after_changing(opens, oven))
+  (day, change) = (copy @day, Edit.of(@baker.send(Server.yard.board(@day)).setup, wanted))
+  @decide(
+    @model.after_changing(opens, oven),
+    warned => Server.replanning.change_day(day, change, warned: warned),
+  )
 }
 
 fn Scene.call_off(edit self) {
   @attempt(calling_off(@baker, @day), @model.after_calling_off(:declined("No wood.")))
+}
+
+// The server has to ask for each warning that the model does, and for no other.
+fn Scene.decide<T: Owned>(
+  edit self,
+  take expected: Afternoon?,
+  call: fn(List<Caution>) -> ExportCall<T>,
+) {
+  due = if expected is some(after) { @model.cautions(after) } else { [] }
+  for missed in due { @attempt(call(due.filter(it => it != missed)), none) }
+  @attempt(call(due), expected)
 }
 
 // The baker makes the call, unless a neighbor is given. `expected` is none if it has to be refused.

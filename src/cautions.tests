@@ -67,13 +67,13 @@ test "before she shifts the day, she's told which dough would rise for longer" {
 test "a move that set out with no warning isn't saved if the dough is shaped before it arrives" {
   play(() => {
     monday = buns_at_one()
-    wait_until(12h + 50s)
+    wait_until(12h + 59s)
     tab = picking(monday, "Buns")
     tab.click("4:00 PM")
-    tab.set_network(:late_request(12s))
+    tab.set_network(:late_request(3s))
     tab.click("Move to 4:00 PM")
-    tab.set_network(:ok)
-    wait(20s)
+    wait(5s)
+    expect tab.has_text(css("body"), "There's a new warning, so nothing was saved.")
     expect my(monday.ann, monday.buns).status == :placed(0)
     expect on_panel(tab) == ["Buns would rise 3 hours longer than was asked."]
     tab.click("Move to 4:00 PM")

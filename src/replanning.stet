@@ -1,8 +1,10 @@
 // Changing an oven day or calling it off, after neighbors may have come to rely on it.
 import calls { Edit, Seen }
-import server/backend { Staff, Tx }
+import time
+import server/backend { Now, Staff, Tx }
 import server/private_rows { Private }
 import ../share/bake { Reason, stay_of }
+import ../share/cautions { Caution }
 import ../share/plan { has_heat }
 import ../share/slots
 import ./access
@@ -13,6 +15,22 @@ import ./rules { opened }
 import ./state { OvenDay, Request, State }
 import ./yard
 
+// What the baker has to be told before she shifts a day to open at this time.
+export query shift_cautions(
+  baker: Staff,
+  db: State,
+  now: Now,
+  day_id: Text,
+  opens: time.TimeOfDay,
+) -> List<Caution> {
+  day = days.find(db, day_id)
+  shifted = days.with_setup(day, Setup { ..days.setup_of(day), opens })
+  access.requests_on(db, baker, day_id).flat_map(((id, request)) => {
+    held = stay_of(id, request.bake, request.status) else return []
+    cautions.for_shifting(held, request.shaped_at(day, now), day.opening, shifted.opening)
+  })
+}
+
 // Slots count from the opening, so a new opening time takes every bake along with its heat.
 export mutation change_day(
   baker: Staff,
@@ -20,13 +38,15 @@ export mutation change_day(
   edit tx: Tx,
   day_id: Text,
   change: Edit<Setup>,
+  warned: List<Caution> = [],
 ) -> Setup {
   claim if promises.all_bakes_fit(old db) { promises.all_bakes_fit(db) }
   claim promises.nobody_is_rushed(old db, db, tx.now)
   claim promises.nobody_shapes_twice(old db, db, tx.now)
 
   day = days.still_open(db, day_id, tx.now)
-  changed = days.with_setup(day, change.over(days.setup_of(day)))
+  setup = change.over(days.setup_of(day))
+  changed = days.with_setup(day, setup)
   days.check_timing(db, day_id, changed, tx.now)
 
   plan = access.plan_on(db, baker, day_id, changed)
@@ -77,6 +97,7 @@ export mutation change_day(
     }
   }
 
+  yard.check_warned(warned, shift_cautions(baker, db, tx.now, day_id, setup.opens))
   db.days.put(day_id, changed)
   if changed.opening != day.opening {
     for stay in plan.stays {

@@ -14,8 +14,11 @@ import ./yard { placing }
 
 with scenarios
 
+// She goes ahead, whatever her screen warns her of.
 pub fn changing(baker: TestClient, day_id: Str, to: Setup) -> ExportCall<Setup> {
-  Server.replanning.change_day(day_id, Edit.of(baker.send(Server.yard.board(day_id)).setup, to))
+  change = Edit.of(baker.send(Server.yard.board(day_id)).setup, to)
+  warned = baker.send(Server.replanning.shift_cautions(day_id, to.opens))
+  Server.replanning.change_day(day_id, change, warned: warned)
 }
 
 pub fn calling_off(baker: TestClient, day_id: Str) -> ExportCall<()> {

@@ -2,7 +2,8 @@
 import calls { Seen }
 import server/backend { Now, Staff, Tx }
 import server/private_rows { Private }
-import ../share/bake { Bake, Reason, Status }
+import ../share/bake { Bake, Reason, Status, stay_of }
+import ../share/cautions { Caution }
 import ../share/opening { micros_a_minute }
 import ../share/plan { Start, Stay, has_heat, tins_on_hearth }
 import ../share/slots { Obstacle }
@@ -72,13 +73,14 @@ export query board(baker: Staff, db: State, now: Now, day_id: Text) -> Board {
   }
 }
 
-// Gives a request its slot, or moves it to another.
+// Gives a request its slot, or moves it to another. `warned` is what her screen has told her.
 export mutation place(
   baker: Staff,
   edit db: State,
   edit tx: Tx,
   seen: Seen<Version>,
   start: Start,
+  warned: List<Caution> = [],
 ) {
   // A refused move leaves the old slot standing.
   claim if fails { identical(db, old db) }
@@ -120,6 +122,10 @@ export mutation place(
   if slots.obstacle(plan, stay, shaped_at, day.opening.minute_of(tx.now)) is some(obstacle) {
     outcome = if request.status is :placed(_) { "keeps its old slot" } else { "is still waiting" }
     fail calls.invalid("{explain(obstacle)} {request.bake.dish} {outcome}.")
+  }
+
+  if stay_of(id, request.bake, request.status) is some(held) {
+    check_warned(warned, cautions.for_moving(held, shaped_at, start))
   }
 
   prove if plan.start_of(id) is some(was) { request.status == :placed(was) }
@@ -192,6 +198,13 @@ fn to_decide(db: State, baker: Staff, now: Moment, seen: Seen<Version>) -> (Requ
   if request.status is :withdrawn { fail calls.invalid("They've withdrawn that request.") }
   seen.check_unchanged(requests.version_of(seen.value.id, request, day))
   (request, day)
+}
+
+// The clock may have moved on since her screen was drawn.
+pub fn check_warned(warned: [Caution], due: [Caution]) {
+  if not due.all(caution => warned.has(caution)) {
+    fail calls.invalid("There's a new warning, so nothing was saved. Read it, and press again.")
+  }
 }
 
 pub fn decide(

@@ -15,8 +15,14 @@ pub fn seen(baker: TestClient, day_id: Str, id: Str) -> Seen<Version> {
   Seen.of((entries.first_where(entry => entry.id == id) else panic("it isn't listed")).version)
 }
 
+// She goes ahead, whatever her screen warns her of.
 pub fn placing(baker: TestClient, day_id: Str, id: Str, minute: Int) -> ExportCall<()> {
-  Server.yard.place(seen(baker, day_id, id), minute)
+  board = baker.send(Server.yard.board(day_id))
+  entry = board.entries.first_where(it => it.id == id) else panic("it isn't listed")
+  held = stay_of(id, entry.bake, entry.status)
+    else return Server.yard.place(Seen.of(entry.version), minute)
+  warned = cautions.for_moving(held, entry.shaped_at, minute)
+  Server.yard.place(Seen.of(entry.version), minute, warned: warned)
 }
 
 test "the baker places, moves, declines and reopens a request" {

@@ -1,5 +1,6 @@
 // What the baker's screen works out from a day's requests.
 import ../../share/bake { stay_of }
+import ../../share/cautions { Caution }
 import ../../share/plan { Needs, Plan, Start, Stay }
 import ../../share/slots
 import ../../src/yard { Board, Entry }
@@ -32,6 +33,10 @@ pub fn may_place(board: Board, entry: Entry) -> Bool { is_open(board) and entry.
 pub fn starts_for(board: Board, entry: Entry) -> List<Start> {
   if not may_place(board, entry) { return [] }
   slots.open_starts(plan_of(board), entry.id, entry.bake.needs, entry.shaped_at, board.now)
+}
+
+pub fn move_cautions(entry: Entry, start: Start) -> List<Caution> {
+  cautions.for_moving(stay_for(entry) else return [], entry.shaped_at, start)
 }
 
 // The start whose stay has this minute nearest to its middle, if any stay has it.

@@ -4,6 +4,7 @@ import editing { Draft }
 import widgets/dialog
 import ../../src/replanning
 import ../../src/yard { Board }
+import ./caution_list { CautionList }
 import ./day_fields { DayFields }
 import ./note_dialog { NoteDialog }
 
@@ -33,13 +34,15 @@ pub view DayButtons(board: Board) {
 
 view DayEditor(board: Board, on.close) {
   var draft = Draft.of(board.setup)
+  live cautions =
+    Server.replanning.shift_cautions(board.day.id, @draft.opens.value() else board.setup.opens)
 
   <dialog.Dialog aria-label="Change the day" on.close={on.close()}>
     <form
       edits={edit @draft}
       key={board.day.id}
       on.submit={
-        await Server.replanning.change_day(board.day.id, form)
+        await Server.replanning.change_day(board.day.id, form, warned: @cautions else [])
         await on.close()
       }
     >
@@ -48,6 +51,7 @@ view DayEditor(board: Board, on.close) {
         "Running late? Change the time, and every placed bake moves with it. Their neighbors get an email."
       </p>
       <DayFields setup={edit @draft}/>
+      <CautionList board={board} cautions={@cautions else []}/>
       <footer>
         <button type="button" on.click={on.close()}>"Cancel"</button>
         <button class="primary">"Save"</button>

@@ -9,6 +9,7 @@ import ../../share/plan { Start }
 import ../../share/slots { Stretch }
 import ../../src/yard { Board, Entry }
 import ./board_rules
+import ./caution_list { CautionList }
 import ./note_dialog { NoteDialog }
 import ./wording
 
@@ -24,11 +25,17 @@ pub view DecisionPanel(
   live dish = entry.bake.dish
   live decision = calls.deciding_on(entry.version)
   live verb = if entry.status is :placed(_) { "Move to" } else { "Place at" }
+  live move_cautions = if chosen is some(start) {
+    board_rules.move_cautions(entry, start)
+  } else {
+    []
+  }
+
   var is_declining = false
 
   fn place(start: Start) {
     at = wording.clock(board.day.opening, start)
-    await Server.yard.place(@decision.seen, start)
+    await Server.yard.place(@decision.seen, start, warned: @move_cautions)
     toasts.show("{@dish} goes in at {at}.", kind: :success)
     await on.close()
   }
@@ -58,6 +65,7 @@ pub view DecisionPanel(
         <Times board={board} entry={entry} lit={lit} chosen={chosen} on.choose={on.choose(value)}/>
       }
       <div class="actions" id="confirm-time">
+        <CautionList board={board} cautions={@move_cautions}/>
         if not lit.is_empty() {
           <button
             class="primary"

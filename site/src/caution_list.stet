@@ -1,0 +1,22 @@
+// The warnings that go above the button for a decision.
+import ../../share/cautions { Caution, Concern }
+import ../../share/steps { in_words }
+import ../../src/yard { Board }
+
+pub view CautionList(board: Board, cautions: List<Caution>) {
+  <div class="cautions" role="status">
+    for i, caution in cautions key i {
+      entry = board.entries.first_where(it => it.id == caution.id) else continue
+      <p class="alert warning caution">
+        <strong>{sentence(entry.bake.dish, caution.concern)}</strong>
+        <small>"For {entry.neighbor}"</small>
+      </p>
+    }
+  </div>
+}
+
+fn sentence(dish: Str, concern: Concern) -> Text {
+  match concern {
+    :longer_rise(minutes) => "{dish} would rise {in_words(minutes)} longer than was asked."
+  }
+}
