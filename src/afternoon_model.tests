@@ -20,6 +20,7 @@ pub data Afternoon {
   oven: Oven,
   asks: List<Ask>,
   is_called_off: Bool = false,
+  disabled: List<Int> = [],
 }
 
 pub fn Afternoon.is_open(self) -> Bool { not @is_called_off and @now < @opens + @oven.hours * 60 }
@@ -94,6 +95,7 @@ pub fn Afternoon.after_placing(self, i: Int, start: Int) -> Afternoon? {
 
 pub fn Afternoon.after_deciding(self, i: Int, status: Status) -> Afternoon? {
   if not @is_open() or @asks[i].status is :withdrawn { return none }
+  if @disabled.has(@asks[i].neighbor) and status is not :declined(_) { return none }
   @with_status(i, status)
 }
 
@@ -138,6 +140,22 @@ pub fn Afternoon.after_calling_off(self, declined: Status) -> Afternoon? {
   }
 
   after
+}
+
+pub fn Afternoon.after_disabling(self, neighbor: Int) -> Afternoon {
+  var after = Afternoon { ..self, disabled: @disabled + [neighbor] }
+  for i, ask in @asks {
+    is_to_come = ask.status is :waiting or (@goes_in(i) is some(time) and @now < time)
+    if ask.neighbor == neighbor and @is_open() and is_to_come {
+      after = after.with_status(i, :declined("Your account was disabled."))
+    }
+  }
+
+  after
+}
+
+pub fn Afternoon.after_enabling(self, neighbor: Int) -> Afternoon {
+  Afternoon { ..self, disabled: @disabled.filter(it => it != neighbor) }
 }
 
 fn Afternoon.with_status(self, i: Int, status: Status) -> Afternoon {

@@ -11,6 +11,7 @@ import ./account { joined, signed_in }
 import ./afternoon_model { Afternoon, Ask }
 import ./days { add_day, setup }
 import ./main { play }
+import ./people { id_of }
 import ./replanning { calling_off }
 import ./requests { ask_for }
 import ./yard { seen }
@@ -35,6 +36,8 @@ type Step =
   | shorten(Quarter)
   | pass_time(Quarter)
   | wait_until(Which, Deadline, is_a_minute_late: Bool)
+  | disable(Which, is_due_in: Bool)
+  | enable_all
   | restart
 
 type Deadline = shaping | arriving | going_in | coming_out
@@ -127,6 +130,21 @@ fn Scene.take_step(edit self, step: Step) {
 
       @wait_until(time + offset + if is_a_minute_late { 1 } else { 0 })
     }
+    :disable(i, is_due_in) => {
+      if is_due_in {
+        @take_step(:wait_until(i, :going_in, is_a_minute_late: false))
+      }
+
+      (n, open) = (@model.asks[i].neighbor, @open_starts(i))
+      @attempt(Server.people.set_disabled(id_of(@baker, names[n]), true), @model.after_disabling(n))
+      @place(i, open.last() else 0)
+    }
+    :enable_all => for n in Set.of(@model.disabled) {
+      @baker.send(Server.people.set_disabled(id_of(@baker, names[n]), false))
+      @neighbors[n] = signed_in(names[n])
+      @model = @model.after_enabling(n)
+      @check_screens()
+    }
     :restart => {
       kill()
       start([])
@@ -191,6 +209,11 @@ fn Scene.attempt<T: Owned>(
   take expected: Afternoon?,
   neighbor: Int? = none,
 ) {
+  if neighbor is some(n) and @model.disabled.has(n) {
+    expect @neighbors[n].send(call) fails e and e.kind is :signed_out
+    return
+  }
+
   (before, since) = (copy @model, checkpoint())
   board_before = @baker.send(Server.yard.board(@day))
   caller = if neighbor is some(n) { copy @neighbors[n] } else { copy @baker }
@@ -218,6 +241,7 @@ fn Scene.check_screens(self) {
   expect @model.all_fit()
 
   for n, neighbor in @neighbors {
+    if @model.disabled.has(n) { continue }
     own = @model.asks.filter(it => it.neighbor == n)
     expect neighbor.send(Server.requests.mine()).map(it => (it.id, it.bake, it.status, it.day))
       == own.map(it => (it.id, it.bake, it.status, board.day))
@@ -239,7 +263,7 @@ fn Scene.check_dough(edit self, before: Afternoon) {
   }
 }
 
-// A neighbor gets one mail for each answer that has changed, and no other.
+// A neighbor who isn't disabled gets one mail for each answer that has changed, and no other.
 fn Scene.check_mail(self, before: Afternoon, since: Checkpoint) {
   wait(1s)
   for n, name in names {
@@ -248,6 +272,7 @@ fn Scene.check_mail(self, before: Afternoon, since: Checkpoint) {
     for i, ask in @model.asks {
       is_same = ask.status == before.asks[i].status and @model.goes_in(i) == before.goes_in(i)
       if ask.neighbor != n or is_same or ask.status is :withdrawn { continue }
+      if @model.disabled.has(n) { continue }
       answers += 1
       mail = mails.first_where(it => it.lines()[0].contains(ask.bake.dish)) else ""
       expect @expected_lines(i).all(line => mail.contains(line))

@@ -1,5 +1,6 @@
 // The rules that every change has to follow, whichever mutation makes it. `State.rules` and
 // `State.invariants` run these, and state.tests breaks each on purpose.
+import server/members { Members }
 import server/private_rows { Private }
 import ../share/bake { stay_of }
 import ../share/plan { Plan, tins_on_hearth }
@@ -70,6 +71,16 @@ pub fn decisions_are_hers(before: State, after: State, user_id: Str, is_baker: B
     (was, status) = (opened(earlier_row).status, opened(row).status)
     if status is :withdrawn { return row.owner == user_id }
     was is not :withdrawn and (is_baker or (row.owner == user_id and status == was))
+  })
+}
+
+// A disabled neighbor would never hear of a slot, so no request of theirs is placed, moved or put
+// back to waiting.
+pub fn disabled_get_nothing(before: State, after: State, accounts: Members) -> Bool {
+  after.requests.all_changes(before.requests, (_, old_row, new_row) => {
+    (some(earlier_row), some(row)) = (old_row, new_row) else return true
+    (was, status) = (opened(earlier_row).status, opened(row).status)
+    status == was or not status.is_open() or accounts.get(row.owner)?.disabled != true
   })
 }
 

@@ -176,6 +176,11 @@ pub State is saved_state.Stored {
       tx.keeps_rule("only the baker decides, and only its neighbor withdraws", decisions_are_hers)
     proved require kept_decisions
 
+    get_nothing = rules.disabled_get_nothing(before, after, tx.members)
+    kept_out =
+      tx.keeps_rule("a disabled neighbor's request isn't placed, moved or reopened", get_nothing)
+    proved require kept_out
+
     slots_were_open = rules.slots_were_open(before, after, tx.now)
     kept_slots = tx.keeps_rule("a slot that's given has heat, space and time", slots_were_open)
     proved require kept_slots

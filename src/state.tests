@@ -85,6 +85,26 @@ test "only the baker decides, and only its neighbor withdraws" {
   expect not may_put(each("bo", "baker"), "rye", request_by("ann", :withdrawn))
 }
 
+test "a disabled neighbor's request isn't placed, moved or reopened" {
+  var tx = saved_state.fake_tx("baker", Moment.epoch(), Role.baker.rank())
+  cy = members.add_account(edit tx, "cy@example.com", members.no_password(), database)
+    .to_member().id
+  is_disabled = each(false, true)
+  if is_disabled {
+    members.disable(edit tx, cy, members.allowed_by_app(), database)
+  }
+
+  was = each(Status.waiting, Status.placed(120), Status.declined("No"))
+  status = each(Status.waiting, Status.placed(180), Status.declined("Sorry"))
+
+  var before = sample_state()
+  before.requests.put("rye", request_by(cy, was))
+  var after = copy before
+  after.requests.put("rye", request_by(cy, status))
+  saved_state.run_rules(before, after, edit tx)
+  expect (tx.broken_rule is none) == (not is_disabled or status is :declined(_) or status == was)
+}
+
 test "a slot that's given has heat, space and time" {
   expect may_put("baker", "rye", request_by("ann", :placed(each(120, 180))))
   expect not may_put("baker", "rye", request_by("ann", :placed(each(0, 105, 125, 195))))
