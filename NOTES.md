@@ -3,7 +3,6 @@
 ## Open questions
 - **Should a bake that has gone in be fixed in place?** The app goes by the clock, and doesn't know what really went in, so that the baker can move a latecomer. So moving one that's in the oven frees its tins at once, and shifting the day far enough gives a finished bake new times and a mail. A finished bake also stops a smaller shift, or a correction of the heat, until she puts it back to waiting, which mails its neighbor too. She could tap each bake in and out instead.
 - **Should the baker's screen show who is behind a name?** It shows only the name that a neighbor chose. Anyone can join and call themselves Ann, and two Anns look alike. It could show their email address too.
-- **What should become of a disabled neighbor's requests?** They stay, and can keep or be given a slot, though that neighbor gets no mail and can't sign in, and the baker's screen doesn't say so. Disabling could decline them, which would also clear a stranger's flood. Today she declines each, or calls the day off.
 
 ## Rules that always hold
 Who may see and do what:
@@ -11,6 +10,7 @@ Who may see and do what:
 - A neighbor asks for room, and sees, changes and withdraws only their own requests. They can't find out what anyone else has asked for, or how full the oven is.
 - Only the baker sees everyone's requests, and only she places, moves or declines one.
 - Only the baker adds, changes or calls off an oven day.
+- No request of a disabled neighbor can be placed, moved or put back to waiting.
 - Nobody asks from someone else's account, and the baker can't rewrite what a neighbor asked for.
 
 The oven:
@@ -41,4 +41,6 @@ The oven:
 - A day can be added up to a year ahead. Its date can't change, but its time, heat, hours and note can. A new time moves every placed bake by as much. A change is refused if a placed bake, even one that's done, would lose its heat or couldn't make its new time.
 - The baker's list has every coming day, and the last 8 that are over.
 - Calling a day off is final. It declines every open request with the baker's note, apart from the bakes that have come out.
-- A neighbor is emailed when their bake is placed, moved, declined or put back to waiting, unless the day is over by then. Each mail has all the slots that they hold on that day. The baker gets no mail, and sees requests arrive on her screen.
+- Disabling someone asks first, and says how many requests it will decline. It declines all of theirs that are waiting or placed on days that aren't over, with the note "Your account was disabled.", and sends no mail. A bake whose time to go in has come is left. A request that's sent after the count is declined too, so that asking can't put off being disabled.
+- The board marks a disabled neighbor's requests. Each can be declined, and a shift of the day still takes it along. Enabling them brings nothing back, but the baker can then reopen a request.
+- A neighbor is emailed when their bake is placed, moved, declined or put back to waiting, unless the day is over or they're disabled by then. Each mail has all the slots that they hold on that day. The baker gets no mail, and sees requests arrive on her screen.

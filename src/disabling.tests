@@ -131,9 +131,9 @@ test "no mail of it comes later, even if they're enabled before the relay is bac
     week = Week()
     wait(20s)
     since = checkpoint()
-    set_peer("smtp", :down)
+    set_peer("smtp", :down, optional: true)
     for is_disabled in [true, false] { week.set_disabled(is_disabled) }
-    set_peer("smtp", :ok)
+    set_peer("smtp", :ok, optional: true)
     wait(10m)
     expect newest_mail("bo", since) == "" and week.statuses() == [shut_out, shut_out, shut_out]
   })

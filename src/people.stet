@@ -3,12 +3,13 @@
 //
 // Nothing here sets a password or an address, since whoever can do that can sign in as anyone, and
 // read what's private to them. People choose their own passwords, by a link that's mailed to them.
-import server/backend { After, Staff, Tx }
+import server/backend { After, Now, Staff, Tx }
 import server/members
 import server/password_reset
 import ./account
 import ./account { UserName }
 import ./account_mail
+import ./disabling
 import ./roles
 import ./roles { Role }
 import ./state { database, State }
@@ -75,16 +76,22 @@ export mutation set_role(staff: Staff, edit _db: State, edit tx: Tx, id: Text, r
   members.set_role(edit tx, id, role.rank(), members.as_staff(staff), database)
 }
 
+// How many requests would be declined if this person were disabled now.
+export query count_to_decline(staff: Staff, db: State, now: Now, id: Text) -> Int {
+  disabling.to_decline(db, staff, id, now).size
+}
+
 // For someone who has left. They're signed out and can't sign in, and their rows stay.
 export mutation set_disabled(
   staff: Staff,
-  edit _db: State,
+  edit db: State,
   edit tx: Tx,
   id: Text,
   is_disabled: Bool,
 ) {
   if is_disabled {
     members.disable(edit tx, id, members.as_staff(staff), database)
+    disabling.decline_requests(edit db, staff, id, tx.now)
   } else {
     members.enable(edit tx, id, members.as_staff(staff), database)
   }

@@ -39,6 +39,7 @@ test "the baker invites someone as a baker, demotes them, and disables them"
     office.click("Make them a baker")
     expect ann.send(Server.people.list()).size == 2
     office.click("Disable ann@example.com")
+    office.click("Disable them")
     expect ann.send(Server.people.list()) fails e and e.kind is :signed_out
   })
 }

@@ -15,7 +15,7 @@ import ./days { Day, Setup }
 import ./promises
 import ./requests { Version }
 import ./rules { opened }
-import ./state { OvenDay, Request, State }
+import ./state { OvenDay, Request, State, database }
 
 pub data DaySummary { day: Day, waiting: Int, placed: Int }
 
@@ -45,6 +45,7 @@ pub data Entry {
   key id: Text,
   version: Version,
   neighbor: Text,
+  is_disabled: Bool,
   bake: Bake,
   status: Status,
   shaped_at: Int?,
@@ -53,16 +54,23 @@ pub data Entry {
 // `now` is in the oven's minutes. Those who asked first come first.
 pub data Board { day: Day, setup: Setup, now: Int, entries: List<Entry> }
 
-export query board(baker: Staff, db: State, now: Now, day_id: Text) -> Board {
+export query board(baker: Staff, now: Now, day_id: Text) -> Board {
+  // A query that reads the accounts can't take `db`. They're read second, so none is missing.
+  (db, accounts) = (database.state(), database.members())
   day = days.find(db, day_id)
   asked = access.requests_on(db, baker, day_id).sorted_by(((_, request)) => request.asked_at)
-  entries = asked.map(((id, request)) => Entry {
-    id,
-    version: requests.version_of(id, request, day),
-    neighbor: account.name_of(db, access.owner_of(db, baker, id)),
-    bake: request.bake,
-    status: request.status,
-    shaped_at: request.shaped_minute(day, now),
+  entries = asked.map(((id, request)) => {
+    neighbor =
+      accounts.get(access.owner_of(db, baker, id)) else panic("whoever has asked keeps an account")
+    Entry {
+      id,
+      version: requests.version_of(id, request, day),
+      neighbor: account.name_of(db, neighbor.id),
+      is_disabled: neighbor.disabled,
+      bake: request.bake,
+      status: request.status,
+      shaped_at: request.shaped_minute(day, now),
+    }
   })
 
   Board {
@@ -215,8 +223,12 @@ pub fn decide(
   request: Request,
   status: Status,
 ) {
-  if status == request.status { return }
   neighbor_id = access.owner_of(db, baker, id)
+  if status.is_open() and tx.members.get(neighbor_id)?.disabled == true {
+    fail calls.invalid("Their account is disabled.")
+  }
+
+  if status == request.status { return }
   db.requests.put(id, Private(neighbor_id, request.with_status(status)))
   answers.tell(edit tx, neighbor_id, id)
 }

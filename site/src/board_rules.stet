@@ -28,7 +28,11 @@ pub fn is_open(board: Board) -> Bool {
   not board.day.is_called_off and board.now < board.day.oven.closing()
 }
 
-pub fn may_place(board: Board, entry: Entry) -> Bool { is_open(board) and entry.status.is_open() }
+pub fn may_decline(board: Board, entry: Entry) -> Bool { is_open(board) and entry.status.is_open() }
+
+pub fn may_place(board: Board, entry: Entry) -> Bool {
+  may_decline(board, entry) and not entry.is_disabled
+}
 
 pub fn starts_for(board: Board, entry: Entry) -> List<Start> {
   if not may_place(board, entry) { return [] }

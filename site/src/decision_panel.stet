@@ -58,12 +58,18 @@ pub view DecisionPanel(
       <Summary board={board} entry={entry}/>
       <button aria-label="Close" on.click={on.close()}><Icon name={icons.x}/></button>
     </div>
-    if board_rules.may_place(board, entry) {
+    if entry.is_disabled {
+      <p class="alert warning">
+        "Their account is disabled, so this can't be placed, moved or put back to waiting."
+      </p>
+    } else if board_rules.may_place(board, entry) {
       if lit.is_empty() {
         <p class="alert warning">{board_rules.why_no_slot(board, entry)}</p>
       } else {
         <Times board={board} entry={entry} lit={lit} chosen={chosen} on.choose={on.choose(value)}/>
       }
+    }
+    if board_rules.may_decline(board, entry) {
       <div class="actions" id="confirm-time">
         <CautionList board={board} cautions={@move_cautions}/>
         if not lit.is_empty() {
@@ -79,12 +85,14 @@ pub view DecisionPanel(
             }
           </button>
         }
-        if entry.status is :placed(_) {
+        if entry.status is :placed(_) and not entry.is_disabled {
           <button on.click={await take_back_slot()}>"Back to waiting"</button>
         }
         <button on.click={@is_declining = true}>"Decline…"</button>
       </div>
-    } else if entry.status is :declined(_) and board_rules.is_open(board) {
+    } else if entry.status is :declined(_)
+        and board_rules.is_open(board)
+        and not entry.is_disabled {
       <div class="actions">
         <button on.click={await Server.yard.reopen(@decision.seen)}>"Reopen it"</button>
       </div>

@@ -28,7 +28,8 @@ pub view NextUp(board: Board) {
     } else {
       <h2>"Nothing else is planned"</h2>
     }
-    if board_rules.is_open(board) and board.entries.any(entry => entry.status is :waiting) {
+    if board_rules.is_open(board)
+        and board.entries.any(entry => entry.status is :waiting and not entry.is_disabled) {
       <p class="muted">"Pick a waiting request to light up where it fits."</p>
     }
   </div>

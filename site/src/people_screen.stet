@@ -51,6 +51,24 @@ view PersonRow(person: Person) {
     await Server.people.set_role(person.id, role)
   }
 
+  fn toggle_disabled() {
+    is_disabling = not person.is_disabled
+    if is_disabling {
+      count = await Server.people.count_to_decline(person.id)
+      detail: Text = "This declines {count.with_noun("request", "requests")} of theirs, and sends no mail. They won't be able to sign in."
+      if not await dialog.confirm(
+        "Disable {person.name} ({person.email})?",
+        detail: detail,
+        accept: "Disable them",
+        is_destructive: true,
+      ) {
+        return
+      }
+    }
+
+    await Server.people.set_disabled(person.id, is_disabling)
+  }
+
   <li tabindex="-1">
     <div>
       "{person.name} ({person.email})"
@@ -66,12 +84,7 @@ view PersonRow(person: Person) {
         </button>
       }
       verb = if person.is_disabled { "Enable" } else { "Disable" }
-      <button
-        aria-label="{verb} {person.email}"
-        on.click={await Server.people.set_disabled(person.id, not person.is_disabled)}
-      >
-        {verb}
-      </button>
+      <button aria-label="{verb} {person.email}" on.click={await toggle_disabled()}>{verb}</button>
       if person.is_invited {
         <button
           aria-label="Delete {person.email}"

@@ -50,7 +50,9 @@ view RequestButton(board: Board, entry: Entry, ...button) {
     }
     <strong>{entry.bake.dish}</strong>
     <span class="who">"{wording.tins(@needs.tins)} for {entry.neighbor}"</span>
-    if entry.status is :waiting
+    if entry.is_disabled {
+      <span class="badge warning shut-out">"Account disabled"</span>
+    } else if entry.status is :waiting
         and board_rules.is_open(board)
         and board_rules.starts_for(board, entry).is_empty() {
       <span class="badge warning">"Doesn't fit"</span>
