@@ -1,11 +1,12 @@
 // What the baker's screen tells her before she confirms a decision.
 import test_tabs { BrowserTab, css }
 import server/scenarios { wait }
-import ../share/bake { Bake }
+import ../share/bake { Bake, Status }
 import ../share/plan { needs }
 import ./afternoon_model { Afternoon, Ask }
 import ./afternoons { in_words, time_of_day }
 import ./days { setup }
+import ./disabling { rye }
 import ./main { play }
 import ./requests { ask_for, my }
 import ./shaping { Monday, buns_at_one, wait_until }
@@ -78,6 +79,95 @@ test "a move that set out with no warning isn't saved if the dough is shaped bef
     expect on_panel(tab) == ["Buns would rise 3 hours longer than was asked."]
     tab.click("Move to 4:00 PM")
     expect my(monday.ann, monday.buns).status == :placed(180)
+  })
+}
+
+// Beside the buns, there's rye in from 1:00 to 1:45 PM. Returns its id too.
+fn rye_at_one() -> (Monday, Text) {
+  monday = buns_at_one()
+  id = ask_for(monday.ann, monday.day, rye)
+  monday.baker.send(placing(monday.baker, monday.day, id, 0))
+  (monday, id)
+}
+
+const in_oven = "By the clock, Rye is in the oven."
+
+test "before she moves a bake whose time has come, she's told that it's in the oven, or done" {
+  play(() => {
+    (monday, id) = rye_at_one()
+    wait_until(12h + 59m)
+    tab = picking(monday, "Rye")
+    tab.click("2:00 PM")
+    expect on_panel(tab) == []
+    (time, words) = each((13h + 10m, in_oven), (13h + 45m, "By the clock, Rye is done."))
+    tab.hide()
+    wait_until(time)
+    tab.show()
+    wait(3s)
+    expect on_panel(tab) == [words]
+    tab.click("Move to 2:00 PM")
+    expect my(monday.ann, id).status == :placed(60)
+  })
+}
+
+test "she's told before she declines it or puts it back too, and may go ahead" {
+  play(() => {
+    (monday, id) = rye_at_one()
+    wait_until(13h + 10m)
+    tab = picking(monday, "Rye")
+    (ask, confirm, status) = each(
+      ("Decline…", "Decline it", Status.declined("Sorry")),
+      ("Back to waiting", "Put it back", Status.waiting),
+    )
+
+    tab.click(ask)
+    expect tab.has_text(css("dialog"), in_oven)
+    if status is :declined(note) { tab.type("Your note to ann", note) }
+    tab.click(confirm)
+    expect my(monday.ann, id).status == status
+  })
+}
+
+test "she's told of each bake that has gone in before she shifts the day" {
+  play(() => {
+    (monday, _) = rye_at_one()
+    wait_until(13h + 30m)
+    tab = monday.baker.open_tab("/oven/{monday.day}")
+    tab.click("Change the day")
+    tab.type("A note for everyone", "It's raining.")
+    expect in_dialog(tab) == []
+    tab.type("Your loaves are out at", "14:00")
+    expect in_dialog(tab)
+      == ["By the clock, Buns is done.", "Buns would rise an hour longer than was asked.", in_oven]
+    tab.click("Save")
+    expect tab.texts(css(".placed .when")) == ["2:00 PM to 2:20 PM", "2:00 PM to 2:45 PM"]
+  })
+}
+
+test "calling off declines what's in the oven, so she's told of that, and not of what's done" {
+  play(() => {
+    (monday, id) = rye_at_one()
+    wait_until(13h + 30m)
+    tab = monday.baker.open_tab("/oven/{monday.day}")
+    tab.click("Call off…")
+    expect in_dialog(tab) == [in_oven]
+    tab.click("The oven needs mending. Sorry!")
+    tab.click("Call it off")
+    expect my(monday.ann, id).status is :declined(_)
+  })
+}
+
+test "a question that was asked before the bake's time came doesn't put it back afterwards" {
+  play(() => {
+    (monday, id) = rye_at_one()
+    wait_until(12h + 59m + 50s)
+    tab = picking(monday, "Rye")
+    tab.click("Back to waiting")
+    wait(20s)
+    tab.click("Put it back")
+    expect my(monday.ann, id).status == :placed(0)
+    tab.click("Back to waiting")
+    expect tab.has_text(css("dialog"), in_oven)
   })
 }
 
