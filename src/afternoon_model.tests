@@ -50,6 +50,11 @@ pub fn Afternoon.cautions(self, after: Afternoon) -> List<Caution> {
   var found = List<Caution>()
   for i, ask in @asks {
     if @goes_in(i) == after.goes_in(i) { continue }
+    if @goes_in(i) is some(time) and time <= @now {
+      is_out = time + ask.bake.needs.bake_minutes <= @now
+      found.push(Caution { id: ask.id, concern: if is_out { :done } else { :in_oven } })
+    }
+
     extra = after.extra_rise(i)
     if extra > 0 {
       found.push(Caution { id: ask.id, concern: :longer_rise(extra) })

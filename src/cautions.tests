@@ -174,6 +174,7 @@ test "a question that was asked before the bake's time came doesn't put it back 
 type Which = Int where 0 <= it <= 1
 type Quarters = Int where 0 <= it <= 4
 type Decision = move(Which, Quarters) | shift(Quarters)
+type Ending = decline(Which) | put_back(Which) | call_off
 
 // The buns' minutes for shaping, going in and coming out, and the minutes next to those.
 type Edge = Int where 0 <= it <= 5
@@ -181,6 +182,7 @@ const edges = [-60, -59, -1, 0, 19, 20]
 
 test "whenever she decides, her screen first gives just the warnings that a plain model does" (
   steps: [(Edge, Decision); 4],
+  ending: (Edge, Ending),
 ) {
   set_time_limit(5m)
   play(() => {
@@ -199,13 +201,19 @@ test "whenever she decides, her screen first gives just the warnings that a plai
     monday.baker.send(placing(monday.baker, monday.day, asks[1].id, 15))
     var model = Afternoon { now: 9 * 60, opens: 13 * 60, oven: setup(hours: 6).oven, asks }
     for (edge, decision) in steps {
-      model.pass_time(max(model.now + 1, (model.goes_in(0) else 0) + edges[edge]))
-      wait_until(1m * model.now)
+      wait_for_edge(edit model, edge)
       if decide_on_screen(monday, model, decision) is some(after) { model = after }
-      expect monday.ann.send(Server.requests.mine()).map(it => (it.status, it.now))
-        == model.asks.map(it => (it.status, model.now - model.opens))
     }
+
+    wait_for_edge(edit model, ending.0)
+    _ = end_on_screen(monday, model, ending.1)
   })
+}
+
+fn wait_for_edge(edit model: Afternoon, edge: Edge) {
+  time = model.goes_in(0) else panic("the buns keep a slot until the ending")
+  model.pass_time(max(model.now + 1, time + edges[edge]))
+  wait_until(1m * model.now)
 }
 
 // Returns the afternoon afterwards, or does nothing if the decision would be refused.
@@ -220,7 +228,7 @@ fn decide_on_screen(monday: Monday, model: Afternoon, decision: Decision) -> Aft
       start = try starts.get(quarters)
       (tab, at) = (picking(monday, model.asks[i].bake.dish), time_of_day(model.opens + start))
       tab.click(at)
-      go_ahead(tab, on_panel(tab), "Move to {at}", model, try model.after_placing(i, start))
+      go_ahead(monday, tab, on_panel(tab), "Move to {at}", model, try model.after_placing(i, start))
     }
     :shift(quarters) => {
       opens = model.opens + 15 * (quarters - 1)
@@ -228,12 +236,39 @@ fn decide_on_screen(monday: Monday, model: Afternoon, decision: Decision) -> Aft
       tab = monday.baker.open_tab("/oven/{monday.day}")
       tab.click("Change the day")
       tab.type("Your loaves are out at", "{opens / 60}:{(opens % 60).zero_pad(2)}")
-      go_ahead(tab, in_dialog(tab), "Save", model, after)
+      go_ahead(monday, tab, in_dialog(tab), "Save", model, after)
+    }
+  }
+}
+
+fn end_on_screen(monday: Monday, model: Afternoon, ending: Ending) -> Afternoon? {
+  match ending {
+    :decline(i) => {
+      after = try model.after_deciding(i, :declined("Sorry"))
+      tab = picking(monday, model.asks[i].bake.dish)
+      tab.click("Decline…")
+      tab.type("Your note to ann", "Sorry")
+      go_ahead(monday, tab, in_dialog(tab), "Decline it", model, after)
+    }
+    :put_back(i) => {
+      after = try model.after_deciding(i, :waiting)
+      tab = picking(monday, model.asks[i].bake.dish)
+      tab.click("Back to waiting")
+      said = tab.texts(css("dialog p")).join("").cut_text("ann will lose the slot").0.trim()
+      go_ahead(monday, tab, if said == "" { [] } else { [Text(said)] }, "Put it back", model, after)
+    }
+    :call_off => {
+      after = try model.after_calling_off(:declined("Sorry"))
+      tab = monday.baker.open_tab("/oven/{monday.day}")
+      tab.click("Call off…")
+      tab.type("Your note to everyone whose bake isn't done", "Sorry")
+      go_ahead(monday, tab, in_dialog(tab), "Call it off", model, after)
     }
   }
 }
 
 fn go_ahead(
+  monday: Monday,
   tab: BrowserTab,
   shown: [Text],
   button: Str,
@@ -245,11 +280,15 @@ fn go_ahead(
       model.asks.first_where(ask => ask.id == caution.id)?.bake.dish else panic("it's asked for")
     match caution.concern {
       :longer_rise(minutes) => "{dish} would rise {in_words(minutes)} longer than was asked."
+      :in_oven => "By the clock, {dish} is in the oven."
+      :done => "By the clock, {dish} is done."
     }
   })
 
   expect shown.sorted() == expected.sorted()
   tab.click(button)
   tab.close()
+  expect monday.ann.send(Server.requests.mine()).map(it => (it.status, it.now))
+    == after.asks.map(it => (it.status, after.now - after.opens))
   after
 }
