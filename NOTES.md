@@ -1,7 +1,6 @@
 # Notes
 
 ## Open questions
-- **Should a bake that has gone in be fixed in place?** The app goes by the clock, and doesn't know what really went in, so that the baker can move a latecomer. So moving one that's in the oven frees its tins at once, and shifting the day far enough gives a finished bake new times and a mail. A finished bake also stops a smaller shift, or a correction of the heat, until she puts it back to waiting, which mails its neighbor too. She could tap each bake in and out instead.
 - **Should the baker's screen show who is behind a name?** It shows only the name that a neighbor chose. Anyone can join and call themselves Ann, and two Anns look alike. It could show their email address too.
 
 ## Rules that always hold
@@ -35,6 +34,7 @@ The oven:
 - A placed dough counts as shaped once its minute for shaping is over. That time then stays fixed, through every move and every shift of the day. Losing the slot forgets it, so the dough needs its whole rising time again. A bake with no rise is never shaped.
 - A bake that has a slot can always move later, if that fits and hasn't passed. A shaped dough can also move or shift earlier, if that gives it its whole rise since shaping, and 10 minutes to arrive.
 - Before the baker confirms a move or a shift that leaves a shaped dough rising for longer than was asked, her screen names it and says by how much. She may go ahead.
+- Before she moves, declines or puts back a bake whose time to go in has come, or shifts its day, her screen names it and says that by the clock it's in the oven, or done. She may go ahead, since its neighbor may be late, and its tins then count as free. Calling a day off names the bakes that are in the oven too, since it declines them.
 - If a warning falls due while her decision is on its way, nothing is saved. Her screen then shows the warning, and she presses again.
 - The neighbor's page and mail show when a dough was shaped, as done. If it will rise for longer than was asked, they say by how much, and to keep it cool, until its minute for going in is over.
 - Declining takes a note. The baker can move, decline or reopen a request until the day closes.

@@ -9,15 +9,32 @@ pub type Concern = longer_rise(minutes: Int) | in_oven | done
 // `id` is the request that it's about.
 pub data Caution { id: Text, concern: Concern }
 
-// `held` is the slot that the bake has now. `shaped_at` is in the oven's minutes.
-pub fn for_moving(held: Stay, shaped_at: Int?, start: Start) -> List<Caution> {
-  if start == held.start { return [] }
-  longer_rise(Stay { ..held, start }, shaped_at)
+// For declining a bake, or putting it back to waiting. In each of these, `held` is the slot that it
+// has now, and an Int is in the oven's minutes.
+pub fn for_taking_away(held: Stay, now: Int) -> List<Caution> {
+  if now < held.start { return [] }
+  [Caution { id: held.id, concern: if now < held.end() { :in_oven } else { :done } }]
 }
 
-pub fn for_shifting(held: Stay, shaped_at: Moment?, from: Opening, to: Opening) -> List<Caution> {
+// Calling off leaves a bake that's done.
+pub fn for_calling_off(held: Stay, now: Int) -> List<Caution> {
+  if now < held.end() { for_taking_away(held, now) } else { [] }
+}
+
+pub fn for_moving(held: Stay, shaped_at: Int?, start: Start, now: Int) -> List<Caution> {
+  if start == held.start { return [] }
+  for_taking_away(held, now) + longer_rise(Stay { ..held, start }, shaped_at)
+}
+
+pub fn for_shifting(
+  held: Stay,
+  shaped_at: Moment?,
+  from: Opening,
+  to: Opening,
+  now: Moment,
+) -> List<Caution> {
   if to.at == from.at { return [] }
-  longer_rise(held, to.minute_if(shaped_at))
+  for_taking_away(held, from.minute_of(now)) + longer_rise(held, to.minute_if(shaped_at))
 }
 
 fn longer_rise(stay: Stay, shaped_at: Int?) -> List<Caution> {

@@ -1,7 +1,7 @@
 // Plays generated afternoons against the real server and a plain model. The two have to accept and
 // refuse just the same calls, and after each one, everybody's screen and mail have to agree with
 // it.
-import calls { Edit, ExportCall }
+import calls { Edit, ExportCall, Seen }
 import server/scenarios { Checkpoint, TestClient, checkpoint, kill, last_as_reply, start, wait }
 import ../share/bake { Bake, Status }
 import ../share/cautions { Caution }
@@ -12,9 +12,9 @@ import ./afternoon_model { Afternoon, Ask }
 import ./days { add_day, setup }
 import ./main { play }
 import ./people { id_of }
-import ./replanning { calling_off }
 import ./requests { ask_for }
 import ./yard { seen }
+import ./replanning
 
 type Which = Int where 0 <= it <= 5
 type Quarter = Int where 0 <= it <= 12
@@ -94,14 +94,20 @@ fn Scene.take_step(edit self, step: Step) {
       @take_step(:wait_until(i, :shaping, is_a_minute_late: true))
       for which in [choice, 0] { @take_step(:place_where_open(i, which)) }
     }
-    :decline(i) => @attempt(
-      Server.yard.decline(seen(@baker, @day, @model.asks[i].id), "No"),
-      @model.after_deciding(i, :declined("No")),
-    )
-    :reopen(i) => @attempt(
-      Server.yard.reopen(seen(@baker, @day, @model.asks[i].id)),
-      @model.after_deciding(i, :waiting),
-    )
+    :decline(i) => {
+      shown = seen(@baker, @day, @model.asks[i].id)
+      @decide(
+        @model.after_deciding(i, :declined("No")),
+        warned => Server.yard.decline(shown, "No", warned: warned),
+      )
+    }
+    :reopen(i) => {
+      shown = seen(@baker, @day, @model.asks[i].id)
+      @decide(
+        @model.after_deciding(i, :waiting),
+        warned => Server.yard.reopen(shown, warned: warned),
+      )
+    }
     :withdraw(i) => @attempt(
       Server.requests.withdraw(seen(@baker, @day, @model.asks[i].id)),
       @model.after_withdrawing(i),
@@ -188,7 +194,11 @@ fn Scene.change_day(edit self, opens: Int, take oven: Oven) {
 }
 
 fn Scene.call_off(edit self) {
-  @attempt(calling_off(@baker, @day), @model.after_calling_off(:declined("No wood.")))
+  shown = Seen.of(@baker.send(Server.yard.board(@day)).day)
+  @decide(
+    @model.after_calling_off(:declined("No wood.")),
+    warned => Server.replanning.call_off(shown, "No wood.", warned: warned),
+  )
 }
 
 // The server has to ask for each warning that the model does, and for no other.

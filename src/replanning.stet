@@ -27,7 +27,7 @@ export query shift_cautions(
   shifted = days.with_setup(day, Setup { ..days.setup_of(day), opens })
   access.requests_on(db, baker, day_id).flat_map(((id, request)) => {
     held = stay_of(id, request.bake, request.status) else return []
-    cautions.for_shifting(held, request.shaped_at(day, now), day.opening, shifted.opening)
+    cautions.for_shifting(held, request.shaped_at(day, now), day.opening, shifted.opening, now)
   })
 }
 
@@ -118,10 +118,13 @@ export mutation call_off(
   edit tx: Tx,
   seen: Seen<Day>,
   reason: Reason,
+  warned: List<Caution> = [],
 ) {
   day_id = seen.value.id
   day = days.still_open(db, day_id, tx.now)
   seen.check_unchanged(days.shown(day_id, day))
+  (placed, minute) = (access.plan_on(db, baker, day_id, day).stays, day.opening.minute_of(tx.now))
+  yard.check_warned(warned, placed.flat_map(held => cautions.for_calling_off(held, minute)))
   decline_the_rest(edit db, edit tx, baker, day_id, day, reason)
   db.days.put(day_id, OvenDay { ..day, is_called_off: true })
 }

@@ -126,14 +126,14 @@ export mutation place(
     counting.others_add_up(db, request.day_id, day, id, minute)
   }
 
-  shaped_at = request.shaped_minute(day, tx.now)
-  if slots.obstacle(plan, stay, shaped_at, day.opening.minute_of(tx.now)) is some(obstacle) {
+  (shaped_at, minute_now) = (request.shaped_minute(day, tx.now), day.opening.minute_of(tx.now))
+  if slots.obstacle(plan, stay, shaped_at, minute_now) is some(obstacle) {
     outcome = if request.status is :placed(_) { "keeps its old slot" } else { "is still waiting" }
     fail calls.invalid("{explain(obstacle)} {request.bake.dish} {outcome}.")
   }
 
   if stay_of(id, request.bake, request.status) is some(held) {
-    check_warned(warned, cautions.for_moving(held, shaped_at, start))
+    check_warned(warned, cautions.for_moving(held, shaped_at, start, minute_now))
   }
 
   prove if plan.start_of(id) is some(was) { request.status == :placed(was) }
@@ -182,15 +182,36 @@ export mutation decline(
   edit tx: Tx,
   seen: Seen<Version>,
   reason: Reason,
+  warned: List<Caution> = [],
 ) {
-  (request, _) = to_decide(db, baker, tx.now, seen)
-  decide(edit db, edit tx, baker, seen.value.id, request, :declined(reason))
+  leave_without_slot(edit db, edit tx, baker, seen, :declined(reason), warned)
 }
 
 // Takes back a slot or a refusal, so that the request is waiting again.
-export mutation reopen(baker: Staff, edit db: State, edit tx: Tx, seen: Seen<Version>) {
-  (request, _) = to_decide(db, baker, tx.now, seen)
-  decide(edit db, edit tx, baker, seen.value.id, request, :waiting)
+export mutation reopen(
+  baker: Staff,
+  edit db: State,
+  edit tx: Tx,
+  seen: Seen<Version>,
+  warned: List<Caution> = [],
+) {
+  leave_without_slot(edit db, edit tx, baker, seen, :waiting, warned)
+}
+
+fn leave_without_slot(
+  edit db: State,
+  edit tx: Tx,
+  baker: Staff,
+  seen: Seen<Version>,
+  status: Status,
+  warned: [Caution],
+) {
+  (request, day) = to_decide(db, baker, tx.now, seen)
+  if stay_of(seen.value.id, request.bake, request.status) is some(held) {
+    check_warned(warned, cautions.for_taking_away(held, day.opening.minute_of(tx.now)))
+  }
+
+  decide(edit db, edit tx, baker, seen.value.id, request, status)
 }
 
 // Returns the request and its day, if they're still as the baker saw them.

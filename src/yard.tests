@@ -21,7 +21,7 @@ pub fn placing(baker: TestClient, day_id: Str, id: Str, minute: Int) -> ExportCa
   entry = board.entries.first_where(it => it.id == id) else panic("it isn't listed")
   held = stay_of(id, entry.bake, entry.status)
     else return Server.yard.place(Seen.of(entry.version), minute)
-  warned = cautions.for_moving(held, entry.shaped_at, minute)
+  warned = cautions.for_moving(held, entry.shaped_at, minute, board.now)
   Server.yard.place(Seen.of(entry.version), minute, warned: warned)
 }
 

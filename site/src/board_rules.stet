@@ -39,8 +39,16 @@ pub fn starts_for(board: Board, entry: Entry) -> List<Start> {
   slots.open_starts(plan_of(board), entry.id, entry.bake.needs, entry.shaped_at, board.now)
 }
 
-pub fn move_cautions(entry: Entry, start: Start) -> List<Caution> {
-  cautions.for_moving(stay_for(entry) else return [], entry.shaped_at, start)
+pub fn move_cautions(board: Board, entry: Entry, start: Start) -> List<Caution> {
+  cautions.for_moving(stay_for(entry) else return [], entry.shaped_at, start, board.now)
+}
+
+pub fn take_away_cautions(board: Board, entry: Entry) -> List<Caution> {
+  cautions.for_taking_away(stay_for(entry) else return [], board.now)
+}
+
+pub fn call_off_cautions(board: Board) -> List<Caution> {
+  plan_of(board).stays.flat_map(held => cautions.for_calling_off(held, board.now))
 }
 
 // The start whose stay has this minute nearest to its middle, if any stay has it.

@@ -15,7 +15,7 @@ pub view CautionList(board: Board, cautions: List<Caution>) {
   </div>
 }
 
-fn sentence(dish: Str, concern: Concern) -> Text {
+pub fn sentence(dish: Str, concern: Concern) -> Text {
   match concern {
     :longer_rise(minutes) => "{dish} would rise {in_words(minutes)} longer than was asked."
     :in_oven => "By the clock, {dish} is in the oven."

@@ -4,12 +4,14 @@ import editing { Draft }
 import widgets/dialog
 import ../../src/replanning
 import ../../src/yard { Board }
+import ./board_rules
 import ./caution_list { CautionList }
 import ./day_fields { DayFields }
 import ./note_dialog { NoteDialog }
 
 pub view DayButtons(board: Board) {
   live decision = calls.deciding_on(board.day)
+  live cautions = board_rules.call_off_cautions(board)
   var is_changing = false
   var is_calling_off = false
 
@@ -26,9 +28,11 @@ pub view DayButtons(board: Board) {
       label="Your note to everyone whose bake isn't done"
       accept="Call it off"
       usual={["I'm not firing the oven after all. Sorry!", "The oven needs mending. Sorry!"]}
-      on.send={await Server.replanning.call_off(@decision.seen, value)}
+      on.send={await Server.replanning.call_off(@decision.seen, value, warned: @cautions)}
       on.close={@is_calling_off = false}
-    />
+    >
+      <CautionList board={board} cautions={@cautions}/>
+    </NoteDialog>
   }
 }
 

@@ -26,11 +26,12 @@ pub view DecisionPanel(
   live decision = calls.deciding_on(entry.version)
   live verb = if entry.status is :placed(_) { "Move to" } else { "Place at" }
   live move_cautions = if chosen is some(start) {
-    board_rules.move_cautions(entry, start)
+    board_rules.move_cautions(board, entry, start)
   } else {
     []
   }
 
+  live take_away_cautions = board_rules.take_away_cautions(board, entry)
   var is_declining = false
 
   fn place(start: Start) {
@@ -41,15 +42,19 @@ pub view DecisionPanel(
   }
 
   fn decline(reason: Reason) {
-    await Server.yard.decline(@decision.seen, reason)
+    await Server.yard.decline(@decision.seen, reason, warned: @take_away_cautions)
     toasts.show("{@dish} is declined.")
     await on.close()
   }
 
   fn take_back_slot() {
-    detail: Text = "{entry.neighbor} will lose the slot, and may have started already."
+    // The question doesn't follow the clock, so she's only been warned of what it began with.
+    warned = copy @take_away_cautions
+    warnings = warned.map(caution => caution_list.sentence(@dish, caution.concern))
+    detail =
+      (warnings + ["{entry.neighbor} will lose the slot, and may have started already."]).join(" ")
     if await dialog.confirm("Put {@dish} back to waiting?", detail: detail, accept: "Put it back") {
-      await Server.yard.reopen(@decision.seen)
+      await Server.yard.reopen(@decision.seen, warned: warned)
     }
   }
 
@@ -105,7 +110,9 @@ pub view DecisionPanel(
         usual={usual_refusals}
         on.send={await decline(value)}
         on.close={@is_declining = false}
-      />
+      >
+        <CautionList board={board} cautions={@take_away_cautions}/>
+      </NoteDialog>
     }
   </div>
 }

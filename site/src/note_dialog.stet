@@ -1,4 +1,5 @@
-// Asks the baker for a note. She can tap a usual one, and needn't type.
+// Asks the baker for a note. She can tap a usual one, and needn't type. `children` goes above the
+// buttons.
 import editing { Draft }
 import widgets/dialog
 import ../../share/bake { Reason }
@@ -10,6 +11,7 @@ pub view NoteDialog(
   usual: List<Text>,
   on.send: Reason,
   on.close,
+  children: view(),
 ) {
   var draft = Draft<Reason>.blank()
 
@@ -29,6 +31,7 @@ pub view NoteDialog(
         }
       </div>
       <label>{label} <textarea value={edit @draft}></textarea></label>
+      children()
       <footer>
         <button type="button" on.click={on.close()}>"Not now"</button>
         <button class="primary">{accept}</button>
