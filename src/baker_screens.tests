@@ -1,7 +1,7 @@
 // The baker's screens, with the real server behind them.
 import calls { Edit }
 import test_tabs { BrowserTab, css }
-import server/scenarios { TestClient, becomes_true, wait }
+import server/scenarios { TestClient, anonymous, becomes_true, wait }
 import ../share/bake { Bake }
 import ../share/plan { Needs, needs }
 import ./account { joined, signed_in }
@@ -10,6 +10,7 @@ import ./main { play }
 import ./replanning { changing }
 import ./requests { ask_for, bread, my, withdraw_now }
 import ./yard { placing, seen }
+import ./people
 
 with scenarios, test_tabs
 
@@ -280,6 +281,44 @@ test "the baker is stopped once if a request changes while she's looking at it" 
     tab.click("Place at 1:45 PM")
     expect becomes_true(45s, () => tab.is_visible("Rye goes in at 1:45 PM."))
     expect my(ann, rye).status == :placed(45)
+  })
+}
+
+test "two people called Ann are told apart by their addresses, which only the baker is sent" {
+  play(() => {
+    (baker, ann, stranger) = (signed_in("baker"), joined("ann"), joined("stranger"))
+    monday = add_day(baker)
+    for (neighbor, name) in [(ann, "ann"), (stranger, "stranger")] {
+      _ = neighbor.send(Server.account.rename(Edit.of(name, "Ann")))
+    }
+
+    ids = [ann, stranger].map(neighbor => ask_for(neighbor, monday, bread("Bread")))
+    for (id, minute) in [(ids[0], 30), (ids[1], 45)] {
+      baker.send(placing(baker, monday, id, minute))
+    }
+
+    tab = baker.open_tab("/oven/{monday}")
+    for (when, address) in [
+      ("1:30 PM to 2:15 PM", "ann@example.com"),
+      ("1:45 PM to 2:30 PM", "stranger@example.com"),
+    ] {
+      tab.click(css(".placed .when", text: when))
+      expect tab.texts(css(".decision h2")) == ["Bread for Ann"]
+      expect tab.texts(css(".decision .email")) == [address]
+    }
+
+    for outsider in [ann, stranger, anonymous()] {
+      for reply in [
+        outsider.post_call(Server.yard.board(monday)),
+        outsider.post_call(Server.people.list()),
+        outsider.post_call(Server.requests.mine()),
+        outsider.post_call(Server.requests.one(ids[0])),
+        outsider.post_call(Server.days.upcoming()),
+        outsider.post_call(Server.account.me()),
+      ] {
+        expect not reply.body.contains("@example.com")
+      }
+    }
   })
 }
 
