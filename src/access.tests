@@ -1,6 +1,6 @@
 import calls { Edit, Seen }
 import server/access_test { Customer }
-import server/scenarios { TestClient, anonymous, checkpoint, wait }
+import server/scenarios { Reply, TestClient, anonymous, checkpoint, wait }
 import server/two_worlds
 import ../share/bake { Bake }
 import ../share/plan { needs }
@@ -49,6 +49,35 @@ test "only the baker can tell what a neighbor's email address is" with scenarios
       _ = outsider.post_call(Server.requests.change(rye, Edit.of(bread(), bread(tins: 5))))
     }
   })
+}
+
+test "a neighbor's address stays private when it's on the board" with scenarios {
+  set_time_limit(5m)
+  two_worlds.run(play, worlds => {
+    (baker, (bo, _)) = (signed_in("baker"), invited("bo"))
+    monday = add_day(baker)
+    baker.send(placing(baker, monday, ask_for(bo, monday, bread()), 30))
+    _ = worlds.secretly_either(
+      owner: baker,
+      outsiders: [bo, anonymous()],
+      () => place_for_ann(baker, monday, "ann"),
+      () => place_for_ann(baker, monday, "amy"),
+    )
+
+    spelt = ask_for(bo, monday, bread("Spelt"))
+    _ = bo.send(Server.requests.change(spelt, Edit.of(bread("Spelt"), bread("Spelt", tins: 5))))
+    withdraw_now(bo, spelt)
+  })
+}
+
+// She changes her password, since an outsider who tried his own would be signed in as her.
+fn place_for_ann(baker: TestClient, day_id: Str, mailbox: Str) -> Reply {
+  first = invited(mailbox).0
+  _ = first.send(Server.account.rename(Edit.of(mailbox, "Ann")))
+  ann = first.with_login(
+    first.post_call(Server.account.change_password("a-password", "hers-alone"))
+  )
+  baker.post_call(placing(baker, day_id, ask_for(ann, day_id, bread()), 30))
 }
 
 test "a neighbor can't tell that someone else has asked, or has filled the hearth" with scenarios {

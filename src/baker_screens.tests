@@ -322,6 +322,23 @@ test "two people called Ann are told apart by their addresses, which only the ba
   })
 }
 
+test "every request that she picks shows its own neighbor's address, whatever has become of it" {
+  play(() => {
+    baker = signed_in("baker")
+    monday = busy_monday(baker)
+    spelt = baker.send(Server.yard.board(monday)).entries[1].id
+    baker.send(Server.yard.decline(seen(baker, monday, spelt), "Full."))
+    tab = baker.open_tab("/oven/{monday}")
+    for name in ["Ann", "Bo"] {
+      for request in signed_in(name).send(Server.requests.mine()) {
+        pick(tab, request.bake.dish)
+        expect tab.texts(css(".decision .email")).map(it => it.lower_ascii())
+          == ["{name.lower_ascii()}@example.com"]
+      }
+    }
+  })
+}
+
 test "a slow save doesn't close the next request that she has picked" {
   play(() => {
     tab = open_busy_monday()
