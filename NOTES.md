@@ -1,12 +1,12 @@
 # Notes
 
 ## Open questions
-- **Should the baker's screen show who is behind a name?** It shows only the name that a neighbor chose. Anyone can join and call themselves Ann, and two Anns look alike. It could show their email address too.
+There are none.
 
 ## Rules that always hold
 Who may see and do what:
 - A visitor sees the coming oven days, their expected heat and the form, and nothing about anyone's requests.
-- A neighbor asks for room, and sees, changes and withdraws only their own requests. They can't find out what anyone else has asked for, or how full the oven is.
+- A neighbor asks for room, and sees, changes and withdraws only their own requests. They learn nothing of anyone else's requests or address, or of how full the oven is.
 - Only the baker sees everyone's requests, and only she places, moves or declines one.
 - Only the baker adds, changes or calls off an oven day.
 - No request of a disabled neighbor can be placed, moved or put back to waiting.
@@ -37,6 +37,7 @@ The oven:
 - Before she moves, declines or puts back a bake whose time to go in has come, or shifts its day, her screen names it and says that by the clock it's in the oven, or done. She may go ahead, since its neighbor may be late, and its tins then count as free. Calling a day off names the bakes that are in the oven too, since it declines them.
 - If a warning falls due while her decision is on its way, nothing is saved. Her screen then shows the warning, and she presses again.
 - The neighbor's page and mail show when a dough was shaped, as done. If it will rise for longer than was asked, they say by how much, and to keep it cool, until its minute for going in is over.
+- A picked request shows its neighbor's email address beside the name, since anyone can join under any name. Only bakers see it.
 - Declining takes a note. The baker can move, decline or reopen a request until the day closes.
 - A day can be added up to a year ahead. Its date can't change, but its time, heat, hours and note can. A new time moves every placed bake by as much. A change is refused if a placed bake, even one that's done, would lose its heat or couldn't make its new time.
 - The baker's list has every coming day, and the last 8 that are over.

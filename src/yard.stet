@@ -45,6 +45,7 @@ pub data Entry {
   key id: Text,
   version: Version,
   neighbor: Text,
+  email: Text,
   is_disabled: Bool,
   bake: Bake,
   status: Status,
@@ -66,6 +67,7 @@ export query board(baker: Staff, now: Now, day_id: Text) -> Board {
       id,
       version: requests.version_of(id, request, day),
       neighbor: account.name_of(db, neighbor.id),
+      email: neighbor.name,
       is_disabled: neighbor.disabled,
       bake: request.bake,
       status: request.status,

@@ -1,5 +1,6 @@
 .top { display: grid; grid-template-columns: 1fr auto; gap: 1rem; align-items: start }
 .summary { display: grid; gap: 0.2rem }
+.title { display: flex; flex-wrap: wrap; column-gap: 0.75rem; align-items: baseline }
 h2 { font-size: 1.9rem }
 h2 small { font-size: 0.8em; font-weight: 400; color: var(--muted-foreground) }
 

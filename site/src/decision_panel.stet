@@ -125,7 +125,10 @@ const usual_refusals: List<Text> = [
 
 view Summary(board: Board, entry: Entry) {
   <div class="summary">
-    <h2>{entry.bake.dish} <small>" for {entry.neighbor}"</small></h2>
+    <div class="title">
+      <h2>{entry.bake.dish} <small>" for {entry.neighbor}"</small></h2>
+      <p class="muted email">{entry.email}</p>
+    </div>
     <p class="needs">{wording.needs(entry.bake.needs)}</p>
     if not entry.bake.note.is_blank() { <p class="baker-note">"“{entry.bake.note}”"</p> }
     match entry.status {
