@@ -116,6 +116,18 @@ test "a bake is left from the moment that it's due in, and a shift still takes i
   })
 }
 
+test "if their bake stops a change of the day, she's told to do what she still can" {
+  play(() => {
+    week = Week()
+    wait_until(13h + 10m)
+    week.set_disabled(true)
+    for change in [setup("13:05"), setup(start_heat: 270)] {
+      expect refusal(week.baker, changing(week.baker, week.monday, change))
+        .ends_with(". Decline it first.")
+    }
+  })
+}
+
 test "disabling leaves the days that are over, and everyone else's requests" {
   play(() => {
     (week, ann) = (Week(), joined("ann"))

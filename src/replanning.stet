@@ -65,9 +65,15 @@ export mutation change_day(
 
     request = access.any_request(db, baker, stay.id)
     dish = request.bake.dish
+    (to_fit, to_follow) = if yard.is_disabled(tx, access.owner_of(db, baker, stay.id)) {
+      ("Decline it", "Decline it")
+    } else {
+      ("Move it or put it back to waiting", "Put it back to waiting")
+    }
+
     if plan.without(stay.id).misfit(stay.needs, stay.start) is some(misfit) {
       fail calls.invalid(
-        "{dish} would no longer fit. {yard.explain(:misfit(misfit))} Move it or put it back to waiting first."
+        "{dish} would no longer fit. {yard.explain(:misfit(misfit))} {to_fit} first."
       )
     }
 
@@ -79,7 +85,7 @@ export mutation change_day(
       tx.now,
     ) {
       fail calls.invalid(
-        "It's too late to shift {dish} to that time. Put it back to waiting first."
+        "It's too late to shift {dish} to that time. {to_follow} first."
       )
     }
   }

@@ -247,7 +247,7 @@ pub fn decide(
   status: Status,
 ) {
   neighbor_id = access.owner_of(db, baker, id)
-  if status.is_open() and tx.members.get(neighbor_id)?.disabled == true {
+  if status.is_open() and is_disabled(tx, neighbor_id) {
     fail calls.invalid("Their account is disabled.")
   }
 
@@ -255,6 +255,8 @@ pub fn decide(
   db.requests.put(id, Private(neighbor_id, request.with_status(status)))
   answers.tell(edit tx, neighbor_id, id)
 }
+
+pub fn is_disabled(tx: Tx, neighbor_id: Str) -> Bool { tx.members.get(neighbor_id)?.disabled == true }
 
 pub fn explain(obstacle: Obstacle) -> Text {
   match obstacle {
