@@ -74,8 +74,8 @@ pub spec fn can_be_ready(before: State, after: State, id: Str, now: Moment) -> B
   could_start_now or time == old_time or (time > old_time and is_ahead(time, now))
 }
 
-// Once a dough is shaped, that time stands for as long as it keeps a slot. Any other dough is to be
-// shaped just one rising time before it goes in.
+// Once a dough is shaped, that time stands for as long as it keeps a slot, and it keeps its whole
+// rise. Any other dough is to be shaped just one rising time before it goes in.
 pub spec fn nobody_shapes_twice(before: State, after: State, now: Moment) -> Bool {
   every id: Text { is_shaped_once(before, after, id, now) }
 }
@@ -83,10 +83,16 @@ pub spec fn nobody_shapes_twice(before: State, after: State, now: Moment) -> Boo
 pub spec fn is_shaped_once(before: State, after: State, id: Str, now: Moment) -> Bool {
   time = shaping_time(after, id) else return true
   if shaped_by(before, id, now) is some(was) {
-    time == was
+    time == was and (has_whole_rise(after, id) or not has_whole_rise(before, id))
   } else {
     time == one_rise_early(after, id)
   }
+}
+
+// That's to the minute.
+spec fn has_whole_rise(db: State, id: Str) -> Bool {
+  (some(time), some(latest)) = (shaping_time(db, id), one_rise_early(db, id)) else return true
+  time < latest + micros_a_minute
 }
 
 // When the dough was shaped, if it has been by now.
@@ -161,4 +167,16 @@ pub spec fn is_settled(request: Request, day: OvenDay, now: Moment) -> Bool {
     :placed(start) => day.opening.at + 1m * (start + request.bake.needs.bake_minutes) <= now
     :declined(_) | :withdrawn => true
   }
+}
+
+// All that calling off a day, or disabling an account, does to a request.
+pub spec fn is_same_or_declined(was: Private<Request>?, is_now: Private<Request>?) -> Bool {
+  (some(old_row), some(new_row)) = (was, is_now) else return identical(was, is_now)
+  (earlier, request) = (opened(old_row), opened(new_row))
+  identical(old_row, new_row)
+    or (old_row.owner == new_row.owner
+      and earlier.day_id == request.day_id
+      and earlier.bake == request.bake
+      and earlier.status.is_open()
+      and request.status is :declined(_))
 }

@@ -10,7 +10,7 @@ import ../share/slots
 import ./access
 import ./answers
 import ./days { Day, Setup }
-import ./promises
+import ./promises { is_same_or_declined }
 import ./rules { opened }
 import ./state { OvenDay, Request, State }
 import ./yard
@@ -84,9 +84,7 @@ export mutation change_day(
       changed.opening,
       tx.now,
     ) {
-      fail calls.invalid(
-        "It's too late to shift {dish} to that time. {to_follow} first."
-      )
+      fail calls.invalid("It's too late to shift {dish} to that time. {to_follow} first.")
     }
   }
 
@@ -104,17 +102,75 @@ export mutation change_day(
   }
 
   yard.check_warned(warned, shift_cautions(baker, db, tx.now, day_id, setup.opens))
-  db.days.put(day_id, changed)
   if changed.opening != day.opening {
+    fix_shaping(edit db, baker, day_id, day, tx.now)
     for stay in plan.stays {
-      (neighbor_id, request) =
-        (access.owner_of(db, baker, stay.id), access.any_request(db, baker, stay.id))
-      db.requests.put(stay.id, Private(neighbor_id, request.with_shaping_fixed(day, tx.now)))
-      answers.tell(edit tx, neighbor_id, stay.id)
+      answers.tell(edit tx, access.owner_of(db, baker, stay.id), stay.id)
     }
   }
 
+  db.days.put(day_id, changed)
   days.setup_of(changed)
+}
+
+// Saves when each of the day's shaped doughs was shaped, so that a new opening doesn't move that.
+fn fix_shaping(edit db: State, baker: Staff, day_id: Str, day: OvenDay, now: Moment) {
+  claim every key: Text {
+    is_same_or_fixed((old db).requests.row(key), db.requests.row(key), day_id, day, now)
+  }
+
+  claim if promises.hearth_has_room(old db) { promises.hearth_has_room(db) }
+  claim if succeeds {
+    every key: Text {
+      if db.requests.row(key) is some(stored) and opened(stored).day_id == day_id {
+        is_fixed_if_shaped(opened(stored), day, now)
+      }
+    }
+  }
+
+  ids = db.requests.all_with_key(it => it.day, day_id).keys()
+  for done, id in ids {
+    invariant every key: Text {
+      is_same_or_fixed((old db).requests.row(key), db.requests.row(key), day_id, day, now)
+    }
+
+    invariant if promises.hearth_has_room(old db) { promises.hearth_has_room(db) }
+    invariant every i in 0..done {
+      db.requests.row(ids[i]) is some(stored) and is_fixed_if_shaped(opened(stored), day, now)
+    }
+
+    request = access.any_request(db, baker, id)
+    if not is_fixed_if_shaped(request, day, now) {
+      db.requests.put(
+        id,
+        Private(access.owner_of(db, baker, id), request.with_shaping_fixed(day, now)),
+      )
+    }
+  }
+}
+
+fn is_fixed_if_shaped(request: Request, day: OvenDay, now: Moment) -> Bool {
+  request.fixed_shaping is not none or request.shaped_at(day, now) is none
+}
+
+// All that a shift does to a request.
+spec fn is_same_or_fixed(
+  was: Private<Request>?,
+  is_now: Private<Request>?,
+  day_id: Str,
+  day: OvenDay,
+  now: Moment,
+) -> Bool {
+  (some(old_row), some(new_row)) = (was, is_now) else return identical(was, is_now)
+  (earlier, request) = (opened(old_row), opened(new_row))
+  identical(old_row, new_row)
+    or (old_row.owner == new_row.owner
+      and earlier.day_id == day_id
+      and request.day_id == day_id
+      and earlier.bake == request.bake
+      and earlier.status == request.status
+      and request.fixed_shaping is not none
+      and request.fixed_shaping == earlier.shaped_at(day, now))
 }
 
 // Declines every request that's still open, apart from the bakes that have come out.
@@ -175,16 +231,4 @@ fn decline_the_rest(
       prove is_same_or_declined((old db).requests.row(id), db.requests.row(id))
     }
   }
-}
-
-// All that calling off does to a request.
-spec fn is_same_or_declined(was: Private<Request>?, is_now: Private<Request>?) -> Bool {
-  (some(old_row), some(new_row)) = (was, is_now) else return identical(was, is_now)
-  (earlier, request) = (opened(old_row), opened(new_row))
-  identical(old_row, new_row)
-    or (old_row.owner == new_row.owner
-      and earlier.day_id == request.day_id
-      and earlier.bake == request.bake
-      and earlier.status.is_open()
-      and request.status is :declined(_))
 }

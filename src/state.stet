@@ -195,7 +195,10 @@ pub State is saved_state.Stored {
         promises.nobody_is_rushed(before, after, tx.now)
       }
 
-      proved require promises.nobody_shapes_twice(before, after, tx.now)
+      proved require if promises.all_bakes_fit(before) {
+        promises.nobody_shapes_twice(before, after, tx.now)
+      }
+
       proved require if promises.days_take_turns(before) { promises.days_take_turns(after) }
       proved require promises.nobody_is_stranded(before, after, tx.now)
     }

@@ -103,7 +103,10 @@ export mutation place(
   }
 
   // Refusing everything would keep all the other promises.
-  claim if deserves_slot(old db, seen.value, start, tx.now) { succeeds }
+  claim if deserves_slot(old db, seen.value, start, tx.now)
+      and not is_held_back(old db, old tx, seen.value.id, start, warned) {
+    succeeds
+  }
 
   // The proofs of `State.rules` need these.
   claim if promises.all_bakes_fit(old db) { promises.all_bakes_fit(db) }
@@ -111,10 +114,12 @@ export mutation place(
   claim promises.nobody_shapes_twice(old db, db, tx.now)
   claim if succeeds and db.requests.row(seen.value.id) is some(stored) {
     rules.slot_was_open(old db, seen.value.id, opened(stored), tx.now)
+      and tx.members.get(stored.owner)?.disabled != true
   }
 
   id = seen.value.id
   (request, day) = to_decide(db, baker, tx.now, seen)
+  check_enabled(tx, access.owner_of(db, baker, id))
   if not request.status.is_open() {
     fail calls.invalid("You've declined that request. Reopen it first.")
   }
@@ -140,10 +145,23 @@ export mutation place(
 
   prove if plan.start_of(id) is some(was) { request.status == :placed(was) }
   prove has_heat(day.oven, request.bake.needs, start)
-  decide(edit db, edit tx, baker, id, request.with_shaping_fixed(day, tx.now), :placed(start))
+  fixed = request.with_shaping_fixed(day, tx.now)
+  prove if fixed.fixed_shaping is some(time) {
+    promises.shaped_by(db, id, tx.now) == time.micros()
+  } else {
+    promises.shaped_by(db, id, tx.now) is none
+  }
+
+  prove fixed.status == request.status
+    and fixed.bake == request.bake
+    and fixed.day_id == request.day_id
+  decide(edit db, edit tx, baker, id, fixed, :placed(start))
+  prove identical(db.days, (old db).days)
+  prove db.requests.differs_only_at((old db).requests, id)
   prove is_same_but_placed(old db, db, id, start)
   prove if promises.all_have_heat(old db) { promises.all_have_heat(db) }
   prove promises.can_be_ready(old db, db, id, tx.now)
+  prove promises.is_shaped_once(old db, db, id, tx.now)
   proof counting.replacing_leaves_room(old db, db, id)
 }
 
@@ -178,6 +196,23 @@ spec fn deserves_slot(db: State, seen: Version, start: Start, now: Moment) -> Bo
     }
 }
 
+// Its neighbor is disabled, or it's a move that's due a warning which she hasn't had.
+spec fn is_held_back(db: State, tx: Tx, id: Str, start: Start, warned: [Caution]) -> Bool {
+  stored = db.requests.row(id) else return false
+  request = opened(stored)
+  day = db.days.row(request.day_id) else return false
+  if tx.members.get(stored.owner)?.disabled == true { return true }
+  held = promises.saved_stay(db, request.day_id, id) else return false
+  any caution in cautions.for_moving(
+    held,
+    request.shaped_minute(day, tx.now),
+    start,
+    day.opening.minute_of(tx.now),
+  ) {
+    not warned.has(caution)
+  }
+}
+
 export mutation decline(
   baker: Staff,
   edit db: State,
@@ -209,6 +244,7 @@ fn leave_without_slot(
   warned: [Caution],
 ) {
   (request, day) = to_decide(db, baker, tx.now, seen)
+  if status.is_open() { check_enabled(tx, access.owner_of(db, baker, seen.value.id)) }
   if stay_of(seen.value.id, request.bake, request.status) is some(held) {
     check_warned(warned, cautions.for_taking_away(held, day.opening.minute_of(tx.now)))
   }
@@ -246,17 +282,19 @@ pub fn decide(
   request: Request,
   status: Status,
 ) {
-  neighbor_id = access.owner_of(db, baker, id)
-  if status.is_open() and is_disabled(tx, neighbor_id) {
-    fail calls.invalid("Their account is disabled.")
-  }
-
   if status == request.status { return }
+  neighbor_id = access.owner_of(db, baker, id)
   db.requests.put(id, Private(neighbor_id, request.with_status(status)))
   answers.tell(edit tx, neighbor_id, id)
 }
 
-pub fn is_disabled(tx: Tx, neighbor_id: Str) -> Bool { tx.members.get(neighbor_id)?.disabled == true }
+fn check_enabled(tx: Tx, neighbor_id: Str) {
+  if is_disabled(tx, neighbor_id) { fail calls.invalid("Their account is disabled.") }
+}
+
+pub fn is_disabled(tx: Tx, neighbor_id: Str) -> Bool {
+  tx.members.get(neighbor_id)?.disabled == true
+}
 
 pub fn explain(obstacle: Obstacle) -> Text {
   match obstacle {
