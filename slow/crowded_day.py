@@ -1,12 +1,14 @@
 #!/usr/bin/env python3
 """Floods one oven day of the built server, and then makes each call that reads or changes it.
 
-Each has to work within a second. Filling the day takes about a minute, so the gate leaves this out.
+Each has to work within a second. Filling the day and waiting for its doughs to be shaped takes some
+minutes, so the gate leaves this out.
 Run it on Linux, from the project's top: stet build && slow/crowded_day.py
 """
 import datetime, http.client, json, os, re, socket, subprocess, sys, tempfile, time, uuid
 
 NEIGHBORS = 800
+PLACED = 479  # That's all but one of the 480 places for a tin that the day has.
 PASSWORD = "a-long-password"
 BAKE = {
     "dish": "🥖" * 60,
@@ -60,32 +62,51 @@ def flood(port, log):
     read_until(log, r"ready \d+")
     baker = Client(port, 0)
     baker.call("account/sign_in", email="baker@example.com", password=PASSWORD)
-    setup = {"opens": "13:00", "oven": {"start_heat": 260, "hours": 10}, "note": ""}
-    date = datetime.date.today() + datetime.timedelta(days=7)
-    day_id = baker.call("days/add", zone_name="UTC", date=str(date), setup=setup)
+    # The oven opens in an hour, in a zone where a later opening is still on the same date.
+    opening = int(time.time()) // 60 + 60
+    zone_name, offset = ("UTC", 0) if opening % 1440 < 1380 else ("Asia/Tokyo", 540)
+    local = datetime.datetime(1970, 1, 1) + datetime.timedelta(minutes=opening + offset)
+    setup = {"opens": f"{local:%H:%M}", "oven": {"start_heat": 260, "hours": 10}, "note": ""}
+    day_id = baker.call("days/add", zone_name=zone_name, date=str(local.date()), setup=setup)
 
+    neighbors = []
     for number in range(1, NEIGHBORS + 1):
         neighbor = Client(port, number)
         account = {"name": f"Neighbor {number}", "email": f"n{number}@example.com", "password": PASSWORD}
         neighbor.call("account/join", code=None, **account)
         neighbor.call("account/join", code=read_until(log, r"mail:   (\w{4}-\w{4}-\w{4})")[1], **account)
-        for _ in range(10 if number < NEIGHBORS else 9):
-            neighbor.call("requests/ask", day_id=day_id, bake=BAKE)
+        neighbors.append(neighbor)
 
-    # That's all but one of the 480 places for a tin that the day has.
+    askers = [neighbor for neighbor in neighbors for _ in range(10)][:-1]
+    for asker in askers[PLACED:]:
+        asker.call("requests/ask", day_id=day_id, bake=BAKE)
+
+    # Every placed dough is shaped in the same minute, so a shift has to warn of each and save it.
+    shaping = int(time.time()) // 60 + 2
+    for i, asker in enumerate(askers[:PLACED]):
+        needs = {**BAKE["needs"], "rise_minutes": opening + i // 12 * 15 - shaping}
+        asker.call("requests/ask", day_id=day_id, bake={**BAKE, "needs": needs})
     entries = baker.call_quickly("yard/board", day_id=day_id)["entries"]
-    for i, entry in enumerate(entries[:479]):
+    doughs, waiting = entries[-PLACED:], entries[:-PLACED]
+    for i, entry in enumerate(doughs):
         baker.call("yard/place", seen=entry["version"], start=i // 12 * 15)
+    time.sleep((shaping + 1) * 60 - time.time())
 
     neighbor.call_quickly("requests/ask", day_id=day_id, bake=BAKE)
     own = neighbor.call_quickly("requests/mine")[0]
     neighbor.call_quickly("requests/withdraw", seen=own["version"])
     baker.call_quickly("yard/calendar")
-    baker.call_quickly("yard/place", seen=entries[479]["version"], start=585)
-    baker.call_quickly("yard/decline", seen=entries[480]["version"], reason="Full.")
-    baker.call_quickly("yard/reopen", seen=baker.call("yard/board", day_id=day_id)["entries"][0]["version"])
-    later = {"was": setup, "now": {**setup, "opens": "13:20"}}
-    baker.call_quickly("replanning/change_day", day_id=day_id, change=later)
+    baker.call_quickly("yard/place", seen=waiting[0]["version"], start=585)
+    baker.call_quickly("yard/decline", seen=waiting[1]["version"], reason="Full.")
+    baker.call_quickly("yard/reopen", seen=baker.call("yard/board", day_id=day_id)["entries"][1]["version"])
+    later = {**setup, "opens": f"{local + datetime.timedelta(minutes=20):%H:%M}"}
+    warned = baker.call_quickly("replanning/shift_cautions", day_id=day_id, opens=later["opens"])
+    if len(warned) != PLACED:
+        sys.exit(f"the shift warns of {len(warned)} doughs")
+    baker.call_quickly("replanning/change_day", day_id=day_id, change={"was": setup, "now": later}, warned=warned)
+    first_id = baker.call("people/list")[1]["id"]
+    baker.call_quickly("people/count_to_decline", id=first_id)
+    baker.call_quickly("people/set_disabled", id=first_id, is_disabled=True)
     day = baker.call("yard/board", day_id=day_id)["day"]
     baker.call_quickly("replanning/call_off", seen=day, reason="No wood.")
 
