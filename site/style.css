@@ -64,6 +64,7 @@ button.large { width: 100%; min-height: 3.25rem; font-size: 1.1rem; white-space:
 .yard dialog { width: 44rem; font-size: 1em }
 .yard dialog form { max-width: none }
 .yard dialog footer > * { flex: 1 1 auto }
+dialog.confirm :is(h2, p) { overflow-wrap: anywhere }
 dialog.confirm :is(p, button) { font-size: 1.2rem }
 dialog.confirm button { flex: 1 1 auto; min-height: 3.75rem }
 .board { display: grid; grid-template-columns: minmax(0, 1fr); gap: 1.25rem; align-items: start; --plot-height: 8.5rem }

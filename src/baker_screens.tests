@@ -405,6 +405,26 @@ test "with every text at its longest, no screen runs off the side at any width" 
   })
 }
 
+test "a long address, a warning about a long name and the question on disabling all fit a phone" {
+  set_time_limit(2m)
+  play(() => {
+    (baker, mailbox) = (signed_in("baker"), "w".repeat(64))
+    (neighbor, monday) = (joined(mailbox), add_day(baker))
+    baker.send(placing(baker, monday, ask_for(neighbor, monday, bread("W".repeat(60))), 30))
+    wait(3h)
+    tab = baker.open_tab("/oven/{monday}")
+    tab.resize(360, 740)
+    pick(tab, "W".repeat(60))
+    tab.click("2:00 PM")
+    expect tab.count(css(".caution")) == 1
+    expect not tab.overflows_horizontally(css("html"))
+      and not tab.overflows_horizontally(css(".decision"))
+    tab.visit("/people")
+    tab.click("Disable {mailbox}@example.com")
+    expect not tab.overflows_horizontally(css("dialog"))
+  })
+}
+
 test "a neighbor who opens the board's address is shown nothing of it" {
   play(() => {
     monday = busy_monday(signed_in("baker"))
