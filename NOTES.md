@@ -42,6 +42,6 @@ The oven:
 - A day can be added up to a year ahead. Its date can't change, but its time, heat, hours and note can. A new time moves every placed bake by as much. A change is refused if a placed bake, even one that's done, would lose its heat or couldn't make its new time.
 - The baker's list has every coming day, and the last 8 that are over.
 - Calling a day off is final. It declines every open request with the baker's note, apart from the bakes that have come out.
-- Disabling someone asks first, and says how many requests it will decline. It declines all of theirs that are waiting or placed on days that aren't over, with the note "Your account was disabled.", and sends no mail. A bake whose time to go in has come is left. A request that's sent after the count is declined too, so that asking can't put off being disabled.
+- Disabling someone asks first, and says how many requests it will decline. It declines all of theirs that are waiting or placed on days that aren't over, with the note "Your account was disabled.", and sends no mail. A bake whose time to go in has come is left. It also declines any that arrive while the question is open, so that nobody can put off being disabled by asking again.
 - The board marks a disabled neighbor's requests. Each can be declined, and a shift of the day still takes it along. Enabling them brings nothing back, but the baker can then reopen a request.
 - A neighbor is emailed when their bake is placed, moved, declined or put back to waiting, unless the day is over or they're disabled by then. Each mail has all the slots that they hold on that day. The baker gets no mail, and sees requests arrive on her screen.

@@ -12,33 +12,37 @@ The app goes by the clock. It can't see a kitchen or the oven, so it doesn't kno
 ### Proved of every change that the server can save
 These cover a mutation that's added later too. None of them counts on a check at saving to stop a mistake.
 - **Heat and space.** Every placed bake has heat that suits it at each minute of its stay, and is out by closing. The hearth never holds over 12 tins. That's so of all the saved requests, even after a day is changed. The heat is the curve's, which is proved only to fall from its starting heat. Its numbers are tested. All this is about the plan, since nothing measures the real oven or knows what really went in.
-- **Time to rise.** When a bake is placed, moved earlier or shifted earlier with its day, there's still time for its whole rise, and at least 10 minutes in which to arrive. When it's moved or shifted later, its new time hasn't passed. That's to the minute, by the server's clock. Nothing limits how long a dough waits after it has risen.
+- **Time to rise.** When a bake is placed, moved earlier or shifted earlier with its day, it gets its whole rise, counted from its shaping if it's shaped and otherwise from now, and at least 10 minutes in which to arrive. When it's moved or shifted later, its new time hasn't passed. That's to the minute, by the server's clock. Nothing limits how long a dough waits after it has risen.
+- **Shaped once.** When a dough's minute for shaping is over, that time never changes while it keeps a slot, and no change takes away its whole rise. Any other dough, such as one that lost its slot and got another, is due for shaping just one rising time before it goes in. That's so of the saved rows, and passing their times on to the page and the mail is only tested.
+- **Disabled neighbors.** None of their requests is placed, moved or put back to waiting. A shift of the day still takes a placed one along.
 - **One oven.** No two days overlap, apart from those that are called off. Turning the baker's date and time into a moment is only tested.
 - **Calling off** is final, and leaves nobody waiting or holding a slot for a bake that hasn't come out.
 - **Who does what.** Only a baker adds or changes an oven day, or decides a request. Only its neighbor makes, changes or withdraws one. Signing in, and who gets to be a baker, are only tested.
 
 ### Proved of particular calls
-- **Placing.** A waiting or placed request is given any quarter hour that has heat and space, and is no sooner than the longer of its rising time and 10 minutes from now, unless the day is called off or the baker's screen is behind. It gets just that slot, and no other request changes. A refused move changes nothing. That other fair calls are accepted is only tested.
-- **When to shape and arrive.** The list of steps behind a neighbor's page and mail has them shape one rising time before the bake goes in, and arrive 10 minutes before, and is in order of time. Writing those on the bakery's clock, and sending the mail, are only tested.
+- **Placing.** A waiting or placed request is given any quarter hour that has heat and space, gives it its whole rise and is at least 10 minutes off. That's unless the day is called off, its neighbor is disabled, or the baker's screen is behind or lacks a warning that's due. It gets just that slot, and no other request changes. A refused move changes nothing. That other fair calls are accepted is only tested.
+- **When to shape and arrive.** The list of steps behind a neighbor's page and mail has them shape one rising time before the bake goes in, and arrive 10 minutes before, and is in order of time. Given that a dough is shaped, it has that time as done, and no step to shape it. Writing those on the bakery's clock, and sending the mail, are only tested.
+- **Disabling.** The step that declines a neighbor's requests gives the note to each that's waiting on a day that isn't over, or is placed for a time that hasn't come, and changes no other request. That disabling takes this step, shows the count first and sends no mail is only tested.
 - **What lights up.** The baker's screen counts every placed tin on its board. Its search finds just the starts that pass the server's check of a slot, and grouping them into stretches loses none. Filling the board, joining those parts up and drawing them are only tested.
 - **Privacy.** What a neighbor is told when they read, make, change or withdraw a request doesn't depend on anyone else's requests, even if it's a refusal, and nor does what those calls save in their own. Their list has all of their own and no others. The compiler also checks that a request is opened only for its own neighbor, for a baker, by the rules and by the mail job. The other bakes that a mail lists are all one neighbor's. These don't cover the list's order or a repeat in it, other routes, the rest of a mail or who gets it, how long a reply takes, or what the baker's calls copy into a public day.
 
 The proofs take Stet's word for its store, and say nothing of a call that panics.
 
 ### Checked as it runs
-Every save is also checked for heat, space, time, overlapping days, who made it, and that a day that's called off stays so. A new release doesn't start on rows that lack heat or space or have overlapping days, and those checks are proved to be enough. That only the baker sets someone else's name is checked on every save, and not proved.
+Every save is also checked for heat, space, time, overlapping days, who made it, that a disabled neighbor is given nothing, and that a day that's called off stays so. A new release doesn't start on rows that lack heat or space or have overlapping days, and those checks are proved to be enough. That only the baker sets someone else's name is checked on every save, and not proved.
 
 ### Only tested
-- **Whole afternoons.** Generated ones, with three neighbors, are played against a plain model. The server has to accept and refuse the same calls, each neighbor's list and mail have to match, each mail has to give all of its reader's slots, and their dough has to have risen.
-- **The rest of privacy.** Scenes are played with and without another's request, and all the replies to a neighbor and a visitor are compared. They hide a placing, a decline and its note, a withdrawal, and a move and a change of the day that the hidden bake stops. The last three also check that the neighbor gets no mail of it. A neighbor can still guess at how busy the oven is from what the baker decides and writes.
+- **Whole afternoons.** Generated ones, with three neighbors, are played against a plain model. The server has to accept and refuse the same calls, each neighbor's list and mail have to match, each mail has to give all of its reader's slots and say which doughs are shaped or will rise longer, and their dough has to have risen. Neighbors are disabled and enabled along the way.
+- **The baker's warnings.** In those afternoons the server has to insist on just the warnings that the model gives. Generated decisions on her screen have to show just those too.
+- **The rest of privacy.** Scenes are played with and without another's request, and all the replies to a neighbor and a visitor are compared. They hide a placing, a decline and its note, a withdrawal, and a move and a change of the day that the hidden bake stops. The last three also check that the neighbor gets no mail of it. Others hide a neighbor's email address. A neighbor can still guess at how busy the oven is from what the baker decides and writes.
 - **Unsent requests.** Generated entries are interrupted by reloads, links and signing in, and just what was entered has to be saved.
 - **A flooded day.** slow/crowded_day.py puts 8,000 requests on one day of the built server, and the calls about it have to take under a second each. The gate doesn't run that, and only checks that the rules on saving stay quick when 2,000 are called off.
 - **Everything else:** the screens, accounts, the limit of 10 requests, and the deadlines for changing or withdrawing one. The scenes include stale screens, two people at once, lost replies and crashes. Mail has only been sent to stand-ins for a relay.
 
 ## Where things are
 - NOTES.md has the rules, in words.
-- share/ has what both sides use: the curve in oven.stet, whether a bake fits in plan.stet, which slots are open in slots.stet, and what a neighbor does when in steps.stet.
-- src/ is the server. state.stet and rules.stet have the data and its rules, access.stet says who sees a request, requests.stet is the neighbor's side, and yard.stet is the baker's.
+- share/ has what both sides use: the curve in oven.stet, whether a bake fits in plan.stet, which slots are open in slots.stet, what a neighbor does when in steps.stet, and what the baker is warned of in cautions.stet.
+- src/ is the server. state.stet and rules.stet have the data and its rules, access.stet says who sees a request, requests.stet is the neighbor's side, and yard.stet, replanning.stet and disabling.stet are the baker's.
 - src/promises.stet says what's proved of the saved rows, and src/privacy.stet has the proofs of privacy.
 - site/ is the page, which starts in site/src/app.stet.
 - `stet test` runs the .tests files. After changing a saved type, run `stet accept`.
