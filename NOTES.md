@@ -1,7 +1,8 @@
 # Notes
 
 ## Open questions
-There are none.
+- Is a proposal "different" if only its warnings, or the bakes that would stay at risk, have changed? For now it is, since she was shown those too. A change in how hot or cool such a bake will get doesn't count.
+- Once a day's readings are all taken back, may its time change while a placed bake lacks its heat? For now it may not, as before, since a shift gives every bake a new time. She moves that bake or puts it back first.
 
 ## Rules that always hold
 Who may see and do what:
@@ -9,11 +10,14 @@ Who may see and do what:
 - A neighbor asks for room, and sees, changes and withdraws only their own requests. They learn nothing of anyone else's requests or address, or of how full the oven is.
 - Only the baker sees everyone's requests, and only she places, moves or declines one.
 - Only the baker adds, changes or calls off an oven day.
+- Only the baker gives or takes back a thermometer reading, and that never changes anyone's request.
 - No request of a disabled neighbor can be placed, moved or put back to waiting.
 - Nobody asks from someone else's account, and the baker can't rewrite what a neighbor asked for.
 
 The oven:
-- A bake is accepted only if the heat suits it for its whole stay.
+- A bake is given a slot only if it has space, time and suitable heat for its whole stay, by the corrected curve at that moment.
+- Nothing but a reading, or taking one back, ever puts a bake at risk.
+- A replan saves exactly the moves that the baker saw, or none.
 - The hearth never holds more tins than it has room for, at any minute.
 - A refused move leaves the old slot standing.
 - Nobody is given a slot that has passed.
@@ -39,9 +43,23 @@ The oven:
 - The neighbor's page and mail show when a dough was shaped, as done. If it will rise for longer than was asked, they say by how much, and to keep it cool, until its minute for going in is over.
 - A picked request shows its neighbor's email address beside the name, since anyone can join under any name. Only bakers see it.
 - Declining takes a note. The baker can move, decline or reopen a request until the day closes.
-- A day can be added up to a year ahead. Its date can't change, but its time, heat, hours and note can. A new time moves every placed bake by as much. A change is refused if a placed bake, even one that's done, would lose its heat or couldn't make its new time.
+- A day can be added up to a year ahead. Its date can't change, but its time, heat, hours and note can. A new time moves every placed bake by as much. While it has readings, its time and heat can't change. A change of either is refused if a placed bake, even one that's done, wouldn't have its heat or couldn't make its new time. A change of only its hours or note is never refused for heat, but every placed bake has to be out by closing.
 - The baker's list has every coming day, and the last 8 that are over.
 - Calling a day off is final. It declines every open request with the baker's note, apart from the bakes that have come out.
 - Disabling someone asks first, and says how many requests it will decline. It declines all of theirs that are waiting or placed on days that aren't over, with the note "Your account was disabled.", and sends no mail. A bake whose time to go in has come is left. It also declines any that arrive while the question is open, so that nobody can put off being disabled by asking again.
 - The board marks a disabled neighbor's requests. Each can be declined, and a shift of the day still takes it along. Enabling them brings nothing back, but the baker can then reopen a request.
 - A neighbor is emailed when their bake is placed, moved, declined or put back to waiting, unless the day is over or they're disabled by then. Each mail has all the slots that they hold on that day. The baker gets no mail, and sees requests arrive on her screen.
+
+Readings:
+- From opening until closing, unless the day is called off, the baker can enter a reading, in whole degrees from 30 to 350. It's for the minute in which the server gets it, and replaces any other of that minute. It may be hotter than expected.
+- During those hours she can take back the latest, repeatedly. Her screen asks first, and nothing is taken back if there's a newer one that it hadn't shown. A reading that was replaced doesn't come back.
+- From a reading until the next, the oven cools as if it had opened at that minute with that heat. Earlier minutes keep their heat. Everything that shows or checks heat goes by this corrected curve, for visitors and neighbors too. Only the baker's chart marks the readings, with the original curve faint behind.
+- A reading, or taking one back, is never refused because of a bake, and sends no mail.
+
+Bakes at risk:
+- A placed bake that isn't out yet is at risk if the heat is outside its range at any minute of its stay from now on, including the minute that it comes out. It keeps its slot and its tins, and can be moved, declined or put back as usual.
+- The board lists these first, and marks them on the hearth. Each says too hot or too cool, with the worst heat that's still to come. One that's both says too hot, since that comes first.
+- Its neighbor's page says that the oven is running hotter or cooler than suits it, and, until its time to go in, that the baker may move it.
+- Replan proposes moves for the bakes at risk whose time to go in hasn't come. Of those that have a lit start, it takes the one with the earliest slot, or the first asked on a tie, and gives it the lit start nearest its slot. It repeats that on the resulting board, until none can move. No other bake moves, and a disabled neighbor's has no lit start.
+- She sees each move's old and new time, the usual warnings, and the bakes that would stay at risk. That holds still while she reads it. Confirming saves all the moves together, and each is mailed as usual. If the proposal would be different by then, nothing is saved, and she sees the new one.
+- Placed bakes are numbered in the order that they go in, on the hearth and in the lists. A block that's too narrow for its name has just its number.
