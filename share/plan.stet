@@ -1,7 +1,7 @@
 // Which bakes are in the oven when, and whether another fits. The server decides with these
 // functions, and the baker's screen lights up its stretches with the same ones.
 import json { Json }
-import ./oven { Oven, hearth_tins, only_cools }
+import ./oven { Oven, hearth_tins }
 
 pub type Tins = Int where 1 <= it <= hearth_tins, "The hearth takes 1 to 12 tins."
 pub type Degrees = Int where 50 <= it <= 350, "Enter a heat from 50 to 350 °C."
@@ -49,7 +49,7 @@ pub fn Plan.placing(self, stay: Stay) -> Plan {
   changed
 }
 
-// `too_hot` has the heat as the bake goes in, and `too_cool` as it comes out.
+// `too_hot` and `too_cool` have the worst heat of the stay.
 pub type Misfit = past_closing | too_hot(Int) | too_cool(Int) | crowded(minute: Int)
 
 // Says why a bake can't join this plan, or gives none if it can.
@@ -70,14 +70,9 @@ fn heat_misfit(oven: Oven, needs: Needs, start: Start) -> Misfit? {
 
   end = start + needs.bake_minutes
   if end > oven.closing() { return :past_closing }
-  (going_in, coming_out) = (oven.heat_at(start), oven.heat_at(end))
-  prove every minute in start..=end { coming_out <= oven.heat_at(minute) <= going_in } by {
-    only_cools(oven, start, minute)
-    only_cools(oven, minute, end)
-  }
-
-  if going_in > needs.heat.hottest { return :too_hot(going_in) }
-  if coming_out < needs.heat.coolest { return :too_cool(coming_out) }
+  (coolest, hottest) = oven.extremes(start, end)
+  if hottest > needs.heat.hottest { return :too_hot(hottest) }
+  if coolest < needs.heat.coolest { return :too_cool(coolest) }
   none
 }
 

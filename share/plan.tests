@@ -1,3 +1,5 @@
+import ./oven { measured }
+
 // On the hour, this oven is at 260, 225, 196, 171, 149, 131, 115, 101 and 89 °C.
 pub const usual_oven = Oven { start_heat: 260, hours: 8 }
 
@@ -15,6 +17,14 @@ test "the heat has to suit a bake both going in and coming out, to the degree" {
   expect empty.misfit(needs(1, 196, 225, 60), 60) is none
   expect empty.misfit(needs(1, 196, 224, 60), 60) == :too_hot(225)
   expect empty.misfit(needs(1, 197, 225, 60), 60) == :too_cool(196)
+}
+
+test "the heat has to suit a bake on both sides of a reading in the middle of its stay" {
+  // From 1:00 to 2:00 this goes from 260 down to 243, up to 300, and down to 280.
+  empty = Plan { oven: measured([(30, 300)]) }
+  expect empty.misfit(needs(1, 243, 300, 60), 0) is none
+  expect empty.misfit(needs(1, 243, 299, 60), 0) == :too_hot(300)
+  expect empty.misfit(needs(1, 244, 300, 60), 0) == :too_cool(243)
 }
 
 test "a bake has to be out by closing" {

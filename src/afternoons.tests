@@ -6,7 +6,7 @@ import server/scenarios { Checkpoint, TestClient, checkpoint, kill, last_as_repl
 import ../share/bake { Bake, Status }
 import ../share/cautions { Caution }
 import ../share/oven { Oven }
-import ../share/plan { Needs, Tins, needs }
+import ../share/plan { Needs, Tins, needs, usual_oven }
 import ./account { joined, signed_in }
 import ./afternoon_model { Afternoon, Ask }
 import ./days { add_day, setup }
@@ -76,7 +76,7 @@ fn Scene.new(tins: [Tins]) -> Scene {
     Ask { id: ask_for(neighbors[i % 3], day, bake), neighbor: i % 3, bake }
   })
 
-  model = Afternoon { now: 9 * 60, opens: 13 * 60, oven: setup().oven, asks }
+  model = Afternoon { now: 9 * 60, opens: 13 * 60, oven: usual_oven, asks }
   Scene { baker, neighbors, day, model, shaped_at: List.filled_by(6, _ => none) }
 }
 

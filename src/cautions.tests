@@ -2,10 +2,10 @@
 import test_tabs { BrowserTab, css }
 import server/scenarios { wait }
 import ../share/bake { Bake, Status }
+import ../share/oven { Oven }
 import ../share/plan { needs }
 import ./afternoon_model { Afternoon, Ask }
 import ./afternoons { in_words, time_of_day }
-import ./days { setup }
 import ./disabling { rye }
 import ./main { play }
 import ./requests { ask_for, my }
@@ -199,7 +199,8 @@ test "whenever she decides, her screen first gives just the warnings that a plai
     ]
 
     monday.baker.send(placing(monday.baker, monday.day, asks[1].id, 15))
-    var model = Afternoon { now: 9 * 60, opens: 13 * 60, oven: setup(hours: 6).oven, asks }
+    oven = Oven { start_heat: 260, hours: 6 }
+    var model = Afternoon { now: 9 * 60, opens: 13 * 60, oven, asks }
     for (edge, decision) in steps {
       wait_for_edge(edit model, edge)
       if decide_on_screen(monday, model, decision) is some(after) { model = after }

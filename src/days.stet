@@ -6,14 +6,15 @@ import zone { LocalTime, Zone }
 import server/backend { Now, Staff, Tx }
 import ../share/bake { Note }
 import ../share/opening { Opening }
-import ../share/oven { Oven }
+import ../share/oven { Hours, Oven, StartHeat }
 import ./state { OvenDay, State }
 
 // An oven day as the page gets it.
 pub data Day { key id: Text, opening: Opening, oven: Oven, note: Text, is_called_off: Bool }
 
-// What the baker says about a day, apart from its date.
-pub data Setup { opens: time.TimeOfDay, oven: Oven, note: Note }
+// What the baker says about a day, apart from its date and its readings.
+pub data Setup { opens: time.TimeOfDay, oven: Firing, note: Note }
+pub data Firing { start_heat: StartHeat, hours: Hours }
 
 pub fn shown(id: Str, day: OvenDay) -> Day {
   Day { id, opening: day.opening, oven: day.oven, note: day.note, is_called_off: day.is_called_off }
@@ -49,7 +50,7 @@ export mutation add(
   id = tx.new_id()
   day = OvenDay {
     opening: opening_on(date, setup.opens, zone_name),
-    oven: setup.oven,
+    oven: Oven { start_heat: setup.oven.start_heat, hours: setup.oven.hours },
     note: setup.note,
   }
 
@@ -70,13 +71,15 @@ pub fn check_timing(db: State, id: Str, day: OvenDay, now: Moment) {
 }
 
 pub fn setup_of(day: OvenDay) -> Setup {
-  Setup { opens: local_opening(day).time, oven: day.oven, note: day.note }
+  oven = Firing { start_heat: day.oven.start_heat, hours: day.oven.hours }
+  Setup { opens: local_opening(day).time, oven, note: day.note }
 }
 
 // The date stays, since that's what the neighbors asked for.
 pub fn with_setup(day: OvenDay, setup: Setup) -> OvenDay {
   opening = opening_on(local_opening(day).date, setup.opens, day.opening.zone)
-  OvenDay { ..day, opening, oven: setup.oven, note: setup.note }
+  oven = Oven { ..day.oven, start_heat: setup.oven.start_heat, hours: setup.oven.hours }
+  OvenDay { ..day, opening, oven, note: setup.note }
 }
 
 pub fn zone_of(day: OvenDay) -> Zone {

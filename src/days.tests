@@ -12,7 +12,7 @@ pub fn march(day: Int) -> time.Date { time.Date.of(2027, 3, day) else panic("no 
 pub fn setup(opens: Str = "13:00", start_heat: Int = 260, hours: Int = 8) -> Setup {
   Setup {
     opens: time.TimeOfDay.parse(opens) else panic("no such time"),
-    oven: Oven { start_heat, hours },
+    oven: Firing { start_heat, hours },
     note: "",
   }
 }

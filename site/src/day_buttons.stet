@@ -54,7 +54,7 @@ view DayEditor(board: Board, on.close) {
       <p>
         "Running late? Change the time, and every placed bake moves with it. Their neighbors get an email."
       </p>
-      <DayFields setup={edit @draft}/>
+      <DayFields setup={edit @draft} readings={board.day.oven.readings}/>
       <CautionList board={board} cautions={@cautions else []}/>
       <footer>
         <button type="button" on.click={on.close()}>"Cancel"</button>

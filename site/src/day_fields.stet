@@ -1,9 +1,10 @@
 // The fields that describe an oven day, for adding one and for changing it.
 import editing { Draft }
+import ../../share/oven { Oven, Reading }
 import ../../src/days { Setup }
 import ./layout { Field }
 
-pub view DayFields(edit setup: Draft<Setup>) {
+pub view DayFields(edit setup: Draft<Setup>, readings: List<Reading> = []) {
   <div class="day-fields">
     <Field label="Your loaves are out at" type="time" value={edit @setup.opens} required/>
     <Field
@@ -14,7 +15,8 @@ pub view DayFields(edit setup: Draft<Setup>) {
     />
     <Field label="Hours to lend it" inputmode="numeric" value={edit @setup.oven.hours} required/>
   </div>
-  if @setup.oven.value() is some(oven) {
+  if @setup.oven.value() is some(firing) {
+    oven = Oven { start_heat: firing.start_heat, hours: firing.hours, readings }
     <p class="muted" role="status">
       "By closing it should be down to {oven.heat_at(oven.closing())} °C."
     </p>

@@ -5,8 +5,7 @@ import locale
 import router
 import time
 import widgets/dialog
-import ../../share/oven { Oven }
-import ../../src/days { Setup }
+import ../../src/days { Firing, Setup }
 import ../../src/yard { DaySummary }
 import ./day_fields { DayFields }
 import ./layout { Field, Shell }
@@ -43,7 +42,7 @@ view DayLink(summary: DaySummary, is_over: Bool = false) {
     <div>
       <strong>{wording.date(@day.opening)}</strong>
       <span class="muted">
-        "{wording.span(@day.opening, 0, @day.oven.closing())}, from {@day.oven.start_heat} °C"
+        "{wording.span(@day.opening, 0, @day.oven.closing())}, from {@day.oven.heat_at(0)} °C"
       </span>
     </div>
     <p class="row counts">
@@ -62,7 +61,7 @@ view DayLink(summary: DaySummary, is_over: Bool = false) {
 
 const usual_setup = Setup {
   opens: time.TimeOfDay { hour: 13, minute: 0, second: 0, ms: 0 },
-  oven: Oven { start_heat: 260, hours: 8 },
+  oven: Firing { start_heat: 260, hours: 8 },
   note: "",
 }
 

@@ -23,7 +23,7 @@ pub fn date(opening: Opening) -> Text {
 
 pub fn cooling(day: Day) -> Text {
   (opening, oven) = (day.opening, day.oven)
-  first: Text = "{oven.start_heat} °C at {clock(opening, 0)}"
+  first: Text = "{oven.heat_at(0)} °C at {clock(opening, 0)}"
   "The oven cools from {first} to {oven.heat_at(oven.closing())} °C at {clock(opening, oven.closing())}."
 }
 
