@@ -80,11 +80,20 @@ fn heat_misfit(oven: Oven, needs: Needs, start: Start) -> Misfit? {
 pub fn Plan.is_sound(self) -> Bool {
   claim result == nothing_spoils(self)
 
+  @has_room() and @stays.all(stay => heat_misfit(@oven, stay.needs, stay.start) is none)
+}
+
+// The same, apart from heat, which a reading can take away.
+pub fn Plan.has_room(self) -> Bool {
+  claim result
+    == ((every stay in @stays { stay.start + stay.needs.bake_minutes <= @oven.hours * 60 })
+      and every minute in 0..@oven.hours * 60 { tins_on_hearth(@stays, minute) <= 12 })
+
   for minute in 0..@oven.closing() {
     if @tins_at(minute) > hearth_tins { return false }
   }
 
-  @stays.all(stay => heat_misfit(@oven, stay.needs, stay.start) is none)
+  @stays.all(stay => stay.end() <= @oven.closing())
 }
 
 // ## What's promised, minute by minute

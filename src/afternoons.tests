@@ -14,7 +14,7 @@ import ./main { play }
 import ./people { id_of }
 import ./requests { ask_for }
 import ./yard { seen }
-import ./replanning
+import ./replanning { seen_day }
 
 type Which = Int where 0 <= it <= 5
 type Quarter = Int where 0 <= it <= 12
@@ -194,7 +194,7 @@ fn Scene.change_day(edit self, opens: Int, take oven: Oven) {
 }
 
 fn Scene.call_off(edit self) {
-  shown = Seen.of(@baker.send(Server.yard.board(@day)).day)
+  shown = seen_day(@baker, @day)
   @decide(
     @model.after_calling_off(:declined("No wood.")),
     warned => Server.replanning.call_off(shown, "No wood.", warned: warned),

@@ -47,6 +47,11 @@ export mutation change_day(
   day = days.still_open(db, day_id, tx.now)
   setup = change.over(days.setup_of(day))
   changed = days.with_setup(day, setup)
+  is_refired = changed.is_fired_unlike(day)
+  if is_refired and not day.oven.readings.is_empty() {
+    fail calls.invalid("This day has readings, so its time and starting heat can't change.")
+  }
+
   days.check_timing(db, day_id, changed, tx.now)
 
   plan = access.plan_on(db, baker, day_id, changed)
@@ -71,7 +76,9 @@ export mutation change_day(
       ("Move it or put it back to waiting", "Put it back to waiting")
     }
 
-    if plan.without(stay.id).misfit(stay.needs, stay.start) is some(misfit) {
+    // New hours or a new note take away nobody's heat, though a reading may have.
+    if plan.without(stay.id).misfit(stay.needs, stay.start) is some(misfit)
+        and (is_refired or misfit is :past_closing) {
       fail calls.invalid(
         "{dish} would no longer fit. {yard.explain(:misfit(misfit))} {to_fit} first."
       )
@@ -173,7 +180,8 @@ spec fn is_same_or_fixed(
       and request.fixed_shaping == earlier.shaped_at(day, now))
 }
 
-// Declines every request that's still open, apart from the bakes that have come out.
+// Declines every request that's still open, apart from the bakes that have come out. That doesn't
+// depend on the readings, so `seen` is the day without them.
 export mutation call_off(
   baker: Staff,
   edit db: State,
@@ -184,7 +192,7 @@ export mutation call_off(
 ) {
   day_id = seen.value.id
   day = days.still_open(db, day_id, tx.now)
-  seen.check_unchanged(days.shown(day_id, day))
+  seen.check_unchanged(days.shown(day_id, OvenDay { ..day, oven: day.oven.uncorrected() }))
   (placed, minute) = (access.plan_on(db, baker, day_id, day).stays, day.opening.minute_of(tx.now))
   yard.check_warned(warned, placed.flat_map(held => cautions.for_calling_off(held, minute)))
   decline_the_rest(edit db, edit tx, baker, day_id, day, reason)

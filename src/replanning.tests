@@ -22,7 +22,12 @@ pub fn changing(baker: TestClient, day_id: Str, to: Setup) -> ExportCall<Setup> 
 }
 
 pub fn calling_off(baker: TestClient, day_id: Str) -> ExportCall<()> {
-  Server.replanning.call_off(Seen.of(baker.send(Server.yard.board(day_id)).day), "No wood.")
+  Server.replanning.call_off(seen_day(baker, day_id), "No wood.")
+}
+
+pub fn seen_day(baker: TestClient, day_id: Str) -> Seen<Day> {
+  day = baker.send(Server.yard.board(day_id)).day
+  Seen.of(Day { ..day, oven: day.oven.uncorrected() })
 }
 
 test "when the baker runs late, every bake moves with the heat" with test_tabs {

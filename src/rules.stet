@@ -105,12 +105,23 @@ pub fn shaped_at(db: State, id: Str, day: OvenDay, now: Moment) -> Moment? {
   opened(try db.requests.get(id)).shaped_at(day, now)
 }
 
-// When a day is moved, everyone can still make their slot. When it's called off, nobody is left
-// holding one.
+// Giving a reading, or taking one back, is a change of its own.
+pub fn readings_stand_alone(before: State, after: State) -> Bool {
+  after.days.all_changes(before.days, (_, old_day, new_day) => {
+    (some(earlier), some(day)) = (old_day, new_day) else return true
+    earlier.oven.readings == day.oven.readings
+  }) or after.requests.all_changes(before.requests, (_, _, _) => false)
+}
+
+// A day with a new time or heat has no readings, and everyone has their heat and can still make
+// their slot. When it's called off, nobody is left holding one.
 pub fn day_changes_are_fair(before: State, after: State, now: Moment) -> Bool {
   after.days.all_changes(before.days, (id, old_day, new_day) => {
     (some(earlier), some(day)) = (old_day, new_day) else return true
-    plan_on(after, id, day).stays.all(stay => {
+    plan = plan_on(after, id, day)
+    is_measured = not (earlier.oven.readings.is_empty() and day.oven.readings.is_empty())
+    if day.is_fired_unlike(earlier) and (is_measured or not plan.is_sound()) { return false }
+    plan.stays.all(stay => {
       slots.can_follow(
         stay,
         shaped_at(before, stay.id, earlier, now),
@@ -122,14 +133,14 @@ pub fn day_changes_are_fair(before: State, after: State, now: Moment) -> Bool {
   })
 }
 
-// This looks at the whole of each plan that has changed. So it also covers a change to the oven,
+// This looks at the whole of each plan that has changed. So it also covers a change of the hours,
 // and two slots that are given at once.
-pub fn plans_are_sound(before: State, after: State) -> Bool {
+pub fn plans_have_room(before: State, after: State) -> Bool {
   // A start goes from no rows to the stored ones.
   claim if result and before.days.contents().size() == 0 { promises.all_bakes_fit(after) }
 
-  if before.days.size() == 0 { return all_plans_are_sound(after) }
-  changed_days(before, after).all(day_id => has_sound_plan(after, day_id))
+  if before.days.size() == 0 { return all_plans_have_room(after) }
+  changed_days(before, after).all(day_id => has_room_on(after, day_id))
 }
 
 // Each comes once, since calling a day off changes all of its requests together.
@@ -149,11 +160,11 @@ fn changed_days(before: State, after: State) -> Set<Text> {
 }
 
 // For the rows that a server starts on.
-fn all_plans_are_sound(db: State) -> Bool {
+fn all_plans_have_room(db: State) -> Bool {
   claim if result { promises.all_bakes_fit(db) }
 
   for day_id in db.days.all().keys() {
-    if not has_sound_plan(db, day_id) { return false }
+    if not has_room_on(db, day_id) { return false }
   }
 
   for stored in db.requests.all().values() {
@@ -164,11 +175,11 @@ fn all_plans_are_sound(db: State) -> Bool {
   true
 }
 
-fn has_sound_plan(db: State, day_id: Str) -> Bool {
+fn has_room_on(db: State, day_id: Str) -> Bool {
   claim if result { counting.day_fits(db, day_id) }
 
   day = db.days.get(day_id) else return false
-  plan_on(db, day_id, day).is_sound()
+  plan_on(db, day_id, day).has_room()
 }
 
 pub fn days_are_apart(before: State, after: State) -> Bool {

@@ -27,6 +27,11 @@ pub fn OvenDay.overlaps(self, other: OvenDay) -> Bool {
     and other.opening.at < @closes_at()
 }
 
+// Whether its bakes would get another time or starting heat than they have on the other day.
+pub fn OvenDay.is_fired_unlike(self, other: OvenDay) -> Bool {
+  @opening != other.opening or @oven.start_heat != other.oven.start_heat
+}
+
 pub data DayIndexes { closes_at: store.Index<Moment> }
 
 pub DayIndexes is store.Indexes<Text, OvenDay> {
@@ -185,6 +190,10 @@ pub State is saved_state.Stored {
     kept_slots = tx.keeps_rule("a slot that's given has heat, space and time", slots_were_open)
     proved require kept_slots
 
+    stand_alone = rules.readings_stand_alone(before, after)
+    kept_alone = tx.keeps_rule("a reading changes no request", stand_alone)
+    proved require kept_alone
+
     are_fair = rules.day_changes_are_fair(before, after, tx.now)
     tx.guard_rule("a changed day leaves nobody with a slot that they can't use", are_fair)
 
@@ -207,7 +216,8 @@ pub State is saved_state.Stored {
   // These hold of all the rows, and a new release tests them on the rows that it starts with. Their
   // claims say that those rows then keep the promises, which `rules` carries forward.
   fn invariants(before: State, after: State, edit checks: saved_state.Checks) {
-    checks.guard_rule("every placed bake has heat and space", rules.plans_are_sound(before, after))
+    have_room = rules.plans_have_room(before, after)
+    checks.guard_rule("every placed bake has space, and is out by closing", have_room)
     checks.guard_rule("two oven days never overlap", rules.days_are_apart(before, after))
   }
 }

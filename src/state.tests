@@ -1,6 +1,7 @@
 // These tests break each rule on purpose. The mutations never do, so nothing else would notice if a
 // rule were weakened or removed.
 import tasks
+import ../share/oven { measured }
 import ../share/plan { needs }
 
 fn day_at(hour: Int) -> OvenDay {
@@ -114,7 +115,43 @@ test "a slot that's given has heat, space and time" {
   expect not is_allowed("baker", hour: 14, current => current.requests.put("rye", at_three))
 }
 
-test "every placed bake has heat and space" {
+// This leaves Bo's buns too cool.
+fn cooled_monday() -> OvenDay { OvenDay { ..day_at(13), oven: measured([(30, 150)]) } }
+
+test "only the baker gives a reading, and it changes no request" {
+  expect is_allowed("baker", current => current.days.put("monday", cooled_monday()))
+  expect not is_allowed("bo", current => current.days.put("monday", cooled_monday()))
+  expect not is_allowed("baker", current => {
+    current.days.put("monday", cooled_monday())
+    current.requests.put("buns", request_by("bo", each(Status.waiting, Status.placed(120))))
+  })
+}
+
+test "after a reading, a slot goes by it, and the day keeps its time and starting heat" {
+  day = OvenDay { ..day_at(13), oven: measured([(0, 245)]) }
+  var before = sample_state()
+  before.days.put("monday", day)
+  (changed, start, is_fine) = each<(OvenDay, Int?, Bool)>(
+    (day, 150, true),
+    (day, 180, false),
+    (OvenDay { ..day, oven: Oven { ..day.oven, hours: 9 }, note: "Rain" }, none, true),
+    (OvenDay { ..day, oven: Oven { ..day.oven, start_heat: 250 } }, none, false),
+    (OvenDay { ..day, opening: day_at(14).opening }, none, false),
+    (day_at(14), none, false),
+  )
+
+  var after = copy before
+  after.days.put("monday", changed)
+  if start is some(minute) {
+    after.requests.put("rye", request_by("ann", :placed(minute)))
+  }
+
+  var tx = saved_state.fake_tx("baker", Moment.epoch(), Role.baker.rank())
+  saved_state.run_rules(before, after, edit tx)
+  expect (tx.broken_rule is none) == is_fine
+}
+
+test "no change but a reading leaves a placed bake without heat or space" {
   // Either of these would fit by itself.
   expect not is_allowed("baker", current => {
     current.requests.put("rye", request_by("ann", :placed(180)))
@@ -130,18 +167,19 @@ test "every placed bake has heat and space" {
   expect not may_put("ann", "new", request_by("ann", day_id: "tuesday"))
 }
 
-test "a server doesn't start on rows in which a bake lacks heat, space or a day" {
+test "a server doesn't start on rows in which a bake lacks space or a day, or is in at closing" {
   var rows = sample_state()
-  expect rules.plans_are_sound(State {}, rows)
+  rows.days.put("monday", each(day_at(13), cooled_monday()))
+  expect rules.plans_have_room(State {}, rows)
   rows.requests.put(
     "rye",
     each(
-      request_by("ann", :placed(0)),
+      request_by("ann", :placed(435)),
       request_by("ann", :placed(105)),
       request_by("ann", day_id: "tuesday"),
     ),
   )
-  expect not rules.plans_are_sound(State {}, rows)
+  expect not rules.plans_have_room(State {}, rows)
 }
 
 test "a server doesn't start on days that overlap" {

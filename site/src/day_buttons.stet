@@ -2,6 +2,7 @@
 import calls
 import editing { Draft }
 import widgets/dialog
+import ../../src/days { Day }
 import ../../src/replanning
 import ../../src/yard { Board }
 import ./board_rules
@@ -10,7 +11,7 @@ import ./day_fields { DayFields }
 import ./note_dialog { NoteDialog }
 
 pub view DayButtons(board: Board) {
-  live decision = calls.deciding_on(board.day)
+  live decision = calls.deciding_on(Day { ..board.day, oven: board.day.oven.uncorrected() })
   live cautions = board_rules.call_off_cautions(board)
   var is_changing = false
   var is_calling_off = false
@@ -52,7 +53,11 @@ view DayEditor(board: Board, on.close) {
     >
       <h2>"Change the day"</h2>
       <p>
-        "Running late? Change the time, and every placed bake moves with it. Their neighbors get an email."
+        if board.day.oven.readings.is_empty() {
+          "Running late? Change the time, and every placed bake moves with it. Their neighbors get an email."
+        } else {
+          "While the day has readings, you can only change its hours and its note."
+        }
       </p>
       <DayFields setup={edit @draft} readings={board.day.oven.readings}/>
       <CautionList board={board} cautions={@cautions else []}/>

@@ -1,0 +1,26 @@
+// The baker's thermometer readings, which correct a day's curve. Nothing here looks at a request.
+import calls { Seen }
+import server/backend { Now, Staff }
+import ../share/oven { MeasuredHeat, Oven, Reading }
+import ./days
+import ./state { OvenDay, State }
+
+export mutation give(_: Staff, edit db: State, now: Now, day_id: Text, heat: MeasuredHeat) {
+  day = under_way(db, day_id, now)
+  reading = Reading { minute: day.opening.minute_of(now), heat }
+  db.days.put(day_id, OvenDay { ..day, oven: day.oven.with_reading(reading) })
+}
+
+// `seen` is the latest reading on her screen.
+export mutation take_back(_: Staff, edit db: State, now: Now, day_id: Text, seen: Seen<Reading>) {
+  var day = under_way(db, day_id, now)
+  latest = day.oven.readings.pop() else fail calls.invalid("There's no reading to take back.")
+  seen.check_unchanged(latest)
+  db.days.put(day_id, day)
+}
+
+fn under_way(db: State, day_id: Str, now: Moment) -> OvenDay {
+  day = days.still_open(db, day_id, now)
+  if now < day.opening.at { fail calls.invalid("The oven hasn't opened yet.") }
+  day
+}

@@ -1,0 +1,191 @@
+// Giving readings and taking them back.
+import calls { ExportCall }
+import tasks
+import server/scenarios { TestClient, anonymous, checkpoint, kill, start, wait }
+import ../share/bake { Bake }
+import ../share/plan { Needs, needs }
+import ./account { joined, signed_in }
+import ./days { Setup, add_day, refusal, setup }
+import ./main { play }
+import ./people { invited }
+import ./replanning { calling_off, changing }
+import ./requests { ask_for }
+import ./shaping { wait_until }
+import ./yard { Board, placing }
+
+with scenarios
+
+// A day that opens at 1 PM and 260 °C, for 8 hours.
+pub data Bakery { baker: TestClient, ann: TestClient, bo: TestClient, day: Text }
+
+pub fn empty_monday() -> Bakery {
+  baker = signed_in("baker")
+  Bakery { baker, ann: joined("ann"), bo: joined("bo"), day: add_day(baker) }
+}
+
+pub fn usual_monday() -> Bakery {
+  monday = empty_monday()
+  monday.place(monday.ann, "Rye", needs(8, 200, 250, 45, rise: 120), 30)
+  monday.place(monday.bo, "Buns", needs(3, 180, 220, 20, rise: 60), 75)
+  monday.place(monday.ann, "Stew", needs(2, 100, 165, 150), 240)
+  monday.place(monday.bo, "Meringues", needs(4, 90, 120, 90), 360)
+  monday
+}
+
+pub fn Bakery.place(self, neighbor: TestClient, dish: Str, wanted: Needs, minute: Int) {
+  id = ask_for(neighbor, @day, Bake { dish, needs: wanted, note: "" })
+  @baker.send(placing(@baker, @day, id, minute))
+}
+
+pub fn Bakery.board(self) -> Board { @baker.send(Server.yard.board(@day)) }
+
+pub fn Bakery.read_at(self, time_of_day: Duration, heat: Int) {
+  wait_until(time_of_day)
+  @baker.send(Server.readings.give(@day, heat))
+}
+
+pub fn taking_back(baker: TestClient, day_id: Str) -> ExportCall<()> {
+  latest = baker.send(Server.yard.board(day_id)).day.oven.readings.last()
+  Server.readings.take_back(day_id, Seen.of(latest else Reading { minute: 0, heat: 100 }))
+}
+
+fn Bakery.readings(self) -> List<(Int, Int)> {
+  @board().day.oven.readings.map(it => (Int(it.minute), Int(it.heat)))
+}
+
+test "a reading corrects the curve for everyone, changes no request and sends no mail" {
+  play(() => {
+    monday = usual_monday()
+    wait_until(15h)
+    (entries, since) = (monday.board().entries, checkpoint())
+    monday.read_at(15h, 170)
+    if each(false, true) {
+      kill()
+      start([])
+    }
+
+    oven = anonymous().send(Server.days.upcoming())[0].oven
+    expect [60, 120, 180, 480].map(it => oven.heat_at(it)) == [225, 170, 148, 79]
+    expect monday.board().entries == entries
+    asking = Server.requests.ask(monday.day, Bake {
+      dish: "Scones",
+      needs: needs(1, 175, 200, 20),
+      note: "",
+    })
+
+    expect refusal(monday.ann, asking).starts_with("The oven won't stay in that heat")
+
+    monday.baker.send(taking_back(monday.baker, monday.day))
+    expect monday.board().day.oven.heat_at(120) == 196 and monday.board().entries == entries
+    expect refusal(monday.ann, asking) == ""
+    wait(20s)
+    expect since.outgoing_calls("MAIL *").is_empty()
+  })
+}
+
+test "a reading replaces another of its minute, and the latest can be taken back repeatedly" {
+  play(() => {
+    monday = empty_monday()
+    for (time, heat) in [(13h, 30), (14h, 155), (14h + 59s, 255), (20h + 59m, 350)] {
+      monday.read_at(time, heat)
+    }
+
+    expect monday.readings() == [(0, 30), (60, 255), (479, 350)]
+    behind = taking_back(monday.baker, monday.day)
+    monday.baker.send(behind)
+    expect monday.baker.send(behind) fails e and e.code == "changed_elsewhere"
+    expect monday.readings() == [(0, 30), (60, 255)]
+    for _ in 0..2 { monday.baker.send(taking_back(monday.baker, monday.day)) }
+    expect refusal(monday.baker, behind) == "There's no reading to take back."
+  })
+}
+
+test "readings are only given and taken back while the oven is open" {
+  play(() => {
+    monday = empty_monday()
+    (time, is_called_off, why) = each(
+      (12h + 59m + 50s, false, "The oven hasn't opened yet."),
+      (21h, false, "That oven day is over."),
+      (15h, true, "That oven day has been called off."),
+    )
+
+    calling = calling_off(monday.baker, monday.day)
+    if time > 14h { monday.read_at(14h, 200) }
+    if is_called_off { monday.baker.send(calling) }
+    wait_until(time)
+    before = monday.board()
+    for call in [Server.readings.give(monday.day, 170), taking_back(monday.baker, monday.day)] {
+      expect refusal(monday.baker, call) == why
+    }
+
+    expect monday.board() == before
+  })
+}
+
+test "a reading has to be whole degrees from 30 to 350, and has to come from a baker" {
+  play(() => {
+    monday = empty_monday()
+    monday.read_at(14h, 200)
+    for (heat, why) in [("29", "from 30 to 350"), ("351", "from 30 to 350"), ("170.5", "whole")] {
+      body = "\{\"day_id\":\"{monday.day}\",\"heat\":{heat}}"
+      reply = monday.baker.post("/_calls/readings/give", body)
+      expect reply.status() == 400 and reply.body.contains(why)
+    }
+
+    for call in [Server.readings.give(monday.day, 170), taking_back(monday.baker, monday.day)] {
+      expect refusal(monday.ann, call) == "You don't have permission to do that."
+      expect anonymous().send(call) fails e and e.kind is :signed_out
+    }
+
+    expect monday.readings() == [(60, 200)]
+  })
+}
+
+test "while a day has readings, only its hours and its note can change" {
+  play(() => {
+    monday = usual_monday()
+    monday.read_at(15h, 170)
+    fixed = "This day has readings, so its time and starting heat can't change."
+    for (change, why) in [
+      (setup("13:15"), fixed),
+      (setup(start_heat: 250), fixed),
+      (Setup { ..setup(), note: "It's cooling fast." }, ""),
+      (setup(hours: 9), ""),
+      (
+        setup(hours: 7),
+        "Meringues would no longer fit. It wouldn't be out by closing. Move it or put it back to waiting first.",
+      ),
+    ] {
+      expect refusal(monday.baker, changing(monday.baker, monday.day, change)) == why
+    }
+
+    expect monday.board().setup == setup(hours: 9) and monday.readings() == [(120, 170)]
+  })
+}
+
+test "a bake that lost its heat when a reading was taken back stops a shift, but not new hours" {
+  play(() => {
+    monday = empty_monday()
+    monday.read_at(15h, 170)
+    monday.place(monday.bo, "Meringues", needs(4, 90, 120, 90), 315)
+    monday.baker.send(taking_back(monday.baker, monday.day))
+    expect refusal(monday.baker, changing(monday.baker, monday.day, setup(hours: 9))) == ""
+    expect refusal(monday.baker, changing(monday.baker, monday.day, setup("13:15")))
+      .starts_with("Meringues would no longer fit. The oven would still be at 127 °C")
+    expect refusal(monday.baker, changing(monday.baker, monday.day, setup(start_heat: 240))) == ""
+  })
+}
+
+test "if two bakers take back the latest reading at once, only that one goes" {
+  play(() => {
+    monday = empty_monday()
+    bakers = [copy monday.baker, invited("partner", :baker).0]
+    for (time, heat) in [(14h, 200), (15h, 170)] { monday.read_at(time, heat) }
+    call = taking_back(monday.baker, monday.day)
+    simulate(only: [], () => {
+      statuses = tasks.map_index(2, i => bakers[i].post_call(call).status())
+      expect statuses.count(status => status < 300) == 1 and statuses.all(status => status < 500)
+      expect monday.readings() == [(60, 200)]
+    })
+  })
+}
