@@ -74,7 +74,8 @@ dialog.confirm button { flex: 1 1 auto; min-height: 3.75rem }
 @media (max-width: 40rem) { .board { --plot-height: 6.5rem } }
 @media (min-width: 62rem) {
   .board { grid-template-columns: 19rem minmax(0, 1fr) }
-  .planner { grid-area: 2 / 2; position: sticky; top: 4rem; max-height: calc(100dvh - 4.5rem); overflow-y: auto }
+  .board .lists { order: 1 }
+  .planner { order: 2; position: sticky; top: 4rem; max-height: calc(100dvh - 4.5rem); overflow-y: auto }
 }
 
 .usual-note { justify-content: start; align-content: center; text-align: start; white-space: normal; font-weight: 400 }

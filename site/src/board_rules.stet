@@ -28,6 +28,8 @@ pub fn is_open(board: Board) -> Bool {
   not board.day.is_called_off and board.now < board.day.oven.closing()
 }
 
+pub fn is_under_way(board: Board) -> Bool { 0 <= board.now and is_open(board) }
+
 pub fn may_decline(board: Board, entry: Entry) -> Bool { is_open(board) and entry.status.is_open() }
 
 pub fn may_place(board: Board, entry: Entry) -> Bool {

@@ -5,6 +5,7 @@ import ./day_buttons { DayButtons }
 import ./layout { Shell }
 import ./planner { Planner }
 import ./request_lists { RequestLists }
+import ./thermometer { Thermometer }
 import ./wording
 
 view BoardScreen(id: Text) at "/oven/{id}" in Shell {
@@ -27,6 +28,7 @@ view BoardScreen(id: Text) at "/oven/{id}" in Shell {
       </hgroup>
       if board_rules.is_open(@board) { <DayButtons board={@board}/> }
     </div>
+    if board_rules.is_under_way(@board) { <Thermometer day={@day}/> }
     // The key starts the planner afresh for each request.
     <div class="planner" id="planner" tabindex="-1" on.keydown.escape={@picked = ""}>
       <Planner
@@ -42,7 +44,7 @@ view BoardScreen(id: Text) at "/oven/{id}" in Shell {
 }
 
 fn state_of_oven(board: Board) -> Text {
-  if board.now < 0 or not board_rules.is_open(board) { return "" }
+  if not board_rules.is_under_way(board) { return "" }
   tins = board_rules.plan_of(board).tins_at(board.now)
   " · now about {board.day.oven.heat_at(board.now)} °C, with {wording.tins(tins)} in"
 }

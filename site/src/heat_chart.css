@@ -3,6 +3,8 @@
 .plot { position: relative; height: var(--plot-height, 11rem); border-bottom: 1px solid var(--border) }
 svg { position: absolute; inset: 0; width: 100%; height: 100%; overflow: visible }
 polyline { fill: none; stroke: var(--primary-text); stroke-width: 3; stroke-linecap: round; vector-effect: non-scaling-stroke }
+.original { stroke: var(--muted-foreground); stroke-width: 2; stroke-dasharray: 2 6; opacity: 0.6 }
+.reading { position: absolute; z-index: 1; width: 1rem; height: 1rem; translate: -50% -50%; rotate: 45deg; border: 3px solid var(--foreground); background: var(--card) }
 
 .embers { fill: url(#embers); opacity: 0.5; transition: opacity 0.3s }
 .picked .embers { opacity: 0.12 }

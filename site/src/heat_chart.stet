@@ -1,4 +1,4 @@
-// Draws the oven's expected cooling, and lights up the stretches that suit a bake.
+// Draws the oven's corrected curve, and lights up the stretches that suit a bake.
 import ../../share/oven { Oven }
 import ../../share/plan { Heat }
 import ../../share/slots { Stretch }
@@ -10,21 +10,33 @@ pub fn across(oven: Oven, minute: Int) -> F64 { 100.0 * F64(minute) / F64(oven.c
 
 // How far down the plot a heat is, as a percentage. The top leaves room for the first label.
 fn down(oven: Oven, heat: Int) -> F64 {
-  (top, bottom) = (oven.start_heat + 50, 30)
+  var hottest: Int = oven.start_heat
+  for reading in oven.readings { hottest = max(hottest, reading.heat) }
+  (top, bottom) = (hottest + 50, 30)
   (100.0 * F64(top - heat) / F64(top - bottom)).clamp(0.0, 100.0)
 }
 
-fn curve(oven: Oven, from: Int, to: Int) -> Text {
+// The curve steps at a reading, and bends at each whole hour after that or the opening.
+fn corners(oven: Oven, from: Int, to: Int) -> List<Int> {
   var minutes: List<Int> = [from]
-  for hour in from / 60 + 1..to.ceil_div(60) { minutes.push(hour * 60) }
-  minutes.push(to)
-  minutes
-    .map(it => "{across(oven, it).to_fixed(2)},{down(oven, oven.heat_at(it)).to_fixed(2)}")
+  for minute in from + 1..to {
+    since = oven.readings.last_where(it => it.minute <= minute + 1)?.minute else 0
+    if since == minute + 1 or (minute - since) % 60 == 0 { minutes.push(minute) }
+  }
+
+  minutes + [to]
+}
+
+// `drawn` may be another curve than that of `oven`, which sets the scale.
+fn curve(oven: Oven, drawn: Oven, from: Int, to: Int) -> Text {
+  corners(drawn, from, to)
+    .map(it => "{across(oven, it).to_fixed(2)},{down(oven, drawn.heat_at(it)).to_fixed(2)}")
     .join(" ")
 }
 
 fn area(oven: Oven, from: Int, to: Int) -> Text {
-  "{across(oven, from).to_fixed(2)},100 {curve(oven, from, to)} {across(oven, to).to_fixed(2)},100"
+  top = curve(oven, oven, from, to)
+  "{across(oven, from).to_fixed(2)},100 {top} {across(oven, to).to_fixed(2)},100"
 }
 
 // `heat` is what the bake tolerates, if one is picked. The children go under the curve, on the same
@@ -35,9 +47,11 @@ pub view HeatChart(
   lit: List<Stretch>,
   children: view(),
   is_compact: Bool = false,
+  shows_readings: Bool = false,
   ...figure,
 ) {
   live oven = day.oven
+  live marked = if shows_readings { day.oven.readings } else { [] }
 
   <figure
     role="presentation"
@@ -60,8 +74,22 @@ pub view HeatChart(
         for stretch in lit {
           <polygon class="glow" points={area(@oven, stretch.from, stretch.to)}/>
         }
-        <polyline points={curve(@oven, 0, @oven.closing())}/>
+        if not @marked.is_empty() {
+          <polyline
+            class="original"
+            points={curve(@oven, @oven.uncorrected(), 0, @oven.closing())}
+          />
+        }
+        <polyline points={curve(@oven, @oven, 0, @oven.closing())}/>
       </svg>
+      for reading in @marked {
+        <span
+          class="reading"
+          title={wording.reading(day.opening, reading)}
+          style.left="{across(@oven, reading.minute)}%"
+          style.top="{down(@oven, reading.heat)}%"
+        ></span>
+      }
       for hour in 0..=@oven.hours {
         degrees = @oven.heat_at(hour * 60)
         <span

@@ -40,6 +40,7 @@ pub view Planner(board: Board, picked: Entry?, on.pick: Text, on.close: Text) {
       day={board.day}
       heat={picked?.bake.needs.heat}
       lit={@lit}
+      shows_readings={true}
       on.click={tap_at(event.x / event.width)}
     >
       <Hearth board={board} plan={@drawn} picked={picked?.id else ""} on.pick={on.pick(value)}/>

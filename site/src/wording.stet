@@ -1,6 +1,7 @@
 // Dates, times and amounts, as the screens write them.
 import locale
 import ../../share/opening { Opening }
+import ../../share/oven { Reading }
 import ../../share/plan { Heat, Needs }
 import ../../src/days { Day }
 
@@ -25,6 +26,10 @@ pub fn cooling(day: Day) -> Text {
   (opening, oven) = (day.opening, day.oven)
   first: Text = "{oven.heat_at(0)} °C at {clock(opening, 0)}"
   "The oven cools from {first} to {oven.heat_at(oven.closing())} °C at {clock(opening, oven.closing())}."
+}
+
+pub fn reading(opening: Opening, taken: Reading) -> Text {
+  "{taken.heat} °C at {clock(opening, taken.minute)}"
 }
 
 pub fn length(minutes: Int) -> Text {

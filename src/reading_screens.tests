@@ -1,0 +1,122 @@
+// What the screens show once the baker has read her thermometer.
+import test_tabs { BrowserTab, css, open_tab }
+import server/scenarios { becomes_true, wait }
+import ./main { play }
+import ./readings { Bakery, empty_monday, usual_monday }
+import ./shaping { wait_until }
+
+with scenarios, test_tabs
+
+pub fn open_board(monday: Bakery) -> BrowserTab { monday.baker.open_tab("/oven/{monday.day}") }
+
+pub fn enter(tab: BrowserTab, heat: Str) {
+  tab.type("Thermometer, in °C", heat)
+  tab.click("Save reading")
+}
+
+pub fn take_back(tab: BrowserTab) {
+  tab.click("Take back…")
+  tab.click("Take it back")
+}
+
+const as_expected: List<Text> = [
+  "260°", "225°", "196°", "171°", "149°", "131°", "115°", "101°", "89°",
+]
+
+const corrected: List<Text> = ["260°", "225°", "170°", "148°", "130°", "114°", "101°", "89°", "79°"]
+
+test "she enters a reading, sees it marked over the original curve, and takes it back" {
+  play(() => {
+    monday = usual_monday()
+    wait_until(15h)
+    tab = open_board(monday)
+    original = tab.attribute(css(".plot polyline"), "points")
+    enter(tab, "170")
+    expect tab.texts(css(".degrees")) == corrected and tab.value("Thermometer, in °C") == ""
+    expect tab.texts(css(".latest p")) == ["Latest: 170 °C at 3:00 PM"]
+    expect tab.has_text(css(".heading"), "now about 170 °C")
+    expect tab.attribute(css(".reading"), "style") == "left: 25%; top: 50%;"
+    expect tab.attribute(css(".original"), "points") == original
+
+    tab.click("Change the day")
+    expect tab.is_visible("By closing it should be down to 79 °C.")
+    tab.click("Cancel")
+
+    take_back(tab)
+    expect tab.texts(css(".degrees")) == as_expected
+    expect tab.count(css(".reading, .original, .latest")) == 0
+  })
+}
+
+test "a visitor's form goes by the corrected curve, with no marks" {
+  play(() => {
+    empty_monday().read_at(15h, 170)
+    tab = open_tab("/")
+    expect tab.texts(css(".degrees")).all(label => corrected.has(label))
+    expect tab.attribute(css(".plot"), "aria-label")
+      == "The oven cools from 260 °C at 1:00 PM to 79 °C at 9:00 PM."
+    expect tab.count(css(".reading, .original")) == 0
+  })
+}
+
+test "the curve steps at a reading, and the chart makes room for a hot one" {
+  play(() => {
+    monday = empty_monday()
+    monday.read_at(19h + 30m, 350)
+
+    // The plot runs from 400 °C down to 30. It's 115 at 7:00, 108 at 7:29, 302 at 8:30, and 282
+    // at 9.
+    points = open_board(monday).attribute(css(".plot polyline:not(.original)"), "points") else ""
+    expect points.ends_with(" 75.00,77.03 81.04,78.92 81.25,13.51 93.75,26.49 100.00,31.89")
+  })
+}
+
+test "the thermometer is there from opening until closing, and says what's wrong with a reading" {
+  play(() => {
+    monday = empty_monday()
+    wait_until(12h + 59m + 50s)
+    tab = open_board(monday)
+    expect not tab.is_visible("Save reading")
+    expect becomes_true(15s, () => tab.is_visible("Save reading"))
+    for (typed, why) in [
+      ("29", "Enter whole degrees, from 30 to 350 °C."),
+      ("351", "Enter whole degrees, from 30 to 350 °C."),
+      ("170.5", "Enter a whole number."),
+    ] {
+      enter(tab, typed)
+      expect tab.texts(css(".field-error")) == [why]
+    }
+
+    expect monday.board().day.oven.readings == []
+    tab.close()
+    wait_until(21h)
+    expect not open_board(monday).is_visible("Save reading")
+  })
+}
+
+test "a reading that arrives while she's asked about another isn't taken back in its place" {
+  play(() => {
+    monday = empty_monday()
+    monday.read_at(15h, 170)
+    tab = open_board(monday)
+    tab.click("Take back…")
+    monday.read_at(15h + 1m, 180)
+    wait(5s)
+    tab.click("Take it back")
+    expect monday.board().day.oven.readings.size == 2
+  })
+}
+
+test "another baker's reading doesn't stop her from calling the day off" {
+  play(() => {
+    monday = empty_monday()
+    wait_until(15h)
+    tab = open_board(monday)
+    tab.click("Call off…")
+    monday.read_at(15h + 1m, 60)
+    wait(5s)
+    tab.click("The oven needs mending. Sorry!")
+    tab.click("Call it off")
+    expect tab.is_visible("This day is called off.") and not tab.is_visible("Save reading")
+  })
+}
