@@ -37,6 +37,11 @@ pub fn Plan.without(self, id: Str) -> Plan {
   Plan { oven: @oven, stays: @stays.filter(stay => stay.id != id) }
 }
 
+// For asking whether a bake has heat and time, whatever else is on the hearth.
+pub fn Plan.only(self, id: Str) -> Plan {
+  Plan { oven: @oven, stays: @stays.filter(stay => stay.id == id) }
+}
+
 // The plan as it would be with this stay placed or moved, whether or not that fits.
 pub fn Plan.placing(self, stay: Stay) -> Plan {
   // Placing or moving a bake where it fits never spoils anyone else's.

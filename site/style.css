@@ -12,6 +12,7 @@
   --glow-wash: light-dark(#f9b23333, #f9b2331f);
   --crust: light-dark(#7a5238, #c99f78);
   --crumb: light-dark(#d9cbbb, #54473b);
+  --at-risk: light-dark(#b3132b, #ff8a8a);
   --veil: light-dark(#ffffff4d, #1915124d);
 }
 

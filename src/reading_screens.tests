@@ -1,6 +1,7 @@
 // What the screens show once the baker has read her thermometer.
 import test_tabs { BrowserTab, css, open_tab }
 import server/scenarios { becomes_true, wait }
+import ../share/plan { needs }
 import ./main { play }
 import ./readings { Bakery, empty_monday, usual_monday }
 import ./shaping { wait_until }
@@ -118,5 +119,97 @@ test "another baker's reading doesn't stop her from calling the day off" {
     tab.click("The oven needs mending. Sorry!")
     tab.click("Call it off")
     expect tab.is_visible("This day is called off.") and not tab.is_visible("Save reading")
+  })
+}
+
+// Each bake that's listed as at risk, and what the list says of it.
+pub fn at_risk(tab: BrowserTab) -> List<Text> {
+  (dishes, risks) = (tab.texts(css(".at-risk strong")), tab.texts(css(".at-risk .risk")))
+  expect tab.count(css(".block.at-risk")) == dishes.size
+  List.filled_by(dishes.size, i => "{dishes[i]}: {risks[i]}")
+}
+
+test "a cool reading puts the stew and the meringues at risk, and each neighbor hears of their own" {
+  play(() => {
+    monday = usual_monday()
+    monday.read_at(15h, 170)
+    tab = open_board(monday)
+    expect at_risk(tab) == ["Stew: Too cool, at 95 °C", "Meringues: Too cool, at 84 °C"]
+    expect tab.texts(css(".lists h2")) == ["At risk 2", "Waiting 0", "Placed 2"]
+    expect tab.texts(css(".placed strong")) == ["Rye", "Buns"]
+    expect tab.attribute(css(".block.at-risk[title^=Stew]"), "title")
+      == "Stew, 5:00 PM to 7:30 PM. Too cool, at 95 °C"
+
+    ann = monday.ann.open_tab("/bakes")
+    expect ann.texts(css(".at-risk")) == ann.texts(css("[aria-label=Stew] .at-risk"))
+    expect ann.texts(css(".at-risk"))
+      == ["The oven is running cooler than suits it. The baker may move it."]
+    expect ann.texts(css("[aria-label=Stew] .task")).has("Into the oven, at 130 °C")
+    expect not ann.received_text().contains("Meringues")
+
+    for open in [tab, ann] { open.close() }
+    wait_until(17h)
+    expect monday.ann.open_tab("/bakes").texts(css(".at-risk"))
+      == ["The oven is running cooler than suits it."]
+  })
+}
+
+test "a hot reading puts all four at risk, and the rye only until the oven has cooled" {
+  play(() => {
+    monday = usual_monday()
+    for heat in [155, 255] { monday.read_at(14h, heat) }
+    tab = open_board(monday)
+    expect tab.count(css(".reading")) == 1
+    expect at_risk(tab) == [
+      "Rye: Too hot, at 255 °C",
+      "Buns: Too hot, at 246 °C",
+      "Stew: Too hot, at 168 °C",
+      "Meringues: Too hot, at 128 °C",
+    ]
+
+    expect monday.ann.open_tab("/bakes").texts(css("[aria-label=Rye] .at-risk"))
+      == ["The oven is running hotter than suits it."]
+    wait_until(14h + 7m + 5s)
+    expect at_risk(tab)[0] == "Rye: Too hot, at 251 °C"
+    wait_until(14h + 8m + 5s)
+    expect tab.texts(css(".placed strong")) == ["Rye"] and at_risk(tab).size == 3
+  })
+}
+
+test "a bake at risk lights up by the corrected curve, and is moved or put back as usual" {
+  play(() => {
+    monday = usual_monday()
+    monday.read_at(15h, 170)
+    tab = open_board(monday)
+    tab.click(css(".lists strong", text: "Stew"))
+    expect tab.texts(css(".decision .risk")) == ["Too cool, at 95 °C."]
+    expect tab.texts(css(".times strong"))
+      == ["3:15 PM", "3:30 PM", "3:45 PM", "4:00 PM", "4:15 PM", "4:30 PM"]
+    tab.click("4:00 PM")
+    expect tab.texts(css(".times [aria-pressed=true] small")) == ["148° → 107°"]
+    tab.click("Move to 4:00 PM")
+    tab.click(css(".lists strong", text: "Meringues"))
+    tab.click("Back to waiting")
+    tab.click("Put it back")
+    expect tab.texts(css(".lists h2")) == ["Waiting 1", "Placed 3"]
+  })
+}
+
+test "a bake at risk that has no lit start says why" {
+  play(() => {
+    monday = empty_monday()
+    monday.place(monday.ann, "Pie", needs(12, 180, 200, 30), 120)
+    monday.place(monday.bo, "Tart", needs(12, 150, 185, 60), 150)
+    (heat, why) = each(
+      (245, "The hearth is full while the heat suits it."),
+      (150, "The oven won't stay in its heat for long enough."),
+      (195, "It's too late for this to be ready while the heat suits it."),
+    )
+
+    monday.read_at(14h, heat)
+    wait_until(14h + 6m)
+    tab = open_board(monday)
+    tab.click(css(".at-risk strong", text: "Pie"))
+    expect tab.texts(css(".decision .alert")) == [why]
   })
 }

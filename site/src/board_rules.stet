@@ -2,6 +2,7 @@
 import ../../share/bake { stay_of }
 import ../../share/cautions { Caution }
 import ../../share/plan { Needs, Plan, Start, Stay }
+import ../../share/risk { Risk, risk_to }
 import ../../share/slots
 import ../../src/yard { Board, Entry }
 import ./wording
@@ -22,6 +23,10 @@ spec fn tins_from(entry: Entry, minute: Int) -> Int {
   :placed(start) = entry.status else return 0
   needs = entry.bake.needs
   if start <= minute < start + needs.bake_minutes { Int(needs.tins) } else { 0 }
+}
+
+pub fn risk_for(board: Board, entry: Entry) -> Risk? {
+  risk_to(try stay_for(entry), board.day.oven, board.now)
 }
 
 pub fn is_open(board: Board) -> Bool {
@@ -61,19 +66,24 @@ pub fn start_around(minute: Int, starts: [Start], bake_minutes: Int) -> Start? {
 
 // For a request that has no open start.
 pub fn why_no_slot(board: Board, entry: Entry) -> Text {
-  if entry.status is :placed(_) { return "There's no time left to move it to." }
+  if entry.status is :placed(_) and risk_for(board, entry) is none {
+    return "There's no time left to move it to."
+  }
+
   (plan, needs) = (plan_of(board), entry.bake.needs)
   if slots.starts_when_empty(plan.oven, needs, slots.well_ahead).is_empty() {
     return "The oven won't stay in its heat for long enough."
   }
 
   for tins in reverse 1..needs.tins {
-    if not slots.open_starts(plan, entry.id, Needs { ..needs, tins }, none, board.now).is_empty() {
+    fewer = Needs { ..needs, tins }
+    if not slots.open_starts(plan, entry.id, fewer, entry.shaped_at, board.now).is_empty() {
       return "There's only room for {wording.tins(tins)} while the heat suits it."
     }
   }
 
-  if slots.starts_when_empty(plan.oven, needs, board.now).is_empty() {
+  if slots.open_starts(plan.only(entry.id), entry.id, needs, entry.shaped_at, board.now)
+      .is_empty() {
     "It's too late for this to be ready while the heat suits it."
   } else {
     "The hearth is full while the heat suits it."

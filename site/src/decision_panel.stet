@@ -134,6 +134,9 @@ view Summary(board: Board, entry: Entry) {
     match entry.status {
       :placed(start) => <p class="muted">
         "It's placed at {wording.clock(board.day.opening, start)}."
+        if board_rules.risk_for(board, entry) is some(found) {
+          <strong class="danger risk">" {wording.risk(found)}."</strong>
+        }
       </p>
       :declined(reason) => <p class="muted">"You declined it: “{reason}”"</p>
       :withdrawn => <p class="muted">"{entry.neighbor} has withdrawn it."</p>

@@ -10,9 +10,13 @@
   background: var(--crust); color: var(--card); font: inherit; font-weight: 600;
 }
 
-.block span { display: block; padding-inline: 0.2rem; overflow: hidden; text-overflow: ellipsis; white-space: nowrap; text-align: center }
+.block span { position: relative; display: block; padding-inline: 0.2rem; overflow: hidden; text-overflow: ellipsis; white-space: nowrap; text-align: center }
 .upright span { writing-mode: vertical-rl; max-height: 100%; margin: auto }
 .caption { position: absolute; right: 0; bottom: 1px; padding-left: 0.4em; color: var(--muted-foreground) }
+
+/* Stripes as well as a color, and they stay when another bake is picked. */
+.hearth .block.at-risk { background-color: var(--at-risk) }
+.hearth .block.at-risk::before { content: ""; position: absolute; inset: 0; background: repeating-linear-gradient(135deg, var(--veil) 0 4px, transparent 0 10px); box-shadow: inset 0 0 0 3px var(--at-risk); border-radius: inherit }
 .hearth .block.faded { background: var(--crumb); color: var(--foreground); pointer-events: none }
 .hearth .block.chosen { background: var(--primary); color: var(--primary-foreground); pointer-events: none }
 

@@ -1,6 +1,7 @@
 // The hearth through the afternoon, which is drawn under the cooling curve.
 import ../../share/oven { hearth_tins }
 import ../../share/plan { Plan }
+import ../../share/risk { risk_to }
 import ../../src/yard { Board }
 import ./heat_chart { across }
 import ./hearth_layout { Block }
@@ -35,14 +36,16 @@ pub view Hearth(board: Board, plan: Plan, picked: Str, on.pick: Text) {
 view BakeBlock(board: Board, block: Block, dish: Str, ...button) {
   live oven = board.day.oven
   live stay = block.stay
+  live danger = risk_to(@stay, @oven, board.now).map(found => ". {wording.risk(found)}")
 
   <button
     class="plain block"
+    class.at-risk={@danger is not none}
     class.upright={
       block.rows >= 3 and across(@oven, @stay.needs.bake_minutes) < 2.0 * F64(block.rows)
     }
     tabindex="-1"
-    title="{dish}, {wording.span(board.day.opening, @stay.start, @stay.end())}"
+    title="{dish}, {wording.span(board.day.opening, @stay.start, @stay.end())}{@danger else ""}"
     style.left="{across(@oven, @stay.start)}%"
     style.width="{across(@oven, @stay.needs.bake_minutes)}%"
     style.top="{block.row}lh"

@@ -1,6 +1,7 @@
 // What a neighbor has to do for a bake that's been placed, and when.
 import icons { Icon }
 import ../../share/plan { Stay }
+import ../../share/risk { risk_to }
 import ../../share/steps { Task, advice, steps_for }
 import ../../src/days { Day }
 import ./wording
@@ -13,6 +14,12 @@ pub view Itinerary(day: Day, stay: Stay, shaped_at: Int?, now: Int) {
   live ahead = @steps.filter(step => step.task is not :shaped and step.minute >= now)
   live next = @ahead.filter(step => step.minute == @ahead[0].minute)
 
+  if risk_to(stay, day.oven, now) is some(risk) {
+    <p class="alert warning at-risk">
+      "The oven is running {if risk is :too_hot(_) { "hotter" } else { "cooler" }} than suits it."
+      if now < stay.start { " The baker may move it." }
+    </p>
+  }
   <ol class="steps">
     for step in @steps {
       weekday = wording.weekday(day.opening, step.minute)

@@ -1,6 +1,6 @@
 // A day's requests, each as a large button that picks it.
 import ../../src/yard { Board, Entry }
-import ./board_rules { stay_for }
+import ./board_rules { risk_for, stay_for }
 import ./wording
 
 pub view RequestLists(board: Board, picked: Str, on.pick: Text) {
@@ -8,18 +8,30 @@ pub view RequestLists(board: Board, picked: Str, on.pick: Text) {
   live placed = board.entries
     .filter(entry => entry.status is :placed(_))
     .sorted_by(entry => stay_for(entry)?.start else 0)
+  live at_risk = @placed.filter(entry => risk_for(board, entry) is not none)
+  live safe = @placed.filter(entry => risk_for(board, entry) is none)
   live closed = board.entries.filter(entry => not entry.status.is_open())
 
   <div class="lists" tabindex="-1">
+    if not @at_risk.is_empty() {
+      <div class="group at-risk">
+        <h2>"At risk " <small>"{@at_risk.size}"</small></h2>
+        <Buttons board={board} entries={@at_risk} picked={picked} on.pick={on.pick(value)}/>
+      </div>
+    }
     <div class="group waiting">
       <h2>"Waiting " <small>"{@waiting.size}"</small></h2>
       if @waiting.is_empty() { <p class="muted">"Nobody is waiting."</p> }
       <Buttons board={board} entries={@waiting} picked={picked} on.pick={on.pick(value)}/>
     </div>
     <div class="group placed">
-      <h2>"Placed " <small>"{@placed.size}"</small></h2>
-      if @placed.is_empty() { <p class="muted">"The hearth is empty."</p> }
-      <Buttons board={board} entries={@placed} picked={picked} on.pick={on.pick(value)}/>
+      <h2>"Placed " <small>"{@safe.size}"</small></h2>
+      if @placed.is_empty() {
+        <p class="muted">"The hearth is empty."</p>
+      } else if @safe.is_empty() {
+        <p class="muted">"Every placed bake is at risk."</p>
+      }
+      <Buttons board={board} entries={@safe} picked={picked} on.pick={on.pick(value)}/>
     </div>
     if not @closed.is_empty() {
       <div class="group closed">
@@ -50,6 +62,9 @@ view RequestButton(board: Board, entry: Entry, ...button) {
     }
     <strong>{entry.bake.dish}</strong>
     <span class="who">"{wording.tins(@needs.tins)} for {entry.neighbor}"</span>
+    if risk_for(board, entry) is some(found) {
+      <span class="danger risk">{wording.risk(found)}</span>
+    }
     if entry.is_disabled {
       <span class="badge warning shut-out">"Account disabled"</span>
     } else if entry.status is :waiting

@@ -3,6 +3,7 @@ import locale
 import ../../share/opening { Opening }
 import ../../share/oven { Reading }
 import ../../share/plan { Heat, Needs }
+import ../../share/risk { Risk }
 import ../../src/days { Day }
 
 // The time on the bakery's clock, this many minutes after the oven opens.
@@ -30,6 +31,13 @@ pub fn cooling(day: Day) -> Text {
 
 pub fn reading(opening: Opening, taken: Reading) -> Text {
   "{taken.heat} °C at {clock(opening, taken.minute)}"
+}
+
+pub fn risk(found: Risk) -> Text {
+  match found {
+    :too_hot(worst) => "Too hot, at {worst} °C"
+    :too_cool(worst) => "Too cool, at {worst} °C"
+  }
 }
 
 pub fn length(minutes: Int) -> Text {
