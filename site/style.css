@@ -71,6 +71,13 @@ dialog.confirm button { flex: 1 1 auto; min-height: 3.75rem }
 .board { display: grid; grid-template-columns: minmax(0, 1fr); gap: 1.25rem; align-items: start; --plot-height: 8.5rem }
 .board .heading { grid-column: 1 / -1 }
 .board .chart { font-size: 1.05rem }
+.board .chart .hours span { font-size: 1em; translate: -50% 0.2em; color: inherit }
+.board .hours.many .odd { display: none }
+@media (max-width: 75rem) { .board .hours .odd { display: none } }
+@media (max-width: 34rem) {
+  .board .chart { margin: 0 0.6em 2.2em }
+  .board .chart .hours span { width: min-content; line-height: 1.1; white-space: normal; overflow-wrap: normal; text-align: center }
+}
 .planner { display: grid; grid-template-columns: minmax(0, 1fr); gap: 1rem; overflow-wrap: anywhere; outline: none; scroll-margin-top: 4rem }
 @media (max-width: 40rem) { .board { --plot-height: 6.5rem } }
 @media (min-width: 62rem) {

@@ -79,7 +79,7 @@ fn open_busy_monday() -> BrowserTab {
 }
 
 fn style_of(tab: BrowserTab, dish: Str) -> Text {
-  tab.attribute(css(".block", text: dish), "style") else ""
+  tab.attribute(css(".block[title^={dish}]"), "style") else ""
 }
 
 test "the board lists who is waiting in the order they asked, and draws what's placed" {
@@ -369,6 +369,25 @@ test "on a phone nothing runs off the side, and the buttons suit a thumb" {
     for address in ["/", "/oven", "/bakes"] {
       tab.visit(address)
       expect not tab.overflows_horizontally(css("html"))
+    }
+  })
+}
+
+test "the hearth's labels are large and upright, and a narrow block has the list's number" {
+  set_time_limit(2m)
+  play(() => {
+    tab = open_busy_monday()
+    expect tab.texts(css(".placed .ticket")) == ["1", "2", "3"]
+    for (width, names) in [(1280, "Rye Stew"), (800, "Rye Stew"), (360, "Stew")] {
+      tab.resize(width, 800)
+      expect tab.texts(css(".block .ticket")) == ["1", "2", "3"]
+      expect tab.texts(css(".block .name")).join(" ") == names
+      expect tab.bounding_boxes(css(".block .name")).all(box => box.width > box.height >= 18.0)
+      expect tab.bounding_boxes(css(".block .ticket")).all(box => box.height >= 18.0)
+
+      hours = tab.bounding_boxes(css(".hours span"))
+      expect hours.size >= 5 and hours.all(box => box.width >= 30.0 and 18.0 <= box.height < 40.0)
+      for i in 1..hours.size { expect not hours[i - 1].overlaps(hours[i]) }
     }
   })
 }

@@ -25,6 +25,20 @@ spec fn tins_from(entry: Entry, minute: Int) -> Int {
   if start <= minute < start + needs.bake_minutes { Int(needs.tins) } else { 0 }
 }
 
+// The placed bakes, in the order that they go in.
+pub fn in_line(board: Board) -> List<Entry> {
+  board.entries
+    .filter(entry => entry.status is :placed(_))
+    .sorted_by(entry => stay_for(entry)?.start else 0)
+}
+
+// The number that each placed bake has on the hearth and in the lists, by its id.
+pub fn numbers(board: Board) -> Map<Text, Int> {
+  var found = Map<Text, Int>()
+  for i, entry in in_line(board) { found[entry.id] = i + 1 }
+  found
+}
+
 pub fn risk_for(board: Board, entry: Entry) -> Risk? {
   risk_to(try stay_for(entry), board.day.oven, board.now)
 }

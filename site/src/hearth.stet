@@ -3,12 +3,14 @@ import ../../share/oven { hearth_tins }
 import ../../share/plan { Plan }
 import ../../share/risk { risk_to }
 import ../../src/yard { Board }
+import ./board_rules
 import ./heat_chart { across }
 import ./hearth_layout { Block }
 import ./wording
 
 pub view Hearth(board: Board, plan: Plan, picked: Str, on.pick: Text) {
   live oven = board.day.oven
+  live numbers = board_rules.numbers(board)
 
   <div class="hearth" role="group" aria-label="The hearth, with room for {hearth_tins} tins">
     <span class="caption">"The hearth, {hearth_tins} tins"</span>
@@ -18,6 +20,7 @@ pub view Hearth(board: Board, plan: Plan, picked: Str, on.pick: Text) {
         board={board}
         block={block}
         dish={entry.bake.dish}
+        number={@numbers.get(entry.id)}
         class.chosen={entry.id == picked}
         class.faded={picked != "" and entry.id != picked}
         on.click={
@@ -32,8 +35,9 @@ pub view Hearth(board: Board, plan: Plan, picked: Str, on.pick: Text) {
   }
 }
 
-// The lists have a larger button for each bake, so the keyboard skips these.
-view BakeBlock(board: Board, block: Block, dish: Str, ...button) {
+// The lists have a larger button for each bake, so the keyboard skips these. A bake that she's
+// only trying out has no number yet.
+view BakeBlock(board: Board, block: Block, dish: Str, number: Int?, ...button) {
   live oven = board.day.oven
   live stay = block.stay
   live danger = risk_to(@stay, @oven, board.now).map(found => ". {wording.risk(found)}")
@@ -41,9 +45,7 @@ view BakeBlock(board: Board, block: Block, dish: Str, ...button) {
   <button
     class="plain block"
     class.at-risk={@danger is not none}
-    class.upright={
-      block.rows >= 3 and across(@oven, @stay.needs.bake_minutes) < 2.0 * F64(block.rows)
-    }
+    class.tall={block.rows > 2}
     tabindex="-1"
     title="{dish}, {wording.span(board.day.opening, @stay.start, @stay.end())}{@danger else ""}"
     style.left="{across(@oven, @stay.start)}%"
@@ -52,6 +54,7 @@ view BakeBlock(board: Board, block: Block, dish: Str, ...button) {
     style.height="{block.rows}lh"
     ...
   >
-    <span>{dish}</span>
+    if number is some(n) { <span class="ticket">"{n}"</span> }
+    <span class="name">{dish}</span>
   </button>
 }

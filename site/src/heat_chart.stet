@@ -110,7 +110,7 @@ pub view HeatChart(
       ></div>
     }
     children()
-    <div class="hours" aria-hidden="true">
+    <div class="hours" class.many={@oven.hours > 8} aria-hidden="true">
       for hour in 0..=@oven.hours {
         <span class.odd={hour % 2 == 1} style.left="{across(@oven, hour * 60)}%">
           {wording.clock(day.opening, hour * 60)}

@@ -5,9 +5,7 @@ import ./wording
 
 pub view RequestLists(board: Board, picked: Str, on.pick: Text) {
   live waiting = board.entries.filter(entry => entry.status is :waiting)
-  live placed = board.entries
-    .filter(entry => entry.status is :placed(_))
-    .sorted_by(entry => stay_for(entry)?.start else 0)
+  live placed = board_rules.in_line(board)
   live at_risk = @placed.filter(entry => risk_for(board, entry) is not none)
   live safe = @placed.filter(entry => risk_for(board, entry) is none)
   live closed = board.entries.filter(entry => not entry.status.is_open())
@@ -43,24 +41,30 @@ pub view RequestLists(board: Board, picked: Str, on.pick: Text) {
 }
 
 view Buttons(board: Board, entries: List<Entry>, picked: Str, on.pick: Text) {
+  live numbers = board_rules.numbers(board)
+
   for entry in entries {
     <RequestButton
       board={board}
       entry={entry}
+      number={@numbers.get(entry.id)}
       aria-pressed={entry.id == picked}
       on.click={on.pick(entry.id)}
     />
   }
 }
 
-view RequestButton(board: Board, entry: Entry, ...button) {
+view RequestButton(board: Board, entry: Entry, number: Int?, ...button) {
   live needs = entry.bake.needs
 
   <button class="tile" ...>
     if stay_for(entry) is some(stay) {
       <span class="when">{wording.span(board.day.opening, stay.start, stay.end())}</span>
     }
-    <strong>{entry.bake.dish}</strong>
+    <span class="dish">
+      if number is some(n) { <span class="ticket">"{n}"</span> }
+      <strong>{entry.bake.dish}</strong>
+    </span>
     <span class="who">"{wording.tins(@needs.tins)} for {entry.neighbor}"</span>
     if risk_for(board, entry) is some(found) {
       <span class="danger risk">{wording.risk(found)}</span>
