@@ -86,6 +86,14 @@ dialog.confirm button { flex: 1 1 auto; min-height: 3.75rem }
   .planner { order: 2; position: sticky; top: 4rem; max-height: calc(100dvh - 4.5rem); overflow-y: auto }
 }
 
+/* Where there's the height for it, the curve holds still and only the panel under it scrolls. */
+@media (min-width: 62rem) and (min-height: 42rem) {
+  .board { --plot-height: 7.5rem }
+  .planner { grid-template-rows: max-content minmax(0, 1fr); gap: 0.75rem }
+  .planner > .card { padding-block: 0.75rem }
+  .planner > .card:last-child { min-height: 0; overflow-y: auto }
+}
+
 .usual-note { justify-content: start; align-content: center; text-align: start; white-space: normal; font-weight: 400 }
 @media (max-width: 40rem) { .yard .end { margin: 0 } }
 .yard .card { --gap: 0.7rem }

@@ -392,6 +392,29 @@ test "the hearth's labels are large and upright, and a narrow block has the list
   })
 }
 
+test "at 1280 by 800, the curve and the hearth stay in view whichever lit time she taps" {
+  set_time_limit(2m)
+  play(() => {
+    baker = signed_in("baker")
+    monday = if each(false, true) { busy_monday(baker) } else { add_day(baker) }
+    (coolest, count) = each((149, 15), (50, 31))
+    _ = ask_for(joined("cy"), monday, bake("Flan", needs(1, coolest, 260, 30)))
+    tab = baker.open_tab("/oven/{monday}")
+    tab.resize(1280, 800)
+    pick(tab, "Flan")
+    times = tab.texts(css(".times strong"))
+    expect times.size == count
+    for time in [times[0], times[count - 1], times[7]] {
+      tab.click(time)
+      wait(1s)
+      (bar, chart) = (tab.bounding_box(css(".shell > header")), tab.bounding_box(css(".chart")))
+      (panel, button) = (tab.bounding_box(css(".decision")), tab.bounding_box("Place at {time}"))
+      expect bar.y + bar.height <= chart.y and chart.y + chart.height <= panel.y
+      expect panel.y <= button.y and button.y + button.height <= min(panel.y + panel.height, 800.0)
+    }
+  })
+}
+
 test "with every text at its longest, no screen runs off the side at any width" {
   set_time_limit(3m)
   play(() => {
