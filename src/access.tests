@@ -176,7 +176,7 @@ fn set_up_users(name: Str) -> Customer {
     staff: [copy baker],  // She may see every neighbor's data.
     staff_only: [
       "/_calls/people/*", "/_calls/days/add", "/_calls/yard/*", "/_calls/readings/*",
-      "/_calls/replanning/*",
+      "/_calls/proposals/*", "/_calls/replanning/*",
     ],
     refused: [(signed_out, "/_calls/account/my_name")],
     leavers: [(leaver, baker.new_call(Server.people.set_disabled(leaver_id, true)))],

@@ -1,7 +1,7 @@
 // Giving readings and taking them back.
 import calls { ExportCall }
 import tasks
-import server/scenarios { TestClient, anonymous, checkpoint, kill, start, wait }
+import server/scenarios { Checkpoint, TestClient, anonymous, checkpoint, kill, start, wait }
 import ../share/bake { Bake }
 import ../share/plan { Needs, needs }
 import ./account { joined, signed_in }
@@ -49,6 +49,12 @@ pub fn taking_back(baker: TestClient, day_id: Str) -> ExportCall<()> {
   Server.readings.take_back(day_id, Seen.of(latest else Reading { minute: 0, heat: 100 }))
 }
 
+// How many mails Ann and Bo have each been sent.
+pub fn mail_counts(since: Checkpoint) -> List<Int> {
+  wait(20s)
+  ["ann", "bo"].map(name => Int(since.outgoing_calls("MAIL {name}@example.com").size))
+}
+
 fn Bakery.readings(self) -> List<(Int, Int)> {
   @board().day.oven.readings.map(it => (Int(it.minute), Int(it.heat)))
 }
@@ -78,8 +84,7 @@ test "a reading corrects the curve for everyone, changes no request and sends no
     monday.baker.send(taking_back(monday.baker, monday.day))
     expect monday.board().day.oven.heat_at(120) == 196 and monday.board().entries == entries
     expect refusal(monday.ann, asking) == ""
-    wait(20s)
-    expect since.outgoing_calls("MAIL *").is_empty()
+    expect mail_counts(since) == [0, 0]
   })
 }
 

@@ -6,6 +6,7 @@ import ./account_mail
 import ./answers
 import ./days
 import ./people
+import ./proposals
 import ./readings
 import ./replanning
 import ./requests
@@ -25,6 +26,7 @@ pub fn add(edit router: backend.Router) {
   account.add_routes(edit router)
   days.add_routes(edit router)
   people.add_routes(edit router)
+  proposals.add_routes(edit router)
   readings.add_routes(edit router)
   replanning.add_routes(edit router)
   requests.add_routes(edit router)

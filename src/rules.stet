@@ -3,7 +3,7 @@
 import server/members { Members }
 import server/private_rows { Private }
 import ../share/bake { stay_of }
-import ../share/plan { Plan, tins_on_hearth }
+import ../share/plan { Plan, Stay, tins_on_hearth }
 import ../share/slots
 import ./counting
 import ./promises { saved_stay, tins_from, tins_in }
@@ -84,7 +84,8 @@ pub fn disabled_get_nothing(before: State, after: State, accounts: Members) -> B
   })
 }
 
-// Each slot that's given was open in the plan as it stood.
+// Each slot that's given has heat and time. Its space is left to `plans_have_room`, since it may be
+// what another bake gives up in the same change.
 pub fn slots_were_open(before: State, after: State, now: Moment) -> Bool {
   after.requests.all_changes(before.requests, (id, old_row, new_row) => {
     request = opened(new_row else return true)
@@ -96,9 +97,18 @@ pub fn slots_were_open(before: State, after: State, now: Moment) -> Bool {
 pub fn slot_was_open(before: State, id: Str, request: Request, now: Moment) -> Bool {
   stay = stay_of(id, request.bake, request.status) else return true
   day = before.days.get(request.day_id) else return false
-  plan = plan_on(before, request.day_id, day)
+  plan = Plan {
+    oven: day.oven,
+    stays: if held_stay(before, id) is some(held) { [held] } else { [] },
+  }
+
   shaped = day.opening.minute_if(shaped_at(before, id, day, now))
   not day.is_called_off and slots.obstacle(plan, stay, shaped, day.opening.minute_of(now)) is none
+}
+
+fn held_stay(db: State, id: Str) -> Stay? {
+  request = opened(try db.requests.get(id))
+  stay_of(id, request.bake, request.status)
 }
 
 pub fn shaped_at(db: State, id: Str, day: OvenDay, now: Moment) -> Moment? {

@@ -187,7 +187,7 @@ pub State is saved_state.Stored {
     proved require kept_out
 
     slots_were_open = rules.slots_were_open(before, after, tx.now)
-    kept_slots = tx.keeps_rule("a slot that's given has heat, space and time", slots_were_open)
+    kept_slots = tx.keeps_rule("a slot that's given has heat and time", slots_were_open)
     proved require kept_slots
 
     stand_alone = rules.readings_stand_alone(before, after)

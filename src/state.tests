@@ -115,6 +115,13 @@ test "a slot that's given has heat, space and time" {
   expect not is_allowed("baker", hour: 14, current => current.requests.put("rye", at_three))
 }
 
+test "a bake can be given the space that another gives up in the same change" {
+  expect is_allowed("baker", current => {
+    current.requests.put("rye", request_by("ann", :placed(60)))
+    current.requests.put("buns", request_by("bo", :placed(120)))
+  })
+}
+
 // This leaves Bo's buns too cool.
 fn cooled_monday() -> OvenDay { OvenDay { ..day_at(13), oven: measured([(30, 150)]) } }
 
