@@ -4,6 +4,7 @@ import ./board_rules
 import ./day_buttons { DayButtons }
 import ./layout { Shell }
 import ./planner { Planner }
+import ./replan { Replan }
 import ./request_lists { RequestLists }
 import ./thermometer { Thermometer }
 import ./wording
@@ -28,7 +29,9 @@ view BoardScreen(id: Text) at "/oven/{id}" in Shell {
       </hgroup>
       if board_rules.is_open(@board) { <DayButtons board={@board}/> }
     </div>
-    if board_rules.is_under_way(@board) { <Thermometer day={@day}/> }
+    if board_rules.is_under_way(@board) {
+      <Thermometer day={@day}><Replan board={@board}/></Thermometer>
+    }
     // The key starts the planner afresh for each request.
     <div class="planner" id="planner" tabindex="-1" on.keydown.escape={@picked = ""}>
       <Planner

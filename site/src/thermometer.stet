@@ -6,7 +6,8 @@ import ../../src/days { Day }
 import ../../src/readings
 import ./wording
 
-pub view Thermometer(day: Day) {
+// `children` goes at the end of its row.
+pub view Thermometer(day: Day, children: view()) {
   fn give(heat: MeasuredHeat) { await Server.readings.give(day.id, heat) }
 
   <div class="thermometer">
@@ -25,6 +26,7 @@ pub view Thermometer(day: Day) {
       <button>"Save reading"</button>
     </form>
     if day.oven.readings.last() is some(latest) { <LatestReading day={day} latest={latest}/> }
+    children()
   </div>
 }
 

@@ -1,0 +1,150 @@
+// The Replan dialog, with the real server behind it.
+import test_tabs { BrowserTab, css }
+import server/scenarios { becomes_true, checkpoint, wait }
+import ../share/plan { needs }
+import ./answers { newest_mail }
+import ./main { play }
+import ./proposals { slots_of, three_in_a_row }
+import ./reading_screens { at_risk, enter, open_board, take_back }
+import ./readings { empty_monday, mail_counts, taking_back, usual_monday }
+import ./shaping { wait_until }
+
+with scenarios, test_tabs
+
+fn moves(tab: BrowserTab) -> List<Text> { tab.texts(css(".move > p")) }
+
+fn staying(tab: BrowserTab) -> List<Text> { tab.texts(css(".staying .whose strong")) }
+
+test "she reads the oven, sees the moves, and nothing is saved until she confirms them" {
+  play(() => {
+    monday = usual_monday()
+    wait_until(15h)
+    tab = open_board(monday)
+    expect not tab.is_visible("Replan")
+    enter(tab, "170")
+    tab.click("Replan")
+    expect moves(tab) == [
+      "Stew for ann",
+      "Moves from 5:00 PM to 4:30 PM",
+      "Meringues for bo",
+      "Moves from 7:00 PM to 6:15 PM",
+    ]
+    expect staying(tab) == [] and tab.count(css("dialog .caution")) == 0
+    tab.click("Not now")
+    expect at_risk(tab).size == 2 and slots_of(monday)[2..] == ["5:00 PM", "7:00 PM"]
+
+    tab.click("Replan")
+    tab.set_network(:lost_reply(1))
+    tab.click("Confirm 2 moves")
+    expect becomes_true(45s, () => tab.is_visible("Moved 2 bakes."))
+    expect at_risk(tab) == [] and slots_of(monday)[2..] == ["4:30 PM", "6:15 PM"]
+
+    wait_until(15h + 5m)
+    take_back(tab)
+    expect at_risk(tab) == ["Meringues: Too hot, at 127 °C"]
+    tab.click("Replan")
+    expect moves(tab) == ["Meringues for bo", "Moves from 6:15 PM to 6:45 PM"]
+  })
+}
+
+test "she's warned of a longer rise, and told which bakes would stay at risk" {
+  play(() => {
+    monday = usual_monday()
+    monday.read_at(14h, 255)
+    (tab, since) = (open_board(monday), checkpoint())
+    tab.click("Replan")
+    expect moves(tab) == [
+      "Buns for bo",
+      "Moves from 2:15 PM to 3:15 PM",
+      "Stew for ann",
+      "Moves from 5:00 PM to 5:15 PM",
+    ]
+    expect tab.texts(css("dialog .caution strong"))
+      == ["Buns would rise an hour longer than was asked."]
+    expect staying(tab) == ["Rye", "Meringues"]
+    expect tab.texts(css(".staying .why"))
+      == ["Its time to go in has come.", "No start has the heat, space and time for it."]
+
+    // By now the rye's worst heat is lower, but it's the same proposal.
+    wait_until(14h + 2m)
+    tab.click("Confirm 2 moves")
+    keep_cool = "It will rise an hour longer than you asked, so keep it cool."
+    mail = newest_mail("bo", since)
+    expect mail.contains("Dough shaped (done): Monday 1:15 PM") and mail.contains(keep_cool)
+    bo = monday.bo.open_tab("/bakes")
+    expect bo.texts(css("[aria-label=Buns] .steps strong"))
+      == ["1:15 PM", "3:05 PM", "3:15 PM", "3:35 PM"]
+    expect bo.texts(css(".longer")) == [keep_cool]
+  })
+}
+
+test "if she confirms too late, nothing is saved and she sees that none can be moved" {
+  play(() => {
+    monday = three_in_a_row()
+    (tab, since) = (open_board(monday), checkpoint())
+    tab.click("Replan")
+    wait_until(15h + 6m + 5s)
+    tab.click("Confirm 3 moves")
+    expect tab.is_visible("Things have changed, so nothing was saved. This is the new proposal.")
+    expect tab.is_visible("No bake that's at risk can be moved now.")
+    expect moves(tab) == [] and staying(tab) == ["Pie", "Tart", "Flan"]
+    expect slots_of(monday) == ["3:45 PM", "4:15 PM", "4:45 PM"] and mail_counts(since) == [0, 0]
+    tab.click("Close")
+    tab.click("Replan")
+    expect tab.count(css(".replaced")) == 0
+  })
+}
+
+test "a warning that falls due while she reads a proposal stops it once" {
+  play(() => {
+    monday = usual_monday()
+    monday.read_at(13h + 15m, 280)
+    tab = open_board(monday)
+    tab.click("Replan")
+    first = moves(tab)
+    expect first.has("Buns for bo") and not tab.has_text(css("dialog"), "Buns would rise")
+    wait_until(13h + 16m)
+    tab.click(css("dialog .primary"))
+    expect slots_of(monday)[1] == "2:15 PM"
+    expect moves(tab) == first and tab.has_text(css("dialog"), "Buns would rise")
+    tab.click(css("dialog .primary"))
+    expect slots_of(monday)[1] == "3:00 PM"
+  })
+}
+
+test "if the reading is taken back while she reads a proposal, she's told that all is well" {
+  play(() => {
+    monday = three_in_a_row()
+    tab = open_board(monday)
+    tab.click("Replan")
+    monday.baker.send(taking_back(monday.baker, monday.day))
+    wait(5s)
+    tab.click("Confirm 3 moves")
+    expect tab.is_visible("Nothing is at risk now.")
+    expect slots_of(monday) == ["3:45 PM", "4:15 PM", "4:45 PM"]
+  })
+}
+
+test "on a phone, the thermometer and a proposal fit, and their buttons suit a thumb" {
+  set_time_limit(2m)
+  play(() => {
+    monday = empty_monday()
+    monday.place(monday.bo, "W".repeat(60), needs(3, 180, 220, 20, rise: 60), 75)
+    monday.place(monday.bo, "M".repeat(60), needs(4, 90, 120, 90), 360)
+    monday.read_at(14h, 255)
+    tab = open_board(monday)
+    tab.resize(360, 740)
+    expect not tab.overflows_horizontally(css("html"))
+    expect_thumb_sized(tab, ["Thermometer, in °C", "Save reading", "Take back…", "Replan"])
+    tab.click("Replan")
+    expect not tab.overflows_horizontally(css("dialog"))
+    expect_thumb_sized(tab, ["Not now", "Confirm 1 move"])
+  })
+}
+
+fn expect_thumb_sized(tab: BrowserTab, targets: [Str]) {
+  for target in targets {
+    box = tab.bounding_box(target)
+    expect box.width >= 56.0 and box.height >= 56.0
+  }
+}
