@@ -94,6 +94,9 @@ dialog.confirm button { flex: 1 1 auto; min-height: 3.75rem }
   .planner > .card:last-child { min-height: 0; overflow-y: auto }
 }
 
+/* A refusal goes under the thermometer's field and button, so that neither moves. */
+.thermometer :is(.field-error, .form-error) { order: 1; width: 0; min-width: 100%; margin: 0 }
+
 .usual-note { justify-content: start; align-content: center; text-align: start; white-space: normal; font-weight: 400 }
 @media (max-width: 40rem) { .yard .end { margin: 0 } }
 .yard .card { --gap: 0.7rem }
