@@ -1,10 +1,10 @@
-// A plain model of one oven day, written from NOTES.md. It uses none of the server's checks, but
-// takes the cooling curve as given. Its times are minutes after midnight, and slots count from
-// `opens`.
+// A plain model of one oven day, written from NOTES.md. It uses none of the server's checks. Its
+// times are minutes after midnight, and slots count from `opens`.
 import ../share/bake { Bake, Status }
 import ../share/cautions { Caution }
 import ../share/oven { Oven }
-import ../share/plan { Needs }
+import ../share/plan { Needs, Start }
+import ../share/risk { Risk }
 
 pub data Ask {
   id: Text,
@@ -21,6 +21,33 @@ pub data Afternoon {
   asks: List<Ask>,
   is_called_off: Bool = false,
   disabled: List<Int> = [],
+  readings: List<(Int, Int)> = [],  // a time, and the heat then
+}
+
+// `minute` counts from the opening.
+pub fn Afternoon.heat_at(self, minute: Int) -> Int {
+  var began = @opens, heat: Int = @oven.start_heat
+  for (time, measured) in @readings {
+    if time > @opens + minute { break }
+    began = time
+    heat = measured
+  }
+
+  (hour, past) = ((@opens + minute - began) / 60, (@opens + minute - began) % 60)
+  20 + (heat - 20) * (left[hour] * 60 - (left[hour] - left[hour + 1]) * past) / 60_000
+}
+
+// The thousandths of its heat above 20 °C that the oven has after each hour.
+const left = [1000, 857, 735, 630, 540, 463, 397, 340, 291, 250, 214, 184]
+
+pub fn Afternoon.risk(self, i: Int) -> Risk? {
+  (time, needs) = (try @goes_in(i), @asks[i].bake.needs)
+  if time + needs.bake_minutes <= @now { return none }
+  var heats = List<Int>()
+  for at in max(time, @now)..=time + needs.bake_minutes { heats.push(@heat_at(at - @opens)) }
+  if heats.max() is some(worst) and worst > needs.heat.hottest { return :too_hot(worst) }
+  if heats.min() is some(worst) and worst < needs.heat.coolest { return :too_cool(worst) }
+  none
 }
 
 pub fn Afternoon.is_open(self) -> Bool { not @is_called_off and @now < @opens + @oven.hours * 60 }
@@ -66,16 +93,16 @@ pub fn Afternoon.cautions(self, after: Afternoon) -> List<Caution> {
 
 fn Afternoon.heat_suits(self, needs: Needs, start: Int) -> Bool {
   if start + needs.bake_minutes > @oven.hours * 60 { return false }
-  heats = List.filled_by(needs.bake_minutes + 1, minute => @oven.heat_at(start + minute))
+  heats = List.filled_by(needs.bake_minutes + 1, minute => @heat_at(start + minute))
   heats.all(heat => needs.heat.coolest <= heat <= needs.heat.hottest)
 }
 
 // Goes through the whole day, minute by minute.
-pub fn Afternoon.all_fit(self) -> Bool {
+pub fn Afternoon.all_have_room(self) -> Bool {
   var tins_in = List.filled(@oven.hours * 60, 0)
   for ask in @asks {
     :placed(start) = ask.status else continue
-    if not @heat_suits(ask.bake.needs, start) { return false }
+    if start + ask.bake.needs.bake_minutes > tins_in.size { return false }
     for minute in start..start + ask.bake.needs.bake_minutes {
       tins_in[minute] += ask.bake.needs.tins
     }
@@ -94,8 +121,9 @@ fn Afternoon.can_make(self, ask: Ask, time: Int, old_time: Int?) -> Bool {
 pub fn Afternoon.after_placing(self, i: Int, start: Int) -> Afternoon? {
   if @asks[i].status is :declined(_) or start % 15 != 0 { return none }
   if not @can_make(@asks[i], @opens + start, @goes_in(i)) { return none }
+  if not @heat_suits(@asks[i].bake.needs, start) { return none }
   after = try @after_deciding(i, :placed(start))
-  if after.all_fit() { after } else { none }
+  if after.all_have_room() { after } else { none }
 }
 
 pub fn Afternoon.after_deciding(self, i: Int, status: Status) -> Afternoon? {
@@ -127,13 +155,47 @@ pub fn Afternoon.after_rewriting(self, i: Int, bake: Bake) -> Afternoon? {
 
 pub fn Afternoon.after_changing(self, opens: Int, oven: Oven) -> Afternoon? {
   after = Afternoon { ..self, opens, oven }
-  if not (@is_open() and after.is_open() and after.all_fit()) { return none }
+  if not (@is_open() and after.is_open() and after.all_have_room()) { return none }
+  if opens == @opens and oven.start_heat == @oven.start_heat { return after }
+  if not @readings.is_empty() { return none }
   for i, ask in @asks {
     time = after.goes_in(i) else continue
+    if not after.heat_suits(ask.bake.needs, time - opens) { return none }
     if opens != @opens and not @can_make(ask, time, @goes_in(i)) { return none }
   }
 
   after
+}
+
+pub fn Afternoon.after_reading(self, heat: Int) -> Afternoon? {
+  if not @is_open() or @now < @opens { return none }
+  Afternoon { ..self, readings: @readings.filter(it => it.0 != @now) + [(@now, heat)] }
+}
+
+pub fn Afternoon.after_taking_back(self) -> Afternoon? {
+  if not @is_open() or @readings.is_empty() { return none }
+  Afternoon { ..self, readings: @readings[..@readings.size - 1] }
+}
+
+pub fn Afternoon.after_replanning(self) -> Afternoon? {
+  if not @is_open() { return none }
+  var after = copy self
+  while after.after_one_move() is some(next) { after = next }
+  after
+}
+
+fn Afternoon.after_one_move(self) -> Afternoon? {
+  for slot in @now + 1 - @opens..600 {
+    for i, ask in @asks {
+      if ask.status != :placed(Start.of(slot) else continue) or @risk(i) is none { continue }
+      lit = List
+        .filled_by(40, quarter => quarter * 15)
+        .filter(at => @after_placing(i, at) is not none)
+      if lit.min_by(at => (at - slot).abs()) is some(start) { return @after_placing(i, start) }
+    }
+  }
+
+  none
 }
 
 pub fn Afternoon.after_calling_off(self, declined: Status) -> Afternoon? {

@@ -3,18 +3,21 @@
 // it.
 import calls { Edit, ExportCall, Seen }
 import server/scenarios { Checkpoint, TestClient, checkpoint, kill, last_as_reply, start, wait }
-import ../share/bake { Bake, Status }
+import ../share/bake { Bake, Status, stay_of }
 import ../share/cautions { Caution }
 import ../share/oven { Oven }
 import ../share/plan { Needs, Tins, needs, usual_oven }
+import ../share/risk { risk_to }
 import ./account { joined, signed_in }
 import ./afternoon_model { Afternoon, Ask }
 import ./days { add_day, setup }
 import ./main { play }
 import ./people { id_of }
+import ./readings { taking_back }
 import ./requests { ask_for }
 import ./yard { seen }
 import ./replanning { seen_day }
+import ./proposals
 
 type Which = Int where 0 <= it <= 5
 type Quarter = Int where 0 <= it <= 12
@@ -40,6 +43,9 @@ type Step =
   | enable_all
   | restart
 
+// These happen once the oven is open.
+type OpenStep = read(Quarter) | take_back | replan | replan_late(Quarter) | other(Step)
+
 type Deadline = shaping | arriving | going_in | coming_out
 
 const names: List<Text> = ["ann", "bo", "cy"]
@@ -64,6 +70,27 @@ test "whatever happens, the server does just what a plain model does" (
     for step in steps { scene.take_step(step) }
     scene.call_off()
     for step in steps[..3] { scene.take_step(step) }
+  })
+}
+
+test "with readings and replans too, the server does just what a plain model does" (
+  tins: [Tins; 6],
+  first_reading: Quarter,
+  steps: [OpenStep; 16],
+) with scenarios {
+  set_time_limit(5m)
+  play(() => {
+    var scene = Scene(tins)
+    for i in 0..6 {
+      scene.take_step(:place_where_open(i, if i < 3 { 2 + i } else { 0 }))
+    }
+
+    scene.take_open_step(:read(first_reading))
+    scene.wait_until(scene.model.opens)
+    for step in [OpenStep.read(first_reading), :replan] { scene.take_open_step(step) }
+    for step in steps { scene.take_open_step(step) }
+    scene.call_off()
+    for step in [OpenStep.read(first_reading), :take_back, :replan] { scene.take_open_step(step) }
   })
 }
 
@@ -157,8 +184,76 @@ fn Scene.take_step(edit self, step: Step) {
     }
   }
 
-  // No call may straddle two minutes.
+  @keep_within_a_minute()
+}
+
+fn Scene.take_open_step(edit self, step: OpenStep) {
+  match step {
+    :read(n) => {
+      expected = @model.oven.heat_at((@model.now - @model.opens).clamp(0, 600))
+      heat = (expected + 10 * (n - 6)).clamp(30, 350)
+      @attempt(Server.readings.give(@day, heat), @model.after_reading(heat), is_reading: true)
+    }
+    :take_back => @attempt(taking_back(@baker, @day), @model.after_taking_back(), is_reading: true)
+    :replan => @replan(0)
+    :replan_late(minutes) => @replan(2 * minutes)
+    :other(usual) => @take_step(usual)
+  }
+
+  @keep_within_a_minute()
+}
+
+// No call may straddle two minutes.
+fn Scene.keep_within_a_minute(edit self) {
   if Clock.now().seconds() % 60 > 45 { @wait_until(@model.now + 1) }
+}
+
+// Each move's request and its old and new times, the warnings, and what would stay at risk.
+data Outline { moves: List<(Text, Int?, Int?)>, cautions: List<Caution>, staying: List<Text> }
+
+fn Scene.outline(self) -> Outline? {
+  after = try @model.after_replanning()
+  var found = Outline {
+    moves: [],
+    cautions: @model.cautions(after).sorted_by(it => it.id[..]),
+    staying: [],
+  }
+
+  for i, ask in @model.asks {
+    if after.goes_in(i) != @model.goes_in(i) {
+      found.moves.push((ask.id, @model.goes_in(i), after.goes_in(i)))
+    }
+
+    if after.risk(i) is not none { found.staying.push(ask.id) }
+  }
+
+  found.moves.sort_by(it => it.0[..])
+  found.staying.sort()
+  found
+}
+
+// She reads the proposal for so many minutes, and confirms it.
+fn Scene.replan(edit self, minutes: Int) {
+  expected = @outline() else {
+    @attempt(Server.proposals.propose(@day), none)
+    return
+  }
+
+  proposal = @baker.send(Server.proposals.propose(@day))
+  (moves, opens) = (proposal.moves.sorted_by(it => it.version.id[..]), @model.opens)
+  expect expected == Outline {
+    moves: moves.map(it => (copy it.version.id, some(opens + it.from), some(opens + it.to))),
+    cautions: moves.flat_map(it => it.cautions),
+    staying: proposal.staying.sorted(),
+  }
+
+  @wait_until(@model.now + minutes)
+  is_same = @outline() == expected
+  @attempt(
+    Server.proposals.confirm(@day, Seen.of(proposal)),
+    if is_same { @model.after_replanning() } else { none },
+    may_be_behind: true,
+  )
 }
 
 fn Scene.open_starts(self, i: Int) -> List<Int> {
@@ -218,6 +313,8 @@ fn Scene.attempt<T: Owned>(
   take call: ExportCall<T>,
   take expected: Afternoon?,
   neighbor: Int? = none,
+  is_reading: Bool = false,
+  may_be_behind: Bool = false,
 ) {
   if neighbor is some(n) and @model.disabled.has(n) {
     expect @neighbors[n].send(call) fails e and e.kind is :signed_out
@@ -232,12 +329,17 @@ fn Scene.attempt<T: Owned>(
     @model = after
   } else {
     // A mutation that left it to `State.rules` to stop it would fail in another way than :invalid.
-    expect caller.send(call) fails e and e.kind is :invalid
+    expect caller.send(call) fails e
+      and (e.kind is :invalid or (may_be_behind and e.code == "changed_elsewhere"))
     expect @baker.send(Server.yard.board(@day)) == board_before
   }
 
   @check_screens()
   @check_dough(before)
+  for i in 0..@model.asks.size {
+    expect is_reading or @model.risk(i) is none or before.risk(i) is not none
+  }
+
   @check_mail(before, since)
 }
 
@@ -246,9 +348,16 @@ fn Scene.check_screens(self) {
   expect board.entries.map(it => (it.id, it.neighbor, it.bake, it.status))
     == @model.asks.map(it => (it.id, names[it.neighbor], it.bake, it.status))
   expect board.day.opening.at.seconds() % 86_400 == @model.opens * 60
-  expect board.day.oven == @model.oven and board.day.is_called_off == @model.is_called_off
+  expect board.day.oven.uncorrected() == @model.oven
+    and board.day.is_called_off == @model.is_called_off
   expect board.now == @model.now - @model.opens
-  expect @model.all_fit()
+  expect board.day.oven.readings.map(it => (@model.opens + it.minute, Int(it.heat)))
+    == @model.readings
+  expect @model.all_have_room()
+  for i, entry in board.entries {
+    stay = stay_of(entry.id, entry.bake, entry.status) else continue
+    expect risk_to(stay, board.day.oven, board.now) == @model.risk(i)
+  }
 
   for n, neighbor in @neighbors {
     if @model.disabled.has(n) { continue }
