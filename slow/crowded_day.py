@@ -1,5 +1,6 @@
 #!/usr/bin/env python3
-"""Floods one oven day of the built server, and then makes each call that reads or changes it.
+"""Floods an oven day of the built server, and then makes each call that reads or changes it. A second
+day, which has opened, is flooded for the readings and the largest replan.
 
 Each has to work within a second. Filling the day and waiting for its doughs to be shaped takes some
 minutes, so the gate leaves this out.
@@ -109,6 +110,40 @@ def flood(port, log):
     baker.call_quickly("people/set_disabled", id=first_id, is_disabled=True)
     day = baker.call("yard/board", day_id=day_id)["day"]
     baker.call_quickly("replanning/call_off", seen=day, reason="No wood.")
+    replan(baker, neighbors[1:])
+
+
+def replan(baker, neighbors):
+    now = datetime.datetime.now(datetime.timezone.utc)
+    setup = {"opens": f"{now:%H:%M}", "oven": {"start_heat": 300, "hours": 10}, "note": ""}
+    day_id = baker.call("days/add", zone_name="UTC", date=str(now.date()), setup=setup)
+
+    # Each slot is full of bakes that can't stand a degree more. After a hotter reading they all need
+    # the next slot, so every move has to wait for a later bake's.
+    shares = [1000, 857, 735, 630, 540, 463, 397, 340, 291, 250, 214]
+    def expected(minute):
+        hour, past = divmod(minute, 60)
+        return 20 + 280 * (shares[hour] * (60 - past) + shares[hour + 1] * past) // 60_000
+
+    starts = [start for start in range(30, 585, 15) for _ in range(12)]
+    askers = [neighbor for neighbor in neighbors for _ in range(10)]
+    for asker, start in zip(askers, starts):
+        heat = {"coolest": expected(start + 10), "hottest": expected(start)}
+        needs = {**BAKE["needs"], "heat": heat, "bake_minutes": 5}
+        asker.call("requests/ask", day_id=day_id, bake={**BAKE, "needs": needs})
+    for entry, start in zip(baker.call("yard/board", day_id=day_id)["entries"], starts):
+        baker.call("yard/place", seen=entry["version"], start=start)
+    for asker in askers[len(starts):]:
+        asker.call("requests/ask", day_id=day_id, bake=BAKE)
+
+    minute = baker.call("yard/board", day_id=day_id)["now"]
+    baker.call_quickly("readings/give", day_id=day_id, heat=expected(minute) + 9)
+    proposal = baker.call_quickly("proposals/propose", day_id=day_id)
+    if len(proposal["moves"]) != len(starts):
+        sys.exit(f"the replan has {len(proposal['moves'])} moves, and not {len(starts)}")
+    baker.call_quickly("proposals/confirm", day_id=day_id, seen=proposal)
+    latest = baker.call("yard/board", day_id=day_id)["day"]["oven"]["readings"][-1]
+    baker.call_quickly("readings/take_back", day_id=day_id, seen=latest)
 
 
 with tempfile.TemporaryDirectory() as folder:

@@ -25,7 +25,8 @@ pub spec fn day_fits(db: State, day_id: Str) -> Bool {
     }
 }
 
-// A list that has each of a day's rows once has as many tins as the whole table has on that day.
+// A list that has each of a day's placed rows once has as many tins as the whole table has on that
+// day.
 pub proof fn rows_add_up(
   saved: SpecMap<Text, Private<Request>>,
   rows: [(Text, Private<Request>)],
@@ -38,7 +39,7 @@ pub proof fn rows_add_up(
   }
 
   require every id: Text {
-    if saved.get(id) is some(stored) and opened(stored).day_id == day_id {
+    if saved.get(id) is some(stored) and promises.is_placed_on(stored, day_id) {
       rows.any(row => row.0 == id)
     }
   }

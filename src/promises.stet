@@ -41,6 +41,10 @@ pub spec fn saved_stay(db: State, day_id: Str, id: Str) -> Stay? {
   if request.day_id == day_id { Stay { id, needs: request.bake.needs, start } } else { none }
 }
 
+pub spec fn is_placed_on(stored: Private<Request>, day_id: Str) -> Bool {
+  opened(stored).day_id == day_id and opened(stored).status is :placed(_)
+}
+
 // How many tins are in the oven at one minute of a day, counting every saved request.
 pub spec fn tins_in(db: State, day_id: Str, minute: Int) -> Int {
   db.requests.sum(stored => tins_from(stored, day_id, minute))

@@ -35,7 +35,7 @@ pub fn plan_on(db: State, day_id: Str, day: OvenDay) -> Plan {
     tins_on_hearth(result.stays, minute) == tins_in(db, day_id, minute)
   }
 
-  rows = db.rows_on(day_id)
+  rows = db.placed_on(day_id)
   stays = rows.filter_map(((id, stored)) => {
     request = opened(stored)
     stay_of(id, request.bake, request.status)

@@ -83,6 +83,7 @@ pub data RequestIndexes {
   owner: store.Index<Text>,
   day: store.Index<Text>,
   owner_and_day: store.Index<(Text, Text)>,
+  placed_on: store.Index<Text>,  // by day, so that a plan isn't slowed by those who are waiting
 }
 
 pub RequestIndexes is store.Indexes<Text, Private<Request>> {
@@ -91,6 +92,7 @@ pub RequestIndexes is store.Indexes<Text, Private<Request>> {
     @owner.add(stored.owner)
     @day.add(day_id)
     @owner_and_day.add((stored.owner, day_id))
+    if stored.read_for_index(@placed_on).status is :placed(_) { @placed_on.add(day_id) }
   }
 }
 
@@ -123,6 +125,25 @@ pub fn State.rows_on(self, day_id: Str) -> List<(Text, Private<Request>)> {
   }
 
   @requests.all_with_key(it => it.day, day_id).to_list()
+}
+
+pub fn State.placed_on(self, day_id: Str) -> List<(Text, Private<Request>)> {
+  // The same, for the day's placed bakes.
+  claim every (id, stored) in result {
+    identical(@requests.row(id), some(stored)) and promises.is_placed_on(stored, day_id)
+  }
+
+  claim every id: Text {
+    if @requests.row(id) is some(stored) and promises.is_placed_on(stored, day_id) {
+      result.any(row => row.0 == id)
+    }
+  }
+
+  claim every i in 0..result.size {
+    every j in 0..i { result[i].0 != result[j].0 }
+  }
+
+  @requests.all_with_key(it => it.placed_on, day_id).to_list()
 }
 
 // Whether some other oven day needs the oven at the same time.
