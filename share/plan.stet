@@ -61,6 +61,7 @@ pub type Misfit = past_closing | too_hot(Int) | too_cool(Int) | crowded(minute: 
 pub fn Plan.misfit(self, needs: Needs, start: Start) -> Misfit? {
   // A bake is accepted exactly when it has suitable heat and space for its whole stay.
   claim (result is none) == (has_heat(@oven, needs, start) and has_space(self, needs, start))
+  claim (result == :past_closing) == (start + needs.bake_minutes > @oven.hours * 60)
 
   if heat_misfit(@oven, needs, start) is some(reason) { return reason }
   for minute in start..start + needs.bake_minutes {

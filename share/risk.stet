@@ -38,3 +38,9 @@ pub spec fn is_at_risk(stay: Stay, oven: Oven, now: Int) -> Bool {
       and not (stay.needs.heat.coolest <= oven.heat_at(minute) <= stay.needs.heat.hottest)
   }
 }
+
+// Time alone never puts a bake at risk.
+pub proof fn only_fades(stay: Stay, oven: Oven, earlier: Int, later: Int) {
+  require earlier <= later
+  claim if is_at_risk(stay, oven, later) { is_at_risk(stay, oven, earlier) }
+}

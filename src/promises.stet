@@ -3,18 +3,19 @@
 import server/private_rows { Private }
 import ../share/opening { micros_a_minute }
 import ../share/plan { Stay, has_heat }
+import ../share/risk { is_at_risk }
 import ./rules { opened }
 import ./state { OvenDay, Request, State }
 
-// ## Heat and space
+// ## Space
 
-// Every placed bake has suitable heat for its whole stay, and the hearth is never too full.
+// Every placed bake is out by closing, and the hearth is never too full.
 pub spec fn all_bakes_fit(db: State) -> Bool {
   opaque
-  all_have_heat(db) and hearth_has_room(db)
+  all_are_out_by_closing(db) and hearth_has_room(db)
 }
 
-pub spec fn all_have_heat(db: State) -> Bool {
+pub spec fn all_are_out_by_closing(db: State) -> Bool {
   every id: Text {
     if db.requests.row(id) is some(stored) { suits_its_day(db, opened(stored)) }
   }
@@ -23,7 +24,7 @@ pub spec fn all_have_heat(db: State) -> Bool {
 pub spec fn suits_its_day(db: State, request: Request) -> Bool {
   day = db.days.row(request.day_id) else return false
   :placed(start) = request.status else return true
-  has_heat(day.oven, request.bake.needs, start)
+  start + request.bake.needs.bake_minutes <= day.oven.hours * 60
 }
 
 pub spec fn hearth_has_room(db: State) -> Bool {
@@ -55,6 +56,52 @@ pub spec fn tins_from(stored: Private<Request>, day_id: Str, minute: Int) -> Int
   :placed(start) = request.status else return 0
   is_in = request.day_id == day_id and start <= minute < start + request.bake.needs.bake_minutes
   if is_in { Int(request.bake.needs.tins) } else { 0 }
+}
+
+// ## Heat
+
+// Whenever a bake is placed or moved, or its day gets a new time or starting heat, the corrected
+// curve suits it for its whole stay.
+pub spec fn slots_come_with_heat(before: State, after: State) -> Bool {
+  every id: Text { has_heat_if_given(before, after, id) }
+}
+
+pub spec fn has_heat_if_given(before: State, after: State, id: Str) -> Bool {
+  (stay, day) = slot_of(after, id) else return true
+  if has_heat(day.oven, stay.needs, stay.start) { return true }
+  (old_stay, old_day) = slot_of(before, id) else return false
+  stay == old_stay and is_fired_the_same(old_day, day)
+}
+
+// Nothing but a reading, or taking one back, ever puts a bake at risk.
+pub spec fn only_readings_bring_risk(before: State, after: State, now: Moment) -> Bool {
+  every id: Text { brings_no_risk(before, after, id, now) }
+}
+
+pub spec fn brings_no_risk(before: State, after: State, id: Str, now: Moment) -> Bool {
+  (stay, day) = slot_of(after, id) else return true
+  if not is_at_risk(stay, day.oven, day.opening.minute_of(now)) { return true }
+  (old_stay, old_day) = slot_of(before, id) else return false
+  old_day.oven.readings != day.oven.readings
+    or is_at_risk(old_stay, old_day.oven, old_day.opening.minute_of(now))
+}
+
+// A day's time and starting heat don't change while it has readings, or along with them.
+pub spec fn measured_days_stand(before: State, after: State) -> Bool {
+  every id: Text {
+    if before.days.row(id) is some(was) and after.days.row(id) is some(day) {
+      is_fired_the_same(was, day) or (was.oven.readings.is_empty() and day.oven.readings.is_empty())
+    }
+  }
+}
+
+spec fn is_fired_the_same(was: OvenDay, day: OvenDay) -> Bool {
+  was.opening == day.opening and was.oven.start_heat == day.oven.start_heat
+}
+
+spec fn slot_of(db: State, id: Str) -> (Stay, OvenDay)? {
+  day_id = opened(try db.requests.row(id)).day_id
+  (try saved_stay(db, day_id, id), try db.days.row(day_id))
 }
 
 // ## Time to rise

@@ -41,6 +41,7 @@ export mutation change_day(
   warned: List<Caution> = [],
 ) -> Setup {
   claim if promises.all_bakes_fit(old db) { promises.all_bakes_fit(db) }
+  claim promises.slots_come_with_heat(old db, db)
   claim promises.nobody_is_rushed(old db, db, tx.now)
   claim promises.nobody_shapes_twice(old db, db, tx.now)
 
@@ -58,7 +59,8 @@ export mutation change_day(
   in_order = plan.stays.sorted_by(it => it.start)
   for done, stay in in_order {
     invariant every earlier in in_order[..done] {
-      has_heat(changed.oven, earlier.needs, earlier.start)
+      earlier.end() <= changed.oven.closing()
+        and (not is_refired or has_heat(changed.oven, earlier.needs, earlier.start))
         and slots.can_follow(
           earlier,
           rules.shaped_at(db, earlier.id, day, tx.now),
@@ -97,7 +99,8 @@ export mutation change_day(
 
   prove every id: Text {
     if promises.saved_stay(db, day_id, id) is some(stay) {
-      has_heat(changed.oven, stay.needs, stay.start)
+      stay.end() <= changed.oven.closing()
+        and (not is_refired or has_heat(changed.oven, stay.needs, stay.start))
         and slots.can_follow(
           stay,
           rules.shaped_at(db, stay.id, day, tx.now),

@@ -229,6 +229,15 @@ pub State is saved_state.Stored {
         promises.nobody_shapes_twice(before, after, tx.now)
       }
 
+      proved require if promises.all_bakes_fit(before) {
+        promises.slots_come_with_heat(before, after)
+      }
+
+      proved require if promises.all_bakes_fit(before) {
+        promises.only_readings_bring_risk(before, after, tx.now)
+      }
+
+      proved require promises.measured_days_stand(before, after)
       proved require if promises.days_take_turns(before) { promises.days_take_turns(after) }
       proved require promises.nobody_is_stranded(before, after, tx.now)
     }

@@ -110,6 +110,7 @@ export mutation place(
 
   // The proofs of `State.rules` need these.
   claim if promises.all_bakes_fit(old db) { promises.all_bakes_fit(db) }
+  claim promises.slots_come_with_heat(old db, db)
   claim promises.nobody_is_rushed(old db, db, tx.now)
   claim promises.nobody_shapes_twice(old db, db, tx.now)
   claim if succeeds and db.requests.row(seen.value.id) is some(stored) {
@@ -159,14 +160,14 @@ export mutation place(
   prove identical(db.days, (old db).days)
   prove db.requests.differs_only_at((old db).requests, id)
   prove is_same_but_placed(old db, db, id, start)
-  prove if promises.all_have_heat(old db) { promises.all_have_heat(db) }
+  prove if promises.all_are_out_by_closing(old db) { promises.all_are_out_by_closing(db) }
   prove promises.can_be_ready(old db, db, id, tx.now)
   prove promises.is_shaped_once(old db, db, id, tx.now)
   proof counting.replacing_leaves_room(old db, db, id)
 }
 
 // The request was open, on a day that's going ahead, and only its status has changed.
-spec fn is_same_but_placed(before: State, after: State, id: Str, start: Start) -> Bool {
+pub spec fn is_same_but_placed(before: State, after: State, id: Str, start: Start) -> Bool {
   (some(old_row), some(row)) = (before.requests.row(id), after.requests.row(id)) else return false
   (earlier, request) = (opened(old_row), opened(row))
   earlier.status.is_open()

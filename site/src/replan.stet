@@ -25,6 +25,7 @@ pub view Replan(board: Board) {
   }
 
   fn confirm(proposal: Proposal) {
+    // allow(unchecked-edit): no refresh changes the proposal that she's shown.
     await Server.proposals.confirm(board.day.id, Seen.of(proposal)) catch error {
       if error.code != "changed_elsewhere" { fail error }
       await propose(true)
