@@ -19,6 +19,7 @@
 /* A narrow block has just its number, which may be wider than it is. */
 .ticket { flex: none; z-index: 1; padding-inline: 0.1rem; font-weight: 700 }
 @container (max-width: 3.25rem) { .name { display: none } }
+@container (max-width: 4.75rem) { .block:not(.tall) .ticket + .name { display: none } }
 
 /* Stripes as well as a color, and they stay when another bake is picked. */
 .hearth .block.at-risk { --fill: var(--at-risk) }
@@ -27,6 +28,7 @@
 .hearth .block.chosen { --fill: var(--primary); color: var(--primary-foreground); pointer-events: none }
 
 .caption { position: absolute; right: 0; bottom: 1px; padding-left: 0.4em; color: var(--muted-foreground) }
+.caption.late { right: auto; left: 0 }
 .past { position: absolute; inset: 0 auto 0 0; border-right: 2px solid var(--foreground); background: var(--veil); pointer-events: none }
 .past span {
   position: absolute; bottom: 0; left: 100%; translate: -50% 0; padding: 0 0.5em; border-radius: 1em;

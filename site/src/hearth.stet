@@ -13,7 +13,10 @@ pub view Hearth(board: Board, plan: Plan, picked: Str, on.pick: Text) {
   live numbers = board_rules.numbers(board)
 
   <div class="hearth" role="group" aria-label="The hearth, with room for {hearth_tins} tins">
-    <span class="caption">"The hearth, {hearth_tins} tins"</span>
+    // The caption keeps out of the way of "Now".
+    <span class="caption" class.late={2 * board.now > @oven.closing()}>
+      "The hearth, {hearth_tins} tins"
+    </span>
     for block in hearth_layout.blocks(plan.stays) key (block.stay.id, block.row) {
       entry = board.entries.first_where(it => it.id == block.stay.id) else continue
       <BakeBlock
