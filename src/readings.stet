@@ -7,13 +7,17 @@ import ./promises { is_lent }
 import ./state { OvenDay, State }
 
 export mutation give(_: Staff, edit db: State, now: Now, day_id: Text, heat: MeasuredHeat) {
-  // No bake can stop it, and it's saved for the present minute.
-  claim succeeds == is_lent((old db).days.row(day_id), now)
-  claim if succeeds {
+  // No bake can stop it, it's saved for the present minute, and earlier minutes keep their heat.
+  spec was = (old db).days.row(day_id)
+  claim succeeds == is_lent(was, now)
+  claim if succeeds and was is some(earlier) {
     db.days.row(day_id) is some(day)
       and day.oven.readings.last() is some(latest)
       and latest.heat == heat
       and latest.minute == day.opening.minute_of(now)
+      and every minute in 0..latest.minute {
+        day.oven.heat_at(minute) == earlier.oven.heat_at(minute)
+      }
   }
 
   day = under_way(db, day_id, now)
