@@ -162,6 +162,12 @@ export mutation place(
   prove is_same_but_placed(old db, db, id, start)
   prove if promises.all_are_out_by_closing(old db) { promises.all_are_out_by_closing(db) }
   prove promises.can_be_ready(old db, db, id, tx.now)
+  prove request.status == :placed(start)
+    or (db.requests.row(id) is some(row) and opened(row).fixed_shaping == fixed.fixed_shaping)
+  prove if fixed.fixed_shaping is some(time) and request.status is :placed(was) and start < was {
+    day.opening.minute_of(time) <= start - request.bake.needs.rise_minutes
+  }
+
   prove promises.is_shaped_once(old db, db, id, tx.now)
   proof counting.replacing_leaves_room(old db, db, id)
 }
