@@ -1,13 +1,12 @@
 # Notes
 
 ## Open questions
-- Is a proposal "different" if only its warnings, or the bakes that would stay at risk, have changed? For now it is, since she was shown those too. A change in how hot or cool such a bake will get doesn't count.
-- Once a day's readings are all taken back, may its time change while a placed bake lacks its heat? For now it may not, as before, since a shift gives every bake a new time. She moves that bake or puts it back first.
+- Should a correction be able to add tins? For now it can only keep or lower them, even on an empty hearth, and the neighbor is told to make a new request for the extra ones. Always accepting more could overfill the hearth, and accepting them only when they fit would tell a neighbor how full it is. Both break a rule below. To allow more, either the baker has to approve them, or that rule on privacy has to give way.
 
 ## Rules that always hold
 Who may see and do what:
 - A visitor sees the coming oven days, their expected heat and the form, and nothing about anyone's requests.
-- A neighbor asks for room, and sees, changes and withdraws only their own requests. They learn nothing of anyone else's requests or address, or of how full the oven is.
+- A neighbor asks for room, and sees, changes, corrects and withdraws only their own requests. They learn nothing of anyone else's requests or address, or of how full the oven is.
 - Only the baker sees everyone's requests, and only she places, moves or declines one.
 - Only the baker adds, changes or calls off an oven day.
 - Only the baker gives or takes back a thermometer reading, and that never changes anyone's request.
@@ -20,6 +19,7 @@ The oven:
 - A replan saves exactly the moves that the baker saw, or none.
 - The hearth never holds more tins than it has room for, at any minute.
 - A refused move leaves the old slot standing.
+- A correction never changes when a dough is shaped, or when a bake goes in or comes out.
 - Nobody is given a slot that has passed.
 - Every placed dough gets at least its whole rise, and nobody is told to shape one again while it keeps a slot.
 - Two oven days never overlap, since there's one oven.
@@ -34,6 +34,9 @@ The oven:
 - A neighbor can ask 10 times for each oven day, counting requests that were withdrawn or declined.
 - A request or a change that hasn't been sent is kept on the device, through a reload and through signing in, until it's sent or discarded or its neighbor signs out. A visitor's goes with their tab. "Ask again" replaces it, and is for the same day if that's still open.
 - A neighbor can change a request while it's waiting, and withdraw it until its time to go in. A withdrawal is final.
+- Until a placed request's time to go in, its neighbor can correct what they're bringing and their note, and lower its tins, within the form's limits. Tins that were given up can't be taken back. Its heat, baking time and rise can't change. It keeps its slot, even if it's shaped or at risk. A correction sends no mail, and doesn't count toward the 10 requests.
+- A change or a correction applies to the request as it is on arriving. So it's a correction if the request has been placed or moved meanwhile, an ordinary change if it's waiting again, and refused if it's been declined. If it's placed while the form has an unsent heat, baking time or rise, the form says so, and those have to be dropped before the rest is saved.
+- A change or a correction makes the baker's decision on that request out of date, unless it changes nothing.
 - A neighbor shapes the dough one rising time before it goes in, and arrives 10 minutes before. A new slot has to leave time for both, and so does a move or a shift to an earlier one. Their page and mail list the steps in order of time, so a rise of under 10 minutes is shaped after arriving.
 - A placed dough counts as shaped once its minute for shaping is over. That time then stays fixed, through every move and every shift of the day. Losing the slot forgets it, so the dough needs its whole rising time again. A bake with no rise is never shaped.
 - A bake that has a slot can always move later, if that fits and hasn't passed. A shaped dough can also move or shift earlier, if that gives it its whole rise since shaping, and 10 minutes to arrive.
@@ -43,7 +46,7 @@ The oven:
 - The neighbor's page and mail show when a dough was shaped, as done. If it will rise for longer than was asked, they say by how much, and to keep it cool, until its minute for going in is over.
 - A picked request shows its neighbor's email address beside the name, since anyone can join under any name. Only bakers see it.
 - Declining takes a note. The baker can move, decline or reopen a request until the day closes.
-- A day can be added up to a year ahead. Its date can't change, but its time, heat, hours and note can. A new time moves every placed bake by as much. While it has readings, its time and heat can't change. A change of either is refused if a placed bake, even one that's done, wouldn't have its heat or couldn't make its new time. A change of only its hours or note is never refused for heat, but every placed bake has to be out by closing.
+- A day can be added up to a year ahead. Its date can't change, but its time, heat, hours and note can. A new time moves every placed bake by as much. While it has readings, its time and heat can't change. A change of either is refused if a placed bake, even one that's done, wouldn't have its heat or couldn't make its new time. That includes one that lacked its heat already. A change of only its hours or note is never refused for heat, but every placed bake has to be out by closing.
 - The baker's list has every coming day, and the last 8 that are over.
 - Calling a day off is final. It declines every open request with the baker's note, apart from the bakes that have come out.
 - Disabling someone asks first, and says how many requests it will decline. It declines all of theirs that are waiting or placed on days that aren't over, with the note "Your account was disabled.", and sends no mail. A bake whose time to go in has come is left. It also declines any that arrive while the question is open, so that nobody can put off being disabled by asking again.
@@ -61,5 +64,6 @@ Bakes at risk:
 - The board lists these first, and marks them on the hearth. Each says too hot or too cool, with the worst heat that's still to come. One that's both says too hot, since that comes first.
 - Its neighbor's page says that the oven is running hotter or cooler than suits it, and, until its time to go in, that the baker may move it.
 - Replan proposes moves for the bakes at risk whose time to go in hasn't come. Of those that have a lit start, it takes the one with the earliest slot, or the first asked on a tie, and gives it the lit start nearest its slot. It repeats that on the resulting board, until none can move. No other bake moves, and a disabled neighbor's has no lit start.
-- She sees each move's old and new time, the usual warnings, and the bakes that would stay at risk. That holds still while she reads it. Confirming saves all the moves together, and each is mailed as usual. If the proposal would be different by then, nothing is saved, and she sees the new one.
+- She sees each move's old and new time, its neighbor's note, the usual warnings, and the bakes that would stay at risk. That holds still while she reads it. Confirming saves all the moves together, and each is mailed as usual. If the proposal would be different by then, nothing is saved, and she sees the new one.
+- A proposal is different if its moves, its warnings or the bakes that would stay at risk change, or if any bake that it names is corrected. A change in how hot or cool a bake will get doesn't count. A note has no effect on which moves are proposed.
 - Placed bakes are numbered in the order that they go in, on the hearth and in the lists. A block that's too narrow for its name has just its number.
