@@ -95,6 +95,23 @@ test "a neighbor can't tell that someone else has asked, or has filled the heart
   })
 }
 
+test "correcting a bake doesn't tell its neighbor whether the hearth is full" with scenarios {
+  set_time_limit(5m)
+  two_worlds.run(play, worlds => {
+    (ann, bo, baker) = (joined("ann"), invited("bo").0, signed_in("baker"))
+    monday = add_day(baker)
+    rye = ask_for(bo, monday, bread())
+    baker.send(placing(baker, monday, rye, 45))
+    _ = worlds.secretly(owner: baker, outsiders: [bo, anonymous()], () => {
+      baker.post_call(placing(baker, monday, ask_for(ann, monday, bread("Spelt", tins: 8)), 45))
+    })
+
+    for tins in [5, 12, 3, 4] {
+      _ = bo.post_call(Server.requests.change(rye, Edit.of(my(bo, rye).bake, bread(tins: tins))))
+    }
+  })
+}
+
 test "a neighbor can't tell that someone else was declined, or read the note" with scenarios {
   set_time_limit(5m)
   hide_from_bo((ann, baker, monday, rye) => {

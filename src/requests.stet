@@ -38,7 +38,7 @@ fn shown(db: State, id: Str, request: Request, now: Moment) -> MyRequest {
     status: request.status,
     shaped_at: request.shaped_minute(day, now),
     now: day.opening.minute_of(now),
-    may_withdraw: withdrawal_refusal(request, day, now) is none,
+    may_withdraw: why_closed(request, day, now) is none,
   }
 }
 
@@ -71,14 +71,17 @@ export mutation ask(user: User, edit db: State, now: Now, day_id: Text, bake: Ba
   id
 }
 
+// For a request that's placed by the time this arrives, it's a correction, and the slot stays.
 export mutation change(user: User, edit db: State, now: Now, id: Text, change: Edit<Bake>) -> Bake {
   request = access.own_request(db, user, id)
-  if request.status is not :waiting {
-    fail calls.invalid("That request is no longer waiting, so it can't be changed.")
+  if why_closed(request, db.day_of(request), now) is some(reason) { fail calls.invalid(reason) }
+  bake = change.over(request.bake)
+  if request.status is :placed(_) {
+    check_correction(request.bake.needs, bake.needs)
+  } else {
+    check_could_fit(days.still_open(db, request.day_id, now), bake.needs, now)
   }
 
-  bake = change.over(request.bake)
-  check_could_fit(days.still_open(db, request.day_id, now), bake.needs, now)
   if bake != request.bake {
     db.requests.put(id, Private(user.id, Request {
       ..request,
@@ -94,12 +97,13 @@ export mutation withdraw(user: User, edit db: State, now: Now, seen: Seen<Versio
   id = seen.value.id
   request = access.own_request(db, user, id)
   day = db.day_of(request)
-  if withdrawal_refusal(request, day, now) is some(reason) { fail calls.invalid(reason) }
+  if why_closed(request, day, now) is some(reason) { fail calls.invalid(reason) }
   seen.check_unchanged(version_of(id, request, day))
   db.requests.put(id, Private(user.id, request.with_status(:withdrawn)))
 }
 
-fn withdrawal_refusal(request: Request, day: OvenDay, now: Moment) -> Str? {
+// Says why its neighbor can no longer change or withdraw a request, or gives none if they can.
+fn why_closed(request: Request, day: OvenDay, now: Moment) -> Str? {
   match request.status {
     :withdrawn => "You've already withdrawn that request."
     :declined(_) => "The baker has already declined that request."
@@ -107,6 +111,19 @@ fn withdrawal_refusal(request: Request, day: OvenDay, now: Moment) -> Str? {
       "Its time in the oven has come. Speak to the baker."
     :waiting if day.closes_at() <= now => "That oven day is over."
     else => none
+  }
+}
+
+// More tins are refused even if they would fit, or the answer would tell how full the hearth is.
+fn check_correction(placed: Needs, wanted: Needs) {
+  if Needs { ..wanted, tins: placed.tins } != placed {
+    fail calls.invalid("Once a bake has a place, its heat, baking time and rise can't change.")
+  }
+
+  if wanted.tins > placed.tins {
+    fail calls.invalid(
+      "Once a bake has a place, you can't add tins to it. Make a new request for the extra ones."
+    )
   }
 }
 

@@ -35,7 +35,7 @@ test "a neighbor asks, changes their mind, and withdraws" {
     expect my(ann, rye).status is :withdrawn and not my(ann, rye).may_withdraw
     expect withdraw_now(ann, rye) fails e and e.message == "You've already withdrawn that request."
     expect refusal(ann, Server.requests.change(rye, Edit.of(bread(tins: 6), bread())))
-      == "That request is no longer waiting, so it can't be changed."
+      == "You've already withdrawn that request."
   })
 }
 

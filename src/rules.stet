@@ -3,7 +3,7 @@
 import server/members { Members }
 import server/private_rows { Private }
 import ../share/bake { stay_of }
-import ../share/plan { Plan, Stay, tins_on_hearth }
+import ../share/plan { Needs, Plan, Stay, tins_on_hearth }
 import ../share/slots
 import ./counting
 import ./promises { saved_stay, tins_from, tins_in }
@@ -50,7 +50,7 @@ pub fn plan_on(db: State, day_id: Str, day: OvenDay) -> Plan {
 }
 
 // A request begins as waiting, in its neighbor's name, and is never erased. What it asks for
-// changes only at their word, while it's waiting.
+// changes only at their word, while it's waiting or by a correction.
 pub fn asks_are_own(before: State, after: State, user_id: Str) -> Bool {
   after.requests.all_changes(before.requests, (_, old_row, new_row) => {
     row = new_row else return false
@@ -60,8 +60,20 @@ pub fn asks_are_own(before: State, after: State, user_id: Str) -> Bool {
     earlier = opened(earlier_row)
     earlier_row.owner == row.owner
       and earlier.day_id == request.day_id
-      and (earlier.bake == request.bake or may_ask)
+      and (earlier.bake == request.bake
+        or may_ask
+        or (row.owner == user_id and is_correction(earlier, request)))
   })
+}
+
+// It keeps its slot and its time for shaping, and needs nothing new of the oven.
+fn is_correction(earlier: Request, request: Request) -> Bool {
+  (was, needs) = (earlier.bake.needs, request.bake.needs)
+  earlier.status is :placed(_)
+    and request.status == earlier.status
+    and request.fixed_shaping == earlier.fixed_shaping
+    and needs.tins <= was.tins
+    and needs == Needs { ..was, tins: needs.tins }
 }
 
 // A withdrawal is final.

@@ -75,6 +75,23 @@ test "only its neighbor says what a request asks for" {
   expect not is_allowed(each("ann", "baker"), current => current.requests.remove("rye"))
 }
 
+test "only its neighbor corrects a placed request, and that changes none of its times" {
+  fewer = request_by("bo", :placed(60), tins: 6)
+  expect may_put("bo", "buns", fewer)
+  expect not may_put(each("ann", "baker"), "buns", fewer)
+
+  var request = rules.opened(fewer)
+  match each(0..5) {
+    0 => request.bake.needs.rise_minutes = 90
+    1 => request.bake.needs.bake_minutes = 50
+    2 => request.bake.needs.heat.coolest = 100
+    3 => request.fixed_shaping = Moment.epoch()
+    else => request.status = :placed(75)
+  }
+
+  expect not may_put("bo", "buns", Private("bo", request))
+}
+
 test "only the baker decides, and only its neighbor withdraws" {
   decision = each(Status.placed(120), Status.declined("Sorry"))
   expect may_put("baker", "rye", request_by("ann", decision))

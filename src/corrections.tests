@@ -1,0 +1,205 @@
+// Correcting a request that has been placed.
+import calls { Edit, ExportCall }
+import json
+import tasks
+import server/scenarios { anonymous, checkpoint, kill, start }
+import ../share/bake { Bake, Status }
+import ./days { refusal }
+import ./main { play }
+import ./readings { Bakery, mail_counts, usual_monday }
+import ./requests { ask_for, bread, my }
+import ./shaping { wait_until }
+import ./yard { Entry, placing, seen }
+
+with scenarios
+
+pub fn entry_for(monday: Bakery, dish: Str) -> Entry {
+  monday.board().entries.first_where(it => it.bake.dish == dish) else panic("it isn't listed")
+}
+
+// The call from a form that's opened now.
+pub fn correcting(monday: Bakery, dish: Str, correct: fn(edit Bake)) -> ExportCall<Bake> {
+  entry = entry_for(monday, dish)
+  var wanted = copy entry.bake
+  correct(edit wanted)
+  Server.requests.change(entry.id, Edit.of(entry.bake, wanted))
+}
+
+pub fn with_tins(monday: Bakery, dish: Str, tins: Int) -> ExportCall<Bake> {
+  correcting(monday, dish, bake => { bake.needs.tins = tins })
+}
+
+pub fn with_note(monday: Bakery, dish: Str, note: Str) -> ExportCall<Bake> {
+  correcting(monday, dish, bake => { bake.note = note })
+}
+
+pub const no_more_tins =
+  "Once a bake has a place, you can't add tins to it. Make a new request for the extra ones."
+
+test "a correction keeps the slot, sends no mail, frees its tins and outlasts a restart" {
+  play(() => {
+    monday = usual_monday()
+    wait_until(10h)
+    (rye, spelt) = (entry_for(monday, "Rye"), ask_for(monday.bo, monday.day, bread("Spelt", 6)))
+    expect refusal(monday.baker, placing(monday.baker, monday.day, spelt, 30))
+      .starts_with("The hearth is too full")
+
+    since = checkpoint()
+    _ = monday.ann.send(Server.requests.change(rye.id, Edit.of(rye.bake, bread("Seeded rye", 6))))
+    expect mail_counts(since) == [0, 0]
+    kill()
+    start([])
+    expect my(monday.ann, rye.id).bake == bread("Seeded rye", 6)
+    expect my(monday.ann, rye.id).status == :placed(30)
+    monday.baker.send(placing(monday.baker, monday.day, spelt, 30))
+  })
+}
+
+test "tins can't be added, whether or not they would fit, and nor can they be taken back" {
+  play(() => {
+    monday = usual_monday()
+    if each(false, true) { monday.place(monday.bo, "Spelt", bread().needs, 30) }
+    board = monday.board()
+    expect refusal(monday.ann, with_tins(monday, "Rye", 9)) == no_more_tins
+    expect monday.board() == board
+    _ = monday.ann.send(with_tins(monday, "Rye", 7))
+    expect refusal(monday.ann, with_tins(monday, "Rye", 8)) == no_more_tins
+  })
+}
+
+test "a correction applies to the request as it is on arriving" {
+  play(() => {
+    monday = usual_monday()
+    wait_until(10h)
+    (baker, stew, call) =
+      (copy monday.baker, entry_for(monday, "Stew").id, with_tins(monday, "Stew", 1))
+    shown = seen(baker, monday.day, stew)
+    (decision, status, answer) = each<(ExportCall<()>, Status, Text)>(
+      (Server.yard.place(shown, 270), :placed(270), ""),
+      (Server.yard.reopen(shown), :waiting, ""),
+      (
+        Server.yard.decline(shown, "No"),
+        :declined("No"),
+        "The baker has already declined that request.",
+      ),
+    )
+
+    baker.send(decision)
+    expect refusal(monday.ann, call) == answer
+    expect my(monday.ann, stew).status == status
+    expect my(monday.ann, stew).bake.needs.tins == if answer == "" { 1 } else { 2 }
+  })
+}
+
+test "a correction makes the baker's decision out of date, unless it changes nothing" {
+  play(() => {
+    monday = usual_monday()
+    shown = seen(monday.baker, monday.day, entry_for(monday, "Stew").id)
+    _ = monday.ann.send(with_note(monday, "Stew", ""))
+    expect entry_for(monday, "Stew").version == shown.value
+
+    _ = monday.ann.send(with_note(monday, "Stew", "It drips."))
+    for decision in [
+      Server.yard.place(shown, 270),
+      Server.yard.reopen(shown),
+      Server.yard.decline(shown, "No"),
+    ] {
+      expect monday.baker.send(decision) fails e and e.code == "changed_elsewhere"
+    }
+
+    expect entry_for(monday, "Stew").status == :placed(240)
+  })
+}
+
+test "a bake can be corrected until its time to go in, though it couldn't be asked for by then" {
+  play(() => {
+    monday = usual_monday()
+    wait_until(13h + 29m + 50s)
+    expect refusal(monday.ann, Server.requests.ask(monday.day, bread(tins: 7)))
+      .starts_with("That day's heat will be gone")
+    _ = monday.ann.send(with_tins(monday, "Rye", 7))
+    wait_until(13h + 30m)
+    expect refusal(monday.ann, with_tins(monday, "Rye", 6))
+      == "Its time in the oven has come. Speak to the baker."
+    expect entry_for(monday, "Rye").bake.needs.tins == 7
+  })
+}
+
+test "corrections don't count toward the ten requests, and aren't stopped by them" {
+  play(() => {
+    monday = usual_monday()
+    for number in 3..=10 {
+      _ = monday.ann.send(with_note(monday, "Stew", "Note {number}"))
+      _ = ask_for(monday.ann, monday.day, bread("Loaf {number}"))
+    }
+
+    expect refusal(monday.ann, Server.requests.ask(monday.day, bread())).contains("the limit")
+    _ = monday.ann.send(with_note(monday, "Stew", "It drips."))
+    expect entry_for(monday, "Stew").bake.note == "It drips."
+  })
+}
+
+test "a bake's heat, baking time and rise can't be corrected, and nor can someone else's" {
+  play(() => {
+    monday = usual_monday()
+    wait_until(10h)
+    board = monday.board()
+    for call in [
+      correcting(monday, "Rye", bake => { bake.needs.heat.coolest = 190 }),
+      correcting(monday, "Rye", bake => { bake.needs.bake_minutes = 40 }),
+      correcting(monday, "Rye", bake => { bake.needs.rise_minutes = 60 }),
+    ] {
+      expect refusal(monday.ann, call)
+        == "Once a bake has a place, its heat, baking time and rise can't change."
+    }
+
+    call = with_note(monday, "Rye", "Burn it.")
+    for other in [monday.bo, monday.baker] {
+      expect refusal(other, call) == "There's no such request."
+    }
+
+    expect anonymous().send(call) fails e and e.kind is :signed_out
+    expect monday.board() == board
+  })
+}
+
+test "a correction that gets past the form is still held to its limits" {
+  play(() => {
+    monday = usual_monday()
+    (board, rye) = (monday.board(), entry_for(monday, "Rye"))
+    was = json.encode(rye.bake)
+    for (part, wrong, answer) in [
+      (`"tins":8`, `"tins":0`, "The hearth takes 1 to 12 tins."),
+      (`"Rye"`, `" "`, "Say what you're bringing, in up to 60 characters."),
+      (`"note":""`, "\"note\":\"{"n".repeat(301)}\"", "Keep the note to 300 characters."),
+    ] {
+      change = "\{\"was\":{was},\"now\":{was.replace(part, wrong)}}"
+      reply =
+        monday.ann.post("/_calls/requests/change", "\{\"id\":\"{rye.id}\",\"change\":{change}}")
+      expect reply.status() == 400 and reply.body.contains(answer)
+    }
+
+    expect monday.board() == board
+  })
+}
+
+test "if a correction and a move come at once, the move is refused or both are saved" {
+  play(() => {
+    monday = usual_monday()
+    correct = with_tins(monday, "Stew", 1)
+    move = placing(monday.baker, monday.day, entry_for(monday, "Stew").id, 270)
+    simulate(only: [], () => {
+      statuses = tasks.map_index(2, i => {
+        if i == 0 {
+          monday.ann.post_call(correct).status()
+        } else {
+          monday.baker.post_call(move).status()
+        }
+      })
+
+      stew = entry_for(monday, "Stew")
+      expect statuses[0] == 200 and stew.bake.needs.tins == 1
+      expect stew.status == :placed(if statuses[1] == 400 { 240 } else { 270 })
+    })
+  })
+}
