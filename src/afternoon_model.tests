@@ -143,6 +143,7 @@ pub fn Afternoon.after_withdrawing(self, i: Int) -> Afternoon? {
 }
 
 pub fn Afternoon.after_rewriting(self, i: Int, bake: Bake) -> Afternoon? {
+  if @asks[i].status is :placed(_) { return @after_correcting(i, bake) }
   could_fit = List.filled_by(40, quarter => quarter * 15).any(start => {
     @heat_suits(bake.needs, start) and @can_make(Ask { ..@asks[i], bake }, @opens + start, none)
   })
@@ -151,6 +152,15 @@ pub fn Afternoon.after_rewriting(self, i: Int, bake: Bake) -> Afternoon? {
   var after = copy self
   after.asks[i].bake = bake
   after
+}
+
+fn Afternoon.after_correcting(self, i: Int, bake: Bake) -> Afternoon? {
+  if @now >= (try @goes_in(i)) or bake.needs.tins > @asks[i].bake.needs.tins { return none }
+  var after = copy self
+  after.asks[i].bake.dish = bake.dish
+  after.asks[i].bake.note = bake.note
+  after.asks[i].bake.needs.tins = bake.needs.tins
+  if after.asks[i].bake == bake { after } else { none }
 }
 
 pub fn Afternoon.after_changing(self, opens: Int, oven: Oven) -> Afternoon? {

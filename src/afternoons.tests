@@ -33,6 +33,8 @@ type Step =
   | reopen(Which)
   | withdraw(Which)
   | rewrite(Which, Tins, Quarter)
+  | correct(Which, Tins)
+  | correct_at(Which, Deadline, is_a_minute_late: Bool)
   | shift(Quarter)
   | shift_a_minute(is_earlier: Bool)
   | reheat(Quarter)
@@ -141,10 +143,16 @@ fn Scene.take_step(edit self, step: Step) {
       neighbor: @model.asks[i].neighbor,
     )
     :rewrite(i, tins, quarters) => {
-      Ask { id, neighbor, bake, .. } = copy @model.asks[i]
-      wanted = Bake { ..bake, needs: Needs { ..bake.needs, tins, rise_minutes: 5 + 30 * quarters } }
-      call = Server.requests.change(id, Edit.of(bake, wanted))
-      @attempt(call, @model.after_rewriting(i, wanted), neighbor: neighbor)
+      bake = copy @model.asks[i].bake
+      @rewrite(i, Bake {
+        ..bake,
+        needs: Needs { ..bake.needs, tins, rise_minutes: 5 + 30 * quarters },
+      })
+    }
+    :correct(i, tins) => @correct(i, tins)
+    :correct_at(i, deadline, is_a_minute_late) => {
+      @take_step(:wait_until(i, deadline, is_a_minute_late))
+      @correct(i, max(1, @model.asks[i].bake.needs.tins - 1))
     }
     :shift(n) => @change_day(10 * 60 + 30 * n, oven)
     :shift_a_minute(is_earlier) => @change_day(@model.opens + if is_earlier { -1 } else { 1 }, oven)
@@ -278,6 +286,21 @@ fn Scene.place(edit self, i: Int, minute: Int) {
   )
 }
 
+fn Scene.rewrite(edit self, i: Int, take wanted: Bake) {
+  Ask { id, neighbor, bake, .. } = copy @model.asks[i]
+  call = Server.requests.change(id, Edit.of(bake, wanted))
+  @attempt(call, @model.after_rewriting(i, wanted), neighbor: neighbor)
+}
+
+fn Scene.correct(edit self, i: Int, tins: Tins) {
+  bake = copy @model.asks[i].bake
+  @rewrite(i, Bake {
+    dish: "Bake {i}, in {tins}",
+    needs: Needs { ..bake.needs, tins },
+    note: "{bake.note}!",
+  })
+}
+
 fn Scene.change_day(edit self, opens: Int, take oven: Oven) {
   wanted =
     setup("{(opens / 60).zero_pad(2)}:{(opens % 60).zero_pad(2)}", oven.start_heat, oven.hours)
@@ -357,6 +380,7 @@ fn Scene.check_screens(self) {
   for i, entry in board.entries {
     stay = stay_of(entry.id, entry.bake, entry.status) else continue
     expect risk_to(stay, board.day.oven, board.now) == @model.risk(i)
+    expect entry.shaped_at.map(minute => @model.opens + minute) == @model.asks[i].shaped_at
   }
 
   for n, neighbor in @neighbors {
