@@ -26,6 +26,7 @@ pub data MyRequest {
   shaped_at: Int?,
   now: Int,
   may_withdraw: Bool,
+  change_refusal: Text?,
 }
 
 fn shown(db: State, id: Str, request: Request, now: Moment) -> MyRequest {
@@ -39,6 +40,7 @@ fn shown(db: State, id: Str, request: Request, now: Moment) -> MyRequest {
     shaped_at: request.shaped_minute(day, now),
     now: day.opening.minute_of(now),
     may_withdraw: why_closed(request, day, now) is none,
+    change_refusal: why_closed(request, day, now),
   }
 }
 
@@ -122,7 +124,8 @@ fn check_correction(placed: Needs, wanted: Needs) {
 
   if wanted.tins > placed.tins {
     fail calls.invalid(
-      "Once a bake has a place, you can't add tins to it. Make a new request for the extra ones."
+      "Once a bake has a place, you can't add tins to it. Make a new request for the extra ones.",
+      field: "needs.tins",
     )
   }
 }

@@ -1,4 +1,4 @@
-// The fields that describe a bake, for asking and for changing a request.
+// The fields that describe a bake, for asking and for changing or correcting a request.
 import editing { Draft }
 import icons { Icon }
 import widgets/range_slider { Range }
@@ -49,7 +49,21 @@ fn start_from(edit bake: Draft<Bake>, usual: Usual) {
   bake.needs.rise_minutes.set(usual.rise)
 }
 
-pub view BakeFields(edit bake: Draft<Bake>) {
+// `placed` is what the bake has a slot for. Its heat and times are then fixed, and have no fields.
+pub view BakeFields(edit bake: Draft<Bake>, placed: Needs? = none) {
+  if placed is none { <UsualBakes bake={edit @bake}/> }
+  <div class="pair">
+    <Field label="What are you bringing?" value={edit @bake.dish} required autocomplete="off"/>
+    <TinsField bake={edit @bake} most={placed?.tins else hearth_tins}/>
+  </div>
+  if placed is none { <HeatAndTimes bake={edit @bake}/> }
+  <label>
+    "Anything the baker should know?"
+    <textarea value={edit @bake.note} placeholder="I can't come before three."></textarea>
+  </label>
+}
+
+view UsualBakes(edit bake: Draft<Bake>) {
   live heat = @bake.needs.heat.value()
 
   <div class="usuals" role="group" aria-label="Start from a usual bake">
@@ -65,11 +79,10 @@ pub view BakeFields(edit bake: Draft<Bake>) {
       </button>
     }
   </div>
-  <div class="pair">
-    <Field label="What are you bringing?" value={edit @bake.dish} required autocomplete="off"/>
-    <TinsField bake={edit @bake}/>
-  </div>
-  if @heat is some(range) {
+}
+
+view HeatAndTimes(edit bake: Draft<Bake>) {
+  if @bake.needs.heat.value() is some(range) {
     <HeatField heat={range} on.pick={@bake.needs.heat.set(value)}/>
   }
   <div class="pair">
@@ -86,13 +99,9 @@ pub view BakeFields(edit bake: Draft<Bake>) {
       required
     />
   </div>
-  <label>
-    "Anything the baker should know?"
-    <textarea value={edit @bake.note} placeholder="I can't come before three."></textarea>
-  </label>
 }
 
-view TinsField(edit bake: Draft<Bake>) {
+view TinsField(edit bake: Draft<Bake>, most: Int) {
   live tins = @bake.needs.tins.value() else 1
 
   <div class="stepper">
@@ -108,7 +117,7 @@ view TinsField(edit bake: Draft<Bake>) {
     <button
       type="button"
       aria-label="One tin more"
-      disabled={@tins == hearth_tins}
+      disabled={@tins >= most}
       on.click={@bake.needs.tins.set(min(hearth_tins, @tins + 1))}
     >
       <Icon name={icons.plus}/>

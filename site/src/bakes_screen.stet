@@ -119,6 +119,13 @@ view RequestButtons(request: MyRequest) {
       :waiting => <a class="button" href="/bakes/{request.id}" aria-label="Change {@dish}">
         "Change"
       </a>
+      :placed(_) if request.change_refusal is none => <a
+        class="button"
+        href="/bakes/{request.id}"
+        aria-label="Correct {@dish}"
+      >
+        "Correct"
+      </a>
       :declined(_) => <AskAgain request={request}/>
       else => {}
     }
