@@ -46,7 +46,13 @@ type Step =
   | restart
 
 // These happen once the oven is open.
-type OpenStep = read(Quarter) | take_back | replan | replan_late(Quarter) | other(Step)
+type OpenStep =
+  | read(Quarter)
+  | take_back
+  | replan
+  | replan_late(Quarter)
+  | replan_corrected(Which)
+  | other(Step)
 
 type Deadline = shaping | arriving | going_in | coming_out
 
@@ -205,6 +211,7 @@ fn Scene.take_open_step(edit self, step: OpenStep) {
     :take_back => @attempt(taking_back(@baker, @day), @model.after_taking_back(), is_reading: true)
     :replan => @replan(0)
     :replan_late(minutes) => @replan(2 * minutes)
+    :replan_corrected(i) => @replan(0, corrected: i)
     :other(usual) => @take_step(usual)
   }
 
@@ -240,8 +247,8 @@ fn Scene.outline(self) -> Outline? {
   found
 }
 
-// She reads the proposal for so many minutes, and confirms it.
-fn Scene.replan(edit self, minutes: Int) {
+// She reads the proposal for so many minutes, and confirms it. A bake may be corrected meanwhile.
+fn Scene.replan(edit self, minutes: Int, corrected: Int? = none) {
   expected = @outline() else {
     @attempt(Server.proposals.propose(@day), none)
     return
@@ -252,11 +259,15 @@ fn Scene.replan(edit self, minutes: Int) {
   expect expected == Outline {
     moves: moves.map(it => (copy it.version.id, some(opens + it.from), some(opens + it.to))),
     cautions: moves.flat_map(it => it.cautions),
-    staying: proposal.staying.sorted(),
+    staying: proposal.staying.map(it => copy it.id).sorted(),
   }
 
   @wait_until(@model.now + minutes)
+  asks = copy @model.asks
+  if corrected is some(i) { @correct(i, max(1, asks[i].bake.needs.tins - 1)) }
+  named = expected.moves.map(it => copy it.0) + expected.staying
   is_same = @outline() == expected
+    and @model.asks.filter(it => named.has(it.id)) == asks.filter(it => named.has(it.id))
   @attempt(
     Server.proposals.confirm(@day, Seen.of(proposal)),
     if is_same { @model.after_replanning() } else { none },

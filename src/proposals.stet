@@ -16,9 +16,10 @@ import ./yard
 
 pub data Move { version: Version, from: Start, to: Start, cautions: List<Caution> }
 
-// Each move may need the space that an earlier one frees. `staying` has the ids of the bakes that
-// would still be at risk, and not their heat, which changes by the minute.
-pub data Proposal { moves: List<Move>, staying: List<Text> }
+// Each move may need the space that an earlier one frees. `staying` has the bakes that would still
+// be at risk, and not their heat, which changes by the minute. Correcting any of these bakes, moved
+// or not, changes its version and so the proposal.
+pub data Proposal { moves: List<Move>, staying: List<Version> }
 
 export query propose(baker: Staff, now: Now, day_id: Text) -> Proposal {
   // A query that reads the accounts can't take `db`. They're read second, so none is missing.
@@ -131,9 +132,12 @@ fn proposal_for(db: State, accounts: Members, baker: Staff, day_id: Str, now: Mo
   moved = rescue.moves(plan, movable, minute)
   prove every bake in movable { needs_moving(db, day_id, bake.held.id, now) }
   prove every stay in moved { needs_moving(db, day_id, stay.id, now) }
+  staying = at_risk.filter(held => not moved.any(it => it.id == held.id))
   Proposal {
     moves: moved.map(stay => move_to(db, baker, stay, day, now)),
-    staying: at_risk.filter(held => not moved.any(it => it.id == held.id)).map(it => copy it.id),
+    staying: staying.map(
+      it => requests.version_of(it.id, access.any_request(db, baker, it.id), day)
+    ),
   }
 }
 

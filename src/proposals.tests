@@ -6,6 +6,7 @@ import ../share/bake { Bake }
 import ../share/plan { needs }
 import ./afternoons { time_of_day }
 import ./answers { newest_mail }
+import ./corrections { with_note }
 import ./days { refusal, setup }
 import ./main { play }
 import ./people { id_of, invited }
@@ -32,7 +33,7 @@ fn summary(monday: Bakery) -> List<Text> {
   dishes = Map.of(monday.board().entries, it => (copy it.id, Text(it.bake.dish)))
   proposal = proposed(monday)
   moves: List<Text> = proposal.moves.map(it => "{dishes[it.version.id]} {clock(monday, it.to)}")
-  moves + proposal.staying.map(id => copy dishes[id])
+  moves + proposal.staying.map(it => copy dishes[it.id])
 }
 
 // The placed bakes' times, in the order that they were asked for.
@@ -93,6 +94,23 @@ test "a proposal saves all of its moves while it still holds, and otherwise none
     expect slots_of(monday) == if is_late { as_placed } else { as_replanned }
     expect summary(monday) == if is_late { ["Pie", "Tart", "Flan"] } else { [] }
     expect mail_counts(since) == if is_late { [0, 0] } else { [3, 0] }
+  })
+}
+
+test "a correction makes a proposal out of date if it names that bake, as moving or as staying" {
+  play(() => {
+    monday = usual_monday()
+    monday.place(monday.bo, "Beans", needs(1, 50, 350, 30), 180)
+    monday.read_at(14h, 255)
+    expected: List<Text> = ["Buns 3:15 PM", "Stew 5:15 PM", "Rye", "Meringues"]
+    expect summary(monday) == expected
+
+    (call, dish) = (confirming(monday), each("Buns", "Meringues", "Beans"))
+    _ = monday.bo.send(with_note(monday, dish, "I can't come before five."))
+    expect summary(monday) == expected
+    expect refusal(monday.baker, call)
+      == if dish == "Beans" { "" } else { "The proposal has changed, so nothing was saved." }
+    expect slots_of(monday)[1] == if dish == "Beans" { "3:15 PM" } else { "2:15 PM" }
   })
 }
 

@@ -79,8 +79,8 @@ view ProposalDetails(board: Board, proposal: Proposal) {
   }
   for move in proposal.moves key move.version.id { <ProposedMove board={board} move={move}/> }
   if not proposal.staying.is_empty() { <h3>"Staying at risk"</h3> }
-  for id in proposal.staying {
-    entry = entry_for(board, id)
+  for version in proposal.staying key version.id {
+    entry = entry_for(board, version.id)
     <div class="item staying">
       <Whose entry={entry}/>
       <p class="why">{why_it_stays(board, entry)}</p>
