@@ -3,6 +3,7 @@ import test_tabs { BrowserTab, css }
 import server/scenarios { becomes_true, checkpoint, wait }
 import ../share/plan { needs }
 import ./answers { newest_mail }
+import ./corrections { entry_for, with_note, with_tins }
 import ./main { play }
 import ./proposals { slots_of, three_in_a_row }
 import ./reading_screens { at_risk, enter, open_board, take_back }
@@ -44,6 +45,35 @@ test "she reads the oven, sees the moves, and nothing is saved until she confirm
     expect at_risk(tab) == ["Meringues: Too hot, at 127 °C"]
     tab.click("Replan")
     expect moves(tab) == ["Meringues for bo", "Moves from 6:15 PM to 6:45 PM"]
+  })
+}
+
+test "each move has its neighbor's note, and a correction stops an open proposal once" {
+  play(() => {
+    monday = usual_monday()
+    monday.read_at(15h, 170)
+    tab = open_board(monday)
+    _ = monday.ann.send(with_note(monday, "Stew", "I can't come before five."))
+    wait(5s)
+    expect slots_of(monday)[2] == "5:00 PM" and at_risk(tab)[0] == "Stew: Too cool, at 95 °C"
+    tab.click("Replan")
+    proposed: List<Text> = [
+      "Stew for ann",
+      "Moves from 5:00 PM to 4:30 PM",
+      "“I can't come before five.”",
+      "Meringues for bo",
+      "Moves from 7:00 PM to 6:15 PM",
+    ]
+    expect moves(tab) == proposed
+
+    _ = monday.bo.send(with_tins(monday, "Meringues", 3))
+    wait(5s)
+    tab.click("Confirm 2 moves")
+    expect tab.is_visible("Things have changed, so nothing was saved. This is the new proposal.")
+    expect moves(tab) == proposed and slots_of(monday)[2..] == ["5:00 PM", "7:00 PM"]
+    tab.click("Confirm 2 moves")
+    expect slots_of(monday)[2..] == ["4:30 PM", "6:15 PM"]
+    expect entry_for(monday, "Meringues").bake.needs.tins == 3
   })
 }
 
@@ -131,6 +161,7 @@ test "on a phone, the thermometer and a proposal fit, and their buttons suit a t
     monday = empty_monday()
     monday.place(monday.bo, "W".repeat(60), needs(3, 180, 220, 20, rise: 60), 75)
     monday.place(monday.bo, "M".repeat(60), needs(4, 90, 120, 90), 360)
+    _ = monday.bo.send(with_note(monday, "W".repeat(60), "W".repeat(300)))
     monday.read_at(14h, 255)
     tab = open_board(monday)
     tab.resize(360, 740)

@@ -90,13 +90,15 @@ view ProposalDetails(board: Board, proposal: Proposal) {
 
 view ProposedMove(board: Board, move: Move) {
   live opening = board.day.opening
+  live entry = entry_for(board, move.version.id)
 
   <div class="item move">
-    <Whose entry={entry_for(board, move.version.id)}/>
+    <Whose entry={@entry}/>
     <p class="change">
       "Moves from {wording.clock(@opening, move.from)} to "
       <strong>{wording.clock(@opening, move.to)}</strong>
     </p>
+    if not @entry.bake.note.is_blank() { <p class="baker-note">"“{@entry.bake.note}”"</p> }
     <CautionList board={board} cautions={move.cautions}/>
   </div>
 }
