@@ -70,6 +70,7 @@ dialog.confirm :is(p, button) { font-size: 1.2rem }
 dialog.confirm button { flex: 1 1 auto; min-height: 3.75rem }
 .board { display: grid; grid-template-columns: minmax(0, 1fr); gap: 1.25rem; align-items: start; --plot-height: 8.5rem }
 .board .heading { grid-column: 1 / -1 }
+.board .heat-now { white-space: nowrap }
 .board .chart { font-size: 1.05rem }
 .board .chart .hours span { font-size: 1em; translate: -50% 0.2em; color: inherit }
 .board .hours.many .odd { display: none }

@@ -173,6 +173,23 @@ test "on a phone, the thermometer and a proposal fit, and their buttons suit a t
   })
 }
 
+test "the heading's heat stays on one line, and the bakes that stay are set apart from the moves" {
+  set_time_limit(2m)
+  play(() => {
+    monday = usual_monday()
+    monday.read_at(14h, 255)
+    tab = open_board(monday)
+    for width in 320..=430 by 10 {
+      tab.resize(width, 740)
+      expect tab.bounding_box(css(".heat-now")).height < 30.0
+    }
+
+    tab.click("Replan")
+    last_move = tab.bounding_boxes(css(".move"))[1]
+    expect tab.bounding_box(css("dialog h3")).y - (last_move.y + last_move.height) >= 32.0
+  })
+}
+
 fn expect_thumb_sized(tab: BrowserTab, targets: [Str]) {
   for target in targets {
     box = tab.bounding_box(target)

@@ -25,7 +25,10 @@ view BoardScreen(id: Text) at "/oven/{id}" in Shell {
     <div class="row heading">
       <hgroup>
         <h1>{wording.date(@day.opening)}</h1>
-        <p>"{wording.span(@day.opening, 0, @day.oven.closing())}{state_of_oven(@board)}"</p>
+        <p>
+          {wording.span(@day.opening, 0, @day.oven.closing())}
+          if board_rules.is_under_way(@board) { <StateOfOven board={@board}/> }
+        </p>
       </hgroup>
       if board_rules.is_open(@board) { <DayButtons board={@board}/> }
     </div>
@@ -46,8 +49,10 @@ view BoardScreen(id: Text) at "/oven/{id}" in Shell {
   </div>
 }
 
-fn state_of_oven(board: Board) -> Text {
-  if not board_rules.is_under_way(board) { return "" }
-  tins = board_rules.plan_of(board).tins_at(board.now)
-  " · now about {board.day.oven.heat_at(board.now)} °C, with {wording.tins(tins)} in"
+view StateOfOven(board: Board) {
+  live tins = board_rules.plan_of(board).tins_at(board.now)
+
+  " · now about "
+  <span class="heat-now">"{board.day.oven.heat_at(board.now)} °C"</span>
+  ", with {wording.tins(@tins)} in"
 }
