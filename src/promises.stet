@@ -70,7 +70,10 @@ pub spec fn has_heat_if_given(before: State, after: State, id: Str) -> Bool {
   (stay, day) = slot_of(after, id) else return true
   if has_heat(day.oven, stay.needs, stay.start) { return true }
   (old_stay, old_day) = slot_of(before, id) else return false
-  stay == old_stay and is_fired_the_same(old_day, day)
+  stay.start == old_stay.start
+    and stay.needs.heat == old_stay.needs.heat
+    and stay.needs.bake_minutes == old_stay.needs.bake_minutes
+    and is_fired_the_same(old_day, day)
 }
 
 // Nothing but a reading, or taking one back, ever puts a bake at risk.
@@ -174,6 +177,25 @@ spec fn goes_in_at(db: State, id: Str) -> Int? {
 
 // A time hasn't passed until its minute is over.
 spec fn is_ahead(time: Int, now: Moment) -> Bool { now.micros() < time + micros_a_minute }
+
+// ## Corrections
+
+// Whenever what a placed request asks for is changed, its dough is still shaped at the same time,
+// and it still goes in and comes out at the same times. Its time to go in hadn't come.
+pub spec fn corrections_keep_times(before: State, after: State, now: Moment) -> Bool {
+  every id: Text { keeps_times_if_corrected(before, after, id, now) }
+}
+
+spec fn keeps_times_if_corrected(before: State, after: State, id: Str, now: Moment) -> Bool {
+  (some(old_row), some(row)) = (before.requests.row(id), after.requests.row(id)) else return true
+  time = goes_in_at(before, id) else return true
+  (was, bake) = (opened(old_row).bake, opened(row).bake)
+  was == bake
+    or (now.micros() < time
+      and goes_in_at(after, id) == time
+      and bake.needs.bake_minutes == was.needs.bake_minutes
+      and shaping_time(after, id) == shaping_time(before, id))
+}
 
 // ## One oven
 

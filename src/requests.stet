@@ -7,6 +7,8 @@ import ../share/plan { Needs }
 import ../share/slots
 import ./access
 import ./days { Day }
+import ./promises
+import ./rules { opened }
 import ./state { OvenDay, Request, State, most_requests_a_day }
 
 // What a decision was made about. A slot counts from the oven's opening, so that's part of it.
@@ -75,6 +77,24 @@ export mutation ask(user: User, edit db: State, now: Now, day_id: Text, bake: Ba
 
 // For a request that's placed by the time this arrives, it's a correction, and the slot stays.
 export mutation change(user: User, edit db: State, now: Now, id: Text, change: Edit<Bake>) -> Bake {
+  // A refusal changes nothing. Otherwise the request has just what was sent, and no other changes.
+  claim if fails { identical(db, old db) } else { is_changed_as_sent(old db, db, id, change) }
+  claim every other: Text {
+    other == id or identical(db.requests.row(other), (old db).requests.row(other))
+  }
+
+  claim if succeeds { db.requests.row(id)?.owner == user.id }
+  claim if (old db).requests.row(id) is some(stored) and opened(stored).status is not :waiting {
+    succeeds == deserves_correcting(old db, user, now, id, change)
+  }
+
+  // The proofs of `State.rules` need these.
+  claim identical(db.days, (old db).days)
+  claim if promises.all_bakes_fit(old db) { promises.all_bakes_fit(db) }
+  claim promises.slots_come_with_heat(old db, db)
+  claim promises.nobody_shapes_twice(old db, db, now)
+  claim promises.corrections_keep_times(old db, db, now)
+
   request = access.own_request(db, user, id)
   if why_closed(request, db.day_of(request), now) is some(reason) { fail calls.invalid(reason) }
   bake = change.over(request.bake)
@@ -93,6 +113,37 @@ export mutation change(user: User, edit db: State, now: Now, id: Text, change: E
   }
 
   bake
+}
+
+// If that's different, it has a new revision, which puts a decision that was begun out of date.
+spec fn is_changed_as_sent(before: State, after: State, id: Str, change: Edit<Bake>) -> Bool {
+  (some(old_row), some(row)) = (before.requests.row(id), after.requests.row(id)) else return false
+  (earlier, request) = (opened(old_row), opened(row))
+  change.over(earlier.bake) returns sent
+    and row.owner == old_row.owner
+    and identical(request, Request { ..earlier, bake: request.bake, revision: request.revision })
+    and request.bake == sent
+    and (request.revision > earlier.revision) == (sent != earlier.bake)
+}
+
+// It's the user's own, its time to go in hasn't come, and it asks nothing more of the oven.
+spec fn deserves_correcting(
+  db: State,
+  user: User,
+  now: Moment,
+  id: Str,
+  change: Edit<Bake>,
+) -> Bool {
+  stored = db.requests.row(id) else return false
+  (request, needs) = (opened(stored), opened(stored).bake.needs)
+  (:placed(start), some(day)) = (request.status, db.days.row(request.day_id)) else return false
+  stored.owner == user.id
+    and now < day.opening.at + 1m * start
+    and change.over(request.bake) returns sent
+    and sent.needs.tins <= needs.tins
+    and sent.needs.heat == needs.heat
+    and sent.needs.bake_minutes == needs.bake_minutes
+    and sent.needs.rise_minutes == needs.rise_minutes
 }
 
 export mutation withdraw(user: User, edit db: State, now: Now, seen: Seen<Version>) {

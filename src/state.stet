@@ -237,6 +237,7 @@ pub State is saved_state.Stored {
         promises.only_readings_bring_risk(before, after, tx.now)
       }
 
+      proved require promises.corrections_keep_times(before, after, tx.now)
       proved require promises.measured_days_stand(before, after)
       proved require if promises.days_take_turns(before) { promises.days_take_turns(after) }
       proved require promises.nobody_is_stranded(before, after, tx.now)
