@@ -96,6 +96,9 @@ def flood(port, log):
     neighbor.call_quickly("requests/ask", day_id=day_id, bake=BAKE)
     own = neighbor.call_quickly("requests/mine")[0]
     neighbor.call_quickly("requests/withdraw", seen=own["version"])
+    dough = doughs[0]["bake"]
+    correction = {"was": dough, "now": {**dough, "dish": "🍞" * 60, "note": "🍞" * 300}}
+    askers[0].call_quickly("requests/change", id=doughs[0]["id"], change=correction)
     baker.call_quickly("yard/calendar")
     baker.call_quickly("yard/place", seen=waiting[0]["version"], start=585)
     baker.call_quickly("yard/decline", seen=waiting[1]["version"], reason="Full.")
