@@ -11,31 +11,39 @@ Open http://127.0.0.1:8081, sign in with those as the baker, and add an oven day
 What's in or out goes by the clock. The app can't see a kitchen or the oven, so it doesn't know what really was shaped, went in or came out. It only knows the heat at a reading, and the heat after the latest one is a forecast.
 
 ## What's proved, and what's tested
+The proofs are about what the server saves and answers, and a few calculations that the screens use. **What the screens show and send, and what is or isn't mailed, are only tested.** The proofs take Stet's word for its store, and say nothing of a call that panics.
+
 ### Proved of every change that the server can save
-These cover a mutation that's added later too. None of them counts on a check at saving to stop a mistake.
-- **Space.** Every placed bake is out by closing, and the hearth never holds over 12 tins. That's so of all the saved requests, even after a day is changed.
-- **Heat.** When a bake is placed or moved, or its day gets a new time or starting heat, the corrected curve suits it at each minute of its stay. No change puts a bake at risk unless it changes that day's readings, and nor does time passing. The curve is proved to start afresh from a reading, to keep its earlier minutes, and only to fall between readings. How fast it falls is tested.
+These also cover any kind of change that's added later. None of them counts on the checks that run on saving.
+- **Space.** Every placed bake is out by closing, and the hearth never holds over 12 tins, even after a day is changed.
+- **Heat.** When a bake is placed or moved, or its day gets a new time or starting heat, the corrected curve suits it at each minute of its stay. Only giving or taking back a reading can put it at risk.
+- **The curve** starts afresh from a reading, keeps its earlier minutes, and never rises between readings. How fast it falls is only tested.
 - **Readings.** Only a baker gives or takes one back, and no request changes along with it. A day's time and starting heat don't change while it has readings.
-- **Time to rise.** When a bake is placed, moved earlier or shifted earlier with its day, it gets its whole rise, counted from its shaping if it's shaped and otherwise from now, and at least 10 minutes in which to arrive. When it's moved or shifted later, its new time hasn't passed. That's to the minute, by the server's clock. Nothing limits how long a dough waits after it has risen.
-- **Shaped once.** When a dough's minute for shaping is over, that time never changes while it keeps a slot, and no change takes away its whole rise. Any other dough, such as one that lost its slot and got another, is due for shaping just one rising time before it goes in. That's so of the saved rows, and passing their times on to the page and the mail is only tested.
-- **Corrections.** What a placed request asks for changes only before its time to go in. That never changes when its dough is shaped, or when it goes in or comes out.
+- **Time to get ready.** A bake that's placed, or gets an earlier time, has its whole rise, counted from its shaping if it's shaped and otherwise from now. It also goes in at least 10 minutes from now. A bake that gets a later time never gets one that has passed. All this is to the minute, and counts from when the baker saves, however late the neighbor hears of it. Nothing limits how long a dough waits after it has risen.
+- **Shaped once.** Once a dough's minute for shaping is over, that time stands for as long as it keeps a slot, and it keeps its whole rise. Any other placed dough, such as one that lost its slot and got another, is due for shaping one rising time before it goes in.
+- **Corrections.** A placed request can be corrected only before its time to go in. Its times for shaping, going in and coming out stay the same.
 - **Disabled neighbors.** None of their requests is placed, moved or put back to waiting. A shift of the day still takes a placed one along.
-- **One oven.** No two days overlap, apart from those that are called off. Turning the baker's date and time into a moment is only tested.
+- **One oven.** No two days overlap, apart from those that are called off. Reading the baker's date and time in her time zone is only tested.
 - **Calling off** is final, and leaves nobody waiting or holding a slot for a bake that hasn't come out.
 - **Who does what.** Only a baker adds or changes an oven day, or decides a request. Only its neighbor makes, changes, corrects or withdraws one. Signing in, and who gets to be a baker, are only tested.
 
 ### Proved of particular calls
-- **Placing.** A waiting or placed request is given any quarter hour that has heat and space, gives it its whole rise and is at least 10 minutes off. That's unless the day is called off, its neighbor is disabled, or the baker's screen is behind or lacks a warning that's due. It gets just that slot, and no other request changes. A refused move changes nothing. That other fair calls are accepted is only tested.
-- **Correcting.** A correction is accepted just when it's from the request's own neighbor, before its time to go in, with no more tins and the same heat, baking time and rise. That's unless they've saved another since their form began. It saves just what was sent, changes no other request, and gives the request a new revision if it differs. A refused one changes nothing. That it sends no mail, and that the new revision stops the baker's decision or replan, are only tested.
-- **Giving a reading.** One is accepted just when its day is under way and isn't called off, whatever is placed, and is saved for the present minute. Taking one back is accepted in the same hours, if it's the latest, and removes just that one. That the checks on saving let both through, and that neither sends mail, is only tested.
-- **At risk.** The check behind both screens finds a risk just when a bake isn't out and the heat leaves its range from now on, and gives the worst heat to come. Listing and drawing those is only tested.
-- **Replan.** A confirmation that's accepted makes each move that her screen sent, and changes no other request. Only bakes that are at risk, and whose time to go in hasn't come, are proposed. Which of them move and where to, that a proposal which still holds is accepted and a stale one isn't, and that her screen sends what it showed, are only tested. A call that's refused saves nothing, by the store's word.
-- **When to shape and arrive.** The list of steps behind a neighbor's page and mail has them shape one rising time before the bake goes in, and arrive 10 minutes before, and is in order of time. Given that a dough is shaped, it has that time as done, and no step to shape it. Writing those on the bakery's clock, and sending the mail, are only tested.
-- **Disabling.** The step that declines a neighbor's requests gives the note to each that's waiting on a day that isn't over, or is placed for a time that hasn't come, and changes no other request. That disabling takes this step, shows the count first and sends no mail is only tested.
-- **What lights up.** The baker's screen counts every placed tin on its board. Its search finds just the starts that pass the server's check of a slot, and grouping them into stretches loses none. Filling the board, joining those parts up and drawing them are only tested.
-- **Privacy.** What a neighbor is told when they read, make, change, correct or withdraw a request doesn't depend on anyone else's requests, even if it's a refusal, and nor does what those calls save in their own. Their list has all of their own and no others. The compiler also checks that a request is opened only for its own neighbor, for a baker, by the rules and by the mail job. The other bakes that a mail lists are all one neighbor's. These don't cover the list's order or a repeat in it, other routes, the rest of a mail or who gets it, how long a reply takes, or what the baker's calls copy into a public day.
+A call also has to pass the checks that run on saving, which are listed below. That those never stop a fair call is only tested, and so is the acceptance of any call that isn't named here.
+- **Placing.** The baker can give a waiting or placed request any quarter hour that has heat and space, allows its whole rise and is at least 10 minutes off. The exceptions are a day that's called off, a disabled neighbor, and a screen that's out of date or hasn't shown a warning that's due. The request gets just that slot, and no other request changes. A refused move changes nothing.
+- **Correcting.** A correction is accepted exactly when it's from the request's own neighbor, comes before its time to go in, adds no tins, and keeps the heat, baking time and rise. The exception is a form that has missed another of their changes. It saves just what was sent, and changes no other request. A refused one changes nothing. That it puts the baker's decision or replan out of date is only tested.
+- **Giving a reading.** One is accepted exactly when its day is under way and isn't called off, whatever is placed. It's saved for the present minute. In the same hours the latest can be taken back, which removes just that one.
+- **At risk.** A bake is found to be at risk exactly when it isn't out and the heat will leave its range during the rest of its stay. The heat that's given with it is the worst to come.
+- **Replan** proposes moving only bakes that are at risk, and whose time to go in hasn't come. A confirmation that's accepted makes each of its moves, and changes no other request. One that's refused saves nothing. Which bakes move and where to, and that a confirmation is refused exactly when the proposal has changed, are only tested.
+- **When to shape and arrive.** A neighbor's steps are in order of time, and have them shape one rising time before the bake goes in, and arrive 10 minutes before. For a shaped dough, they list that time as done instead. Passing the saved times to that list, and writing them on the bakery's clock, are only tested.
+- **Disabling** declines, with its note, each of the neighbor's requests that's waiting on a day that isn't over, or is placed for a time that hasn't come. No other request changes. That's proved of the step that does the declining, and that Disable takes this step is only tested.
+- **What lights up.** The baker's screen counts every placed tin on its board. Its search finds exactly the starts that pass the server's check of a slot, and grouping them into stretches loses none. That the board has every request, and that these parts are put together rightly, are only tested.
+- **Privacy on the server.** When a neighbor reads, makes, changes, corrects or withdraws a request, neither the answer nor what's saved in their own requests depends on anyone else's. That includes a refusal. Their list has all of their own requests and no others. A request is opened only for its own neighbor, a baker, the checks on saving and the sending of mail, and the other bakes that a mail lists are all one neighbor's.
 
-The proofs take Stet's word for its store, and say nothing of a call that panics.
+The proofs of privacy leave out:
+- **What the page keeps on a shared device.** It has a known leak: "Ask again" can show a request to the next neighbor who signs in on that tab. See REVIEWS.md.
+- The server's other calls, how long a reply takes, and the order of a neighbor's list or a repeat in it.
+- Who gets a mail, and what else it says.
+- Anything that the baker's calls copy into an oven day, which everyone can see.
 
 ### Checked as it runs
 Every save is also checked for space, the heat and time of each slot that it gives or shifts, overlapping days, who made it, that a correction keeps its slot and adds no tins, that a reading changes no request, that a disabled neighbor is given nothing, and that a day that's called off stays so. A new release doesn't start on rows that lack space, run past closing or have overlapping days, and those checks are proved to be enough. It doesn't check their heat, which a reading may have taken away. That only the baker sets someone else's name is checked on every save, and not proved.
