@@ -11,7 +11,9 @@ import ./requests { ask_for, bread, my, withdraw_now }
 
 with scenarios, test_tabs
 
-const dish = "What are you bringing?"
+pub const dish = "What are you bringing?"
+pub const tins = "How many tins?"
+pub const note = "Anything the baker should know?"
 
 fn sign_in_from_top_bar(tab: BrowserTab) {
   tab.click("Sign in or join")
@@ -64,7 +66,7 @@ test "asking again is for the same day, replaces an unsent request, and outlasts
     withdraw_now(ann, ask_for(ann, saturday, bread()))
     tab = ann.open_tab("/")
     tab.click("Stew")
-    tab.type("Anything the baker should know?", "It drips.")
+    tab.type(note, "It drips.")
     if each(false, true) { tab.click("My bakes") } else { tab.visit("/bakes") }
     tab.click("Ask again for Rye")
     if each(false, true) { tab.reload() }
@@ -108,13 +110,13 @@ type Entry = pie | stew | name | one_more_tin | cooler | shorter | note
 fn enter(tab: BrowserTab, edit wanted: Bake, entry: Entry) {
   match entry {
     :pie | :stew => {
-      (label, tins) = (if entry is :pie { "Pie" } else { "Stew" }, wanted.needs.tins)
+      (label, count) = (if entry is :pie { "Pie" } else { "Stew" }, wanted.needs.tins)
       tab.click(label)
       if wanted.dish is "Bread" | "Pie" | "Stew" { wanted.dish = label }
       wanted.needs = if entry is :pie {
-        needs(tins, 165, 200, 50)
+        needs(count, 165, 200, 50)
       } else {
-        needs(tins, 100, 165, 150)
+        needs(count, 100, 165, 150)
       }
     }
     :name => {
@@ -134,7 +136,7 @@ fn enter(tab: BrowserTab, edit wanted: Bake, entry: Entry) {
       wanted.needs.bake_minutes = 35
     }
     :note => {
-      tab.type("Anything the baker should know?", "It drips.")
+      tab.type(note, "It drips.")
       wanted.note = "It drips."
     }
   }
@@ -212,7 +214,7 @@ test "whatever interrupts a neighbor, the baker gets just what they entered" (
 
     // Once it's sent, it isn't offered again.
     tab.click("Ask for room")
-    expect tab.value("How many tins?") == "2" and tab.value(dish) == "Bread"
+    expect tab.value(tins) == "2" and tab.value(dish) == "Bread"
     expect tab.count(css(".alert")) == 0 and not tab.is_visible("Discard")
   })
 }

@@ -1,0 +1,101 @@
+// Neighbors take turns at one device, and none is shown anything of another's request.
+import test_tabs { BrowserTab, css, open_tab }
+import server/scenarios { becomes_true, wait }
+import ./account { sign_in_by_form, signed_in }
+import ./corrections { with_note }
+import ./days { add_day }
+import ./main { play }
+import ./readings { Bakery, usual_monday }
+import ./shaping { wait_until }
+import ./unsent { dish, note, tins }
+
+with scenarios, test_tabs
+
+const key_note = "Key is under the mat"
+
+fn sign_in(tab: BrowserTab, name: Str) {
+  if not tab.is_visible("Password") { tab.click("Sign in or join") }
+  sign_in_by_form(tab, name, "a-password")
+}
+
+fn sign_out(tab: BrowserTab) {
+  tab.click("Your account")
+  tab.click("Sign out")
+}
+
+// This ends their sessions on every other device.
+fn change_password_elsewhere(name: Str) {
+  signed_in(name).send(Server.account.change_password("a-password", "a-password"))
+  wait(1m)
+}
+
+fn has_usual_form(tab: BrowserTab) -> Bool {
+  (tab.value(dish), tab.value(tins), tab.value(note)) == ("Bread", "2", "")
+    and not tab.screen().contains("filled in")
+}
+
+// Bo presses "Ask again" at 10 PM, when there's no form to fill in.
+fn ask_again_with_no_day(monday: Bakery) -> BrowserTab {
+  _ = monday.bo.send(with_note(monday, "Buns", key_note))
+  wait_until(22h)
+  tab = open_tab("/bakes")
+  sign_in(tab, "bo")
+  tab.click("Ask again for Buns")
+  tab
+}
+
+fn add_saturday(monday: Bakery) {
+  _ = add_day(monday.baker, 6)
+  wait(5s)
+}
+
+test "asking again with no day open leaves nothing for the next neighbor" {
+  play(() => {
+    monday = usual_monday()
+    (tab, is_added_first) = (ask_again_with_no_day(monday), each(false, true))
+    sign_out(tab)
+    if is_added_first { add_saturday(monday) }
+    sign_in(tab, "ann")
+    tab.click("Ask for room")
+    if not is_added_first { add_saturday(monday) }
+    expect has_usual_form(tab)
+  })
+}
+
+test "asking again with no day open fills in that neighbor's own form once there's one" {
+  play(() => {
+    monday = usual_monday()
+    tab = ask_again_with_no_day(monday)
+    if each(false, true) { tab.reload() }
+    add_saturday(monday)
+    expect (tab.value(dish), tab.value(tins), tab.value(note)) == ("Buns", "3", key_note)
+    expect tab.is_visible("Ask for room on Saturday, Mar 6")
+  })
+}
+
+test "what a visitor entered goes with the session of the first who signs in" {
+  set_time_limit(2m)
+  play(() => {
+    (_, tab) = (usual_monday(), open_tab("/"))
+    tab.type(dish, "Bo's buns")
+    tab.type(note, key_note)
+    sign_in(tab, "bo")
+    expect tab.address() == "/bakes"
+    if each(false, true) { sign_out(open_tab("/bakes")) } else { change_password_elsewhere("bo") }
+    if each(false, true) {
+      if each(false, true) { tab.back() } else { tab.visit("/") }
+      expect not tab.screen().contains("Bo's buns") and not tab.screen().contains(key_note)
+      tab.reload()
+      expect has_usual_form(tab)
+    }
+
+    sign_in(tab, "ann")
+    tab.click("Ask for room")
+    expect has_usual_form(tab)
+    tab.click("My bakes")
+    tab.back()
+    expect has_usual_form(tab)
+    tab.reload()
+    expect has_usual_form(tab)
+  })
+}
