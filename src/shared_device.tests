@@ -1,11 +1,12 @@
 // Neighbors take turns at one device, and none is shown anything of another's request.
-import test_tabs { BrowserTab, css, open_tab }
-import server/scenarios { becomes_true, wait }
+import test_tabs { BrowserTab, open_tab }
+import server/scenarios { wait }
 import ./account { sign_in_by_form, signed_in }
-import ./corrections { with_note }
+import ./corrections { correcting, with_note }
 import ./days { add_day }
 import ./main { play }
 import ./readings { Bakery, usual_monday }
+import ./replanning { calling_off }
 import ./shaping { wait_until }
 import ./unsent { dish, note, tins }
 
@@ -98,4 +99,99 @@ test "what a visitor entered goes with the session of the first who signs in" {
     tab.reload()
     expect has_usual_form(tab)
   })
+}
+
+type Source = visitors_form | own_form | ask_again | correction
+type Ending = signs_out | signs_out_in_other_tab | changes_password
+type Detour = stay | open_form | open_bakes | open_account | back | reload | close_or_add_day
+
+type Device { monday: Bakery, tab: BrowserTab, open_day: Text?, days_added: Int = 0 }
+
+test "however a request gets on the device and its session ends, nobody else is shown it" (
+  before: Detour,
+  during: Detour,
+  ending: Ending,
+  after: [Detour; 2],
+  next: Detour,
+) {
+  set_time_limit(5m)
+  play(() => {
+    (monday, tab) = (usual_monday(), open_tab("/"))
+    var device = Device { monday, tab, open_day: monday.day }
+    device.leave_secret(each(:visitors_form, :own_form, :ask_again, :correction), before)
+    device.take_detour(during)
+    match ending {
+      :signs_out => sign_out(tab)
+      :signs_out_in_other_tab => sign_out(open_tab("/bakes"))
+      :changes_password => change_password_elsewhere("bo")
+    }
+
+    device.check_hidden_through(after)
+    sign_in(tab, "ann")
+    device.check_hidden_through([next, :open_form])
+    if device.open_day is none { device.check_hidden_through([:close_or_add_day]) }
+    expect has_usual_form(tab)
+  })
+}
+
+// Bo signs in, and has a request with "Secret" in it on the device.
+fn Device.leave_secret(edit self, source: Source, before: Detour) {
+  if source is not :visitors_form { sign_in(@tab, "bo") }
+  match source {
+    :visitors_form | :own_form => {
+      @tab.click("Ask for room")
+      for field in [dish, note] { @tab.type(field, "Secret") }
+    }
+    :correction => {
+      @tab.click("Correct Buns")
+      for field in [dish, note] { @tab.type(field, "Secret") }
+    }
+    :ask_again => {
+      _ = @monday.bo.send(correcting(@monday, "Buns", bake => {
+        (bake.dish, bake.note) = ("Secret", "Secret")
+      }))
+
+      @take_detour(:close_or_add_day)
+    }
+  }
+
+  @take_detour(before)
+  if source is :visitors_form { sign_in(@tab, "bo") }
+  if source is :ask_again {
+    @tab.click("My bakes")
+    @tab.click("Ask again for Secret")
+  }
+}
+
+fn Device.take_detour(edit self, detour: Detour) {
+  if detour is :open_form | :open_bakes and @tab.is_visible("Continue as a visitor") {
+    @tab.click("Continue as a visitor")
+  }
+
+  match detour {
+    :stay => wait(5s)
+    :open_form => @tab.click("Ask for room")
+    :open_bakes => @tab.click("My bakes")
+    :open_account => @tab.visit("/account")
+    :back => if @tab.address() != "/" { @tab.back() }
+    :reload => @tab.reload()
+    :close_or_add_day => {
+      if @open_day.take() is some(day) {
+        @monday.baker.send(calling_off(@monday.baker, day))
+      } else {
+        @days_added += 1
+        @open_day = add_day(@monday.baker, 1 + @days_added)
+      }
+
+      wait(5s)
+    }
+  }
+}
+
+fn Device.check_hidden_through(edit self, detours: [Detour]) {
+  expect not @tab.screen().contains("Secret")
+  for detour in detours {
+    @take_detour(detour)
+    expect not @tab.screen().contains("Secret")
+  }
 }

@@ -17,6 +17,10 @@ import ./sign_in_screen
 // Neighbors may share a device, so a request that wasn't sent goes when its neighbor signs out.
 const config = site.Config { erase_unsent_at_sign_out: true }
 
+// Whatever the page stores while someone is signed in is their account's alone. The areas `:tab`
+// and `:device` would be the next person's too.
+claim before Storage.set(area, _, value) { area is :session or value is none }
+
 // This takes a screen's place if there's no such address, or if a query that the screen awaits is
 // refused.
 view ErrorPage(error: CallError) at else in Shell {
