@@ -8,6 +8,8 @@ Once the oven is open she can enter what her thermometer says, which corrects th
 
 Open http://127.0.0.1:8081, sign in with those as the baker, and add an oven day. Neighbors join by themselves, with a code that's mailed to them, and `stet run` prints the mail. It needs Node 22.15 or later. At People, the baker can invite or disable someone, or make them a baker too. Any baker can demote or disable the others.
 
+Neighbors can share a device. What a visitor enters in the form belongs to the first person who then signs in on that tab, whoever that is, and until then anyone at that tab can read it. After that nobody else is shown it.
+
 What's in or out goes by the clock. The app can't see a kitchen or the oven, so it doesn't know what really was shaped, went in or came out. It only knows the heat at a reading, and the heat after the latest one is a forecast.
 
 ## What's proved, and what's tested
@@ -40,7 +42,7 @@ A call also has to pass the checks that run on saving, which are listed below. T
 - **Privacy on the server.** When a neighbor reads, makes, changes, corrects or withdraws a request, neither the answer nor what's saved in their own requests depends on anyone else's. That includes a refusal. Their list has all of their own requests and no others. A request is opened only for its own neighbor, a baker, the checks on saving and the sending of mail, and the other bakes that a mail lists are all one neighbor's.
 
 The proofs of privacy leave out:
-- **What the page keeps on a shared device.** It has a known leak: "Ask again" can show a request to the next neighbor who signs in on that tab. See REVIEWS.md.
+- **What the page keeps on a shared device.** A request that's on its way to the form is proved to be stored only for whoever is signed in, or for the tab if nobody is. That a visitor's is handed over, and that the next person is shown nothing, are only tested.
 - The server's other calls, how long a reply takes, and the order of a neighbor's list or a repeat in it.
 - Who gets a mail, and what else it says.
 - Anything that the baker's calls copy into an oven day, which everyone can see.
@@ -53,6 +55,7 @@ Every save is also checked for space, the heat and time of each slot that it giv
 - **The baker's warnings.** In those afternoons the server has to insist on just the warnings that the model gives. Generated decisions on her screen have to show just those too.
 - **The rest of privacy.** Scenes are played with and without another's request, and all the replies to a neighbor and a visitor are compared. They hide a placing, a decline and its note, a withdrawal, and a move and a change of the day that the hidden bake stops. The last three also check that the neighbor gets no mail of it. Others hide a neighbor's email address, and a full hearth from someone who corrects their tins. A neighbor can still guess at how busy the oven is from what the baker decides and writes.
 - **Unsent requests.** Generated entries are interrupted by reloads, links and signing in, and just what was entered has to be saved.
+- **A shared device.** In generated turns, a request is typed, corrected or asked for again, and its neighbor signs out there or in another tab, or changes their password elsewhere. Whatever screens and oven days come between, neither a visitor nor the next neighbor may be shown it.
 - **A flooded day.** slow/crowded_day.py puts 8,000 requests on a day of the built server, and the calls about it have to take under a second each. It does that twice, the second time for a replan of 444 moves. The gate doesn't run that, and only checks that the rules on saving stay quick when 2,000 are called off.
 - **Everything else:** the screens, accounts, the limit of 10 requests, and the deadlines for changing a waiting one or withdrawing any. The scenes include stale screens, two people at once, lost replies and crashes. Mail has only been sent to stand-ins for a relay.
 

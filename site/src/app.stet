@@ -7,6 +7,7 @@ import ./account_screen
 import ./ask_screen
 import ./bakes_screen
 import ./board_screen
+import ./carried_request
 import ./change_screen
 import ./days_screen
 import ./people_screen
@@ -17,9 +18,8 @@ import ./sign_in_screen
 // Neighbors may share a device, so a request that wasn't sent goes when its neighbor signs out.
 const config = site.Config { erase_unsent_at_sign_out: true }
 
-// Whatever the page stores while someone is signed in is their account's alone. The areas `:tab`
-// and `:device` would be the next person's too.
-claim before Storage.set(area, _, value) { area is :session or value is none }
+// Signing in loads the page afresh, so this runs then, whichever screen that's on.
+task hand_over_request { carried_request.hand_over() }
 
 // This takes a screen's place if there's no such address, or if a query that the screen awaits is
 // refused.
