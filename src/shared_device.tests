@@ -101,6 +101,21 @@ test "what a visitor entered goes with the session of the first who signs in" {
   })
 }
 
+test "a form that's filled in is hidden when its session ends, and is back for its own neighbor" {
+  play(() => {
+    (_, tab) = (usual_monday(), open_tab("/"))
+    sign_in(tab, "bo")
+    tab.click("Ask for room")
+    tab.type(note, key_note)
+    tab.reload()
+    change_password_elsewhere("bo")
+    expect not tab.screen().contains(key_note) and tab.is_visible("Your session has ended.")
+    (name, text) = each(("bo", key_note), ("ann", ""))
+    sign_in(tab, name)
+    expect tab.value(note) == text
+  })
+}
+
 type Source = visitors_form | own_form | ask_again | correction
 type Ending = signs_out | signs_out_in_other_tab | changes_password
 type Detour = stay | open_form | open_bakes | open_account | back | reload | close_or_add_day
