@@ -8,7 +8,7 @@ Once the oven is open she can enter what her thermometer says, which corrects th
 
 Open http://127.0.0.1:8081, sign in with those as the baker, and add an oven day. Neighbors join by themselves, with a code that's mailed to them, and `stet run` prints the mail. It needs Node 22.15 or later. At People, the baker can invite or disable someone, or make them a baker too. Any baker can demote or disable the others.
 
-Neighbors can share a device. What a visitor enters in the form belongs to the first person who then signs in on that tab, whoever that is, and until then anyone at that tab can read it. After that nobody else is shown it.
+Neighbors can share a device. What a visitor enters in the form belongs to the first person who then signs in on that tab, whoever that is, and until then anyone at that tab can read it. After that nobody else is shown it. If a session is ended from another device, an open page hides itself once it next reaches the server.
 
 What's in or out goes by the clock. The app can't see a kitchen or the oven, so it doesn't know what really was shaped, went in or came out. It only knows the heat at a reading, and the heat after the latest one is a forecast.
 

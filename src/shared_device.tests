@@ -123,6 +123,7 @@ type Detour = stay | open_form | open_bakes | open_account | back | reload | clo
 type Device { monday: Bakery, tab: BrowserTab, open_day: Text?, days_added: Int = 0 }
 
 test "however a request gets on the device and its session ends, nobody else is shown it" (
+  source: Source,
   before: Detour,
   during: Detour,
   ending: Ending,
@@ -133,7 +134,7 @@ test "however a request gets on the device and its session ends, nobody else is 
   play(() => {
     (monday, tab) = (usual_monday(), open_tab("/"))
     var device = Device { monday, tab, open_day: monday.day }
-    device.leave_secret(each(:visitors_form, :own_form, :ask_again, :correction), before)
+    device.leave_secret(source, before)
     device.take_detour(during)
     match ending {
       :signs_out => sign_out(tab)

@@ -27,10 +27,21 @@ view Layout(children: view()) {
 // The top bar, with the links that suit whoever is signed in.
 pub view Shell(children: view()) in Layout {
   live me = await Server.account.me()
+  var began_signed_in = @me is not none
+  live has_lost_session = @began_signed_in and @me is none
 
   task live { await Server.follow_changes() }
 
-  <div class="shell">
+  // `Server.session_ended` waits for a refusal, which a screen that's open to visitors never gets.
+  task get_refused {
+    run while @has_lost_session
+
+    _ = await Server.account.my_name() catch error {
+      if error.kind is not :signed_out { fail error }
+    }
+  }
+
+  <div class="shell" class.signed-out={@has_lost_session}>
     <header>
       <a class="brand" href="/"><Icon name={icons.flame}/>"Room in the Oven"</a>
       <nav>
