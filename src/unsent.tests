@@ -3,7 +3,7 @@ import test_tabs { BrowserTab, css, open_tab }
 import server/scenarios { becomes_true, wait }
 import ../share/bake { Bake }
 import ../share/plan { needs }
-import ./account { joined, sign_in_by_form, signed_in }
+import ./account { join_by_form, joined, sign_in_by_form, signed_in }
 import ./days { add_day }
 import ./main { play }
 import ./people { invited }
@@ -14,6 +14,8 @@ with scenarios, test_tabs
 pub const dish = "What are you bringing?"
 pub const tins = "How many tins?"
 pub const note = "Anything the baker should know?"
+const baking = "Minutes to bake"
+const rise = "Minutes to rise"
 
 fn sign_in_from_top_bar(tab: BrowserTab) {
   tab.click("Sign in or join")
@@ -33,6 +35,47 @@ test "a visitor who signs in from the top bar finds the form as they last left i
     tab.type(dish, "Plum pie")
     sign_in_from_top_bar(tab)
     expect tab.value(dish) == "Plum pie" and tab.value("Coolest") == "165"
+  })
+}
+
+fn join_from_top_bar(tab: BrowserTab) {
+  tab.click("Sign in or join")
+  join_by_form(tab, "cy")
+  tab.click("Ask for room")
+}
+
+test "what's entered after the rise is cleared is still there after signing in or joining" {
+  play(() => {
+    (_, _, tab) = (add_day(signed_in("baker")), joined("ann"), open_tab("/"))
+    late = "I can't come before five."
+    entries: [(Str, Str)] = [
+      (dish, "Plum pie"),
+      (rise, ""),
+      (tins, "3"),
+      (baking, "35"),
+      (note, late),
+    ]
+    for (field, text) in entries { tab.type(field, text) }
+    name = each("ann", "cy")
+    if name == "ann" { sign_in_from_top_bar(tab) } else { join_from_top_bar(tab) }
+    for (field, text) in entries { expect tab.value(field) == text }
+    expect tab.has_text(css(".alert"), "Plum pie is filled in below")
+
+    tab.type(rise, "0")
+    tab.click("Ask for room on Monday, Mar 1")
+    expect signed_in(name).send(Server.requests.mine()).map(it => it.bake)
+      == [Bake { dish: "Plum pie", needs: needs(3, 200, 250, 35), note: late }]
+  })
+}
+
+test "a name that was cleared first is still blank after signing in, and the rest is kept" {
+  play(() => {
+    (_, _, tab) = (add_day(signed_in("baker")), joined("ann"), open_tab("/"))
+    entries: [(Str, Str)] = [(dish, ""), (tins, "3"), (note, "It drips.")]
+    for (field, text) in entries { tab.type(field, text) }
+    sign_in_from_top_bar(tab)
+    for (field, text) in entries { expect tab.value(field) == text }
+    expect tab.has_text(css(".alert"), "Your request is filled in below")
   })
 }
 
