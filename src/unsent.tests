@@ -1,9 +1,9 @@
 // What a neighbor has put in the form, and hasn't sent yet, stays as they left it.
 import test_tabs { BrowserTab, css, open_tab }
-import server/scenarios { becomes_true, wait }
+import server/scenarios { becomes_true, checkpoint, wait }
 import ../share/bake { Bake }
 import ../share/plan { needs }
-import ./account { join_by_form, joined, sign_in_by_form, signed_in }
+import ./account { join_by_form, joined, mailed_code, sign_in_by_form, signed_in }
 import ./days { add_day }
 import ./main { play }
 import ./people { invited }
@@ -187,12 +187,16 @@ fn enter(tab: BrowserTab, edit wanted: Bake, entry: Entry) {
 
 type Detour = reload | link_and_back | link_and_link
 
-// `link` leads from "My bakes" to the form.
 fn take_detour(tab: BrowserTab, detour: Detour, link: Str) {
+  leave_and_return(tab, detour, link)
+  go_on_with_draft(tab)
+}
+
+// `link` leads from "My bakes" to the form.
+fn leave_and_return(tab: BrowserTab, detour: Detour, link: Str) {
   if detour is :reload { tab.reload() } else { tab.click("My bakes") }
   if detour is :link_and_back { tab.back() }
   if detour is :link_and_link { tab.click(link) }
-  go_on_with_draft(tab)
 }
 
 // A draft waits for this if the form would now begin differently, as with another first day.
@@ -260,6 +264,87 @@ test "whatever interrupts a neighbor, the baker gets just what they entered" (
     expect tab.value(tins) == "2" and tab.value(dish) == "Bread"
     expect tab.count(css(".alert")) == 0 and not tab.is_visible("Discard")
   })
+}
+
+type Box = Int where 0 <= it <= 4
+const boxes: List<Text> = [dish, tins, baking, rise, note]
+
+// Each of these is valid in some fields, and not in others.
+table Typed | text: Str {
+  blank     | ""
+  spaces    | "  "
+  zero      | "0"
+  seven     | "7"
+  padded    | " 012 "
+  grouped   | "1,200"
+  fraction  | "1.5"
+  negative  | "-3"
+  words     | "an \"hour\" 🥧"
+  too_long  | "Gran's plum pie, with the lattice top that she made for the harvest fair"
+}
+
+type Touch = type_in(Box, Typed) | tap_pie | one_more_tin | cooler | pick_sunday
+type Way = signs_in | joins | resets_password
+
+test "whatever a visitor leaves in the form, valid or not, signing in changes none of it" (
+  touches: [Touch; 5],
+  last: (Box, Typed),
+  detour: Detour?,
+  adds_earlier_day: Bool,
+  way: Way,
+) {
+  set_time_limit(3m)
+  play(() => {
+    (_, baker) = (joined("ann"), signed_in("baker"))
+    (_, _, tab) = (add_day(baker, 6), add_day(baker, 7), open_tab("/"))
+    tab.click("Stew")
+    for touch in touches.list() + [Touch.type_in(last.0, last.1)] {
+      match touch {
+        :type_in(box, typed) => tab.type(boxes[box], typed.text)
+        :tap_pie => tab.click("Pie")
+        :one_more_tin => if not tab.is_disabled("One tin more") { tab.click("One tin more") }
+        :cooler => tab.type("Coolest", "95")
+        :pick_sunday => tab.click(css(".days strong", text: "Sunday, Mar 7"))
+      }
+    }
+
+    left = all_entered(tab)
+    if adds_earlier_day {
+      _ = add_day(baker, 2)
+      wait(5s)
+    }
+
+    if detour is some(taken) { leave_and_return(tab, taken, "Ask for room") }
+    match way {
+      :signs_in => sign_in_from_top_bar(tab)
+      :joins => join_from_top_bar(tab)
+      :resets_password => reset_from_top_bar(tab)
+    }
+
+    expect all_entered(tab) == left
+    take_detour(tab, :reload, "Ask for room")
+    expect all_entered(tab) == left
+  })
+}
+
+// This has the day, and what the form makes of the numbers.
+fn all_entered(tab: BrowserTab) -> List<Text> {
+  fields = boxes.map(label => tab.value(label)) + [tab.value("Coolest"), tab.value("Hottest")]
+  fields + tab.texts(css(".days [aria-pressed=true] strong, .verdict"))
+}
+
+fn reset_from_top_bar(tab: BrowserTab) {
+  tab.click("Sign in or join")
+  tab.click("Forgot your password?")
+  tab.type("Email", "ann@example.com")
+  since = checkpoint()
+  tab.click("Send a link")
+  tab.visit("/reset#{mailed_code("ann", since)}")
+  tab.type("Password", "a-password")
+  tab.click("Set password")
+  tab.click("Sign in with it")
+  sign_in_by_form(tab, "ann", "a-password")
+  tab.click("Ask for room")
 }
 
 test "whatever interrupts a change, it's saved just as it was entered, or dropped by Cancel" (
