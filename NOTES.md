@@ -8,6 +8,7 @@ Who may see and do what:
 - A visitor sees the coming oven days, their expected heat and the form, and nothing about anyone's requests.
 - A neighbor asks for room, and sees, changes, corrects and withdraws only their own requests. They learn nothing of anyone else's requests or address, or of how full the oven is.
 - Nothing of a neighbor's request, sent or unsent, is shown to the next person on their device once their session is over.
+- Signing in or joining never changes what a visitor entered, even a field that's blank or not yet valid.
 - Only the baker sees everyone's requests, and only she places, moves or declines one.
 - Only the baker adds, changes or calls off an oven day.
 - Only the baker gives or takes back a thermometer reading, and that never changes anyone's request.

@@ -79,6 +79,33 @@ test "a name that was cleared first is still blank after signing in, and the res
   })
 }
 
+test "a visitor's draft that's waiting to be continued outlasts signing in, unless it's discarded" {
+  play(() => {
+    (_, baker) = (joined("ann"), signed_in("baker"))
+    (_, tab) = (add_day(baker, 6), open_tab("/"))
+    tab.type(dish, "Plum pie")
+    _ = add_day(baker, 2)
+    tab.reload()
+    expect tab.is_visible("Continue here")
+    is_discarded = each(false, true)
+    if is_discarded { tab.click("Discard") }
+    sign_in_from_top_bar(tab)
+    expect tab.value(dish) == if is_discarded { "Bread" } else { "Plum pie" }
+  })
+}
+
+test "a number that's written in the visitor's own way means the same after signing in" {
+  play(() => {
+    (ann, _, tab) = (joined("ann"), add_day(signed_in("baker"), 6), open_tab("/"))
+    typed = each("1,200", " 01200 ")
+    tab.type(rise, typed)
+    sign_in_from_top_bar(tab)
+    expect tab.value(rise) == typed
+    tab.click(css("button.large"))
+    expect ann.send(Server.requests.mine()).map(it => Int(it.bake.needs.rise_minutes)) == [1200]
+  })
+}
+
 test "a reload keeps what was tapped, in a new request or a changed one" {
   play(() => {
     (monday, ann) = (add_day(signed_in("baker")), joined("ann"))

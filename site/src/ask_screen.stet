@@ -9,7 +9,7 @@ import ../../src/account
 import ../../src/days { Day }
 import ../../src/requests
 import ./bake_fields { BakeFields }
-import ./carried_request { NewRequest }
+import ./carried_request { Entered, NewRequest }
 import ./day_picker { DayPicker }
 import ./heat_preview { HeatPreview }
 import ./layout { Shell }
@@ -39,25 +39,32 @@ view AskScreen() at "/" in Shell {
   }
 }
 
+const draft_name = "new request"
+
 view AskForm(open_days: List<Day>, soonest: Day, is_visitor: Bool) {
   // Another day that's added meanwhile mustn't take the place of the one that they're looking at.
   var suggested = NewRequest { day_id: soonest.id, bake: bake_fields.first_suggestion() }
   var draft = Draft<NewRequest>.blank().preset((edit request) => request.set(@suggested))
   var carried_dish: Text? = none
   var is_signing_in = false
+  var is_begun = false
 
   live chosen = open_days.first_where(it => it.id == @draft.day_id.text())
   live day = @chosen else soonest
+  live entered = Entered.of(@draft)
+
+  // If the first day has changed, what they entered earlier isn't shown until "Continue here".
+  live is_draft_waiting = not @is_begun and drafts.exists(draft_name)
 
   // A visitor may sign in at any time, and not only by this form's button.
   task keep_for_signing_in {
     run while is_visitor
-    restart on @draft.value(), @is_signing_in
+    restart on @entered, @is_signing_in, @is_draft_waiting
 
-    request = @draft.value() else return
-    if request != @suggested or @is_signing_in {
-      carried_request.carry(request)
-    } else {
+    if @draft.value() != @suggested or @is_signing_in {
+      carried_request.carry(@entered)
+      @is_begun = true
+    } else if not @is_draft_waiting {
       carried_request.forget()
     }
   }
@@ -67,9 +74,9 @@ view AskForm(open_days: List<Day>, soonest: Day, is_visitor: Bool) {
     run while not is_visitor
 
     await next_draw()  // The draft starts afresh as its form appears.
-    request = carried_request.take_carried() else return
-    @draft.set(request)
-    @carried_dish = request.bake.dish
+    carried = carried_request.take_carried() else return
+    carried.fill_in(edit @draft)
+    @carried_dish = @draft.bake.dish.value() else "Your request"
   }
 
   if @chosen is none {
@@ -98,7 +105,7 @@ view AskForm(open_days: List<Day>, soonest: Day, is_visitor: Bool) {
     <div class="card stack"><BakeFields bake={edit @draft.bake}/></div>
     <HeatPreview day={@day} needs={@draft.bake.needs.value()}/>
     <div class="stack">
-      <drafts.Autosave name="new request"/>
+      <drafts.Autosave name={draft_name}/>
       <button class="primary large">
         if is_visitor { "Sign in to ask" } else { "Ask for room on {wording.date(@day.opening)}" }
       </button>

@@ -1,10 +1,11 @@
 // A neighbor's own requests, with the baker's answers.
 import calls
+import editing { Draft }
 import router
 import widgets/dialog
 import ../../share/bake { stay_of }
 import ../../src/requests { MyRequest }
-import ./carried_request { NewRequest }
+import ./carried_request { Entered, NewRequest }
 import ./itinerary { Itinerary }
 import ./layout { Shell }
 import ./wording
@@ -139,7 +140,8 @@ view AskAgain(request: MyRequest) {
   <button
     aria-label="Ask again for {request.bake.dish}"
     on.click={
-      carried_request.carry(NewRequest { day_id: request.day.id, bake: request.bake })
+      again = Draft.of(NewRequest { day_id: request.day.id, bake: request.bake })
+      carried_request.carry(Entered.of(again))
       router.push("/")
     }
   >
