@@ -1,13 +1,17 @@
 // What the baker's screen tells her before she confirms a decision.
 import test_tabs { BrowserTab, css }
-import server/scenarios { wait }
+import server/scenarios { checkpoint, wait }
 import ../share/bake { Bake, Status }
 import ../share/oven { Oven }
 import ../share/plan { needs }
 import ./afternoon_model { Afternoon, Ask }
 import ./afternoons { in_words, time_of_day }
+import ./corrections { entry_for }
+import ./days { refusal }
 import ./disabling { rye }
 import ./main { play }
+import ./reading_screens { open_board }
+import ./readings { Bakery, mail_counts, usual_monday }
 import ./requests { ask_for, my }
 import ./shaping { Monday, buns_at_one, wait_until }
 import ./yard { placing }
@@ -24,6 +28,11 @@ fn picking(monday: Monday, dish: Str) -> BrowserTab {
 fn on_panel(tab: BrowserTab) -> List<Text> { tab.texts(css("#confirm-time .caution strong")) }
 
 fn in_dialog(tab: BrowserTab) -> List<Text> { tab.texts(css("dialog .caution strong")) }
+
+// The question on putting a bake back has its warnings in one text, before what it always says.
+fn in_question(tab: BrowserTab, neighbor: Str) -> Text {
+  tab.texts(css("dialog p")).join("").cut_text("{neighbor} will lose the slot").0.trim()
+}
 
 test "before she moves a shaped dough later, she's told how much longer it would rise" {
   play(() => {
@@ -171,6 +180,70 @@ test "a question that was asked before the bake's time came doesn't put it back 
   })
 }
 
+const is_shaped =
+  "Rye is shaped. It will need its whole rise of 2 hours again, and may not get a slot back."
+
+fn asking_to_put_back(monday: Bakery, dish: Str) -> BrowserTab {
+  tab = open_board(monday)
+  tab.click(css(".lists strong", text: dish))
+  tab.click("Back to waiting")
+  tab
+}
+
+test "before she puts back a shaped dough, she's told what that costs, and may go ahead" {
+  play(() => {
+    monday = usual_monday()
+    wait_until(12h + 30m)
+    tab = asking_to_put_back(monday, "Rye")
+    expect tab.has_text(css("dialog"), is_shaped)
+    tab.click("Cancel")
+    expect entry_for(monday, "Rye").status == :placed(30)
+
+    tab.click("Back to waiting")
+    tab.click("Put it back")
+    entry = entry_for(monday, "Rye")
+    expect entry.status == :waiting and entry.shaped_at is none
+    expect refusal(monday.baker, placing(monday.baker, monday.day, entry.id, 30))
+      == "That's too soon for them to have it ready. Rye is still waiting."
+  })
+}
+
+test "that's only said of a dough that's shaped, and also once it's in the oven or done" {
+  play(() => {
+    monday = usual_monday()
+    (time, dish, warnings) = each<(Duration, Str, Text)>(
+      (12h + 30m, "Buns", ""),
+      (12h + 30m, "Stew", ""),
+      (13h + 35m, "Rye", "{in_oven} {is_shaped}"),
+      (14h + 15m, "Rye", "By the clock, Rye is done. {is_shaped}"),
+    )
+
+    wait_until(time)
+    tab = asking_to_put_back(monday, dish)
+    expect in_question(tab, entry_for(monday, dish).neighbor) == warnings
+    tab.click("Put it back")
+    expect entry_for(monday, dish).status == :waiting
+  })
+}
+
+test "a dough that's shaped while she's putting it back keeps its slot, and she's asked again" {
+  play(() => {
+    monday = usual_monday()
+    wait_until(11h + 30m + 55s)
+    tab = asking_to_put_back(monday, "Rye")
+    wait_until(11h + 30m + 59s)
+    expect in_question(tab, "ann") == ""
+    since = checkpoint()
+    tab.set_network(:late_request(3s))
+    tab.click("Put it back")
+    expect mail_counts(since) == [0, 0] and entry_for(monday, "Rye").status == :placed(30)
+    expect tab.has_text(css("dialog"), "There's a new warning, so nothing was saved.")
+    expect tab.has_text(css("dialog"), is_shaped)
+    tab.click("Put it back")
+    expect mail_counts(since) == [1, 0] and entry_for(monday, "Rye").status == :waiting
+  })
+}
+
 type Which = Int where 0 <= it <= 1
 type Quarters = Int where 0 <= it <= 4
 type Decision = move(Which, Quarters) | shift(Quarters)
@@ -255,8 +328,8 @@ fn end_on_screen(monday: Monday, model: Afternoon, ending: Ending) -> Afternoon?
       after = try model.after_deciding(i, :waiting)
       tab = picking(monday, model.asks[i].bake.dish)
       tab.click("Back to waiting")
-      said = tab.texts(css("dialog p")).join("").cut_text("ann will lose the slot").0.trim()
-      go_ahead(monday, tab, if said == "" { [] } else { [Text(said)] }, "Put it back", model, after)
+      said = in_question(tab, "ann")
+      go_ahead(monday, tab, if said == "" { [] } else { [said] }, "Put it back", model, after)
     }
     :call_off => {
       after = try model.after_calling_off(:declined("Sorry"))
