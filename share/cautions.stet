@@ -4,7 +4,7 @@ import ./opening { Opening }
 import ./plan { Start, Stay }
 import ./slots
 
-pub type Concern = longer_rise(minutes: Int) | in_oven | done
+pub type Concern = longer_rise(minutes: Int) | rises_again(minutes: Int) | in_oven | done
 
 // `id` is the request that it's about.
 pub data Caution { id: Text, concern: Concern }

@@ -82,6 +82,10 @@ pub fn Afternoon.cautions(self, after: Afternoon) -> List<Caution> {
       found.push(Caution { id: ask.id, concern: if is_out { :done } else { :in_oven } })
     }
 
+    if ask.shaped_at is not none and after.asks[i].status is :waiting {
+      found.push(Caution { id: ask.id, concern: :rises_again(ask.bake.needs.rise_minutes) })
+    }
+
     extra = after.extra_rise(i)
     if extra > 0 {
       found.push(Caution { id: ask.id, concern: :longer_rise(extra) })

@@ -31,6 +31,7 @@ type Step =
   | move_after_shaping(Which, Quarter)
   | decline(Which)
   | reopen(Which)
+  | reopen_at_shaping(Which, is_a_minute_late: Bool)
   | withdraw(Which)
   | rewrite(Which, Tins, Quarter)
   | correct(Which, Tins)
@@ -142,6 +143,10 @@ fn Scene.take_step(edit self, step: Step) {
         @model.after_deciding(i, :waiting),
         warned => Server.yard.reopen(shown, warned: warned),
       )
+    }
+    :reopen_at_shaping(i, is_a_minute_late) => {
+      @take_step(:wait_until(i, :shaping, is_a_minute_late))
+      @take_step(:reopen(i))
     }
     :withdraw(i) => @attempt(
       Server.requests.withdraw(seen(@baker, @day, @model.asks[i].id)),

@@ -328,8 +328,8 @@ fn end_on_screen(monday: Monday, model: Afternoon, ending: Ending) -> Afternoon?
       after = try model.after_deciding(i, :waiting)
       tab = picking(monday, model.asks[i].bake.dish)
       tab.click("Back to waiting")
-      said = in_question(tab, "ann")
-      go_ahead(monday, tab, if said == "" { [] } else { [said] }, "Put it back", model, after)
+      said = in_question(tab, "ann").replace(" Buns is shaped", "\nBuns is shaped")
+      go_ahead(monday, tab, said.lines().map(it => Text(it)), "Put it back", model, after)
     }
     :call_off => {
       after = try model.after_calling_off(:declined("Sorry"))
@@ -354,6 +354,8 @@ fn go_ahead(
       model.asks.first_where(ask => ask.id == caution.id)?.bake.dish else panic("it's asked for")
     match caution.concern {
       :longer_rise(minutes) => "{dish} would rise {in_words(minutes)} longer than was asked."
+      :rises_again(minutes) =>
+        "{dish} is shaped. It will need its whole rise of {in_words(minutes)} again, and may not get a slot back."
       :in_oven => "By the clock, {dish} is in the oven."
       :done => "By the clock, {dish} is done."
     }

@@ -239,7 +239,18 @@ export mutation reopen(
   seen: Seen<Version>,
   warned: List<Caution> = [],
 ) {
+  claim if succeeds { is_warned_if_shaped(old db, seen.value.id, tx.now, warned) }
+
   leave_without_slot(edit db, edit tx, baker, seen, :waiting, warned)
+}
+
+// The warning has to name this dough, and give its whole rise.
+spec fn is_warned_if_shaped(db: State, id: Str, now: Moment, warned: [Caution]) -> Bool {
+  stored = db.requests.row(id) else return true
+  promises.shaped_by(db, id, now) is none
+    or any caution in warned {
+      caution.id == id and caution.concern == :rises_again(opened(stored).bake.needs.rise_minutes)
+    }
 }
 
 fn leave_without_slot(
