@@ -24,6 +24,7 @@ The oven:
 - A correction never changes when a dough is shaped, or when a bake goes in or comes out.
 - Nobody is given a slot that has passed.
 - Every placed dough gets at least its whole rise, and nobody is told to shape one again while it keeps a slot.
+- No shaped dough is put back to waiting until the baker has been warned.
 - Two oven days never overlap, since there's one oven.
 
 ## Other rules
@@ -44,7 +45,8 @@ The oven:
 - A bake that has a slot can always move later, if that fits and hasn't passed. A shaped dough can also move or shift earlier, if that gives it its whole rise since shaping, and 10 minutes to arrive.
 - Before the baker confirms a move or a shift that leaves a shaped dough rising for longer than was asked, her screen names it and says by how much. She may go ahead.
 - Before she moves, declines or puts back a bake whose time to go in has come, or shifts its day, her screen names it and says that by the clock it's in the oven, or done. She may go ahead, since its neighbor may be late, and its tins then count as free. Calling a day off names the bakes that are in the oven too, since it declines them.
-- If a warning falls due while her decision is on its way, nothing is saved. Her screen then shows the warning, and she presses again.
+- Before she puts back a shaped dough, even one that's in the oven or done, her screen names it and says that it's shaped, will need its whole rise again, how long that is, and that it may not get a slot back. She may go ahead.
+- If a warning falls due while her decision is on its way, nothing is saved. Her screen then shows the warning, and she presses again. For putting a bake back, that also goes for one that falls due while the question is open, and she's asked again.
 - The neighbor's page and mail show when a dough was shaped, as done. If it will rise for longer than was asked, they say by how much, and to keep it cool, until its minute for going in is over.
 - A picked request shows its neighbor's email address beside the name, since anyone can join under any name. Only bakers see it.
 - Declining takes a note. The baker can move, decline or reopen a request until the day closes.

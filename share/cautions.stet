@@ -9,11 +9,24 @@ pub type Concern = longer_rise(minutes: Int) | rises_again(minutes: Int) | in_ov
 // `id` is the request that it's about.
 pub data Caution { id: Text, concern: Concern }
 
-// For declining a bake, or putting it back to waiting. In each of these, `held` is the slot that it
-// has now, and an Int is in the oven's minutes.
+// The code of the refusal for a decision that lacks a warning.
+pub const new_warning = "new_warning"
+
+// For declining a bake, or anything else that takes it from its slot. In each of these, `held` is
+// the slot that it has now, and an Int is in the oven's minutes.
 pub fn for_taking_away(held: Stay, now: Int) -> List<Caution> {
   if now < held.start { return [] }
   [Caution { id: held.id, concern: if now < held.end() { :in_oven } else { :done } }]
+}
+
+// Losing its slot forgets that a dough was shaped.
+pub fn for_putting_back(held: Stay, shaped_at: Int?, now: Int) -> List<Caution> {
+  var found = for_taking_away(held, now)
+  if shaped_at is not none {
+    found.push(Caution { id: held.id, concern: :rises_again(held.needs.rise_minutes) })
+  }
+
+  found
 }
 
 // Calling off leaves a bake that's done.

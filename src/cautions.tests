@@ -175,7 +175,6 @@ test "a question that was asked before the bake's time came doesn't put it back 
     wait(20s)
     tab.click("Put it back")
     expect my(monday.ann, id).status == :placed(0)
-    tab.click("Back to waiting")
     expect tab.has_text(css("dialog"), in_oven)
   })
 }
@@ -236,11 +235,15 @@ test "a dough that's shaped while she's putting it back keeps its slot, and she'
     since = checkpoint()
     tab.set_network(:late_request(3s))
     tab.click("Put it back")
+    has_moved_on = each(false, true)
+    if has_moved_on { tab.click(css(".lists strong", text: "Stew")) }
     expect mail_counts(since) == [0, 0] and entry_for(monday, "Rye").status == :placed(30)
-    expect tab.has_text(css("dialog"), "There's a new warning, so nothing was saved.")
+    expect tab.has_text(css("body"), "There's a new warning, so nothing was saved.")
+    if has_moved_on { return }
     expect tab.has_text(css("dialog"), is_shaped)
     tab.click("Put it back")
     expect mail_counts(since) == [1, 0] and entry_for(monday, "Rye").status == :waiting
+    expect not tab.has_text(css("body"), "nothing was saved")
   })
 }
 
@@ -354,8 +357,7 @@ fn go_ahead(
       model.asks.first_where(ask => ask.id == caution.id)?.bake.dish else panic("it's asked for")
     match caution.concern {
       :longer_rise(minutes) => "{dish} would rise {in_words(minutes)} longer than was asked."
-      :rises_again(minutes) =>
-        "{dish} is shaped. It will need its whole rise of {in_words(minutes)} again, and may not get a slot back."
+      :rises_again(minutes) => "{dish} is shaped. It will need its whole rise of {in_words(minutes)} again, and may not get a slot back."
       :in_oven => "By the clock, {dish} is in the oven."
       :done => "By the clock, {dish} is done."
     }

@@ -2,6 +2,7 @@
 import test_tabs { css }
 import server/scenarios { Checkpoint, TestClient, checkpoint, kill, start, wait }
 import ../share/bake { Bake }
+import ../share/cautions { Caution }
 import ../share/plan { needs }
 import ./account { joined, signed_in }
 import ./answers { newest_mail }
@@ -137,7 +138,8 @@ test "a dough stays shaped through a shift of the day, and is forgotten with its
       baker.send(Server.yard.decline(seen(baker, day, buns), "No"))
     }
 
-    baker.send(Server.yard.reopen(seen(baker, day, buns)))
+    warned = Caution { id: buns, concern: :rises_again(60) }
+    baker.send(Server.yard.reopen(seen(baker, day, buns), warned: [warned]))
     since = checkpoint()
     expect monday.move_to(15h) == ""
     expect mail_lines(since)[1] == "Shape the dough: Monday 2:00 PM"

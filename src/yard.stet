@@ -247,10 +247,9 @@ export mutation reopen(
 // The warning has to name this dough, and give its whole rise.
 spec fn is_warned_if_shaped(db: State, id: Str, now: Moment, warned: [Caution]) -> Bool {
   stored = db.requests.row(id) else return true
-  promises.shaped_by(db, id, now) is none
-    or any caution in warned {
-      caution.id == id and caution.concern == :rises_again(opened(stored).bake.needs.rise_minutes)
-    }
+  promises.shaped_by(db, id, now) is none or any caution in warned {
+    caution.id == id and caution.concern == :rises_again(opened(stored).bake.needs.rise_minutes)
+  }
 }
 
 fn leave_without_slot(
@@ -264,7 +263,14 @@ fn leave_without_slot(
   (request, day) = to_decide(db, baker, tx.now, seen)
   if status.is_open() { check_enabled(tx, access.owner_of(db, baker, seen.value.id)) }
   if stay_of(seen.value.id, request.bake, request.status) is some(held) {
-    check_warned(warned, cautions.for_taking_away(held, day.opening.minute_of(tx.now)))
+    minute_now = day.opening.minute_of(tx.now)
+    due = if status is :waiting {
+      cautions.for_putting_back(held, request.shaped_minute(day, tx.now), minute_now)
+    } else {
+      cautions.for_taking_away(held, minute_now)
+    }
+
+    check_warned(warned, due)
   }
 
   decide(edit db, edit tx, baker, seen.value.id, request, status)
@@ -289,6 +295,7 @@ fn to_decide(db: State, baker: Staff, now: Moment, seen: Seen<Version>) -> (Requ
 pub fn check_warned(warned: [Caution], due: [Caution]) {
   if not due.all(caution => warned.has(caution)) {
     fail calls.invalid("There's a new warning, so nothing was saved. Read it, and press again.")
+      .with_code(cautions.new_warning)
   }
 }
 

@@ -68,6 +68,11 @@ pub fn take_away_cautions(board: Board, entry: Entry) -> List<Caution> {
   cautions.for_taking_away(stay_for(entry) else return [], board.now)
 }
 
+pub fn put_back_cautions(board: Board, id: Str) -> List<Caution> {
+  entry = board.entries.first_where(it => it.id == id) else panic("a request is never erased")
+  cautions.for_putting_back(stay_for(entry) else return [], entry.shaped_at, board.now)
+}
+
 pub fn call_off_cautions(board: Board) -> List<Caution> {
   plan_of(board).stays.flat_map(held => cautions.for_calling_off(held, board.now))
 }

@@ -18,8 +18,7 @@ pub view CautionList(board: Board, cautions: List<Caution>) {
 pub fn sentence(dish: Str, concern: Concern) -> Text {
   match concern {
     :longer_rise(minutes) => "{dish} would rise {in_words(minutes)} longer than was asked."
-    :rises_again(minutes) =>
-      "{dish} is shaped. It will need its whole rise of {in_words(minutes)} again, and may not get a slot back."
+    :rises_again(minutes) => "{dish} is shaped. It will need its whole rise of {in_words(minutes)} again, and may not get a slot back."
     :in_oven => "By the clock, {dish} is in the oven."
     :done => "By the clock, {dish} is done."
   }

@@ -5,6 +5,7 @@ import locale
 import widgets/dialog
 import widgets/toasts
 import ../../share/bake { Reason }
+import ../../share/cautions
 import ../../share/plan { Start }
 import ../../share/slots { Stretch }
 import ../../src/yard { Board, Entry }
@@ -47,15 +48,25 @@ pub view DecisionPanel(
     await on.close()
   }
 
-  fn take_back_slot() {
-    // The question doesn't follow the clock, so she's only been warned of what it began with.
-    warned = copy @take_away_cautions
+  // The question doesn't follow the clock, so she's only been warned of what it began with.
+  fn take_back_slot(as_of: Board) {
+    warned = board_rules.put_back_cautions(as_of, entry.id)
     warnings = warned.map(caution => caution_list.sentence(@dish, caution.concern))
     detail =
       (warnings + ["{entry.neighbor} will lose the slot, and may have started already."]).join(" ")
     if await dialog.confirm("Put {@dish} back to waiting?", detail: detail, accept: "Put it back") {
-      await Server.yard.reopen(@decision.seen, warned: warned)
+      await Server.yard.reopen(@decision.seen, warned: warned) catch error {
+        if error.code == cautions.new_warning { ask_with_new_warning() }
+        fail error
+      }
     }
+  }
+
+  // The board that's shown may not have that warning yet.
+  action ask_with_new_warning() {
+    overlap if running
+
+    await take_back_slot(await Server.yard.board(board.day.id))
   }
 
   <div class="card stack decision">
@@ -91,7 +102,7 @@ pub view DecisionPanel(
           </button>
         }
         if entry.status is :placed(_) and not entry.is_disabled {
-          <button on.click={await take_back_slot()}>"Back to waiting"</button>
+          <button on.click={await take_back_slot(board)}>"Back to waiting"</button>
         }
         <button on.click={@is_declining = true}>"Decline…"</button>
       </div>
