@@ -1,12 +1,16 @@
 // The baker sees each neighbor's note in her lists, without picking its request.
-import test_tabs { BrowserTab, css }
-import server/scenarios { becomes_true }
+import calls { Seen }
+import test_tabs { css }
+import server/scenarios { becomes_true, wait }
 import ../share/bake { Bake }
-import ./corrections { with_note }
+import ../share/cautions { Caution }
+import ./corrections { entry_for, with_note }
 import ./main { play }
 import ./reading_screens { open_board }
-import ./readings { usual_monday }
+import ./readings { Bakery, usual_monday }
 import ./requests { ask_for, bread }
+import ./shaping { wait_until }
+import ./yard
 
 with scenarios, test_tabs
 
@@ -17,7 +21,7 @@ test "a corrected note appears with its bake on her open board, and goes when it
     without = board.texts(css(".lists .tile"))
     _ = monday.bo.send(with_note(monday, "Meringues", "I can't come at all."))
     expect becomes_true(5s, () => board.texts(css(".lists .tile")) != without)
-    expect board.texts(css(".lists .tile")) == without[..3] + ["{without[3]}“I can't come at all.”"]
+    expect board.texts(css(".lists .tile")) == without[..3] + ["{without[3]} “I can't come at all.”"]
     _ = monday.bo.send(with_note(monday, "Meringues", ""))
     expect becomes_true(5s, () => board.texts(css(".lists .tile")) == without)
   })
@@ -38,4 +42,51 @@ test "the waiting list has all of the longest note, and still fits a phone" {
     expect not board.overflows_horizontally(css("html"))
       and not board.overflows_horizontally(css(".waiting .baker-note"))
   })
+}
+
+type Which = Int where 0 <= it <= 3
+const dishes: List<Text> = ["Rye", "Buns", "Stew", "Meringues"]
+const notes: List<Text> = ["", " ", "It drips.", "I can't come before five, or after six."]
+
+type Event = write(Which, note: Which) | put_back(Which) | decline(Which) | too_cool | too_hot
+
+test "whatever becomes of a request, her lists have its note for just as long as it's open" (
+  first: [Which; 4],
+  events: [Event; 6],
+) {
+  set_time_limit(3m)
+  play(() => {
+    monday = usual_monday()
+    for i, note in first { write(monday, i, note) }
+    wait_until(13h)
+    board = open_board(monday)
+    for event in events {
+      match event {
+        :write(i, note) => write(monday, i, note)
+        :put_back(i) => {
+          entry = entry_for(monday, dishes[i])
+          warned = Caution { id: entry.id, concern: :rises_again(entry.bake.needs.rise_minutes) }
+          monday.baker.send(Server.yard.reopen(Seen.of(entry.version), warned: [warned]))
+        }
+        :decline(i) => monday.baker.send(
+          Server.yard.decline(Seen.of(entry_for(monday, dishes[i]).version), "No")
+        )
+        :too_cool => monday.baker.send(Server.readings.give(monday.day, 200))
+        :too_hot => monday.baker.send(Server.readings.give(monday.day, 300))
+      }
+
+      wait(5s)
+      for entry in monday.board().entries {
+        is_due = entry.status is :waiting | :placed(_) and not entry.bake.note.is_blank()
+        tile = board.texts(css(".lists .tile")).first_where(it => it.contains(entry.bake.dish))
+        expect tile?.cut_text("“").1 == if is_due { some("{entry.bake.note}”") } else { none }
+      }
+    }
+  })
+}
+
+fn write(monday: Bakery, i: Which, note: Which) {
+  if not entry_for(monday, dishes[i]).status.is_open() { return }
+  neighbor = if i % 2 == 0 { monday.ann } else { monday.bo }
+  _ = neighbor.send(with_note(monday, dishes[i], notes[note]))
 }
