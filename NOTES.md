@@ -48,6 +48,7 @@ The oven:
 - Before she puts back a shaped dough, even one that's in the oven or done, her screen names it and says that it's shaped, will need its whole rise again, how long that is, and that it may not get a slot back. She may go ahead.
 - If a warning falls due while her decision is on its way, nothing is saved. Her screen then shows the warning, and she presses again. For putting a bake back, that also goes for one that falls due while the question is open, and she's asked again.
 - The neighbor's page and mail show when a dough was shaped, as done. If it will rise for longer than was asked, they say by how much, and to keep it cool, until its minute for going in is over.
+- In the baker's lists, every waiting or placed request shows its neighbor's whole note, whether or not it's picked or at risk.
 - A picked request shows its neighbor's email address beside the name, since anyone can join under any name. Only bakers see it.
 - Declining takes a note. The baker can move, decline or reopen a request until the day closes.
 - A day can be added up to a year ahead. Its date can't change, but its time, heat, hours and note can. A new time moves every placed bake by as much. While it has readings, its time and heat can't change. A change of either is refused if a placed bake, even one that's done, wouldn't have its heat or couldn't make its new time. That includes one that lacked its heat already. A change of only its hours or note is never refused for heat, but every placed bake has to be out by closing.

@@ -54,6 +54,7 @@ Every save is also checked for space, the heat and time of each slot that it giv
 ### Only tested
 - **Whole afternoons.** Generated ones, with three neighbors, are played against a plain model. The server has to accept and refuse the same calls, each neighbor's list and mail have to match, each mail has to give all of its reader's slots and say which doughs are shaped or will rise longer, and their dough has to have risen. Neighbors correct their bakes, and are disabled and enabled, along the way. Some afternoons have readings and replans, where the risks and each proposal have to match too.
 - **The baker's warnings.** In those afternoons the server has to insist on just the warnings that the model gives. Generated decisions on her screen have to show just those too.
+- **Notes.** While they're written and cleared, and bakes are put back, declined and put at risk, the baker's open board has to show just the notes of the waiting and placed ones.
 - **The rest of privacy.** Scenes are played with and without another's request, and all the replies to a neighbor and a visitor are compared. They hide a placing, a decline and its note, a withdrawal, and a move and a change of the day that the hidden bake stops. The last three also check that the neighbor gets no mail of it. Others hide a neighbor's email address, and a full hearth from someone who corrects their tins. A neighbor can still guess at how busy the oven is from what the baker decides and writes.
 - **Unsent requests.** Generated entries are interrupted by reloads, links and signing in, and just what was entered has to be saved. Others leave fields blank or invalid, and each has to be the same after signing in, joining or resetting a password.
 - **A shared device.** In generated turns, a request is typed, corrected or asked for again, and its neighbor signs out there or in another tab, or changes their password elsewhere. Whatever screens and oven days come between, neither a visitor nor the next neighbor may be shown it.

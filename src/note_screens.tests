@@ -5,6 +5,7 @@ import server/scenarios { becomes_true, wait }
 import ../share/bake { Bake }
 import ../share/cautions { Caution }
 import ./corrections { entry_for, with_note }
+import ./days { refusal }
 import ./main { play }
 import ./reading_screens { open_board }
 import ./readings { Bakery, usual_monday }
@@ -21,7 +22,8 @@ test "a corrected note appears with its bake on her open board, and goes when it
     without = board.texts(css(".lists .tile"))
     _ = monday.bo.send(with_note(monday, "Meringues", "I can't come at all."))
     expect becomes_true(5s, () => board.texts(css(".lists .tile")) != without)
-    expect board.texts(css(".lists .tile")) == without[..3] + ["{without[3]} “I can't come at all.”"]
+    expect board.texts(css(".lists .tile"))
+      == without[..3] + ["{without[3]} “I can't come at all.”"]
     _ = monday.bo.send(with_note(monday, "Meringues", ""))
     expect becomes_true(5s, () => board.texts(css(".lists .tile")) == without)
   })
@@ -85,8 +87,8 @@ test "whatever becomes of a request, her lists have its note for just as long as
   })
 }
 
+// This is refused if it's declined, or is waiting and can't fit any more.
 fn write(monday: Bakery, i: Which, note: Which) {
-  if not entry_for(monday, dishes[i]).status.is_open() { return }
   neighbor = if i % 2 == 0 { monday.ann } else { monday.bo }
-  _ = neighbor.send(with_note(monday, dishes[i], notes[note]))
+  _ = refusal(neighbor, with_note(monday, dishes[i], notes[note]))
 }

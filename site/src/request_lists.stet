@@ -86,5 +86,8 @@ view RequestButton(board: Board, entry: Entry, number: Int?, ...button) {
       :placed(start) if start <= board.now => <span class="badge primary">"In the oven"</span>
       :placed(_) => {}
     }
+    if entry.status.is_open() and not entry.bake.note.is_blank() {
+      <span class="baker-note">"“{entry.bake.note}”"</span>
+    }
   </button>
 }
