@@ -1,16 +1,30 @@
 // On a phone, a refusal is in view between the top and the bottom bar, and so is its field.
-import test_tabs { BrowserTab, css }
+import test_tabs { BrowserTab, css, open_tab, role }
 import server/scenarios { wait }
-import ./corrections { no_more_tins }
+import ./corrections { entry_for, no_more_tins }
 import ./main { play }
-import ./readings { usual_monday }
+import ./readings { Bakery, usual_monday }
+import ./requests { ask_for, bread }
+import ./unsent { baking, dish, note, rise, tins }
 
 with scenarios, test_tabs
 
-fn expect_between_bars(tab: BrowserTab, target: Str) {
+fn is_refusal_in_view(tab: BrowserTab) -> Bool {
+  expect tab.count(css(".field-error, .form-error")) == 1
+  (top, bottom) = top_and_bottom(tab)
+  tab.bounding_boxes(css(".field-error, .form-error, label:has([aria-invalid=true])"))
+    .all(box => top <= box.y and box.y + box.height <= bottom)
+}
+
+// A dialog covers the bars, and scrolls by itself.
+fn top_and_bottom(tab: BrowserTab) -> (F64, F64) {
+  if tab.count(css("dialog")) > 0 {
+    box = tab.bounding_box(css("dialog"))
+    return (box.y, box.y + box.height)
+  }
+
   (top, bottom) = (tab.bounding_box(css(".shell > header")), tab.bounding_box(css(".shell nav")))
-  box = tab.bounding_box(target)
-  expect top.y + top.height <= box.y and box.y + box.height <= bottom.y
+  (top.y + top.height, bottom.y)
 }
 
 test "all of a refused request's reason is above the bottom bar" {
@@ -18,12 +32,12 @@ test "all of a refused request's reason is above the bottom bar" {
   play(() => {
     tab = usual_monday().bo.open_tab("/")
     tab.resize(390, each(700, 800))
-    tab.type("Minutes to rise", "600")
+    tab.type(rise, "600")
     tab.click("Ask for room on Monday, Mar 1")
     wait(2s)
     expect tab.texts(css(".form-error"))
       == ["That day's heat will be gone before this could be ready. Try another day."]
-    expect_between_bars(tab, css(".form-error"))
+    expect is_refusal_in_view(tab)
   })
 }
 
@@ -33,11 +47,92 @@ test "a refused correction's field and reason are below the top bar" {
     tab = usual_monday().ann.open_tab("/bakes")
     tab.resize(390, each(700, 800))
     tab.click("Correct Rye")
-    tab.type("How many tins?", "9")
+    tab.type(tins, "9")
     tab.click("Save changes")
     wait(2s)
     expect tab.texts(css(".field-error")) == [no_more_tins]
-    expect_between_bars(tab, css("label:has([aria-invalid=true])"))
-    expect_between_bars(tab, css(".field-error"))
+    expect tab.count(css("[aria-invalid=true]")) == 1 and is_refusal_in_view(tab)
+  })
+}
+
+type Form =
+  | ask
+  | change
+  | correct
+  | rename
+  | change_password
+  | sign_in
+  | sign_in_to_ask
+  | join
+  | forgot_password
+  | set_password
+
+const too_long = "Gran's plum pie, with a lattice. ".repeat(10)
+
+// Each of these is refused by itself: a field, and what's put in it.
+fn mistakes(form: Form) -> List<(Text, Text)> {
+  of_any_bake: List<(Text, Text)> = [(dish, " "), (tins, "13"), (note, too_long)]
+  match form {
+    :ask | :change => of_any_bake + [(baking, "1"), (baking, "400"), (rise, ""), (rise, "600")]
+    :correct => of_any_bake + [(tins, "9")]
+    :rename => [("Your name", too_long)]
+    :change_password => [("Current password", "a-wrong-one"), ("New password", "short")]
+    :sign_in | :sign_in_to_ask => [("Email", ""), ("Password", "a-wrong-one")]
+    :join => [("Email", "cy"), ("Name", too_long), ("Password", "short")]
+    :forgot_password => [("Email", "")]
+    :set_password => [("Password", ""), ("Password", "a-password")]
+  }
+}
+
+// Returns a tab with the form filled in rightly, and its button.
+fn open_form(monday: Bakery, form: Form) -> (BrowserTab, Text) {
+  (address, button) = match form {
+    :ask => ("/", "Ask for room on Monday, Mar 1")
+    :change => ("/bakes/{ask_for(monday.ann, monday.day, bread("Spelt"))}", "Save changes")
+    :correct => ("/bakes/{entry_for(monday, "Rye").id}", "Save changes")
+    :rename => ("/account", "Save name")
+    :change_password => ("/account", "Change password")
+    :sign_in => ("/sign-in", "Sign in")
+    :sign_in_to_ask => ("/", "Sign in")
+    :join => ("/sign-in", "Join")
+    :forgot_password => ("/forgot-password", "Send a link")
+    :set_password => ("/reset#out-of-date", "Set password")
+  }
+
+  is_signed_in = form is :ask | :change | :correct | :rename | :change_password
+  tab = if is_signed_in { monday.ann.open_tab(address) } else { open_tab(address) }
+  if form is :sign_in_to_ask { tab.click("Sign in to ask") }
+  if form is :join { tab.click("Create an account") }
+  for field in ["Password", "Current password", "New password"] {
+    if tab.is_visible(role(:field, field)) { tab.type(field, "a-password") }
+  }
+
+  if tab.is_visible("Email") { tab.type("Email", "ann@example.com") }
+  if form is :join { tab.type("Name", "Ann") }
+  (tab, button)
+}
+
+test "on each of a neighbor's forms, each refusal comes wholly into view, and so does its field" {
+  set_time_limit(5m)
+  play(() => {
+    (form, height) = (each(Form.all), each(560, 700, 800))
+    (tab, button) = open_form(usual_monday(), form)
+    tab.resize(390, height)
+    var hidden = List<Text>()
+    for (field, text) in mistakes(form) {
+      was = tab.value(field)
+
+      // Enter sends it from the field, and the button from the form's end.
+      for is_by_enter in [true, false] {
+        if is_by_enter and field == note { continue }
+        tab.type(field, text)
+        if is_by_enter { tab.press("enter") } else { tab.click(button) }
+        wait(2s)
+        if not is_refusal_in_view(tab) { hidden.push("{field} {text.size} {is_by_enter}") }
+        tab.type(field, was)
+      }
+    }
+
+    expect hidden == []
   })
 }

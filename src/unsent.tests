@@ -14,8 +14,8 @@ with scenarios, test_tabs
 pub const dish = "What are you bringing?"
 pub const tins = "How many tins?"
 pub const note = "Anything the baker should know?"
-const baking = "Minutes to bake"
-const rise = "Minutes to rise"
+pub const baking = "Minutes to bake"
+pub const rise = "Minutes to rise"
 
 fn sign_in_from_top_bar(tab: BrowserTab) {
   tab.click("Sign in or join")
