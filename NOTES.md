@@ -36,6 +36,7 @@ The oven:
 - A request is refused at once if it couldn't be baked even on an empty hearth, or couldn't be ready before the heat is gone.
 - A neighbor can ask 10 times for each oven day, counting requests that were withdrawn or declined.
 - A request or a change that hasn't been sent is kept on the device, through a reload and through signing in, until it's sent or discarded or its neighbor signs out. A visitor's goes with their tab. "Ask again" replaces it, and is for the same day if that's still open.
+- On any of a neighbor's forms, a refusal is scrolled wholly into view, clear of the top and bottom bars, and so is its field if it has one. If several fields are refused, that's the first.
 - A neighbor can change a request while it's waiting, and withdraw it until its time to go in. A withdrawal is final.
 - Until a placed request's time to go in, its neighbor can correct what they're bringing and their note, and lower its tins, within the form's limits. Tins that were given up can't be taken back. Its heat, baking time and rise can't change. It keeps its slot, even if it's shaped or at risk. A correction sends no mail, and doesn't count toward the 10 requests.
 - A change or a correction applies to the request as it is on arriving. So it's a correction if the request has been placed or moved meanwhile, an ordinary change if it's waiting again, and refused if it's been declined. If it's placed while the form has an unsent heat, baking time or rise, the form says so, and those have to be dropped before the rest is saved.

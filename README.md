@@ -58,6 +58,7 @@ Every save is also checked for space, the heat and time of each slot that it giv
 - **The rest of privacy.** Scenes are played with and without another's request, and all the replies to a neighbor and a visitor are compared. They hide a placing, a decline and its note, a withdrawal, and a move and a change of the day that the hidden bake stops. The last three also check that the neighbor gets no mail of it. Others hide a neighbor's email address, and a full hearth from someone who corrects their tins. A neighbor can still guess at how busy the oven is from what the baker decides and writes.
 - **Unsent requests.** Generated entries are interrupted by reloads, links and signing in, and just what was entered has to be saved. Others leave fields blank or invalid, and each has to be the same after signing in, joining or resetting a password.
 - **A shared device.** In generated turns, a request is typed, corrected or asked for again, and its neighbor signs out there or in another tab, or changes their password elsewhere. Whatever screens and oven days come between, neither a visitor nor the next neighbor may be shown it.
+- **Refusals on a phone.** Each of a neighbor's forms is refused in Chromium, at 390 wide, and the reason and its field have to be between the bars. That's with no on-screen keyboard.
 - **A flooded day.** slow/crowded_day.py puts 8,000 requests on a day of the built server, and the calls about it have to take under a second each. It does that twice, the second time for a replan of 444 moves. The gate doesn't run that, and only checks that the rules on saving stay quick when 2,000 are called off.
 - **Everything else:** the screens, accounts, the limit of 10 requests, and the deadlines for changing a waiting one or withdrawing any. The scenes include stale screens, two people at once, lost replies and crashes. Mail has only been sent to stand-ins for a relay.
 

@@ -19,6 +19,10 @@
 h1 { font-size: clamp(1.9rem, 5vw, 2.6rem); letter-spacing: -0.01em }
 h2 { font-family: var(--font-heading); font-size: 1.55rem }
 
+/* Whatever is scrolled into view has to clear the top bar, and on a phone the bottom one too. */
+:root { scroll-padding-top: 4rem }
+@media (max-width: 40rem) { :root { scroll-padding-bottom: calc(4rem + env(safe-area-inset-bottom)) } }
+
 /* Cards and forms space their parts with gaps. */
 :is(.card, .yard) :is(h2, p), form > p { margin-block: 0 }
 
@@ -46,6 +50,8 @@ button.large { width: 100%; min-height: 3.25rem; font-size: 1.1rem; white-space:
 
 .bake-form { display: grid; gap: 1.25rem; max-width: none; align-items: start }
 .bake-form > * { min-width: 0 }
+/* A note that's too long has to leave room for its refusal. */
+.bake-form textarea { max-height: 45dvh }
 .verdict { font: 600 1.2rem / 1.5 var(--font-heading) }
 @media (min-width: 60rem) {
   .bake-form { grid-template: auto auto 1fr / 6fr 5fr; row-gap: 1rem; --plot-height: 12.5rem }
@@ -79,7 +85,7 @@ dialog.confirm button { flex: 1 1 auto; min-height: 3.75rem }
   .board .chart { margin: 0 0.6em 2.2em }
   .board .chart .hours span { width: min-content; line-height: 1.1; white-space: normal; overflow-wrap: normal; text-align: center }
 }
-.planner { display: grid; grid-template-columns: minmax(0, 1fr); gap: 1rem; overflow-wrap: anywhere; outline: none; scroll-margin-top: 4rem }
+.planner { display: grid; grid-template-columns: minmax(0, 1fr); gap: 1rem; overflow-wrap: anywhere; outline: none }
 @media (max-width: 40rem) { .board { --plot-height: 6.5rem } }
 @media (min-width: 62rem) {
   .board { grid-template-columns: 19rem minmax(0, 1fr) }
@@ -113,4 +119,5 @@ dialog.confirm button { flex: 1 1 auto; min-height: 3.75rem }
 .sign-in-again[open] { display: grid; gap: 1rem }
 .sign-in-again > .row { order: -1 }
 .sign-in-again::backdrop { background: var(--background) }
-fieldset[name=code] { display: contents }
+fieldset[name=code] { display: grid; gap: inherit; margin: 0; padding: 0; border: 0 }
+fieldset[name=code]:not(:has(*)) { display: none }

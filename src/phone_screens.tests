@@ -64,10 +64,11 @@ type Form =
   | sign_in
   | sign_in_to_ask
   | join
+  | enter_code
   | forgot_password
   | set_password
 
-const too_long = "Gran's plum pie, with a lattice. ".repeat(10)
+const too_long = "Gran's plum pie, with a lattice. ".repeat(60)
 
 // Each of these is refused by itself: a field, and what's put in it.
 fn mistakes(form: Form) -> List<(Text, Text)> {
@@ -78,7 +79,8 @@ fn mistakes(form: Form) -> List<(Text, Text)> {
     :rename => [("Your name", too_long)]
     :change_password => [("Current password", "a-wrong-one"), ("New password", "short")]
     :sign_in | :sign_in_to_ask => [("Email", ""), ("Password", "a-wrong-one")]
-    :join => [("Email", "cy"), ("Name", too_long), ("Password", "short")]
+    :join => [("Email", ""), ("Name", too_long), ("Password", "")]
+    :enter_code => [("Code", "a-wrong-one"), ("Code", "")]
     :forgot_password => [("Email", "")]
     :set_password => [("Password", ""), ("Password", "a-password")]
   }
@@ -94,7 +96,7 @@ fn open_form(monday: Bakery, form: Form) -> (BrowserTab, Text) {
     :change_password => ("/account", "Change password")
     :sign_in => ("/sign-in", "Sign in")
     :sign_in_to_ask => ("/", "Sign in")
-    :join => ("/sign-in", "Join")
+    :join | :enter_code => ("/sign-in", "Join")
     :forgot_password => ("/forgot-password", "Send a link")
     :set_password => ("/reset#out-of-date", "Set password")
   }
@@ -102,35 +104,47 @@ fn open_form(monday: Bakery, form: Form) -> (BrowserTab, Text) {
   is_signed_in = form is :ask | :change | :correct | :rename | :change_password
   tab = if is_signed_in { monday.ann.open_tab(address) } else { open_tab(address) }
   if form is :sign_in_to_ask { tab.click("Sign in to ask") }
-  if form is :join { tab.click("Create an account") }
+  if form is :join | :enter_code { tab.click("Create an account") }
   for field in ["Password", "Current password", "New password"] {
     if tab.is_visible(role(:field, field)) { tab.type(field, "a-password") }
   }
 
   if tab.is_visible("Email") { tab.type("Email", "ann@example.com") }
-  if form is :join { tab.type("Name", "Ann") }
+  if tab.is_visible("Name") { tab.type("Name", "Ann") }
+  if form is :enter_code { tab.click(button) }
   (tab, button)
 }
+
+// Enter sends it from the field, wherever the page is scrolled to.
+type Sending = by_button | from_under_top_bar | from_above_bottom_bar
 
 test "on each of a neighbor's forms, each refusal comes wholly into view, and so does its field" {
   set_time_limit(5m)
   play(() => {
-    (form, height) = (each(Form.all), each(560, 700, 800))
+    (form, height) = (each(Form.all), each(560, 700))
     (tab, button) = open_form(usual_monday(), form)
     tab.resize(390, height)
-    var hidden = List<Text>()
+    var hidden = List<(Text, Sending)>()
     for (field, text) in mistakes(form) {
       was = tab.value(field)
+      for sending in Sending.all {
+        if field == note and sending is not :by_button { continue }
+        tab.type(field, "")
+        if text != "" { tab.paste(field, text) }
+        if sending is :by_button {
+          tab.click(button)
+        } else {
+          y = if sending is :from_under_top_bar { 20 } else { height - 100 }
+          tab.scroll_by(field, 0.0, tab.bounding_box(field).y - F64(y))
+          wait(1s)
+          tab.press("enter")
+        }
 
-      // Enter sends it from the field, and the button from the form's end.
-      for is_by_enter in [true, false] {
-        if is_by_enter and field == note { continue }
-        tab.type(field, text)
-        if is_by_enter { tab.press("enter") } else { tab.click(button) }
         wait(2s)
-        if not is_refusal_in_view(tab) { hidden.push("{field} {text.size} {is_by_enter}") }
-        tab.type(field, was)
+        if not is_refusal_in_view(tab) { hidden.push((field, sending)) }
       }
+
+      tab.type(field, was)
     }
 
     expect hidden == []

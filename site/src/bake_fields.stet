@@ -5,7 +5,7 @@ import widgets/range_slider { Range }
 import ../../share/bake { Bake }
 import ../../share/oven { hearth_tins }
 import ../../share/plan { Heat, Needs }
-import ./layout { Field }
+import ./layout { Field, Labeled }
 
 // Starting points, from the hottest to the coolest.
 table Usual | label: Str  | coolest: Int | hottest: Int | minutes: Int | rise: Int {
@@ -57,10 +57,9 @@ pub view BakeFields(edit bake: Draft<Bake>, placed: Needs? = none) {
     <TinsField bake={edit @bake} most={placed?.tins else hearth_tins}/>
   </div>
   if placed is none { <HeatAndTimes bake={edit @bake}/> }
-  <label>
-    "Anything the baker should know?"
+  <Labeled label="Anything the baker should know?">
     <textarea value={edit @bake.note} placeholder="I can't come before three."></textarea>
-  </label>
+  </Labeled>
 }
 
 view UsualBakes(edit bake: Draft<Bake>) {

@@ -16,5 +16,4 @@ h2 small { font-size: 0.8em; font-weight: 400; color: var(--muted-foreground) }
 @media (max-width: 40rem) {
   h2 { font-size: 1.6rem }
   .times { grid-template-columns: repeat(3, 1fr) }
-  .actions { scroll-margin-bottom: 4.5rem }
 }

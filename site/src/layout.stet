@@ -10,6 +10,16 @@ import ./sign_in { SignInAgain }
 
 // Hides the screen when its session ends.
 view Layout(children: view()) {
+  // Stet gives a refused field the focus, but may leave it or its reason behind a bar.
+  task show_refused_field {
+    loop {
+      await Window.wait_for_match(".field:focus-within > .field-error")
+      for (id, _) in Window.find(".field:focus-within:has(> .field-error)", "id") {
+        Window.scroll_into_view(id)
+      }
+    }
+  }
+
   <title>"Room in the Oven"</title>
   if Server.session_ended { <SignInAgain/> }
 
@@ -76,6 +86,10 @@ fn current(section: Str) -> Str? {
   if (router.segments().first() else "") == section { "page" } else { none }
 }
 
-// An input and its label. If what's typed is refused, Stet puts the reason after the label, inside
+pub view Field(label: Str, ...input) {<Labeled label={label}><input .../></Labeled>}
+
+// A field and its label. If what's typed is refused, Stet puts the reason after the label, inside
 // the div.
-pub view Field(label: Str, ...input) {<div><label>{label} <input .../></label></div>}
+pub view Labeled(label: Str, children: view()) {
+  <div class="field" id="field-{label.replace(" ", "-")}"><label>{label} children()</label></div>
+}

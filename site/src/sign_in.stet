@@ -64,7 +64,7 @@ view JoinForm() {
     />
     <Field label="Name" name="name" required autocomplete="name"/>
     <Field label="Password" name="password" type="password" required autocomplete="new-password"/>
-    <fieldset name="code">
+    <fieldset name="code" class="field" id="mailed-code">
       if @needs_code {
         <p role="status">"We've emailed you a code."</p>
         <Field label="Code" name="code" required autocomplete="one-time-code" autofocus/>
