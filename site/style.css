@@ -21,7 +21,7 @@ h2 { font-family: var(--font-heading); font-size: 1.55rem }
 
 /* Whatever is scrolled into view has to clear the top bar, and on a phone the bottom one too. */
 :root { scroll-padding-top: 4rem }
-@media (max-width: 40rem) { :root { scroll-padding-bottom: calc(4rem + env(safe-area-inset-bottom)) } }
+@media (max-width: 48rem) { :root { scroll-padding-bottom: calc(4rem + env(safe-area-inset-bottom)) } }
 
 /* Cards and forms space their parts with gaps. */
 :is(.card, .yard) :is(h2, p), form > p { margin-block: 0 }

@@ -41,6 +41,24 @@ test "all of a refused request's reason is above the bottom bar" {
   })
 }
 
+test "that holds at every width that has a bottom bar, as on a phone that's held sideways" {
+  set_time_limit(2m)
+  play(() => {
+    tab = usual_monday().bo.open_tab("/")
+    var hidden_at = List<Int>()
+    for width in 320..=960 by 32 {
+      tab.resize(width, 390)
+      if tab.bounding_box(css(".shell nav")).y < 100.0 { break }
+      tab.type(rise, "600")
+      tab.press("enter")
+      wait(2s)
+      if not is_refusal_in_view(tab) { hidden_at.push(width) }
+    }
+
+    expect hidden_at == []
+  })
+}
+
 test "a refused correction's field and reason are below the top bar" {
   set_time_limit(2m)
   play(() => {
