@@ -1,7 +1,7 @@
 # Notes
 
 ## Open questions
-- Should a correction be able to add tins? For now it can only keep or lower them, even on an empty hearth, and the neighbor is told to make a new request for the extra ones. Always accepting more could overfill the hearth, and accepting them only when they fit would tell a neighbor how full it is. Both break a rule below. To allow more, either the baker has to approve them, or that rule on privacy has to give way.
+None.
 
 ## Rules that always hold
 Who may see and do what:
@@ -35,10 +35,10 @@ The oven:
 - Time counts in whole minutes, so a slot at 1:30 can be given, and a dough can be shaped for 11:30, until that minute is over. There's no margin for reading the mail. The neighbor's page says that a step is due now for all of its minute.
 - A request is refused at once if it couldn't be baked even on an empty hearth, or couldn't be ready before the heat is gone.
 - A neighbor can ask 10 times for each oven day, counting requests that were withdrawn or declined.
-- A request or a change that hasn't been sent is kept on the device, through a reload and through signing in, until it's sent or discarded or its neighbor signs out. A visitor's goes with their tab. "Ask again" replaces it, and is for the same day if that's still open.
+- A request or a change that hasn't been sent is kept on the device, through a reload and through signing in, until it's sent or discarded or its neighbor signs out. A visitor's goes with their tab, or to the first person who signs in on it. "Ask again" replaces it, and is for the same day if that's still open. If no day is open, it waits in that tab for that neighbor's next form.
 - On any of a neighbor's forms, a refusal is scrolled wholly into view, clear of the top and bottom bars, and so is its field if it has one. If several fields are refused, that's the first.
 - A neighbor can change a request while it's waiting, and withdraw it until its time to go in. A withdrawal is final.
-- Until a placed request's time to go in, its neighbor can correct what they're bringing and their note, and lower its tins, within the form's limits. Tins that were given up can't be taken back. Its heat, baking time and rise can't change. It keeps its slot, even if it's shaped or at risk. A correction sends no mail, and doesn't count toward the 10 requests.
+- Until a placed request's time to go in, its neighbor can correct what they're bringing and their note, and lower its tins, within the form's limits. A correction never adds tins, even on an empty hearth, since the answer would tell how full it is. So tins that were given up can't be taken back, and extra ones need a new request. Its heat, baking time and rise can't change. It keeps its slot, even if it's shaped or at risk. A correction sends no mail, and doesn't count toward the 10 requests.
 - A change or a correction applies to the request as it is on arriving. So it's a correction if the request has been placed or moved meanwhile, an ordinary change if it's waiting again, and refused if it's been declined. If it's placed while the form has an unsent heat, baking time or rise, the form says so, and those have to be dropped before the rest is saved.
 - A change or a correction makes the baker's decision on that request out of date, unless it changes nothing.
 - A neighbor shapes the dough one rising time before it goes in, and arrives 10 minutes before. A new slot has to leave time for both, and so does a move or a shift to an earlier one. Their page and mail list the steps in order of time, so a rise of under 10 minutes is shaped after arriving.
