@@ -59,6 +59,12 @@ def read_until(log, pattern):
     return found
 
 
+# The board's order won't do, since two requests can be asked in the same instant.
+def with_ids(entries, ids):
+    by_id = {entry["id"]: entry for entry in entries}
+    return [by_id[id] for id in ids]
+
+
 def flood(port, log):
     read_until(log, r"ready \d+")
     baker = Client(port, 0)
@@ -84,11 +90,12 @@ def flood(port, log):
 
     # Every placed dough is shaped in the same minute, so a shift has to warn of each and save it.
     shaping = int(time.time()) // 60 + 2
+    ids = []
     for i, asker in enumerate(askers[:PLACED]):
         needs = {**BAKE["needs"], "rise_minutes": opening + i // 12 * 15 - shaping}
-        asker.call("requests/ask", day_id=day_id, bake={**BAKE, "needs": needs})
+        ids.append(asker.call("requests/ask", day_id=day_id, bake={**BAKE, "needs": needs}))
     entries = baker.call_quickly("yard/board", day_id=day_id)["entries"]
-    doughs, waiting = entries[-PLACED:], entries[:-PLACED]
+    doughs, waiting = with_ids(entries, ids), entries[:2]
     for i, entry in enumerate(doughs):
         baker.call("yard/place", seen=entry["version"], start=i // 12 * 15)
     time.sleep((shaping + 1) * 60 - time.time())
@@ -108,6 +115,9 @@ def flood(port, log):
     if len(warned) != PLACED:
         sys.exit(f"the shift warns of {len(warned)} doughs")
     baker.call_quickly("replanning/change_day", day_id=day_id, change={"was": setup, "now": later}, warned=warned)
+    [shaped] = with_ids(baker.call("yard/board", day_id=day_id)["entries"], ids[-1:])
+    warning = {"id": shaped["id"], "concern": {"rises_again": shaped["bake"]["needs"]["rise_minutes"]}}
+    baker.call_quickly("yard/reopen", seen=shaped["version"], warned=[warning])
     first_id = baker.call("people/list")[1]["id"]
     baker.call_quickly("people/count_to_decline", id=first_id)
     baker.call_quickly("people/set_disabled", id=first_id, is_disabled=True)
@@ -130,11 +140,12 @@ def replan(baker, neighbors):
 
     starts = [start for start in range(30, 585, 15) for _ in range(12)]
     askers = [neighbor for neighbor in neighbors for _ in range(10)]
+    ids = []
     for asker, start in zip(askers, starts):
         heat = {"coolest": expected(start + 10), "hottest": expected(start)}
         needs = {**BAKE["needs"], "heat": heat, "bake_minutes": 5}
-        asker.call("requests/ask", day_id=day_id, bake={**BAKE, "needs": needs})
-    for entry, start in zip(baker.call("yard/board", day_id=day_id)["entries"], starts):
+        ids.append(asker.call("requests/ask", day_id=day_id, bake={**BAKE, "needs": needs}))
+    for entry, start in zip(with_ids(baker.call("yard/board", day_id=day_id)["entries"], ids), starts):
         baker.call("yard/place", seen=entry["version"], start=start)
     for asker in askers[len(starts):]:
         asker.call("requests/ask", day_id=day_id, bake=BAKE)
