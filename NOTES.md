@@ -46,7 +46,7 @@ The oven:
 - A bake that has a slot can always move later, if that fits and hasn't passed. A shaped dough can also move or shift earlier, if that gives it its whole rise since shaping, and 10 minutes to arrive.
 - Before the baker confirms a move or a shift that leaves a shaped dough rising for longer than was asked, her screen names it and says by how much. She may go ahead.
 - Before she moves, declines or puts back a bake whose time to go in has come, or shifts its day, her screen names it and says that by the clock it's in the oven, or done. She may go ahead, since its neighbor may be late, and its tins then count as free. Calling a day off names the bakes that are in the oven too, since it declines them.
-- Before she puts back a shaped dough, even one that's in the oven or done, her screen names it and says that it's shaped, will need its whole rise again, how long that is, and that it may not get a slot back. She may go ahead.
+- Before she puts back a shaped dough, even one that's in the oven or done, her screen names it and says that it's shaped, will need its whole rise again, how long that is, and that it may not get a slot back. She may go ahead. Declining one has no such warning.
 - If a warning falls due while her decision is on its way, nothing is saved. Her screen then shows the warning, and she presses again. For putting a bake back, that also goes for one that falls due while the question is open, and she's asked again.
 - The neighbor's page and mail show when a dough was shaped, as done. If it will rise for longer than was asked, they say by how much, and to keep it cool, until its minute for going in is over.
 - In the baker's lists, every waiting or placed request shows its neighbor's whole note, whether or not it's picked or at risk.

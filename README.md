@@ -32,7 +32,7 @@ These also cover any kind of change that's added later. None of them counts on t
 ### Proved of particular calls
 A call also has to pass the checks that run on saving, which are listed below. That those never stop a fair call is only tested, and so is the acceptance of any call that isn't named here.
 - **Placing.** The baker can give a waiting or placed request any quarter hour that has heat and space, allows its whole rise and is at least 10 minutes off. The exceptions are a day that's called off, a disabled neighbor, and a screen that's out of date or hasn't shown a warning that's due. The request gets just that slot, and no other request changes. A refused move changes nothing.
-- **Putting back.** A shaped dough is put back to waiting only by a call that says that the baker was warned of that dough and its whole rise. That her screen shows the warning, and that she can then go ahead, are only tested.
+- **Putting back.** "Back to waiting" is refused for a shaped dough, unless the baker's screen says that it warned her of that dough and its whole rise. That the screen does show the warning, that she can then go ahead, and that no other call puts a placed bake back, are only tested.
 - **Correcting.** A correction is accepted exactly when it's from the request's own neighbor, comes before its time to go in, adds no tins, and keeps the heat, baking time and rise. The exception is a form that has missed another of their changes. It saves just what was sent, and changes no other request. A refused one changes nothing. That it puts the baker's decision or replan out of date is only tested.
 - **Giving a reading.** One is accepted exactly when its day is under way and isn't called off, whatever is placed. It's saved for the present minute. In the same hours the latest can be taken back, which removes just that one.
 - **At risk.** A bake is found to be at risk exactly when it isn't out and the heat will leave its range during the rest of its stay. The heat that's given with it is the worst to come.
@@ -43,7 +43,7 @@ A call also has to pass the checks that run on saving, which are listed below. T
 - **Privacy on the server.** When a neighbor reads, makes, changes, corrects or withdraws a request, neither the answer nor what's saved in their own requests depends on anyone else's. That includes a refusal. Their list has all of their own requests and no others. A request is opened only for its own neighbor, a baker, the checks on saving and the sending of mail, and the other bakes that a mail lists are all one neighbor's.
 
 The proofs of privacy leave out:
-- **What the page keeps on a shared device.** A request that's on its way to the form is proved to be stored only for whoever is signed in, or for the tab if nobody is. That a visitor's is handed over, and that the next person is shown nothing, are only tested.
+- **What the page keeps on a shared device.** It's only proved that the function which carries a request to the form stores it for whoever is signed in, or for the tab if nobody is. That a visitor's is handed over, that nothing else keeps one, and that the next person is shown nothing, are only tested.
 - The server's other calls, how long a reply takes, and the order of a neighbor's list or a repeat in it.
 - Who gets a mail, and what else it says.
 - Anything that the baker's calls copy into an oven day, which everyone can see.
