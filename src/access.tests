@@ -4,14 +4,19 @@ import server/scenarios { Reply, TestClient, anonymous, checkpoint, wait }
 import server/two_worlds
 import ../share/bake { Bake }
 import ../share/plan { needs }
-import ./account { joined, signed_in }
-import ./answers { newest_mail }
-import ./days { add_day, march, refusal, setup }
+import ./account
+import ./days
+import ./helpers/accounts { invited, joined, signed_in }
+import ./helpers/bakes { bread }
+import ./helpers/dates { march }
+import ./helpers/inboxes { newest_mail }
+import ./helpers/server_calls {
+  add_day, ask_for, calling_off, changing, my, placing, refusal, seen, setup, withdraw_now,
+}
 import ./main { play }
-import ./people { invited }
-import ./replanning { calling_off, changing }
-import ./requests { Version, ask_for, bread, my, withdraw_now }
-import ./yard { placing, seen }
+import ./people
+import ./requests { Version }
+import ./yard
 
 // This fails if a user can see or change what's another's, or use what's only for the baker. It
 // finds each export by itself, and those that are meant for everyone are listed here.

@@ -3,21 +3,22 @@
 // it.
 import calls { Edit, ExportCall, Seen }
 import server/scenarios { Checkpoint, TestClient, checkpoint, kill, last_as_reply, start, wait }
-import ../share/bake { Bake, Status, stay_of }
+import ../share/bake { Bake, stay_of }
 import ../share/cautions { Caution }
 import ../share/oven { Oven }
 import ../share/plan { Needs, Tins, needs, usual_oven }
 import ../share/risk { risk_to }
-import ./account { joined, signed_in }
 import ./afternoon_model { Afternoon, Ask }
-import ./days { add_day, setup }
+import ./helpers/accounts { id_of, joined, signed_in }
+import ./helpers/server_calls { add_day, ask_for, seen, seen_day, setup, taking_back }
+import ./helpers/wording { in_words, time_of_day }
 import ./main { play }
-import ./people { id_of }
-import ./readings { taking_back }
-import ./requests { ask_for }
-import ./yard { seen }
-import ./replanning { seen_day }
+import ./people
 import ./proposals
+import ./readings
+import ./replanning
+import ./requests
+import ./yard
 
 type Which = Int where 0 <= it <= 5
 type Quarter = Int where 0 <= it <= 12
@@ -485,18 +486,4 @@ fn Scene.expected_lines(self, i: Int) -> List<Text> {
   lines
 }
 
-pub fn in_words(minutes: Int) -> Text {
-  var parts = List<Text>()
-  if minutes >= 60 {
-    parts.push(if minutes < 120 { "an hour" } else { "{minutes / 60} hours" })
-  }
-
-  if minutes % 60 > 0 { parts.push((minutes % 60).with_noun("minute", "minutes")) }
-  parts.join(" and ")
-}
-
 fn clock(time: Int) -> Text { "Monday {time_of_day(time)}" }
-
-pub fn time_of_day(time: Int) -> Text {
-  "{(time / 60 + 11) % 12 + 1}:{(time % 60).zero_pad(2)} {if time < 720 { "AM" } else { "PM" }}"
-}

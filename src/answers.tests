@@ -1,21 +1,16 @@
-import server/scenarios { Checkpoint, checkpoint, kill, last_as_reply, set_peer, start, wait }
+import server/scenarios { checkpoint, kill, set_peer, start, wait }
 import ../share/bake { Bake }
 import ../share/plan { needs }
-import ./account { joined, signed_in }
-import ./days { add_day, march, setup }
+import ./days
+import ./helpers/accounts { joined, signed_in }
+import ./helpers/bakes { bread }
+import ./helpers/dates { march }
+import ./helpers/inboxes { newest_mail }
+import ./helpers/server_calls { add_day, ask_for, calling_off, changing, placing, seen, setup }
 import ./main { play }
-import ./replanning { calling_off, changing }
-import ./requests { ask_for, bread }
-import ./yard { placing, seen }
+import ./yard
 
 with scenarios
-
-// The text of the newest mail to them, or "" if there has been none.
-pub fn newest_mail(name: Str, since: Checkpoint) -> Text {
-  wait(20s)
-  sent = since.outgoing_calls("MAIL {name}@example.com")
-  if sent.is_empty() { "" } else { copy last_as_reply(sent).body }
-}
 
 test "a neighbor is mailed each answer by the bakery's clock, and nobody else is" {
   play(() => {

@@ -4,13 +4,16 @@ import test_tabs { BrowserTab, css }
 import server/scenarios { TestClient, anonymous, becomes_true, wait }
 import ../share/bake { Bake }
 import ../share/plan { Needs, needs }
-import ./account { joined, signed_in }
-import ./days { Setup, add_day, march, setup }
+import ./account
+import ./days { Setup }
+import ./helpers/accounts { joined, signed_in }
+import ./helpers/bakes { bread }
+import ./helpers/dates { march }
+import ./helpers/server_calls { add_day, ask_for, changing, my, placing, seen, setup, withdraw_now }
 import ./main { play }
-import ./replanning { changing }
-import ./requests { ask_for, bread, my, withdraw_now }
-import ./yard { placing, seen }
 import ./people
+import ./requests
+import ./yard
 
 with scenarios, test_tabs
 

@@ -5,16 +5,17 @@ import ../share/bake { Bake, Status }
 import ../share/oven { Oven }
 import ../share/plan { needs }
 import ./afternoon_model { Afternoon, Ask }
-import ./afternoons { in_words, time_of_day }
 import ./corrections { entry_for }
-import ./days { refusal }
 import ./disabling { rye }
+import ./helpers/dates { wait_until }
+import ./helpers/inboxes { mail_counts }
+import ./helpers/server_calls { ask_for, my, placing, refusal }
+import ./helpers/wording { in_words, time_of_day }
 import ./main { play }
 import ./reading_screens { open_board }
-import ./readings { Bakery, mail_counts, usual_monday }
-import ./requests { ask_for, my }
-import ./shaping { Monday, buns_at_one, wait_until }
-import ./yard { placing }
+import ./readings { Bakery, usual_monday }
+import ./requests
+import ./shaping { Monday, buns_at_one }
 
 with scenarios, test_tabs
 

@@ -1,13 +1,16 @@
 // Correcting a placed request from My bakes, and what each screen then shows.
 import test_tabs { BrowserTab, css }
 import server/scenarios { becomes_true, checkpoint, kill, start, wait }
-import ./corrections { entry_for, no_more_tins, with_tins }
+import ./corrections { entry_for, with_tins }
+import ./helpers/bakes { bread }
+import ./helpers/dates { wait_until }
+import ./helpers/inboxes { mail_counts }
+import ./helpers/server_calls { ask_for, my, placing, seen }
+import ./helpers/wording { no_more_tins }
 import ./main { play }
 import ./reading_screens { open_board }
-import ./readings { mail_counts, usual_monday }
-import ./requests { ask_for, bread, my }
-import ./shaping { wait_until }
-import ./yard { placing, seen }
+import ./readings { usual_monday }
+import ./yard
 
 with scenarios, test_tabs
 

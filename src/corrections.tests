@@ -4,12 +4,15 @@ import json
 import tasks
 import server/scenarios { anonymous, checkpoint, kill, start }
 import ../share/bake { Bake, Status }
-import ./days { refusal }
+import ./helpers/bakes { bread }
+import ./helpers/dates { wait_until }
+import ./helpers/inboxes { mail_counts }
+import ./helpers/server_calls { ask_for, my, placing, refusal, seen }
+import ./helpers/wording { no_more_tins }
 import ./main { play }
-import ./readings { Bakery, mail_counts, usual_monday }
-import ./requests { ask_for, bread, my }
-import ./shaping { wait_until }
-import ./yard { Entry, placing, seen }
+import ./readings { Bakery, usual_monday }
+import ./requests
+import ./yard { Entry }
 
 with scenarios
 
@@ -32,9 +35,6 @@ pub fn with_tins(monday: Bakery, dish: Str, tins: Int) -> ExportCall<Bake> {
 pub fn with_note(monday: Bakery, dish: Str, note: Str) -> ExportCall<Bake> {
   correcting(monday, dish, bake => { bake.note = note })
 }
-
-pub const no_more_tins =
-  "Once a bake has a place, you can't add tins to it. Make a new request for the extra ones."
 
 test "a correction keeps the slot, sends no mail, frees its tins and outlasts a restart" {
   play(() => {

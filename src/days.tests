@@ -1,32 +1,11 @@
-import calls { ExportCall }
 import test_tabs { css, open_blank_tab, open_tab }
-import server/scenarios { TestClient, anonymous, wait }
-import ./account { joined, signed_in }
+import server/scenarios { anonymous, wait }
+import ./helpers/accounts { joined, signed_in }
+import ./helpers/dates { march }
+import ./helpers/server_calls { add_day, refusal, setup }
 import ./main { play }
 
 with scenarios
-
-// A scene starts on Monday, March 1, 2027, just after 09:00 UTC.
-pub fn march(day: Int) -> time.Date { time.Date.of(2027, 3, day) else panic("no such date") }
-
-pub fn setup(opens: Str = "13:00", start_heat: Int = 260, hours: Int = 8) -> Setup {
-  Setup {
-    opens: time.TimeOfDay.parse(opens) else panic("no such time"),
-    oven: Firing { start_heat, hours },
-    note: "",
-  }
-}
-
-// Adds a day in March that runs from 13:00 to 21:00, and returns its id.
-pub fn add_day(baker: TestClient, day: Int = 1) -> Text {
-  baker.send(Server.days.add("UTC", march(day), setup()))
-}
-
-// Returns the words in which the call is refused, or "" if it works.
-pub fn refusal<T: Owned>(client: TestClient, call: ExportCall<T>) -> Text {
-  _ = client.send(call) catch error { return copy error.message }
-  ""
-}
 
 test "a visitor sees the coming days, soonest first, until each has closed" with test_tabs {
   play(() => {

@@ -4,15 +4,16 @@ import test_tabs { css }
 import server/scenarios { TestClient, checkpoint, set_peer, wait }
 import ../share/bake { Bake, Status }
 import ../share/plan { needs }
-import ./account { joined, signed_in }
-import ./answers { newest_mail }
-import ./days { add_day, march, refusal, setup }
+import ./days
+import ./helpers/accounts { invited, joined, signed_in }
+import ./helpers/bakes { bread }
+import ./helpers/dates { march, wait_until }
+import ./helpers/inboxes { newest_mail }
+import ./helpers/server_calls { add_day, ask_for, changing, my, placing, refusal, seen, setup }
 import ./main { play }
-import ./people { invited }
-import ./replanning { changing }
-import ./requests { ask_for, bread, my }
-import ./shaping { wait_until }
-import ./yard { placing, seen }
+import ./people
+import ./requests
+import ./yard
 
 with scenarios, test_tabs
 

@@ -3,12 +3,14 @@ import test_tabs { css, open_tab }
 import server/scenarios { becomes_true, wait }
 import ../share/bake { Bake }
 import ../share/plan { needs }
-import ./account { join_by_form, joined, signed_in }
-import ./days { add_day, march, setup }
+import ./days
+import ./helpers/accounts { join_by_form, joined, signed_in }
+import ./helpers/bakes { bread }
+import ./helpers/dates { march }
+import ./helpers/server_calls { add_day, ask_for, calling_off, my, placing, seen, setup }
 import ./main { play }
-import ./replanning { calling_off }
-import ./requests { ask_for, bread, my }
-import ./yard { placing, seen }
+import ./requests
+import ./yard
 
 with scenarios, test_tabs
 

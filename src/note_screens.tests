@@ -5,12 +5,12 @@ import server/scenarios { becomes_true, wait }
 import ../share/bake { Bake }
 import ../share/cautions { Caution }
 import ./corrections { entry_for, with_note }
-import ./days { refusal }
+import ./helpers/bakes { bread }
+import ./helpers/dates { wait_until }
+import ./helpers/server_calls { ask_for, refusal }
 import ./main { play }
 import ./reading_screens { open_board }
 import ./readings { Bakery, usual_monday }
-import ./requests { ask_for, bread }
-import ./shaping { wait_until }
 import ./yard
 
 with scenarios, test_tabs

@@ -1,10 +1,12 @@
 // On a phone, a refusal is in view between the top and the bottom bar, and so is its field.
 import test_tabs { BrowserTab, css, open_tab, role }
 import server/scenarios { wait }
-import ./corrections { entry_for, no_more_tins }
+import ./corrections { entry_for }
+import ./helpers/bakes { bread }
+import ./helpers/server_calls { ask_for }
+import ./helpers/wording { no_more_tins }
 import ./main { play }
 import ./readings { Bakery, usual_monday }
-import ./requests { ask_for, bread }
 import ./unsent { baking, dish, note, rise, tins }
 
 with scenarios, test_tabs

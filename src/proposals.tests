@@ -4,17 +4,15 @@ import tasks
 import server/scenarios { anonymous, checkpoint }
 import ../share/bake { Bake }
 import ../share/plan { needs }
-import ./afternoons { time_of_day }
-import ./answers { newest_mail }
 import ./corrections { with_note }
-import ./days { refusal, setup }
+import ./helpers/accounts { id_of, invited }
+import ./helpers/dates { wait_until }
+import ./helpers/inboxes { mail_counts, newest_mail }
+import ./helpers/server_calls { ask_for, changing, placing, refusal, setup, taking_back }
+import ./helpers/wording { time_of_day }
 import ./main { play }
-import ./people { id_of, invited }
-import ./readings { Bakery, empty_monday, mail_counts, taking_back, usual_monday }
-import ./replanning { changing }
-import ./requests { ask_for }
-import ./shaping { wait_until }
-import ./yard { placing }
+import ./people
+import ./readings { Bakery, empty_monday, usual_monday }
 
 with scenarios
 

@@ -2,9 +2,9 @@
 import test_tabs { BrowserTab, css, open_tab }
 import server/scenarios { becomes_true, wait }
 import ../share/plan { needs }
+import ./helpers/dates { wait_until }
 import ./main { play }
 import ./readings { Bakery, empty_monday, usual_monday }
-import ./shaping { wait_until }
 
 with scenarios, test_tabs
 

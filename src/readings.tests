@@ -1,17 +1,18 @@
 // Giving readings and taking them back.
-import calls { ExportCall }
 import tasks
-import server/scenarios { Checkpoint, TestClient, anonymous, checkpoint, kill, start, wait }
+import server/scenarios { TestClient, anonymous, checkpoint, kill, start }
 import ../share/bake { Bake }
 import ../share/plan { Needs, needs }
-import ./account { joined, signed_in }
-import ./days { Setup, add_day, refusal, setup }
+import ./days { Setup }
+import ./helpers/accounts { invited, joined, signed_in }
+import ./helpers/dates { wait_until }
+import ./helpers/inboxes { mail_counts }
+import ./helpers/server_calls {
+  add_day, ask_for, calling_off, changing, placing, refusal, setup, taking_back,
+}
 import ./main { play }
-import ./people { invited }
-import ./replanning { calling_off, changing }
-import ./requests { ask_for }
-import ./shaping { wait_until }
-import ./yard { Board, placing }
+import ./requests
+import ./yard { Board }
 
 with scenarios
 
@@ -42,17 +43,6 @@ pub fn Bakery.board(self) -> Board { @baker.send(Server.yard.board(@day)) }
 pub fn Bakery.read_at(self, time_of_day: Duration, heat: Int) {
   wait_until(time_of_day)
   @baker.send(Server.readings.give(@day, heat))
-}
-
-pub fn taking_back(baker: TestClient, day_id: Str) -> ExportCall<()> {
-  latest = baker.send(Server.yard.board(day_id)).day.oven.readings.last()
-  Server.readings.take_back(day_id, Seen.of(latest else Reading { minute: 0, heat: 100 }))
-}
-
-// How many mails Ann and Bo have each been sent.
-pub fn mail_counts(since: Checkpoint) -> List<Int> {
-  wait(20s)
-  ["ann", "bo"].map(name => Int(since.outgoing_calls("MAIL {name}@example.com").size))
 }
 
 fn Bakery.readings(self) -> List<(Int, Int)> {

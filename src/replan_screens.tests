@@ -2,13 +2,14 @@
 import test_tabs { BrowserTab, css }
 import server/scenarios { becomes_true, checkpoint, wait }
 import ../share/plan { needs }
-import ./answers { newest_mail }
 import ./corrections { entry_for, with_note, with_tins }
+import ./helpers/dates { wait_until }
+import ./helpers/inboxes { mail_counts, newest_mail }
+import ./helpers/server_calls { taking_back }
 import ./main { play }
 import ./proposals { slots_of, three_in_a_row }
 import ./reading_screens { at_risk, enter, open_board, take_back }
-import ./readings { empty_monday, mail_counts, taking_back, usual_monday }
-import ./shaping { wait_until }
+import ./readings { empty_monday, usual_monday }
 
 with scenarios, test_tabs
 

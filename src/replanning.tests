@@ -1,34 +1,21 @@
-import calls { ExportCall }
 import tasks
 import test_tabs { css }
 import time
-import server/scenarios { TestClient, anonymous, wait }
+import server/scenarios { anonymous, wait }
 import ../share/bake { Status }
-import ./account { joined, signed_in }
 import ./baker_screens { busy_monday }
-import ./days { add_day, march, refusal, setup }
+import ./days
+import ./helpers/accounts { invited, joined, signed_in }
+import ./helpers/bakes { bread }
+import ./helpers/dates { march }
+import ./helpers/server_calls {
+  add_day, ask_for, calling_off, changing, my, placing, refusal, setup,
+}
 import ./main { play }
-import ./people { invited }
-import ./requests { ask_for, bread, my }
-import ./yard { placing }
+import ./requests
+import ./yard
 
 with scenarios
-
-// She goes ahead, whatever her screen warns her of.
-pub fn changing(baker: TestClient, day_id: Str, to: Setup) -> ExportCall<Setup> {
-  change = Edit.of(baker.send(Server.yard.board(day_id)).setup, to)
-  warned = baker.send(Server.replanning.shift_cautions(day_id, to.opens))
-  Server.replanning.change_day(day_id, change, warned: warned)
-}
-
-pub fn calling_off(baker: TestClient, day_id: Str) -> ExportCall<()> {
-  Server.replanning.call_off(seen_day(baker, day_id), "No wood.")
-}
-
-pub fn seen_day(baker: TestClient, day_id: Str) -> Seen<Day> {
-  day = baker.send(Server.yard.board(day_id)).day
-  Seen.of(Day { ..day, oven: day.oven.uncorrected() })
-}
 
 test "when the baker runs late, every bake moves with the heat" with test_tabs {
   play(() => {

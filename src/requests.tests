@@ -1,26 +1,11 @@
-import server/scenarios { TestClient, anonymous, wait }
+import server/scenarios { anonymous, wait }
 import ../share/plan { needs }
-import ./account { joined, signed_in }
-import ./days { add_day, refusal }
+import ./helpers/accounts { joined, signed_in }
+import ./helpers/bakes { bread }
+import ./helpers/server_calls { add_day, ask_for, my, refusal, withdraw_now }
 import ./main { play }
 
 with scenarios
-
-// In the oven that `add_day` lends, this can go in at 13:30, 13:45 or 14:00.
-pub fn bread(dish: Str = "Rye", tins: Int = 4) -> Bake {
-  Bake { dish, needs: needs(tins, 200, 250, 45, rise: 120), note: "" }
-}
-
-// Returns the request's id.
-pub fn ask_for(neighbor: TestClient, day_id: Str, bake: Bake) -> Text {
-  neighbor.send(Server.requests.ask(day_id, bake))
-}
-
-pub fn my(neighbor: TestClient, id: Str) -> MyRequest { neighbor.send(Server.requests.one(id)) }
-
-pub fn withdraw_now(neighbor: TestClient, id: Str) {
-  neighbor.send(Server.requests.withdraw(Seen.of(my(neighbor, id).version)))
-}
 
 test "a neighbor asks, changes their mind, and withdraws" {
   play(() => {

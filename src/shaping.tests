@@ -1,16 +1,16 @@
 // A dough that has been shaped, and is then moved.
 import test_tabs { css }
-import server/scenarios { Checkpoint, TestClient, checkpoint, kill, start, wait }
+import server/scenarios { Checkpoint, TestClient, checkpoint, kill, start }
 import ../share/bake { Bake }
 import ../share/cautions { Caution }
 import ../share/plan { needs }
-import ./account { joined, signed_in }
-import ./answers { newest_mail }
-import ./days { march, refusal, setup }
+import ./days
+import ./helpers/accounts { joined, signed_in }
+import ./helpers/dates { march, wait_until }
+import ./helpers/inboxes { newest_mail }
+import ./helpers/server_calls { ask_for, changing, my, placing, refusal, seen, setup }
 import ./main { play }
-import ./replanning { changing }
-import ./requests { ask_for, my }
-import ./yard { placing, seen }
+import ./yard
 
 with scenarios, test_tabs
 
@@ -23,10 +23,6 @@ pub fn buns_at_one() -> Monday {
   buns = ask_for(ann, day, Bake { dish: "Buns", needs: needs(3, 150, 260, 20, rise: 60), note: "" })
   baker.send(placing(baker, day, buns, 0))
   Monday { baker, ann, day, buns }
-}
-
-pub fn wait_until(time_of_day: Duration) {
-  wait(Clock.now().round_down(24h) + time_of_day - Clock.now())
 }
 
 fn Monday.move_to(self, time_of_day: Duration) -> Text {

@@ -1,13 +1,13 @@
 // Neighbors take turns at one device, and none is shown anything of another's request.
 import test_tabs { BrowserTab, open_tab }
 import server/scenarios { wait }
-import ./account { sign_in_by_form, signed_in }
+import ./account
 import ./corrections { correcting, with_note }
-import ./days { add_day }
+import ./helpers/accounts { sign_in_by_form, signed_in }
+import ./helpers/dates { wait_until }
+import ./helpers/server_calls { add_day, calling_off }
 import ./main { play }
 import ./readings { Bakery, usual_monday }
-import ./replanning { calling_off }
-import ./shaping { wait_until }
 import ./unsent { dish, note, tins }
 
 with scenarios, test_tabs

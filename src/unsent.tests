@@ -3,11 +3,12 @@ import test_tabs { BrowserTab, css, open_tab }
 import server/scenarios { becomes_true, checkpoint, wait }
 import ../share/bake { Bake }
 import ../share/plan { needs }
-import ./account { join_by_form, joined, mailed_code, sign_in_by_form, signed_in }
-import ./days { add_day }
+import ./helpers/accounts { invited, join_by_form, joined, mailed_code, sign_in_by_form, signed_in }
+import ./helpers/bakes { bread }
+import ./helpers/server_calls { add_day, ask_for, my, withdraw_now }
 import ./main { play }
-import ./people { invited }
-import ./requests { ask_for, bread, my, withdraw_now }
+import ./people
+import ./requests
 
 with scenarios, test_tabs
 

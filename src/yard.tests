@@ -1,29 +1,13 @@
-import calls { Edit, ExportCall }
+import calls { Edit }
 import tasks
-import server/scenarios { TestClient, anonymous, kill, start, wait }
-import ./account { joined, signed_in }
-import ./days { add_day, refusal }
+import server/scenarios { anonymous, kill, start, wait }
+import ./helpers/accounts { invited, joined, signed_in }
+import ./helpers/bakes { bread }
+import ./helpers/server_calls { add_day, ask_for, my, placing, refusal, seen, withdraw_now }
 import ./main { play }
-import ./people { invited }
-import ./requests { ask_for, bread, my, withdraw_now }
+import ./requests
 
 with scenarios
-
-// The request as the baker's screen would show it now.
-pub fn seen(baker: TestClient, day_id: Str, id: Str) -> Seen<Version> {
-  entries = baker.send(Server.yard.board(day_id)).entries
-  Seen.of((entries.first_where(entry => entry.id == id) else panic("it isn't listed")).version)
-}
-
-// She goes ahead, whatever her screen warns her of.
-pub fn placing(baker: TestClient, day_id: Str, id: Str, minute: Int) -> ExportCall<()> {
-  board = baker.send(Server.yard.board(day_id))
-  entry = board.entries.first_where(it => it.id == id) else panic("it isn't listed")
-  held = stay_of(id, entry.bake, entry.status)
-    else return Server.yard.place(Seen.of(entry.version), minute)
-  warned = cautions.for_moving(held, entry.shaped_at, minute, board.now)
-  Server.yard.place(Seen.of(entry.version), minute, warned: warned)
-}
 
 test "the baker places, moves, declines and reopens a request" {
   play(() => {
