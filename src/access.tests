@@ -2,12 +2,11 @@ import calls { Edit, Seen }
 import server/access_test { Customer }
 import server/scenarios { Reply, TestClient, anonymous, checkpoint, wait }
 import server/two_worlds
-import ../share/bake { Bake }
 import ../share/plan { needs }
 import ./account
 import ./days
 import ./helpers/accounts { invited, joined, signed_in }
-import ./helpers/bakes { bread }
+import ./helpers/bakes { bake_of, bread }
 import ./helpers/dates { march }
 import ./helpers/inboxes { newest_mail }
 import ./helpers/server_calls {
@@ -154,7 +153,7 @@ fn hide_from_bo(make_secret: concurrent fn(TestClient, TestClient, Str, Str)) {
   two_worlds.run(play, worlds => {
     (ann, bo, baker) = (joined("ann"), invited("bo").0, signed_in("baker"))
     monday = add_day(baker)
-    stew = ask_for(bo, monday, Bake { dish: "Stew", needs: needs(2, 100, 250, 60), note: "" })
+    stew = ask_for(bo, monday, bake_of("Stew", needs(2, 100, 250, 60)))
     baker.send(placing(baker, monday, stew, 180))
     wait(20s)
 

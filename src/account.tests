@@ -1,6 +1,8 @@
 import test_tabs { css, open_tab }
 import server/scenarios { anonymous, checkpoint }
-import ./helpers/accounts { join_by_form, joined, mailed_code, post_join, sign_in_by_form }
+import ./helpers/accounts {
+  join_by_form, joined, mailed_code, post_join, sign_in_by_form, signed_in,
+}
 import ./main { play }
 
 test "signing in takes the right password, which its owner can change" with scenarios, test_tabs {
@@ -13,6 +15,13 @@ test "signing in takes the right password, which its owner can change" with scen
     tab.type("New password", "another-password")
     tab.click("Change password")
     expect tab.is_visible("Your password has been changed.")
+  })
+}
+
+test "an address that someone joined with is theirs, whatever its capitals" with scenarios {
+  play(() => {
+    _ = joined("Ann")
+    expect signed_in(each("Ann", "ann")).send(Server.account.my_name()) == "Ann"
   })
 }
 

@@ -10,6 +10,7 @@ import ../share/plan { Needs, Tins, needs, usual_oven }
 import ../share/risk { risk_to }
 import ./afternoon_model { Afternoon, Ask }
 import ./helpers/accounts { id_of, joined, signed_in }
+import ./helpers/bakes { bake_of }
 import ./helpers/server_calls { add_day, ask_for, seen, seen_day, setup, taking_back }
 import ./helpers/wording { in_words, time_of_day }
 import ./main { play }
@@ -109,7 +110,7 @@ fn Scene.new(tins: [Tins]) -> Scene {
   day = add_day(baker)
   asks = List.filled_by(6, i => {
     wanted = needs(tins[i], 140 + 5 * i, 260 - 5 * i, 25 + 13 * i, rise: 30 * i)
-    bake = Bake { dish: "Bake {i}", needs: wanted, note: "" }
+    bake = bake_of("Bake {i}", wanted)
     Ask { id: ask_for(neighbors[i % 3], day, bake), neighbor: i % 3, bake }
   })
 

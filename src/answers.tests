@@ -1,9 +1,8 @@
 import server/scenarios { checkpoint, kill, set_peer, start, wait }
-import ../share/bake { Bake }
 import ../share/plan { needs }
 import ./days
 import ./helpers/accounts { joined, signed_in }
-import ./helpers/bakes { bread }
+import ./helpers/bakes { bake_of, bread }
 import ./helpers/dates { march }
 import ./helpers/inboxes { newest_mail }
 import ./helpers/server_calls { add_day, ask_for, calling_off, changing, placing, seen, setup }
@@ -64,7 +63,7 @@ test "the mail lists its steps in order of time, and has no shaping for what doe
       (5, ["Arrive at the yard: Monday 1:20 PM", "Shape the dough: Monday 1:25 PM"]),
       (0, ["Arrive at the yard: Monday 1:20 PM", "Into the oven: Monday 1:30 PM"]),
     ] {
-      scones = Bake { dish: "Scones", needs: needs(1, 200, 250, 15, rise: rise), note: "" }
+      scones = bake_of("Scones", needs(1, 200, 250, 15, rise: rise))
       since = checkpoint()
       baker.send(placing(baker, monday, ask_for(ann, monday, scones), 30))
       expect newest_mail("ann", since).lines()[2..4] == first_steps

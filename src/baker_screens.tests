@@ -1,14 +1,15 @@
 // The baker's screens, with the real server behind them.
-import calls { Edit }
+import calls { Edit, Seen }
 import test_tabs { BrowserTab, css }
-import server/scenarios { TestClient, anonymous, becomes_true, wait }
+import server/scenarios { anonymous, becomes_true, wait }
 import ../share/bake { Bake }
-import ../share/plan { Needs, needs }
+import ../share/plan { needs }
 import ./account
 import ./days { Setup }
 import ./helpers/accounts { joined, signed_in }
-import ./helpers/bakes { bread }
+import ./helpers/bakes { bake_of, bread }
 import ./helpers/dates { march }
+import ./helpers/mondays { busy_monday, empty_monday }
 import ./helpers/server_calls { add_day, ask_for, changing, my, placing, seen, setup, withdraw_now }
 import ./main { play }
 import ./people
@@ -56,31 +57,6 @@ test "each day counts its own waiting and placed requests" {
   })
 }
 
-fn bake(dish: Str, wanted: Needs) -> Bake { Bake { dish, needs: wanted, note: "" } }
-
-// Monday's hearth has Rye from 13:30 to 14:15, Buns from 14:15 to 14:35, and Stew from 17:00 to
-// 19:30. Spelt, Pie and Meringues are waiting, and a cake has been withdrawn.
-pub fn busy_monday(baker: TestClient) -> Text {
-  (monday, ann, bo) = (add_day(baker), joined("Ann"), joined("Bo"))
-  stew = ask_for(ann, monday, bake("Stew", needs(2, 100, 165, 150)))
-  _ = ask_for(bo, monday, bread("Spelt", tins: 5))
-  rye = ask_for(ann, monday, bread("Rye", tins: 8))
-  buns = ask_for(bo, monday, bake("Buns", needs(3, 180, 220, 20, rise: 60)))
-  _ = ask_for(ann, monday, bake("Pie", needs(11, 165, 260, 25)))
-  _ = ask_for(bo, monday, bake("Meringues", needs(4, 90, 120, 90)))
-  for (id, minute) in [(stew, 240), (rye, 30), (buns, 75)] {
-    baker.send(placing(baker, monday, id, minute))
-  }
-
-  withdraw_now(bo, ask_for(bo, monday, bread("Cake")))
-  monday
-}
-
-fn open_busy_monday() -> BrowserTab {
-  baker = signed_in("baker")
-  baker.open_tab("/oven/{busy_monday(baker)}")
-}
-
 fn style_of(tab: BrowserTab, dish: Str) -> Text {
   tab.attribute(css(".block[title^={dish}]"), "style") else ""
 }
@@ -88,10 +64,10 @@ fn style_of(tab: BrowserTab, dish: Str) -> Text {
 test "the board lists who is waiting in the order they asked, and draws what's placed" {
   set_time_limit(2m)
   play(() => {
-    tab = open_busy_monday()
+    tab = busy_monday().open_board()
     expect tab.texts(css(".lists h2")) == ["Waiting 3", "Placed 3", "Declined or withdrawn 1"]
     expect tab.texts(css(".waiting strong")) == ["Spelt", "Pie", "Meringues"]
-    expect tab.texts(css(".waiting .who")) == ["5 tins for Bo", "11 tins for Ann", "4 tins for Bo"]
+    expect tab.texts(css(".waiting .who")) == ["5 tins for bo", "11 tins for ann", "4 tins for bo"]
     expect tab.texts(css(".placed strong")) == ["Rye", "Buns", "Stew"]
     expect tab.texts(css(".placed .when"))
       == ["1:30 PM to 2:15 PM", "2:15 PM to 2:35 PM", "5:00 PM to 7:30 PM"]
@@ -103,14 +79,14 @@ test "the board lists who is waiting in the order they asked, and draws what's p
 
 test "the board follows the afternoon, and says what comes out and goes in next" {
   play(() => {
-    tab = open_busy_monday()
+    tab = busy_monday().open_board()
     expect tab.texts(css(".next-up h2")) == ["Next, at 1:30 PM, in 4 h 30 min"]
     tab.hide()
     wait(5h)
     tab.show()
     expect becomes_true(5s, () => tab.is_visible("Next, at 2:15 PM, in 15 min"))
     expect tab.texts(css(".chore"))
-      == ["Take out Rye for Ann, 8 tins", "Put in Buns for Bo, 3 tins"]
+      == ["Take out Rye for ann, 8 tins", "Put in Buns for bo, 3 tins"]
     expect tab.texts(css(".heading p")) == ["1:00 PM to 9:00 PM · now about 225 °C, with 8 tins in"]
     expect tab.texts(css(".placed .badge")) == ["In the oven"]
     expect tab.attribute(css(".past"), "style") == "width: 12.5%;"
@@ -136,7 +112,7 @@ fn pick(tab: BrowserTab, dish: Str) { tab.click(css(".lists strong", text: dish)
 
 test "picking a request lights up where both heat and space suit it, and she places it there" {
   play(() => {
-    tab = open_busy_monday()
+    tab = busy_monday().open_board()
     expect tab.count(css(".lit")) == 0
     pick(tab, "Pie")
     expect tab.texts(css(".fits"))
@@ -157,7 +133,7 @@ test "picking a request lights up where both heat and space suit it, and she pla
 test "the lit stretch is drawn where the meringues fit, and tapping it chooses a time" {
   set_time_limit(2m)
   play(() => {
-    tab = open_busy_monday()
+    tab = busy_monday().open_board()
     pick(tab, "Meringues")
 
     // That's from 18:45 to 20:45, of the eight hours from 13:00.
@@ -183,7 +159,7 @@ test "the lit stretch is drawn where the meringues fit, and tapping it chooses a
 
 test "a request that doesn't fit says why, until she makes room" {
   play(() => {
-    tab = open_busy_monday()
+    tab = busy_monday().open_board()
     expect tab.count(css(".waiting .badge")) == 1
     pick(tab, "Spelt")
     expect tab.texts(css(".decision .alert"))
@@ -209,7 +185,7 @@ test "a full hearth and a cooler oven are each given as the reason that nothing 
     (ann, baker) = (joined("ann"), signed_in("baker"))
     monday = add_day(baker)
     baker.send(
-      placing(baker, monday, ask_for(ann, monday, bake("Hams", needs(12, 50, 350, 180))), 0)
+      placing(baker, monday, ask_for(ann, monday, bake_of("Hams", needs(12, 50, 350, 180))), 0)
     )
     _ = ask_for(ann, monday, bread())
     tab = baker.open_tab("/oven/{monday}")
@@ -225,24 +201,24 @@ test "a full hearth and a cooler oven are each given as the reason that nothing 
 
 test "the baker declines only with a note, which she can tap, and can think again" {
   play(() => {
-    tab = open_busy_monday()
+    tab = busy_monday().open_board()
     pick(tab, "Spelt")
     tab.click("Decline…")
     tab.click("Decline it")
     expect tab.is_visible("Write them a note of up to 300 characters.")
     tab.click("I could fit fewer tins. Please ask again.")
     tab.click("Decline it")
-    expect signed_in("Bo")
+    expect signed_in("bo")
       .open_tab("/bakes")
       .has_text(css("main"), "“I could fit fewer tins. Please ask again.”")
 
-    expect signed_in("Ann").open_tab("/bakes").texts(css(".request h2")) == ["Rye", "Stew", "Pie"]
+    expect signed_in("ann").open_tab("/bakes").texts(css(".request h2")) == ["Rye", "Stew", "Pie"]
 
     pick(tab, "Spelt")
     tab.click("Reopen it")
     expect tab.texts(css(".waiting strong")) == ["Spelt", "Pie", "Meringues"]
     pick(tab, "Cake")
-    expect tab.is_visible("Bo has withdrawn it.") and tab.count(css(".actions")) == 0
+    expect tab.is_visible("bo has withdrawn it.") and tab.count(css(".actions")) == 0
   })
 }
 
@@ -252,7 +228,7 @@ test "a move that's overtaken on a slow connection is refused, and the old slot 
     monday = add_day(baker)
     (pie, tart) = (needs(12, 150, 260, 30), needs(1, 150, 260, 30))
     (pie_id, tart_id) =
-      (ask_for(ann, monday, bake("Pie", pie)), ask_for(ann, monday, bake("Tart", tart)))
+      (ask_for(ann, monday, bake_of("Pie", pie)), ask_for(ann, monday, bake_of("Tart", tart)))
     baker.send(placing(baker, monday, pie_id, 0))
     tab = baker.open_tab("/oven/{monday}")
     pick(tab, "Pie")
@@ -327,16 +303,13 @@ test "two people called Ann are told apart by their addresses, which only the ba
 
 test "every request that she picks shows its own neighbor's address, whatever has become of it" {
   play(() => {
-    baker = signed_in("baker")
-    monday = busy_monday(baker)
-    spelt = baker.send(Server.yard.board(monday)).entries[1].id
-    baker.send(Server.yard.decline(seen(baker, monday, spelt), "Full."))
-    tab = baker.open_tab("/oven/{monday}")
-    for name in ["Ann", "Bo"] {
-      for request in signed_in(name).send(Server.requests.mine()) {
+    monday = busy_monday()
+    monday.baker.send(Server.yard.decline(Seen.of(monday.entry("Spelt").version), "Full."))
+    tab = monday.open_board()
+    for (neighbor, address) in [(monday.ann, "ann@example.com"), (monday.bo, "bo@example.com")] {
+      for request in neighbor.send(Server.requests.mine()) {
         pick(tab, request.bake.dish)
-        expect tab.texts(css(".decision .email")).map(it => it.lower_ascii())
-          == ["{name.lower_ascii()}@example.com"]
+        expect tab.texts(css(".decision .email")) == [address]
       }
     }
   })
@@ -344,7 +317,7 @@ test "every request that she picks shows its own neighbor's address, whatever ha
 
 test "a slow save doesn't close the next request that she has picked" {
   play(() => {
-    tab = open_busy_monday()
+    tab = busy_monday().open_board()
     pick(tab, "Pie")
     tab.click("3:00 PM")
     tab.set_network(:late_request(3s))
@@ -352,14 +325,14 @@ test "a slow save doesn't close the next request that she has picked" {
     pick(tab, "Meringues")
     wait(10s)
     expect tab.texts(css(".placed strong")).has("Pie")
-    expect tab.texts(css(".decision h2")) == ["Meringues for Bo"]
+    expect tab.texts(css(".decision h2")) == ["Meringues for bo"]
   })
 }
 
 test "on a phone nothing runs off the side, and the buttons suit a thumb" {
   set_time_limit(2m)
   play(() => {
-    tab = open_busy_monday()
+    tab = busy_monday().open_board()
     tab.resize(360, 740)
     pick(tab, "Pie")
     tab.click("3:45 PM")
@@ -379,7 +352,7 @@ test "on a phone nothing runs off the side, and the buttons suit a thumb" {
 test "the hearth's labels are large and upright, and a narrow block has the list's number" {
   set_time_limit(2m)
   play(() => {
-    tab = open_busy_monday()
+    tab = busy_monday().open_board()
     expect tab.texts(css(".placed .ticket")) == ["1", "2", "3"]
     for (width, names) in [(1280, "Rye Stew"), (800, "Rye Stew"), (360, "Stew")] {
       tab.resize(width, 800)
@@ -398,11 +371,10 @@ test "the hearth's labels are large and upright, and a narrow block has the list
 test "at 1280 by 800, the curve and the hearth stay in view whichever lit time she taps" {
   set_time_limit(2m)
   play(() => {
-    baker = signed_in("baker")
-    monday = if each(false, true) { busy_monday(baker) } else { add_day(baker) }
+    monday = if each(false, true) { busy_monday() } else { empty_monday() }
     (coolest, count) = each((149, 15), (50, 31))
-    _ = ask_for(joined("cy"), monday, bake("Flan", needs(1, coolest, 260, 30)))
-    tab = baker.open_tab("/oven/{monday}")
+    _ = ask_for(joined("cy"), monday.day, bake_of("Flan", needs(1, coolest, 260, 30)))
+    tab = monday.open_board()
     tab.resize(1280, 800)
     pick(tab, "Flan")
     times = tab.texts(css(".times strong"))
@@ -472,8 +444,8 @@ test "a long address, a warning about a long name and the question on disabling 
 
 test "a neighbor who opens the board's address is shown nothing of it" {
   play(() => {
-    monday = busy_monday(signed_in("baker"))
-    tab = signed_in("Bo").open_tab("/oven/{monday}")
+    monday = busy_monday()
+    tab = monday.bo.open_tab("/oven/{monday.day}")
     expect tab.texts(css("main h1")) == ["You don't have permission to do that."]
     expect not tab.has_text(css("body"), "Rye") and not tab.is_visible("Oven days")
   })

@@ -1,27 +1,24 @@
 // What the baker's screen tells her before she confirms a decision.
 import test_tabs { BrowserTab, css }
 import server/scenarios { checkpoint, wait }
-import ../share/bake { Bake, Status }
+import ../share/bake { Status }
 import ../share/oven { Oven }
 import ../share/plan { needs }
 import ./afternoon_model { Afternoon, Ask }
-import ./corrections { entry_for }
-import ./disabling { rye }
+import ./helpers/bakes { bake_of }
 import ./helpers/dates { wait_until }
 import ./helpers/inboxes { mail_counts }
-import ./helpers/server_calls { ask_for, my, placing, refusal }
+import ./helpers/mondays { Bakery, buns_at_one, usual_monday }
+import ./helpers/server_calls { placing, refusal }
 import ./helpers/wording { in_words, time_of_day }
 import ./main { play }
-import ./reading_screens { open_board }
-import ./readings { Bakery, usual_monday }
 import ./requests
-import ./shaping { Monday, buns_at_one }
 
 with scenarios, test_tabs
 
 // The baker's screen, with that bake picked.
-fn picking(monday: Monday, dish: Str) -> BrowserTab {
-  tab = monday.baker.open_tab("/oven/{monday.day}")
+fn picking(monday: Bakery, dish: Str) -> BrowserTab {
+  tab = monday.open_board()
   tab.click(css(".lists strong", text: dish))
   tab
 }
@@ -43,9 +40,9 @@ test "before she moves a shaped dough later, she's told how much longer it would
     expect on_panel(tab) == []
     tab.click("4:00 PM")
     expect on_panel(tab) == ["Buns would rise 3 hours longer than was asked."]
-    expect my(monday.ann, monday.buns).status == :placed(0)
+    expect monday.entry("Buns").status == :placed(0)
     tab.click("Move to 4:00 PM")
-    expect my(monday.ann, monday.buns).status == :placed(180)
+    expect monday.entry("Buns").status == :placed(180)
   })
 }
 
@@ -57,7 +54,7 @@ test "there's no warning in the minute for shaping" {
     tab.click("4:00 PM")
     expect on_panel(tab) == []
     tab.click("Move to 4:00 PM")
-    expect my(monday.ann, monday.buns).status == :placed(180)
+    expect monday.entry("Buns").status == :placed(180)
   })
 }
 
@@ -65,7 +62,7 @@ test "before she shifts the day, she's told which dough would rise for longer" {
   play(() => {
     monday = buns_at_one()
     wait_until(12h + 30m)
-    tab = monday.baker.open_tab("/oven/{monday.day}")
+    tab = monday.open_board()
     tab.click("Change the day")
     expect in_dialog(tab) == []
     tab.type("Your loaves are out at", "14:00")
@@ -85,26 +82,25 @@ test "a move that set out with no warning isn't saved if the dough is shaped bef
     tab.click("Move to 4:00 PM")
     wait(5s)
     expect tab.has_text(css("body"), "There's a new warning, so nothing was saved.")
-    expect my(monday.ann, monday.buns).status == :placed(0)
+    expect monday.entry("Buns").status == :placed(0)
     expect on_panel(tab) == ["Buns would rise 3 hours longer than was asked."]
     tab.click("Move to 4:00 PM")
-    expect my(monday.ann, monday.buns).status == :placed(180)
+    expect monday.entry("Buns").status == :placed(180)
   })
 }
 
-// Beside the buns, there's rye in from 1:00 to 1:45 PM. Returns its id too.
-fn rye_at_one() -> (Monday, Text) {
+// Beside the buns, there's rye in from 1:00 to 1:45 PM.
+fn rye_at_one() -> Bakery {
   monday = buns_at_one()
-  id = ask_for(monday.ann, monday.day, rye)
-  monday.baker.send(placing(monday.baker, monday.day, id, 0))
-  (monday, id)
+  monday.place(monday.ann, bake_of("Rye", needs(8, 180, 260, 45)), 0)
+  monday
 }
 
 const in_oven = "By the clock, Rye is in the oven."
 
 test "before she moves a bake whose time has come, she's told that it's in the oven, or done" {
   play(() => {
-    (monday, id) = rye_at_one()
+    monday = rye_at_one()
     wait_until(12h + 59m)
     tab = picking(monday, "Rye")
     tab.click("2:00 PM")
@@ -116,13 +112,13 @@ test "before she moves a bake whose time has come, she's told that it's in the o
     wait(3s)
     expect on_panel(tab) == [words]
     tab.click("Move to 2:00 PM")
-    expect my(monday.ann, id).status == :placed(60)
+    expect monday.entry("Rye").status == :placed(60)
   })
 }
 
 test "she's told before she declines it or puts it back too, and may go ahead" {
   play(() => {
-    (monday, id) = rye_at_one()
+    monday = rye_at_one()
     wait_until(13h + 10m)
     tab = picking(monday, "Rye")
     (ask, confirm, status) = each(
@@ -134,15 +130,15 @@ test "she's told before she declines it or puts it back too, and may go ahead" {
     expect tab.has_text(css("dialog"), in_oven)
     if status is :declined(note) { tab.type("Your note to ann", note) }
     tab.click(confirm)
-    expect my(monday.ann, id).status == status
+    expect monday.entry("Rye").status == status
   })
 }
 
 test "she's told of each bake that has gone in before she shifts the day" {
   play(() => {
-    (monday, _) = rye_at_one()
+    monday = rye_at_one()
     wait_until(13h + 30m)
-    tab = monday.baker.open_tab("/oven/{monday.day}")
+    tab = monday.open_board()
     tab.click("Change the day")
     tab.type("A note for everyone", "It's raining.")
     expect in_dialog(tab) == []
@@ -156,26 +152,26 @@ test "she's told of each bake that has gone in before she shifts the day" {
 
 test "calling off declines what's in the oven, so she's told of that, and not of what's done" {
   play(() => {
-    (monday, id) = rye_at_one()
+    monday = rye_at_one()
     wait_until(13h + 30m)
-    tab = monday.baker.open_tab("/oven/{monday.day}")
+    tab = monday.open_board()
     tab.click("Call off…")
     expect in_dialog(tab) == [in_oven]
     tab.click("The oven needs mending. Sorry!")
     tab.click("Call it off")
-    expect my(monday.ann, id).status is :declined(_)
+    expect monday.entry("Rye").status is :declined(_)
   })
 }
 
 test "a question that was asked before the bake's time came doesn't put it back afterwards" {
   play(() => {
-    (monday, id) = rye_at_one()
+    monday = rye_at_one()
     wait_until(12h + 59m + 50s)
     tab = picking(monday, "Rye")
     tab.click("Back to waiting")
     wait(20s)
     tab.click("Put it back")
-    expect my(monday.ann, id).status == :placed(0)
+    expect monday.entry("Rye").status == :placed(0)
     expect tab.has_text(css("dialog"), in_oven)
   })
 }
@@ -184,7 +180,7 @@ const is_shaped =
   "Rye is shaped. It will need its whole rise of 2 hours again, and may not get a slot back."
 
 fn asking_to_put_back(monday: Bakery, dish: Str) -> BrowserTab {
-  tab = open_board(monday)
+  tab = monday.open_board()
   tab.click(css(".lists strong", text: dish))
   tab.click("Back to waiting")
   tab
@@ -197,11 +193,11 @@ test "before she puts back a shaped dough, she's told what that costs, and may g
     tab = asking_to_put_back(monday, "Rye")
     expect tab.has_text(css("dialog"), is_shaped)
     tab.click("Cancel")
-    expect entry_for(monday, "Rye").status == :placed(30)
+    expect monday.entry("Rye").status == :placed(30)
 
     tab.click("Back to waiting")
     tab.click("Put it back")
-    entry = entry_for(monday, "Rye")
+    entry = monday.entry("Rye")
     expect entry.status == :waiting and entry.shaped_at is none
     expect refusal(monday.baker, placing(monday.baker, monday.day, entry.id, 30))
       == "That's too soon for them to have it ready. Rye is still waiting."
@@ -220,9 +216,9 @@ test "that's only said of a dough that's shaped, and also once it's in the oven 
 
     wait_until(time)
     tab = asking_to_put_back(monday, dish)
-    expect in_question(tab, entry_for(monday, dish).neighbor) == warnings
+    expect in_question(tab, monday.entry(dish).neighbor) == warnings
     tab.click("Put it back")
-    expect entry_for(monday, dish).status == :waiting
+    expect monday.entry(dish).status == :waiting
   })
 }
 
@@ -238,12 +234,12 @@ test "a dough that's shaped while she's putting it back keeps its slot, and she'
     tab.click("Put it back")
     has_moved_on = each(false, true)
     if has_moved_on { tab.click(css(".lists strong", text: "Stew")) }
-    expect mail_counts(since) == [0, 0] and entry_for(monday, "Rye").status == :placed(30)
+    expect mail_counts(since) == [0, 0] and monday.entry("Rye").status == :placed(30)
     expect tab.has_text(css("body"), "There's a new warning, so nothing was saved.")
     if has_moved_on { return }
     expect tab.has_text(css("dialog"), is_shaped)
     tab.click("Put it back")
-    expect mail_counts(since) == [1, 0] and entry_for(monday, "Rye").status == :waiting
+    expect mail_counts(since) == [1, 0] and monday.entry("Rye").status == :waiting
     expect not tab.has_text(css("body"), "nothing was saved")
   })
 }
@@ -264,18 +260,13 @@ test "whenever she decides, her screen first gives just the warnings that a plai
   set_time_limit(5m)
   play(() => {
     monday = buns_at_one()
-    pie = Bake { dish: "Pie", needs: needs(2, 100, 260, 30), note: "" }
+    monday.place(monday.ann, bake_of("Pie", needs(2, 100, 260, 30)), 15)
+    (buns, pie) = (monday.entry("Buns"), monday.entry("Pie"))
     asks: List<Ask> = [
-      Ask {
-        id: monday.buns,
-        neighbor: 0,
-        bake: my(monday.ann, monday.buns).bake,
-        status: :placed(0),
-      },
-      Ask { id: ask_for(monday.ann, monday.day, pie), neighbor: 0, bake: pie, status: :placed(15) },
+      Ask { id: buns.id, neighbor: 0, bake: buns.bake, status: :placed(0) },
+      Ask { id: pie.id, neighbor: 0, bake: pie.bake, status: :placed(15) },
     ]
 
-    monday.baker.send(placing(monday.baker, monday.day, asks[1].id, 15))
     oven = Oven { start_heat: 260, hours: 6 }
     var model = Afternoon { now: 9 * 60, opens: 13 * 60, oven, asks }
     for (edge, decision) in steps {
@@ -295,7 +286,7 @@ fn wait_for_edge(edit model: Afternoon, edge: Edge) {
 }
 
 // Returns the afternoon afterwards, or does nothing if the decision would be refused.
-fn decide_on_screen(monday: Monday, model: Afternoon, decision: Decision) -> Afternoon? {
+fn decide_on_screen(monday: Bakery, model: Afternoon, decision: Decision) -> Afternoon? {
   match decision {
     :move(i, quarters) => {
       starts = List
@@ -311,7 +302,7 @@ fn decide_on_screen(monday: Monday, model: Afternoon, decision: Decision) -> Aft
     :shift(quarters) => {
       opens = model.opens + 15 * (quarters - 1)
       after = try model.after_changing(opens, model.oven)
-      tab = monday.baker.open_tab("/oven/{monday.day}")
+      tab = monday.open_board()
       tab.click("Change the day")
       tab.type("Your loaves are out at", "{opens / 60}:{(opens % 60).zero_pad(2)}")
       go_ahead(monday, tab, in_dialog(tab), "Save", model, after)
@@ -319,7 +310,7 @@ fn decide_on_screen(monday: Monday, model: Afternoon, decision: Decision) -> Aft
   }
 }
 
-fn end_on_screen(monday: Monday, model: Afternoon, ending: Ending) -> Afternoon? {
+fn end_on_screen(monday: Bakery, model: Afternoon, ending: Ending) -> Afternoon? {
   match ending {
     :decline(i) => {
       after = try model.after_deciding(i, :declined("Sorry"))
@@ -337,7 +328,7 @@ fn end_on_screen(monday: Monday, model: Afternoon, ending: Ending) -> Afternoon?
     }
     :call_off => {
       after = try model.after_calling_off(:declined("Sorry"))
-      tab = monday.baker.open_tab("/oven/{monday.day}")
+      tab = monday.open_board()
       tab.click("Call off…")
       tab.type("Your note to everyone whose bake isn't done", "Sorry")
       go_ahead(monday, tab, in_dialog(tab), "Call it off", model, after)
@@ -346,7 +337,7 @@ fn end_on_screen(monday: Monday, model: Afternoon, ending: Ending) -> Afternoon?
 }
 
 fn go_ahead(
-  monday: Monday,
+  monday: Bakery,
   tab: BrowserTab,
   shown: [Text],
   button: Str,

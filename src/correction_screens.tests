@@ -1,15 +1,13 @@
 // Correcting a placed request from My bakes, and what each screen then shows.
 import test_tabs { BrowserTab, css }
 import server/scenarios { becomes_true, checkpoint, kill, start, wait }
-import ./corrections { entry_for, with_tins }
 import ./helpers/bakes { bread }
 import ./helpers/dates { wait_until }
 import ./helpers/inboxes { mail_counts }
+import ./helpers/mondays { usual_monday }
 import ./helpers/server_calls { ask_for, my, placing, seen }
 import ./helpers/wording { no_more_tins }
 import ./main { play }
-import ./reading_screens { open_board }
-import ./readings { usual_monday }
 import ./yard
 
 with scenarios, test_tabs
@@ -27,7 +25,7 @@ test "Ann corrects her rye, and the baker's open board lights up the space that 
     monday = usual_monday()
     wait_until(10h)
     _ = ask_for(monday.bo, monday.day, bread("Spelt", tins: 6))
-    (board, ann, since) = (open_board(monday), monday.ann.open_tab("/bakes"), checkpoint())
+    (board, ann, since) = (monday.open_board(), monday.ann.open_tab("/bakes"), checkpoint())
     board.click(css(".lists strong", text: "Spelt"))
     expect board.count(css(".times .tile")) == 0 and board.count(css(".lit")) == 0
 
@@ -57,7 +55,7 @@ test "correcting a dough that was shaped and then moved changes none of its time
   play(() => {
     monday = usual_monday()
     wait_until(13h + 20m)
-    monday.baker.send(placing(monday.baker, monday.day, entry_for(monday, "Buns").id, 105))
+    monday.baker.send(placing(monday.baker, monday.day, monday.entry("Buns").id, 105))
     wait_until(13h + 30m)
     bo = monday.bo.open_tab("/bakes")
     bo.click("Correct Buns")
@@ -74,7 +72,7 @@ test "correcting a dough that was shaped and then moved changes none of its time
 test "the form offers only what can be corrected, and explains what it refuses" {
   play(() => {
     monday = usual_monday()
-    (before, ann) = (entry_for(monday, "Rye"), monday.ann.open_tab("/bakes"))
+    (before, ann) = (monday.entry("Rye"), monday.ann.open_tab("/bakes"))
     ann.click("Correct Rye")
     expect ann.texts(css("form label")) == [dish, tins, note] and not ann.is_visible("Pizza")
     expect ann.is_visible("It keeps its slot, from 1:30 PM to 2:15 PM.")
@@ -89,7 +87,7 @@ test "the form offers only what can be corrected, and explains what it refuses" 
     ann.type(field, typed)
     ann.click("Save changes")
     expect ann.is_visible(why) and ann.value(field) == typed
-    expect entry_for(monday, "Rye") == before
+    expect monday.entry("Rye") == before
   })
 }
 
@@ -97,7 +95,7 @@ test "a correction that was begun before a move is saved, and one before a decli
   play(() => {
     monday = usual_monday()
     wait_until(10h)
-    (stew, ann) = (entry_for(monday, "Stew").id, monday.ann.open_tab("/bakes"))
+    (stew, ann) = (monday.entry("Stew").id, monday.ann.open_tab("/bakes"))
     ann.click("Correct Stew")
     ann.type(tins, "1")
     if each(false, true) {
@@ -138,7 +136,7 @@ test "her page stops offering a correction when the bake's time to go in comes" 
     monday = usual_monday()
     wait_until(13h + 29m)
     list = monday.ann.open_tab("/bakes")
-    form = monday.ann.open_tab("/bakes/{entry_for(monday, "Rye").id}")
+    form = monday.ann.open_tab("/bakes/{monday.entry("Rye").id}")
     expect list.is_visible("Correct Rye") and not form.is_disabled("Save changes")
     wait_until(13h + 30m + 5s)
     expect not list.is_visible("Correct Rye") and list.is_visible("Correct Stew")
@@ -150,15 +148,15 @@ test "her page stops offering a correction when the bake's time to go in comes" 
 test "a move that the baker began before a correction is stopped once" {
   play(() => {
     monday = usual_monday()
-    board = open_board(monday)
+    board = monday.open_board()
     board.click(css(".lists strong", text: "Stew"))
     board.click("5:30 PM")
-    _ = monday.ann.send(with_tins(monday, "Stew", 1))
+    _ = monday.ann.send(monday.correcting_tins("Stew", 1))
     wait(5s)
     board.click("Move to 5:30 PM")
     expect board.has_text(css("body"), "has changed since")
-    expect entry_for(monday, "Stew").status == :placed(240)
+    expect monday.entry("Stew").status == :placed(240)
     board.click("Move to 5:30 PM")
-    expect entry_for(monday, "Stew").status == :placed(270)
+    expect monday.entry("Stew").status == :placed(270)
   })
 }

@@ -3,44 +3,24 @@ import calls { Edit, ExportCall }
 import json
 import tasks
 import server/scenarios { anonymous, checkpoint, kill, start }
-import ../share/bake { Bake, Status }
+import ../share/bake { Status }
 import ./helpers/bakes { bread }
 import ./helpers/dates { wait_until }
 import ./helpers/inboxes { mail_counts }
+import ./helpers/mondays { usual_monday }
 import ./helpers/server_calls { ask_for, my, placing, refusal, seen }
 import ./helpers/wording { no_more_tins }
 import ./main { play }
-import ./readings { Bakery, usual_monday }
 import ./requests
-import ./yard { Entry }
+import ./yard
 
 with scenarios
-
-pub fn entry_for(monday: Bakery, dish: Str) -> Entry {
-  monday.board().entries.first_where(it => it.bake.dish == dish) else panic("it isn't listed")
-}
-
-// The call from a form that's opened now.
-pub fn correcting(monday: Bakery, dish: Str, correct: fn(edit Bake)) -> ExportCall<Bake> {
-  entry = entry_for(monday, dish)
-  var wanted = copy entry.bake
-  correct(edit wanted)
-  Server.requests.change(entry.id, Edit.of(entry.bake, wanted))
-}
-
-pub fn with_tins(monday: Bakery, dish: Str, tins: Int) -> ExportCall<Bake> {
-  correcting(monday, dish, bake => { bake.needs.tins = tins })
-}
-
-pub fn with_note(monday: Bakery, dish: Str, note: Str) -> ExportCall<Bake> {
-  correcting(monday, dish, bake => { bake.note = note })
-}
 
 test "a correction keeps the slot, sends no mail, frees its tins and outlasts a restart" {
   play(() => {
     monday = usual_monday()
     wait_until(10h)
-    (rye, spelt) = (entry_for(monday, "Rye"), ask_for(monday.bo, monday.day, bread("Spelt", 6)))
+    (rye, spelt) = (monday.entry("Rye"), ask_for(monday.bo, monday.day, bread("Spelt", 6)))
     expect refusal(monday.baker, placing(monday.baker, monday.day, spelt, 30))
       .starts_with("The hearth is too full")
 
@@ -58,12 +38,12 @@ test "a correction keeps the slot, sends no mail, frees its tins and outlasts a 
 test "tins can't be added, whether or not they would fit, and nor can they be taken back" {
   play(() => {
     monday = usual_monday()
-    if each(false, true) { monday.place(monday.bo, "Spelt", bread().needs, 30) }
+    if each(false, true) { monday.place(monday.bo, bread("Spelt"), 30) }
     board = monday.board()
-    expect refusal(monday.ann, with_tins(monday, "Rye", 9)) == no_more_tins
+    expect refusal(monday.ann, monday.correcting_tins("Rye", 9)) == no_more_tins
     expect monday.board() == board
-    _ = monday.ann.send(with_tins(monday, "Rye", 7))
-    expect refusal(monday.ann, with_tins(monday, "Rye", 8)) == no_more_tins
+    _ = monday.ann.send(monday.correcting_tins("Rye", 7))
+    expect refusal(monday.ann, monday.correcting_tins("Rye", 8)) == no_more_tins
   })
 }
 
@@ -72,7 +52,7 @@ test "a correction applies to the request as it is on arriving" {
     monday = usual_monday()
     wait_until(10h)
     (baker, stew, call) =
-      (copy monday.baker, entry_for(monday, "Stew").id, with_tins(monday, "Stew", 1))
+      (copy monday.baker, monday.entry("Stew").id, monday.correcting_tins("Stew", 1))
     shown = seen(baker, monday.day, stew)
     (decision, status, answer) = each<(ExportCall<()>, Status, Text)>(
       (Server.yard.place(shown, 270), :placed(270), ""),
@@ -94,11 +74,11 @@ test "a correction applies to the request as it is on arriving" {
 test "a correction makes the baker's decision out of date, unless it changes nothing" {
   play(() => {
     monday = usual_monday()
-    shown = seen(monday.baker, monday.day, entry_for(monday, "Stew").id)
-    _ = monday.ann.send(with_note(monday, "Stew", ""))
-    expect entry_for(monday, "Stew").version == shown.value
+    shown = seen(monday.baker, monday.day, monday.entry("Stew").id)
+    _ = monday.ann.send(monday.correcting_note("Stew", ""))
+    expect monday.entry("Stew").version == shown.value
 
-    _ = monday.ann.send(with_note(monday, "Stew", "It drips."))
+    _ = monday.ann.send(monday.correcting_note("Stew", "It drips."))
     for decision in [
       Server.yard.place(shown, 270),
       Server.yard.reopen(shown),
@@ -107,7 +87,7 @@ test "a correction makes the baker's decision out of date, unless it changes not
       expect monday.baker.send(decision) fails e and e.code == "changed_elsewhere"
     }
 
-    expect entry_for(monday, "Stew").status == :placed(240)
+    expect monday.entry("Stew").status == :placed(240)
   })
 }
 
@@ -117,11 +97,11 @@ test "a bake can be corrected until its time to go in, though it couldn't be ask
     wait_until(13h + 29m + 50s)
     expect refusal(monday.ann, Server.requests.ask(monday.day, bread(tins: 7)))
       .starts_with("That day's heat will be gone")
-    _ = monday.ann.send(with_tins(monday, "Rye", 7))
+    _ = monday.ann.send(monday.correcting_tins("Rye", 7))
     wait_until(13h + 30m)
-    expect refusal(monday.ann, with_tins(monday, "Rye", 6))
+    expect refusal(monday.ann, monday.correcting_tins("Rye", 6))
       == "Its time in the oven has come. Speak to the baker."
-    expect entry_for(monday, "Rye").bake.needs.tins == 7
+    expect monday.entry("Rye").bake.needs.tins == 7
   })
 }
 
@@ -129,13 +109,13 @@ test "corrections don't count toward the ten requests, and aren't stopped by the
   play(() => {
     monday = usual_monday()
     for number in 3..=10 {
-      _ = monday.ann.send(with_note(monday, "Stew", "Note {number}"))
+      _ = monday.ann.send(monday.correcting_note("Stew", "Note {number}"))
       _ = ask_for(monday.ann, monday.day, bread("Loaf {number}"))
     }
 
     expect refusal(monday.ann, Server.requests.ask(monday.day, bread())).contains("the limit")
-    _ = monday.ann.send(with_note(monday, "Stew", "It drips."))
-    expect entry_for(monday, "Stew").bake.note == "It drips."
+    _ = monday.ann.send(monday.correcting_note("Stew", "It drips."))
+    expect monday.entry("Stew").bake.note == "It drips."
   })
 }
 
@@ -145,15 +125,15 @@ test "a bake's heat, baking time and rise can't be corrected, and nor can someon
     wait_until(10h)
     board = monday.board()
     for call in [
-      correcting(monday, "Rye", bake => { bake.needs.heat.coolest = 190 }),
-      correcting(monday, "Rye", bake => { bake.needs.bake_minutes = 40 }),
-      correcting(monday, "Rye", bake => { bake.needs.rise_minutes = 60 }),
+      monday.correcting("Rye", bake => { bake.needs.heat.coolest = 190 }),
+      monday.correcting("Rye", bake => { bake.needs.bake_minutes = 40 }),
+      monday.correcting("Rye", bake => { bake.needs.rise_minutes = 60 }),
     ] {
       expect refusal(monday.ann, call)
         == "Once a bake has a place, its heat, baking time and rise can't change."
     }
 
-    call = with_note(monday, "Rye", "Burn it.")
+    call = monday.correcting_note("Rye", "Burn it.")
     for other in [monday.bo, monday.baker] {
       expect refusal(other, call) == "There's no such request."
     }
@@ -166,7 +146,7 @@ test "a bake's heat, baking time and rise can't be corrected, and nor can someon
 test "a correction that gets past the form is still held to its limits" {
   play(() => {
     monday = usual_monday()
-    (board, rye) = (monday.board(), entry_for(monday, "Rye"))
+    (board, rye) = (monday.board(), monday.entry("Rye"))
     was = json.encode(rye.bake)
     for (part, wrong, answer) in [
       (`"tins":8`, `"tins":0`, "The hearth takes 1 to 12 tins."),
@@ -186,8 +166,8 @@ test "a correction that gets past the form is still held to its limits" {
 test "if a correction and a move come at once, the move is refused or both are saved" {
   play(() => {
     monday = usual_monday()
-    correct = with_tins(monday, "Stew", 1)
-    move = placing(monday.baker, monday.day, entry_for(monday, "Stew").id, 270)
+    correct = monday.correcting_tins("Stew", 1)
+    move = placing(monday.baker, monday.day, monday.entry("Stew").id, 270)
     simulate(only: [], () => {
       statuses = tasks.map_index(2, i => {
         if i == 0 {
@@ -197,7 +177,7 @@ test "if a correction and a move come at once, the move is refused or both are s
         }
       })
 
-      stew = entry_for(monday, "Stew")
+      stew = monday.entry("Stew")
       expect statuses[0] == 200 and stew.bake.needs.tins == 1
       expect stew.status == :placed(if statuses[1] == 400 { 240 } else { 270 })
     })

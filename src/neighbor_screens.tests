@@ -5,7 +5,7 @@ import ../share/bake { Bake }
 import ../share/plan { needs }
 import ./days
 import ./helpers/accounts { join_by_form, joined, signed_in }
-import ./helpers/bakes { bread }
+import ./helpers/bakes { bake_of, bread }
 import ./helpers/dates { march }
 import ./helpers/server_calls { add_day, ask_for, calling_off, my, placing, seen, setup }
 import ./main { play }
@@ -144,7 +144,7 @@ test "each step is counted down to, is due for its whole minute, and only then i
   play(() => {
     (ann, baker, began) = (joined("ann"), signed_in("baker"), Clock.now().round_down(1m))
     (monday, rise) = (add_day(baker), each(0, 1, 9, 10, 11, 120))
-    loaf = Bake { dish: "Loaf", needs: needs(1, 200, 250, 45, rise: rise), note: "" }
+    loaf = bake_of("Loaf", needs(1, 200, 250, 45, rise: rise))
     baker.send(placing(baker, monday, ask_for(ann, monday, loaf), 30))
 
     // These are minutes after 09:00, and it goes in at 13:30.
@@ -177,11 +177,7 @@ test "an overnight rise names its day, even as the clocks change, and a pie has 
     (ann, baker) = (joined("ann"), signed_in("baker"))
     sunday = baker.send(Server.days.add("Europe/Paris", march(28), setup()))
     for rise in [16 * 60, 0] {
-      id = ask_for(ann, sunday, Bake {
-        dish: "Loaf",
-        needs: needs(1, 200, 250, 45, rise: rise),
-        note: "",
-      })
+      id = ask_for(ann, sunday, bake_of("Loaf", needs(1, 200, 250, 45, rise: rise)))
 
       baker.send(placing(baker, sunday, id, 30))
     }

@@ -4,13 +4,12 @@ import test_tabs { css }
 import server/scenarios { becomes_true, wait }
 import ../share/bake { Bake }
 import ../share/cautions { Caution }
-import ./corrections { entry_for, with_note }
 import ./helpers/bakes { bread }
 import ./helpers/dates { wait_until }
+import ./helpers/mondays { Bakery, usual_monday }
 import ./helpers/server_calls { ask_for, refusal }
 import ./main { play }
-import ./reading_screens { open_board }
-import ./readings { Bakery, usual_monday }
+import ./readings
 import ./yard
 
 with scenarios, test_tabs
@@ -18,13 +17,13 @@ with scenarios, test_tabs
 test "a corrected note appears with its bake on her open board, and goes when it's cleared" {
   play(() => {
     monday = usual_monday()
-    board = open_board(monday)
+    board = monday.open_board()
     without = board.texts(css(".lists .tile"))
-    _ = monday.bo.send(with_note(monday, "Meringues", "I can't come at all."))
+    _ = monday.bo.send(monday.correcting_note("Meringues", "I can't come at all."))
     expect becomes_true(5s, () => board.texts(css(".lists .tile")) != without)
     expect board.texts(css(".lists .tile"))
       == without[..3] + ["{without[3]} “I can't come at all.”"]
-    _ = monday.bo.send(with_note(monday, "Meringues", ""))
+    _ = monday.bo.send(monday.correcting_note("Meringues", ""))
     expect becomes_true(5s, () => board.texts(css(".lists .tile")) == without)
   })
 }
@@ -33,7 +32,7 @@ test "the waiting list has all of the longest note, and still fits a phone" {
   set_time_limit(2m)
   play(() => {
     (monday, note) = (usual_monday(), "W".repeat(300))
-    board = open_board(monday)
+    board = monday.open_board()
     board.resize(390, 700)
     _ = ask_for(monday.bo, monday.day, Bake { ..bread("Spelt"), note })
     expect becomes_true(5s, () => board.has_text(css(".waiting"), note))
@@ -61,18 +60,17 @@ test "whatever becomes of a request, her lists have its note for just as long as
     monday = usual_monday()
     for i, note in first { write(monday, i, note) }
     wait_until(13h)
-    board = open_board(monday)
+    board = monday.open_board()
     for event in events {
       match event {
         :write(i, note) => write(monday, i, note)
         :put_back(i) => {
-          entry = entry_for(monday, dishes[i])
+          entry = monday.entry(dishes[i])
           warned = Caution { id: entry.id, concern: :rises_again(entry.bake.needs.rise_minutes) }
           monday.baker.send(Server.yard.reopen(Seen.of(entry.version), warned: [warned]))
         }
-        :decline(i) => monday.baker.send(
-          Server.yard.decline(Seen.of(entry_for(monday, dishes[i]).version), "No")
-        )
+        :decline(i) =>
+          monday.baker.send(Server.yard.decline(Seen.of(monday.entry(dishes[i]).version), "No"))
         :too_cool => monday.baker.send(Server.readings.give(monday.day, 200))
         :too_hot => monday.baker.send(Server.readings.give(monday.day, 300))
       }
@@ -90,5 +88,5 @@ test "whatever becomes of a request, her lists have its note for just as long as
 // This is refused if it's declined, or is waiting and can't fit any more.
 fn write(monday: Bakery, i: Which, note: Which) {
   neighbor = if i % 2 == 0 { monday.ann } else { monday.bo }
-  _ = refusal(neighbor, with_note(monday, dishes[i], notes[note]))
+  _ = refusal(neighbor, monday.correcting_note(dishes[i], notes[note]))
 }

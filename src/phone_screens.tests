@@ -1,12 +1,11 @@
 // On a phone, a refusal is in view between the top and the bottom bar, and so is its field.
 import test_tabs { BrowserTab, css, open_tab, role }
 import server/scenarios { wait }
-import ./corrections { entry_for }
 import ./helpers/bakes { bread }
+import ./helpers/mondays { Bakery, usual_monday }
 import ./helpers/server_calls { ask_for }
 import ./helpers/wording { no_more_tins }
 import ./main { play }
-import ./readings { Bakery, usual_monday }
 import ./unsent { baking, dish, note, rise, tins }
 
 with scenarios, test_tabs
@@ -111,7 +110,7 @@ fn open_form(monday: Bakery, form: Form) -> (BrowserTab, Text) {
   (address, button) = match form {
     :ask => ("/", "Ask for room on Monday, Mar 1")
     :change => ("/bakes/{ask_for(monday.ann, monday.day, bread("Spelt"))}", "Save changes")
-    :correct => ("/bakes/{entry_for(monday, "Rye").id}", "Save changes")
+    :correct => ("/bakes/{monday.entry("Rye").id}", "Save changes")
     :rename => ("/account", "Save name")
     :change_password => ("/account", "Change password")
     :sign_in => ("/sign-in", "Sign in")

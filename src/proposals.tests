@@ -2,17 +2,15 @@
 import calls { ExportCall }
 import tasks
 import server/scenarios { anonymous, checkpoint }
-import ../share/bake { Bake }
 import ../share/plan { needs }
-import ./corrections { with_note }
 import ./helpers/accounts { id_of, invited }
+import ./helpers/bakes { bake_of }
 import ./helpers/dates { wait_until }
 import ./helpers/inboxes { mail_counts, newest_mail }
+import ./helpers/mondays { Bakery, empty_monday, three_in_a_row, usual_monday }
 import ./helpers/server_calls { ask_for, changing, placing, refusal, setup, taking_back }
-import ./helpers/wording { time_of_day }
 import ./main { play }
 import ./people
-import ./readings { Bakery, empty_monday, usual_monday }
 
 with scenarios
 
@@ -22,33 +20,12 @@ fn confirming(monday: Bakery) -> ExportCall<()> {
   Server.proposals.confirm(monday.day, Seen.of(proposed(monday)))
 }
 
-fn clock(monday: Bakery, minute: Int) -> Text {
-  time_of_day(monday.board().day.opening.plus(minute).seconds() % 86_400 / 60)
-}
-
 // The moves that are proposed, and then the bakes that would stay at risk.
 fn summary(monday: Bakery) -> List<Text> {
   dishes = Map.of(monday.board().entries, it => (copy it.id, Text(it.bake.dish)))
   proposal = proposed(monday)
-  moves: List<Text> = proposal.moves.map(it => "{dishes[it.version.id]} {clock(monday, it.to)}")
+  moves: List<Text> = proposal.moves.map(it => "{dishes[it.version.id]} {monday.clock(it.to)}")
   moves + proposal.staying.map(it => copy dishes[it.id])
-}
-
-// The placed bakes' times, in the order that they were asked for.
-pub fn slots_of(monday: Bakery) -> List<Text> {
-  monday.board().entries
-    .filter_map(it => if it.status is :placed(start) { clock(monday, start) } else { none })
-}
-
-// Each takes the whole hearth, and a reading of 178 at 3 PM leaves all three too cool.
-pub fn three_in_a_row() -> Bakery {
-  monday = empty_monday()
-  for (dish, coolest, minute) in [("Pie", 160, 165), ("Tart", 150, 195), ("Flan", 140, 225)] {
-    monday.place(monday.ann, dish, needs(12, coolest, 200, 30), minute)
-  }
-
-  monday.read_at(15h, 178)
-  monday
 }
 
 const as_placed: List<Text> = ["3:45 PM", "4:15 PM", "4:45 PM"]
@@ -60,7 +37,7 @@ test "a replan moves the stew and the meringues, which stay there when the readi
     monday.read_at(15h, 170)
     since = checkpoint()
     expect summary(monday) == ["Stew 4:30 PM", "Meringues 6:15 PM"]
-    expect slots_of(monday) == ["1:30 PM", "2:15 PM", "5:00 PM", "7:00 PM"]
+    expect monday.slots() == ["1:30 PM", "2:15 PM", "5:00 PM", "7:00 PM"]
     monday.baker.send(confirming(monday))
     expect summary(monday) == []
     for (name, own, other) in [("ann", "4:30", "6:15"), ("bo", "6:15", "4:30")] {
@@ -72,7 +49,7 @@ test "a replan moves the stew and the meringues, which stay there when the readi
 
     wait_until(15h + 5m)
     monday.baker.send(taking_back(monday.baker, monday.day))
-    expect slots_of(monday) == ["1:30 PM", "2:15 PM", "4:30 PM", "6:15 PM"]
+    expect monday.slots() == ["1:30 PM", "2:15 PM", "4:30 PM", "6:15 PM"]
     board = monday.board()
     expect board.day.oven.heat_at(120) == 196
     meringues = Stay { id: "", needs: board.entries[3].bake.needs, start: 315 }
@@ -89,7 +66,7 @@ test "a proposal saves all of its moves while it still holds, and otherwise none
     wait_until(if is_late { 15h + 6m } else { 15h + 5m + 50s })
     expect refusal(monday.baker, call)
       == if is_late { "The proposal has changed, so nothing was saved." } else { "" }
-    expect slots_of(monday) == if is_late { as_placed } else { as_replanned }
+    expect monday.slots() == if is_late { as_placed } else { as_replanned }
     expect summary(monday) == if is_late { ["Pie", "Tart", "Flan"] } else { [] }
     expect mail_counts(since) == if is_late { [0, 0] } else { [3, 0] }
   })
@@ -98,29 +75,29 @@ test "a proposal saves all of its moves while it still holds, and otherwise none
 test "a correction makes a proposal out of date if it names that bake, as moving or as staying" {
   play(() => {
     monday = usual_monday()
-    monday.place(monday.bo, "Beans", needs(1, 50, 350, 30), 180)
+    monday.place(monday.bo, bake_of("Beans", needs(1, 50, 350, 30)), 180)
     monday.read_at(14h, 255)
     expected: List<Text> = ["Buns 3:15 PM", "Stew 5:15 PM", "Rye", "Meringues"]
     expect summary(monday) == expected
 
     (call, dish) = (confirming(monday), each("Buns", "Meringues", "Beans"))
-    _ = monday.bo.send(with_note(monday, dish, "I can't come before five."))
+    _ = monday.bo.send(monday.correcting_note(dish, "I can't come before five."))
     expect summary(monday) == expected
     expect refusal(monday.baker, call)
       == if dish == "Beans" { "" } else { "The proposal has changed, so nothing was saved." }
-    expect slots_of(monday)[1] == if dish == "Beans" { "3:15 PM" } else { "2:15 PM" }
+    expect monday.slots()[1] == if dish == "Beans" { "3:15 PM" } else { "2:15 PM" }
   })
 }
 
 test "a bake that has no lit start moves once another has made room" {
   play(() => {
     monday = empty_monday()
-    monday.place(monday.ann, "Pie", needs(12, 180, 200, 30), 120)
-    monday.place(monday.bo, "Tart", needs(12, 150, 185, 60), 150)
+    monday.place(monday.ann, bake_of("Pie", needs(12, 180, 200, 30)), 120)
+    monday.place(monday.bo, bake_of("Tart", needs(12, 150, 185, 60)), 150)
     monday.read_at(14h, 245)
     expect summary(monday) == ["Tart 4:00 PM", "Pie 3:30 PM"]
     monday.baker.send(confirming(monday))
-    expect slots_of(monday) == ["3:30 PM", "4:00 PM"]
+    expect monday.slots() == ["3:30 PM", "4:00 PM"]
   })
 }
 
@@ -128,9 +105,9 @@ test "of two with the same slot, the first asked moves first, and a safe bake is
   play(() => {
     monday = empty_monday()
     (first, second) = each((copy monday.ann, copy monday.bo), (copy monday.bo, copy monday.ann))
-    monday.place(first, "First", needs(6, 180, 200, 15), 120)
-    monday.place(second, "Second", needs(6, 180, 200, 15), 120)
-    monday.place(first, "Safe", needs(6, 50, 350, 15), 150)
+    monday.place(first, bake_of("First", needs(6, 180, 200, 15)), 120)
+    monday.place(second, bake_of("Second", needs(6, 180, 200, 15)), 120)
+    monday.place(first, bake_of("Safe", needs(6, 50, 350, 15)), 150)
     monday.read_at(14h, 245)
     expect summary(monday) == ["First 3:30 PM", "Second 3:45 PM"]
   })
@@ -139,7 +116,7 @@ test "of two with the same slot, the first asked moves first, and a safe bake is
 test "a bake whose time has come stays at risk, and so does a disabled neighbor's" {
   play(() => {
     monday = empty_monday()
-    monday.place(monday.bo, "Pie", needs(2, 150, 200, 30), 120)
+    monday.place(monday.bo, bake_of("Pie", needs(2, 150, 200, 30)), 120)
     monday.read_at(14h + 59m, 230)
     expect summary(monday) == ["Pie 4:00 PM"]
     wait_until(15h)
@@ -168,7 +145,7 @@ test "a proposal that's been tampered with saves nothing, and only a baker gets 
     expect refusal(monday.ann, confirming(monday)) == "You don't have permission to do that."
     expect anonymous().send(asking) fails e and e.kind is :signed_out
     expect anonymous().send(confirming(monday)) fails e and e.kind is :signed_out
-    expect slots_of(monday) == as_placed
+    expect monday.slots() == as_placed
   })
 }
 
@@ -176,7 +153,7 @@ test "if one baker confirms just as another takes a slot that it needs, only one
   play(() => {
     monday = three_in_a_row()
     partner = invited("partner", :baker).0
-    scones = Bake { dish: "Scones", needs: needs(1, 50, 350, 10), note: "" }
+    scones = bake_of("Scones", needs(1, 50, 350, 10))
     (confirm, place) = (
       confirming(monday),
       placing(partner, monday.day, ask_for(monday.bo, monday.day, scones), 135),
@@ -192,7 +169,7 @@ test "if one baker confirms just as another takes a slot that it needs, only one
       })
 
       expect statuses.all(status => status < 500) and (statuses[0] < 300) != (statuses[1] < 300)
-      expect slots_of(monday)
+      expect monday.slots()
         == if statuses[0] < 300 { as_replanned } else { as_placed + ["3:15 PM"] }
     })
   })
@@ -204,6 +181,6 @@ test "a replan is all or nothing if the server crashes or its disk fails" {
     monday = three_in_a_row()
     (same_call, confirm) = (monday.baker.with_header("idempotency-key", "k1"), confirming(monday))
     _ = simulate(() => same_call.post_call(confirm))
-    expect slots_of(monday) == as_placed or slots_of(monday) == as_replanned
+    expect monday.slots() == as_placed or monday.slots() == as_replanned
   })
 }

@@ -2,13 +2,12 @@
 import test_tabs { BrowserTab, css, open_tab }
 import server/scenarios { becomes_true, wait }
 import ../share/plan { needs }
+import ./helpers/bakes { bake_of }
 import ./helpers/dates { wait_until }
+import ./helpers/mondays { empty_monday, usual_monday }
 import ./main { play }
-import ./readings { Bakery, empty_monday, usual_monday }
 
 with scenarios, test_tabs
-
-pub fn open_board(monday: Bakery) -> BrowserTab { monday.baker.open_tab("/oven/{monday.day}") }
 
 pub fn enter(tab: BrowserTab, heat: Str) {
   tab.type("Thermometer, in °C", heat)
@@ -30,7 +29,7 @@ test "she enters a reading, sees it marked over the original curve, and takes it
   play(() => {
     monday = usual_monday()
     wait_until(15h)
-    tab = open_board(monday)
+    tab = monday.open_board()
     original = tab.attribute(css(".plot polyline"), "points")
     enter(tab, "170")
     expect tab.texts(css(".degrees")) == corrected and tab.value("Thermometer, in °C") == ""
@@ -67,7 +66,7 @@ test "the curve steps at a reading, and the chart makes room for a hot one" {
 
     // The plot runs from 400 °C down to 30. It's 115 at 7:00, 108 at 7:29, 302 at 8:30, and 282
     // at 9.
-    points = open_board(monday).attribute(css(".plot polyline:not(.original)"), "points") else ""
+    points = monday.open_board().attribute(css(".plot polyline:not(.original)"), "points") else ""
     expect points.ends_with(" 75.00,77.03 81.04,78.92 81.25,13.51 93.75,26.49 100.00,31.89")
   })
 }
@@ -76,7 +75,7 @@ test "the thermometer is there from opening until closing, and says what's wrong
   play(() => {
     monday = empty_monday()
     wait_until(12h + 59m + 50s)
-    tab = open_board(monday)
+    tab = monday.open_board()
     expect not tab.is_visible("Save reading")
     expect becomes_true(15s, () => tab.is_visible("Save reading"))
     for (typed, why) in [
@@ -91,7 +90,7 @@ test "the thermometer is there from opening until closing, and says what's wrong
     expect monday.board().day.oven.readings == []
     tab.close()
     wait_until(21h)
-    expect not open_board(monday).is_visible("Save reading")
+    expect not monday.open_board().is_visible("Save reading")
   })
 }
 
@@ -99,7 +98,7 @@ test "a reading that arrives while she's asked about another isn't taken back in
   play(() => {
     monday = empty_monday()
     monday.read_at(15h, 170)
-    tab = open_board(monday)
+    tab = monday.open_board()
     tab.click("Take back…")
     monday.read_at(15h + 1m, 180)
     wait(5s)
@@ -112,7 +111,7 @@ test "another baker's reading doesn't stop her from calling the day off" {
   play(() => {
     monday = empty_monday()
     wait_until(15h)
-    tab = open_board(monday)
+    tab = monday.open_board()
     tab.click("Call off…")
     monday.read_at(15h + 1m, 60)
     wait(5s)
@@ -133,7 +132,7 @@ test "a cool reading puts the stew and the meringues at risk, and each neighbor 
   play(() => {
     monday = usual_monday()
     monday.read_at(15h, 170)
-    tab = open_board(monday)
+    tab = monday.open_board()
     expect at_risk(tab) == ["Stew: Too cool, at 95 °C", "Meringues: Too cool, at 84 °C"]
     expect tab.texts(css(".lists h2")) == ["At risk 2", "Waiting 0", "Placed 2"]
     expect tab.texts(css(".placed strong")) == ["Rye", "Buns"]
@@ -158,7 +157,7 @@ test "a hot reading puts all four at risk, and the rye only until the oven has c
   play(() => {
     monday = usual_monday()
     for heat in [155, 255] { monday.read_at(14h, heat) }
-    tab = open_board(monday)
+    tab = monday.open_board()
     expect tab.count(css(".reading")) == 1
     expect at_risk(tab) == [
       "Rye: Too hot, at 255 °C",
@@ -180,7 +179,7 @@ test "a bake at risk lights up by the corrected curve, and is moved or put back 
   play(() => {
     monday = usual_monday()
     monday.read_at(15h, 170)
-    tab = open_board(monday)
+    tab = monday.open_board()
     tab.click(css(".lists strong", text: "Stew"))
     expect tab.texts(css(".decision .risk")) == ["Too cool, at 95 °C."]
     expect tab.texts(css(".times strong"))
@@ -198,8 +197,8 @@ test "a bake at risk lights up by the corrected curve, and is moved or put back 
 test "a bake at risk that has no lit start says why" {
   play(() => {
     monday = empty_monday()
-    monday.place(monday.ann, "Pie", needs(12, 180, 200, 30), 120)
-    monday.place(monday.bo, "Tart", needs(12, 150, 185, 60), 150)
+    monday.place(monday.ann, bake_of("Pie", needs(12, 180, 200, 30)), 120)
+    monday.place(monday.bo, bake_of("Tart", needs(12, 150, 185, 60)), 150)
     (heat, why) = each(
       (245, "The hearth is full while the heat suits it."),
       (150, "The oven won't stay in its heat for long enough."),
@@ -208,7 +207,7 @@ test "a bake at risk that has no lit start says why" {
 
     monday.read_at(14h, heat)
     wait_until(14h + 6m)
-    tab = open_board(monday)
+    tab = monday.open_board()
     tab.click(css(".at-risk strong", text: "Pie"))
     expect tab.texts(css(".decision .alert")) == [why]
   })

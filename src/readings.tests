@@ -1,49 +1,18 @@
 // Giving readings and taking them back.
 import tasks
-import server/scenarios { TestClient, anonymous, checkpoint, kill, start }
-import ../share/bake { Bake }
-import ../share/plan { Needs, needs }
+import server/scenarios { anonymous, checkpoint, kill, start }
+import ../share/plan { needs }
 import ./days { Setup }
-import ./helpers/accounts { invited, joined, signed_in }
+import ./helpers/accounts { invited }
+import ./helpers/bakes { bake_of }
 import ./helpers/dates { wait_until }
 import ./helpers/inboxes { mail_counts }
-import ./helpers/server_calls {
-  add_day, ask_for, calling_off, changing, placing, refusal, setup, taking_back,
-}
+import ./helpers/mondays { Bakery, empty_monday, usual_monday }
+import ./helpers/server_calls { calling_off, changing, refusal, setup, taking_back }
 import ./main { play }
 import ./requests
-import ./yard { Board }
 
 with scenarios
-
-// A day that opens at 1 PM and 260 °C, for 8 hours.
-pub data Bakery { baker: TestClient, ann: TestClient, bo: TestClient, day: Text }
-
-pub fn empty_monday() -> Bakery {
-  baker = signed_in("baker")
-  Bakery { baker, ann: joined("ann"), bo: joined("bo"), day: add_day(baker) }
-}
-
-pub fn usual_monday() -> Bakery {
-  monday = empty_monday()
-  monday.place(monday.ann, "Rye", needs(8, 200, 250, 45, rise: 120), 30)
-  monday.place(monday.bo, "Buns", needs(3, 180, 220, 20, rise: 60), 75)
-  monday.place(monday.ann, "Stew", needs(2, 100, 165, 150), 240)
-  monday.place(monday.bo, "Meringues", needs(4, 90, 120, 90), 360)
-  monday
-}
-
-pub fn Bakery.place(self, neighbor: TestClient, dish: Str, wanted: Needs, minute: Int) {
-  id = ask_for(neighbor, @day, Bake { dish, needs: wanted, note: "" })
-  @baker.send(placing(@baker, @day, id, minute))
-}
-
-pub fn Bakery.board(self) -> Board { @baker.send(Server.yard.board(@day)) }
-
-pub fn Bakery.read_at(self, time_of_day: Duration, heat: Int) {
-  wait_until(time_of_day)
-  @baker.send(Server.readings.give(@day, heat))
-}
 
 fn Bakery.readings(self) -> List<(Int, Int)> {
   @board().day.oven.readings.map(it => (Int(it.minute), Int(it.heat)))
@@ -63,11 +32,7 @@ test "a reading corrects the curve for everyone, changes no request and sends no
     oven = anonymous().send(Server.days.upcoming())[0].oven
     expect [60, 120, 180, 480].map(it => oven.heat_at(it)) == [225, 170, 148, 79]
     expect monday.board().entries == entries
-    asking = Server.requests.ask(monday.day, Bake {
-      dish: "Scones",
-      needs: needs(1, 175, 200, 20),
-      note: "",
-    })
+    asking = Server.requests.ask(monday.day, bake_of("Scones", needs(1, 175, 200, 20)))
 
     expect refusal(monday.ann, asking).starts_with("The oven won't stay in that heat")
 
@@ -162,7 +127,7 @@ test "a bake that lost its heat when a reading was taken back stops a shift, but
   play(() => {
     monday = empty_monday()
     monday.read_at(15h, 170)
-    monday.place(monday.bo, "Meringues", needs(4, 90, 120, 90), 315)
+    monday.place(monday.bo, bake_of("Meringues", needs(4, 90, 120, 90)), 315)
     monday.baker.send(taking_back(monday.baker, monday.day))
     expect refusal(monday.baker, changing(monday.baker, monday.day, setup(hours: 9))) == ""
     expect refusal(monday.baker, changing(monday.baker, monday.day, setup("13:15")))

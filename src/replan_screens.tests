@@ -2,14 +2,13 @@
 import test_tabs { BrowserTab, css }
 import server/scenarios { becomes_true, checkpoint, wait }
 import ../share/plan { needs }
-import ./corrections { entry_for, with_note, with_tins }
+import ./helpers/bakes { bake_of }
 import ./helpers/dates { wait_until }
 import ./helpers/inboxes { mail_counts, newest_mail }
+import ./helpers/mondays { empty_monday, three_in_a_row, usual_monday }
 import ./helpers/server_calls { taking_back }
 import ./main { play }
-import ./proposals { slots_of, three_in_a_row }
-import ./reading_screens { at_risk, enter, open_board, take_back }
-import ./readings { empty_monday, usual_monday }
+import ./reading_screens { at_risk, enter, take_back }
 
 with scenarios, test_tabs
 
@@ -21,7 +20,7 @@ test "she reads the oven, sees the moves, and nothing is saved until she confirm
   play(() => {
     monday = usual_monday()
     wait_until(15h)
-    tab = open_board(monday)
+    tab = monday.open_board()
     expect not tab.is_visible("Replan")
     enter(tab, "170")
     tab.click("Replan")
@@ -33,13 +32,13 @@ test "she reads the oven, sees the moves, and nothing is saved until she confirm
     ]
     expect staying(tab) == [] and tab.count(css("dialog .caution")) == 0
     tab.click("Not now")
-    expect at_risk(tab).size == 2 and slots_of(monday)[2..] == ["5:00 PM", "7:00 PM"]
+    expect at_risk(tab).size == 2 and monday.slots()[2..] == ["5:00 PM", "7:00 PM"]
 
     tab.click("Replan")
     tab.set_network(:lost_reply(1))
     tab.click("Confirm 2 moves")
     expect becomes_true(45s, () => tab.is_visible("Moved 2 bakes."))
-    expect at_risk(tab) == [] and slots_of(monday)[2..] == ["4:30 PM", "6:15 PM"]
+    expect at_risk(tab) == [] and monday.slots()[2..] == ["4:30 PM", "6:15 PM"]
 
     wait_until(15h + 5m)
     take_back(tab)
@@ -53,10 +52,10 @@ test "each move has its neighbor's note, and a correction stops an open proposal
   play(() => {
     monday = usual_monday()
     monday.read_at(15h, 170)
-    tab = open_board(monday)
-    _ = monday.ann.send(with_note(monday, "Stew", "I can't come before five."))
+    tab = monday.open_board()
+    _ = monday.ann.send(monday.correcting_note("Stew", "I can't come before five."))
     wait(5s)
-    expect slots_of(monday)[2] == "5:00 PM" and at_risk(tab)[0] == "Stew: Too cool, at 95 °C"
+    expect monday.slots()[2] == "5:00 PM" and at_risk(tab)[0] == "Stew: Too cool, at 95 °C"
     tab.click("Replan")
     proposed: List<Text> = [
       "Stew for ann",
@@ -67,14 +66,14 @@ test "each move has its neighbor's note, and a correction stops an open proposal
     ]
     expect moves(tab) == proposed
 
-    _ = monday.bo.send(with_tins(monday, "Meringues", 3))
+    _ = monday.bo.send(monday.correcting_tins("Meringues", 3))
     wait(5s)
     tab.click("Confirm 2 moves")
     expect tab.is_visible("Things have changed, so nothing was saved. This is the new proposal.")
-    expect moves(tab) == proposed and slots_of(monday)[2..] == ["5:00 PM", "7:00 PM"]
+    expect moves(tab) == proposed and monday.slots()[2..] == ["5:00 PM", "7:00 PM"]
     tab.click("Confirm 2 moves")
-    expect slots_of(monday)[2..] == ["4:30 PM", "6:15 PM"]
-    expect entry_for(monday, "Meringues").bake.needs.tins == 3
+    expect monday.slots()[2..] == ["4:30 PM", "6:15 PM"]
+    expect monday.entry("Meringues").bake.needs.tins == 3
   })
 }
 
@@ -82,7 +81,7 @@ test "she's warned of a longer rise, and told which bakes would stay at risk" {
   play(() => {
     monday = usual_monday()
     monday.read_at(14h, 255)
-    (tab, since) = (open_board(monday), checkpoint())
+    (tab, since) = (monday.open_board(), checkpoint())
     tab.click("Replan")
     expect moves(tab) == [
       "Buns for bo",
@@ -112,14 +111,14 @@ test "she's warned of a longer rise, and told which bakes would stay at risk" {
 test "if she confirms too late, nothing is saved and she sees that none can be moved" {
   play(() => {
     monday = three_in_a_row()
-    (tab, since) = (open_board(monday), checkpoint())
+    (tab, since) = (monday.open_board(), checkpoint())
     tab.click("Replan")
     wait_until(15h + 6m + 5s)
     tab.click("Confirm 3 moves")
     expect tab.is_visible("Things have changed, so nothing was saved. This is the new proposal.")
     expect tab.is_visible("No bake that's at risk can be moved now.")
     expect moves(tab) == [] and staying(tab) == ["Pie", "Tart", "Flan"]
-    expect slots_of(monday) == ["3:45 PM", "4:15 PM", "4:45 PM"] and mail_counts(since) == [0, 0]
+    expect monday.slots() == ["3:45 PM", "4:15 PM", "4:45 PM"] and mail_counts(since) == [0, 0]
     tab.click("Close")
     tab.click("Replan")
     expect tab.count(css(".replaced")) == 0
@@ -130,29 +129,29 @@ test "a warning that falls due while she reads a proposal stops it once" {
   play(() => {
     monday = usual_monday()
     monday.read_at(13h + 15m, 280)
-    tab = open_board(monday)
+    tab = monday.open_board()
     tab.click("Replan")
     first = moves(tab)
     expect first.has("Buns for bo") and not tab.has_text(css("dialog"), "Buns would rise")
     wait_until(13h + 16m)
     tab.click(css("dialog .primary"))
-    expect slots_of(monday)[1] == "2:15 PM"
+    expect monday.slots()[1] == "2:15 PM"
     expect moves(tab) == first and tab.has_text(css("dialog"), "Buns would rise")
     tab.click(css("dialog .primary"))
-    expect slots_of(monday)[1] == "3:00 PM"
+    expect monday.slots()[1] == "3:00 PM"
   })
 }
 
 test "if the reading is taken back while she reads a proposal, she's told that all is well" {
   play(() => {
     monday = three_in_a_row()
-    tab = open_board(monday)
+    tab = monday.open_board()
     tab.click("Replan")
     monday.baker.send(taking_back(monday.baker, monday.day))
     wait(5s)
     tab.click("Confirm 3 moves")
     expect tab.is_visible("Nothing is at risk now.")
-    expect slots_of(monday) == ["3:45 PM", "4:15 PM", "4:45 PM"]
+    expect monday.slots() == ["3:45 PM", "4:15 PM", "4:45 PM"]
   })
 }
 
@@ -160,11 +159,11 @@ test "on a phone, the thermometer and a proposal fit, and their buttons suit a t
   set_time_limit(2m)
   play(() => {
     monday = empty_monday()
-    monday.place(monday.bo, "W".repeat(60), needs(3, 180, 220, 20, rise: 60), 75)
-    monday.place(monday.bo, "M".repeat(60), needs(4, 90, 120, 90), 360)
-    _ = monday.bo.send(with_note(monday, "W".repeat(60), "W".repeat(300)))
+    monday.place(monday.bo, bake_of("W".repeat(60), needs(3, 180, 220, 20, rise: 60)), 75)
+    monday.place(monday.bo, bake_of("M".repeat(60), needs(4, 90, 120, 90)), 360)
+    _ = monday.bo.send(monday.correcting_note("W".repeat(60), "W".repeat(300)))
     monday.read_at(14h, 255)
-    tab = open_board(monday)
+    tab = monday.open_board()
     tab.resize(360, 740)
     expect not tab.overflows_horizontally(css("html"))
     expect_thumb_sized(tab, ["Thermometer, in °C", "Save reading", "Take back…", "Replan"])
@@ -179,7 +178,7 @@ test "the heading's heat stays on one line, and the bakes that stay are set apar
   play(() => {
     monday = usual_monday()
     monday.read_at(14h, 255)
-    tab = open_board(monday)
+    tab = monday.open_board()
     for width in 320..=430 by 10 {
       tab.resize(width, 740)
       expect tab.bounding_box(css(".heat-now")).height < 30.0

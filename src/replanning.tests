@@ -3,11 +3,11 @@ import test_tabs { css }
 import time
 import server/scenarios { anonymous, wait }
 import ../share/bake { Status }
-import ./baker_screens { busy_monday }
 import ./days
 import ./helpers/accounts { invited, joined, signed_in }
 import ./helpers/bakes { bread }
 import ./helpers/dates { march }
+import ./helpers/mondays { Bakery, busy_monday }
 import ./helpers/server_calls {
   add_day, ask_for, calling_off, changing, my, placing, refusal, setup,
 }
@@ -19,8 +19,8 @@ with scenarios
 
 test "when the baker runs late, every bake moves with the heat" with test_tabs {
   play(() => {
-    baker = signed_in("baker")
-    tab = baker.open_tab("/oven/{busy_monday(baker)}")
+    monday = busy_monday()
+    tab = monday.open_board()
     tab.click("Change the day")
     tab.type("Your loaves are out at", "13:20")
     tab.type("A note for everyone", "The fire was slow.")
@@ -28,7 +28,7 @@ test "when the baker runs late, every bake moves with the heat" with test_tabs {
     expect tab.texts(css(".placed .when"))
       == ["1:50 PM to 2:35 PM", "2:35 PM to 2:55 PM", "5:20 PM to 7:50 PM"]
 
-    bo = signed_in("Bo").open_tab("/bakes")
+    bo = monday.bo.open_tab("/bakes")
     expect bo.texts(css(".steps strong")) == ["1:35 PM", "2:25 PM", "2:35 PM", "2:55 PM"]
     expect bo.has_text(css("main"), "The fire was slow.")
   })
@@ -36,8 +36,7 @@ test "when the baker runs late, every bake moves with the heat" with test_tabs {
 
 test "a change that would spoil a placed bake is refused, and names it" {
   play(() => {
-    baker = signed_in("baker")
-    monday = busy_monday(baker)
+    Bakery { baker, day: monday, .. } = busy_monday()
     _ = baker.send(Server.days.add("UTC", march(1), setup("21:30", hours: 2)))
     for (change, why) in [
       (setup(start_heat: 230), "Rye would no longer fit. The oven would fall to 193 °C"),
@@ -67,8 +66,7 @@ test "a change keeps the bakery's date and clock, and stops a placing from befor
 
 test "calling a day off declines all but the bakes that are out, and closes it" with test_tabs {
   play(() => {
-    baker = signed_in("baker")
-    monday = busy_monday(baker)
+    Bakery { baker, ann, day: monday, .. } = busy_monday()
     wait(5h + 20m)
     tab = baker.open_tab("/oven/{monday}")
     tab.click("Call off…")
@@ -79,7 +77,6 @@ test "calling a day off declines all but the bakes that are out, and closes it" 
     expect tab.texts(css(".closed small"))
       == ["6", "Declined", "Declined", "Declined", "Declined", "Declined", "Withdrawn"]
 
-    ann = signed_in("Ann")
     expect anonymous().send(Server.days.upcoming()).is_empty()
     expect refusal(ann, Server.requests.ask(monday, bread()))
       == "That oven day has been called off."

@@ -1,7 +1,7 @@
 import server/scenarios { anonymous, wait }
 import ../share/plan { needs }
 import ./helpers/accounts { joined, signed_in }
-import ./helpers/bakes { bread }
+import ./helpers/bakes { bake_of, bread }
 import ./helpers/server_calls { add_day, ask_for, my, refusal, withdraw_now }
 import ./main { play }
 
@@ -27,7 +27,7 @@ test "a neighbor asks, changes their mind, and withdraws" {
 test "a request that the heat could never suit is refused, whether it's new or changed" {
   play(() => {
     (ann, monday) = (joined("ann"), add_day(signed_in("baker")))
-    pizza = Bake { dish: "Pizza", needs: needs(1, 300, 350, 5), note: "" }
+    pizza = bake_of("Pizza", needs(1, 300, 350, 5))
     expect refusal(ann, Server.requests.ask(monday, pizza))
       .starts_with("The oven won't stay in that heat")
     changing = Server.requests.change(ask_for(ann, monday, bread()), Edit.of(bread(), pizza))

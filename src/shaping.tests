@@ -1,38 +1,24 @@
 // A dough that has been shaped, and is then moved.
 import test_tabs { css }
-import server/scenarios { Checkpoint, TestClient, checkpoint, kill, start }
-import ../share/bake { Bake }
+import server/scenarios { Checkpoint, checkpoint, kill, start }
 import ../share/cautions { Caution }
-import ../share/plan { needs }
-import ./days
-import ./helpers/accounts { joined, signed_in }
-import ./helpers/dates { march, wait_until }
+import ./helpers/dates { wait_until }
 import ./helpers/inboxes { newest_mail }
-import ./helpers/server_calls { ask_for, changing, my, placing, refusal, seen, setup }
+import ./helpers/mondays { Bakery, buns_at_one }
+import ./helpers/server_calls { changing, placing, refusal, seen, setup }
 import ./main { play }
 import ./yard
 
 with scenarios, test_tabs
 
-pub data Monday { baker: TestClient, ann: TestClient, day: Text, buns: Text }
-
-// The oven opens at 1 PM, and Ann's buns, with an hour's rise, are placed for then.
-pub fn buns_at_one() -> Monday {
-  (baker, ann) = (signed_in("baker"), joined("ann"))
-  day = baker.send(Server.days.add("UTC", march(1), setup(hours: 6)))
-  buns = ask_for(ann, day, Bake { dish: "Buns", needs: needs(3, 150, 260, 20, rise: 60), note: "" })
-  baker.send(placing(baker, day, buns, 0))
-  Monday { baker, ann, day, buns }
-}
-
-fn Monday.move_to(self, time_of_day: Duration) -> Text {
-  opening = @baker.send(Server.yard.board(@day)).day.opening
+fn Bakery.move_to(self, time_of_day: Duration) -> Text {
+  opening = @board().day.opening
   minute = opening.minute_of(opening.at.round_down(24h) + time_of_day)
-  refusal(@baker, placing(@baker, @day, @buns, minute))
+  refusal(@baker, placing(@baker, @day, @entry("Buns").id, minute))
 }
 
 // The times on Ann's page, how many of them are done, and what it says about the rise.
-fn Monday.page(self) -> (List<Text>, Int, List<Text>) {
+fn Bakery.page(self) -> (List<Text>, Int, List<Text>) {
   tab = @ann.open_tab("/bakes")
   shown =
     (tab.texts(css(".steps strong")), tab.count(css(".steps .done")), tab.texts(css(".longer")))
@@ -70,8 +56,8 @@ test "a shaped dough that's moved later stays shaped, and its neighbor is told t
 }
 
 // Returns the first time that's lit for the buns on the baker's screen.
-fn Monday.first_lit(self) -> Text {
-  tab = @baker.open_tab("/oven/{@day}")
+fn Bakery.first_lit(self) -> Text {
+  tab = @open_board()
   tab.click(css(".lists strong", text: "Buns"))
   first = copy tab.texts(css(".times strong"))[0]
   tab.close()
@@ -98,7 +84,7 @@ test "a minute later that slot is dark, and the next one leaves the dough rising
     expect monday.first_lit() == "1:15 PM"
     expect monday.move_to(13h)
       == "That's too soon for them to have it ready. Buns keeps its old slot."
-    expect my(monday.ann, monday.buns).status == :placed(180)
+    expect monday.entry("Buns").status == :placed(180)
     expect monday.move_to(13h + 15m) == ""
     expect monday.page().2 == ["It will rise 15 minutes longer than you asked, so keep it cool."]
   })
@@ -119,7 +105,8 @@ test "a dough isn't shaped until its minute for that is over" {
 test "a dough stays shaped through a shift of the day, and is forgotten with its slot" {
   play(() => {
     monday = buns_at_one()
-    Monday { baker, day, buns, .. } = monday
+    Bakery { baker, day, .. } = monday
+    buns = monday.entry("Buns").id
     wait_until(12h + 30m)
     _ = baker.send(changing(baker, day, setup("14:00", hours: 6)))
     expect monday.page()
@@ -145,7 +132,7 @@ test "a dough stays shaped through a shift of the day, and is forgotten with its
 
 test "the day can shift earlier again, but only if a shaped dough keeps its whole rise" {
   play(() => {
-    Monday { baker, day, .. } = buns_at_one()
+    Bakery { baker, day, .. } = buns_at_one()
     wait_until(12h + 30m)
     expect refusal(baker, changing(baker, day, setup("14:00"))) == ""
     expect refusal(baker, changing(baker, day, setup("12:59")))

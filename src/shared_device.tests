@@ -2,12 +2,11 @@
 import test_tabs { BrowserTab, open_tab }
 import server/scenarios { wait }
 import ./account
-import ./corrections { correcting, with_note }
 import ./helpers/accounts { sign_in_by_form, signed_in }
 import ./helpers/dates { wait_until }
+import ./helpers/mondays { Bakery, usual_monday }
 import ./helpers/server_calls { add_day, calling_off }
 import ./main { play }
-import ./readings { Bakery, usual_monday }
 import ./unsent { dish, note, tins }
 
 with scenarios, test_tabs
@@ -37,7 +36,7 @@ fn has_usual_form(tab: BrowserTab) -> Bool {
 
 // Bo presses "Ask again" at 10 PM, when there's no form to fill in.
 fn ask_again_with_no_day(monday: Bakery) -> BrowserTab {
-  _ = monday.bo.send(with_note(monday, "Buns", key_note))
+  _ = monday.bo.send(monday.correcting_note("Buns", key_note))
   wait_until(22h)
   tab = open_tab("/bakes")
   sign_in(tab, "bo")
@@ -163,7 +162,7 @@ fn Device.leave_secret(edit self, source: Source, before: Detour) {
       for field in [dish, note] { @tab.type(field, "Secret") }
     }
     :ask_again => {
-      _ = @monday.bo.send(correcting(@monday, "Buns", bake => {
+      _ = @monday.bo.send(@monday.correcting("Buns", bake => {
         (bake.dish, bake.note) = ("Secret", "Secret")
       }))
 
