@@ -10,6 +10,7 @@ import ./helpers/accounts { joined, signed_in }
 import ./helpers/bakes { bake_of, bread }
 import ./helpers/dates { march }
 import ./helpers/mondays { busy_monday, empty_monday }
+import ./helpers/screens { pick }
 import ./helpers/server_calls { add_day, ask_for, changing, my, placing, seen, setup, withdraw_now }
 import ./main { play }
 import ./people
@@ -107,8 +108,6 @@ test "the board follows the afternoon, and says what comes out and goes in next"
     expect tab.texts(css(".placed .tile small")) == ["Done", "Done", "Done"]
   })
 }
-
-fn pick(tab: BrowserTab, dish: Str) { tab.click(css(".lists strong", text: dish)) }
 
 test "picking a request lights up where both heat and space suit it, and she places it there" {
   play(() => {

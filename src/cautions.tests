@@ -9,19 +9,13 @@ import ./helpers/bakes { bake_of }
 import ./helpers/dates { wait_until }
 import ./helpers/inboxes { mail_counts }
 import ./helpers/mondays { Bakery, buns_at_one, usual_monday }
+import ./helpers/screens { pick }
 import ./helpers/server_calls { placing, refusal }
 import ./helpers/wording { in_words, time_of_day }
 import ./main { play }
 import ./requests
 
 with scenarios, test_tabs
-
-// The baker's screen, with that bake picked.
-fn picking(monday: Bakery, dish: Str) -> BrowserTab {
-  tab = monday.open_board()
-  tab.click(css(".lists strong", text: dish))
-  tab
-}
 
 fn on_panel(tab: BrowserTab) -> List<Text> { tab.texts(css("#confirm-time .caution strong")) }
 
@@ -36,7 +30,8 @@ test "before she moves a shaped dough later, she's told how much longer it would
   play(() => {
     monday = buns_at_one()
     wait_until(12h + 30m)
-    tab = picking(monday, "Buns")
+    tab = monday.open_board()
+    pick(tab, "Buns")
     expect on_panel(tab) == []
     tab.click("4:00 PM")
     expect on_panel(tab) == ["Buns would rise 3 hours longer than was asked."]
@@ -50,7 +45,8 @@ test "there's no warning in the minute for shaping" {
   play(() => {
     monday = buns_at_one()
     wait_until(12h + 30s)
-    tab = picking(monday, "Buns")
+    tab = monday.open_board()
+    pick(tab, "Buns")
     tab.click("4:00 PM")
     expect on_panel(tab) == []
     tab.click("Move to 4:00 PM")
@@ -76,7 +72,8 @@ test "a move that set out with no warning isn't saved if the dough is shaped bef
   play(() => {
     monday = buns_at_one()
     wait_until(12h + 59s)
-    tab = picking(monday, "Buns")
+    tab = monday.open_board()
+    pick(tab, "Buns")
     tab.click("4:00 PM")
     tab.set_network(:late_request(3s))
     tab.click("Move to 4:00 PM")
@@ -102,7 +99,8 @@ test "before she moves a bake whose time has come, she's told that it's in the o
   play(() => {
     monday = rye_at_one()
     wait_until(12h + 59m)
-    tab = picking(monday, "Rye")
+    tab = monday.open_board()
+    pick(tab, "Rye")
     tab.click("2:00 PM")
     expect on_panel(tab) == []
     (time, words) = each((13h + 10m, in_oven), (13h + 45m, "By the clock, Rye is done."))
@@ -120,7 +118,8 @@ test "she's told before she declines it or puts it back too, and may go ahead" {
   play(() => {
     monday = rye_at_one()
     wait_until(13h + 10m)
-    tab = picking(monday, "Rye")
+    tab = monday.open_board()
+    pick(tab, "Rye")
     (ask, confirm, status) = each(
       ("Decline…", "Decline it", Status.declined("Sorry")),
       ("Back to waiting", "Put it back", Status.waiting),
@@ -167,7 +166,8 @@ test "a question that was asked before the bake's time came doesn't put it back 
   play(() => {
     monday = rye_at_one()
     wait_until(12h + 59m + 50s)
-    tab = picking(monday, "Rye")
+    tab = monday.open_board()
+    pick(tab, "Rye")
     tab.click("Back to waiting")
     wait(20s)
     tab.click("Put it back")
@@ -181,7 +181,7 @@ const is_shaped =
 
 fn asking_to_put_back(monday: Bakery, dish: Str) -> BrowserTab {
   tab = monday.open_board()
-  tab.click(css(".lists strong", text: dish))
+  pick(tab, dish)
   tab.click("Back to waiting")
   tab
 }
@@ -233,7 +233,7 @@ test "a dough that's shaped while she's putting it back keeps its slot, and she'
     tab.set_network(:late_request(3s))
     tab.click("Put it back")
     has_moved_on = each(false, true)
-    if has_moved_on { tab.click(css(".lists strong", text: "Stew")) }
+    if has_moved_on { pick(tab, "Stew") }
     expect mail_counts(since) == [0, 0] and monday.entry("Rye").status == :placed(30)
     expect tab.has_text(css("body"), "There's a new warning, so nothing was saved.")
     if has_moved_on { return }
@@ -295,7 +295,8 @@ fn decide_on_screen(monday: Bakery, model: Afternoon, decision: Decision) -> Aft
           at => model.asks[i].status != :placed(at) and model.after_placing(i, at) is not none
         )
       start = try starts.get(quarters)
-      (tab, at) = (picking(monday, model.asks[i].bake.dish), time_of_day(model.opens + start))
+      (tab, at) = (monday.open_board(), time_of_day(model.opens + start))
+      pick(tab, model.asks[i].bake.dish)
       tab.click(at)
       go_ahead(monday, tab, on_panel(tab), "Move to {at}", model, try model.after_placing(i, start))
     }
@@ -314,14 +315,16 @@ fn end_on_screen(monday: Bakery, model: Afternoon, ending: Ending) -> Afternoon?
   match ending {
     :decline(i) => {
       after = try model.after_deciding(i, :declined("Sorry"))
-      tab = picking(monday, model.asks[i].bake.dish)
+      tab = monday.open_board()
+      pick(tab, model.asks[i].bake.dish)
       tab.click("Decline…")
       tab.type("Your note to ann", "Sorry")
       go_ahead(monday, tab, in_dialog(tab), "Decline it", model, after)
     }
     :put_back(i) => {
       after = try model.after_deciding(i, :waiting)
-      tab = picking(monday, model.asks[i].bake.dish)
+      tab = monday.open_board()
+      pick(tab, model.asks[i].bake.dish)
       tab.click("Back to waiting")
       said = in_question(tab, "ann").replace(" Buns is shaped", "\nBuns is shaped")
       go_ahead(monday, tab, said.lines().map(it => Text(it)), "Put it back", model, after)

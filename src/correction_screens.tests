@@ -5,16 +5,13 @@ import ./helpers/bakes { bread }
 import ./helpers/dates { wait_until }
 import ./helpers/inboxes { mail_counts }
 import ./helpers/mondays { usual_monday }
+import ./helpers/screens { baking_field, dish_field, note_field, pick, rise_field, tins_field }
 import ./helpers/server_calls { ask_for, my, placing, seen }
 import ./helpers/wording { no_more_tins }
 import ./main { play }
 import ./yard
 
 with scenarios, test_tabs
-
-const dish = "What are you bringing?"
-const tins = "How many tins?"
-const note = "Anything the baker should know?"
 
 fn times(tab: BrowserTab, bake: Str) -> List<Text> {
   tab.texts(css("[aria-label=\"{bake}\"] .steps strong"))
@@ -26,12 +23,12 @@ test "Ann corrects her rye, and the baker's open board lights up the space that 
     wait_until(10h)
     _ = ask_for(monday.bo, monday.day, bread("Spelt", tins: 6))
     (board, ann, since) = (monday.open_board(), monday.ann.open_tab("/bakes"), checkpoint())
-    board.click(css(".lists strong", text: "Spelt"))
+    pick(board, "Spelt")
     expect board.count(css(".times .tile")) == 0 and board.count(css(".lit")) == 0
 
     ann.click("Correct Rye")
-    ann.type(dish, "Seeded rye")
-    ann.type(tins, "6")
+    ann.type(dish_field, "Seeded rye")
+    ann.type(tins_field, "6")
     ann.click("Save changes")
     expect mail_counts(since) == [0, 0]
     if each(false, true) {
@@ -39,7 +36,7 @@ test "Ann corrects her rye, and the baker's open board lights up the space that 
       start([])
       ann.reload()
       board.reload()
-      board.click(css(".lists strong", text: "Spelt"))
+      pick(board, "Spelt")
     }
 
     expect times(ann, "Seeded rye") == ["11:30 AM", "1:20 PM", "1:30 PM", "2:15 PM"]
@@ -74,14 +71,15 @@ test "the form offers only what can be corrected, and explains what it refuses" 
     monday = usual_monday()
     (before, ann) = (monday.entry("Rye"), monday.ann.open_tab("/bakes"))
     ann.click("Correct Rye")
-    expect ann.texts(css("form label")) == [dish, tins, note] and not ann.is_visible("Pizza")
+    expect ann.texts(css("form label")) == [dish_field, tins_field, note_field]
+      and not ann.is_visible("Pizza")
     expect ann.is_visible("It keeps its slot, from 1:30 PM to 2:15 PM.")
     expect ann.is_disabled("One tin more")
 
     (field, typed, why) = each<(Str, Str, Str)>(
-      (tins, "0", "The hearth takes 1 to 12 tins."),
-      (tins, "9", no_more_tins),
-      (dish, " ", "Say what you're bringing, in up to 60 characters."),
+      (tins_field, "0", "The hearth takes 1 to 12 tins."),
+      (tins_field, "9", no_more_tins),
+      (dish_field, " ", "Say what you're bringing, in up to 60 characters."),
     )
 
     ann.type(field, typed)
@@ -97,7 +95,7 @@ test "a correction that was begun before a move is saved, and one before a decli
     wait_until(10h)
     (stew, ann) = (monday.entry("Stew").id, monday.ann.open_tab("/bakes"))
     ann.click("Correct Stew")
-    ann.type(tins, "1")
+    ann.type(tins_field, "1")
     if each(false, true) {
       monday.baker.send(Server.yard.decline(seen(monday.baker, monday.day, stew), "No"))
       why = "This can't be changed now. The baker has already declined that request."
@@ -118,8 +116,8 @@ test "if a request is placed while its heat or times are being changed, the rest
     monday = usual_monday()
     spelt = ask_for(monday.bo, monday.day, bread("Spelt"))
     bo = monday.bo.open_tab("/bakes/{spelt}")
-    bo.type(each("Coolest", "Minutes to bake", "Minutes to rise"), "55")
-    bo.type(tins, "3")
+    bo.type(each("Coolest", baking_field, rise_field), "55")
+    bo.type(tins_field, "3")
     monday.baker.send(placing(monday.baker, monday.day, spelt, 30))
     wait(5s)
     if each(false, true) { bo.reload() }
@@ -149,7 +147,7 @@ test "a move that the baker began before a correction is stopped once" {
   play(() => {
     monday = usual_monday()
     board = monday.open_board()
-    board.click(css(".lists strong", text: "Stew"))
+    pick(board, "Stew")
     board.click("5:30 PM")
     _ = monday.ann.send(monday.correcting_tins("Stew", 1))
     wait(5s)

@@ -10,6 +10,7 @@ import ./helpers/bakes { bake_of, bread }
 import ./helpers/dates { wait_until }
 import ./helpers/inboxes { newest_mail }
 import ./helpers/mondays { Bakery, empty_monday }
+import ./helpers/screens { pick }
 import ./helpers/server_calls { add_day, ask_for, changing, my, placing, refusal, seen, setup }
 import ./main { play }
 import ./people
@@ -82,9 +83,9 @@ test "the board marks a disabled neighbor's requests, and offers only to decline
     expect tab.texts(css(".placed .shut-out")) == ["Account disabled"]
     expect tab.count(css(".closed .shut-out")) == 1 and tab.count(css(".waiting .shut-out")) == 0
 
-    tab.click(css(".lists strong", text: "Pie"))
+    pick(tab, "Pie")
     expect tab.texts(css(".actions button")) == []
-    tab.click(css(".lists strong", text: "Rye"))
+    pick(tab, "Rye")
     expect tab.has_text(css(".decision"), "Their account is disabled")
     expect tab.count(css(".lit")) == 0 and tab.texts(css(".actions button")) == ["Decline…"]
     tab.click("Decline…")

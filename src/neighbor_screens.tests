@@ -7,6 +7,7 @@ import ./days
 import ./helpers/accounts { join_by_form, joined, signed_in }
 import ./helpers/bakes { bake_of, bread }
 import ./helpers/dates { march }
+import ./helpers/screens { baking_field, dish_field, note_field, rise_field, tins_field }
 import ./helpers/server_calls { add_day, ask_for, calling_off, my, placing, seen, setup }
 import ./main { play }
 import ./requests
@@ -19,11 +20,11 @@ test "a visitor fills in the form, joins, and finds it as they left it" {
     baker = signed_in("baker")
     (_, saturday, tab) = (add_day(baker), add_day(baker, 6), open_tab("/"))
     tab.click(css(".days strong", text: "Saturday, Mar 6"))
-    tab.type("What are you bringing?", "Gran's plum pie")
+    tab.type(dish_field, "Gran's plum pie")
     tab.click("Pie")
     tab.click("One tin more")
     tab.type("Hottest", "210")
-    tab.type("Anything the baker should know?", "It drips.")
+    tab.type(note_field, "It drips.")
     tab.click("Sign in to ask")
     join_by_form(tab, "ann")
     expect tab.has_text(css(".alert"), "Gran's plum pie is filled in below, but isn't sent yet.")
@@ -42,14 +43,14 @@ test "the form shows where the heat suits a bake" {
     expect tab.texts(css(".verdict")) == ["The heat suits it from 1:30 PM to 2:45 PM."]
     tab.click("Meringues")
     expect tab.texts(css(".verdict")) == ["The heat suits it from 6:45 PM to 8:45 PM."]
-    expect tab.value("Coolest") == "90" and tab.value("What are you bringing?") == "Meringues"
-    tab.type("Minutes to bake", "200")
+    expect tab.value("Coolest") == "90" and tab.value(dish_field) == "Meringues"
+    tab.type(baking_field, "200")
     expect tab.texts(css(".verdict")) == ["The oven won't stay in that heat for so long."]
     expect tab.count(css(".lit")) == 0
 
     // It's 09:00, and 14:00 is the last time that bread can go in.
     tab.click("Bread")
-    tab.type("Minutes to rise", "300")
+    tab.type(rise_field, "300")
     expect tab.texts(css(".verdict")) == ["The heat suits it from 2:00 PM to 2:45 PM."]
     wait(2m)
     expect tab.texts(css(".verdict")) == ["The heat will be gone before this is ready."]
@@ -74,14 +75,14 @@ test "the form keeps its day if another is added, and says so if its own is call
 test "a mistake in the form is explained, and what was typed stays" {
   play(() => {
     (_, tab) = (add_day(signed_in("baker")), joined("ann").open_tab("/"))
-    tab.type("How many tins?", "13")
+    tab.type(tins_field, "13")
     tab.click("Ask for room on Monday, Mar 1")
     expect tab.is_visible("The hearth takes 1 to 12 tins.")
-    tab.type("How many tins?", "12")
-    tab.type("Minutes to rise", "600")
+    tab.type(tins_field, "12")
+    tab.type(rise_field, "600")
     tab.click("Ask for room on Monday, Mar 1")
     expect tab.has_text(css("form"), "That day's heat will be gone before this could be ready.")
-    expect tab.value("Minutes to rise") == "600"
+    expect tab.value(rise_field) == "600"
   })
 }
 

@@ -3,10 +3,10 @@ import test_tabs { BrowserTab, css, open_tab, role }
 import server/scenarios { wait }
 import ./helpers/bakes { bread }
 import ./helpers/mondays { Bakery, usual_monday }
+import ./helpers/screens { baking_field, dish_field, note_field, rise_field, tins_field }
 import ./helpers/server_calls { ask_for }
 import ./helpers/wording { no_more_tins }
 import ./main { play }
-import ./unsent { baking, dish, note, rise, tins }
 
 with scenarios, test_tabs
 
@@ -33,7 +33,7 @@ test "all of a refused request's reason is above the bottom bar" {
   play(() => {
     tab = usual_monday().bo.open_tab("/")
     tab.resize(390, each(700, 800))
-    tab.type(rise, "600")
+    tab.type(rise_field, "600")
     tab.click("Ask for room on Monday, Mar 1")
     wait(2s)
     expect tab.texts(css(".form-error"))
@@ -50,7 +50,7 @@ test "that holds at every width that has a bottom bar, as on a phone that's held
     for width in 320..=960 by 32 {
       tab.resize(width, 390)
       if tab.bounding_box(css(".shell nav")).y < 100.0 { break }
-      tab.type(rise, "600")
+      tab.type(rise_field, "600")
       tab.press("enter")
       wait(2s)
       if not is_refusal_in_view(tab) { hidden_at.push(width) }
@@ -66,7 +66,7 @@ test "a refused correction's field and reason are below the top bar" {
     tab = usual_monday().ann.open_tab("/bakes")
     tab.resize(390, each(700, 800))
     tab.click("Correct Rye")
-    tab.type(tins, "9")
+    tab.type(tins_field, "9")
     tab.click("Save changes")
     wait(2s)
     expect tab.texts(css(".field-error")) == [no_more_tins]
@@ -91,10 +91,11 @@ const too_long = "Gran's plum pie, with a lattice. ".repeat(60)
 
 // Each of these is refused by itself: a field, and what's put in it.
 fn mistakes(form: Form) -> List<(Text, Text)> {
-  of_any_bake: List<(Text, Text)> = [(dish, " "), (tins, "13"), (note, too_long)]
+  of_any_bake: List<(Text, Text)> = [(dish_field, " "), (tins_field, "13"), (note_field, too_long)]
   match form {
-    :ask | :change => of_any_bake + [(baking, "1"), (baking, "400"), (rise, ""), (rise, "600")]
-    :correct => of_any_bake + [(tins, "9")]
+    :ask | :change => of_any_bake
+      + [(baking_field, "1"), (baking_field, "400"), (rise_field, ""), (rise_field, "600")]
+    :correct => of_any_bake + [(tins_field, "9")]
     :rename => [("Your name", too_long)]
     :change_password => [("Current password", "a-wrong-one"), ("New password", "short")]
     :sign_in | :sign_in_to_ask => [("Email", ""), ("Password", "a-wrong-one")]
@@ -147,7 +148,7 @@ test "on each of a neighbor's forms, each refusal comes wholly into view, and so
     for (field, text) in mistakes(form) {
       was = tab.value(field)
       for sending in Sending.all {
-        if field == note and sending is not :by_button { continue }
+        if field == note_field and sending is not :by_button { continue }
         tab.type(field, "")
         if text != "" { tab.paste(field, text) }
         if sending is :by_button {

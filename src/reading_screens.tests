@@ -1,23 +1,14 @@
 // What the screens show once the baker has read her thermometer.
-import test_tabs { BrowserTab, css, open_tab }
+import test_tabs { css, open_tab }
 import server/scenarios { becomes_true, wait }
 import ../share/plan { needs }
 import ./helpers/bakes { bake_of }
 import ./helpers/dates { wait_until }
 import ./helpers/mondays { empty_monday, usual_monday }
+import ./helpers/screens { at_risk, enter_reading, pick, take_back_reading }
 import ./main { play }
 
 with scenarios, test_tabs
-
-pub fn enter(tab: BrowserTab, heat: Str) {
-  tab.type("Thermometer, in °C", heat)
-  tab.click("Save reading")
-}
-
-pub fn take_back(tab: BrowserTab) {
-  tab.click("Take back…")
-  tab.click("Take it back")
-}
 
 const as_expected: List<Text> = [
   "260°", "225°", "196°", "171°", "149°", "131°", "115°", "101°", "89°",
@@ -31,7 +22,7 @@ test "she enters a reading, sees it marked over the original curve, and takes it
     wait_until(15h)
     tab = monday.open_board()
     original = tab.attribute(css(".plot polyline"), "points")
-    enter(tab, "170")
+    enter_reading(tab, "170")
     expect tab.texts(css(".degrees")) == corrected and tab.value("Thermometer, in °C") == ""
     expect tab.texts(css(".latest p")) == ["Latest: 170 °C at 3:00 PM"]
     expect tab.has_text(css(".heading"), "now about 170 °C")
@@ -42,7 +33,7 @@ test "she enters a reading, sees it marked over the original curve, and takes it
     expect tab.is_visible("By closing it should be down to 79 °C.")
     tab.click("Cancel")
 
-    take_back(tab)
+    take_back_reading(tab)
     expect tab.texts(css(".degrees")) == as_expected
     expect tab.count(css(".reading, .original, .latest")) == 0
   })
@@ -83,7 +74,7 @@ test "the thermometer is there from opening until closing, and says what's wrong
       ("351", "Enter whole degrees, from 30 to 350 °C."),
       ("170.5", "Enter a whole number."),
     ] {
-      enter(tab, typed)
+      enter_reading(tab, typed)
       expect tab.texts(css(".field-error")) == [why]
     }
 
@@ -119,13 +110,6 @@ test "another baker's reading doesn't stop her from calling the day off" {
     tab.click("Call it off")
     expect tab.is_visible("This day is called off.") and not tab.is_visible("Save reading")
   })
-}
-
-// Each bake that's listed as at risk, and what the list says of it.
-pub fn at_risk(tab: BrowserTab) -> List<Text> {
-  (dishes, risks) = (tab.texts(css(".at-risk strong")), tab.texts(css(".at-risk .risk")))
-  expect tab.count(css(".block.at-risk")) == dishes.size
-  List.filled_by(dishes.size, i => "{dishes[i]}: {risks[i]}")
 }
 
 test "a cool reading puts the stew and the meringues at risk, and each neighbor hears of their own" {
@@ -180,14 +164,14 @@ test "a bake at risk lights up by the corrected curve, and is moved or put back 
     monday = usual_monday()
     monday.read_at(15h, 170)
     tab = monday.open_board()
-    tab.click(css(".lists strong", text: "Stew"))
+    pick(tab, "Stew")
     expect tab.texts(css(".decision .risk")) == ["Too cool, at 95 °C."]
     expect tab.texts(css(".times strong"))
       == ["3:15 PM", "3:30 PM", "3:45 PM", "4:00 PM", "4:15 PM", "4:30 PM"]
     tab.click("4:00 PM")
     expect tab.texts(css(".times [aria-pressed=true] small")) == ["148° → 107°"]
     tab.click("Move to 4:00 PM")
-    tab.click(css(".lists strong", text: "Meringues"))
+    pick(tab, "Meringues")
     tab.click("Back to waiting")
     tab.click("Put it back")
     expect tab.texts(css(".lists h2")) == ["Waiting 1", "Placed 3"]

@@ -6,9 +6,9 @@ import ./helpers/bakes { bake_of }
 import ./helpers/dates { wait_until }
 import ./helpers/inboxes { mail_counts, newest_mail }
 import ./helpers/mondays { empty_monday, three_in_a_row, usual_monday }
+import ./helpers/screens { at_risk, enter_reading, take_back_reading }
 import ./helpers/server_calls { taking_back }
 import ./main { play }
-import ./reading_screens { at_risk, enter, take_back }
 
 with scenarios, test_tabs
 
@@ -22,7 +22,7 @@ test "she reads the oven, sees the moves, and nothing is saved until she confirm
     wait_until(15h)
     tab = monday.open_board()
     expect not tab.is_visible("Replan")
-    enter(tab, "170")
+    enter_reading(tab, "170")
     tab.click("Replan")
     expect moves(tab) == [
       "Stew for ann",
@@ -41,7 +41,7 @@ test "she reads the oven, sees the moves, and nothing is saved until she confirm
     expect at_risk(tab) == [] and monday.slots()[2..] == ["4:30 PM", "6:15 PM"]
 
     wait_until(15h + 5m)
-    take_back(tab)
+    take_back_reading(tab)
     expect at_risk(tab) == ["Meringues: Too hot, at 127 °C"]
     tab.click("Replan")
     expect moves(tab) == ["Meringues for bo", "Moves from 6:15 PM to 6:45 PM"]

@@ -5,6 +5,7 @@ import ../share/cautions { Caution }
 import ./helpers/dates { wait_until }
 import ./helpers/inboxes { newest_mail }
 import ./helpers/mondays { Bakery, buns_at_one }
+import ./helpers/screens { pick }
 import ./helpers/server_calls { changing, placing, refusal, seen, setup }
 import ./main { play }
 import ./yard
@@ -58,7 +59,7 @@ test "a shaped dough that's moved later stays shaped, and its neighbor is told t
 // Returns the first time that's lit for the buns on the baker's screen.
 fn Bakery.first_lit(self) -> Text {
   tab = @open_board()
-  tab.click(css(".lists strong", text: "Buns"))
+  pick(tab, "Buns")
   first = copy tab.texts(css(".times strong"))[0]
   tab.close()
   first

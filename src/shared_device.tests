@@ -5,9 +5,9 @@ import ./account
 import ./helpers/accounts { sign_in_by_form, signed_in }
 import ./helpers/dates { wait_until }
 import ./helpers/mondays { Bakery, usual_monday }
+import ./helpers/screens { dish_field, note_field, tins_field }
 import ./helpers/server_calls { add_day, calling_off }
 import ./main { play }
-import ./unsent { dish, note, tins }
 
 with scenarios, test_tabs
 
@@ -30,7 +30,7 @@ fn change_password_elsewhere(name: Str) {
 }
 
 fn has_usual_form(tab: BrowserTab) -> Bool {
-  (tab.value(dish), tab.value(tins), tab.value(note)) == ("Bread", "2", "")
+  (tab.value(dish_field), tab.value(tins_field), tab.value(note_field)) == ("Bread", "2", "")
     and not tab.screen().contains("filled in")
 }
 
@@ -68,7 +68,8 @@ test "asking again with no day open fills in that neighbor's own form once there
     tab = ask_again_with_no_day(monday)
     if each(false, true) { tab.reload() }
     add_saturday(monday)
-    expect (tab.value(dish), tab.value(tins), tab.value(note)) == ("Buns", "3", key_note)
+    expect (tab.value(dish_field), tab.value(tins_field), tab.value(note_field))
+      == ("Buns", "3", key_note)
     expect tab.is_visible("Ask for room on Saturday, Mar 6")
   })
 }
@@ -77,8 +78,8 @@ test "what a visitor entered goes with the session of the first who signs in" {
   set_time_limit(2m)
   play(() => {
     (_, tab) = (usual_monday(), open_tab("/"))
-    tab.type(dish, "Bo's buns")
-    tab.type(note, key_note)
+    tab.type(dish_field, "Bo's buns")
+    tab.type(note_field, key_note)
     sign_in(tab, "bo")
     expect tab.address() == "/bakes"
     if each(false, true) { sign_out(open_tab("/bakes")) } else { change_password_elsewhere("bo") }
@@ -105,13 +106,13 @@ test "a form that's filled in is hidden when its session ends, and is back for i
     (_, tab) = (usual_monday(), open_tab("/"))
     sign_in(tab, "bo")
     tab.click("Ask for room")
-    tab.type(note, key_note)
+    tab.type(note_field, key_note)
     tab.reload()
     change_password_elsewhere("bo")
     expect not tab.screen().contains(key_note) and tab.is_visible("Your session has ended.")
     (name, text) = each(("bo", key_note), ("ann", ""))
     sign_in(tab, name)
-    expect tab.value(note) == text
+    expect tab.value(note_field) == text
   })
 }
 
@@ -155,11 +156,11 @@ fn Device.leave_secret(edit self, source: Source, before: Detour) {
   match source {
     :visitors_form | :own_form => {
       @tab.click("Ask for room")
-      for field in [dish, note] { @tab.type(field, "Secret") }
+      for field in [dish_field, note_field] { @tab.type(field, "Secret") }
     }
     :correction => {
       @tab.click("Correct Buns")
-      for field in [dish, note] { @tab.type(field, "Secret") }
+      for field in [dish_field, note_field] { @tab.type(field, "Secret") }
     }
     :ask_again => {
       _ = @monday.bo.send(@monday.correcting("Buns", bake => {

@@ -5,18 +5,13 @@ import ../share/bake { Bake }
 import ../share/plan { needs }
 import ./helpers/accounts { invited, join_by_form, joined, mailed_code, sign_in_by_form, signed_in }
 import ./helpers/bakes { bread }
+import ./helpers/screens { baking_field, dish_field, note_field, rise_field, tins_field }
 import ./helpers/server_calls { add_day, ask_for, my, withdraw_now }
 import ./main { play }
 import ./people
 import ./requests
 
 with scenarios, test_tabs
-
-pub const dish = "What are you bringing?"
-pub const tins = "How many tins?"
-pub const note = "Anything the baker should know?"
-pub const baking = "Minutes to bake"
-pub const rise = "Minutes to rise"
 
 fn sign_in_from_top_bar(tab: BrowserTab) {
   tab.click("Sign in or join")
@@ -33,9 +28,9 @@ test "a visitor who signs in from the top bar finds the form as they last left i
       tab.click("Back to the form")
     }
 
-    tab.type(dish, "Plum pie")
+    tab.type(dish_field, "Plum pie")
     sign_in_from_top_bar(tab)
-    expect tab.value(dish) == "Plum pie" and tab.value("Coolest") == "165"
+    expect tab.value(dish_field) == "Plum pie" and tab.value("Coolest") == "165"
   })
 }
 
@@ -50,11 +45,11 @@ test "what's entered after the rise is cleared is still there after signing in o
     (_, _, tab) = (add_day(signed_in("baker")), joined("ann"), open_tab("/"))
     late = "I can't come before five."
     entries: [(Str, Str)] = [
-      (dish, "Plum pie"),
-      (rise, ""),
-      (tins, "3"),
-      (baking, "35"),
-      (note, late),
+      (dish_field, "Plum pie"),
+      (rise_field, ""),
+      (tins_field, "3"),
+      (baking_field, "35"),
+      (note_field, late),
     ]
     for (field, text) in entries { tab.type(field, text) }
     name = each("ann", "cy")
@@ -62,7 +57,7 @@ test "what's entered after the rise is cleared is still there after signing in o
     for (field, text) in entries { expect tab.value(field) == text }
     expect tab.has_text(css(".alert"), "Plum pie is filled in below")
 
-    tab.type(rise, "0")
+    tab.type(rise_field, "0")
     tab.click("Ask for room on Monday, Mar 1")
     expect signed_in(name).send(Server.requests.mine()).map(it => it.bake)
       == [Bake { dish: "Plum pie", needs: needs(3, 200, 250, 35), note: late }]
@@ -72,7 +67,7 @@ test "what's entered after the rise is cleared is still there after signing in o
 test "a name that was cleared first is still blank after signing in, and the rest is kept" {
   play(() => {
     (_, _, tab) = (add_day(signed_in("baker")), joined("ann"), open_tab("/"))
-    entries: [(Str, Str)] = [(dish, ""), (tins, "3"), (note, "It drips.")]
+    entries: [(Str, Str)] = [(dish_field, ""), (tins_field, "3"), (note_field, "It drips.")]
     for (field, text) in entries { tab.type(field, text) }
     sign_in_from_top_bar(tab)
     for (field, text) in entries { expect tab.value(field) == text }
@@ -84,14 +79,14 @@ test "a visitor's draft that's waiting to be continued outlasts signing in, unle
   play(() => {
     (_, baker) = (joined("ann"), signed_in("baker"))
     (_, tab) = (add_day(baker, 6), open_tab("/"))
-    tab.type(dish, "Plum pie")
+    tab.type(dish_field, "Plum pie")
     _ = add_day(baker, 2)
     tab.reload()
     expect tab.is_visible("Continue here")
     is_discarded = each(false, true)
     if is_discarded { tab.click("Discard") }
     sign_in_from_top_bar(tab)
-    expect tab.value(dish) == if is_discarded { "Bread" } else { "Plum pie" }
+    expect tab.value(dish_field) == if is_discarded { "Bread" } else { "Plum pie" }
   })
 }
 
@@ -99,9 +94,9 @@ test "a number that's written in the visitor's own way means the same after sign
   play(() => {
     (ann, _, tab) = (joined("ann"), add_day(signed_in("baker"), 6), open_tab("/"))
     typed = each("1,200", " 01200 ")
-    tab.type(rise, typed)
+    tab.type(rise_field, typed)
     sign_in_from_top_bar(tab)
-    expect tab.value(rise) == typed
+    expect tab.value(rise_field) == typed
     tab.click(css("button.large"))
     expect ann.send(Server.requests.mine()).map(it => Int(it.bake.needs.rise_minutes)) == [1200]
   })
@@ -115,7 +110,7 @@ test "a reload keeps what was tapped, in a new request or a changed one" {
     )
     tab.click("Meringues")
     tab.reload()
-    expect tab.value("Hottest") == "120" and tab.value("Minutes to bake") == "90"
+    expect tab.value("Hottest") == "120" and tab.value(baking_field) == "90"
   })
 }
 
@@ -137,7 +132,7 @@ test "asking again is for the same day, replaces an unsent request, and outlasts
     withdraw_now(ann, ask_for(ann, saturday, bread()))
     tab = ann.open_tab("/")
     tab.click("Stew")
-    tab.type(note, "It drips.")
+    tab.type(note_field, "It drips.")
     if each(false, true) { tab.click("My bakes") } else { tab.visit("/bakes") }
     tab.click("Ask again for Rye")
     if each(false, true) { tab.reload() }
@@ -149,15 +144,15 @@ test "asking again is for the same day, replaces an unsent request, and outlasts
 test "signing out leaves nothing of an unsent request for the next person" {
   play(() => {
     (_, _, tab) = (add_day(signed_in("baker")), joined("ann"), open_tab("/"))
-    tab.type(dish, "Plum pie")
+    tab.type(dish_field, "Plum pie")
     tab.click("Sign in or join")
     sign_in_by_form(tab, "ann", "a-password")
     if each(false, true) { tab.click("Ask for room") }
     tab.click("Your account")
     tab.click("Sign out")
-    expect tab.value(dish) == "Bread" and not tab.screen().contains("Plum")
+    expect tab.value(dish_field) == "Bread" and not tab.screen().contains("Plum")
     sign_in_from_top_bar(tab)
-    expect tab.value(dish) == "Bread" and not tab.screen().contains("Plum")
+    expect tab.value(dish_field) == "Bread" and not tab.screen().contains("Plum")
   })
 }
 
@@ -166,12 +161,12 @@ test "an unsent request isn't handed to whoever signs in after its neighbor's se
     (baker, (ann, ann_id), _) = (signed_in("baker"), invited("ann"), joined("bo"))
     _ = add_day(baker)
     tab = ann.open_tab("/")
-    tab.type(dish, "Plum pie")
+    tab.type(dish_field, "Plum pie")
     baker.send(Server.people.set_disabled(ann_id, true))
     expect becomes_true(1m, () => tab.is_visible("Your session has ended."))
     wait(5s)
     sign_in_by_form(tab, "bo", "a-password")
-    expect tab.value(dish) == "Bread" and not tab.screen().contains("Plum")
+    expect tab.value(dish_field) == "Bread" and not tab.screen().contains("Plum")
   })
 }
 
@@ -191,7 +186,7 @@ fn enter(tab: BrowserTab, edit wanted: Bake, entry: Entry) {
       }
     }
     :name => {
-      tab.type(dish, "Gran's own")
+      tab.type(dish_field, "Gran's own")
       wanted.dish = "Gran's own"
     }
     :one_more_tin => {
@@ -203,11 +198,11 @@ fn enter(tab: BrowserTab, edit wanted: Bake, entry: Entry) {
       wanted.needs.heat.coolest = 95
     }
     :shorter => {
-      tab.type("Minutes to bake", "35")
+      tab.type(baking_field, "35")
       wanted.needs.bake_minutes = 35
     }
     :note => {
-      tab.type(note, "It drips.")
+      tab.type(note_field, "It drips.")
       wanted.note = "It drips."
     }
   }
@@ -289,13 +284,13 @@ test "whatever interrupts a neighbor, the baker gets just what they entered" (
 
     // Once it's sent, it isn't offered again.
     tab.click("Ask for room")
-    expect tab.value(tins) == "2" and tab.value(dish) == "Bread"
+    expect tab.value(tins_field) == "2" and tab.value(dish_field) == "Bread"
     expect tab.count(css(".alert")) == 0 and not tab.is_visible("Discard")
   })
 }
 
 type Box = Int where 0 <= it <= 4
-const boxes: List<Text> = [dish, tins, baking, rise, note]
+const boxes: List<Text> = [dish_field, tins_field, baking_field, rise_field, note_field]
 
 // Each of these is valid in some fields, and not in others.
 table Typed | text: Str {
