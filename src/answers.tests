@@ -1,3 +1,4 @@
+import test_tabs { css }
 import server/scenarios { checkpoint, kill, set_peer, start, wait }
 import ../share/plan { needs }
 import ./days
@@ -5,6 +6,7 @@ import ./helpers/accounts { joined, signed_in }
 import ./helpers/bakes { bake_of, bread }
 import ./helpers/dates { march }
 import ./helpers/inboxes { newest_mail }
+import ./helpers/mondays { usual_monday }
 import ./helpers/server_calls { add_day, ask_for, calling_off, changing, placing, seen, setup }
 import ./main { play }
 import ./yard
@@ -113,5 +115,16 @@ test "mail that's held up until its day is over isn't sent" {
     set_peer("smtp", :ok)
     wait(30m)
     expect newest_mail("ann", since) == ""
+  })
+}
+
+test "the baker is mailed about her own bake as any neighbor is, and about no other"
+    with test_tabs {
+  play(() => {
+    (since, monday) = (checkpoint(), usual_monday())
+    expect newest_mail("baker", since) == ""
+    monday.place(monday.baker, bread("Spelt", tins: 2), 30)
+    expect newest_mail("baker", since).contains("Shape the dough: Monday 11:30 AM")
+    expect monday.baker.open_tab("/bakes").texts(css("main h2")) == ["Spelt"]
   })
 }

@@ -11,7 +11,9 @@ import ./helpers/bakes { bake_of, bread }
 import ./helpers/dates { march }
 import ./helpers/mondays { busy_monday, empty_monday }
 import ./helpers/screens { pick }
-import ./helpers/server_calls { add_day, ask_for, changing, my, placing, seen, setup, withdraw_now }
+import ./helpers/server_calls {
+  add_day, ask_for, changing, my, placing, refusal, seen, setup, withdraw_now,
+}
 import ./main { play }
 import ./people
 import ./requests
@@ -55,6 +57,18 @@ test "each day counts its own waiting and placed requests" {
     wait(12h)
     expect baker.open_tab("/oven").texts(css(".counts span"))
       == ["1 waiting", "0 placed", "1 placed"]
+  })
+}
+
+test "her list has the coming days, and then the last eight that are over" {
+  play(() => {
+    baker = signed_in("baker")
+    for day in 1..=10 { _ = add_day(baker, day) }
+    wait(24h * 9)
+    expect signed_in("baker").open_tab("/oven").texts(css(".yard h2, .day-link strong")) == [
+      "Wednesday, Mar 10", "Recent days", "Tuesday, Mar 9", "Monday, Mar 8", "Sunday, Mar 7",
+      "Saturday, Mar 6", "Friday, Mar 5", "Thursday, Mar 4", "Wednesday, Mar 3", "Tuesday, Mar 2",
+    ]
   })
 }
 
@@ -195,6 +209,20 @@ test "a full hearth and a cooler oven are each given as the reason that nothing 
       5s,
       () => tab.is_visible("The oven won't stay in its heat for long enough."),
     )
+  })
+}
+
+test "a waiting request doesn't stop her from shortening the day, and then doesn't fit" {
+  play(() => {
+    monday = empty_monday()
+    _ = ask_for(monday.bo, monday.day, bake_of("Meringues", needs(4, 90, 120, 90)))
+    expect refusal(monday.baker, changing(monday.baker, monday.day, setup(hours: 7))) == ""
+    tab = monday.open_board()
+    expect tab.texts(css(".waiting .badge")) == ["Doesn't fit"]
+    pick(tab, "Meringues")
+    expect tab.texts(css(".decision .alert"))
+      == ["The oven won't stay in its heat for long enough."]
+    expect monday.bo.open_tab("/bakes").texts(css(".request .badge")) == ["Waiting for the baker"]
   })
 }
 

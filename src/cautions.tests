@@ -204,6 +204,19 @@ test "before she puts back a shaped dough, she's told what that costs, and may g
   })
 }
 
+test "after a move, the warning has the rise that was asked for, and declining has no warning" {
+  play(() => {
+    monday = usual_monday()
+    wait_until(12h + 30m)
+    monday.baker.send(placing(monday.baker, monday.day, monday.entry("Rye").id, 60))
+    tab = asking_to_put_back(monday, "Rye")
+    expect in_question(tab, "ann") == is_shaped
+    tab.click("Cancel")
+    tab.click("Decline…")
+    expect tab.is_visible("Decline it") and in_dialog(tab) == []
+  })
+}
+
 test "that's only said of a dough that's shaped, and also once it's in the oven or done" {
   play(() => {
     monday = usual_monday()

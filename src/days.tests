@@ -80,3 +80,26 @@ test "only the baker adds a day" {
     expect anonymous().send(adding) fails e and e.kind is :signed_out
   })
 }
+
+test "a day can be added up to a year ahead, and no further" {
+  play(() => {
+    baker = signed_in("baker")
+    (leap_day, next) =
+      (time.Date { year: 2028, month: 2, day: 29 }, time.Date { year: 2028, month: 3, day: 1 })
+    expect refusal(baker, Server.days.add("UTC", leap_day, setup())) == ""
+    expect refusal(baker, Server.days.add("UTC", next, setup()))
+      == "Choose a date within the next year."
+  })
+}
+
+test "an opening that the clocks skip is put forward, and one that comes twice is the first"
+    with test_tabs {
+  play(() => {
+    baker = signed_in("baker")
+    for date in [march(28), time.Date { year: 2027, month: 10, day: 31 }] {
+      _ = baker.send(Server.days.add("Europe/Paris", date, setup("02:30")))
+    }
+
+    expect open_tab("/").texts(css(".days small")) == ["3:30 AM to 11:30 AM", "2:30 AM to 9:30 AM"]
+  })
+}

@@ -1,12 +1,13 @@
 // A neighbor's screens, with the real server behind them.
 import test_tabs { css, open_tab }
-import server/scenarios { becomes_true, wait }
+import server/scenarios { becomes_true, checkpoint, wait }
 import ../share/bake { Bake }
 import ../share/plan { needs }
 import ./days
 import ./helpers/accounts { join_by_form, joined, signed_in }
 import ./helpers/bakes { bake_of, bread }
 import ./helpers/dates { march }
+import ./helpers/inboxes { newest_mail }
 import ./helpers/screens { baking_field, dish_field, note_field, rise_field, tins_field }
 import ./helpers/server_calls { add_day, ask_for, calling_off, my, placing, seen, setup }
 import ./main { play }
@@ -185,6 +186,18 @@ test "an overnight rise names its day, even as the clocks change, and a pie has 
 
     expect ann.open_tab("/bakes").texts(css(".steps strong"))
       == ["Saturday 8:30 PM", "1:20 PM", "1:30 PM", "2:15 PM", "1:20 PM", "1:30 PM", "2:15 PM"]
+  })
+}
+
+test "on a day that runs past midnight, the page and the mail name the next day" {
+  play(() => {
+    (ann, baker, since) = (joined("ann"), signed_in("baker"), checkpoint())
+    saturday = baker.send(Server.days.add("UTC", march(6), setup("23:00")))
+    baker.send(placing(baker, saturday, ask_for(ann, saturday, bread()), 60))
+    expect ann.open_tab("/bakes").texts(css(".steps strong"))
+      == ["10:00 PM", "11:50 PM", "Sunday 12:00 AM", "Sunday 12:45 AM"]
+    expect newest_mail("ann", since).lines()[3..5]
+      == ["Arrive at the yard: Saturday 11:50 PM", "Into the oven: Sunday 12:00 AM"]
   })
 }
 

@@ -5,8 +5,9 @@ import ../share/bake { Bake }
 import ../share/plan { needs }
 import ./helpers/accounts { invited, join_by_form, joined, mailed_code, sign_in_by_form, signed_in }
 import ./helpers/bakes { bread }
+import ./helpers/mondays { empty_monday, usual_monday }
 import ./helpers/screens { baking_field, dish_field, note_field, rise_field, tins_field }
-import ./helpers/server_calls { add_day, ask_for, my, withdraw_now }
+import ./helpers/server_calls { add_day, ask_for, calling_off, my, withdraw_now }
 import ./main { play }
 import ./people
 import ./requests
@@ -90,6 +91,21 @@ test "a visitor's draft that's waiting to be continued outlasts signing in, unle
   })
 }
 
+test "a visitor's form that's put back as it began carries nothing through signing in" {
+  play(() => {
+    (_, tab) = (empty_monday(), open_tab("/"))
+    if each(false, true) {
+      tab.click("Sign in to ask")
+      tab.click("Back to the form")
+    } else {
+      for name in ["Plum pie", "Bread"] { tab.type(dish_field, name) }
+    }
+
+    sign_in_from_top_bar(tab)
+    expect tab.value(dish_field) == "Bread" and tab.count(css(".alert")) == 0
+  })
+}
+
 test "a number that's written in the visitor's own way means the same after signing in" {
   play(() => {
     (ann, _, tab) = (joined("ann"), add_day(signed_in("baker"), 6), open_tab("/"))
@@ -138,6 +154,33 @@ test "asking again is for the same day, replaces an unsent request, and outlasts
     if each(false, true) { tab.reload() }
     tab.click("Ask for room on Saturday, Mar 6")
     expect ann.send(Server.requests.mine()).map(it => it.bake) == [bread(), bread()]
+  })
+}
+
+test "asking again for a day that's called off is for another, and the form says both" {
+  play(() => {
+    monday = usual_monday()
+    _ = add_day(monday.baker, 6)
+    monday.baker.send(calling_off(monday.baker, monday.day))
+    tab = monday.bo.open_tab("/bakes")
+    tab.click("Ask again for Buns")
+    expect tab.value(dish_field) == "Buns" and tab.value(tins_field) == "3"
+    expect tab.is_visible("Ask for room on Saturday, Mar 6")
+    expect tab.texts(css(".alert")) == [
+      "The day that this was for is no longer open, so it's for another.",
+      "Buns is filled in below, but isn't sent yet. Check the day, and ask.",
+    ]
+  })
+}
+
+test "asking again fills in every field with just what was asked" {
+  play(() => {
+    (ann, saturday) = (joined("ann"), add_day(signed_in("baker"), 6))
+    loaf = Bake { dish: " Loaf ", needs: needs(12, 195, 255, 35, rise: 1200), note: "It\ndrips. " }
+    withdraw_now(ann, ask_for(ann, saturday, loaf))
+    tab = ann.open_tab("/bakes")
+    tab.click("Ask again for Loaf")
+    expect all_entered(tab)[..7] == [" Loaf ", "12", "35", "1200", "It\ndrips. ", "195", "255"]
   })
 }
 
