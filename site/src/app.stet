@@ -7,7 +7,6 @@ import ./account_screen
 import ./ask_screen
 import ./bakes_screen
 import ./board_screen
-import ./carried_request
 import ./change_screen
 import ./days_screen
 import ./people_screen
@@ -15,11 +14,8 @@ import ./reset_screens
 import ./sign_in { SignInForm }
 import ./sign_in_screen
 
-// Neighbors may share a device, so a request that wasn't sent goes when its neighbor signs out.
+// Neighbors may share a device. unsent_request.stet counts on this, and has the rest.
 const config = site.Config { erase_unsent_at_sign_out: true }
-
-// Signing in loads the page afresh, so this runs then, whichever screen that's on.
-task hand_over_request { carried_request.hand_over() }
 
 // This takes a screen's place if there's no such address, or if a query that the screen awaits is
 // refused.

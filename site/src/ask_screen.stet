@@ -9,12 +9,12 @@ import ../../src/account
 import ../../src/days { Day }
 import ../../src/requests
 import ./bake_fields { BakeFields }
-import ./carried_request { Entered, NewRequest }
 import ./day_picker { DayPicker }
 import ./heat_preview { HeatPreview }
 import ./layout { Shell }
 import ./oven_drawing { OvenDrawing }
 import ./sign_in { SignInForm }
+import ./unsent_request { CarriedRequest, NewRequest }
 import ./wording
 
 view AskScreen() at "/" in Shell {
@@ -31,6 +31,7 @@ view AskScreen() at "/" in Shell {
     <OvenDrawing/>
   </div>
   if @open_days.first() is some(soonest) {
+    // The key is constant so that the form keeps what's entered when the open days change.
     <AskForm key={1} open_days={@open_days} soonest={soonest} is_visitor={@me is none}/>
   } else if @me?.is_baker == true {
     <p class="empty"><a href="/oven">"Add an oven day, and your form will be here."</a></p>
@@ -39,53 +40,26 @@ view AskScreen() at "/" in Shell {
   }
 }
 
-const draft_name = "new request"
-
 view AskForm(open_days: List<Day>, soonest: Day, is_visitor: Bool) {
   // Another day that's added meanwhile mustn't take the place of the one that they're looking at.
   var suggested = NewRequest { day_id: soonest.id, bake: bake_fields.first_suggestion() }
   var draft = Draft<NewRequest>.blank().preset((edit request) => request.set(@suggested))
-  var carried_dish: Text? = none
   var is_signing_in = false
-  var is_begun = false
 
   live chosen = open_days.first_where(it => it.id == @draft.day_id.text())
   live day = @chosen else soonest
-  live entered = Entered.of(@draft)
-
-  // If the first day has changed, what they entered earlier isn't shown until "Continue here".
-  live is_draft_waiting = not @is_begun and drafts.exists(draft_name)
-
-  // A visitor may sign in at any time, and not only by this form's button.
-  task keep_for_signing_in {
-    run while is_visitor
-    restart on @entered, @is_signing_in, @is_draft_waiting
-
-    if @draft.value() != @suggested or @is_signing_in {
-      carried_request.carry(@entered)
-      @is_begun = true
-    } else if not @is_draft_waiting {
-      carried_request.forget()
-    }
-  }
-
-  // This is an edit and not a preset, so that it's kept through a reload.
-  task fill_in_carried {
-    run while not is_visitor
-
-    await next_draw()  // The draft starts afresh as its form appears.
-    carried = carried_request.take_carried() else return
-    carried.fill_in(edit @draft)
-    @carried_dish = @draft.bake.dish.value() else "Your request"
-  }
 
   if @chosen is none {
     <p class="alert warning">"The day that this was for is no longer open, so it's for another."</p>
   }
   <DayPicker open_days={open_days} chosen={@day} on.pick={@draft.day_id.set(value)}/>
-  if @carried_dish is some(dish) {
-    <p class="alert">"{dish} is filled in below, but isn't sent yet. Check the day, and ask."</p>
-  }
+  <CarriedRequest
+    draft={edit @draft}
+    is_visitor={is_visitor}
+    is_wanted={@draft.value() != @suggested or @is_signing_in}
+  />
+
+  // Stet wants a key for the record that a form edits. This one only ever has the one new request.
   <form
     class="bake-form"
     edits={edit @draft}
@@ -105,7 +79,7 @@ view AskForm(open_days: List<Day>, soonest: Day, is_visitor: Bool) {
     <div class="card stack"><BakeFields bake={edit @draft.bake}/></div>
     <HeatPreview day={@day} needs={@draft.bake.needs.value()}/>
     <div class="stack">
-      <drafts.Autosave name={draft_name}/>
+      <drafts.Autosave name={unsent_request.draft_name}/>
       <button class="primary large">
         if is_visitor { "Sign in to ask" } else { "Ask for room on {wording.date(@day.opening)}" }
       </button>

@@ -1,13 +1,11 @@
 // A neighbor's own requests, with the baker's answers.
 import calls
-import editing { Draft }
-import router
 import widgets/dialog
 import ../../share/bake { stay_of }
 import ../../src/requests { MyRequest }
-import ./carried_request { Entered, NewRequest }
 import ./itinerary { Itinerary }
 import ./layout { Shell }
+import ./unsent_request
 import ./wording
 
 fn is_over(request: MyRequest) -> Bool { request.now >= request.day.oven.closing() }
@@ -139,11 +137,7 @@ view RequestButtons(request: MyRequest) {
 view AskAgain(request: MyRequest) {
   <button
     aria-label="Ask again for {request.bake.dish}"
-    on.click={
-      again = Draft.of(NewRequest { day_id: request.day.id, bake: request.bake })
-      carried_request.carry(Entered.of(again))
-      router.push("/")
-    }
+    on.click={unsent_request.ask_again(request.day.id, request.bake)}
   >
     "Ask again"
   </button>
