@@ -12,16 +12,12 @@ pub data Caution { id: Text, concern: Concern }
 // The code of the refusal for a decision that lacks a warning.
 pub const new_warning = "new_warning"
 
-// For declining a bake, or anything else that takes it from its slot. In each of these, `held` is
-// the slot that it has now, and an Int is in the oven's minutes.
-pub fn for_taking_away(held: Stay, now: Int) -> List<Caution> {
-  if now < held.start { return [] }
-  [Caution { id: held.id, concern: if now < held.end() { :in_oven } else { :done } }]
-}
+// In each of these, `held` is the slot that the bake has now, and an Int is in the oven's minutes.
+pub fn for_declining(held: Stay, now: Int) -> List<Caution> { by_the_clock(held, now) }
 
 // Losing its slot forgets that a dough was shaped.
 pub fn for_putting_back(held: Stay, shaped_at: Int?, now: Int) -> List<Caution> {
-  var found = for_taking_away(held, now)
+  var found = by_the_clock(held, now)
   if shaped_at is not none {
     found.push(Caution { id: held.id, concern: :rises_again(held.needs.rise_minutes) })
   }
@@ -31,12 +27,12 @@ pub fn for_putting_back(held: Stay, shaped_at: Int?, now: Int) -> List<Caution> 
 
 // Calling off leaves a bake that's done.
 pub fn for_calling_off(held: Stay, now: Int) -> List<Caution> {
-  if now < held.end() { for_taking_away(held, now) } else { [] }
+  if now < held.end() { by_the_clock(held, now) } else { [] }
 }
 
 pub fn for_moving(held: Stay, shaped_at: Int?, start: Start, now: Int) -> List<Caution> {
   if start == held.start { return [] }
-  for_taking_away(held, now) + longer_rise(Stay { ..held, start }, shaped_at)
+  by_the_clock(held, now) + longer_rise(Stay { ..held, start }, shaped_at)
 }
 
 pub fn for_shifting(
@@ -47,7 +43,13 @@ pub fn for_shifting(
   now: Moment,
 ) -> List<Caution> {
   if to.at == from.at { return [] }
-  for_taking_away(held, from.minute_of(now)) + longer_rise(held, to.minute_if(shaped_at))
+  by_the_clock(held, from.minute_of(now)) + longer_rise(held, to.minute_if(shaped_at))
+}
+
+// Whether it's in the oven, or done.
+fn by_the_clock(held: Stay, now: Int) -> List<Caution> {
+  if now < held.start { return [] }
+  [Caution { id: held.id, concern: if now < held.end() { :in_oven } else { :done } }]
 }
 
 fn longer_rise(stay: Stay, shaped_at: Int?) -> List<Caution> {

@@ -228,10 +228,17 @@ export mutation decline(
   reason: Reason,
   warned: List<Caution> = [],
 ) {
-  leave_without_slot(edit db, edit tx, baker, seen, :declined(reason), warned)
+  id = seen.value.id
+  (request, day) = to_decide(db, baker, tx.now, seen)
+  if stay_of(id, request.bake, request.status) is some(held) {
+    check_warned(warned, cautions.for_declining(held, day.opening.minute_of(tx.now)))
+  }
+
+  decide(edit db, edit tx, baker, id, request, :declined(reason))
 }
 
-// Takes back a slot or a refusal, so that the request is waiting again.
+// Makes a request wait again. For a declined one that's called reopening it, and for a placed one
+// putting it back. The call's address has only the first of those names.
 export mutation reopen(
   baker: Staff,
   edit db: State,
@@ -241,7 +248,15 @@ export mutation reopen(
 ) {
   claim if succeeds { is_warned_if_shaped(old db, seen.value.id, tx.now, warned) }
 
-  leave_without_slot(edit db, edit tx, baker, seen, :waiting, warned)
+  id = seen.value.id
+  (request, day) = to_decide(db, baker, tx.now, seen)
+  check_enabled(tx, access.owner_of(db, baker, id))
+  if stay_of(id, request.bake, request.status) is some(held) {
+    (shaped_at, minute_now) = (request.shaped_minute(day, tx.now), day.opening.minute_of(tx.now))
+    check_warned(warned, cautions.for_putting_back(held, shaped_at, minute_now))
+  }
+
+  decide(edit db, edit tx, baker, id, request, :waiting)
 }
 
 // The warning has to name this dough, and give its whole rise.
@@ -250,30 +265,6 @@ spec fn is_warned_if_shaped(db: State, id: Str, now: Moment, warned: [Caution]) 
   promises.shaped_by(db, id, now) is none or any caution in warned {
     caution.id == id and caution.concern == :rises_again(opened(stored).bake.needs.rise_minutes)
   }
-}
-
-fn leave_without_slot(
-  edit db: State,
-  edit tx: Tx,
-  baker: Staff,
-  seen: Seen<Version>,
-  status: Status,
-  warned: [Caution],
-) {
-  (request, day) = to_decide(db, baker, tx.now, seen)
-  if status.is_open() { check_enabled(tx, access.owner_of(db, baker, seen.value.id)) }
-  if stay_of(seen.value.id, request.bake, request.status) is some(held) {
-    minute_now = day.opening.minute_of(tx.now)
-    due = if status is :waiting {
-      cautions.for_putting_back(held, request.shaped_minute(day, tx.now), minute_now)
-    } else {
-      cautions.for_taking_away(held, minute_now)
-    }
-
-    check_warned(warned, due)
-  }
-
-  decide(edit db, edit tx, baker, seen.value.id, request, status)
 }
 
 // Returns the request and its day, if they're still as the baker saw them.

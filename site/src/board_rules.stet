@@ -64,8 +64,8 @@ pub fn move_cautions(board: Board, entry: Entry, start: Start) -> List<Caution> 
   cautions.for_moving(stay_for(entry) else return [], entry.shaped_at, start, board.now)
 }
 
-pub fn take_away_cautions(board: Board, entry: Entry) -> List<Caution> {
-  cautions.for_taking_away(stay_for(entry) else return [], board.now)
+pub fn decline_cautions(board: Board, entry: Entry) -> List<Caution> {
+  cautions.for_declining(stay_for(entry) else return [], board.now)
 }
 
 pub fn put_back_cautions(board: Board, id: Str) -> List<Caution> {

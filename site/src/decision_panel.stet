@@ -32,7 +32,7 @@ pub view DecisionPanel(
     []
   }
 
-  live take_away_cautions = board_rules.take_away_cautions(board, entry)
+  live decline_cautions = board_rules.decline_cautions(board, entry)
   var is_declining = false
 
   fn place(start: Start) {
@@ -43,13 +43,13 @@ pub view DecisionPanel(
   }
 
   fn decline(reason: Reason) {
-    await Server.yard.decline(@decision.seen, reason, warned: @take_away_cautions)
+    await Server.yard.decline(@decision.seen, reason, warned: @decline_cautions)
     toasts.show("{@dish} is declined.")
     await on.close()
   }
 
   // The question doesn't follow the clock, so she's only been warned of what it began with.
-  fn take_back_slot(as_of: Board) {
+  fn put_back(as_of: Board) {
     warned = board_rules.put_back_cautions(as_of, entry.id)
     warnings = warned.map(caution => caution_list.sentence(@dish, caution.concern))
     detail =
@@ -66,7 +66,7 @@ pub view DecisionPanel(
   action ask_with_new_warning() {
     overlap if running
 
-    await take_back_slot(await Server.yard.board(board.day.id))
+    await put_back(await Server.yard.board(board.day.id))
   }
 
   <div class="card stack decision">
@@ -102,7 +102,7 @@ pub view DecisionPanel(
           </button>
         }
         if entry.status is :placed(_) and not entry.is_disabled {
-          <button on.click={await take_back_slot(board)}>"Back to waiting"</button>
+          <button on.click={await put_back(board)}>"Back to waiting"</button>
         }
         <button on.click={@is_declining = true}>"Decline…"</button>
       </div>
@@ -122,7 +122,7 @@ pub view DecisionPanel(
         on.send={await decline(value)}
         on.close={@is_declining = false}
       >
-        <CautionList board={board} cautions={@take_away_cautions}/>
+        <CautionList board={board} cautions={@decline_cautions}/>
       </NoteDialog>
     }
   </div>
