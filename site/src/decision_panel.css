@@ -10,8 +10,8 @@ h2 small { font-size: 0.8em; font-weight: 400; color: var(--muted-foreground) }
 .tile small { color: inherit; font-size: 0.75em }
 
 .actions { display: flex; flex-wrap: wrap; gap: 0.6rem; margin-top: 0.4rem; scroll-margin-bottom: 1rem }
-.actions button { flex: 1 1 auto }
-.actions .primary { flex-grow: 4; font-weight: 600 }
+.actions :global(button) { flex: 1 1 auto }
+.actions :global(.primary) { flex-grow: 4; font-weight: 600 }
 
 @media (max-width: 40rem) {
   h2 { font-size: 1.6rem }

@@ -1,17 +1,14 @@
 // The request that the baker has picked, with the times that it could have.
-import calls { Seen }
+import calls
 import icons { Icon }
 import locale
-import widgets/dialog
-import widgets/toasts
-import ../../share/bake { Reason }
-import ../../share/cautions
 import ../../share/plan { Start }
 import ../../share/slots { Stretch }
 import ../../src/yard { Board, Entry }
 import ./board_rules
-import ./caution_list { CautionList }
-import ./note_dialog { NoteDialog }
+import ./decline_dialog { DeclineDialog }
+import ./place_button { PlaceButton }
+import ./put_back_button { PutBackButton }
 import ./wording
 
 // `chosen` is the time that she has tapped. Nothing is saved until she confirms it.
@@ -23,51 +20,9 @@ pub view DecisionPanel(
   on.choose: Start,
   on.close,
 ) {
-  live dish = entry.bake.dish
+  // The decisions share this, so that a change to the request stops her once, whichever she makes.
   live decision = calls.deciding_on(entry.version)
-  live verb = if entry.status is :placed(_) { "Move to" } else { "Place at" }
-  live move_cautions = if chosen is some(start) {
-    board_rules.move_cautions(board, entry, start)
-  } else {
-    []
-  }
-
-  live decline_cautions = board_rules.decline_cautions(board, entry)
   var is_declining = false
-
-  fn place(start: Start) {
-    at = wording.clock(board.day.opening, start)
-    await Server.yard.place(@decision.seen, start, warned: @move_cautions)
-    toasts.show("{@dish} goes in at {at}.", kind: :success)
-    await on.close()
-  }
-
-  fn decline(reason: Reason) {
-    await Server.yard.decline(@decision.seen, reason, warned: @decline_cautions)
-    toasts.show("{@dish} is declined.")
-    await on.close()
-  }
-
-  // The question doesn't follow the clock, so she's only been warned of what it began with.
-  fn put_back(as_of: Board) {
-    warned = board_rules.put_back_cautions(as_of, entry.id)
-    warnings = warned.map(caution => caution_list.sentence(@dish, caution.concern))
-    detail =
-      (warnings + ["{entry.neighbor} will lose the slot, and may have started already."]).join(" ")
-    if await dialog.confirm("Put {@dish} back to waiting?", detail: detail, accept: "Put it back") {
-      await Server.yard.reopen(@decision.seen, warned: warned) catch error {
-        if error.code == cautions.new_warning { ask_with_new_warning() }
-        fail error
-      }
-    }
-  }
-
-  // The board that's shown may not have that warning yet.
-  action ask_with_new_warning() {
-    overlap if running
-
-    await put_back(await Server.yard.board(board.day.id))
-  }
 
   <div class="card stack decision">
     <div class="top">
@@ -87,23 +42,15 @@ pub view DecisionPanel(
     }
     if board_rules.may_decline(board, entry) {
       <div class="actions" id="confirm-time">
-        <CautionList board={board} cautions={@move_cautions}/>
-        if not lit.is_empty() {
-          <button
-            class="primary"
-            disabled={chosen is none}
-            on.click={if chosen is some(start) { await place(start) }}
-          >
-            if chosen is some(start) {
-              "{@verb} {wording.clock(board.day.opening, start)}"
-            } else {
-              "Tap a time"
-            }
-          </button>
-        }
-        if entry.status is :placed(_) and not entry.is_disabled {
-          <button on.click={await put_back(board)}>"Back to waiting"</button>
-        }
+        <PlaceButton
+          board={board}
+          entry={entry}
+          seen={@decision.seen}
+          has_times={not lit.is_empty()}
+          chosen={chosen}
+          on.done={await on.close()}
+        />
+        <PutBackButton board={board} entry={entry} seen={@decision.seen}/>
         <button on.click={@is_declining = true}>"Decline…"</button>
       </div>
     } else if entry.status is :declined(_)
@@ -114,25 +61,16 @@ pub view DecisionPanel(
       </div>
     }
     if @is_declining {
-      <NoteDialog
-        title="Decline {@dish}"
-        label="Your note to {entry.neighbor}"
-        accept="Decline it"
-        usual={usual_refusals}
-        on.send={await decline(value)}
-        on.close={@is_declining = false}
-      >
-        <CautionList board={board} cautions={@decline_cautions}/>
-      </NoteDialog>
+      <DeclineDialog
+        board={board}
+        entry={entry}
+        seen={@decision.seen}
+        on.done={await on.close()}
+        on.cancel={@is_declining = false}
+      />
     }
   </div>
 }
-
-const usual_refusals: List<Text> = [
-  "The hearth is full while the heat suits it.",
-  "I could fit fewer tins. Please ask again.",
-  "There isn't time today. Try my next oven day.",
-]
 
 view Summary(board: Board, entry: Entry) {
   <div class="summary">
