@@ -44,7 +44,6 @@ h2 { font-family: var(--font-heading); font-size: 1.55rem }
 
 .days { display: flex; gap: 0.6rem; overflow-x: auto; padding: 3px; margin-inline: -3px }
 .days .tile { flex: none; justify-items: start; justify-content: start }
-.baker-note { font: italic 1.1em var(--font-heading); color: var(--muted-foreground); overflow-wrap: anywhere }
 
 button.large { width: 100%; min-height: 3.25rem; font-size: 1.1rem; white-space: normal }
 

@@ -36,12 +36,14 @@ test "the waiting list has all of the longest note, and still fits a phone" {
     board.resize(390, 700)
     _ = ask_for(monday.bo, monday.day, Bake { ..bread("Spelt"), note })
     expect becomes_true(5s, () => board.has_text(css(".waiting"), note))
-    (tile, shown) =
-      (board.bounding_box(css(".waiting .tile")), board.bounding_box(css(".waiting .baker-note")))
+    (tile, shown) = (
+      board.bounding_box(css(".waiting .tile")),
+      board.bounding_box(css(".waiting .neighbor-note")),
+    )
     expect shown.x + shown.width <= tile.x + tile.width <= 390.0
     expect shown.y + shown.height <= tile.y + tile.height
     expect not board.overflows_horizontally(css("html"))
-      and not board.overflows_horizontally(css(".waiting .baker-note"))
+      and not board.overflows_horizontally(css(".waiting .neighbor-note"))
   })
 }
 

@@ -12,7 +12,7 @@ import ./main { play }
 
 with scenarios, test_tabs
 
-fn moves(tab: BrowserTab) -> List<Text> { tab.texts(css(".move > p")) }
+fn moves(tab: BrowserTab) -> List<Text> { tab.texts(css(".move > p, .move > .neighbor-note")) }
 
 fn staying(tab: BrowserTab) -> List<Text> { tab.texts(css(".staying .whose strong")) }
 

@@ -5,6 +5,7 @@ import ../../share/bake { stay_of }
 import ../../src/requests { MyRequest }
 import ./itinerary { Itinerary }
 import ./layout { Shell }
+import ./notes { BakersNote }
 import ./unsent_request
 import ./wording
 
@@ -80,15 +81,13 @@ view RequestCard(request: MyRequest) {
     if stay_of(request.id, @bake, request.status) is some(stay) {
       <Itinerary day={request.day} stay={stay} shaped_at={request.shaped_at} now={request.now}/>
     } else if request.status is :declined(reason) {
-      <p class="baker-note">"The baker says: “{reason}”"</p>
+      <BakersNote note={reason}/>
     } else {
       <p>
         "Wait for her answer before you start. You'll get an email, and your times will show here."
       </p>
     }
-    if request.status.is_open() and not request.day.note.is_blank() {
-      <p class="baker-note">"The baker says: “{request.day.note}”"</p>
-    }
+    if request.status.is_open() { <BakersNote note={request.day.note}/> }
     <div class="row request-foot">
       <p class="muted needs">{wording.needs(@bake.needs)}</p>
       <RequestButtons request={request}/>

@@ -1,5 +1,6 @@
 // The coming oven days, as cards to choose from.
 import ../../src/days { Day }
+import ./notes { BakersNote }
 import ./wording
 
 pub view DayPicker(open_days: List<Day>, chosen: Day, on.pick: Text) {
@@ -16,5 +17,5 @@ pub view DayPicker(open_days: List<Day>, chosen: Day, on.pick: Text) {
       </button>
     }
   </div>
-  if not chosen.note.is_blank() { <p class="baker-note">"The baker says: “{chosen.note}”"</p> }
+  <BakersNote note={chosen.note}/>
 }

@@ -7,6 +7,7 @@ import ../../share/slots { Stretch }
 import ../../src/yard { Board, Entry }
 import ./board_rules
 import ./decline_dialog { DeclineDialog }
+import ./notes { NeighborsNote }
 import ./place_button { PlaceButton }
 import ./put_back_button { PutBackButton }
 import ./wording
@@ -79,7 +80,7 @@ view Summary(board: Board, entry: Entry) {
       <p class="muted email">{entry.email}</p>
     </div>
     <p class="needs">{wording.needs(entry.bake.needs)}</p>
-    if not entry.bake.note.is_blank() { <p class="baker-note">"“{entry.bake.note}”"</p> }
+    <NeighborsNote note={entry.bake.note}/>
     match entry.status {
       :placed(start) => <p class="muted">
         "It's placed at {wording.clock(board.day.opening, start)}."

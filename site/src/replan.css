@@ -5,7 +5,7 @@ h3 { margin: 1.5rem 0 0; font-size: 1.1em }
 .item { display: flex; flex-wrap: wrap; justify-content: space-between; align-items: baseline; gap: 0.3rem 1rem; padding-top: 0.7rem; border-top: 1px solid var(--border) }
 .whose strong { font: 600 1.55rem / 1.2 var(--font-heading) }
 .change strong { color: var(--primary-text); font-size: 1.2em; white-space: nowrap }
-.move .baker-note { flex-basis: 100% }
+.move :global(.neighbor-note) { flex-basis: 100% }
 .why { color: var(--muted-foreground) }
 footer { display: flex; flex-wrap: wrap; gap: 0.6rem }
 

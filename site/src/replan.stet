@@ -6,6 +6,7 @@ import ../../src/proposals { Move, Proposal }
 import ../../src/yard { Board, Entry }
 import ./board_rules
 import ./caution_list { CautionList }
+import ./notes { NeighborsNote }
 import ./wording
 
 pub view Replan(board: Board) {
@@ -98,7 +99,7 @@ view ProposedMove(board: Board, move: Move) {
       "Moves from {wording.clock(@opening, move.from)} to "
       <strong>{wording.clock(@opening, move.to)}</strong>
     </p>
-    if not @entry.bake.note.is_blank() { <p class="baker-note">"“{@entry.bake.note}”"</p> }
+    <NeighborsNote note={@entry.bake.note}/>
     <CautionList board={board} cautions={move.cautions}/>
   </div>
 }

@@ -10,7 +10,7 @@ h2 small { margin-inline-start: 0.3rem; font-size: 1em; font-weight: 400; color:
 .at-risk .ticket { background: var(--at-risk) }
 .tile small { font-size: 0.9em }
 .badge { order: 1; font-size: 0.85em }
-.baker-note { font-size: 1em; color: inherit }
+.tile :global(.neighbor-note) { color: inherit }
 .when { color: var(--primary-text); font-weight: 600 }
 .risk { font-weight: 700 }
 .at-risk .tile:not([aria-pressed=true]) { border-color: var(--at-risk) }

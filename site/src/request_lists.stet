@@ -1,6 +1,7 @@
 // A day's requests, each as a large button that picks it.
 import ../../src/yard { Board, Entry }
 import ./board_rules { risk_for, stay_for }
+import ./notes { NeighborsNote }
 import ./wording
 
 pub view RequestLists(board: Board, picked: Str, on.pick: Text) {
@@ -86,8 +87,6 @@ view RequestButton(board: Board, entry: Entry, number: Int?, ...button) {
       :placed(start) if start <= board.now => <span class="badge primary">"In the oven"</span>
       :placed(_) => {}
     }
-    if entry.status.is_open() and not entry.bake.note.is_blank() {
-      <span class="baker-note">"“{entry.bake.note}”"</span>
-    }
+    if entry.status.is_open() { <NeighborsNote note={entry.bake.note}/> }
   </button>
 }
