@@ -6,6 +6,7 @@ import ../share/cautions { Caution }
 import ../share/plan { Plan, Start, Stay }
 import ../share/risk { is_at_risk, risk_to }
 import ./access
+import ./account
 import ./days
 import ./promises
 import ./requests { Version }
@@ -124,7 +125,7 @@ fn proposal_for(db: State, accounts: Members, baker: Staff, day_id: Str, now: Mo
       every j in 0..i { movable[i].held.id != movable[j].held.id }
     }
 
-    is_disabled = accounts.get(access.owner_of(db, baker, held.id))?.disabled == true
+    is_disabled = account.is_disabled(accounts, access.owner_of(db, baker, held.id))
     shaped_at = access.any_request(db, baker, held.id).shaped_minute(day, now)
     if minute < held.start and not is_disabled { movable.push(Movable { held, shaped_at }) }
   }

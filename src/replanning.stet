@@ -8,6 +8,7 @@ import ../share/cautions { Caution }
 import ../share/plan { has_heat }
 import ../share/slots
 import ./access
+import ./account
 import ./answers
 import ./days { Day, Setup }
 import ./promises { is_same_or_declined }
@@ -72,7 +73,7 @@ export mutation change_day(
 
     request = access.any_request(db, baker, stay.id)
     dish = request.bake.dish
-    (to_fit, to_follow) = if yard.is_disabled(tx, access.owner_of(db, baker, stay.id)) {
+    (to_fit, to_follow) = if account.is_disabled(tx.members, access.owner_of(db, baker, stay.id)) {
       ("Decline it", "Decline it")
     } else {
       ("Move it or put it back to waiting", "Put it back to waiting")

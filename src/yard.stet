@@ -305,11 +305,7 @@ pub fn decide(
 }
 
 fn check_enabled(tx: Tx, neighbor_id: Str) {
-  if is_disabled(tx, neighbor_id) { fail calls.invalid("Their account is disabled.") }
-}
-
-pub fn is_disabled(tx: Tx, neighbor_id: Str) -> Bool {
-  tx.members.get(neighbor_id)?.disabled == true
+  if account.is_disabled(tx.members, neighbor_id) { fail calls.invalid("Their account is disabled.") }
 }
 
 pub fn explain(obstacle: Obstacle) -> Text {

@@ -7,6 +7,19 @@ import ../../share/slots
 import ../../src/yard { Board, Entry }
 import ./wording
 
+pub fn find_entry(board: Board, id: Str) -> read Entry? {
+  from board
+
+  board.entries.first_where(it => it.id == id)
+}
+
+// For an id that's no newer than the board.
+pub fn known_entry(board: Board, id: Str) -> read Entry {
+  from board
+
+  find_entry(board, id) else panic("a request is never erased")
+}
+
 pub fn stay_for(entry: Entry) -> Stay? { stay_of(entry.id, entry.bake, entry.status) }
 
 pub fn plan_of(board: Board) -> Plan {
@@ -69,7 +82,7 @@ pub fn decline_cautions(board: Board, entry: Entry) -> List<Caution> {
 }
 
 pub fn put_back_cautions(board: Board, id: Str) -> List<Caution> {
-  entry = board.entries.first_where(it => it.id == id) else panic("a request is never erased")
+  entry = known_entry(board, id)
   cautions.for_putting_back(stay_for(entry) else return [], entry.shaped_at, board.now)
 }
 

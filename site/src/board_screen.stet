@@ -40,7 +40,7 @@ view BoardScreen(id: Text) at "/oven/{id}" in Shell {
       <Planner
         key={@picked}
         board={@board}
-        picked={@board.entries.first_where(entry => entry.id == @picked)}
+        picked={board_rules.find_entry(@board, @picked)}
         on.pick={pick(value)}
         on.close={if value == @picked { @picked = "" }}
       />

@@ -2,11 +2,12 @@
 import ../../share/cautions { Caution, Concern }
 import ../../share/steps { in_words }
 import ../../src/yard { Board }
+import ./board_rules
 
 pub view CautionList(board: Board, cautions: List<Caution>) {
   <div class="cautions" role="status">
     for i, caution in cautions key i {
-      entry = board.entries.first_where(it => it.id == caution.id) else continue
+      entry = board_rules.find_entry(board, caution.id) else continue
       <p class="alert warning caution">
         <strong>{sentence(entry.bake.dish, caution.concern)}</strong>
         <small>"For {entry.neighbor}"</small>

@@ -18,7 +18,7 @@ pub view Hearth(board: Board, plan: Plan, picked: Str, on.pick: Text) {
       "The hearth, {hearth_tins} tins"
     </span>
     for block in hearth_layout.blocks(plan.stays) key (block.stay.id, block.row) {
-      entry = board.entries.first_where(it => it.id == block.stay.id) else continue
+      entry = board_rules.find_entry(board, block.stay.id) else continue
       <BakeBlock
         board={board}
         block={block}

@@ -81,7 +81,7 @@ view ProposalDetails(board: Board, proposal: Proposal) {
   for move in proposal.moves key move.version.id { <ProposedMove board={board} move={move}/> }
   if not proposal.staying.is_empty() { <h3>"Staying at risk"</h3> }
   for version in proposal.staying key version.id {
-    entry = entry_for(board, version.id)
+    entry = board_rules.known_entry(board, version.id)
     <div class="item staying">
       <Whose entry={entry}/>
       <p class="why">{why_it_stays(board, entry)}</p>
@@ -91,7 +91,7 @@ view ProposalDetails(board: Board, proposal: Proposal) {
 
 view ProposedMove(board: Board, move: Move) {
   live opening = board.day.opening
-  live entry = entry_for(board, move.version.id)
+  live entry = board_rules.known_entry(board, move.version.id)
 
   <div class="item move">
     <Whose entry={@entry}/>
@@ -106,10 +106,6 @@ view ProposedMove(board: Board, move: Move) {
 
 view Whose(entry: Entry) {
   <p class="whose"><strong>{entry.bake.dish}</strong>" for {entry.neighbor}"</p>
-}
-
-fn entry_for(board: Board, id: Str) -> Entry {
-  board.entries.first_where(it => it.id == id) else panic("a request is never erased")
 }
 
 fn why_it_stays(board: Board, entry: Entry) -> Str {
