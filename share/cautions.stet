@@ -37,13 +37,13 @@ pub fn for_moving(held: Stay, shaped_at: Int?, start: Start, now: Int) -> List<C
 
 pub fn for_shifting(
   held: Stay,
-  shaped_at: Moment?,
+  shaped_moment: Moment?,
   from: Opening,
   to: Opening,
   now: Moment,
 ) -> List<Caution> {
   if to.at == from.at { return [] }
-  by_the_clock(held, from.minute_of(now)) + longer_rise(held, to.minute_if(shaped_at))
+  by_the_clock(held, from.minute_of(now)) + longer_rise(held, to.minute_if(shaped_moment))
 }
 
 // Whether it's in the oven, or done.

@@ -39,16 +39,23 @@ fn is_in_time(stay: Stay, shaped_at: Int?, is_no_sooner: Bool, now: Int) -> Bool
 }
 
 // Whether the neighbor can still make their slot if the whole day is moved to a new opening time.
-pub fn can_follow(stay: Stay, shaped_at: Moment?, from: Opening, to: Opening, now: Moment) -> Bool {
+pub fn can_follow(
+  stay: Stay,
+  shaped_moment: Moment?,
+  from: Opening,
+  to: Opening,
+  now: Moment,
+) -> Bool {
   // A slot that's moved either way mustn't have passed, and an earlier one has to be ready in time.
   spec minute = to.minute_of(now)
   claim if to.at == from.at { result }
   claim if to.at > from.at { result == (stay.start >= minute) }
   claim if to.at < from.at {
-    result == (stay.start >= ready_at(stay.needs, to.minute_if(shaped_at), minute))
+    result == (stay.start >= ready_at(stay.needs, to.minute_if(shaped_moment), minute))
   }
 
-  from.at == to.at or is_in_time(stay, to.minute_if(shaped_at), from.at < to.at, to.minute_of(now))
+  from.at == to.at
+    or is_in_time(stay, to.minute_if(shaped_moment), from.at < to.at, to.minute_of(now))
 }
 
 // The soonest that the dough can have had its whole rise, and its neighbor can be at the yard.

@@ -88,7 +88,7 @@ fn other_slots(others: [(Text, Request)], day: OvenDay, now: Moment) -> Text {
 }
 
 fn times(request: Request, stay: Stay, day: OvenDay, now: Moment) -> Text {
-  (bakery, shaped_at) = (days.zone_of(day), request.shaped_minute(day, now))
+  (bakery, shaped_at) = (days.zone_of(day), request.shaped_at(day, now))
   var lines: List<Text> = steps_for(stay, shaped_at).map(
     step => "{step.task.label}: {bakery.format("%A %-I:%M %p", day.opening.plus(step.minute))}"
   )

@@ -1,7 +1,7 @@
 // Lemmas that tie the tins in a day's plan to those in the whole table of requests.
 import server/private_rows { Private }
 import ../share/plan { Stay, tins_on_hearth }
-import ./promises { all_bakes_fit, hearth_has_room, saved_stay, suits_its_day, tins_from, tins_in }
+import ./promises { all_bakes_fit, hearth_has_room, saved_stay, is_out_by_closing, tins_from, tins_in }
 import ./rules { opened, plan_on }
 import ./state { OvenDay, Request, State }
 
@@ -20,7 +20,7 @@ pub spec fn day_fits(db: State, day_id: Str) -> Bool {
     and (every minute: Int { tins_in(db, day_id, minute) <= 12 })
     and every id: Text {
       if db.requests.row(id) is some(stored) and opened(stored).day_id == day_id {
-        suits_its_day(db, opened(stored))
+        is_out_by_closing(db, opened(stored))
       }
     }
 }

@@ -17,11 +17,12 @@ pub spec fn all_bakes_fit(db: State) -> Bool {
 
 pub spec fn all_are_out_by_closing(db: State) -> Bool {
   every id: Text {
-    if db.requests.row(id) is some(stored) { suits_its_day(db, opened(stored)) }
+    if db.requests.row(id) is some(stored) { is_out_by_closing(db, opened(stored)) }
   }
 }
 
-pub spec fn suits_its_day(db: State, request: Request) -> Bool {
+// Its day has to exist, even if it isn't placed.
+pub spec fn is_out_by_closing(db: State, request: Request) -> Bool {
   day = db.days.row(request.day_id) else return false
   :placed(start) = request.status else return true
   start + request.bake.needs.bake_minutes <= day.oven.hours * 60

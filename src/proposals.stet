@@ -126,7 +126,7 @@ fn proposal_for(db: State, accounts: Members, baker: Staff, day_id: Str, now: Mo
     }
 
     is_disabled = account.is_disabled(accounts, access.owner_of(db, baker, held.id))
-    shaped_at = access.any_request(db, baker, held.id).shaped_minute(day, now)
+    shaped_at = access.any_request(db, baker, held.id).shaped_at(day, now)
     if minute < held.start and not is_disabled { movable.push(Movable { held, shaped_at }) }
   }
 
@@ -174,7 +174,7 @@ fn move_to(db: State, baker: Staff, stay: Stay, day: OvenDay, now: Moment) -> Mo
 
   request = access.any_request(db, baker, stay.id)
   :placed(from) = request.status else panic("only a placed bake is at risk")
-  (held, shaped_at) = (Stay { ..stay, start: from }, request.shaped_minute(day, now))
+  (held, shaped_at) = (Stay { ..stay, start: from }, request.shaped_at(day, now))
   Move {
     version: requests.version_of(stay.id, request, day),
     from,

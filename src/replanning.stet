@@ -1,4 +1,7 @@
 // Changing an oven day or calling it off, after neighbors may have come to rely on it.
+//
+// This has nothing to do with the Replan button, which is in proposals.stet. The file keeps its
+// name because that's part of its calls' addresses.
 import calls { Edit, Seen }
 import time
 import server/backend { Now, Staff, Tx }
@@ -28,7 +31,7 @@ export query shift_cautions(
   shifted = days.with_setup(day, Setup { ..days.setup_of(day), opens })
   access.requests_on(db, baker, day_id).flat_map(((id, request)) => {
     held = stay_of(id, request.bake, request.status) else return []
-    cautions.for_shifting(held, request.shaped_at(day, now), day.opening, shifted.opening, now)
+    cautions.for_shifting(held, request.shaped_moment(day, now), day.opening, shifted.opening, now)
   })
 }
 
@@ -64,7 +67,7 @@ export mutation change_day(
         and (not is_refired or has_heat(changed.oven, earlier.needs, earlier.start))
         and slots.can_follow(
           earlier,
-          rules.shaped_at(db, earlier.id, day, tx.now),
+          rules.shaped_moment(db, earlier.id, day, tx.now),
           day.opening,
           changed.opening,
           tx.now,
@@ -89,7 +92,7 @@ export mutation change_day(
 
     if not slots.can_follow(
       stay,
-      request.shaped_at(day, tx.now),
+      request.shaped_moment(day, tx.now),
       day.opening,
       changed.opening,
       tx.now,
@@ -104,7 +107,7 @@ export mutation change_day(
         and (not is_refired or has_heat(changed.oven, stay.needs, stay.start))
         and slots.can_follow(
           stay,
-          rules.shaped_at(db, stay.id, day, tx.now),
+          rules.shaped_moment(db, stay.id, day, tx.now),
           day.opening,
           changed.opening,
           tx.now,
@@ -161,7 +164,7 @@ fn fix_shaping(edit db: State, baker: Staff, day_id: Str, day: OvenDay, now: Mom
 }
 
 fn is_fixed_if_shaped(request: Request, day: OvenDay, now: Moment) -> Bool {
-  request.fixed_shaping is not none or request.shaped_at(day, now) is none
+  request.fixed_shaping is not none or request.shaped_moment(day, now) is none
 }
 
 // All that a shift does to a request.
@@ -181,7 +184,7 @@ spec fn is_same_or_fixed(
       and earlier.bake == request.bake
       and earlier.status == request.status
       and request.fixed_shaping is not none
-      and request.fixed_shaping == earlier.shaped_at(day, now))
+      and request.fixed_shaping == earlier.shaped_moment(day, now))
 }
 
 // Declines every request that's still open, apart from the bakes that have come out. That doesn't

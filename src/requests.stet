@@ -39,7 +39,7 @@ fn shown(db: State, id: Str, request: Request, now: Moment) -> MyRequest {
     day: days.shown(request.day_id, day),
     bake: request.bake,
     status: request.status,
-    shaped_at: request.shaped_minute(day, now),
+    shaped_at: request.shaped_at(day, now),
     now: day.opening.minute_of(now),
     may_withdraw: why_closed(request, day, now) is none,
     change_refusal: why_closed(request, day, now),

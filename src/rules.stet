@@ -114,8 +114,8 @@ pub fn slot_was_open(before: State, id: Str, request: Request, now: Moment) -> B
     stays: if held_stay(before, id) is some(held) { [held] } else { [] },
   }
 
-  shaped = day.opening.minute_if(shaped_at(before, id, day, now))
-  not day.is_called_off and slots.obstacle(plan, stay, shaped, day.opening.minute_of(now)) is none
+  shaped_at = day.opening.minute_if(shaped_moment(before, id, day, now))
+  not day.is_called_off and slots.obstacle(plan, stay, shaped_at, day.opening.minute_of(now)) is none
 }
 
 fn held_stay(db: State, id: Str) -> Stay? {
@@ -123,8 +123,8 @@ fn held_stay(db: State, id: Str) -> Stay? {
   stay_of(id, request.bake, request.status)
 }
 
-pub fn shaped_at(db: State, id: Str, day: OvenDay, now: Moment) -> Moment? {
-  opened(try db.requests.get(id)).shaped_at(day, now)
+pub fn shaped_moment(db: State, id: Str, day: OvenDay, now: Moment) -> Moment? {
+  opened(try db.requests.get(id)).shaped_moment(day, now)
 }
 
 // Giving a reading, or taking one back, is a change of its own.
@@ -146,7 +146,7 @@ pub fn day_changes_are_fair(before: State, after: State, now: Moment) -> Bool {
     plan.stays.all(stay => {
       slots.can_follow(
         stay,
-        shaped_at(before, stay.id, earlier, now),
+        shaped_moment(before, stay.id, earlier, now),
         earlier.opening,
         day.opening,
         now,

@@ -40,7 +40,7 @@ pub DayIndexes is store.Indexes<Text, OvenDay> {
 
 // `revision` goes up with each change, so that a screen that's behind can't decide anything.
 // `fixed_shaping` is when its dough was shaped, if its slot has been moved or shifted since. To
-// find out whether it's shaped, call `shaped_at`.
+// find out whether it's shaped, call `shaped_moment` or `shaped_at`.
 pub data Request {
   day_id: Text,
   bake: Bake,
@@ -57,7 +57,7 @@ pub fn Request.with_status(self, status: Status) -> Request {
 }
 
 // A placed dough counts as shaped once its minute for that is over. Until then this is none.
-pub fn Request.shaped_at(self, day: OvenDay, now: Moment) -> Moment? {
+pub fn Request.shaped_moment(self, day: OvenDay, now: Moment) -> Moment? {
   :placed(start) = @status else return none
   if @bake.needs.rise_minutes == 0 { return none }
   if @fixed_shaping is some(time) { return time }
@@ -65,14 +65,14 @@ pub fn Request.shaped_at(self, day: OvenDay, now: Moment) -> Moment? {
   if minute < day.opening.minute_of(now) { day.opening.plus(minute) } else { none }
 }
 
-// The same, in the oven's minutes.
-pub fn Request.shaped_minute(self, day: OvenDay, now: Moment) -> Int? {
-  day.opening.minute_if(@shaped_at(day, now))
+// The same in the oven's minutes, as anything that's named `shaped_at` is.
+pub fn Request.shaped_at(self, day: OvenDay, now: Moment) -> Int? {
+  day.opening.minute_if(@shaped_moment(day, now))
 }
 
 // Call this before its slot or its day's opening changes, or the time for shaping would move too.
 pub fn Request.with_shaping_fixed(self, day: OvenDay, now: Moment) -> Request {
-  Request { ..self, fixed_shaping: @shaped_at(day, now) }
+  Request { ..self, fixed_shaping: @shaped_moment(day, now) }
 }
 
 // This counts the ones that were withdrawn or declined, so that nobody can flood the baker's

@@ -71,7 +71,7 @@ export query board(baker: Staff, now: Now, day_id: Text) -> Board {
       is_disabled: neighbor.disabled,
       bake: request.bake,
       status: request.status,
-      shaped_at: request.shaped_minute(day, now),
+      shaped_at: request.shaped_at(day, now),
     }
   })
 
@@ -134,7 +134,7 @@ export mutation place(
     counting.others_add_up(db, request.day_id, day, id, minute)
   }
 
-  (shaped_at, minute_now) = (request.shaped_minute(day, tx.now), day.opening.minute_of(tx.now))
+  (shaped_at, minute_now) = (request.shaped_at(day, tx.now), day.opening.minute_of(tx.now))
   if slots.obstacle(plan, stay, shaped_at, minute_now) is some(obstacle) {
     outcome = if request.status is :placed(_) { "keeps its old slot" } else { "is still waiting" }
     fail calls.invalid("{explain(obstacle)} {request.bake.dish} {outcome}.")
@@ -212,7 +212,7 @@ spec fn is_held_back(db: State, tx: Tx, id: Str, start: Start, warned: [Caution]
   held = promises.saved_stay(db, request.day_id, id) else return false
   any caution in cautions.for_moving(
     held,
-    request.shaped_minute(day, tx.now),
+    request.shaped_at(day, tx.now),
     start,
     day.opening.minute_of(tx.now),
   ) {
@@ -252,7 +252,7 @@ export mutation reopen(
   (request, day) = to_decide(db, baker, tx.now, seen)
   check_enabled(tx, access.owner_of(db, baker, id))
   if stay_of(id, request.bake, request.status) is some(held) {
-    (shaped_at, minute_now) = (request.shaped_minute(day, tx.now), day.opening.minute_of(tx.now))
+    (shaped_at, minute_now) = (request.shaped_at(day, tx.now), day.opening.minute_of(tx.now))
     check_warned(warned, cautions.for_putting_back(held, shaped_at, minute_now))
   }
 
