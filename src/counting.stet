@@ -1,7 +1,9 @@
 // Lemmas that tie the tins in a day's plan to those in the whole table of requests.
 import server/private_rows { Private }
 import ../share/plan { Stay, tins_on_hearth }
-import ./promises { all_bakes_fit, hearth_has_room, saved_stay, is_out_by_closing, tins_from, tins_in }
+import ./promises {
+  all_bakes_fit, hearth_has_room, saved_stay, is_out_by_closing, tins_from, tins_in,
+}
 import ./rules { opened, plan_on }
 import ./state { OvenDay, Request, State }
 

@@ -14,10 +14,10 @@ import ./access
 import ./account
 import ./answers
 import ./days { Day, Setup }
+import ./decisions
 import ./promises { is_same_or_declined }
 import ./rules { opened }
 import ./state { OvenDay, Request, State }
-import ./yard
 
 // What the baker has to be told before she shifts a day to open at this time.
 export query shift_cautions(
@@ -86,7 +86,7 @@ export mutation change_day(
     if plan.without(stay.id).misfit(stay.needs, stay.start) is some(misfit)
         and (is_refired or misfit is :past_closing) {
       fail calls.invalid(
-        "{dish} would no longer fit. {yard.explain(:misfit(misfit))} {to_fit} first."
+        "{dish} would no longer fit. {decisions.explain(:misfit(misfit))} {to_fit} first."
       )
     }
 
@@ -115,7 +115,7 @@ export mutation change_day(
     }
   }
 
-  yard.check_warned(warned, shift_cautions(baker, db, tx.now, day_id, setup.opens))
+  decisions.check_warned(warned, shift_cautions(baker, db, tx.now, day_id, setup.opens))
   if changed.opening != day.opening {
     fix_shaping(edit db, baker, day_id, day, tx.now)
     for stay in plan.stays {
@@ -201,7 +201,7 @@ export mutation call_off(
   day = days.still_open(db, day_id, tx.now)
   seen.check_unchanged(days.shown(day_id, OvenDay { ..day, oven: day.oven.uncorrected() }))
   (placed, minute) = (access.plan_on(db, baker, day_id, day).stays, day.opening.minute_of(tx.now))
-  yard.check_warned(warned, placed.flat_map(held => cautions.for_calling_off(held, minute)))
+  decisions.check_warned(warned, placed.flat_map(held => cautions.for_calling_off(held, minute)))
   decline_the_rest(edit db, edit tx, baker, day_id, day, reason)
   db.days.put(day_id, OvenDay { ..day, is_called_off: true })
 }
@@ -242,7 +242,7 @@ fn decline_the_rest(
     is_out = stay_of(id, request.bake, request.status) is some(stay)
       and day.opening.plus(stay.end()) <= tx.now
     if request.status.is_open() and not is_out {
-      yard.decide(edit db, edit tx, baker, id, request, :declined(reason))
+      decisions.save(edit db, edit tx, baker, id, request, :declined(reason))
       prove is_same_or_declined((old db).requests.row(id), db.requests.row(id))
     }
   }

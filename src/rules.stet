@@ -115,7 +115,8 @@ pub fn slot_was_open(before: State, id: Str, request: Request, now: Moment) -> B
   }
 
   shaped_at = day.opening.minute_if(shaped_moment(before, id, day, now))
-  not day.is_called_off and slots.obstacle(plan, stay, shaped_at, day.opening.minute_of(now)) is none
+  not day.is_called_off
+    and slots.obstacle(plan, stay, shaped_at, day.opening.minute_of(now)) is none
 }
 
 fn held_stay(db: State, id: Str) -> Stay? {

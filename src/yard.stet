@@ -1,87 +1,22 @@
-// What the baker sees and decides, out in the yard.
+// What the baker decides about one request, out in the yard.
 import calls { Seen }
 import server/backend { Now, Staff, Tx }
-import server/private_rows { Private }
 import ../share/bake { Bake, Reason, Status, stay_of }
 import ../share/cautions { Caution }
 import ../share/opening { micros_a_minute }
 import ../share/plan { Start, Stay, has_heat, tins_on_hearth }
-import ../share/slots { Obstacle }
+import ../share/slots
 import ./access
 import ./account
-import ./answers
 import ./counting
 import ./days { Day, Setup }
+import ./decisions
 import ./promises
 import ./requests { Version }
 import ./rules { opened }
 import ./state { OvenDay, Request, State, database }
 
-pub data DaySummary { day: Day, waiting: Int, placed: Int }
-
-// Each list begins with the day that's nearest to now.
-pub data Calendar { coming: List<DaySummary>, recent: List<DaySummary> }
-
-export query calendar(baker: Staff, db: State, now: Now) -> Calendar {
-  coming = db.days.all_by(it => it.closes_at).after(now).keys()
-  recent = db.days.all_by(it => it.closes_at).through(now).reversed().limit(8).keys()
-  Calendar {
-    coming: coming.map(id => summary(db, baker, id)),
-    recent: recent.map(id => summary(db, baker, id)),
-  }
-}
-
-fn summary(db: State, baker: Staff, day_id: Str) -> DaySummary {
-  asked = access.requests_on(db, baker, day_id)
-  DaySummary {
-    day: days.shown(day_id, days.find(db, day_id)),
-    waiting: asked.count(((_, request)) => request.status is :waiting),
-    placed: asked.count(((_, request)) => request.status is :placed(_)),
-  }
-}
-
-// `shaped_at` is in the oven's minutes.
-pub data Entry {
-  key id: Text,
-  version: Version,
-  neighbor: Text,
-  email: Text,
-  is_disabled: Bool,
-  bake: Bake,
-  status: Status,
-  shaped_at: Int?,
-}
-
-// `now` is in the oven's minutes. Those who asked first come first.
-pub data Board { day: Day, setup: Setup, now: Int, entries: List<Entry> }
-
-export query board(baker: Staff, now: Now, day_id: Text) -> Board {
-  // A query that reads the accounts can't take `db`. They're read second, so none is missing.
-  (db, accounts) = (database.state(), database.members())
-  day = days.find(db, day_id)
-  asked = access.requests_on(db, baker, day_id).sorted_by(((_, request)) => request.asked_at)
-  entries = asked.map(((id, request)) => {
-    neighbor =
-      accounts.get(access.owner_of(db, baker, id)) else panic("whoever has asked keeps an account")
-    Entry {
-      id,
-      version: requests.version_of(id, request, day),
-      neighbor: account.name_of(db, neighbor.id),
-      email: neighbor.name,
-      is_disabled: neighbor.disabled,
-      bake: request.bake,
-      status: request.status,
-      shaped_at: request.shaped_at(day, now),
-    }
-  })
-
-  Board {
-    day: days.shown(day_id, day),
-    setup: days.setup_of(day),
-    now: day.opening.minute_of(now),
-    entries,
-  }
-}
+part yard_queries
 
 // Gives a request its slot, or moves it to another. `warned` is what her screen has told her.
 export mutation place(
@@ -137,11 +72,11 @@ export mutation place(
   (shaped_at, minute_now) = (request.shaped_at(day, tx.now), day.opening.minute_of(tx.now))
   if slots.obstacle(plan, stay, shaped_at, minute_now) is some(obstacle) {
     outcome = if request.status is :placed(_) { "keeps its old slot" } else { "is still waiting" }
-    fail calls.invalid("{explain(obstacle)} {request.bake.dish} {outcome}.")
+    fail calls.invalid("{decisions.explain(obstacle)} {request.bake.dish} {outcome}.")
   }
 
   if stay_of(id, request.bake, request.status) is some(held) {
-    check_warned(warned, cautions.for_moving(held, shaped_at, start, minute_now))
+    decisions.check_warned(warned, cautions.for_moving(held, shaped_at, start, minute_now))
   }
 
   prove if plan.start_of(id) is some(was) { request.status == :placed(was) }
@@ -156,7 +91,7 @@ export mutation place(
   prove fixed.status == request.status
     and fixed.bake == request.bake
     and fixed.day_id == request.day_id
-  decide(edit db, edit tx, baker, id, fixed, :placed(start))
+  decisions.save(edit db, edit tx, baker, id, fixed, :placed(start))
   prove identical(db.days, (old db).days)
   prove db.requests.differs_only_at((old db).requests, id)
   prove is_same_but_placed(old db, db, id, start)
@@ -231,10 +166,10 @@ export mutation decline(
   id = seen.value.id
   (request, day) = to_decide(db, baker, tx.now, seen)
   if stay_of(id, request.bake, request.status) is some(held) {
-    check_warned(warned, cautions.for_declining(held, day.opening.minute_of(tx.now)))
+    decisions.check_warned(warned, cautions.for_declining(held, day.opening.minute_of(tx.now)))
   }
 
-  decide(edit db, edit tx, baker, id, request, :declined(reason))
+  decisions.save(edit db, edit tx, baker, id, request, :declined(reason))
 }
 
 // Makes a request wait again. For a declined one that's called reopening it, and for a placed one
@@ -253,10 +188,10 @@ export mutation reopen(
   check_enabled(tx, access.owner_of(db, baker, id))
   if stay_of(id, request.bake, request.status) is some(held) {
     (shaped_at, minute_now) = (request.shaped_at(day, tx.now), day.opening.minute_of(tx.now))
-    check_warned(warned, cautions.for_putting_back(held, shaped_at, minute_now))
+    decisions.check_warned(warned, cautions.for_putting_back(held, shaped_at, minute_now))
   }
 
-  decide(edit db, edit tx, baker, id, request, :waiting)
+  decisions.save(edit db, edit tx, baker, id, request, :waiting)
 }
 
 // The warning has to name this dough, and give its whole rise.
@@ -282,40 +217,8 @@ fn to_decide(db: State, baker: Staff, now: Moment, seen: Seen<Version>) -> (Requ
   (request, day)
 }
 
-// The clock may have moved on since her screen was drawn.
-pub fn check_warned(warned: [Caution], due: [Caution]) {
-  if not due.all(caution => warned.has(caution)) {
-    fail calls.invalid("There's a new warning, so nothing was saved. Read it, and press again.")
-      .with_code(cautions.new_warning)
-  }
-}
-
-pub fn decide(
-  edit db: State,
-  edit tx: Tx,
-  baker: Staff,
-  id: Str,
-  request: Request,
-  status: Status,
-) {
-  if status == request.status { return }
-  neighbor_id = access.owner_of(db, baker, id)
-  db.requests.put(id, Private(neighbor_id, request.with_status(status)))
-  answers.tell(edit tx, neighbor_id, id)
-}
-
 fn check_enabled(tx: Tx, neighbor_id: Str) {
-  if account.is_disabled(tx.members, neighbor_id) { fail calls.invalid("Their account is disabled.") }
-}
-
-pub fn explain(obstacle: Obstacle) -> Text {
-  match obstacle {
-    :between_slots => "Bakes go in every quarter of an hour."
-    :passed => "That time has passed."
-    :too_soon => "That's too soon for them to have it ready."
-    :misfit(:past_closing) => "It wouldn't be out by closing."
-    :misfit(:too_hot(heat)) => "The oven would still be at {heat} °C, which is too hot."
-    :misfit(:too_cool(heat)) => "The oven would fall to {heat} °C, which is too cool."
-    :misfit(:crowded(_)) => "The hearth is too full for part of that time."
+  if account.is_disabled(tx.members, neighbor_id) {
+    fail calls.invalid("Their account is disabled.")
   }
 }
