@@ -55,13 +55,15 @@ pub proof fn rows_add_up(
 }
 
 // Leaving a request out of its day's plan frees just the tins that its own row has there.
-pub proof fn others_add_up(db: State, day_id: Str, day: OvenDay, id: Str, minute: Int) {
-  claim if plan_on(db, day_id, day) returns plan {
-    tins_on_hearth(plan.without(id).stays, minute) == tins_of_others(db, day_id, id, minute)
-  }
-
-  if plan_on(db, day_id, day) returns plan {
-    if saved_stay(db, day_id, id) is some(stay) { leaves_out_one(plan.stays, stay, minute) }
+pub proof fn others_add_up(db: State, day_id: Str, day: OvenDay, id: Str) {
+  claim every minute: Int {
+    if plan_on(db, day_id, day) returns plan {
+      tins_on_hearth(plan.without(id).stays, minute) == tins_of_others(db, day_id, id, minute)
+    }
+  } by {
+    if plan_on(db, day_id, day) returns plan {
+      if saved_stay(db, day_id, id) is some(stay) { leaves_out_one(plan.stays, stay, minute) }
+    }
   }
 }
 

@@ -7,6 +7,7 @@ import ../share/cautions { Caution }
 import ../share/slots { Obstacle }
 import ./access
 import ./answers
+import ./rules { opened }
 import ./state { Request, State }
 
 // The clock may have moved on since her screen was drawn.
@@ -19,6 +20,17 @@ pub fn check_warned(warned: [Caution], due: [Caution]) {
 
 // Gives the request that status and mails its neighbor, unless it has that already.
 pub fn save(edit db: State, edit tx: Tx, baker: Staff, id: Str, request: Request, status: Status) {
+  claim identical(db.days, (old db).days)
+  claim db.requests.differs_only_at((old db).requests, id)
+  claim if status == request.status {
+    identical(db, old db)
+  } else {
+    (old db).requests.row(id) is some(old_row)
+      and db.requests.row(id) is some(row)
+      and row.owner == old_row.owner
+      and identical(opened(row), request.with_status(status))
+  }
+
   if status == request.status { return }
   neighbor_id = access.owner_of(db, baker, id)
   db.requests.put(id, Private(neighbor_id, request.with_status(status)))

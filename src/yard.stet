@@ -3,8 +3,8 @@ import calls { Seen }
 import server/backend { Now, Staff, Tx }
 import ../share/bake { Bake, Reason, Status, stay_of }
 import ../share/cautions { Caution }
-import ../share/opening { micros_a_minute }
-import ../share/plan { Start, Stay, has_heat, tins_on_hearth }
+import ../share/opening { is_in_history, micros_a_minute }
+import ../share/plan { Start, Stay, has_heat }
 import ../share/slots
 import ./access
 import ./account
@@ -16,7 +16,7 @@ import ./requests { Version }
 import ./rules { opened }
 import ./state { OvenDay, Request, State, database }
 
-part yard_queries
+part yard_proofs, yard_queries
 
 // Gives a request its slot, or moves it to another. `warned` is what her screen has told her.
 export mutation place(
@@ -60,15 +60,10 @@ export mutation place(
     fail calls.invalid("You've declined that request. Reopen it first.")
   }
 
+  // The space that the plan shows is the space that the saved rows leave.
+  proof counting.others_add_up(db, request.day_id, day, id)
   plan = access.plan_on(db, baker, request.day_id, day)
   stay = Stay { id, needs: request.bake.needs, start }
-  prove every minute: Int {
-    tins_on_hearth(plan.without(id).stays, minute)
-      == counting.tins_of_others(db, request.day_id, id, minute)
-  } by {
-    counting.others_add_up(db, request.day_id, day, id, minute)
-  }
-
   (shaped_at, minute_now) = (request.shaped_at(day, tx.now), day.opening.minute_of(tx.now))
   if slots.obstacle(plan, stay, shaped_at, minute_now) is some(obstacle) {
     outcome = if request.status is :placed(_) { "keeps its old slot" } else { "is still waiting" }
@@ -79,31 +74,11 @@ export mutation place(
     decisions.check_warned(warned, cautions.for_moving(held, shaped_at, start, minute_now))
   }
 
-  prove if plan.start_of(id) is some(was) { request.status == :placed(was) }
-  prove has_heat(day.oven, request.bake.needs, start)
   fixed = request.with_shaping_fixed(day, tx.now)
-  prove if fixed.fixed_shaping is some(time) {
-    promises.shaped_by(db, id, tx.now) == time.micros()
-  } else {
-    promises.shaped_by(db, id, tx.now) is none
-  }
-
-  prove fixed.status == request.status
-    and fixed.bake == request.bake
-    and fixed.day_id == request.day_id
   decisions.save(edit db, edit tx, baker, id, fixed, :placed(start))
-  prove identical(db.days, (old db).days)
-  prove db.requests.differs_only_at((old db).requests, id)
-  prove is_same_but_placed(old db, db, id, start)
-  prove if promises.all_are_out_by_closing(old db) { promises.all_are_out_by_closing(db) }
-  prove promises.can_be_ready(old db, db, id, tx.now)
-  prove request.status == :placed(start)
-    or (db.requests.row(id) is some(row) and opened(row).fixed_shaping == fixed.fixed_shaping)
-  prove if fixed.fixed_shaping is some(time) and request.status is :placed(was) and start < was {
-    day.opening.minute_of(time) <= start - request.bake.needs.rise_minutes
-  }
 
-  prove promises.is_shaped_once(old db, db, id, tx.now)
+  // The bake has its heat and its time, and everyone still has space.
+  proof placing_keeps_promises(old db, db, id, request, day, start, tx.now)
   proof counting.replacing_leaves_room(old db, db, id)
 }
 
