@@ -8,7 +8,7 @@ import server/backend { Now, Staff, Tx }
 import server/private_rows { Private }
 import ../share/bake { Reason, stay_of }
 import ../share/cautions { Caution }
-import ../share/plan { has_heat }
+import ../share/plan { Misfit, Plan, Stay, has_heat }
 import ../share/slots
 import ./access
 import ./account
@@ -44,6 +44,7 @@ export mutation change_day(
   change: Edit<Setup>,
   warned: List<Caution> = [],
 ) -> Setup {
+  // The proofs of `State.rules` need these.
   claim if promises.all_bakes_fit(old db) { promises.all_bakes_fit(db) }
   claim promises.slots_come_with_heat(old db, db)
   claim promises.nobody_is_rushed(old db, db, tx.now)
@@ -52,79 +53,96 @@ export mutation change_day(
   day = days.still_open(db, day_id, tx.now)
   setup = change.over(days.setup_of(day))
   changed = days.with_setup(day, setup)
-  is_refired = changed.is_fired_unlike(day)
-  if is_refired and not day.oven.readings.is_empty() {
+  if changed.is_fired_unlike(day) and not day.oven.readings.is_empty() {
     fail calls.invalid("This day has readings, so its time and starting heat can't change.")
   }
 
   days.check_timing(db, day_id, changed, tx.now)
-
   plan = access.plan_on(db, baker, day_id, changed)
-  in_order = plan.stays.sorted_by(it => it.start)
-  for done, stay in in_order {
-    invariant every earlier in in_order[..done] {
-      earlier.end() <= changed.oven.closing()
-        and (not is_refired or has_heat(changed.oven, earlier.needs, earlier.start))
-        and slots.can_follow(
-          earlier,
-          rules.shaped_moment(db, earlier.id, day, tx.now),
-          day.opening,
-          changed.opening,
-          tx.now,
-        )
-    }
-
-    request = access.any_request(db, baker, stay.id)
-    dish = request.bake.dish
-    (to_fit, to_follow) = if account.is_disabled(tx.members, access.owner_of(db, baker, stay.id)) {
-      ("Decline it", "Decline it")
-    } else {
-      ("Move it or put it back to waiting", "Put it back to waiting")
-    }
-
-    // New hours or a new note take away nobody's heat, though a reading may have.
-    if plan.without(stay.id).misfit(stay.needs, stay.start) is some(misfit)
-        and (is_refired or misfit is :past_closing) {
-      fail calls.invalid(
-        "{dish} would no longer fit. {decisions.explain(:misfit(misfit))} {to_fit} first."
-      )
-    }
-
-    if not slots.can_follow(
-      stay,
-      request.shaped_moment(day, tx.now),
-      day.opening,
-      changed.opening,
-      tx.now,
-    ) {
-      fail calls.invalid("It's too late to shift {dish} to that time. {to_follow} first.")
-    }
-  }
-
-  prove every id: Text {
-    if promises.saved_stay(db, day_id, id) is some(stay) {
-      stay.end() <= changed.oven.closing()
-        and (not is_refired or has_heat(changed.oven, stay.needs, stay.start))
-        and slots.can_follow(
-          stay,
-          rules.shaped_moment(db, stay.id, day, tx.now),
-          day.opening,
-          changed.opening,
-          tx.now,
-        )
-    }
-  }
-
+  check_bakes(db, tx, baker, plan, day, changed)
   decisions.check_warned(warned, shift_cautions(baker, db, tx.now, day_id, setup.opens))
   if changed.opening != day.opening {
     fix_shaping(edit db, baker, day_id, day, tx.now)
-    for stay in plan.stays {
-      answers.tell(edit tx, access.owner_of(db, baker, stay.id), stay.id)
-    }
+    mail_new_times(db, edit tx, baker, plan)
   }
 
   db.days.put(day_id, changed)
   days.setup_of(changed)
+}
+
+// The bake can keep its slot on the changed day.
+spec fn can_stand(
+  stay: Stay,
+  shaped_moment: Moment?,
+  day: OvenDay,
+  changed: OvenDay,
+  now: Moment,
+) -> Bool {
+  stay.end() <= changed.oven.closing()
+    and (not changed.is_fired_unlike(day) or has_heat(changed.oven, stay.needs, stay.start))
+    and slots.can_follow(stay, shaped_moment, day.opening, changed.opening, now)
+}
+
+type Hitch = misfit(Misfit) | too_late
+
+// Refuses the change for the earliest bake that couldn't keep its slot. `plan` is the changed
+// day's.
+fn check_bakes(db: State, tx: Tx, baker: Staff, plan: Plan, day: OvenDay, changed: OvenDay) {
+  proved require plan.oven == changed.oven
+  claim if succeeds {
+    every stay in plan.stays {
+      can_stand(stay, rules.shaped_moment(db, stay.id, day, tx.now), day, changed, tx.now)
+    }
+  }
+
+  for stay in plan.stays.sorted_by(it => it.start) {
+    request = access.any_request(db, baker, stay.id)
+    hitch =
+      hitch_for(plan, stay, request.shaped_moment(day, tx.now), day, changed, tx.now) else continue
+    is_disabled = account.is_disabled(tx.members, access.owner_of(db, baker, stay.id))
+    fail calls.invalid(refusal_for(hitch, request.bake.dish, is_disabled))
+  }
+}
+
+fn hitch_for(
+  plan: Plan,
+  stay: Stay,
+  shaped_moment: Moment?,
+  day: OvenDay,
+  changed: OvenDay,
+  now: Moment,
+) -> Hitch? {
+  proved require plan.oven == changed.oven
+  claim if result is none { can_stand(stay, shaped_moment, day, changed, now) }
+
+  // New hours or a new note take away nobody's heat, though a reading may have.
+  if plan.without(stay.id).misfit(stay.needs, stay.start) is some(misfit)
+      and (changed.is_fired_unlike(day) or misfit is :past_closing) {
+    return :misfit(misfit)
+  }
+
+  can_follow = slots.can_follow(stay, shaped_moment, day.opening, changed.opening, now)
+  if can_follow { none } else { :too_late }
+}
+
+// A disabled neighbor's bake can only be declined.
+fn refusal_for(hitch: Hitch, dish: Str, is_disabled: Bool) -> Text {
+  match hitch {
+    :misfit(misfit) => {
+      remedy = if is_disabled { "Decline it" } else { "Move it or put it back to waiting" }
+      "{dish} would no longer fit. {decisions.explain(:misfit(misfit))} {remedy} first."
+    }
+    :too_late => {
+      remedy = if is_disabled { "Decline it" } else { "Put it back to waiting" }
+      "It's too late to shift {dish} to that time. {remedy} first."
+    }
+  }
+}
+
+fn mail_new_times(db: State, edit tx: Tx, baker: Staff, plan: Plan) {
+  for stay in plan.stays {
+    answers.tell(edit tx, access.owner_of(db, baker, stay.id), stay.id)
+  }
 }
 
 // Saves when each of the day's shaped doughs was shaped, so that a new opening doesn't move that.
