@@ -20,6 +20,7 @@ view AccountScreen() at "/account" in Shell {
 view NameForm(name: account.UserName) {
   var draft = Draft.of(name)
 
+  // Stet wants a key for the record that a form edits, and they only have the one name.
   <form class="card" edits={edit @draft} key={1} on.submit={await Server.account.rename(form)}>
     <Field label="Your name" value={edit @draft} required autocomplete="name"/>
     <p class="muted">"The baker sees this beside your requests."</p>

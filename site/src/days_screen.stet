@@ -75,6 +75,7 @@ view NewDay(on.close) {
   }
 
   <dialog.Dialog aria-label="Add an oven day" on.close={on.close()}>
+    // Stet wants a key for the record that a form edits, and this only has the one new day.
     <form edits={edit @draft} key={1} on.submit={await add(form)}>
       <h2>"Add an oven day"</h2>
       <Field label="Date" name="date" type="date" value={@today} required/>
