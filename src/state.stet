@@ -182,65 +182,60 @@ pub State is saved_state.Stored {
     State { names, days, requests: _ } = after
     is_baker = tx.role >= Role.baker.rank()
 
-    only_own_name = names.all_changes(before.names, (member_id, _, _) => member_id == tx.user_id)
-    tx.guard_rule("only the baker can set someone else's name", only_own_name or is_baker)
-
+    names_are_own = names.all_changes(before.names, (id, _, _) => id == tx.user_id) or is_baker
     days_are_hers = days.all_changes(before.days, (_, _, day) => is_baker and day is not none)
-    kept_days = tx.keeps_rule("only the baker sets an oven day, and none is erased", days_are_hers)
-    proved require kept_days
-
-    stays_off = days.all_old_rows(before.days, day => not day.is_called_off)
-    kept_off = tx.keeps_rule("a day that's called off never changes again", stays_off)
-    proved require kept_off
-
+    days_stay_off = days.all_old_rows(before.days, day => not day.is_called_off)
     asks_are_own = rules.asks_are_own(before, after, tx.user_id)
-    kept_asks = tx.keeps_rule("only its neighbor says what a request asks for", asks_are_own)
-    proved require kept_asks
-
     decisions_are_hers = rules.decisions_are_hers(before, after, tx.user_id, is_baker)
-    kept_decisions =
-      tx.keeps_rule("only the baker decides, and only its neighbor withdraws", decisions_are_hers)
-    proved require kept_decisions
-
-    get_nothing = rules.disabled_get_nothing(before, after, tx.members)
-    kept_out =
-      tx.keeps_rule("a disabled neighbor's request isn't placed, moved or reopened", get_nothing)
-    proved require kept_out
-
+    disabled_get_nothing = rules.disabled_get_nothing(before, after, tx.members)
     slots_were_open = rules.slots_were_open(before, after, tx.now)
-    kept_slots = tx.keeps_rule("a slot that's given has heat and time", slots_were_open)
-    proved require kept_slots
+    readings_stand_alone = rules.readings_stand_alone(before, after)
+    day_changes_are_fair = rules.day_changes_are_fair(before, after, tx.now)
 
-    stand_alone = rules.readings_stand_alone(before, after)
-    kept_alone = tx.keeps_rule("a reading changes no request", stand_alone)
-    proved require kept_alone
+    // Checked on saving.
+    tx.guard_rule("only the baker can set someone else's name", names_are_own)
+    tx.guard_rule("only the baker sets an oven day, and none is erased", days_are_hers)
+    tx.guard_rule("a day that's called off never changes again", days_stay_off)
+    tx.guard_rule("only its neighbor says what a request asks for", asks_are_own)
+    tx.guard_rule("only the baker decides, and only its neighbor withdraws", decisions_are_hers)
+    tx.guard_rule(
+      "a disabled neighbor's request isn't placed, moved or reopened",
+      disabled_get_nothing,
+    )
+    tx.guard_rule("a slot that's given has heat and time", slots_were_open)
+    tx.guard_rule("a reading changes no request", readings_stand_alone)
+    tx.guard_rule(
+      "a changed day leaves nobody with a slot that they can't use",
+      day_changes_are_fair,
+    )
 
-    are_fair = rules.day_changes_are_fair(before, after, tx.now)
-    tx.guard_rule("a changed day leaves nobody with a slot that they can't use", are_fair)
-
-    // These never run. Each is proved of every change, with no help from the checks on saving.
+    // Proved of every change, with no help from those checks. None of this runs.
     if not tx.skips_proof {
-      proved require if promises.all_bakes_fit(before) { promises.all_bakes_fit(after) }
-      proved require if promises.all_bakes_fit(before) {
-        promises.nobody_is_rushed(before, after, tx.now)
-      }
+      // No call fails those checks. The last isn't here, since the prover can't follow it through a
+      // day's whole plan. The promises rule out the same harms.
+      proved require names_are_own
+      proved require days_are_hers
+      proved require days_stay_off
+      proved require asks_are_own
+      proved require decisions_are_hers
+      proved require disabled_get_nothing
+      proved require slots_were_open
+      proved require readings_stand_alone
 
-      proved require if promises.all_bakes_fit(before) {
-        promises.nobody_shapes_twice(before, after, tx.now)
-      }
-
-      proved require if promises.all_bakes_fit(before) {
-        promises.slots_come_with_heat(before, after)
-      }
-
-      proved require if promises.all_bakes_fit(before) {
-        promises.only_readings_bring_risk(before, after, tx.now)
-      }
-
+      // The promises are only proved.
       proved require promises.corrections_keep_times(before, after, tx.now)
       proved require promises.measured_days_stand(before, after)
-      proved require if promises.days_take_turns(before) { promises.days_take_turns(after) }
       proved require promises.nobody_is_stranded(before, after, tx.now)
+
+      // The rows that a server starts on meet these two conditions, by `invariants`.
+      proved require if promises.days_take_turns(before) { promises.days_take_turns(after) }
+      proved require if promises.all_bakes_fit(before) {
+        promises.all_bakes_fit(after)
+          and promises.nobody_is_rushed(before, after, tx.now)
+          and promises.nobody_shapes_twice(before, after, tx.now)
+          and promises.slots_come_with_heat(before, after)
+          and promises.only_readings_bring_risk(before, after, tx.now)
+      }
     }
   }
 
