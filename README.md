@@ -1,76 +1,83 @@
 # Room in the Oven
 
-A village baker lends her wood oven's falling heat to her neighbors. Anyone can fill in her form, and signs in to send it. On her own screen she picks a request, sees the stretches light up where both the heat and the hearth suit it, and places it or declines with a note. The neighbor then sees when to shape the dough and when to arrive, and gets that by email too. Until it goes in they can correct its name or note, or bring fewer tins, and it keeps its slot.
+Once her own loaves are out, a village baker lends her wood oven's falling heat to her neighbors. They ask for room on her form. She picks a request on her own screen, sees where both the heat and the hearth's 12 tins suit it, and places it or declines it with a note. The neighbor then reads when to shape the dough and when to arrive, on their page and by email.
 
-Once the oven is open she can enter what her thermometer says, which corrects the curve for everyone. Bakes that the heat no longer suits are listed as at risk, and Replan proposes moves for them, which she confirms together.
+While the oven is open, she can enter what her thermometer says, which corrects the cooling curve for everyone. Bakes that the heat no longer suits are listed as at risk, and the Replan button proposes moves for them. NOTES.md has the rules in full.
+
+## Place a first bake
+You need Stet, and Node 22.15 or later. Start the server from this folder:
 
     ADMIN_EMAIL=you@example.com ADMIN_PASSWORD=a-long-password stet run --watch
 
-Open http://127.0.0.1:8081, sign in with those as the baker, and add an oven day. Neighbors join by themselves, with a code that's mailed to them, and `stet run` prints the mail. It needs Node 22.15 or later. At People, the baker can invite or disable someone, or make them a baker too. Any baker can demote or disable the others.
+It saves in data/, and prints each mail in the terminal instead of sending it.
 
-Neighbors can share a device. What a visitor enters in the form belongs to the first person who then signs in on that tab, whoever that is, and until then anyone at that tab can read it. After that nobody else is shown it. If a session is ended from another device, an open page hides itself once it next reaches the server.
+1. **The baker adds a day.** Open http://127.0.0.1:8081, press "Sign in or join", and sign in with that address and password. Press "Add a day", and change the date to tomorrow. Leave the oven at 1 PM, 260 °C and 8 hours, and press "Open it to the neighbors". This brings up the day's board.
+2. **A neighbor joins.** Open the same address in a private window. The form is filled in for 2 tins of Bread, which rises for two hours and bakes for 45 minutes. Press "Sign in to ask" and then "Create an account". Enter ann@example.com, the name Ann and a password, and press "Join". Copy the code from the terminal, and press "Join" again.
+3. **Ann asks.** She's back at the form, so press the "Ask for room on…" button under it. Her page says "Waiting for the baker".
+4. **The baker places it.** Bread has appeared on the board, under Waiting. Press it, and the curve lights up from 1:30 PM to 2:45 PM. Press "1:30 PM", and then "Place at 1:30 PM".
+5. **Ann reads her times.** Her page now has these, and so does her mail in the terminal:
 
-What's in or out goes by the clock. The app can't see a kitchen or the oven, so it doesn't know what really was shaped, went in or came out. It only knows the heat at a reading, and the heat after the latest one is a forecast.
+| When | What |
+|-|-|
+| 11:30 AM | Shape the dough |
+| 1:20 PM | Arrive at the yard |
+| 1:30 PM | Into the oven, at 242 °C |
+| 2:15 PM | Out of the oven, at 218 °C |
 
-## What's proved, and what's tested
-The proofs are about what the server saves and answers, and a few calculations that the screens use. **What the screens show and send, and what is or isn't mailed, are only tested.** The proofs take Stet's word for its store, and say nothing of a call that panics.
+At People, the baker can invite or disable someone, or make them a baker too. Any baker can demote or disable the others.
 
-### Proved of every change that the server can save
-These also cover any kind of change that's added later. None of them counts on the checks that run on saving.
-- **Space.** Every placed bake is out by closing, and the hearth never holds over 12 tins, even after a day is changed.
-- **Heat.** When a bake is placed or moved, or its day gets a new time or starting heat, the corrected curve suits it at each minute of its stay. Only giving or taking back a reading can put it at risk.
-- **The curve** starts afresh from a reading, keeps its earlier minutes, and never rises between readings. How fast it falls is only tested.
-- **Readings.** Only a baker gives or takes one back, and no request changes along with it. A day's time and starting heat don't change while it has readings.
-- **Time to get ready.** A bake that's placed, or gets an earlier time, has its whole rise, counted from its shaping if it's shaped and otherwise from now. It also goes in at least 10 minutes from now. A bake that gets a later time never gets one that has passed. All this is to the minute, and counts from when the baker saves, however late the neighbor hears of it. Nothing limits how long a dough waits after it has risen.
-- **Shaped once.** Once a dough's minute for shaping is over, that time stands for as long as it keeps a slot, and it keeps its whole rise. Any other placed dough, such as one that lost its slot and got another, is due for shaping one rising time before it goes in.
-- **Corrections.** A placed request can be corrected only before its time to go in. Its times for shaping, going in and coming out stay the same.
-- **Disabled neighbors.** None of their requests is placed, moved or put back to waiting. A shift of the day still takes a placed one along.
-- **One oven.** No two days overlap, apart from those that are called off. Reading the baker's date and time in her time zone is only tested.
-- **Calling off** is final, and leaves nobody waiting or holding a slot for a bake that hasn't come out.
-- **Who does what.** Only a baker adds or changes an oven day, or decides a request. Only its neighbor makes, changes, corrects or withdraws one. Signing in, and who gets to be a baker, are only tested.
+## What it can't know or promise
+- The app can't see a kitchen or the oven, so what's shaped, in or out goes by the clock. It only knows the heat at a reading, and the heat after the latest one is a forecast.
+- A neighbor's time to get ready counts from when the baker saves, however late they hear of it. Nothing limits how long a dough waits after it has risen.
+- Neighbors can share a device. But what a visitor enters in the form can be read by anyone at that tab, and then belongs to the first person who signs in there, whoever that is. If a session is ended from another device, an open page only hides itself once it next reaches the server.
+- A neighbor can guess at how busy the oven is from what the baker decides and writes.
 
-### Proved of particular calls
-A call also has to pass the checks that run on saving, which are listed below. That those never stop a fair call is only tested, and so is the acceptance of any call that isn't named here.
-- **Placing.** The baker can give a waiting or placed request any quarter hour that has heat and space, allows its whole rise and is at least 10 minutes off. The exceptions are a day that's called off, a disabled neighbor, and a screen that's out of date or hasn't shown a warning that's due. The request gets just that slot, and no other request changes. A refused move changes nothing.
-- **Putting back.** "Back to waiting" is refused for a shaped dough, unless the baker's screen says that it warned her of that dough and its whole rise. That the screen does show the warning, that she can then go ahead, and that no other call puts a placed bake back, are only tested.
-- **Correcting.** A correction is accepted exactly when it's from the request's own neighbor, comes before its time to go in, adds no tins, and keeps the heat, baking time and rise. The exception is a form that has missed another of their changes. It saves just what was sent, and changes no other request. A refused one changes nothing. That it puts the baker's decision or replan out of date is only tested.
-- **Giving a reading.** One is accepted exactly when its day is under way and isn't called off, whatever is placed. It's saved for the present minute. In the same hours the latest can be taken back, which removes just that one.
-- **At risk.** A bake is found to be at risk exactly when it isn't out and the heat will leave its range during the rest of its stay. The heat that's given with it is the worst to come.
-- **Replan** proposes moving only bakes that are at risk, and whose time to go in hasn't come. A confirmation that's accepted makes each of its moves, and changes no other request. One that's refused saves nothing. Which bakes move and where to, and that a confirmation is refused exactly when the proposal has changed, are only tested.
-- **When to shape and arrive.** A neighbor's steps are in order of time, and have them shape one rising time before the bake goes in, and arrive 10 minutes before. For a shaped dough, they list that time as done instead. Passing the saved times to that list, and writing them on the bakery's clock, are only tested.
-- **Disabling** declines, with its note, each of the neighbor's requests that's waiting on a day that isn't over, or is placed for a time that hasn't come. No other request changes. That's proved of the step that does the declining, and that Disable takes this step is only tested.
-- **What lights up.** The baker's screen counts every placed tin on its board. Its search finds exactly the starts that pass the server's check of a slot, and grouping them into stretches loses none. That the board has every request, and that these parts are put together rightly, are only tested.
-- **Privacy on the server.** When a neighbor reads, makes, changes, corrects or withdraws a request, neither the answer nor what's saved in their own requests depends on anyone else's. That includes a refusal. Their list has all of their own requests and no others. A request is opened only for its own neighbor, a baker, the checks on saving and the sending of mail, and the other bakes that a mail lists are all one neighbor's.
+## What's proved
+The proofs are about what the server saves and answers, and a few calculations that the screens use. They take Stet's word for its store, and say nothing of a call that panics.
 
-The proofs of privacy leave out:
-- **What the page keeps on a shared device.** It's only proved that the function which carries a request to the form stores it for whoever is signed in, or for the tab if nobody is. That a visitor's is handed over, that nothing else keeps one, and that the next person is shown nothing, are only tested.
-- The server's other calls, how long a reply takes, and the order of a neighbor's list or a repeat in it.
-- Who gets a mail, and what else it says.
-- Anything that the baker's calls copy into an oven day, which everyone can see.
+These hold of **every change that the server can save,** including kinds that are added later:
+- The hearth never holds over 12 tins, and every placed bake is out by closing. No two days overlap, unless one is called off.
+- When a bake is placed or moved, or its day gets a new time or starting heat, the curve suits its whole stay. Only giving or taking back a reading can put it at risk. Neither of those changes a request, and a day's time and starting heat don't change while it has readings.
+- A bake that's placed or gets an earlier time has its whole rise and 10 minutes to arrive, to the minute. Nobody is given a time that has passed.
+- A dough is due for shaping one rising time before it goes in. Once it's shaped, that time and its whole rise stand for as long as it keeps a slot.
+- A placed request can only be corrected before its time to go in, and all of its times stay the same.
+- Only a baker decides a request, or changes a day, its readings or someone else's name. Only its neighbor makes, changes or withdraws a request. A disabled neighbor's is never placed, moved or put back, though a shift of the day takes it along.
+- Calling a day off is final, and leaves nobody waiting or holding a slot for a bake that hasn't come out.
 
-### Checked as it runs
-Every save is also checked for space, the heat and time of each slot that it gives or shifts, overlapping days, who made it, that a correction keeps its slot and adds no tins, that a reading changes no request, that a disabled neighbor is given nothing, and that a day that's called off stays so. A new release doesn't start on rows that lack space, run past closing or have overlapping days, and those checks are proved to be enough. It doesn't check their heat, which a reading may have taken away. That only the baker sets someone else's name is checked on every save, and not proved.
+These hold of **particular calls and calculations:**
+- The baker can give a waiting or placed request any quarter hour that has heat and space, allows its whole rise and is at least 10 minutes off, unless the day is called off, the neighbor is disabled, or her screen is out of date or has missed a warning. The request gets just that slot, and no other request changes. A refused move changes nothing.
+- A shaped dough isn't put back to waiting unless her screen says that it warned her.
+- A correction is accepted exactly when it's from the request's own neighbor, is in time, adds no tins, and keeps the heat, baking time and rise, unless their form has missed another of their changes. It saves just what was sent, and a refused one saves nothing.
+- A reading is accepted exactly while its day is under way and isn't called off, and so is taking back the latest if it's the one that she saw. The curve starts afresh from a reading, keeps its earlier minutes, and never rises between readings.
+- A bake is found to be at risk exactly when the heat will leave its range during the rest of its stay, and the heat that's given with it is the worst to come.
+- Replan only moves bakes that are at risk and aren't due in yet. Confirming makes all of its moves or none, and changes no other request.
+- The step that declines a disabled neighbor's requests takes all of theirs that are still to come, and no others.
+- A neighbor's steps are in order, with shaping one rising time before the bake goes in, or else listed as done, and arriving 10 minutes before.
+- The search for what lights up counts every placed tin on the board, and finds exactly the starts that pass the server's check of a slot.
+- When a neighbor reads, makes, changes or withdraws a request, neither the answer nor what's saved in their own requests depends on anyone else's. Their list has all of their own requests and no others. A request is only opened for its neighbor, a baker, the checks on saving and mail, and the other bakes that a mail lists are all one neighbor's.
+- The function that carries an unsent request to the form stores it for whoever is signed in, or for the tab if nobody is.
 
-### Only tested
-- **Whole afternoons.** Generated ones, with three neighbors, are played against a plain model. The server has to accept and refuse the same calls, each neighbor's list and mail have to match, each mail has to give all of its reader's slots and say which doughs are shaped or will rise longer, and their dough has to have risen. Neighbors correct their bakes, and are disabled and enabled, along the way. Some afternoons have readings and replans, where the risks and each proposal have to match too.
-- **The baker's warnings.** In those afternoons the server has to insist on just the warnings that the model gives. Generated decisions on her screen have to show just those too.
-- **Notes.** While they're written and cleared, and bakes are put back, declined and put at risk, the baker's open board has to show just the notes of the waiting and placed ones.
-- **The rest of privacy.** Scenes are played with and without another's request, and all the replies to a neighbor and a visitor are compared. They hide a placing, a decline and its note, a withdrawal, and a move and a change of the day that the hidden bake stops. The last three also check that the neighbor gets no mail of it. Others hide a neighbor's email address, and a full hearth from someone who corrects their tins. A neighbor can still guess at how busy the oven is from what the baker decides and writes.
-- **Unsent requests.** Generated entries are interrupted by reloads, links and signing in, and just what was entered has to be saved. Others leave fields blank or invalid, and each has to be the same after signing in, joining or resetting a password.
-- **A shared device.** In generated turns, a request is typed, corrected or asked for again, and its neighbor signs out there or in another tab, or changes their password elsewhere. Whatever screens and oven days come between, neither a visitor nor the next neighbor may be shown it.
-- **Refusals on a phone.** Each of a neighbor's forms is refused in Chromium, at 390 wide, and the reason and its field have to be between the bars. That's with no on-screen keyboard.
-- **A flooded day.** slow/crowded_day.py puts 8,000 requests on a day of the built server, and the calls about it have to take under a second each. It does that twice, the second time for a replan of 444 moves. The gate doesn't run that, and only checks that the rules on saving stay quick when 2,000 are called off.
-- **Everything else:** the screens, accounts, the limit of 10 requests, and the deadlines for changing a waiting one or withdrawing any. The scenes include stale screens, two people at once, lost replies and crashes. Mail has only been sent to stand-ins for a relay.
+The proofs of privacy leave out the server's other calls, how long a reply takes, the order of a neighbor's list or a repeat in it, and anything that the baker's calls copy into an oven day, which everyone can see.
 
-## Where things are
-- NOTES.md has the rules, in words.
-- share/ has what both sides use: the curve and its readings in oven.stet, whether a bake fits in plan.stet, whether it's at risk in risk.stet, which slots are open in slots.stet, what a neighbor does when in steps.stet, and what the baker is warned of in cautions.stet.
-- src/ is the server. state.stet and rules.stet have the data and its rules, access.stet says who sees a request, requests.stet is the neighbor's side, and yard.stet, readings.stet and disabling.stet are the baker's. So are replanning.stet, which changes a day or calls it off, and proposals.stet, which is the Replan button's and gets its moves from rescue.stet.
-- src/promises.stet says what's proved of the saved rows, and src/privacy.stet has the proofs of privacy.
-- site/ is the page, which starts in site/src/app.stet.
-- `stet test` runs the .tests files. After changing a saved type, run `stet accept`.
+As a second guard, which the proofs don't count on, the server checks each save against `State.rules` in src/state.stet. A new release doesn't start on rows that lack space, run past closing or have overlapping days. It doesn't check their heat, which a reading may have taken away.
 
-The page uses Stet's look, icons, avatar, dialogs, toasts, drafts and range slider. It leaves out extra/data_table, since the requests are large buttons to pick, a proposal is a few moves to read in order with their warnings, and no screen has a table, and widgets/tabs, since the baker needs the waiting and the placed bakes in view together. Stet has no part for charts, so the curve is plain SVG.
+## What's only tested
+Everything else is only tested, including all of this:
+- What the screens show and send, warnings included, and who is mailed what.
+- What stays on a shared device, and that the next person is shown none of it.
+- Signing in, who gets to be a baker, time zones, how fast the oven cools, the limit of 10 requests, and the deadlines for changing a waiting request or withdrawing one.
+- That a fair call is accepted, where the list above doesn't say so, and that the checks on saving never stop one.
+- Which bakes Replan moves and where to, that a confirmation is refused exactly when the proposal has changed, and that a correction puts the baker's decision out of date.
+- How the proved parts are joined up. That's giving the saved times to a neighbor's steps, building the board and its lit stretches, having Disable take that step, and having no other call put a bake back.
+
+The tests run the real page and server, through stale screens, two people at once, lost replies and crashes. They play generated afternoons against a plain model, and compare all that a neighbor is sent with and without someone else's request. Layout is only tested in Chromium, with no on-screen keyboard, and mail has only been sent to stand-ins for a relay.
+
+slow/crowded_day.py puts 8,000 requests on a day of the built server, and later confirms a replan of 444 moves. Each call has to take under a second. It takes some minutes, so `stet test` leaves it out.
+
+## Working on it
+The server is in src/, the page is in site/, and the oven's rules, which both use, are in share/. AGENTS.md says where to find things, and what a change has to pass.
+
+The page uses Stet's look, icons, avatar, dialogs, toasts, drafts and range slider. It leaves out extra/data_table, since the requests are large buttons to pick and no screen has a table, and widgets/tabs, since the baker needs the waiting and the placed bakes in view together. Stet has no part for charts, so the curve is plain SVG.
 
 ## Putting it online
 Stet's pages are experimental, and `stet doc KNOWN.pages` lists their known bugs.
